@@ -1,0 +1,55 @@
+// What the ground is at each spot, and which routes it can carry.
+import ./spot { Spot, Width, spot_count }
+
+// `room` is the widest house that can roll over this ground, if no other house is near.
+pub table Ground | room: Int | is_lot: Bool {
+  water          | 0         | false
+  field          | 0         | false
+  road           | 14        | false
+  street         | 14        | false
+  tight_corner   | 7         | false
+  wide_corner    | 14        | false
+  old_lot        | 0         | true
+  new_lot        | 0         | true
+  parking        | 0         | true
+}
+
+pub fn Ground.is_lane(self) -> Bool { @room > 0 }
+
+pub type Route = List<Spot> where it.size >= 1
+
+pub fn end_of(route: [Spot]) -> Spot { route[route.size - 1] }
+
+pub type Land { grounds: List<Ground> } where grounds.size == spot_count
+
+pub fn Land.new() -> Land { Land { grounds: List.filled(spot_count, Ground.field) } }
+
+pub fn Land.at(self, at: Spot) -> Ground { @grounds[at.index()] }
+
+pub fn Land.set(edit self, at: Spot, ground: Ground) {
+  claim every other: Spot {
+    @at(other) == if other == at { ground } else { (old self).at(other) }
+  }
+
+  @grounds[at.index()] = ground
+}
+
+pub fn Land.spots_of(self, ground: Ground) -> List<Spot> {
+  spot.everywhere.filter(at => @at(at) == ground)
+}
+
+// Whether a route goes from a lot to a lot, a step at a time, by lanes with room for this width.
+pub fn Land.carries(self, route: Route, width: Width) -> Bool {
+  claim result
+    == (@at(route[0]).is_lot
+      and @at(end_of(route)).is_lot
+      and every i in 1..route.size { route[i - 1].steps_to(route[i]) == 1 }
+      and every i in 1..route.size - 1 { @at(route[i]).room >= width })
+
+  for i in 1..route.size {
+    if route[i - 1].steps_to(route[i]) != 1 { return false }
+    if i < route.size - 1 and @at(route[i]).room < width { return false }
+  }
+
+  @at(route[0]).is_lot and @at(end_of(route)).is_lot
+}
