@@ -1,0 +1,85 @@
+// A house, where it is at each beat of the town's clock, and what it needs of other houses.
+import ./land { Route, end_of }
+import ./spot { Spot, Width, both_fit }
+
+pub const trailer_count = 40
+pub type Trailer = Int where 0 <= it < trailer_count
+
+// It takes this many beats to jack a house up, and as many to let it down.
+pub const jacking_beats = 3
+
+// A trailer leaves at the beat `departs`, and then rolls one step at each beat without stopping.
+pub data Trip { trailer: Trailer, route: Route, departs: Size }
+
+pub fn Trip.arrives(self) -> Int { @departs + @route.size - 1 }
+
+pub fn Trip.spot_at(self, beat: Int) -> Spot { @route[beat.clamp(@departs, @arrives()) - @departs] }
+
+pub type Place = lot(Spot) | trailer(Trip)
+
+// `way` is the route that's kept for the house, from where it next rests to its new lot. It's none
+// until the house is given a lot, and is just that lot once the house has set out for it.
+pub data House { width: Width, place: Place, way: Route? = none, has_moved: Bool = false }
+
+// The new lot that the house has been given.
+pub fn House.lot(self) -> Spot? { end_of(try @way) }
+
+// Where the house stands, or where its trailer will set it down.
+pub fn House.rest(self) -> Spot {
+  match @place {
+    :lot(at) => at
+    :trailer(trip) => end_of(trip.route)
+  }
+}
+
+pub fn House.spot_at(self, beat: Int) -> Spot {
+  match @place {
+    :lot(at) => at
+    :trailer(trip) => trip.spot_at(beat)
+  }
+}
+
+pub fn House.trailer(self) -> Trailer? {
+  if @place is :trailer(trip) { trip.trailer } else { none }
+}
+
+pub fn House.is_home(self) -> Bool { @place is :lot(at) and @lot() == at }
+
+pub fn House.is_waiting(self) -> Bool { @place is :lot(at) and @lot() != at }
+
+pub fn House.is_rolling_at(self, beat: Int) -> Bool {
+  @place is :trailer(trip) and trip.departs <= beat <= trip.arrives()
+}
+
+// The house doesn't move from this beat on.
+fn House.still_from(self) -> Int {
+  if @place is :trailer(trip) { trip.arrives() + 1 } else { 0 }
+}
+
+// Two rolling houses keep a spot between them, or they could clip each other between beats.
+pub fn are_clear_at(a: House, b: House, beat: Int) -> Bool {
+  (here, there) = (a.spot_at(beat), b.spot_at(beat))
+  if a.is_rolling_at(beat) and b.is_rolling_at(beat) { return here.spacing(there) >= 2 }
+  both_fit(here, a.width, there, b.width)
+}
+
+// Whether two houses stay clear of each other from now on, for ever.
+pub fn stay_clear(a: House, b: House, now: Int) -> Bool {
+  claim result == every beat: Int {
+    if beat >= now { are_clear_at(a, b, beat) }
+  }
+
+  last = max(now, max(a.still_from(), b.still_from()))
+  for beat in now..last {
+    if not are_clear_at(a, b, beat) { return false }
+  }
+
+  are_clear_at(a, b, last)
+}
+
+// Whether this house is set down, or is going to be, too near the way that's kept for another. One
+// that's still on its old lot may be in the way, but it wasn't put there, and is going to leave.
+pub fn House.cuts_off(self, other: House) -> Bool {
+  way = other.way else return false
+  @has_moved and way.any(at => not both_fit(at, other.width, @rest(), @width))
+}

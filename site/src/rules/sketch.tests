@@ -1,0 +1,41 @@
+// Small towns for tests, drawn in text.
+import ./land { Ground, Land, Route }
+import ./spot { Spot }
+import ./town { Town }
+
+table ground_for(mark: u8) -> Ground {
+  '-' or '|' or '+' => :street
+  '='               => :road
+  'x'               => :tight_corner
+  'o'               => :new_lot
+  'P'               => :parking
+  '~'               => :water
+  '5'..='9' or 'A'  => :old_lot
+  else              => :field
+}
+
+// Each character is a spot. A digit is a house of that width, and A is 10. Houses are numbered in
+// reading order.
+pub fn town_of(lines: [Str]) -> Town {
+  var drawn = Town(Land())
+  for y, line in lines {
+    for x, mark in line.bytes {
+      expect drawn.set_ground(Spot { x, y }, ground_for(mark))
+      if ground_for(mark) == :old_lot and mark.to_digit(16) is some(width) {
+        expect drawn.build(Spot { x, y }, width)
+      }
+    }
+  }
+
+  drawn
+}
+
+// The route between two lots that are beside the lane in row 2.
+pub fn along_lane(from: (Int, Int), to: (Int, Int)) -> Route {
+  var route: List<Spot> = [Spot { x: from.0, y: from.1 }]
+  for k in 0..=(to.0 - from.0).abs() {
+    route.push(Spot { x: if to.0 > from.0 { from.0 + k } else { from.0 - k }, y: 2 })
+  }
+
+  route + [Spot { x: to.0, y: to.1 }]
+}

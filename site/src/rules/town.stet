@@ -1,0 +1,158 @@
+// The town and its rules. Other modules can only change a Town through these methods, each of which
+// refuses whatever would break a rule. So the planner can be as clever, or as wrong, as it likes.
+import ./house { House, Trip, are_clear_at, jacking_beats, stay_clear }
+import ./land { Ground, Land, Route, end_of }
+import ./spot { Spot, Width }
+
+pub type Town {
+  pub readonly land: Land,
+  pub readonly houses: List<House> = [],
+  pub readonly now: Size = 0,
+}
+  // Each house is on a lot, or on a trailer whose lanes are wide enough for it.
+  claim every one in @houses { is_well_placed(one, @land) }
+  // A house that has been given a lot has a way to it.
+  claim every one in @houses { has_sound_way(one, @land) }
+  claim every i, one in @houses {
+    every j, other in @houses { i == j or leaves_alone(one, other, @now) }
+  }
+
+pub fn is_well_placed(one: House, ground: Land) -> Bool {
+  match one.place {
+    :lot(at) => ground.at(at).is_lot
+    :trailer(trip) => ground.carries(trip.route, one.width)
+  }
+}
+
+pub fn has_sound_way(one: House, ground: Land) -> Bool {
+  way = one.way else return true
+  way[0] == one.rest() and ground.carries(way, one.width)
+}
+
+// One house doesn't share another's trailer, isn't set down in its way, and will never touch it.
+pub spec fn leaves_alone(one: House, other: House, now: Int) -> Bool {
+  (one.trailer() is none or one.trailer() != other.trailer())
+    and not one.cuts_off(other)
+    and every beat: Int {
+      if beat >= now { are_clear_at(one, other, beat) }
+    }
+}
+
+fn get_along(one: House, other: House, now: Int) -> Bool {
+  claim result == (leaves_alone(one, other, now) and leaves_alone(other, one, now))
+
+  if one.trailer() is not none and one.trailer() == other.trailer() { return false }
+  not one.cuts_off(other) and not other.cuts_off(one) and stay_clear(one, other, now)
+}
+
+pub fn Town.new(take ground: Land) -> Town { Town { land: ground } }
+
+// Whether the rules would hold if house `id` were as proposed.
+pub fn Town.allows(self, id: Int, proposed: House) -> Bool {
+  claim result
+    == (is_well_placed(proposed, @land)
+      and has_sound_way(proposed, @land)
+      and every j, other in @houses { j == id or get_along(proposed, other, @now) })
+
+  if not is_well_placed(proposed, @land) or not has_sound_way(proposed, @land) { return false }
+  for j, other in @houses {
+    if j != id and not get_along(proposed, other, @now) { return false }
+  }
+
+  true
+}
+
+fn Town.change(edit self, id: Int, proposed: House) -> Bool {
+  require 0 <= id < @houses.size
+  claim result == (old self).allows(id, proposed)
+  claim @houses.size == old @houses.size and @land == old @land and @now == old @now
+  claim every j, one in @houses {
+    one == if result and j == id { proposed } else { (old @houses)[j] }
+  }
+
+  if not @allows(id, proposed) { return false }
+  @houses[id] = proposed
+  true
+}
+
+// Puts up one of the old town's houses.
+pub fn Town.build(edit self, at: Spot, width: Width) -> Bool {
+  claim @houses
+    == if result { old @houses + [House { width, place: :lot(at) }] } else { old @houses }
+
+  built = House { width, place: :lot(at) }
+  if not @allows(@houses.size, built) { return false }
+  @houses.push(built)
+  true
+}
+
+// Gives a house the lot at the end of `way`, or another way to the lot that it has.
+pub fn Town.keep_way(edit self, id: Int, way: Route) -> Bool {
+  require 0 <= id < @houses.size
+  claim carries_on(old self, self)
+  claim if result { @houses[id].way == way } else { @houses == old @houses }
+
+  if @houses[id].lot() is some(lot) and lot != end_of(way) { return false }
+  @change(id, House { ..@houses[id], way })
+}
+
+// Loads a standing house onto a trailer. `onward` is its way to its lot from the end of the trip.
+pub fn Town.send(edit self, id: Int, trip: Trip, onward: Route?) -> Bool {
+  require 0 <= id < @houses.size
+  claim carries_on(old self, self)
+  claim if result { @houses[id].place == :trailer(trip) } else { @houses == old @houses }
+  claim if result { @houses[id].has_moved }
+
+  sent = House { width: @houses[id].width, place: :trailer(trip), way: onward, has_moved: true }
+  if @houses[id].place != :lot(trip.route[0]) or trip.departs < @now { return false }
+  if @houses[id].lot() != sent.lot() { return false }
+  @change(id, sent)
+}
+
+// Moves the clock on a beat, and frees the trailers whose houses have been let down.
+pub fn Town.tick(edit self) {
+  claim @now == old @now + 1
+  claim carries_on(old self, self)
+
+  now = @now + 1
+  @houses = @houses.map(one => unloaded(one, now))
+  @now = now
+}
+
+fn unloaded(one: House, now: Int) -> House {
+  if one.place is :trailer(trip) and now >= trip.arrives() + jacking_beats {
+    return House { ..one, place: :lot(one.rest()) }
+  }
+
+  one
+}
+
+// Changes the ground at a spot, unless a house needs it as it is.
+pub fn Town.set_ground(edit self, at: Spot, ground: Ground) -> Bool {
+  claim @houses == old @houses and @now == old @now
+  claim if result { @land.at(at) == ground } else { @land == old @land }
+  claim if (old @land).at(at) == :field { result }
+
+  was = @land.at(at)
+  is_no_worse = ground.room >= was.room and (ground.is_lot or not was.is_lot)
+  if not is_no_worse and @houses.any(one => needs(one, at)) { return false }
+  @land.set(at, ground)
+  true
+}
+
+fn needs(one: House, at: Spot) -> Bool {
+  if one.way is some(way) and way.has(at) { return true }
+  match one.place {
+    :lot(lot) => lot == at
+    :trailer(trip) => trip.route.has(at)
+  }
+}
+
+// No house appears, vanishes, shrinks, jumps or loses the lot that it was given.
+pub spec fn carries_on(before: Town, after: Town) -> Bool {
+  after.houses.size == before.houses.size and every id, was in before.houses {
+    after.houses[id].width == was.width
+      and after.houses[id].spot_at(after.now) == was.spot_at(after.now)
+      and (was.lot() is none or after.houses[id].lot() == was.lot())
+  }
+}

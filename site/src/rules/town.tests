@@ -1,0 +1,77 @@
+import ./sketch { along_lane, town_of }
+
+fn Town.drive(edit self, id: Int, route: Route, trailer: Int = 0, wait: Int = 0) -> Bool {
+  onward: Route? = if @houses[id].way is none { none } else { [end_of(route)] }
+  @send(id, Trip { trailer, route, departs: @now + wait }, onward)
+}
+
+test "a house leaves its lot for a trailer, and the trailer for its new lot" {
+  var town = town_of(["", " 8   o", " -+-+-"])
+  route = along_lane((1, 1), (5, 1))
+  expect town.keep_way(0, route) and town.drive(0, route)
+  expect not town.drive(0, route, trailer: 1)
+  for _ in 0..3 { town.tick() }
+  expect town.houses[0].spot_at(town.now) == Spot { x: 3, y: 2 }
+  for _ in 0..5 { town.tick() }
+  expect town.houses[0].trailer() == 0
+  town.tick()
+  expect town.houses[0].is_home()
+}
+
+test "a house passes a standing one only if there's room" {
+  (neighbor, fits) = each(("6", true), ("7", false))
+  var town = town_of(["", " 8 {neighbor} o", " -+-+-"])
+  expect town.drive(0, along_lane((1, 1), (5, 1))) == fits
+}
+
+test "a wide house waits for its corner to be widened" {
+  var town = town_of(["", " 8   o", " -x-+-"])
+  expect not town.drive(0, along_lane((1, 1), (5, 1)))
+  expect town.set_ground(Spot { x: 2, y: 2 }, :wide_corner)
+  expect town.drive(0, along_lane((1, 1), (5, 1)))
+}
+
+test "a house isn't set down in a waiting house's way, but may follow it in" {
+  var town = town_of(["", " 8   8   o o", " -+-+-+-+-+-"])
+  (near, far) = (along_lane((1, 1), (9, 1)), along_lane((5, 1), (11, 1)))
+  expect town.keep_way(0, near) and town.keep_way(1, far)
+  expect town.drive(1, far)
+  expect not town.drive(0, near, trailer: 0)
+  expect town.drive(0, near, trailer: 1)
+
+  // Here the house that's free to go has the nearer lot.
+  town = town_of(["", " 8   8   o o", " -+-+-+-+-+-"])
+  var careless = copy town
+  expect careless.drive(1, along_lane((5, 1), (9, 1)))
+  expect not careless.keep_way(0, along_lane((1, 1), (11, 1)))
+  expect town.keep_way(0, along_lane((1, 1), (11, 1)))
+  expect not town.drive(1, along_lane((5, 1), (9, 1)))
+}
+
+test "trailers can't meet head on, but can take turns" {
+  var town = town_of(["", " 5     5", " -+-+-+-", " o     o"])
+  expect town.drive(0, along_lane((1, 1), (7, 3)))
+  expect not town.drive(1, along_lane((7, 1), (1, 3)), trailer: 1)
+  expect town.drive(1, along_lane((7, 1), (1, 3)), trailer: 1, wait: 9)
+}
+
+test "two houses aren't sent to one lot" {
+  var town = town_of(["", " 5 5   o", " -+-+-+-"])
+  expect town.drive(1, along_lane((3, 1), (7, 1)))
+  expect not town.drive(0, along_lane((1, 1), (7, 1)), trailer: 1, wait: 50)
+}
+
+test "a house keeps the lot that it was given" {
+  var town = town_of(["", " 5 o o", " -+-+-"])
+  expect town.keep_way(0, along_lane((1, 1), (5, 1)))
+  expect not town.keep_way(0, along_lane((1, 1), (3, 1)))
+  expect not town.drive(0, along_lane((1, 1), (3, 1)))
+}
+
+test "the river can't take a house's lot or its way" {
+  var town = town_of(["", " 5 o", " -+-+-"])
+  expect town.keep_way(0, along_lane((1, 1), (3, 1)))
+  expect not town.set_ground(Spot { x: 1, y: 1 }, :water)
+  expect not town.set_ground(Spot { x: 2, y: 2 }, :water)
+  expect town.set_ground(Spot { x: 5, y: 2 }, :water)
+}
