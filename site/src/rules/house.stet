@@ -83,3 +83,16 @@ pub fn House.cuts_off(self, other: House) -> Bool {
   way = other.way else return false
   @has_moved and way.any(at => not both_fit(at, other.width, @rest(), @width))
 }
+
+// How far the clock is from one beat to the next, in hundredths.
+pub type Part = Int where 0 <= it <= 100
+
+// The middle of the house, in centimeters. This is where it's drawn.
+pub fn House.center_at(self, beat: Size, part: Part) -> (Int, Int) {
+  (from, to) = (@spot_at(beat), @spot_at(beat + 1))
+  (between(from.x, to.x, part), between(from.y, to.y, part))
+}
+
+fn between(from: Int, to: Int, part: Part) -> Int {
+  (from * 100 + (to - from) * part) * spot.meters_per_step
+}

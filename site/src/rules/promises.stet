@@ -1,0 +1,49 @@
+// What the townspeople are promised, in their own terms. These follow from the claims on a Town,
+// and would fail if those had the wrong idea of what keeps two houses apart.
+import ./house { Part, are_clear_at }
+import ./town { Town }
+
+// At no instant, on a beat or between two, do any two houses overlap by even a centimeter. So no
+// house is ever in a gap between houses that's narrower than itself.
+pub proof fn houses_never_touch(town: Town, i: Size, j: Size, part: Part) {
+  require i < town.houses.size and j < town.houses.size and i != j
+
+  spec a = town.houses[i].center_at(town.now, part)
+  spec b = town.houses[j].center_at(town.now, part)
+  spec reach = (town.houses[i].width + town.houses[j].width) * 50
+  claim a.0 - b.0 >= reach or b.0 - a.0 >= reach or a.1 - b.1 >= reach or b.1 - a.1 >= reach
+}
+
+pub proof fn nothing_is_shared(town: Town, i: Size, j: Size) {
+  require i < town.houses.size and j < town.houses.size and i != j
+  claim match (town.houses[i].place, town.houses[j].place) {
+    (:lot(a), :lot(b)) => a != b
+    (:trailer(a), :trailer(b)) => a.trailer != b.trailer
+    else => true
+  }
+
+  prove are_clear_at(town.houses[i], town.houses[j], town.now)
+}
+
+// A house is never in the river or a field, and only one of 7 m or less is in a tight corner.
+pub proof fn the_ground_is_fit(town: Town, i: Size) {
+  require i < town.houses.size
+
+  spec ground = town.land.at(town.houses[i].spot_at(town.now))
+  claim ground != :water and ground != :field
+  claim if ground == :tight_corner { town.houses[i].width <= 7 }
+}
+
+// A house could be put anywhere along its way without touching one that has been set down.
+pub proof fn nobody_is_cut_off(town: Town, waiting: Size, moved: Size) {
+  require waiting < town.houses.size and moved < town.houses.size and waiting != moved
+
+  spec reach = (town.houses[waiting].width + town.houses[moved].width) * 50
+  claim if town.houses[waiting].way is some(way)
+      and town.houses[moved].has_moved
+      and town.houses[moved].place is :lot(lot) {
+    every at in way {
+      (at.x - lot.x).abs() * 700 >= reach or (at.y - lot.y).abs() * 700 >= reach
+    }
+  }
+}
