@@ -5,7 +5,7 @@
 //     lane    plot  lane
 //     corner  lane  corner
 
-pub const columns = 89
+pub const columns = 97
 pub const rows = 49
 pub const spot_count = columns * rows
 pub const meters_per_step = 7
@@ -53,4 +53,20 @@ pub fn Spot.beside(self) -> List<Spot> { @around().filter(near => @steps_to(near
 // Whether houses of these widths can be at these spots at once.
 pub fn both_fit(a: Spot, a_width: Width, b: Spot, b_width: Width) -> Bool {
   a_width + b_width <= 2 * meters_per_step * a.spacing(b)
+}
+
+// Every spot from here to `end`, along the row and then along the column.
+pub fn Spot.line_to(self, end: Spot) -> List<Spot> {
+  var line: List<Spot> = [self], at = self
+  while at != end {
+    if at.x != end.x {
+      at.x += (end.x - at.x).clamp(-1, 1)
+    } else {
+      at.y += (end.y - at.y).clamp(-1, 1)
+    }
+
+    line.push(at)
+  }
+
+  line
 }
