@@ -1,0 +1,37 @@
+// Opens the page in a tab that has a GPU, and finds places of the valley in its picture.
+import test_tabs { BrowserTab, TestColor, css, open_blank_tab, wait }
+import ./rules/spot { Spot }
+
+pub fn open_valley() -> BrowserTab {
+  tab = open_blank_tab()
+  tab.add_gpu()
+  tab.resize(1095, 615)
+  tab.set_frame_rate(4)
+  tab.set_gpu_drawing(false)
+  tab.visit("/")
+  tab
+}
+
+// Drawing is slow without a real GPU, so it's only on for the frames that a test looks at.
+pub fn redraw(tab: BrowserTab) {
+  tab.set_gpu_drawing(true)
+  wait(500ms)
+  tab.set_gpu_drawing(false)
+}
+
+// This is worked out by hand for the window above, and not by the page's camera.
+pub fn pixel_of(x_meters: F64, y_meters: F64) -> (F64, F64) {
+  ((x_meters + 49.0) * 1.5, (y_meters + 33.0) * 1.5)
+}
+
+// The color at some meters east and south of a spot's middle.
+pub fn color_near(tab: BrowserTab, at: Spot, east: F64 = 0.0, south: F64 = 0.0) -> TestColor {
+  (x, y) = pixel_of(F64(at.x * 7) + east, F64(at.y * 7) + south)
+  tab.color_at(css("canvas"), x, y)
+}
+
+pub fn is_green(color: TestColor) -> Bool { color.g > color.r + 10 and color.g > color.b + 30 }
+
+pub fn is_sandy(color: TestColor) -> Bool { color.r > color.g > color.b + 25 and color.b > 90 }
+
+pub fn is_gray(color: TestColor) -> Bool { color.r >= color.g >= color.b > color.r - 50 }
