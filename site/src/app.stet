@@ -2,7 +2,7 @@
 import browser
 import gpu
 import graphics
-import ./draw/scene
+import ./draw/scene { Scene }
 import ./game
 
 var screen: HTMLCanvasElement? = none
@@ -24,6 +24,7 @@ task find_gpu {
 task play {
   run while @has_gpu == true and @screen is some(canvas)
 
+  picture = Scene(game.valley)
   var last_frame = await Window.next_frame()
   loop {
     now = await Window.next_frame()
@@ -33,7 +34,7 @@ task play {
     last_frame = now
     graphics.resize_to_display(canvas)
     game.resize(F64(canvas.client_width), F64(canvas.client_height))
-    scene.draw(canvas, game.valley, game.eye)
+    picture.draw(canvas, game.valley, game.eye)
   }
 }
 

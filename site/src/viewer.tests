@@ -35,3 +35,16 @@ pub fn is_green(color: TestColor) -> Bool { color.g > color.r + 10 and color.g >
 pub fn is_sandy(color: TestColor) -> Bool { color.r > color.g > color.b + 25 and color.b > 90 }
 
 pub fn is_gray(color: TestColor) -> Bool { color.r >= color.g >= color.b > color.r - 50 }
+
+// Roofs go from straw through orange, red, blue and plum to teal.
+pub fn has_roof_for(color: TestColor, width: Int) -> Bool {
+  TestColor { r, g, b, .. } = color
+  match width {
+    5 => r > g > b + 50 and g * 4 > r * 3
+    6 => r > g > b + 30 and g * 3 < r * 2
+    7 => r > g * 2 and r > b * 2
+    8 => b > g > r + 15
+    9 => b > g + 25 and r > g + 25
+    else => g > r * 2 and b > r * 2
+  }
+}

@@ -1,8 +1,15 @@
 // What the shaders paint with. A shape is the distance to its edge, which is negative inside it.
-import shading { Rgb, Rgba, Vec2, random, saturate, transparent, vec2 }
+import shading { Quad, Rgb, Rgba, Vec2, random, saturate, transparent, vec2 }
 
 // What every shader knows about the frame. `blur` is the size of a pixel, in meters.
-pub data Look { time: F32, blur: F32 }
+// `sun` is the shadow of a post that's 1 m high.
+pub data Look { time: F32, blur: F32, sun: Vec2 = vec2(0.7, 0.4) }
+
+// A thing that's cut out of a quad. Its color is premultiplied.
+pub trait Painted {
+  quad(self) -> Quad
+  color_at(self, place: Vec2, look: Look) -> Rgba
+}
 
 // A pixel's coats of paint, of which later ones cover earlier ones. The color is premultiplied.
 pub type Paint { pub readonly color: Rgba = transparent, blur: F32 }

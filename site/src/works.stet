@@ -1,0 +1,69 @@
+// The works that the player can order: streets, roads, wider corners and parking bays.
+import ./plan/search
+import ./rules/land { Ground, Land }
+import ./rules/spot { Spot }
+import ./rules/town { Town }
+import ./valley
+
+pub type Work = street(List<Spot>) | road(List<Spot>) | widening(Spot) | bay(Spot)
+
+// The ground that a work would change, and what it would become. The page shows this as a preview.
+pub fn Work.changes(self, map: Land) -> Map<Spot, Ground> {
+  match self {
+    :street(line) => street_changes(map, line)
+    :road(line) => paving(map, line, :road)
+    :widening(at) if map.at(at) == :tight_corner =>
+      Map.of([at], corner => (corner, Ground.wide_corner))
+    :widening(_) => Map()
+    :bay(at) => bay_changes(map, at) else Map()
+  }
+}
+
+// Returns false if there was nothing to do.
+pub fn Work.carry_out(self, edit place: Town) -> ignorable Bool {
+  changes = @changes(place.land)
+  for at, ground in changes {
+    if not place.set_ground(at, ground) { panic("a work took ground that a house needs") }
+  }
+
+  changes.size > 0
+}
+
+fn paving(map: Land, line: [Spot], ground: Ground) -> Map<Spot, Ground> {
+  Map.of(line.filter(at => map.at(at) == :field and not at.is_plot()), at => (at, ground))
+}
+
+// A street has lots on both sides, and a tight corner wherever it bends.
+fn street_changes(map: Land, line: [Spot]) -> Map<Spot, Ground> {
+  var changes = paving(map, line, :street)
+  for i, at in line {
+    if not changes.has(at) { continue }
+    if 0 < i < line.size - 1 and line[i - 1].spacing(line[i + 1]) == 1 {
+      changes[at] = :tight_corner
+    }
+
+    for plot in at.beside() {
+      if suits_a_lot(map, plot) { changes[plot] = :new_lot }
+    }
+  }
+
+  changes
+}
+
+// No lot is staked beside a road, so that the widest house can always get down one.
+pub fn suits_a_lot(map: Land, at: Spot) -> Bool {
+  at.is_plot()
+    and map.at(at) == :field
+    and valley.is_new_ground(at)
+    and not at.around().any(near => map.at(near) == :road)
+}
+
+// A bay comes with a track to the nearest lane. It has to be on safe ground, outside the old town.
+fn bay_changes(map: Land, plot: Spot) -> Map<Spot, Ground>? {
+  if not plot.is_plot() or map.at(plot) != :field or plot.x < valley.west_road { return none }
+  paths = search.explore(plot, at => if map.at(at) == :water { none } else { 0 })
+  track = try paths.route_to(try paths.reached.first_where(at => map.at(at).is_lane()))
+  var changes = paving(map, track, :street)
+  changes[plot] = :parking
+  changes
+}

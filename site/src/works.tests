@@ -1,0 +1,37 @@
+fn line(x: Int, y: Int, to_x: Int, to_y: Int) -> List<Spot> {
+  Spot { x, y }.line_to(Spot { x: to_x, y: to_y })
+}
+
+test "a street has lots on both sides, except beside a road" {
+  var place = Town(Land())
+  expect Work.road(line(60, 0, 60, 10)).carry_out(edit place)
+  expect place.land.spots_of(:new_lot) == []
+  expect Work.street(line(60, 4, 66, 4)).carry_out(edit place)
+  expect place.land.spots_of(:street) == line(61, 4, 66, 4)
+  expect place.land.spots_of(:new_lot).map(at => (at.x, at.y))
+    == [(63, 3), (65, 3), (63, 5), (65, 5)]
+  expect not Work.street(line(60, 4, 66, 4)).carry_out(edit place)
+}
+
+test "only the new ground gets lots" {
+  expect not Work.street(line(10, 4, 58, 4)).changes(Land()).values().has(:new_lot)
+}
+
+test "a street's bend is tight until it's widened" {
+  var place = Town(Land())
+  bend = Spot { x: 96, y: 0 }
+  Work.street(line(90, 0, 96, 6)).carry_out(edit place)
+  expect place.land.spots_of(:tight_corner) == [bend]
+  expect Work.widening(bend).carry_out(edit place)
+  expect place.land.at(bend) == :wide_corner
+  expect not Work.widening(Spot { x: 92, y: 0 }).carry_out(edit place)
+}
+
+test "a bay is joined to the nearest lane, and can't be in the old town" {
+  var place = Town(Land())
+  Work.road(line(30, 10, 50, 10)).carry_out(edit place)
+  expect not Work.bay(Spot { x: 31, y: 13 }).carry_out(edit place)
+  expect Work.bay(Spot { x: 51, y: 13 }).carry_out(edit place)
+  expect place.land.spots_of(:parking) == [Spot { x: 51, y: 13 }]
+  expect place.land.spots_of(:street) == line(50, 11, 50, 13)
+}
