@@ -1,0 +1,62 @@
+// Chooses a new lot for a house. It takes the farthest that it can reach, so that a street fills
+// from its far end and the houses that come later needn't squeeze past.
+import ../rules/land { Route }
+import ../rules/spot { Spot, both_fit }
+import ../rules/town { Town }
+import ./chart { Chart, Load }
+import ./search
+
+// Why a house has no lot: there's none that it can reach, a corner is too tight for it, or it's
+// behind a house that has no lot either.
+pub type Snag = no_lot | corner(Spot) | behind(Int)
+
+pub type Offer = way(Route) | snag(Snag)
+
+const widening_toll = 400
+
+// A house this wide needs an empty street, so it gets its lot ahead of the houses that box it in.
+const very_wide = 9
+
+pub fn find_lot(place: Town, id: Int) -> Offer {
+  (lots, load) = (Chart.of(place), Load.of(place, id))
+  paths = search.explore(place.houses[id].rest(), at => toll_at(place, lots, at, load))
+  free = paths.reached.filter(at => place.land.at(at) == :new_lot)
+  for lot in free.sorted_by(at => paths.tolls_to(at) - paths.steps_to(at)) {
+    way = paths.route_to(lot) else continue
+    if would_deadlock(place, lots, way, load) { continue }
+    if way.first_where(at => 0 < place.land.at(at).room < load.width) is some(corner) {
+      return :snag(:corner(corner))
+    }
+
+    lotless = lots.standing.along(way, load).first_where(other => place.houses[other].way is none)
+    if lotless is some(other) and load.width < very_wide { return :snag(:behind(other)) }
+    return :way(way)
+  }
+
+  :snag(:no_lot)
+}
+
+fn toll_at(place: Town, lots: Chart, at: Spot, load: Load) -> Int? {
+  ground = place.land.at(at)
+  if ground == :new_lot and not lots.standing.has(at) and not lots.promised.has(at) { return 0 }
+  if not ground.is_lane() { return none }
+  waiting = try lots.waiting_toll(place, at, load)
+  waiting + lots.delaying_toll(at, load) + if ground.room < load.width { widening_toll } else { 0 }
+}
+
+// The houses whose lots pinch this way have to arrive after the load, and so do those whose lots
+// pinch their ways. If the load's own lot is in the way of any of them, no order will do.
+pub fn would_deadlock(place: Town, lots: Chart, way: Route, load: Load) -> Bool {
+  lot = land.end_of(way)
+  var later = lots.promised.along(way, load), seen = Set<Int>()
+  while later.pop() is some(id) {
+    if seen.has(id) { continue }
+    seen.add(id)
+    its_way = place.houses[id].way else continue
+    follower = Load.of(place, id)
+    if its_way.any(at => not both_fit(at, follower.width, lot, load.width)) { return true }
+    later.append(lots.promised.along(its_way, follower))
+  }
+
+  false
+}

@@ -1,0 +1,22 @@
+import ../rules/sketch { along_lane, town_of }
+
+test "a street's lots are given out from its far end" {
+  var place = town_of(["", " 8   8   o o", " -+-+-+-+-+-"])
+  far = along_lane((5, 1), (11, 1))
+  expect find_lot(place, 0) == :snag(:behind(1))
+  expect find_lot(place, 1) == :way(far)
+  expect place.keep_way(1, far)
+  expect find_lot(place, 0) == :way(along_lane((1, 1), (9, 1)))
+}
+
+test "a house that's too wide for a corner names it" {
+  expect find_lot(town_of(["", " 8   o", " -+-x-"]), 0) == :snag(:corner(Spot { x: 4, y: 2 }))
+  expect find_lot(town_of(["", " 7   o", " -+-x-"]), 0) is :way(_)
+}
+
+test "two wide houses aren't given lots that face each other" {
+  (width, fits) = each(("6", true), ("7", false))
+  var place = town_of(["", " {width}   8   o", " -+-+-+-+-", "         o"])
+  expect place.keep_way(1, along_lane((5, 1), (9, 1)))
+  expect find_lot(place, 0) == if fits { :way(along_lane((1, 1), (9, 3))) } else { :snag(:no_lot) }
+}

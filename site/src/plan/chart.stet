@@ -1,0 +1,83 @@
+// Which houses are beside each lane, and which are going to be.
+import ../rules/house { House }
+import ../rules/spot { Spot, Width, both_fit, spot_count }
+import ../rules/town { Town }
+
+// A house, as far as fitting it through a gap goes.
+pub data Load { id: Int, width: Width }
+
+pub fn Load.of(place: Town, id: Int) -> Load { Load { id, width: place.houses[id].width } }
+
+// The house, if any, that holds each lot.
+pub type Holders { by_spot: List<Load?> }
+
+fn Holders.of(place: Town, lot_of: fn(House) -> Spot?) -> Holders {
+  var by_spot: List<Load?> = List.filled(spot_count, none)
+  for id, one in place.houses {
+    if lot_of(one) is some(at) { by_spot[at.index()] = Load.of(place, id) }
+  }
+
+  Holders { by_spot }
+}
+
+pub fn Holders.has(self, at: Spot) -> Bool { @by_spot[at.index()] is not none }
+
+// The houses that leave too little room for a load at this spot.
+pub fn Holders.pinching(self, at: Spot, load: Load) -> List<Int> {
+  var found = List<Int>()
+  for y in at.y - 1 + at.y % 2..=at.y + 1 by 2 {
+    for x in at.x - 1 + at.x % 2..=at.x + 1 by 2 {
+      plot = Spot.at(x, y) else continue
+      holder = @by_spot[plot.index()] else continue
+      if holder.id != load.id and not both_fit(at, load.width, plot, holder.width) {
+        found.push(holder.id)
+      }
+    }
+  }
+
+  found
+}
+
+// The same for a whole route, in the order that the load would meet them.
+pub fn Holders.along(self, route: [Spot], load: Load) -> List<Int> {
+  var found = List<Int>()
+  for at in route {
+    for id in @pinching(at, load) {
+      if not found.has(id) { found.push(id) }
+    }
+  }
+
+  found
+}
+
+// `standing` has each house where it stands or is about to be set down, and `promised` has the lots
+// of those that have yet to set out for them.
+pub data Chart { standing: Holders, promised: Holders }
+
+pub fn Chart.of(place: Town) -> Chart {
+  Chart {
+    standing: Holders.of(place, one => one.rest()),
+    promised: Holders.of(place, one => if one.lot() == one.rest() { none } else { one.lot() }),
+  }
+}
+
+// What it costs to plan on waiting for other things, in steps of detour.
+const follower_toll = 25
+const leaver_toll = 12
+const lotless_toll = 2000
+
+// The toll for waiting until the houses at a spot have left. It's none if one was set down there.
+pub fn Chart.waiting_toll(self, place: Town, at: Spot, load: Load) -> Int? {
+  var toll = 0
+  for id in @standing.pinching(at, load) {
+    if place.houses[id].has_moved { return none }
+    toll += if place.houses[id].way is none { lotless_toll } else { leaver_toll }
+  }
+
+  toll
+}
+
+// The toll for keeping houses off their lots until this load has gone by.
+pub fn Chart.delaying_toll(self, at: Spot, load: Load) -> Int {
+  @promised.pinching(at, load).size * follower_toll
+}
