@@ -1,0 +1,61 @@
+// Finds a house a route, a trailer and a gap in the traffic.
+import ../rules/house { House, Trailer, Trip, jacking_beats, stay_clear, trailer_count }
+import ../rules/land { Route, end_of }
+import ../rules/spot { Spot }
+import ../rules/town { Town }
+import ./chart { Chart, Load }
+import ./search
+
+// A loaded trailer may wait this many beats for a gap.
+const longest_wait = 6
+
+pub fn send_home(edit place: Town, id: Int) -> ignorable Bool {
+  way = place.houses[id].way else return false
+  send(edit place, id, way, [end_of(way)])
+}
+
+fn send(edit place: Town, id: Int, route: Route, onward: Route?) -> Bool {
+  trailer = free_trailer(place) else return false
+  for wait in 0..=longest_wait {
+    trip = Trip { trailer, route, departs: place.now + jacking_beats + wait }
+    loaded = House { width: place.houses[id].width, place: :trailer(trip) }
+    if place.houses.all(other => other.trailer() is none or stay_clear(loaded, other, place.now)) {
+      return place.send(id, trip, onward)
+    }
+  }
+
+  false
+}
+
+pub fn free_trailer(place: Town) -> Trailer? {
+  busy = place.houses.filter_map(one => one.trailer())
+  for trailer in 0..trailer_count {
+    if not busy.has(trailer) { return trailer }
+  }
+
+  none
+}
+
+// Lanes open up as houses leave and works are done, so a house that's held up looks again.
+pub fn reroute(edit place: Town, id: Int) {
+  if way_from(place, id, place.houses[id].rest()) is some(way) { _ = place.keep_way(id, way) }
+}
+
+// The best way to a house's lot. It keeps no house off its lot that the old way didn't, so it can't
+// upset the order in which the new streets have to fill.
+fn way_from(place: Town, id: Int, start: Spot) -> Route? {
+  (lots, load) = (Chart.of(place), Load.of(place, id))
+  old_way = try place.houses[id].way
+  (lot, followers) = (end_of(old_way), lots.promised.along(old_way, load))
+  paths = search.explore(start, at => {
+    if at == lot { return 0 }
+    if place.land.at(at).room < load.width { return none }
+    if not lots.promised.pinching(at, load).all(other => followers.has(other)) { return none }
+
+    // Any open way is better than one that's blocked, in case the blocker is waiting for this
+    // house.
+    1000 * try lots.waiting_toll(place, at, load) + lots.delaying_toll(at, load)
+  })
+
+  paths.route_to(lot)
+}

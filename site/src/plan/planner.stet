@@ -1,0 +1,84 @@
+// Looks for an order in which to move the houses. It does a little at each beat, so that it keeps
+// up with the player's works and never holds up a frame for long.
+import ../rules/house { House }
+import ../rules/town { Town }
+import ./allot { Snag }
+import ./haul
+import ./order { Turn }
+
+const searches_per_beat = 4
+const reroutes_per_beat = 2
+const sendings_per_beat = 8
+
+// What the planner remembers about a house. The numbers are the beats at which it last tried to
+// find the house a better way, and to send it off.
+data Note { snag: Snag? = none, rerouted: Int = -1, offered: Int = 0 }
+
+// `queue` has the houses that are still to be offered a lot in this round, with the next one last.
+pub type Planner { notes: List<Note>, pub readonly turns: List<Turn>, queue: List<Int> = [] }
+
+pub fn Planner.new(place: Town) -> Planner {
+  Planner { notes: List.filled(place.houses.size, Note {}), turns: order.turns(place) }
+}
+
+// Why the house got no lot when it was last tried.
+pub fn Planner.snag(self, id: Int) -> Snag? { @notes[id].snag }
+
+pub fn Planner.work(edit self, edit place: Town) {
+  for _ in 0..searches_per_beat { @allot_next(edit place) }
+  @reroute_some(edit place)
+  @turns = order.turns(place)
+  @send_some(edit place)
+}
+
+pub fn waiting_houses(place: Town) -> List<Int> {
+  List.filled_by(place.houses.size, id => id).filter(id => place.houses[id].is_waiting())
+}
+
+// Wide houses come first, since they're the hardest to place, and so do those near the river.
+fn urgency(one: House) -> Int { 4 * one.width - one.rest().x }
+
+fn Planner.allot_next(edit self, edit place: Town) {
+  if @queue.is_empty() {
+    lotless = waiting_houses(place).filter(id => place.houses[id].way is none)
+    @queue = lotless.sorted_by(id => urgency(place.houses[id]))
+  }
+
+  id = @queue.pop() else return
+  if place.houses[id].way is not none { return }
+  match allot.find_lot(place, id) {
+    :way(way) => if place.keep_way(id, way) { @notes[id].snag = none }
+    :snag(snag) => {
+      @notes[id].snag = snag
+
+      // The house that's in the way jumps the queue, and then this one has another try.
+      if snag is :behind(other) and @queue.find(other) is some(position) {
+        _ = @queue.remove(position)
+        @queue.extend([id, other])
+      }
+    }
+  }
+}
+
+fn Planner.reroute_some(edit self, edit place: Town) {
+  blocked = waiting_houses(place).filter(id => not @turns[id].behind.is_empty())
+  for id in first_few(blocked.sorted_by(id => @notes[id].rerouted), reroutes_per_beat) {
+    @notes[id].rerouted = place.now
+    haul.reroute(edit place, id)
+  }
+}
+
+// Houses take turns, but those that free the most others get more of them.
+fn Planner.send_some(edit self, edit place: Town) {
+  ready =
+    waiting_houses(place).filter(id => place.houses[id].way is not none and @turns[id].has_come())
+  for id in first_few(
+    ready.sorted_by(id => @notes[id].offered - @turns[id].weight / 8),
+    sendings_per_beat,
+  ) {
+    @notes[id].offered = place.now
+    haul.send_home(edit place, id)
+  }
+}
+
+fn first_few(ids: [Int], count: Int) -> List<Int> { ids[..min(count, ids.size)] }

@@ -1,0 +1,37 @@
+import ../rules/sketch { town_of }
+import ../rules/spot { Spot }
+
+// Runs for a while, and returns the houses in the order that they got home.
+fn run(edit place: Town, edit boss: Planner) -> List<Int> {
+  var arrivals = List<Int>()
+  for _ in 0..200 {
+    boss.work(edit place)
+    place.tick()
+    for id, one in place.houses {
+      if one.is_home() and not arrivals.has(id) { arrivals.push(id) }
+    }
+  }
+
+  arrivals
+}
+
+test "a tight lane is emptied from its mouth, and a tight street is filled from its far end" {
+  var place = town_of(["", " 8 8 8     o o o", " -+-+-+-+-+-+-+-"]), boss = Planner(place)
+  expect run(edit place, edit boss) == [2, 1, 0]
+  expect place.houses.map(one => Int(one.rest().x)) == [11, 13, 15]
+}
+
+test "a wide house moves once its corner is widened" {
+  var place = town_of(["", " 8   o", " -+-x-"]), boss = Planner(place)
+  expect run(edit place, edit boss) == []
+  expect boss.snag(0) == :corner(Spot { x: 4, y: 2 })
+  expect place.set_ground(Spot { x: 4, y: 2 }, :wide_corner)
+  expect run(edit place, edit boss) == [0]
+  expect boss.snag(0) is none
+}
+
+test "with too few lots, the rest of the houses stay where they are" {
+  var place = town_of(["", " 5 5   o", " -+-+-+-"]), boss = Planner(place)
+  expect run(edit place, edit boss) == [0]
+  expect boss.snag(1) == :no_lot and place.houses[1].place == :lot(Spot { x: 3, y: 1 })
+}
