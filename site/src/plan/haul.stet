@@ -14,6 +14,38 @@ pub fn send_home(edit place: Town, id: Int) -> ignorable Bool {
   send(edit place, id, way, [end_of(way)])
 }
 
+// `no_bay` means that the house could get out, but has no bay where it would be in nobody's way.
+pub type Parking = sent | boxed_in | no_bay | busy
+
+// Sends a house to the nearest bay from which it can still reach its lot.
+pub fn park(edit place: Town, id: Int) -> Parking {
+  (lots, load) = (Chart.of(place), Load.of(place, id))
+  paths = search.explore(place.houses[id].rest(), at => {
+    if place.land.at(at) == :parking and not lots.standing.has(at) { return 0 }
+    is_open = place.land.at(at).room >= load.width and lots.standing.pinching(at, load).is_empty()
+    if is_open { 0 } else { none }
+  })
+
+  for bay in paths.reached.filter(at => place.land.at(at) == :parking) {
+    parked = House { width: load.width, place: :lot(bay), has_moved: true }
+    if is_in_the_way(place, id, parked) { continue }
+    onward = way_from(place, id, bay)
+    if onward is none and place.houses[id].way is not none { continue }
+    route = paths.route_to(bay) else continue
+    return if send(edit place, id, route, onward) { :sent } else { :busy }
+  }
+
+  if paths.reached.any(at => place.land.at(at) == :road) { :no_bay } else { :boxed_in }
+}
+
+fn is_in_the_way(place: Town, id: Int, parked: House) -> Bool {
+  for other_id, other in place.houses {
+    if other_id != id and parked.cuts_off(other) { return true }
+  }
+
+  false
+}
+
 fn send(edit place: Town, id: Int, route: Route, onward: Route?) -> Bool {
   trailer = free_trailer(place) else return false
   for wait in 0..=longest_wait {

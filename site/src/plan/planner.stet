@@ -11,8 +11,14 @@ const reroutes_per_beat = 2
 const sendings_per_beat = 8
 
 // What the planner remembers about a house. The numbers are the beats at which it last tried to
-// find the house a better way, and to send it off.
-data Note { snag: Snag? = none, rerouted: Int = -1, offered: Int = 0 }
+// find the house a better way, to send it home, and to park it.
+data Note {
+  snag: Snag? = none,
+  lacks_bay: Bool = false,
+  rerouted: Int = -1,
+  offered: Int = 0,
+  parked: Int = -1,
+}
 
 // `queue` has the houses that are still to be offered a lot in this round, with the next one last.
 pub type Planner { notes: List<Note>, pub readonly turns: List<Turn>, queue: List<Int> = [] }
@@ -29,6 +35,7 @@ pub fn Planner.work(edit self, edit place: Town) {
   @reroute_some(edit place)
   @turns = order.turns(place)
   @send_some(edit place)
+  @park_one(edit place)
 }
 
 pub fn waiting_houses(place: Town) -> List<Int> {
@@ -79,6 +86,24 @@ fn Planner.send_some(edit self, edit place: Town) {
     @notes[id].offered = place.now
     haul.send_home(edit place, id)
   }
+}
+
+// A house is parked if it can't go home yet, and others are waiting for it to get out of their way.
+fn Planner.should_park(self, place: Town, id: Int) -> Bool {
+  one = place.houses[id]
+  is_held = one.way is none or not @turns[id].after.is_empty()
+  not one.has_moved and is_held and @turns[id].behind.is_empty() and @turns[id].blocks > 0
+}
+
+pub fn Planner.wants_bay(self, place: Town, id: Int) -> Bool {
+  @notes[id].lacks_bay and @should_park(place, id)
+}
+
+fn Planner.park_one(edit self, edit place: Town) {
+  wanting = waiting_houses(place).filter(id => @should_park(place, id))
+  next = wanting.min_by(id => @notes[id].parked) else return
+  @notes[next].parked = place.now
+  @notes[next].lacks_bay = haul.park(edit place, next) == :no_bay
 }
 
 fn first_few(ids: [Int], count: Int) -> List<Int> { ids[..min(count, ids.size)] }

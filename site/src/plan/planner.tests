@@ -35,3 +35,24 @@ test "with too few lots, the rest of the houses stay where they are" {
   expect run(edit place, edit boss) == [0]
   expect boss.snag(1) == :no_lot and place.houses[1].place == :lot(Spot { x: 3, y: 1 })
 }
+
+// The house at the back has to arrive first, and the one at the mouth has to leave first.
+fn knot() -> Town {
+  town_of(["", " 9 8         o o", " -+-+=====+-+-+-", "      |", "      +", "      |"])
+}
+
+test "a parking bay undoes a knot" {
+  var place = knot(), boss = Planner(place)
+  expect run(edit place, edit boss) == []
+  expect boss.turns[0].behind == [1] and boss.turns[1].after == [0]
+  expect boss.wants_bay(place, 1) and not boss.wants_bay(place, 0)
+  expect place.set_ground(Spot { x: 7, y: 5 }, :parking)
+  expect run(edit place, edit boss) == [0, 1]
+}
+
+test "a bay isn't used if a house there would cut off another" {
+  var place = knot(), boss = Planner(place)
+  expect place.set_ground(Spot { x: 7, y: 1 }, :parking)
+  expect run(edit place, edit boss) == []
+  expect boss.wants_bay(place, 1) and not place.houses[1].has_moved
+}
