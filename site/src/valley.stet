@@ -1,6 +1,7 @@
 // Makes a valley from a seed. From west to east it has the river, the old town, the fields with
 // three roads across them, and the new ground.
 import random { Rng }
+import ./plan/search
 import ./rules/land { Land }
 import ./rules/spot { Spot, Width }
 import ./rules/town { Town }
@@ -11,16 +12,20 @@ pub const east_road = 58
 pub const middle_row = 24
 
 pub table Kind | width: Width | share: F64 | title: Str {
-  cottage      | 5            | 28.0       | "cottage"
-  bungalow     | 6            | 30.0       | "bungalow"
-  townhouse    | 7            | 23.0       | "townhouse"
-  villa        | 8            | 14.0       | "villa"
-  manor        | 9            | 5.0        | "manor"
+  cottage      | 5            | 22.0       | "cottage"
+  bungalow     | 6            | 26.0       | "bungalow"
+  townhouse    | 7            | 27.0       | "townhouse"
+  villa        | 8            | 17.0       | "villa"
+  manor        | 9            | 8.0        | "manor"
   hall         | 10           | 0.0        | "hall"
 }
 
 // The widest buildings aren't left to chance. They're the first houses of every town.
 pub const landmarks: List<Text> = ["The church", "The town hall", "The school"]
+const landmark_sites = [Spot { x: 21, y: 23 }, Spot { x: 25, y: 9 }, Spot { x: 29, y: 39 }]
+
+// The river will never get as far as the fields.
+pub fn is_safe(at: Spot) -> Bool { at.x > west_road }
 
 pub fn is_new_ground(at: Spot) -> Bool { at.x > east_road }
 
@@ -28,20 +33,46 @@ pub fn found_town(edit rng: Rng) -> Town {
   var ground = Land()
   flood(edit ground, edit rng)
   lay_roads(edit ground, edit rng)
-  var plots = old_plots(ground, edit rng)
+  plots = old_plots(ground, edit rng)
   lay_old_lanes(edit ground, Set.of(plots), edit rng)
 
   var founded = Town(ground)
-  plots.retain(at => has_frontage(founded.land, at))
-  rng.shuffle(edit plots)
-  for k, at in plots {
-    width = if k < landmarks.size { Kind.hall.width } else { any_width(edit rng) }
+  for (at, width) in old_houses(founded.land, plots, edit rng) {
     if not founded.set_ground(at, :old_lot) or not founded.build(at, width) {
       panic("an old house didn't fit its plot")
     }
   }
 
   founded
+}
+
+// Where each house stands and how wide it is, with the landmarks first. Widths are chosen from the
+// back of the town forward, so that each house can get past all that were chosen before it. Then
+// the town can always be emptied in the opposite order, once its corners are widened.
+fn old_houses(ground: Land, plots: [Spot], edit rng: Rng) -> List<(Spot, Width)> {
+  paths = search.explore(Spot { x: west_road, y: middle_row }, at => {
+    if ground.at(at) == :road { return 0 }
+    if ground.at(at).is_lane() or plots.has(at) { 5 } else { none }
+  })
+
+  served = paths.reached.filter(at => at.is_plot())
+  sites = landmark_sites.filter_map(site => served.min_by(at => at.steps_to(site)))
+  var widths = Map.of(sites, at => (at, Kind.hall.width)), chosen = Set<Spot>()
+  for at in served.reversed() {
+    route = paths.route_to(at) else continue
+    passed = route.flat_map(step => step.around()).filter(near => chosen.has(near))
+    room = 2 * spot.meters_per_step - (passed.filter_map(near => widths.get(near)).max() else 5)
+    if sites.has(at) {
+      // A landmark gets a green in place of the houses that would box it in.
+      widths.retain((near, _) => sites.has(near) or not passed.has(near))
+    } else if Width.of(min(any_width(edit rng), room)) is some(width) {
+      widths[at] = width
+    }
+
+    chosen.add(at)
+  }
+
+  widths.map((at, width) => (at, width))
 }
 
 fn any_width(edit rng: Rng) -> Width {

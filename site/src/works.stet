@@ -37,10 +37,8 @@ fn paving(map: Land, line: [Spot], ground: Ground) -> Map<Spot, Ground> {
 fn street_changes(map: Land, line: [Spot]) -> Map<Spot, Ground> {
   var changes = paving(map, line, :street)
   for i, at in line {
-    if not changes.has(at) { continue }
-    if 0 < i < line.size - 1 and line[i - 1].spacing(line[i + 1]) == 1 {
-      changes[at] = :tight_corner
-    }
+    is_bend = 0 < i < line.size - 1 and line[i - 1].spacing(line[i + 1]) == 1
+    if is_bend and changes.has(at) { changes[at] = :tight_corner }
 
     for plot in at.beside() {
       if suits_a_lot(map, plot) { changes[plot] = :new_lot }
@@ -54,13 +52,13 @@ fn street_changes(map: Land, line: [Spot]) -> Map<Spot, Ground> {
 pub fn suits_a_lot(map: Land, at: Spot) -> Bool {
   at.is_plot()
     and map.at(at) == :field
-    and valley.is_new_ground(at)
+    and valley.is_safe(at)
     and not at.around().any(near => map.at(near) == :road)
 }
 
 // A bay comes with a track to the nearest lane. It has to be on safe ground, outside the old town.
 fn bay_changes(map: Land, plot: Spot) -> Map<Spot, Ground>? {
-  if not plot.is_plot() or map.at(plot) != :field or plot.x < valley.west_road { return none }
+  if not plot.is_plot() or map.at(plot) != :field or not valley.is_safe(plot) { return none }
   paths = search.explore(plot, at => if map.at(at) == :water { none } else { 0 })
   track = try paths.route_to(try paths.reached.first_where(at => map.at(at).is_lane()))
   var changes = paving(map, track, :street)

@@ -13,8 +13,9 @@ test "a street has lots on both sides, except beside a road" {
   expect not Work.street(line(60, 4, 66, 4)).carry_out(edit place)
 }
 
-test "only the new ground gets lots" {
-  expect not Work.street(line(10, 4, 58, 4)).changes(Land()).values().has(:new_lot)
+test "no lot is staked in the old town" {
+  expect not Work.street(line(10, 4, 36, 4)).changes(Land()).values().has(:new_lot)
+  expect Work.street(line(10, 4, 38, 4)).changes(Land()).values().has(:new_lot)
 }
 
 test "a street's bend is tight until it's widened" {
@@ -34,4 +35,12 @@ test "a bay is joined to the nearest lane, and can't be in the old town" {
   expect Work.bay(Spot { x: 51, y: 13 }).carry_out(edit place)
   expect place.land.spots_of(:parking) == [Spot { x: 51, y: 13 }]
   expect place.land.spots_of(:street) == line(50, 11, 50, 13)
+}
+
+test "a street along a bay's track stakes lots beside it" {
+  var place = Town(Land())
+  Work.road(line(30, 10, 50, 10)).carry_out(edit place)
+  Work.bay(Spot { x: 51, y: 13 }).carry_out(edit place)
+  expect Work.street(line(50, 10, 50, 13)).carry_out(edit place)
+  expect place.land.spots_of(:new_lot) == [Spot { x: 49, y: 13 }]
 }

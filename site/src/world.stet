@@ -1,13 +1,62 @@
 // Everything that goes on in the valley. It has no part on the GPU, so it outlasts losing that.
 import random { Rng }
+import ./plan/planner { Planner }
+import ./rules/house { Part }
 import ./rules/town { Town }
+import ./surveyor
 import ./valley
+import ./works { Work }
 
-pub type World { pub readonly town: Town, pub readonly seconds: F64 = 0.0, rng: Rng }
+pub const beats_per_second = 2.5
 
-pub fn World.new(seed: Int) -> World {
-  var rng = random.new(seed)
-  World { town: valley.found_town(edit rng), rng }
+// The surveyor does one work in this many beats, and stands back for longer after the player's.
+const surveyor_pace = 8
+const surveyor_patience = 50
+
+pub type World {
+  pub readonly town: Town,
+  pub readonly planner: Planner,
+  pub readonly seconds: F64 = 0.0,
+  pub has_surveyor: Bool = true,
+  surveyor_due: Int = surveyor_patience,
+  rng: Rng,
 }
 
-pub fn World.advance(edit self, seconds: F64) { @seconds += seconds }
+// A valley starts with three streets and a bay, so that houses are rolling from the first seconds.
+pub fn World.new(seed: Int) -> World {
+  var rng = random.new(seed), place = valley.found_town(edit rng)
+  for _ in 0..3 {
+    if surveyor.new_street(place, edit rng) is some(work) { work.carry_out(edit place) }
+  }
+
+  if surveyor.new_bay(place.land, edit rng) is some(work) { work.carry_out(edit place) }
+  World { planner: Planner(place), town: place, rng }
+}
+
+pub fn World.advance(edit self, seconds: F64) {
+  @seconds += seconds
+  while F64(@town.now + 1) <= @beats() { @beat() }
+}
+
+pub fn World.beats(self) -> F64 { @seconds * beats_per_second }
+
+pub fn World.part_of_beat(self) -> Part {
+  ((@beats() - F64(@town.now)) * 100.0).to_int_clamped(0, 100)
+}
+
+pub fn World.is_done(self) -> Bool { @town.houses.all(one => one.is_home()) }
+
+// Carries out one of the player's works. Returns false if there was nothing to do.
+pub fn World.order(edit self, work: Work) -> Bool {
+  @surveyor_due = @town.now + surveyor_patience
+  work.carry_out(edit @town)
+}
+
+fn World.beat(edit self) {
+  @town.tick()
+  @planner.work(edit @town)
+  if @has_surveyor and @town.now >= @surveyor_due {
+    @surveyor_due = @town.now + surveyor_pace
+    if surveyor.propose(@town, @planner, edit @rng) is some(work) { work.carry_out(edit @town) }
+  }
+}

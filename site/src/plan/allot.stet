@@ -14,9 +14,6 @@ pub type Offer = way(Route) | snag(Snag)
 
 const widening_toll = 400
 
-// A house this wide needs an empty street, so it gets its lot ahead of the houses that box it in.
-const very_wide = 9
-
 pub fn find_lot(place: Town, id: Int) -> Offer {
   (lots, load) = (Chart.of(place), Load.of(place, id))
   paths = search.explore(place.houses[id].rest(), at => toll_at(place, lots, at, load))
@@ -28,8 +25,8 @@ pub fn find_lot(place: Town, id: Int) -> Offer {
       return :snag(:corner(corner))
     }
 
-    lotless = lots.standing.along(way, load).first_where(other => place.houses[other].way is none)
-    if lotless is some(other) and load.width < very_wide { return :snag(:behind(other)) }
+    lotless = lots.standing.along(way, load).last_where(other => place.houses[other].way is none)
+    if lotless is some(other) { return :snag(:behind(other)) }
     return :way(way)
   }
 

@@ -49,7 +49,7 @@ fn is_in_the_way(place: Town, id: Int, parked: House) -> Bool {
 fn send(edit place: Town, id: Int, route: Route, onward: Route?) -> Bool {
   trailer = free_trailer(place) else return false
   for wait in 0..=longest_wait {
-    trip = Trip { trailer, route, departs: place.now + jacking_beats + wait }
+    trip = Trip { trailer, route: copy route, departs: place.now + jacking_beats + wait }
     loaded = House { width: place.houses[id].width, place: :trailer(trip) }
     if place.houses.all(other => other.trailer() is none or stay_clear(loaded, other, place.now)) {
       return place.send(id, trip, onward)

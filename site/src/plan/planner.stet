@@ -5,6 +5,7 @@ import ../rules/town { Town }
 import ./allot { Snag }
 import ./haul
 import ./order { Turn }
+import ../rules/spot { Spot }
 
 const searches_per_beat = 4
 const reroutes_per_beat = 2
@@ -20,8 +21,14 @@ data Note {
   parked: Int = -1,
 }
 
-// `queue` has the houses that are still to be offered a lot in this round, with the next one last.
-pub type Planner { notes: List<Note>, pub readonly turns: List<Turn>, queue: List<Int> = [] }
+// `queue` has the houses that are still to be offered a lot in this round, and `stack` has those
+// that come before any of them. In both, the next one is last.
+pub type Planner {
+  notes: List<Note>,
+  pub readonly turns: List<Turn>,
+  queue: List<Int> = [],
+  stack: List<Int> = [],
+}
 
 pub fn Planner.new(place: Town) -> Planner {
   Planner { notes: List.filled(place.houses.size, Note {}), turns: order.turns(place) }
@@ -29,6 +36,16 @@ pub fn Planner.new(place: Town) -> Planner {
 
 // Why the house got no lot when it was last tried.
 pub fn Planner.snag(self, id: Int) -> Snag? { @notes[id].snag }
+
+// The tight corners that houses are waiting on.
+pub fn Planner.wanted_corners(self, place: Town) -> Set<Spot> {
+  var corners = Set<Spot>()
+  for note in @notes {
+    if note.snag is some(:corner(at)) and place.land.at(at) == :tight_corner { corners.add(at) }
+  }
+
+  corners
+}
 
 pub fn Planner.work(edit self, edit place: Town) {
   for _ in 0..searches_per_beat { @allot_next(edit place) }
@@ -46,12 +63,12 @@ pub fn waiting_houses(place: Town) -> List<Int> {
 fn urgency(one: House) -> Int { 4 * one.width - one.rest().x }
 
 fn Planner.allot_next(edit self, edit place: Town) {
-  if @queue.is_empty() {
+  if @queue.is_empty() and @stack.is_empty() {
     lotless = waiting_houses(place).filter(id => place.houses[id].way is none)
     @queue = lotless.sorted_by(id => urgency(place.houses[id]))
   }
 
-  id = @queue.pop() else return
+  id = @stack.pop() else @queue.pop() else return
   if place.houses[id].way is not none { return }
   match allot.find_lot(place, id) {
     :way(way) => if place.keep_way(id, way) { @notes[id].snag = none }
@@ -61,7 +78,7 @@ fn Planner.allot_next(edit self, edit place: Town) {
       // The house that's in the way jumps the queue, and then this one has another try.
       if snag is :behind(other) and @queue.find(other) is some(position) {
         _ = @queue.remove(position)
-        @queue.extend([id, other])
+        @stack.extend([id, other])
       }
     }
   }

@@ -1,5 +1,4 @@
-import ../rules/sketch { town_of }
-import ../rules/spot { Spot }
+import ../rules/sketch { along_lane, town_of }
 
 // Runs for a while, and returns the houses in the order that they got home.
 fn run(edit place: Town, edit boss: Planner) -> List<Int> {
@@ -38,7 +37,10 @@ test "with too few lots, the rest of the houses stay where they are" {
 
 // The house at the back has to arrive first, and the one at the mouth has to leave first.
 fn knot() -> Town {
-  town_of(["", " 9 8         o o", " -+-+=====+-+-+-", "      |", "      +", "      |"])
+  var place = town_of(["", " 9 8         o o", " -+-+=====+-+-+-", "      |", "      +", "      |"])
+  expect place.keep_way(0, along_lane((1, 1), (15, 1)))
+  expect place.keep_way(1, along_lane((3, 1), (13, 1)))
+  place
 }
 
 test "a parking bay undoes a knot" {
@@ -55,4 +57,9 @@ test "a bay isn't used if a house there would cut off another" {
   expect place.set_ground(Spot { x: 7, y: 1 }, :parking)
   expect run(edit place, edit boss) == []
   expect boss.wants_bay(place, 1) and not place.houses[1].has_moved
+}
+
+test "two houses that block each other don't hold up the rest" {
+  var place = town_of(["", " 8   5 o", " -+-+-+-", " 8"]), boss = Planner(place)
+  expect run(edit place, edit boss) == [1]
 }

@@ -1,0 +1,118 @@
+// The town's surveyor, who proposes the works that a player might, so that the move goes on while
+// nobody is playing.
+import random { Rng }
+import ./plan/chart { Chart, Load }
+import ./plan/planner { Planner, waiting_houses }
+import ./plan/search
+import ./rules/land { Land }
+import ./rules/spot { Spot }
+import ./rules/town { Town }
+import ./valley
+import ./works { Work }
+
+// A street is laid when fewer houses than this have a lot to go to, or could be given one.
+const backlog = 50
+
+// Bays are only added while fewer trailers than this are out.
+const light_traffic = 25
+
+const paving_toll = 30
+const farmland_toll = 600
+
+pub fn propose(place: Town, boss: Planner, edit rng: Rng) -> Work? {
+  if is_short_of_lots(place) and new_street(place, edit rng) is some(work) { return work }
+
+  waiting = waiting_houses(place)
+  rolling = place.houses.count(one => one.trailer() is not none)
+  var ideas = List<Work?>()
+  for corner in boss.wanted_corners(place) { ideas.push(Work.widening(corner)) }
+  if rolling < light_traffic and waiting.any(id => boss.wants_bay(place, id)) {
+    ideas.push(new_bay(place.land, edit rng))
+  }
+
+  stuck = waiting.filter(id => rolling == 0 or (boss.snag(id) == :no_lot and free_lots(place) > 0))
+  for id in rng.sample(stuck, 2) { ideas.push(way_through(place, id)) }
+  rng.choice(ideas.filter_map(idea => idea))
+}
+
+fn free_lots(place: Town) -> Int {
+  place.land.spots_of(:new_lot).size - place.houses.count(one => one.way is not none)
+}
+
+fn is_short_of_lots(place: Town) -> Bool {
+  queued = place.houses.count(one => one.is_waiting() and one.way is not none)
+  lotless = place.houses.count(one => one.way is none)
+
+  // Some free lots are ones that nothing can reach, so they count for half.
+  free_lots(place) / 2 < min(lotless, backlog - queued)
+}
+
+// The best of some streets that branch off at random, from corners that a 7 m house can still
+// reach.
+pub fn new_street(place: Town, edit rng: Rng) -> Work? {
+  (lots, load, map) = (Chart.of(place), Load { id: -1, width: 7 }, place.land)
+  open = search.explore(Spot { x: valley.east_road, y: valley.middle_row }, at => {
+    if at.x < valley.east_road or not map.at(at).is_lane() { return none }
+    if lots.standing.pinching(at, load).size + lots.promised.pinching(at, load).size == 0 {
+      0
+    } else {
+      none
+    }
+  })
+
+  starts = open.reached.filter(at => at.is_corner())
+  var best: Work? = none, best_score = 0
+  for _ in 0..120 {
+    start = try rng.choice(starts)
+    ((dx, dy), steps) = (spot.directions[rng.below(4)], 4 + 2 * rng.below(10))
+    line = start.line_to(Spot.at(start.x + dx * steps, start.y + dy * steps) else continue)
+    if not valley.is_new_ground(line[steps]) { continue }
+    staked = Work.street(line).changes(map).count((_, ground) => ground == :new_lot)
+
+    // A wide house can't pass the houses in one street to get to another, so roads are better.
+    score = (staked * 5 - steps * 2) * if map.at(start) == :road { 3 } else { 1 }
+    if score > best_score { (best, best_score) = (Work.street(line), score) }
+  }
+
+  best
+}
+
+// A bay in the fields, on a short track of its own, where no passing house can be pinched.
+pub fn new_bay(map: Land, edit rng: Rng) -> Work? {
+  roads = map.spots_of(:road)
+  plots =
+    map.spots_of(:field).filter(at => at.is_plot() and valley.west_road < at.x < valley.east_road)
+  secluded = plots.filter(
+    at => at.around().all(near => map.at(near) == :field)
+      and roads.any(road => road.steps_to(at) == 3)
+  )
+  Work.bay(try rng.choice(secluded))
+}
+
+// The first work on the cheapest path that would take a house to a lot today, if the fields could
+// be paved. That frees two houses that block each other, or one that no street has room for.
+fn way_through(place: Town, id: Int) -> Work? {
+  (lots, load, map) = (Chart.of(place), Load.of(place, id), place.land)
+  paths = search.explore(place.houses[id].rest(), at => {
+    if at.is_plot() {
+      return if would_do(place, lots, id, at) { 0 } else { none }
+    }
+
+    if map.at(at) == :water or not lots.standing.pinching(at, load).is_empty() { return none }
+    20 * lots.delaying_toll(at, load) + if map.at(at).room < load.width { paving_toll } else { 0 }
+  })
+
+  route = try paths.route_to(try paths.reached[1..].first_where(at => at.is_plot()))
+  if route.first_where(at => 0 < map.at(at).room < load.width) is some(corner) {
+    return Work.widening(corner)
+  }
+
+  if route.any(at => map.at(at) == :field) { Work.street(route[1..route.size - 1]) } else { none }
+}
+
+fn would_do(place: Town, lots: Chart, id: Int, plot: Spot) -> Bool {
+  if place.houses[id].lot() is some(lot) { return plot == lot }
+  is_free =
+    place.land.at(plot) == :new_lot and not lots.standing.has(plot) and not lots.promised.has(plot)
+  is_free or works.suits_a_lot(place.land, plot)
+}
