@@ -24,7 +24,7 @@ task find_gpu {
 task play {
   run while @has_gpu == true and @screen is some(canvas)
 
-  picture = Scene(game.valley)
+  var picture = Scene(game.valley)
   var last_frame = await Window.next_frame()
   loop {
     now = await Window.next_frame()
@@ -34,6 +34,7 @@ task play {
     last_frame = now
     graphics.resize_to_display(canvas)
     game.resize(F64(canvas.client_width), F64(canvas.client_height))
+    picture.follow(game.valley)
     picture.draw(canvas, game.valley, game.eye)
   }
 }

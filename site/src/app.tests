@@ -1,9 +1,11 @@
-import test_tabs { open_tab }
+import test_tabs { open_tab, wait }
 import ./rules/spot { Spot }
 import ./viewer { color_near, has_roof_for, is_gray, is_green, is_sandy, open_valley, redraw }
 import ./world { World }
 
 with test_tabs
+
+const origin = Spot { x: 0, y: 0 }
 
 test "the first screen shows the valley" {
   set_time_limit(2m)
@@ -26,4 +28,32 @@ test "the first screen shows the valley" {
 
 test "a browser with no GPU is told so" {
   expect open_tab("/").is_visible("This page needs WebGPU.")
+}
+
+test "houses roll across the fields behind tractors, and leave their foundations" {
+  set_time_limit(2m)
+  tab = open_valley()
+  wait(40s)
+  redraw(tab)
+
+  // This is a second world, which has been running for as long as the page's.
+  var twin = World(1)
+  twin.advance(40.5)
+  crossing = twin.town.houses.filter(one => 38 < one.spot_at(twin.town.now).x < 56)
+  expect crossing.size >= 5
+  for one in crossing {
+    (x, y) = one.center_at(twin.town.now, twin.part_of_beat())
+    (east, south) = (F64(x) / 100.0, F64(y) / 100.0)
+    expect has_roof_for(color_near(tab, origin, east: east + 0.7, south: south - 2.2), one.width)
+    if one.spot_at(twin.town.now + 3).x == one.spot_at(twin.town.now).x + 3 {
+      hood = color_near(tab, origin, east: east + F64(one.width) / 2.0 + 4.8, south: south)
+      expect hood.r > 200 and hood.b < 90
+    }
+  }
+
+  id = twin.town.houses.find_where(one => one.is_home()) else panic("none home")
+  settled = twin.town.houses[id]
+  expect has_roof_for(color_near(tab, settled.rest(), east: 0.7, south: -1.2), settled.width)
+  cellar = color_near(tab, twin.history.stories[id].old_lot)
+  expect 140 > cellar.r > cellar.g > cellar.b > 45
 }

@@ -13,11 +13,11 @@ import ./works { Work }
 // A street is laid when fewer houses than this have a lot to go to, or could be given one.
 const backlog = 50
 
-// Bays are only added while fewer trailers than this are out.
+// Bays, and lanes for single houses, are only added while fewer trailers than this are out.
 const light_traffic = 25
 
 const paving_toll = 30
-const farmland_toll = 600
+const farmland_toll = 3000
 
 pub fn propose(place: Town, boss: Planner, edit rng: Rng) -> Work? {
   if is_short_of_lots(place) and new_street(place, edit rng) is some(work) { return work }
@@ -30,7 +30,8 @@ pub fn propose(place: Town, boss: Planner, edit rng: Rng) -> Work? {
     ideas.push(new_bay(place.land, edit rng))
   }
 
-  stuck = waiting.filter(id => rolling == 0 or (boss.snag(id) == :no_lot and free_lots(place) > 0))
+  stuck =
+    waiting.filter(id => rolling == 0 or (boss.snag(id) == :no_lot and rolling < light_traffic))
   for id in rng.sample(stuck, 2) { ideas.push(way_through(place, id)) }
   rng.choice(ideas.filter_map(idea => idea))
 }
@@ -94,8 +95,9 @@ pub fn new_bay(map: Land, edit rng: Rng) -> Work? {
 fn way_through(place: Town, id: Int) -> Work? {
   (lots, load, map) = (Chart.of(place), Load.of(place, id), place.land)
   paths = search.explore(place.houses[id].rest(), at => {
+    if at.is_plot() and not would_do(place, lots, id, at) { return none }
     if at.is_plot() {
-      return if would_do(place, lots, id, at) { 0 } else { none }
+      return if valley.is_new_ground(at) { 0 } else { farmland_toll }
     }
 
     if map.at(at) == :water or not lots.standing.pinching(at, load).is_empty() { return none }

@@ -1,5 +1,6 @@
 // Everything that goes on in the valley. It has no part on the GPU, so it outlasts losing that.
 import random { Rng }
+import ./history { History }
 import ./plan/planner { Planner }
 import ./rules/house { Part }
 import ./rules/town { Town }
@@ -16,6 +17,7 @@ const surveyor_patience = 50
 pub type World {
   pub readonly town: Town,
   pub readonly planner: Planner,
+  pub readonly history: History,
   pub readonly seconds: F64 = 0.0,
   pub has_surveyor: Bool = true,
   surveyor_due: Int = surveyor_patience,
@@ -30,7 +32,7 @@ pub fn World.new(seed: Int) -> World {
   }
 
   if surveyor.new_bay(place.land, edit rng) is some(work) { work.carry_out(edit place) }
-  World { planner: Planner(place), town: place, rng }
+  World { planner: Planner(place), history: History(place), town: place, rng }
 }
 
 pub fn World.advance(edit self, seconds: F64) {
@@ -55,6 +57,7 @@ pub fn World.order(edit self, work: Work) -> Bool {
 fn World.beat(edit self) {
   @town.tick()
   @planner.work(edit @town)
+  @history.follow(@town, @seconds)
   if @has_surveyor and @town.now >= @surveyor_due {
     @surveyor_due = @town.now + surveyor_pace
     if surveyor.propose(@town, @planner, edit @rng) is some(work) { work.carry_out(edit @town) }

@@ -2,9 +2,11 @@
 import browser
 import gpu { Buffer }
 import graphics { Frame, RenderPass }
-import shading { black, vec2 }
-import ../camera { Camera, meters }
+import shading { black }
+import ../camera { Camera }
+import ../rules/land { Land }
 import ../world { World }
+import ./cast
 import ./ground
 import ./houses { Figure }
 import ./lanes { Tile }
@@ -12,27 +14,48 @@ import ./lots { Lot }
 import ./paint { Look }
 import ./trees { Tree }
 
-// What seldom changes, and so is kept on the GPU from frame to frame.
-pub type Scene { tiles: Buffer<Tile>, lots: Buffer<Lot>, trees: Buffer<Tree> }
+// What seldom changes, and so is kept on the GPU from frame to frame. It shows `land` at `beat`.
+pub type Scene {
+  land: Land,
+  beat: Int,
+  tiles: Buffer<Tile>,
+  lots: Buffer<Lot>,
+  trees: Buffer<Tree>,
+  woods: List<Tree>,
+}
 
 pub fn Scene.new(valley: World) -> Scene {
-  map = valley.town.land
+  (map, woods) = (valley.town.land, trees.woods())
   Scene {
+    land: map,
+    beat: valley.town.now,
     tiles: Buffer.of(lanes.tiles(map)),
-    lots: Buffer.of(valley.town.houses.map(one => Lot.of(map, one.rest(), one.width, 1))),
-    trees: Buffer.of(trees.trees(map)),
+    lots: Buffer.of(cast.all_lots(valley)),
+    trees: Buffer.of(trees.on_map(map) + woods),
+    woods,
   }
+}
+
+pub fn Scene.follow(edit self, valley: World) {
+  map = valley.town.land
+  if map != @land or valley.town.now != @beat { @lots = Buffer.of(cast.all_lots(valley)) }
+  @beat = valley.town.now
+  if map == @land { return }
+  @land = map
+  @tiles = Buffer.of(lanes.tiles(map))
+  @trees = Buffer.of(trees.on_map(map) + @woods)
 }
 
 pub fn Scene.draw(self, canvas: HTMLCanvasElement, valley: World, eye: Camera) {
   frame = Frame.new(canvas)
   look = Look { time: F32(valley.seconds), blur: eye.shown().size.y / F32(frame.height) }
-  figures = Buffer.of(figures_in(valley))
+  figures = Buffer.of(cast.figures(valley))
   frame.render_to_screen(black, (edit pass) => {
     pass.camera = eye.shown()
     @draw_ground(edit pass, look)
     @draw_shadows(edit pass, figures, look)
     draw_all(edit pass, @trees, look)
+    draw_all(edit pass, Buffer.of(cast.rigs_out(valley)), look)
     draw_all(edit pass, figures, look)
   })
 }
@@ -65,14 +88,4 @@ fn Scene.draw_shadows(self, edit pass: RenderPass, figures: Buffer<Figure>, look
     one => one.shadow(look).quad(),
     (pixel, one) => one.shadow(look).color_at(pixel.position_2d(), look),
   )
-}
-
-// The houses, from north to south, so that nearer ones are drawn over farther ones.
-fn figures_in(valley: World) -> List<Figure> {
-  var figures = List<Figure>()
-  for id, one in valley.town.houses {
-    figures.push(Figure.of(id, one.width, meters(one.rest()), 0))
-  }
-
-  figures.sorted_by(one => one.at.y.to_int_clamped())
 }

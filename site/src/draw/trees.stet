@@ -30,8 +30,8 @@ pub Tree is Painted {
   }
 }
 
-pub fn trees(map: Land) -> List<Tree> {
-  var found = woods()
+pub fn on_map(map: Land) -> List<Tree> {
+  var found = List<Tree>()
   for at in map.spots_of(:field) {
     if at.is_plot() and random(at.index()) < likelihood(map, at) {
       quirk = random(at.index() + 7000)
@@ -39,7 +39,7 @@ pub fn trees(map: Land) -> List<Tree> {
     }
   }
 
-  found.sorted_by(tree => tree.at.y.to_int_clamped())
+  found
 }
 
 // Trees line the roads and fill the old town's gardens, but the farmers allow none in their crops.
@@ -49,7 +49,7 @@ fn likelihood(map: Land, plot: Spot) -> F32 {
   if valley.is_new_ground(plot) { 0.07 } else { 0.6 }
 }
 
-fn woods() -> List<Tree> {
+pub fn woods() -> List<Tree> {
   var found = List<Tree>()
   for k in 0..9000 {
     at = vec2(random(3 * k) * 1000 - 190, random(3 * k + 1) * 700 - 180)
@@ -61,7 +61,7 @@ fn woods() -> List<Tree> {
     }
   }
 
-  found
+  found.sorted_by(tree => tree.at.y.to_int_clamped())
 }
 
 fn Tree.crown(self) -> Vec2 { @at - vec2(0, @radius * 1.25) }

@@ -1,0 +1,20 @@
+// What has happened to each house, which the rules have no need to remember.
+import ./rules/spot { Spot }
+import ./rules/town { Town }
+
+// The times are in seconds.
+pub data Story { old_lot: Spot, left: F64? = none, got_home: F64? = none }
+
+pub type History { pub readonly stories: List<Story> }
+
+pub fn History.new(place: Town) -> History {
+  History { stories: place.houses.map(one => Story { old_lot: one.rest() }) }
+}
+
+pub fn History.follow(edit self, place: Town, seconds: F64) {
+  for id, one in place.houses {
+    edit story = @stories[id]
+    if one.has_moved and story.left is none { story.left = seconds }
+    if one.is_home() and story.got_home is none { story.got_home = seconds }
+  }
+}
