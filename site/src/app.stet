@@ -30,11 +30,12 @@ task play {
     now = await Window.next_frame()
 
     // A hidden tab gets no frames, so the gap is limited.
-    game.advance(min(now - last_frame, 250.0) / 1000.0)
+    seconds = min(now - last_frame, 250.0) / 1000.0
+    game.advance(seconds)
     last_frame = now
     graphics.resize_to_display(canvas)
     game.resize(F64(canvas.client_width), F64(canvas.client_height))
-    picture.follow(game.valley)
+    picture.follow(game.valley, seconds)
     picture.draw(canvas, game.valley, game.eye)
   }
 }

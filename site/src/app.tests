@@ -15,6 +15,9 @@ test "the first screen shows the valley" {
   expect is_sandy(color_near(tab, Spot { x: 90, y: 24 }))
   expect is_gray(color_near(tab, Spot { x: 35, y: 24 }))
 
+  water = color_near(tab, Spot { x: 2, y: 24 })
+  expect water.b > water.g > water.r + 30
+
   town = World(1).town
   for width in 5..=9 {
     one = town.houses.first_where(one => one.width == width) else panic("no such house")

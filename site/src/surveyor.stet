@@ -30,8 +30,9 @@ pub fn propose(place: Town, boss: Planner, edit rng: Rng) -> Work? {
     ideas.push(new_bay(place.land, edit rng))
   }
 
-  stuck =
-    waiting.filter(id => rolling == 0 or (boss.snag(id) == :no_lot and rolling < light_traffic))
+  stuck = waiting.filter(
+    id => rolling == 0 or (boss.snag(id) is some(:no_lot | :no_lane) and rolling < light_traffic)
+  )
   for id in rng.sample(stuck, 2) { ideas.push(way_through(place, id)) }
   rng.choice(ideas.filter_map(idea => idea))
 }

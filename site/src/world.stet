@@ -2,6 +2,7 @@
 import random { Rng }
 import ./history { History }
 import ./plan/planner { Planner }
+import ./river { River }
 import ./rules/house { Part }
 import ./rules/town { Town }
 import ./surveyor
@@ -17,6 +18,7 @@ const surveyor_patience = 50
 pub type World {
   pub readonly town: Town,
   pub readonly planner: Planner,
+  pub readonly river: River,
   pub readonly history: History,
   pub readonly seconds: F64 = 0.0,
   pub has_surveyor: Bool = true,
@@ -32,7 +34,13 @@ pub fn World.new(seed: Int) -> World {
   }
 
   if surveyor.new_bay(place.land, edit rng) is some(work) { work.carry_out(edit place) }
-  World { planner: Planner(place), history: History(place), town: place, rng }
+  World {
+    planner: Planner(place),
+    river: River(place.land),
+    history: History(place),
+    town: place,
+    rng,
+  }
 }
 
 pub fn World.advance(edit self, seconds: F64) {
@@ -57,6 +65,7 @@ pub fn World.order(edit self, work: Work) -> Bool {
 fn World.beat(edit self) {
   @town.tick()
   @planner.work(edit @town)
+  _ = @river.gnaw(edit @town, edit @rng)
   @history.follow(@town, @seconds)
   if @has_surveyor and @town.now >= @surveyor_due {
     @surveyor_due = @town.now + surveyor_pace

@@ -1,6 +1,7 @@
 // Lists what there is to draw in a world.
 import shading { saturate, sin }
 import ../motion
+import ../river
 import ../world { World }
 import ./houses { Figure }
 import ./lots { Lot }
@@ -43,7 +44,8 @@ pub fn all_lots(valley: World) -> List<Lot> {
 
     // The river is drawn over the foundations that it takes, so they crumble a little at a time.
     old_lot = Lot.of(map, story.old_lot, one.width, 1 - growth(valley, story.left))
-    found[story.old_lot] = Lot { ..old_lot, ground: :old_lot }
+    has_sandbags = not one.has_moved and river.is_on_brink(map, story.old_lot)
+    found[story.old_lot] = Lot { ..old_lot, ground: :old_lot, has_sandbags }
   }
 
   found.values()

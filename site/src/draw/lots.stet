@@ -12,13 +12,22 @@ const path = srgb(0xd9cdb0)
 const stone = srgb(0xd8d4c8)
 const cellar = srgb(0x6b533f)
 const soil = srgb(0xb39868)
+const sacking = srgb(0xf3e2b0)
 const chalk = srgb(0xfffdf2)
 const asphalt = srgb(0x4a5f8a)
 const blossoms = [srgb(0xf4778f), srgb(0xffe066), srgb(0xffffff), srgb(0xb48cf0)]
 
 // `gate` leads from the middle to the lane. `half` is half the width of the house that was here or
 // is coming, or 0 for none. `garden` goes from 0 for bare ground to 1 for a garden in full bloom.
-pub data Lot { at: Vec2, gate: Vec2, ground: Ground, half: F32, garden: F32, quirk: F32 }
+pub data Lot {
+  at: Vec2,
+  gate: Vec2,
+  ground: Ground,
+  half: F32,
+  garden: F32,
+  quirk: F32,
+  has_sandbags: Bool = false,
+}
 
 pub Lot is Painted {
   fn quad(self) -> Quad { Quad.square(@at, 7) }
@@ -37,6 +46,7 @@ pub Lot is Painted {
       }
     }
 
+    if @has_sandbags { paint_sandbags(edit coat, at) }
     coat.color
   }
 }
@@ -91,6 +101,13 @@ fn Lot.paint_pegs(self, edit coat: Paint, at: Vec2) {
   pad = box(at, @half - 0.5, @half - 0.5)
   coat.fill(pad, soil)
   coat.wash(outline(pad + 0.15, 0.3), chalk, 0.7)
+}
+
+fn paint_sandbags(edit coat: Paint, at: Vec2) {
+  in_row = vec2(at.x + 6 - at.y * at.y * 0.02, repeat(at.y, 1.9))
+  bag = max(round_box(in_row, 0.75, 0.85, 0.55), at.y.abs() - 6.6)
+  coat.fill(bag - 0.2, cellar)
+  coat.fill(bag, sacking)
 }
 
 fn Lot.paint_bay(self, edit coat: Paint, at: Vec2) {

@@ -13,6 +13,7 @@ import ./lanes { Tile }
 import ./lots { Lot }
 import ./paint { Look }
 import ./trees { Tree }
+import ./water { Banks }
 
 // What seldom changes, and so is kept on the GPU from frame to frame. It shows `land` at `beat`.
 pub type Scene {
@@ -22,6 +23,7 @@ pub type Scene {
   lots: Buffer<Lot>,
   trees: Buffer<Tree>,
   woods: List<Tree>,
+  banks: List<Banks>,
 }
 
 pub fn Scene.new(valley: World) -> Scene {
@@ -33,10 +35,13 @@ pub fn Scene.new(valley: World) -> Scene {
     lots: Buffer.of(cast.all_lots(valley)),
     trees: Buffer.of(trees.on_map(map) + woods),
     woods,
+    banks: water.banks_of(valley.river.bank),
   }
 }
 
-pub fn Scene.follow(edit self, valley: World) {
+pub fn Scene.follow(edit self, valley: World, seconds: F64) {
+  for row, goal in water.banks_of(valley.river.bank) { @banks[row].ease(goal, F32(seconds)) }
+
   map = valley.town.land
   if map != @land or valley.town.now != @beat { @lots = Buffer.of(cast.all_lots(valley)) }
   @beat = valley.town.now
@@ -64,6 +69,11 @@ fn Scene.draw_ground(self, edit pass: RenderPass, look: Look) {
   pass.fill(pixel => ground.color_at(pixel.position_2d(), look))
   draw_all(edit pass, @lots, look)
   draw_all(edit pass, @tiles, look)
+  banks = Buffer.of(@banks)
+  pass.fill_with_alpha(
+    :premultiplied,
+    pixel => water.color_at(pixel.position_2d(), banks.items(), look),
+  )
 }
 
 fn draw_all<T: paint.Painted + Plain>(edit pass: RenderPass, items: Buffer<T>, look: Look) {

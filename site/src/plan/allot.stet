@@ -6,9 +6,9 @@ import ../rules/town { Town }
 import ./chart { Chart, Load }
 import ./search
 
-// Why a house has no lot: there's none that it can reach, a corner is too tight for it, or it's
-// behind a house that has no lot either.
-pub type Snag = no_lot | corner(Spot) | behind(Int)
+// Why a house has no lot: no lane joins it to the roads, there's no lot that it can reach, a corner
+// is too tight for it, or it's behind a house that has no lot either.
+pub type Snag = no_lane | no_lot | corner(Spot) | behind(Int)
 
 pub type Offer = way(Route) | snag(Snag)
 
@@ -30,7 +30,8 @@ pub fn find_lot(place: Town, id: Int) -> Offer {
     return :way(way)
   }
 
-  :snag(:no_lot)
+  is_marooned = free.is_empty() and not paths.reached.any(at => place.land.at(at) == :road)
+  :snag(if is_marooned { :no_lane } else { :no_lot })
 }
 
 fn toll_at(place: Town, lots: Chart, at: Spot, load: Load) -> Int? {

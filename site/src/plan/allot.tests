@@ -20,3 +20,8 @@ test "two wide houses aren't given lots that face each other" {
   expect place.keep_way(1, along_lane((5, 1), (9, 1)))
   expect find_lot(place, 0) == if fits { :way(along_lane((1, 1), (9, 3))) } else { :snag(:no_lot) }
 }
+
+test "a house whose lane has fallen into the river says so" {
+  expect find_lot(town_of(["", " 5     o", " -~====="]), 0) == :snag(:no_lane)
+  expect find_lot(town_of(["", " 5", " -+====="]), 0) == :snag(:no_lot)
+}

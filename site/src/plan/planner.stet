@@ -1,5 +1,6 @@
 // Looks for an order in which to move the houses. It does a little at each beat, so that it keeps
 // up with the player's works and never holds up a frame for long.
+import ../river
 import ../rules/house { House }
 import ../rules/town { Town }
 import ./allot { Snag }
@@ -105,11 +106,12 @@ fn Planner.send_some(edit self, edit place: Town) {
   }
 }
 
-// A house is parked if it can't go home yet, and others are waiting for it to get out of their way.
+// A house is parked if it can't go home yet, and is in another's way or at the river's edge.
 fn Planner.should_park(self, place: Town, id: Int) -> Bool {
   one = place.houses[id]
+  is_pressed = @turns[id].blocks > 0 or river.is_on_brink(place.land, one.rest())
   is_held = one.way is none or not @turns[id].after.is_empty()
-  not one.has_moved and is_held and @turns[id].behind.is_empty() and @turns[id].blocks > 0
+  not one.has_moved and is_held and @turns[id].behind.is_empty() and is_pressed
 }
 
 pub fn Planner.wants_bay(self, place: Town, id: Int) -> Bool {

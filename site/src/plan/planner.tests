@@ -30,7 +30,7 @@ test "a wide house moves once its corner is widened" {
 }
 
 test "with too few lots, the rest of the houses stay where they are" {
-  var place = town_of(["", " 5 5   o", " -+-+-+-"]), boss = Planner(place)
+  var place = town_of(["", " 5 5   o", " -+-=-+-"]), boss = Planner(place)
   expect run(edit place, edit boss) == [0]
   expect boss.snag(1) == :no_lot and place.houses[1].place == :lot(Spot { x: 3, y: 1 })
 }
