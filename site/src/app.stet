@@ -2,8 +2,13 @@
 import browser
 import gpu
 import graphics
+import extra/zoomable/buttons
+import widgets/tooltips
+import ./camera { closest_zoom }
 import ./draw/scene { Scene }
 import ./game
+import ./hand
+import ./panels
 
 var screen: HTMLCanvasElement? = none
 var has_gpu: Bool? = none
@@ -41,12 +46,27 @@ task play {
 }
 
 view Page() {
-  <main>
+  <main class="light">
     <canvas
       role="img"
       aria-label="A valley, with an old town by the river in the west and new ground in the east."
       on.mount={@screen = element}
+      on.pointerdown={hand.press(event)}
+      on.pointermove={hand.move(event)}
+      on.pointerup={hand.lift(event)}
+      on.pointercancel={hand.cancel(event)}
+      on.wheel.prevent={hand.wheel(event)}
     ></canvas>
-    if @has_gpu == false { <p class="no-gpu">"This page needs WebGPU."</p> }
+    <header class="bar">
+      <panels.Progress/>
+      <div class="panel"><panels.Paces/></div>
+    </header>
+    <buttons.Buttons
+      can_zoom_in={game.eye.zoom < closest_zoom}
+      can_zoom_out={game.eye.zoom > 1}
+      on.zoom={game.zoom_by(value)}
+    />
+    <tooltips.Tooltips/>
+    if @has_gpu == false { <p class="panel no-gpu">"This page needs WebGPU."</p> }
   </main>
 }

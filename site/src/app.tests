@@ -1,4 +1,4 @@
-import test_tabs { open_tab, wait }
+import test_tabs { css, open_tab, wait }
 import ./rules/spot { Spot }
 import ./viewer { color_near, has_roof_for, is_gray, is_green, is_sandy, open_valley, redraw }
 import ./world { World }
@@ -42,6 +42,13 @@ test "houses roll across the fields behind tractors, and leave their foundations
   // This is a second world, which has been running for as long as the page's.
   var twin = World(1)
   twin.advance(40.5)
+  home = twin.town.houses.count(one => one.is_home())
+  rolling = twin.town.houses.count(one => one.place is :trailer(_))
+  by_river = twin.town.houses.count(one => twin.town.land.at(one.rest()) == :old_lot)
+  parked = twin.town.houses.size - home - rolling - by_river
+  expect tab.texts(css(".progress li"))[1..]
+    == ["{by_river} to go", "{rolling} rolling", "{parked} parked", "{home} home"]
+
   crossing = twin.town.houses.filter(one => 38 < one.spot_at(twin.town.now).x < 56)
   expect crossing.size >= 5
   for one in crossing {
@@ -59,4 +66,17 @@ test "houses roll across the fields behind tractors, and leave their foundations
   expect has_roof_for(color_near(tab, settled.rest(), east: 0.7, south: -1.2), settled.width)
   cellar = color_near(tab, twin.history.stories[id].old_lot)
   expect 140 > cellar.r > cellar.g > cellar.b > 45
+}
+
+test "Pause stops the move, and Hurry runs it three times as fast" {
+  set_time_limit(2m)
+  tab = open_valley()
+  tab.click("Pause")
+  wait(5s)
+  expect tab.is_visible("0 rolling")
+  tab.click("Hurry")
+  wait(2s)
+  var twin = World(1)
+  twin.advance(6.0)
+  expect tab.is_visible("{twin.town.houses.count(one => one.has_moved)} rolling")
 }

@@ -1,10 +1,12 @@
 // Which part of the valley the window shows. Places in the valley are in meters.
 import shading { Camera2d, Vec2, vec2 }
+import extra/gestures { Motion }
 import ./rules/spot { Spot, meters_per_step }
 
 // The map, with the river and a margin.
 const valley_middle = vec2(316, 172)
 const valley_size = vec2(730, 410)
+pub const closest_zoom = 10
 
 pub fn meters(at: Spot) -> Vec2 { vec2(F32(at.x), F32(at.y)) * F32(meters_per_step) }
 
@@ -28,4 +30,22 @@ pub fn Camera.meters_per_pixel(self) -> F32 {
 pub fn Camera.shown(self) -> Camera2d {
   size = @window * @meters_per_pixel()
   Camera2d { top_left: @middle - size / 2, size }
+}
+
+// The place in the valley that's under a pixel of the window.
+pub fn Camera.place_at(self, x: F64, y: F64) -> Vec2 {
+  @shown().top_left + vec2(F32(x), F32(y)) * @meters_per_pixel()
+}
+
+// Pans and zooms, so that what was under a gesture stays under it, as far as the valley's edge.
+pub fn Camera.follow(edit self, gesture: Motion) {
+  held = @place_at(gesture.x - gesture.dx, gesture.y - gesture.dy)
+  @zoom = (@zoom * F32(gesture.scale)).clamp(1, closest_zoom)
+  @middle += held - @place_at(gesture.x, gesture.y)
+  slack = ((valley_size - @shown().size) / 2).max(Vec2.zero())
+  @middle = @middle.max(valley_middle - slack).min(valley_middle + slack)
+}
+
+pub fn Camera.zoom_by(edit self, scale: F64) {
+  @follow(Motion { x: F64(@window.x) / 2.0, y: F64(@window.y) / 2.0, scale })
 }

@@ -1,10 +1,26 @@
 // The page's state, and what the player can do to it.
+import extra/gestures { Motion }
 import ./camera { Camera }
+import ./tally { Tally }
 import ./world { World }
+
+pub table Pace | rate: F64 | label: Str {
+  paused       | 0.0       | "Pause"
+  steady       | 1.0       | "Play"
+  hurried      | 3.0       | "Hurry"
+}
 
 pub var valley = World(1)
 pub var eye = Camera()
+pub var pace = Pace.steady
+pub live counts = Tally.of(@valley.town)
 
-pub fn advance(seconds: F64) { @valley.advance(seconds) }
+pub fn advance(seconds: F64) { @valley.advance(seconds * @pace.rate) }
+
+pub fn set_pace(chosen: Pace) { @pace = chosen }
 
 pub fn resize(width: F64, height: F64) { @eye.resize(width, height) }
+
+pub fn move_camera(gesture: Motion) { @eye.follow(gesture) }
+
+pub fn zoom_by(scale: F64) { @eye.zoom_by(scale) }

@@ -1,0 +1,41 @@
+// The panels that float over the map.
+import icons { Icon }
+import ./game { Pace }
+
+pub view Progress() {
+  <section class="panel progress" aria-label="Progress">
+    <h1>"Moving the Whole Town"</h1>
+    <ul>
+      <li class.urgent={game.counts.on_brink > 0}><b>{game.counts.on_brink}</b>" on the brink"</li>
+      <li><b>{game.counts.waiting}</b>" to go"</li>
+      <li><b>{game.counts.rolling}</b>" rolling"</li>
+      <li><b>{game.counts.parked}</b>" parked"</li>
+      <li><b>{game.counts.home}</b>" home"</li>
+    </ul>
+    <progress
+      aria-label="Houses home"
+      max={game.counts.total()}
+      value={game.counts.home}
+    ></progress>
+  </section>
+}
+
+pub view Paces() {
+  <div class="segmented" role="group" aria-label="Pace">
+    for choice in Pace.all {
+      <button
+        class="icon"
+        aria-label={choice.label}
+        data-tip={choice.label}
+        aria-pressed={game.pace == choice}
+        on.click={game.set_pace(choice)}
+      >
+        match choice {
+          :paused => <Icon name={icons.pause}/>
+          :steady => <Icon name={icons.play}/>
+          :hurried => <Icon name={icons.fast_forward}/>
+        }
+      </button>
+    }
+  </div>
+}
