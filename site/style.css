@@ -4,11 +4,13 @@
 
 :root { --font-size: 14px; --radius: 8px; --font-heading: Georgia, "Times New Roman", serif; }
 html, body { margin: 0; height: 100%; overflow: hidden; background: #74a257; }
-canvas { position: fixed; inset: 0; width: 100%; height: 100%; touch-action: none; }
+canvas { position: fixed; inset: 0; width: 100%; height: 100%; touch-action: none; cursor: crosshair; }
+canvas.looking { cursor: grab; }
 
 /* The bars let the pointer through to the map, everywhere but on their panels. */
 .bar { position: fixed; inset-inline: 8px; display: flex; gap: 6px; justify-content: space-between; pointer-events: none; }
 header.bar { top: 8px; align-items: start; }
+footer.bar { bottom: 8px; right: 124px; align-items: end; justify-content: start; }
 .panel {
   display: flex; align-items: center; gap: 6px; min-height: 42px; padding: 4px 6px;
   border-radius: 11px; color: #3a2e24; background: #fdf7e9; box-shadow: 0 2px 10px #14281e55;
@@ -20,6 +22,11 @@ header.bar { top: 8px; align-items: start; }
 .progress ul { display: flex; gap: 12px; margin: 0; padding: 0; list-style: none; font-variant-numeric: tabular-nums; }
 .progress .urgent { color: #b02e1c; }
 .progress progress { position: absolute; inset: auto 0 0; width: 100%; height: 4px; border-radius: 0; }
+
+.surveyor { padding-inline: 6px; }
+.tools { gap: 2px; }
+.tools [aria-pressed="true"] { color: white; background: var(--primary); }
+.toasts { --toasts-inset: auto 1rem 4rem auto; }
 
 .no-gpu { position: fixed; top: 45%; left: 50%; translate: -50%; padding: 1rem; }
 

@@ -3,8 +3,10 @@ import browser
 import gpu
 import graphics
 import extra/zoomable/buttons
+import widgets/toasts
 import widgets/tooltips
 import ./camera { closest_zoom }
+import ./draw/marks { Mark }
 import ./draw/scene { Scene }
 import ./game
 import ./hand
@@ -41,13 +43,20 @@ task play {
     graphics.resize_to_display(canvas)
     game.resize(F64(canvas.client_width), F64(canvas.client_height))
     picture.follow(game.valley, seconds)
-    picture.draw(canvas, game.valley, game.eye)
+    picture.draw(canvas, game.valley, game.eye, overlay())
   }
+}
+
+fn overlay() -> List<Mark> {
+  var shown = marks.for_needs(game.valley)
+  if hand.draft() is some(work) { shown.append(marks.for_work(work, game.valley.town.land)) }
+  shown
 }
 
 view Page() {
   <main class="light">
     <canvas
+      class.looking={hand.tool == :look}
       role="img"
       aria-label="A valley, with an old town by the river in the west and new ground in the east."
       on.mount={@screen = element}
@@ -55,17 +64,20 @@ view Page() {
       on.pointermove={hand.move(event)}
       on.pointerup={hand.lift(event)}
       on.pointercancel={hand.cancel(event)}
+      on.pointerleave={hand.drop()}
       on.wheel.prevent={hand.wheel(event)}
     ></canvas>
     <header class="bar">
       <panels.Progress/>
-      <div class="panel"><panels.Paces/></div>
+      <div class="panel"><panels.SurveyorSwitch/><panels.Paces/></div>
     </header>
+    <footer class="bar"><panels.Tools/></footer>
     <buttons.Buttons
       can_zoom_in={game.eye.zoom < closest_zoom}
       can_zoom_out={game.eye.zoom > 1}
       on.zoom={game.zoom_by(value)}
     />
+    <toasts.ToastList/>
     <tooltips.Tooltips/>
     if @has_gpu == false { <p class="panel no-gpu">"This page needs WebGPU."</p> }
   </main>

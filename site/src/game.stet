@@ -1,7 +1,9 @@
 // The page's state, and what the player can do to it.
 import extra/gestures { Motion }
+import widgets/toasts
 import ./camera { Camera }
 import ./tally { Tally }
+import ./works { Work }
 import ./world { World }
 
 pub table Pace | rate: F64 | label: Str {
@@ -24,3 +26,11 @@ pub fn resize(width: F64, height: F64) { @eye.resize(width, height) }
 pub fn move_camera(gesture: Motion) { @eye.follow(gesture) }
 
 pub fn zoom_by(scale: F64) { @eye.zoom_by(scale) }
+
+pub fn set_surveyor(is_on: Bool) { @valley.has_surveyor = is_on }
+
+pub fn order(work: Work) {
+  if not @valley.order(work) and work is :bay(_) {
+    toasts.show("A bay needs open ground, east of the old town.", kind: :warning)
+  }
+}

@@ -1,17 +1,57 @@
 // What the pointer does on the map.
+import shading { Vec2 }
 import extra/gestures
 import ./game
+import ./tools { Tool }
+import ./works { Work }
 
+pub var tool = Tool.street
 var pointers = gestures.Pointers.new()
 
-pub fn press(event: PointerEvent) { @pointers.press(event) }
+// Where the pointer is in the valley, and where it was pressed if it's drawing a line.
+var hover: Vec2? = none
+var anchor: Vec2? = none
 
-pub fn move(event: PointerEvent) {
-  if @pointers.move(event) is some(gesture) { game.move_camera(gesture) }
+// A tap this many meters from a tight corner widens it, unless the tool in hand has a use for taps.
+const corner_reach = 4.5
+
+pub fn choose(chosen: Tool) {
+  @tool = chosen
+  @anchor = none
 }
 
-pub fn lift(event: PointerEvent) { @pointers.lift(event) }
+// The work that letting go, or tapping, would order.
+pub fn draft() -> Work? {
+  (at, map) = (try @hover, game.valley.town.land)
+  if @tool.work(map, @anchor else at, at) is some(work) { return work }
+  if tools.tight_corner_near(map, at, corner_reach) is some(corner) { return :widening(corner) }
+  none
+}
 
-pub fn cancel(event: PointerEvent) { @pointers.cancel(event) }
+pub fn press(event: PointerEvent) {
+  @pointers.press(event)
+  @hover = game.eye.place_at(event.x, event.y)
+
+  // A second finger turns the line into a pinch.
+  @anchor = if @tool.draws_lines and @pointers.count() == 1 { @hover } else { none }
+}
+
+pub fn move(event: PointerEvent) {
+  if @pointers.move(event) is some(gesture) and @anchor is none { game.move_camera(gesture) }
+  @hover = game.eye.place_at(event.x, event.y)
+}
+
+pub fn lift(event: PointerEvent) {
+  is_tap = @pointers.lift(event)
+  if (is_tap or @anchor is not none) and draft() is some(work) { game.order(work) }
+  drop()
+}
+
+pub fn cancel(event: PointerEvent) {
+  @pointers.cancel(event)
+  drop()
+}
+
+pub fn drop() { (@hover, @anchor) = (none, none) }
 
 pub fn wheel(event: PointerEvent) { game.move_camera(gestures.wheel(event, always_zooms: true)) }

@@ -1,6 +1,8 @@
 // The panels that float over the map.
 import icons { Icon }
 import ./game { Pace }
+import ./hand
+import ./tools { Tool }
 
 pub view Progress() {
   <section class="panel progress" aria-label="Progress">
@@ -38,4 +40,38 @@ pub view Paces() {
       </button>
     }
   </div>
+}
+
+pub view Tools() {
+  <div class="panel tools" role="group" aria-label="Tools">
+    for tool in Tool.all {
+      <button
+        class="ghost"
+        data-tip={tool.tip}
+        aria-pressed={hand.tool == tool}
+        on.click={hand.choose(tool)}
+      >
+        match tool {
+          :look => <Icon name={icons.hand}/>
+          :street => <Icon name={icons.house_plus}/>
+          :road => <Icon name={icons.route}/>
+          :widen => <Icon name={icons.expand}/>
+          :parking => <Icon name={icons.square_parking}/>
+        }
+        {tool.label}
+      </button>
+    }
+  </div>
+}
+
+pub view SurveyorSwitch() {
+  <label class="surveyor" data-tip="The surveyor does the works whenever you leave off for a while">
+    <input
+      type="checkbox"
+      role="switch"
+      checked={game.valley.has_surveyor}
+      on.change={game.set_surveyor(checked)}
+    />
+    "Surveyor"
+  </label>
 }

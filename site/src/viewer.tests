@@ -30,6 +30,36 @@ pub fn color_near(tab: BrowserTab, at: Spot, east: F64 = 0.0, south: F64 = 0.0) 
   tab.color_at(css("canvas"), x, y)
 }
 
+pub fn point_at(tab: BrowserTab, at: Spot) {
+  (x, y) = pixel_of(F64(at.x * 7), F64(at.y * 7))
+  tab.point_at(css("canvas"), x, y)
+}
+
+pub fn tap(tab: BrowserTab, at: Spot) {
+  point_at(tab, at)
+  tab.pointer_down()
+  tab.pointer_up()
+}
+
+// Whether some pixel passes a test, along a short line that runs east from a spot.
+pub fn any_east_of(
+  tab: BrowserTab,
+  at: Spot,
+  from: F64,
+  to: F64,
+  passes: fn(TestColor) -> Bool,
+) -> Bool {
+  var east = from
+  while east <= to {
+    if passes(color_near(tab, at, east: east)) { return true }
+    east += 0.6
+  }
+
+  false
+}
+
+pub fn is_white(color: TestColor) -> Bool { min(color.r, min(color.g, color.b)) > 205 }
+
 pub fn is_green(color: TestColor) -> Bool { color.g > color.r + 10 and color.g > color.b + 30 }
 
 pub fn is_sandy(color: TestColor) -> Bool { color.r > color.g > color.b + 25 and color.b > 90 }

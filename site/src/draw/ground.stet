@@ -24,7 +24,8 @@ pub fn color_at(at: Vec2, look: Look) -> Rgb {
 
   // Each strip of fields is shifted and slanted, so that their hedges don't line up.
   across = (at.x - crops_west) / field_size.x
-  cell = vec2(across, (at.y + at.x * sin(across.floor() * 2 + 0.5) * 0.14) / field_size.y)
+  cell =
+    vec2(across, (at.y + at.x * sin(across.floor().clamp(0, 2) * 2 + 0.5) * 0.14) / field_size.y)
   to_edge = min(
     (0.5 - (fract(cell.x) - 0.5).abs()) * field_size.x,
     (0.5 - (fract(cell.y) - 0.5).abs()) * field_size.y,

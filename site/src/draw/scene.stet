@@ -11,6 +11,7 @@ import ./ground
 import ./houses { Figure }
 import ./lanes { Tile }
 import ./lots { Lot }
+import ./marks { Mark }
 import ./paint { Look }
 import ./trees { Tree }
 import ./water { Banks }
@@ -51,7 +52,7 @@ pub fn Scene.follow(edit self, valley: World, seconds: F64) {
   @trees = Buffer.of(trees.on_map(map) + @woods)
 }
 
-pub fn Scene.draw(self, canvas: HTMLCanvasElement, valley: World, eye: Camera) {
+pub fn Scene.draw(self, canvas: HTMLCanvasElement, valley: World, eye: Camera, overlay: [Mark]) {
   frame = Frame.new(canvas)
   look = Look { time: F32(valley.seconds), blur: eye.shown().size.y / F32(frame.height) }
   figures = Buffer.of(cast.figures(valley))
@@ -62,6 +63,7 @@ pub fn Scene.draw(self, canvas: HTMLCanvasElement, valley: World, eye: Camera) {
     draw_all(edit pass, @trees, look)
     draw_all(edit pass, Buffer.of(cast.rigs_out(valley)), look)
     draw_all(edit pass, figures, look)
+    draw_all(edit pass, Buffer.of(overlay), look)
   })
 }
 

@@ -1,0 +1,87 @@
+// What's drawn over the valley for the player: the work in hand, and what needs attention.
+import shading { Quad, Rgb, Rgba, Vec2, sin, srgb }
+import ../camera { meters }
+import ../plan/planner { waiting_houses }
+import ../rules/land { Land }
+import ../rules/spot { Spot }
+import ../works { Work }
+import ../world { World }
+import ./paint { Look, Paint, Painted, disc, outline, round_box, stroke }
+
+const white = srgb(0xffffff)
+const amber = srgb(0xffd21f)
+const blue = srgb(0x6fd0ff)
+const red = srgb(0xff4d5e)
+const ink = srgb(0x1c2430)
+
+pub type Shape = line | frame | beacon
+
+// A line runs from `at` to `end`. The other shapes are around `at`.
+pub data Mark { shape: Shape, at: Vec2, end: Vec2, size: F32, color: Rgb }
+
+pub Mark is Painted {
+  fn quad(self) -> Quad {
+    Quad.rectangle((@at + @end) / 2, (@end - @at).abs() + (@size * 2 + 6), 0)
+  }
+
+  fn color_at(self, place: Vec2, look: Look) -> Rgba {
+    (at, thickness) = (place - @at, min(0.4 + look.blur * 1.3, 1.6))
+    edge = match @shape {
+      :line => stroke(at, @end - @at, @size)
+      :frame => outline(round_box(at, @size, @size, 1.5), thickness)
+      :beacon => outline(disc(at, @size + sin(look.time * 4) * 0.7), thickness)
+    }
+
+    var coat = Paint(look)
+    if @shape != :line { coat.wash(edge - thickness / 2, ink, 0.5) }
+    coat.fill(edge, @color)
+    coat.color
+  }
+}
+
+fn around(shape: Shape, at: Vec2, size: F32, color: Rgb) -> Mark {
+  Mark { shape, at, end: at, size, color }
+}
+
+fn along(line: [Spot], size: F32, color: Rgb) -> List<Mark> {
+  List.filled_by(max(line.size - 1, 0), i => Mark {
+    shape: :line,
+    at: meters(line[i]),
+    end: meters(line[i + 1]),
+    size,
+    color,
+  })
+}
+
+pub fn for_work(work: Work, map: Land) -> List<Mark> {
+  var marks = List<Mark>()
+  if work is :street(line) | :road(line) { marks = along(line, 1.6, white) }
+  for at, ground in work.changes(map) {
+    match ground {
+      :new_lot => marks.push(around(:frame, meters(at), 4.4, white))
+      :parking => marks.push(around(:frame, meters(at), 5, blue))
+      :tight_corner => marks.push(around(:frame, meters(at), 2.6, red))
+      :wide_corner => marks.push(around(:line, meters(at), 3.3, white))
+      else => marks.push(around(:line, meters(at), 1.6, white))
+    }
+  }
+
+  marks
+}
+
+// Rings round each corner that should be widened, and each house that needs a bay or a lane.
+pub fn for_needs(valley: World) -> List<Mark> {
+  (place, boss) = (valley.town, valley.planner)
+  var marks = List<Mark>()
+  for corner in boss.wanted_corners(place) {
+    marks.push(around(:beacon, meters(corner), 4.8, amber))
+  }
+
+  for id in waiting_houses(place) {
+    at = meters(place.houses[id].rest())
+    if boss.wants_bay(place, id) { marks.push(around(:beacon, at, 7, blue)) }
+    if boss.snag(id) == :no_lane { marks.push(around(:beacon, at, 7, red)) }
+  }
+
+  marks
+}

@@ -1,0 +1,68 @@
+import test_tabs { wait }
+import ./rules/spot { Spot }
+import ./viewer {
+  any_east_of, color_near, is_gray, is_green, is_sandy, is_white, open_valley, point_at, redraw,
+  tap,
+}
+import ./world { World }
+
+with test_tabs
+
+test "a drag shows a street, and letting go lays it with its lots" {
+  set_time_limit(3m)
+  tab = open_valley()
+  (middle, lot) = (Spot { x: 70, y: 21 }, Spot { x: 71, y: 19 })
+  point_at(tab, Spot { x: 70, y: 24 })
+  tab.pointer_down()
+  point_at(tab, Spot { x: 70, y: 18 })
+  redraw(tab)
+  expect is_white(color_near(tab, middle))
+  grass = color_near(tab, lot)
+  expect is_green(grass)
+
+  tab.pointer_up()
+  tab.click("Road")
+  point_at(tab, Spot { x: 92, y: 24 })
+  tab.pointer_down()
+  point_at(tab, Spot { x: 96, y: 24 })
+  tab.pointer_up()
+  redraw(tab)
+  expect is_gray(color_near(tab, middle)) and not is_white(color_near(tab, middle))
+  expect color_near(tab, lot).b > grass.b + 8
+  expect is_sandy(color_near(tab, Spot { x: 95, y: 24 }))
+}
+
+test "a corner that holds up a house is ringed, and a tap widens it" {
+  set_time_limit(3m)
+  tab = open_valley()
+  wait(10s)
+  redraw(tab)
+  var twin = World(1)
+  twin.advance(10.5)
+  wanted = twin.planner.wanted_corners(twin.town)
+  corner =
+    twin.town.land.spots_of(:tight_corner).last_where(at => wanted.has(at)) else panic("none")
+  expect any_east_of(tab, corner, 3.8, 5.8, color => color.r > 230 and color.b < 100)
+  bollard = color_near(tab, corner, east: 1.9, south: -1.9)
+  expect bollard.r > bollard.g + 60
+
+  tap(tab, corner)
+  redraw(tab)
+  expect is_white(color_near(tab, corner))
+  expect not any_east_of(tab, corner, 3.8, 5.8, color => color.r > 230 and color.b < 100)
+}
+
+test "a bay can be added in a field, but not in the old town" {
+  set_time_limit(3m)
+  tab = open_valley()
+  plot = Spot { x: 47, y: 17 }
+  tab.click("Parking")
+  tap(tab, plot)
+  redraw(tab)
+  bay = color_near(tab, plot, east: 3.0, south: 2.0)
+  expect bay.b > bay.g + 25
+  refusal = "A bay needs open ground, east of the old town."
+  expect not tab.is_visible(refusal)
+  tap(tab, Spot { x: 21, y: 21 })
+  expect tab.is_visible(refusal)
+}
