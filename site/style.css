@@ -24,8 +24,10 @@ footer.bar { bottom: 8px; right: 124px; align-items: end; justify-content: start
 .progress progress { position: absolute; inset: auto 0 0; width: 100%; height: 4px; border-radius: 0; }
 
 .surveyor { padding-inline: 6px; }
-.tools { gap: 2px; }
+.tools { flex: none; gap: 2px; }
 .tools [aria-pressed="true"] { color: white; background: var(--primary); }
+.foreman p { margin: 0 8px; line-height: 1.25; }
+.foreman button { flex: none; }
 .toasts { --toasts-inset: auto 1rem 4rem auto; }
 
 .no-gpu { position: fixed; top: 45%; left: 50%; translate: -50%; padding: 1rem; }

@@ -49,6 +49,7 @@ task play {
 
 fn overlay() -> List<Mark> {
   var shown = marks.for_needs(game.valley)
+  if game.selected is some(id) { shown.append(marks.for_house(game.valley, id)) }
   if hand.draft() is some(work) { shown.append(marks.for_work(work, game.valley.town.land)) }
   shown
 }
@@ -71,7 +72,7 @@ view Page() {
       <panels.Progress/>
       <div class="panel"><panels.SurveyorSwitch/><panels.Paces/></div>
     </header>
-    <footer class="bar"><panels.Tools/></footer>
+    <footer class="bar"><panels.Tools/><panels.Foreman/></footer>
     <buttons.Buttons
       can_zoom_in={game.eye.zoom < closest_zoom}
       can_zoom_out={game.eye.zoom > 1}

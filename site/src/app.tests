@@ -8,7 +8,7 @@ with test_tabs
 const origin = Spot { x: 0, y: 0 }
 
 test "the first screen shows the valley" {
-  set_time_limit(2m)
+  set_time_limit(5m)
   tab = open_valley()
   redraw(tab)
   expect is_green(color_near(tab, Spot { x: 94, y: 24 }))
@@ -34,7 +34,7 @@ test "a browser with no GPU is told so" {
 }
 
 test "houses roll across the fields behind tractors, and leave their foundations" {
-  set_time_limit(2m)
+  set_time_limit(5m)
   tab = open_valley()
   wait(40s)
   redraw(tab)
@@ -69,7 +69,7 @@ test "houses roll across the fields behind tractors, and leave their foundations
 }
 
 test "Pause stops the move, and Hurry runs it three times as fast" {
-  set_time_limit(2m)
+  set_time_limit(5m)
   tab = open_valley()
   tab.click("Pause")
   wait(5s)

@@ -42,10 +42,20 @@ pub fn Camera.follow(edit self, gesture: Motion) {
   held = @place_at(gesture.x - gesture.dx, gesture.y - gesture.dy)
   @zoom = (@zoom * F32(gesture.scale)).clamp(1, closest_zoom)
   @middle += held - @place_at(gesture.x, gesture.y)
-  slack = ((valley_size - @shown().size) / 2).max(Vec2.zero())
-  @middle = @middle.max(valley_middle - slack).min(valley_middle + slack)
+  @stay_in_valley()
 }
 
 pub fn Camera.zoom_by(edit self, scale: F64) {
   @follow(Motion { x: F64(@window.x) / 2.0, y: F64(@window.y) / 2.0, scale })
+}
+
+// Eases toward a place, for following a house.
+pub fn Camera.drift_to(edit self, place: Vec2, seconds: F64) {
+  @middle = place.mix(@middle, F32((seconds * -4.0).exp()))
+  @stay_in_valley()
+}
+
+fn Camera.stay_in_valley(edit self) {
+  slack = ((valley_size - @shown().size) / 2).max(Vec2.zero())
+  @middle = @middle.max(valley_middle - slack).min(valley_middle + slack)
 }

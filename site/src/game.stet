@@ -2,6 +2,7 @@
 import extra/gestures { Motion }
 import widgets/toasts
 import ./camera { Camera }
+import ./motion
 import ./tally { Tally }
 import ./works { Work }
 import ./world { World }
@@ -12,18 +13,30 @@ pub table Pace | rate: F64 | label: Str {
   hurried      | 3.0       | "Hurry"
 }
 
+const following_zoom = 4.0
+
 pub var valley = World(1)
 pub var eye = Camera()
 pub var pace = Pace.steady
+pub var selected: Int? = none
+pub var is_following = false
 pub live counts = Tally.of(@valley.town)
 
-pub fn advance(seconds: F64) { @valley.advance(seconds * @pace.rate) }
+pub fn advance(seconds: F64) {
+  @valley.advance(seconds * @pace.rate)
+  if @is_following and @selected is some(id) {
+    @eye.drift_to(motion.center_of(@valley, @valley.town.houses[id]), seconds)
+  }
+}
 
 pub fn set_pace(chosen: Pace) { @pace = chosen }
 
 pub fn resize(width: F64, height: F64) { @eye.resize(width, height) }
 
-pub fn move_camera(gesture: Motion) { @eye.follow(gesture) }
+pub fn move_camera(gesture: Motion) {
+  if gesture.pointer_count > 0 { @is_following = false }
+  @eye.follow(gesture)
+}
 
 pub fn zoom_by(scale: F64) { @eye.zoom_by(scale) }
 
@@ -33,4 +46,11 @@ pub fn order(work: Work) {
   if not @valley.order(work) and work is :bay(_) {
     toasts.show("A bay needs open ground, east of the old town.", kind: :warning)
   }
+}
+
+pub fn select(id: Int?) { (@selected, @is_following) = (id, false) }
+
+pub fn follow_selected() {
+  @is_following = true
+  @eye.zoom_by(max(following_zoom / F64(@eye.zoom), 1.0))
 }

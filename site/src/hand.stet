@@ -2,6 +2,7 @@
 import shading { Vec2 }
 import extra/gestures
 import ./game
+import ./motion
 import ./tools { Tool }
 import ./works { Work }
 
@@ -43,7 +44,12 @@ pub fn move(event: PointerEvent) {
 
 pub fn lift(event: PointerEvent) {
   is_tap = @pointers.lift(event)
-  if (is_tap or @anchor is not none) and draft() is some(work) { game.order(work) }
+  if (is_tap or @anchor is not none) and draft() is some(work) {
+    game.order(work)
+  } else if is_tap {
+    game.select(motion.house_at(game.valley, game.eye.place_at(event.x, event.y)))
+  }
+
   drop()
 }
 

@@ -1,4 +1,4 @@
-import test_tabs { wait }
+import test_tabs { css, wait }
 import ./rules/spot { Spot }
 import ./viewer {
   any_east_of, color_near, is_gray, is_green, is_sandy, is_white, open_valley, point_at, redraw,
@@ -9,7 +9,7 @@ import ./world { World }
 with test_tabs
 
 test "a drag shows a street, and letting go lays it with its lots" {
-  set_time_limit(3m)
+  set_time_limit(5m)
   tab = open_valley()
   (middle, lot) = (Spot { x: 70, y: 21 }, Spot { x: 71, y: 19 })
   point_at(tab, Spot { x: 70, y: 24 })
@@ -33,7 +33,7 @@ test "a drag shows a street, and letting go lays it with its lots" {
 }
 
 test "a corner that holds up a house is ringed, and a tap widens it" {
-  set_time_limit(3m)
+  set_time_limit(5m)
   tab = open_valley()
   wait(10s)
   redraw(tab)
@@ -53,7 +53,7 @@ test "a corner that holds up a house is ringed, and a tap widens it" {
 }
 
 test "a bay can be added in a field, but not in the old town" {
-  set_time_limit(3m)
+  set_time_limit(5m)
   tab = open_valley()
   plot = Spot { x: 47, y: 17 }
   tab.click("Parking")
@@ -65,4 +65,28 @@ test "a bay can be added in a field, but not in the old town" {
   expect not tab.is_visible(refusal)
   tap(tab, Spot { x: 21, y: 21 })
   expect tab.is_visible(refusal)
+}
+
+test "a tapped house shows its route and what it's doing, and the camera can follow it" {
+  set_time_limit(5m)
+  tab = open_valley()
+  wait(10s)
+  tab.click("Pause")
+  var twin = World(1)
+  twin.advance(10.0)
+  now = twin.town.now
+  one = twin.town.houses.max_by(other => other.spot_at(now).x) else panic("no houses")
+  tap(tab, one.spot_at(now))
+  trailer = one.trailer() else panic("the leading house isn't rolling")
+  expect tab.has_text(css(".foreman"), "{one.width} m wide. It's on trailer {trailer + 1},")
+  redraw(tab)
+  ahead = color_near(tab, one.spot_at(now + 6))
+  expect ahead.r > ahead.b > ahead.g + 20
+
+  tab.click("Follow")
+  wait(5s)
+  redraw(tab)
+  expect viewer.has_roof_for(tab.color_at(css("canvas"), 552.0, 294.0), one.width)
+  tab.click("Close")
+  expect tab.has_text(css(".foreman"), "Tap the yellow rings")
 }

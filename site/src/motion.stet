@@ -30,3 +30,9 @@ pub fn heading(trip: Trip, steps: F64) -> Vec2 {
 pub fn steps_gone(trip: Trip, beats: F64) -> F64 {
   (beats - F64(trip.departs)).clamp(0.0, F64(trip.route.size - 1))
 }
+
+pub fn house_at(valley: World, place: Vec2) -> Int? {
+  try valley.town.houses.find_where(
+    one => (center_of(valley, one) - place).max_abs_component() <= F32(one.width) / 2 + 2
+  )
+}

@@ -1,5 +1,6 @@
 // The panels that float over the map.
 import icons { Icon }
+import ./foreman
 import ./game { Pace }
 import ./hand
 import ./tools { Tool }
@@ -74,4 +75,26 @@ pub view SurveyorSwitch() {
     />
     "Surveyor"
   </label>
+}
+
+// The house that's selected, or else what to do next.
+pub view Foreman() {
+  <section class="panel foreman" aria-label="Foreman">
+    if game.selected is some(id) {
+      <p>
+        <b>
+          "{foreman.name_of(game.valley.town, id)}, {game.valley.town.houses[id].width} m wide. "
+        </b>
+        {foreman.status_of(game.valley.town, game.valley.planner, id)}
+      </p>
+      <button class="small" disabled={game.is_following} on.click={game.follow_selected()}>
+        "Follow"
+      </button>
+      <button class="ghost icon" aria-label="Close" on.click={game.select(none)}>
+        <Icon name={icons.x}/>
+      </button>
+    } else {
+      <p>{foreman.advice(game.valley.town, game.valley.planner)}</p>
+    }
+  </section>
 }

@@ -6,12 +6,14 @@ import ../rules/land { Land }
 import ../rules/spot { Spot }
 import ../works { Work }
 import ../world { World }
+import ./cast
 import ./paint { Look, Paint, Painted, disc, outline, round_box, stroke }
 
 const white = srgb(0xffffff)
 const amber = srgb(0xffd21f)
 const blue = srgb(0x6fd0ff)
 const red = srgb(0xff4d5e)
+const pink = srgb(0xff3fa4)
 const ink = srgb(0x1c2430)
 
 pub type Shape = line | frame | beacon
@@ -84,4 +86,31 @@ pub fn for_needs(valley: World) -> List<Mark> {
   }
 
   marks
+}
+
+// A house's route and lot, with frames round the houses that it's waiting for.
+pub fn for_house(valley: World, id: Int) -> List<Mark> {
+  (one, turn) = (valley.town.houses[id], valley.planner.turns[id])
+  var marks = List<Mark>()
+  if one.place is :trailer(trip) {
+    passed = (valley.town.now + 1 - trip.departs).clamp(0, trip.route.size)
+    marks.append(along(trip.route[passed..], 0.6, pink))
+  }
+
+  if one.way is some(way) { marks.append(along(way, 0.6, pink)) }
+  if one.lot() is some(lot) { marks.push(around(:frame, meters(lot), 5.6, pink)) }
+  for other in turn.behind + turn.after { marks.push(framed(valley, other, amber)) }
+  match valley.planner.snag(id) {
+    some(:behind(other)) => marks.push(framed(valley, other, amber))
+    some(:corner(at)) => marks.append(along([one.rest(), at], 0.4, amber))
+    else => {}
+  }
+
+  marks.push(framed(valley, id, white))
+  marks
+}
+
+fn framed(valley: World, id: Int, color: Rgb) -> Mark {
+  figure = cast.figure(valley, id)
+  around(:frame, figure.at - shading.vec2(0, 0.6), figure.half + 2, color)
 }

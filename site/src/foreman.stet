@@ -1,0 +1,77 @@
+// Puts the plan into words: what a house is waiting for, and what the player could do next.
+import ./plan/planner { Planner, waiting_houses }
+import ./rules/town { Town }
+import ./valley { Kind, landmarks }
+
+const name_starts = [
+  "Ash", "Black", "Brad", "Fair", "Green", "Hart", "Hay", "Lang", "Mar", "North", "Pem", "Rad",
+  "Stan", "Thorn", "Under", "Wake", "Whit", "Win", "Yar",
+]
+
+const name_ends = [
+  "by", "bury", "combe", "cott", "croft", "dale", "field", "ford", "ley", "low", "more", "ridge",
+  "ton", "well", "wick", "wood",
+]
+
+pub fn name_of(place: Town, id: Int) -> Text {
+  if landmarks.get(id) is some(name) { return name }
+  kind =
+    Kind.all.first_where(one => one.width == place.houses[id].width) else panic("no such width")
+  "The {name_starts[id % name_starts.size]}{name_ends[id % name_ends.size]} {kind.title}"
+}
+
+pub fn status_of(place: Town, boss: Planner, id: Int) -> Text {
+  (one, turn) = (place.houses[id], boss.turns[id])
+  if one.is_home() { return "It's home." }
+  if one.trailer() is some(trailer) {
+    goal = if one.lot() == one.rest() { "its new lot" } else { "a parking bay" }
+    return "It's on trailer {trailer + 1}, bound for {goal}."
+  }
+
+  if one.way is none { return why_no_lot(boss, id) }
+  if not turn.behind.is_empty() {
+    return "It's waiting for {houses(turn.behind.size)} to get out of its way."
+  }
+
+  if not turn.after.is_empty() {
+    return "It's waiting for {houses(turn.after.size)} to pass its new lot first."
+  }
+
+  "It's waiting for a trailer and a gap in the traffic."
+}
+
+fn why_no_lot(boss: Planner, id: Int) -> Text {
+  match boss.snag(id) {
+    none => "It hasn't been given a lot yet."
+    some(:no_lane) => "It needs a new street to join it to the roads."
+    some(:no_lot) => "There's no free lot that it can reach."
+    some(:corner(_)) => "It's too wide for a corner on its way."
+    some(:behind(_)) => "It's boxed in by a house that has no lot yet."
+  }
+}
+
+fn houses(count: Int) -> Text { count.with_noun("house", "houses") }
+
+// The most useful thing to do now.
+pub fn advice(place: Town, boss: Planner) -> Text {
+  waiting = waiting_houses(place)
+  marooned = waiting.count(id => boss.snag(id) == :no_lane)
+  corners = boss.wanted_corners(place).size
+  bayless = waiting.count(id => boss.wants_bay(place, id))
+  lotless = place.houses.count(one => one.way is none)
+  more_streets = "Drag a street out from a road in the east: no lot yet for {houses(lotless)}."
+  if marooned > 0 {
+    return "Drag a new street to the red rings: no lane left for {houses(marooned)}."
+  }
+
+  if waiting.any(id => boss.snag(id) == :no_lot) { return more_streets }
+  if corners > 0 {
+    return "Tap the yellow rings to widen {corners.with_noun("tight corner", "tight corners")}."
+  }
+
+  if bayless > 0 {
+    return "Add parking in the fields for {houses(bayless)} ringed in blue."
+  }
+
+  if lotless > 0 { more_streets } else { "Every house has a lot. Tap one to see its plan." }
+}

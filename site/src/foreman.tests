@@ -1,0 +1,33 @@
+import ./rules/sketch { along_lane, town_of }
+import ./rules/spot { Spot }
+
+test "the foreman follows a house from its old lot to its new one" {
+  var place = town_of(["", " 8", " =x==="]), boss = Planner(place)
+  boss.work(edit place)
+  expect status_of(place, boss, 0) == "There's no free lot that it can reach."
+  expect advice(place, boss) == "Drag a street out from a road in the east: no lot yet for 1 house."
+
+  expect place.set_ground(Spot { x: 5, y: 1 }, :new_lot)
+  boss.work(edit place)
+  expect status_of(place, boss, 0) == "It's too wide for a corner on its way."
+  expect advice(place, boss) == "Tap the yellow rings to widen 1 tight corner."
+
+  expect place.set_ground(Spot { x: 2, y: 2 }, :wide_corner)
+  boss.work(edit place)
+  expect status_of(place, boss, 0) == "It's on trailer 1, bound for its new lot."
+  expect advice(place, boss) == "Every house has a lot. Tap one to see its plan."
+
+  for _ in 0..12 { place.tick() }
+  expect status_of(place, boss, 0) == "It's home."
+}
+
+test "the foreman explains a knot, and asks for a bay" {
+  var place = town_of(["", " 9 8   o o", " -+-===-+-"])
+  expect place.keep_way(0, along_lane((1, 1), (9, 1)))
+  expect place.keep_way(1, along_lane((3, 1), (7, 1)))
+  var boss = Planner(place)
+  boss.work(edit place)
+  expect status_of(place, boss, 0) == "It's waiting for 1 house to get out of its way."
+  expect status_of(place, boss, 1) == "It's waiting for 1 house to pass its new lot first."
+  expect advice(place, boss) == "Add parking in the fields for 1 house ringed in blue."
+}
