@@ -80,3 +80,15 @@ test "Pause stops the move, and Hurry runs it three times as fast" {
   twin.advance(6.0)
   expect tab.is_visible("{twin.town.houses.count(one => one.has_moved)} rolling")
 }
+
+test "night falls, and the old town's lamps are lit" {
+  set_time_limit(5m)
+  tab = open_valley()
+  tab.click("Hurry")
+  wait(32s)
+  redraw(tab)
+  meadow = color_near(tab, Spot { x: 96, y: 1 })
+  expect 40 < meadow.g < 100 and meadow.r < meadow.b + 15
+  church = World(1).town.houses[0].rest()
+  expect color_near(tab, church, south: 2.0).r > 150
+}

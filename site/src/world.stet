@@ -10,6 +10,7 @@ import ./valley
 import ./works { Work }
 
 pub const beats_per_second = 2.5
+pub const day_seconds = 130.0
 
 // The surveyor does one work in this many beats, and stands back for longer after the player's.
 const surveyor_pace = 8

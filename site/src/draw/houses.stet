@@ -12,6 +12,7 @@ const roofs = [
 const plasters = [srgb(0xfaf1dc), srgb(0xf6dfb4), srgb(0xf3d3c4), srgb(0xe2e8e0), srgb(0xfffaf0)]
 const doors = [srgb(0x35605a), srgb(0x8c3a2e), srgb(0x3b4f7c), srgb(0x5e4430)]
 const glass = srgb(0x41566b)
+const lit_window = shading.rgb(4, 2.6, 0.5)
 const brick = srgb(0x9a5a44)
 
 pub type Shape = side_gable | front_gable | hipped | church | clock_hall
@@ -29,7 +30,7 @@ pub Figure is Painted {
   fn color_at(self, place: Vec2, look: Look) -> Rgba {
     at = place - @at + vec2(0, @lift)
     var coat = Paint(look)
-    @paint_front(edit coat, at)
+    @paint_front(edit coat, at, look)
     @paint_roof(edit coat, at, look)
     match @shape {
       :church => @paint_tower(edit coat, at - vec2(0, @half), 9, 7, look)
@@ -78,16 +79,16 @@ fn Figure.gable(self, x: F32) -> F32 {
   if @shape is :front_gable | :church { (1 - x.abs() / @half) * 1.7 } else { 0 }
 }
 
-fn Figure.paint_front(self, edit coat: Paint, at: Vec2) {
+fn Figure.paint_front(self, edit coat: Paint, at: Vec2, look: Look) {
   top = @eaves() - @gable(at.x)
   wall = max(at.x.abs() - @half + 0.4, max(top - 0.5 - at.y, at.y - @half))
   coat.wash(wall - 0.2, @plaster() * 0.1, 0.6)
-  coat.fill(wall, @plaster() * (0.5 + smoothstep(0, 0.7, at.y - top) * 0.42))
+  coat.fill(wall, @plaster() * (0.5 + smoothstep(0, 0.7, at.y - top) * 0.42 - look.night * 0.3))
 
   // The windows are in columns, with the door in the middle one.
   spacing = (@half * 2 - 0.8) / if @half > 4.2 { 5 } else { 3 }
   window = box(vec2(repeat(at.x, spacing), repeat(at.y - @half + 0.95, 1.35)), 0.38, 0.38)
-  coat.fill(max(window, max(wall + 0.1, @eaves() - at.y)), glass)
+  coat.fill(max(window, max(wall + 0.1, @eaves() - at.y)), glass.mix(lit_window, look.night))
 }
 
 fn Figure.paint_roof(self, edit coat: Paint, at: Vec2, look: Look) {

@@ -2,8 +2,9 @@
 import shading { Quad, Rgb, Rgba, Vec2, random, saturate, transparent, vec2 }
 
 // What every shader knows about the frame. `blur` is the size of a pixel, in meters.
-// `sun` is the shadow of a post that's 1 m high.
-pub data Look { time: F32, blur: F32, sun: Vec2 = vec2(0.7, 0.4) }
+// `sun` is the shadow of a post that's 1 m high. `dusk` and then `night` rise from 0 to 1 each
+// evening.
+pub data Look { time: F32, blur: F32, sun: Vec2, dusk: F32, night: F32 }
 
 // A thing that's cut out of a quad. Its color is premultiplied.
 pub trait Painted {

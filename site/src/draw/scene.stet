@@ -10,9 +10,11 @@ import ./cast
 import ./ground
 import ./houses { Figure }
 import ./lanes { Tile }
+import ./light
 import ./lots { Lot }
 import ./marks { Mark }
 import ./paint { Look }
+import ./rigs { Rig }
 import ./trees { Tree }
 import ./water { Banks }
 
@@ -53,18 +55,44 @@ pub fn Scene.follow(edit self, valley: World, seconds: F64) {
 }
 
 pub fn Scene.draw(self, canvas: HTMLCanvasElement, valley: World, eye: Camera, overlay: [Mark]) {
-  frame = Frame.new(canvas)
-  look = Look { time: F32(valley.seconds), blur: eye.shown().size.y / F32(frame.height) }
-  figures = Buffer.of(cast.figures(valley))
-  frame.render_to_screen(black, (edit pass) => {
+  var frame = Frame.new(canvas)
+  look = light.look_at(valley.seconds, eye.shown().size.y / F32(frame.height))
+  (figures, rigs_out) = (cast.figures(valley), cast.rigs_out(valley))
+  unlit = frame.render_to_texture(frame.width, frame.height, black.opaque(), (edit pass) => {
     pass.camera = eye.shown()
     @draw_ground(edit pass, look)
-    @draw_shadows(edit pass, figures, look)
-    draw_all(edit pass, @trees, look)
-    draw_all(edit pass, Buffer.of(cast.rigs_out(valley)), look)
-    draw_all(edit pass, figures, look)
+    @draw_standing(edit pass, Buffer.of(figures), Buffer.of(rigs_out), look)
+  })
+
+  lighting = frame.render_to_texture(
+    frame.width / 3 + 1,
+    frame.height / 3 + 1,
+    black.opaque(),
+    (edit pass) => {
+      pass.camera = eye.shown()
+      pass.fill(pixel => light.from_sky(pixel.position_2d(), look))
+      draw_all(edit pass, Buffer.of(light.glows(figures, rigs_out)), look)
+    },
+  )
+
+  frame.render_to_screen(black, (edit pass) => {
+    pass.camera = eye.shown()
+    pass.fill(pixel => light.lit(unlit.sample(pixel.uv).rgb(), lighting.sample(pixel.uv).rgb(), look))
     draw_all(edit pass, Buffer.of(overlay), look)
   })
+}
+
+fn Scene.draw_standing(
+  self,
+  edit pass: RenderPass,
+  figures: Buffer<Figure>,
+  rigs_out: Buffer<Rig>,
+  look: Look,
+) {
+  @draw_shadows(edit pass, figures, look)
+  draw_all(edit pass, @trees, look)
+  draw_all(edit pass, rigs_out, look)
+  draw_all(edit pass, figures, look)
 }
 
 fn Scene.draw_ground(self, edit pass: RenderPass, look: Look) {

@@ -15,5 +15,5 @@ pub fn Shadow.color_at(self, place: Vec2, look: Look) -> Rgba {
   at = place - @at
   along = saturate(at.dot(@cast) / @cast.length_squared())
   edge = round_box(at - @cast * along, @half, @half, @rounding)
-  shade.with_alpha(smoothstep(0.4 + look.blur / 2, -0.4, edge) * 0.42)
+  shade.with_alpha(smoothstep(0.4 + look.blur / 2, -0.4, edge) * (0.42 - look.night * 0.3))
 }
