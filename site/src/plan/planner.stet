@@ -29,6 +29,7 @@ pub type Planner {
   pub readonly turns: List<Turn>,
   queue: List<Int> = [],
   stack: List<Int> = [],
+  lot_count: Int = 0,
 }
 
 pub fn Planner.new(place: Town) -> Planner {
@@ -49,6 +50,7 @@ pub fn Planner.wanted_corners(self, place: Town) -> Set<Spot> {
 }
 
 pub fn Planner.work(edit self, edit place: Town) {
+  @notice_new_lots(place)
   for _ in 0..searches_per_beat { @allot_next(edit place) }
   @reroute_some(edit place)
   @turns = order.turns(place)
@@ -62,6 +64,16 @@ pub fn waiting_houses(place: Town) -> List<Int> {
 
 // Wide houses come first, since they're the hardest to place, and so do those near the river.
 fn urgency(one: House) -> Int { 4 * one.width - one.rest().x }
+
+// New lots start a new round, so that the most urgent houses get the first pick.
+fn Planner.notice_new_lots(edit self, place: Town) {
+  lot_count = place.land.spots_of(:new_lot).size
+  if lot_count == @lot_count { return }
+  (@lot_count, @queue, @stack) = (lot_count, [], [])
+  for edit note in @notes {
+    if note.snag == :no_lot { note.snag = none }
+  }
+}
 
 fn Planner.allot_next(edit self, edit place: Town) {
   if @queue.is_empty() and @stack.is_empty() {

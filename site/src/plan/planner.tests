@@ -63,3 +63,10 @@ test "two houses that block each other don't hold up the rest" {
   var place = town_of(["", " 8   5 o", " -+-+-+-", " 8"]), boss = Planner(place)
   expect run(edit place, edit boss) == [1]
 }
+
+test "a new lot goes to the house nearest the river, even partway through a round" {
+  var place = town_of(["", " 5 5 5 5 5 5", " ============="]), boss = Planner(place)
+  boss.work(edit place)
+  expect place.set_ground(Spot { x: 13, y: 1 }, :new_lot)
+  expect run(edit place, edit boss) == [0]
+}
