@@ -1,4 +1,7 @@
 import test_tabs { css, open_tab, wait }
+import ./draw/puffs
+import ./draw/sheep
+import ./river
 import ./rules/spot { Spot }
 import ./viewer { color_near, has_roof_for, is_gray, is_green, is_sandy, open_valley, redraw }
 import ./world { World }
@@ -23,6 +26,13 @@ test "the first screen shows the valley" {
     one = town.houses.first_where(one => one.width == width) else panic("no such house")
     expect has_roof_for(color_near(tab, one.rest(), east: 0.7, south: -1.2), width)
   }
+
+  brink = town.houses.first_where(one => river.is_on_brink(town.land, one.rest())) else panic("dry")
+  expect is_sandy(color_near(tab, brink.rest(), east: -5.8))
+  ewe = sheep.flock(World(1)).first_where(one => one.pasture.y > 40) else panic("no sheep")
+  expect viewer.is_white(
+    color_near(tab, origin, east: F64(ewe.at(0.5).x), south: F64(ewe.at(0.5).y))
+  )
 
   // A tree by the avenue is darker than the grass beside it.
   tree = color_near(tab, Spot { x: 91, y: 23 }, east: 0.5)
@@ -64,6 +74,8 @@ test "houses roll across the fields behind tractors, and leave their foundations
   id = twin.town.houses.find_where(one => one.is_home()) else panic("none home")
   settled = twin.town.houses[id]
   expect has_roof_for(color_near(tab, settled.rest(), east: 0.7, south: -1.2), settled.width)
+  wisp = puffs.chimney_smoke(twin).first_where(puff => 0.3 < puff.age < 0.55) else panic("no smoke")
+  expect color_near(tab, origin, east: F64(wisp.at.x), south: F64(wisp.at.y)).b > 125
   cellar = color_near(tab, twin.history.stories[id].old_lot)
   expect 140 > cellar.r > cellar.g > cellar.b > 45
 }

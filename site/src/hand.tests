@@ -8,6 +8,8 @@ import ./world { World }
 
 with test_tabs
 
+const dust_settles = 1500ms
+
 test "a drag shows a street, and letting go lays it with its lots" {
   set_time_limit(5m)
   tab = open_valley()
@@ -26,6 +28,7 @@ test "a drag shows a street, and letting go lays it with its lots" {
   tab.pointer_down()
   point_at(tab, Spot { x: 96, y: 24 })
   tab.pointer_up()
+  wait(dust_settles)
   redraw(tab)
   expect is_gray(color_near(tab, middle)) and not is_white(color_near(tab, middle))
   expect color_near(tab, lot).b > grass.b + 8
@@ -47,6 +50,7 @@ test "a corner that holds up a house is ringed, and a tap widens it" {
   expect bollard.r > bollard.g + 60
 
   tap(tab, corner)
+  wait(dust_settles)
   redraw(tab)
   expect is_white(color_near(tab, corner))
   expect not any_east_of(tab, corner, 3.8, 5.8, color => color.r > 230 and color.b < 100)
@@ -59,8 +63,11 @@ test "a bay can be added in a field, but not in the old town" {
   tab.click("Parking")
   tap(tab, plot)
   redraw(tab)
+  dusty = color_near(tab, plot, east: 3.0, south: 2.0)
+  wait(dust_settles)
+  redraw(tab)
   bay = color_near(tab, plot, east: 3.0, south: 2.0)
-  expect bay.b > bay.g + 25
+  expect bay.b > bay.g + 25 and dusty.r > bay.r + 20
   refusal = "A bay needs open ground, east of the old town."
   expect not tab.is_visible(refusal)
   tap(tab, Spot { x: 21, y: 21 })

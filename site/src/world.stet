@@ -60,16 +60,21 @@ pub fn World.is_done(self) -> Bool { @town.houses.all(one => one.is_home()) }
 // Carries out one of the player's works. Returns false if there was nothing to do.
 pub fn World.order(edit self, work: Work) -> Bool {
   @surveyor_due = @town.now + surveyor_patience
+  @carry_out(work)
+}
+
+fn World.carry_out(edit self, work: Work) -> ignorable Bool {
+  @history.record(:digging, work.changes(@town.land).keys(), @seconds)
   work.carry_out(edit @town)
 }
 
 fn World.beat(edit self) {
   @town.tick()
   @planner.work(edit @town)
-  _ = @river.gnaw(edit @town, edit @rng)
+  @history.record(:collapse, @river.gnaw(edit @town, edit @rng), @seconds)
   @history.follow(@town, @seconds)
   if @has_surveyor and @town.now >= @surveyor_due {
     @surveyor_due = @town.now + surveyor_pace
-    if surveyor.propose(@town, @planner, edit @rng) is some(work) { work.carry_out(edit @town) }
+    if surveyor.propose(@town, @planner, edit @rng) is some(work) { @carry_out(work) }
   }
 }

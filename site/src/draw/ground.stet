@@ -31,10 +31,14 @@ pub fn color_at(at: Vec2, look: Look) -> Rgb {
     (0.5 - (fract(cell.y) - 0.5).abs()) * field_size.y,
   )
 
+  beyond = max(crops_west - at.x, at.x - crops_east)
   bushiness = noise(at * 0.6)
   grass
     .mix(crop(at, speckle(cell), look), inside(2.4 - to_edge, look.blur + 0.5) * 0.8)
-    .mix(hedge * (0.7 + bushiness * 0.7), inside(to_edge - 0.35 - bushiness * 0.9, look.blur))
+    .mix(
+      hedge * (0.7 + bushiness * 0.7),
+      inside(max(to_edge, beyond) - 0.35 - bushiness * 0.9, look.blur),
+    )
 }
 
 pub fn meadow(at: Vec2, look: Look) -> Rgb {

@@ -88,7 +88,7 @@ fn Figure.paint_front(self, edit coat: Paint, at: Vec2, look: Look) {
   // The windows are in columns, with the door in the middle one.
   spacing = (@half * 2 - 0.8) / if @half > 4.2 { 5 } else { 3 }
   window = box(vec2(repeat(at.x, spacing), repeat(at.y - @half + 0.95, 1.35)), 0.38, 0.38)
-  coat.fill(max(window, max(wall + 0.1, @eaves() - at.y)), glass.mix(lit_window, look.night))
+  coat.fill(max(window, max(wall + 0.1, @eaves() + 0.2 - at.y)), glass.mix(lit_window, look.night))
 }
 
 fn Figure.paint_roof(self, edit coat: Paint, at: Vec2, look: Look) {

@@ -14,7 +14,9 @@ import ./light
 import ./lots { Lot }
 import ./marks { Mark }
 import ./paint { Look }
+import ./puffs
 import ./rigs { Rig }
+import ./sheep { Sheep }
 import ./trees { Tree }
 import ./water { Banks }
 
@@ -24,6 +26,7 @@ pub type Scene {
   beat: Int,
   tiles: Buffer<Tile>,
   lots: Buffer<Lot>,
+  flock: Buffer<Sheep>,
   trees: Buffer<Tree>,
   woods: List<Tree>,
   banks: List<Banks>,
@@ -36,6 +39,7 @@ pub fn Scene.new(valley: World) -> Scene {
     beat: valley.town.now,
     tiles: Buffer.of(lanes.tiles(map)),
     lots: Buffer.of(cast.all_lots(valley)),
+    flock: Buffer.of(sheep.flock(valley)),
     trees: Buffer.of(trees.on_map(map) + woods),
     woods,
     banks: water.banks_of(valley.river.bank),
@@ -46,8 +50,11 @@ pub fn Scene.follow(edit self, valley: World, seconds: F64) {
   for row, goal in water.banks_of(valley.river.bank) { @banks[row].ease(goal, F32(seconds)) }
 
   map = valley.town.land
-  if map != @land or valley.town.now != @beat { @lots = Buffer.of(cast.all_lots(valley)) }
+  if map == @land and valley.town.now == @beat { return }
   @beat = valley.town.now
+  @lots = Buffer.of(cast.all_lots(valley))
+  @flock = Buffer.of(sheep.flock(valley))
+
   if map == @land { return }
   @land = map
   @tiles = Buffer.of(lanes.tiles(map))
@@ -61,7 +68,9 @@ pub fn Scene.draw(self, canvas: HTMLCanvasElement, valley: World, eye: Camera, o
   unlit = frame.render_to_texture(frame.width, frame.height, black.opaque(), (edit pass) => {
     pass.camera = eye.shown()
     @draw_ground(edit pass, look)
+    draw_all(edit pass, Buffer.of(puffs.low(valley)), look)
     @draw_standing(edit pass, Buffer.of(figures), Buffer.of(rigs_out), look)
+    draw_all(edit pass, Buffer.of(puffs.chimney_smoke(valley)), look)
   })
 
   lighting = frame.render_to_texture(
@@ -77,7 +86,9 @@ pub fn Scene.draw(self, canvas: HTMLCanvasElement, valley: World, eye: Camera, o
 
   frame.render_to_screen(black, (edit pass) => {
     pass.camera = eye.shown()
-    pass.fill(pixel => light.lit(unlit.sample(pixel.uv).rgb(), lighting.sample(pixel.uv).rgb(), look))
+    pass.fill(
+      pixel => light.lit(unlit.sample(pixel.uv).rgb(), lighting.sample(pixel.uv).rgb(), look)
+    )
     draw_all(edit pass, Buffer.of(overlay), look)
   })
 }
@@ -90,6 +101,7 @@ fn Scene.draw_standing(
   look: Look,
 ) {
   @draw_shadows(edit pass, figures, look)
+  draw_all(edit pass, @flock, look)
   draw_all(edit pass, @trees, look)
   draw_all(edit pass, rigs_out, look)
   draw_all(edit pass, figures, look)
