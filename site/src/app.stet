@@ -3,9 +3,11 @@ import browser
 import gpu
 import graphics
 import extra/zoomable/buttons
+import widgets/dialog
 import widgets/toasts
 import widgets/tooltips
 import ./camera { closest_zoom }
+import ./draw/fireworks
 import ./draw/marks { Mark }
 import ./draw/scene { Scene }
 import ./game
@@ -30,6 +32,7 @@ task find_gpu {
 
 task play {
   run while @has_gpu == true and @screen is some(canvas)
+  restart on game.town_number
 
   var picture = Scene(game.valley)
   var last_frame = await Window.next_frame()
@@ -49,6 +52,7 @@ task play {
 
 fn overlay() -> List<Mark> {
   var shown = marks.for_needs(game.valley)
+  if game.valley.is_done() { shown.append(fireworks.sparks(game.valley.seconds)) }
   if game.selected is some(id) { shown.append(marks.for_house(game.valley, id)) }
   if hand.draft() is some(work) { shown.append(marks.for_work(work, game.valley.town.land)) }
   shown
@@ -70,7 +74,7 @@ view Page() {
     ></canvas>
     <header class="bar">
       <panels.Progress/>
-      <div class="panel"><panels.SurveyorSwitch/><panels.Paces/></div>
+      <div class="panel"><panels.SurveyorSwitch/><panels.Paces/><panels.Restart/></div>
     </header>
     <footer class="bar"><panels.Tools/><panels.Foreman/></footer>
     <buttons.Buttons
@@ -78,6 +82,7 @@ view Page() {
       can_zoom_out={game.eye.zoom > 1}
       on.zoom={game.zoom_by(value)}
     />
+    <dialog.ConfirmDialog/>
     <toasts.ToastList/>
     <tooltips.Tooltips/>
     if @has_gpu == false { <p class="panel no-gpu">"This page needs WebGPU."</p> }

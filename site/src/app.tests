@@ -1,4 +1,5 @@
 import test_tabs { css, open_tab, wait }
+import ./draw/fireworks
 import ./draw/puffs
 import ./draw/sheep
 import ./river
@@ -103,4 +104,30 @@ test "night falls, and the old town's lamps are lit" {
   expect 40 < meadow.g < 100 and meadow.r < meadow.b + 15
   church = World(1).town.houses[0].rest()
   expect color_near(tab, church, south: 2.0).r > 150
+}
+
+test "the move ends with fireworks, and then there's another town to move" {
+  set_time_limit(10m)
+  tab = open_valley()
+  tab.click("Hurry")
+  var twin = World(1)
+  while not twin.is_done() {
+    expect not tab.is_visible("Move another town")
+    wait(10s)
+    twin.advance(30.0)
+  }
+
+  expect tab.has_text(css(".foreman"), "All {twin.town.houses.size} houses are home")
+  redraw(tab)
+  spark = fireworks.sparks(twin.seconds + 1.5).last_where(one => 0.7 < one.size < 0.89)
+    else panic("no sparks")
+  middle = spark.at.mix(spark.end, 0.5)
+  seen = color_near(tab, origin, east: F64(middle.x), south: F64(middle.y))
+  wanted = spark.color.to_srgb() * 255
+  expect (F32(seen.r) - wanted.r).abs() < 20 and (F32(seen.b) - wanted.b).abs() < 20
+
+  tab.click("Move another town")
+  expect tab.is_visible("0 home") and not tab.is_visible("Move another town")
+  redraw(tab)
+  expect is_green(color_near(tab, Spot { x: 94, y: 24 }))
 }

@@ -75,3 +75,8 @@ pub fn advice(place: Town, boss: Planner) -> Text {
 
   if lotless > 0 { more_streets } else { "Every house has a lot. Tap one to see its plan." }
 }
+
+pub fn farewell(place: Town, seconds: F64) -> Text {
+  whole = seconds.to_int_clamped()
+  "All {place.houses.size} houses are home, in {whole / 60} min {whole % 60} s."
+}

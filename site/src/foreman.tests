@@ -31,3 +31,7 @@ test "the foreman explains a knot, and asks for a bay" {
   expect status_of(place, boss, 1) == "It's waiting for 1 house to pass its new lot first."
   expect advice(place, boss) == "Add parking in the fields for 1 house ringed in blue."
 }
+
+test "the farewell gives the time in minutes and seconds" {
+  expect farewell(town_of(["", " 5 5"]), 383.6) == "All 2 houses are home, in 6 min 23 s."
+}

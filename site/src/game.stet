@@ -15,6 +15,7 @@ pub table Pace | rate: F64 | label: Str {
 
 const following_zoom = 4.0
 
+pub var town_number = 1
 pub var valley = World(1)
 pub var eye = Camera()
 pub var pace = Pace.steady
@@ -53,4 +54,14 @@ pub fn select(id: Int?) { (@selected, @is_following) = (id, false) }
 pub fn follow_selected() {
   @is_following = true
   @eye.zoom_by(max(following_zoom / F64(@eye.zoom), 1.0))
+}
+
+pub fn next_town() {
+  @town_number += 1
+  has_surveyor = @valley.has_surveyor
+  @valley = World(@town_number)
+  @valley.has_surveyor = has_surveyor
+  @pace = :steady
+  @eye.zoom_by(0.0)
+  select(none)
 }

@@ -11,7 +11,11 @@ pub data Event { kind: Happening, at: Spot, seconds: F64 }
 // An event is kept for as long as its dust takes to settle.
 pub const event_seconds = 1.6
 
-pub type History { pub readonly stories: List<Story>, pub readonly recent: List<Event> = [] }
+pub type History {
+  pub readonly stories: List<Story>,
+  pub readonly recent: List<Event> = [],
+  pub readonly finished: F64? = none,
+}
 
 pub fn History.new(place: Town) -> History {
   History { stories: place.houses.map(one => Story { old_lot: one.rest() }) }
@@ -23,6 +27,7 @@ pub fn History.record(edit self, kind: Happening, spots: [Spot], seconds: F64) {
 
 pub fn History.follow(edit self, place: Town, seconds: F64) {
   @recent.retain(event => seconds - event.seconds < event_seconds)
+  if @finished is none and place.houses.all(one => one.is_home()) { @finished = seconds }
   for id, one in place.houses {
     edit story = @stories[id]
     if one.has_moved and story.left is none { story.left = seconds }

@@ -1,5 +1,6 @@
 // The panels that float over the map.
 import icons { Icon }
+import widgets/dialog
 import ./foreman
 import ./game { Pace }
 import ./hand
@@ -93,8 +94,26 @@ pub view Foreman() {
       <button class="ghost icon" aria-label="Close" on.click={game.select(none)}>
         <Icon name={icons.x}/>
       </button>
+    } else if game.valley.history.finished is some(seconds) {
+      <p><b>{foreman.farewell(game.valley.town, seconds)}</b></p>
+      <button class="primary" on.click={game.next_town()}>"Move another town"</button>
     } else {
       <p>{foreman.advice(game.valley.town, game.valley.planner)}</p>
     }
   </section>
+}
+
+pub view Restart() {
+  <button
+    class="ghost icon"
+    aria-label="Another town"
+    data-tip="Another town"
+    on.click={
+      if await dialog.confirm("Leave this town, and start on another?", accept: "Start") {
+        game.next_town()
+      }
+    }
+  >
+    <Icon name={icons.rotate_ccw}/>
+  </button>
 }

@@ -55,7 +55,7 @@ pub fn World.part_of_beat(self) -> Part {
   ((@beats() - F64(@town.now)) * 100.0).to_int_clamped(0, 100)
 }
 
-pub fn World.is_done(self) -> Bool { @town.houses.all(one => one.is_home()) }
+pub fn World.is_done(self) -> Bool { @history.finished is not none }
 
 // Carries out one of the player's works. Returns false if there was nothing to do.
 pub fn World.order(edit self, work: Work) -> Bool {
