@@ -30,10 +30,28 @@ footer.bar { bottom: 8px; right: 124px; align-items: end; justify-content: start
 .foreman button { flex: none; }
 .toasts { --toasts-inset: auto 1rem 4rem auto; }
 
+.help p { margin-block: 0.7em; }
+.legend { display: flex; gap: 6px; align-items: end; padding: 0; list-style: none; }
+.legend li { padding-top: 14px; color: white; font-weight: 600; text-align: center; clip-path: polygon(0 14px, 50% 0, 100% 14px, 100% 100%, 0 100%); }
+.legend .roof-cottage { flex: 5; background: #e8bd5e; color: black; }
+.legend .roof-bungalow { flex: 6; background: #e2843f; color: black; }
+.legend .roof-townhouse { flex: 7; background: #c2473a; }
+.legend .roof-villa { flex: 8; background: #54789f; }
+.legend .roof-manor { flex: 9; background: #84508c; }
+.legend .roof-hall { flex: 10; background: #2fa79b; color: black; }
+
 .no-gpu { position: fixed; top: 45%; left: 50%; translate: -50%; padding: 1rem; }
 
 @media (max-width: 980px) {
   .bar { flex-wrap: wrap; }
   .progress { flex: 1 1 auto; flex-wrap: wrap; gap: 0 16px; padding-bottom: 8px; }
   .progress ul { gap: 8px; font-size: 12px; }
+}
+
+@media (max-width: 600px) {
+  footer.bar { right: 8px; flex-wrap: wrap-reverse; }
+  .foreman { flex: 1 1 100%; }
+  .foreman p { flex: 1; }
+  .tools { gap: 0; padding: 3px; }
+  .tools button { flex-direction: column; gap: 0; height: auto; padding: 3px 6px; font-size: 11px; }
 }

@@ -12,6 +12,7 @@ import ./draw/marks { Mark }
 import ./draw/scene { Scene }
 import ./game
 import ./hand
+import ./help
 import ./panels
 
 var screen: HTMLCanvasElement? = none
@@ -34,6 +35,8 @@ task play {
   run while @has_gpu == true and @screen is some(canvas)
   restart on game.town_number
 
+  fit(canvas)
+  game.open_camera()
   var picture = Scene(game.valley)
   var last_frame = await Window.next_frame()
   loop {
@@ -43,11 +46,15 @@ task play {
     seconds = min(now - last_frame, 250.0) / 1000.0
     game.advance(seconds)
     last_frame = now
-    graphics.resize_to_display(canvas)
-    game.resize(F64(canvas.client_width), F64(canvas.client_height))
+    fit(canvas)
     picture.follow(game.valley, seconds)
     picture.draw(canvas, game.valley, game.eye, overlay())
   }
+}
+
+fn fit(canvas: HTMLCanvasElement) {
+  graphics.resize_to_display(canvas)
+  game.resize(F64(canvas.client_width), F64(canvas.client_height))
 }
 
 fn overlay() -> List<Mark> {
@@ -59,7 +66,7 @@ fn overlay() -> List<Mark> {
 }
 
 view Page() {
-  <main class="light">
+  <main class="light" on.keydown={help.press(event)}>
     <canvas
       class.looking={hand.tool == :look}
       role="img"
@@ -74,7 +81,7 @@ view Page() {
     ></canvas>
     <header class="bar">
       <panels.Progress/>
-      <div class="panel"><panels.SurveyorSwitch/><panels.Paces/><panels.Restart/></div>
+      <div class="panel"><panels.SurveyorSwitch/><panels.Paces/><panels.Restart/><help.Help/></div>
     </header>
     <footer class="bar"><panels.Tools/><panels.Foreman/></footer>
     <buttons.Buttons

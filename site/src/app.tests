@@ -131,3 +131,26 @@ test "the move ends with fireworks, and then there's another town to move" {
   redraw(tab)
   expect is_green(color_near(tab, Spot { x: 94, y: 24 }))
 }
+
+test "keys choose tools and the pace, and open the help" {
+  tab = open_tab("/")
+  tab.press("5")
+  tab.press("p")
+  expect tab.attribute("Parking", "aria-pressed") == "true"
+  expect tab.attribute("Pause", "aria-pressed") == "true"
+  tab.press("?")
+  expect tab.texts(css(".legend li")) == ["5 m", "6 m", "7 m", "8 m", "9 m", "10 m"]
+}
+
+test "the move goes on from where it was after the GPU is lost" {
+  set_time_limit(5m)
+  tab = open_valley()
+  wait(5s)
+  tab.click("Pause")
+  before = tab.texts(css(".progress li"))
+  tab.lose_gpu()
+  wait(10s)
+  redraw(tab)
+  expect tab.texts(css(".progress li")) == before
+  expect is_sandy(color_near(tab, Spot { x: 90, y: 24 }))
+}

@@ -12,7 +12,7 @@ pub fn meters(at: Spot) -> Vec2 { vec2(F32(at.x), F32(at.y)) * F32(meters_per_st
 
 // `window` is in the page's pixels. A zoom of 1 shows the whole valley.
 pub type Camera {
-  window: Vec2 = vec2(1440, 810),
+  pub readonly window: Vec2 = vec2(1440, 810),
   middle: Vec2 = valley_middle,
   pub readonly zoom: F32 = 1,
 }
@@ -21,6 +21,7 @@ pub fn Camera.new() -> Camera { Camera {} }
 
 pub fn Camera.resize(edit self, width: F64, height: F64) {
   @window = vec2(F32(max(width, 1.0)), F32(max(height, 1.0)))
+  @stay_in_valley()
 }
 
 pub fn Camera.meters_per_pixel(self) -> F32 {
@@ -30,6 +31,17 @@ pub fn Camera.meters_per_pixel(self) -> F32 {
 pub fn Camera.shown(self) -> Camera2d {
   size = @window * @meters_per_pixel()
   Camera2d { top_left: @middle - size / 2, size }
+}
+
+// A tall window would show the whole valley as a thin strip, so it starts on the old town instead.
+pub fn Camera.open(edit self) {
+  @zoom = 1
+  if @window.y > @window.x {
+    @zoom = min(@shown().size.y / valley_size.y * 0.7, closest_zoom)
+  }
+
+  @middle = vec2(170, valley_middle.y)
+  @stay_in_valley()
 }
 
 // The place in the valley that's under a pixel of the window.

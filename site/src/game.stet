@@ -34,6 +34,8 @@ pub fn set_pace(chosen: Pace) { @pace = chosen }
 
 pub fn resize(width: F64, height: F64) { @eye.resize(width, height) }
 
+pub fn open_camera() { @eye.open() }
+
 pub fn move_camera(gesture: Motion) {
   if gesture.pointer_count > 0 { @is_following = false }
   @eye.follow(gesture)
@@ -62,6 +64,5 @@ pub fn next_town() {
   @valley = World(@town_number)
   @valley.has_surveyor = has_surveyor
   @pace = :steady
-  @eye.zoom_by(0.0)
   select(none)
 }

@@ -48,7 +48,7 @@ fn street_changes(map: Land, line: [Spot]) -> Map<Spot, Ground> {
   changes
 }
 
-// No lot is staked beside a road, so that the widest house can always get down one.
+// No lot is staked beside a road, which leaves room for the widest house.
 pub fn suits_a_lot(map: Land, at: Spot) -> Bool {
   at.is_plot()
     and map.at(at) == :field

@@ -1,0 +1,85 @@
+// The keyboard's shortcuts, and the sheet that explains the game.
+import icons { Icon }
+import extra/gestures
+import widgets/dialog
+import widgets/shortcuts { Command }
+import ./game
+import ./hand
+import ./tools { Tool }
+import ./valley { Kind }
+
+type Action = choose(Tool) | pause | hurry | back_out | explain
+
+const commands: List<Command<Action>> = [
+  Command { id: :choose(:look), label: "Look", keys: "1" },
+  Command { id: :choose(:street), label: "Street", keys: "2" },
+  Command { id: :choose(:road), label: "Road", keys: "3" },
+  Command { id: :choose(:widen), label: "Widen", keys: "4" },
+  Command { id: :choose(:parking), label: "Parking", keys: "5" },
+  Command { id: :pause, label: "Pause or play", keys: "p" },
+  Command { id: :hurry, label: "Hurry or slow down", keys: "h" },
+  Command { id: :back_out, label: "Drop the line or the house", keys: "escape" },
+  Command { id: :explain, label: "How to play", keys: "?" },
+]
+
+var listener = shortcuts.Listener()
+var is_open = false
+
+pub fn press(event: KeyEvent) {
+  if @listener.press(event, commands) is some(wanted) {
+    perform(wanted)
+  } else if gestures.key(event, F64(game.eye.window.x), F64(game.eye.window.y)) is some(gesture) {
+    game.move_camera(gesture)
+  }
+}
+
+fn perform(wanted: Action) {
+  match wanted {
+    :choose(tool) => hand.choose(tool)
+    :pause => game.set_pace(if game.pace == :paused { :steady } else { :paused })
+    :hurry => game.set_pace(if game.pace == :hurried { :steady } else { :hurried })
+    :explain => @is_open = true
+    :back_out => {
+      hand.drop()
+      game.select(none)
+    }
+  }
+}
+
+pub view Help() {
+  <button
+    class="ghost icon"
+    aria-label="How to play"
+    data-tip="How to play"
+    on.click={@is_open = true}
+  >
+    <Icon name={icons.info}/>
+  </button>
+  if @is_open {
+    <dialog.Dialog class="help" aria-label="Help" on.close={@is_open = false}>
+      <h2 tabindex="-1" autofocus>"The riverbank is going, so the town must too"</h2>
+      <Rules/>
+      <shortcuts.Sheet class="wide-only" commands={commands}/>
+      <button class="primary" on.click={@is_open = false}>"Back to the valley"</button>
+    </dialog.Dialog>
+  }
+}
+
+view Rules() {
+  <p>
+    "Drag streets out from the roads in the east. Each house is given a lot, from the far end of a "
+    "street first, and sets off when its turn comes. Tap one to see its route."
+  </p>
+  <p>"A house can pass a standing one only if their widths add up to " <b>"14 m or less."</b></p>
+  <ul class="legend" aria-label="Roof colors">
+    for kind in Kind.all { <li class="roof-{kind.name}">"{kind.width} m"</li> }
+  </ul>
+  <p>
+    "A corner with red bollards stops anything over 7 m, and so does a bend in a new street. Tap it "
+    "to widen it. A parking bay takes a house that's in the way but can't go home yet. No lots are "
+    "staked beside a road, which leaves room for even the church."
+  </p>
+  <p>
+    "Leave it alone and the surveyor takes over. Switch the surveyor off to do it all yourself."
+  </p>
+}
