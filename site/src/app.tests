@@ -2,6 +2,7 @@ import test_tabs { css, open_tab, wait }
 import ./draw/fireworks
 import ./draw/puffs
 import ./draw/sheep
+import ./motion
 import ./river
 import ./rules/spot { Spot }
 import ./viewer { color_near, has_roof_for, is_gray, is_green, is_sandy, open_valley, redraw }
@@ -22,18 +23,20 @@ test "the first screen shows the valley" {
   water = color_near(tab, Spot { x: 2, y: 24 })
   expect water.b > water.g > water.r + 30
 
-  town = World(1).town
+  var twin = World(1)
+  twin.advance(0.5)
+  town = twin.town
   for width in 5..=9 {
-    one = town.houses.first_where(one => one.width == width) else panic("no such house")
+    one = town.houses.first_where(one => one.width == width and not one.has_moved)
+      else panic("no such house")
     expect has_roof_for(color_near(tab, one.rest(), east: 0.7, south: -1.2), width)
   }
 
   brink = town.houses.first_where(one => river.is_on_brink(town.land, one.rest())) else panic("dry")
   expect is_sandy(color_near(tab, brink.rest(), east: -5.8))
-  ewe = sheep.flock(World(1)).first_where(one => one.pasture.y > 40) else panic("no sheep")
-  expect viewer.is_white(
-    color_near(tab, origin, east: F64(ewe.at(0.5).x), south: F64(ewe.at(0.5).y))
-  )
+  ewe = sheep.flock(twin).first_where(one => one.pasture.y > 40) else panic("no sheep")
+  grazing = ewe.at(F32(twin.seconds))
+  expect viewer.is_white(color_near(tab, origin, east: F64(grazing.x), south: F64(grazing.y)))
 
   // A tree by the avenue is darker than the grass beside it.
   tree = color_near(tab, Spot { x: 91, y: 23 }, east: 0.5)
@@ -86,24 +89,26 @@ test "Pause stops the move, and Hurry runs it three times as fast" {
   tab = open_valley()
   tab.click("Pause")
   wait(5s)
-  expect tab.is_visible("0 rolling")
+  var twin = World(1)
+  expect tab.is_visible("{twin.town.houses.count(one => not one.has_moved)} to go")
   tab.click("Hurry")
   wait(2s)
-  var twin = World(1)
   twin.advance(6.0)
-  expect tab.is_visible("{twin.town.houses.count(one => one.has_moved)} rolling")
+  expect tab.is_visible("{twin.town.houses.count(one => not one.has_moved)} to go")
 }
 
-test "night falls, and the old town's lamps are lit" {
+test "night falls, and the lamps are lit" {
   set_time_limit(5m)
   tab = open_valley()
   tab.click("Hurry")
-  wait(32s)
+  wait(28s)
   redraw(tab)
   meadow = color_near(tab, Spot { x: 96, y: 1 })
   expect 40 < meadow.g < 100 and meadow.r < meadow.b + 15
-  church = World(1).town.houses[0].rest()
-  expect color_near(tab, church, south: 2.0).r > 150
+  var twin = World(1)
+  twin.advance(85.5)
+  church = motion.center_of(twin, twin.town.houses[0])
+  expect color_near(tab, origin, east: F64(church.x), south: F64(church.y) + 1.0).r > 150
 }
 
 test "the move ends with fireworks, and then there's another town to move" {

@@ -82,7 +82,8 @@ test "a tapped house shows its route and what it's doing, and the camera can fol
   var twin = World(1)
   twin.advance(10.0)
   now = twin.town.now
-  one = twin.town.houses.max_by(other => other.spot_at(now).x) else panic("no houses")
+  one = twin.town.houses.first_where(other => 38 < other.spot_at(now).x < 50)
+    else panic("no houses")
   tap(tab, one.spot_at(now))
   trailer = one.trailer() else panic("the leading house isn't rolling")
   expect tab.has_text(css(".foreman"), "{one.width} m wide. It's on trailer {trailer + 1},")
@@ -95,5 +96,6 @@ test "a tapped house shows its route and what it's doing, and the camera can fol
   redraw(tab)
   expect viewer.has_roof_for(tab.color_at(css("canvas"), 552.0, 294.0), one.width)
   tab.click("Close")
-  expect tab.has_text(css(".foreman"), "Tap the yellow rings")
+  lotless = twin.town.houses.count(other => other.lot() is none)
+  expect tab.has_text(css(".foreman"), "no lot yet for {lotless} houses.")
 }

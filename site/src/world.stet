@@ -1,7 +1,7 @@
 // Everything that goes on in the valley. It has no part on the GPU, so it outlasts losing that.
 import random { Rng }
 import ./history { History }
-import ./plan/planner { Planner }
+import ./plan/planner { Chore, Planner }
 import ./river { River }
 import ./rules/house { Part }
 import ./rules/town { Town }
@@ -10,7 +10,11 @@ import ./valley
 import ./works { Work }
 
 pub const beats_per_second = 2.5
-pub const day_seconds = 130.0
+pub const day_seconds = 140.0
+const head_start_seconds = 18.0
+
+// A beat's work is spread over its frames, so that none of them is late. It begins with the first.
+const chores = [Chore.send, Chore.park, Chore.allot, Chore.reroute]
 
 // The surveyor does one work in this many beats, and stands back for longer after the player's.
 const surveyor_pace = 8
@@ -24,10 +28,11 @@ pub type World {
   pub readonly seconds: F64 = 0.0,
   pub has_surveyor: Bool = true,
   surveyor_due: Int = surveyor_patience,
+  chores_done: Size = 0,
   rng: Rng,
 }
 
-// A valley starts with three streets and a bay, so that houses are rolling from the first seconds.
+// A valley starts with three streets and a bay, and with the first houses already on the road.
 pub fn World.new(seed: Int) -> World {
   var rng = random.new(seed), place = valley.found_town(edit rng)
   for _ in 0..3 {
@@ -35,18 +40,25 @@ pub fn World.new(seed: Int) -> World {
   }
 
   if surveyor.new_bay(place.land, edit rng) is some(work) { work.carry_out(edit place) }
-  World {
+  var begun = World {
     planner: Planner(place),
     river: River(place.land),
     history: History(place),
     town: place,
     rng,
   }
+
+  begun.advance(head_start_seconds)
+  begun.surveyor_due += begun.town.now
+  begun
 }
 
 pub fn World.advance(edit self, seconds: F64) {
   @seconds += seconds
-  while F64(@town.now + 1) <= @beats() { @beat() }
+  while F64(@chores_done + 1) <= @beats() * F64(chores.size) {
+    @chores_done += 1
+    @do_chore(chores[@chores_done % chores.size])
+  }
 }
 
 pub fn World.beats(self) -> F64 { @seconds * beats_per_second }
@@ -68,13 +80,19 @@ fn World.carry_out(edit self, work: Work) -> ignorable Bool {
   work.carry_out(edit @town)
 }
 
-fn World.beat(edit self) {
-  @town.tick()
-  @planner.work(edit @town)
-  @history.record(:collapse, @river.gnaw(edit @town, edit @rng), @seconds)
-  @history.follow(@town, @seconds)
-  if @has_surveyor and @town.now >= @surveyor_due {
-    @surveyor_due = @town.now + surveyor_pace
-    if surveyor.propose(@town, @planner, edit @rng) is some(work) { @carry_out(work) }
+fn World.do_chore(edit self, chore: Chore) {
+  if chore == :send { @town.tick() }
+  @planner.do_chore(edit @town, chore)
+  match chore {
+    :send => @history.follow(@town, @seconds)
+    :park => @history.record(:collapse, @river.gnaw(edit @town, edit @rng), @seconds)
+    :allot => {}
+    :reroute => @ask_surveyor()
   }
+}
+
+fn World.ask_surveyor(edit self) {
+  if not @has_surveyor or @town.now < @surveyor_due { return }
+  @surveyor_due = @town.now + surveyor_pace
+  if surveyor.propose(@town, @planner, edit @rng) is some(work) { @carry_out(work) }
 }

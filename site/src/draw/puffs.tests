@@ -1,6 +1,5 @@
 test "the bank splashes where it falls, and only houses that are home have a fire" {
   var played = World(1)
-  played.advance(10.0)
   expect chimney_smoke(played) == []
   while not played.history.recent.any(event => event.kind == :collapse) { played.advance(0.4) }
   expect low(played).any(puff => puff.color == spray)

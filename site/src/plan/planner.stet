@@ -49,13 +49,20 @@ pub fn Planner.wanted_corners(self, place: Town) -> Set<Spot> {
   corners
 }
 
+pub type Chore = allot | reroute | send | park
+
+// Does a whole beat's chores at once.
 pub fn Planner.work(edit self, edit place: Town) {
-  @notice_new_lots(place)
-  for _ in 0..searches_per_beat { @allot_next(edit place) }
-  @reroute_some(edit place)
-  @turns = order.turns(place)
-  @send_some(edit place)
-  @park_one(edit place)
+  for chore in Chore.all { @do_chore(edit place, chore) }
+}
+
+pub fn Planner.do_chore(edit self, edit place: Town, chore: Chore) {
+  match chore {
+    :allot => @allot_some(edit place)
+    :reroute => @reroute_some(edit place)
+    :send => @send_some(edit place)
+    :park => @park_one(edit place)
+  }
 }
 
 pub fn waiting_houses(place: Town) -> List<Int> {
@@ -64,6 +71,11 @@ pub fn waiting_houses(place: Town) -> List<Int> {
 
 // Wide houses come first, since they're the hardest to place, and so do those near the river.
 fn urgency(one: House) -> Int { 4 * one.width - one.rest().x }
+
+fn Planner.allot_some(edit self, edit place: Town) {
+  @notice_new_lots(place)
+  for _ in 0..searches_per_beat { @allot_next(edit place) }
+}
 
 // New lots start a new round, so that the most urgent houses get the first pick.
 fn Planner.notice_new_lots(edit self, place: Town) {
@@ -107,6 +119,7 @@ fn Planner.reroute_some(edit self, edit place: Town) {
 
 // Houses take turns, but those that free the most others get more of them.
 fn Planner.send_some(edit self, edit place: Town) {
+  @turns = order.turns(place)
   ready =
     waiting_houses(place).filter(id => place.houses[id].way is not none and @turns[id].has_come())
   for id in first_few(
