@@ -46,6 +46,10 @@ pub fn zoom_by(scale: F64) { @eye.zoom_by(scale) }
 pub fn set_surveyor(is_on: Bool) { @valley.has_surveyor = is_on }
 
 pub fn order(work: Work) {
+  if work.is_stranded(@valley.town.land) {
+    toasts.show("No house can get there until it's joined to a road.", kind: :warning)
+  }
+
   if not @valley.order(work) and work is :bay(_) {
     toasts.show("A bay needs open ground, east of the old town.", kind: :warning)
   }

@@ -43,7 +43,9 @@ pub fn move(event: PointerEvent) {
 }
 
 pub fn lift(event: PointerEvent) {
+  // A tap may slip from nearer one corner to nearer another, but it's never a line.
   is_tap = @pointers.lift(event)
+  if is_tap { @anchor = none }
   if (is_tap or @anchor is not none) and draft() is some(work) {
     game.order(work)
   } else if is_tap {

@@ -99,3 +99,30 @@ test "a tapped house shows its route and what it's doing, and the camera can fol
   lotless = twin.town.houses.count(other => other.lot() is none)
   expect tab.has_text(css(".foreman"), "no lot yet for {lotless} houses.")
 }
+
+test "a shaky tap on a house selects it, and lays no street" {
+  set_time_limit(5m)
+  tab = open_valley()
+  tab.click("Pause")
+
+  // The middle of a lot is equally near four corners, so a pixel's slip changes the nearest.
+  church = World(1).town.houses[0].rest()
+  (x, y) = viewer.pixel_of(F64(church.x * 7), F64(church.y * 7))
+  tab.point_at(css("canvas"), x - 1.0, y)
+  tab.pointer_down()
+  tab.point_at(css("canvas"), x + 1.0, y)
+  tab.pointer_up()
+  expect tab.has_text(css(".foreman"), "The church, 10 m wide.")
+}
+
+test "a street that joins nothing gets a warning" {
+  set_time_limit(5m)
+  tab = open_valley()
+  for (start, is_stranded) in [(Spot { x: 66, y: 24 }, false), (Spot { x: 72, y: 20 }, true)] {
+    point_at(tab, start)
+    tab.pointer_down()
+    point_at(tab, Spot { x: start.x, y: 12 })
+    tab.pointer_up()
+    expect tab.is_visible("No house can get there until it's joined to a road.") == is_stranded
+  }
+}

@@ -29,6 +29,10 @@ pub fn Work.carry_out(self, edit place: Town) -> ignorable Bool {
   changes.size > 0
 }
 
+pub fn Work.is_stranded(self, map: Land) -> Bool {
+  self is :street(line) | :road(line) and not line.any(at => map.at(at).is_lane())
+}
+
 fn paving(map: Land, line: [Spot], ground: Ground) -> Map<Spot, Ground> {
   Map.of(line.filter(at => map.at(at) == :field and not at.is_plot()), at => (at, ground))
 }
