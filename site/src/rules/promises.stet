@@ -3,8 +3,8 @@
 import ./house { Part, are_clear_at }
 import ./town { Town }
 
-// At no instant, on a beat or between two, do any two houses overlap by even a centimeter. So no
-// house is ever in a gap between houses that's narrower than itself.
+// No two houses overlap by even a centimeter, on a beat or at any hundredth of one. So no house is
+// ever in a gap between houses that's narrower than itself.
 pub proof fn houses_never_touch(town: Town, i: Size, j: Size, part: Part) {
   require i < town.houses.size and j < town.houses.size and i != j
 

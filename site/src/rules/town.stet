@@ -90,6 +90,7 @@ pub fn Town.build(edit self, at: Spot, width: Width) -> Bool {
 pub fn Town.keep_way(edit self, id: Int, way: Route) -> Bool {
   require 0 <= id < @houses.size
   claim carries_on(old self, self)
+  claim every j, one in @houses { one.place == (old @houses)[j].place }
   claim if result { @houses[id].way == way } else { @houses == old @houses }
 
   if @houses[id].lot() is some(lot) and lot != end_of(way) { return false }
@@ -102,6 +103,7 @@ pub fn Town.send(edit self, id: Int, trip: Trip, onward: Route?) -> Bool {
   claim carries_on(old self, self)
   claim if result { @houses[id].place == :trailer(trip) } else { @houses == old @houses }
   claim if result { @houses[id].has_moved }
+  claim every j, one in @houses { j == id or one == (old @houses)[j] }
 
   sent = House { width: @houses[id].width, place: :trailer(trip), way: onward, has_moved: true }
   if @houses[id].place != :lot(trip.route[0]) or trip.departs < @now { return false }
@@ -148,11 +150,12 @@ fn needs(one: House, at: Spot) -> Bool {
   }
 }
 
-// No house appears, vanishes, shrinks, jumps or loses the lot that it was given.
+// No house appears, vanishes, shrinks, jumps, forgets that it has moved, or loses its lot.
 pub spec fn carries_on(before: Town, after: Town) -> Bool {
   after.houses.size == before.houses.size and every id, was in before.houses {
     after.houses[id].width == was.width
       and after.houses[id].spot_at(after.now) == was.spot_at(after.now)
+      and (after.houses[id].has_moved or not was.has_moved)
       and (was.lot() is none or after.houses[id].lot() == was.lot())
   }
 }
