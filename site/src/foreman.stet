@@ -73,7 +73,18 @@ pub fn advice(place: Town, boss: Planner) -> Text {
     return "Add parking in the fields for {houses(bayless)} ringed in blue."
   }
 
+  if is_gridlocked(place, boss) {
+    return "Some houses block each other. Drag a new street to the back of one."
+  }
+
   if lotless > 0 { more_streets } else { "Every house has a lot. Tap one to see its plan." }
+}
+
+// This can happen once the river has taken the lane by which one of them would have left.
+fn is_gridlocked(place: Town, boss: Planner) -> Bool {
+  place.houses.all(one => one.trailer() is none)
+    and waiting_houses(place)
+      .any(id => boss.snag(id) is some(:behind(_)) or not boss.turns[id].behind.is_empty())
 }
 
 pub fn farewell(place: Town, seconds: F64) -> Text {

@@ -35,3 +35,9 @@ test "the foreman explains a knot, and asks for a bay" {
 test "the farewell gives the time in minutes and seconds" {
   expect farewell(town_of(["", " 5 5"]), 383.6) == "All 2 houses are home, in 6 min 23 s."
 }
+
+test "the foreman notices two houses that block each other" {
+  var place = town_of(["", " 8   o o", " =======", " 8"]), boss = Planner(place)
+  boss.work(edit place)
+  expect advice(place, boss).starts_with("Some houses block each other.")
+}
