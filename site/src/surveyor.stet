@@ -49,20 +49,21 @@ fn is_short_of_lots(place: Town) -> Bool {
   free_lots(place) / 2 < min(lotless, backlog - queued)
 }
 
-// The best of some streets that branch off at random, from corners that a 7 m house can still
-// reach.
-pub fn new_street(place: Town, edit rng: Rng) -> Work? {
-  (lots, load, map) = (Chart.of(place), Load { id: -1, width: 7 }, place.land)
-  open = search.explore(Spot { x: valley.east_road, y: valley.middle_row }, at => {
-    if at.x < valley.east_road or not map.at(at).is_lane() { return none }
-    if lots.standing.pinching(at, load).size + lots.promised.pinching(at, load).size == 0 {
-      0
-    } else {
-      none
-    }
+// The corners of the new ground that a 7 m house will still be able to reach.
+fn open_corners(place: Town) -> List<Spot> {
+  (lots, load) = (Chart.of(place), Load { id: -1, width: 7 })
+  paths = search.explore(Spot { x: valley.east_road, y: valley.middle_row }, at => {
+    if at.x < valley.east_road or not place.land.at(at).is_lane() { return none }
+    too_near = lots.standing.pinching(at, load) + lots.promised.pinching(at, load)
+    if too_near.is_empty() { 0 } else { none }
   })
 
-  starts = open.reached.filter(at => at.is_corner())
+  paths.reached.filter(at => at.is_corner())
+}
+
+// The best of some streets that branch off at random.
+pub fn new_street(place: Town, edit rng: Rng) -> Work? {
+  (starts, map) = (open_corners(place), place.land)
   var best: Work? = none, best_score = 0
   for _ in 0..120 {
     start = try rng.choice(starts)
