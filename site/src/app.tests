@@ -10,6 +10,7 @@ import ./world { World }
 
 with test_tabs
 
+const midstream = Spot { x: 2, y: 24 }
 const origin = Spot { x: 0, y: 0 }
 
 test "the first screen shows the valley" {
@@ -20,8 +21,7 @@ test "the first screen shows the valley" {
   expect is_sandy(color_near(tab, Spot { x: 90, y: 24 }))
   expect is_gray(color_near(tab, Spot { x: 35, y: 24 }))
 
-  water = color_near(tab, Spot { x: 2, y: 24 })
-  expect water.b > water.g > water.r + 30
+  expect viewer.is_water(color_near(tab, midstream))
 
   var twin = World(1)
   twin.advance(0.5)
@@ -37,6 +37,10 @@ test "the first screen shows the valley" {
   ewe = sheep.flock(twin).first_where(one => one.pasture.y > 40) else panic("no sheep")
   grazing = ewe.at(F32(twin.seconds))
   expect viewer.is_white(color_near(tab, origin, east: F64(grazing.x), south: F64(grazing.y)))
+
+  // The church's shadow falls to the east.
+  church = town.houses[0].rest()
+  expect color_near(tab, church, east: 6.5).g < color_near(tab, church, east: -6.5).g - 20
 
   // A tree by the avenue is darker than the grass beside it.
   tree = color_near(tab, Spot { x: 91, y: 23 }, east: 0.5)
@@ -131,10 +135,15 @@ test "the move ends with fireworks, and then there's another town to move" {
   wanted = spark.color.to_srgb() * 255
   expect (F32(seen.r) - wanted.r).abs() < 20 and (F32(seen.b) - wanted.b).abs() < 20
 
+  // By now the river has moved to where the west of the town stood.
+  expect viewer.is_water(color_near(tab, Spot { x: 13, y: 24 }))
+  expect not viewer.is_water(color_near(tab, midstream))
+
   tab.click("Move another town")
   expect tab.is_visible("0 home") and not tab.is_visible("Move another town")
   redraw(tab)
   expect is_green(color_near(tab, Spot { x: 94, y: 24 }))
+  expect viewer.is_water(color_near(tab, midstream))
 }
 
 test "keys choose tools and the pace, and open the help" {

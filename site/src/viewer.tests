@@ -60,6 +60,8 @@ pub fn any_east_of(
 
 pub fn is_white(color: TestColor) -> Bool { min(color.r, min(color.g, color.b)) > 205 }
 
+pub fn is_water(color: TestColor) -> Bool { color.b > color.g > color.r + 30 }
+
 pub fn is_green(color: TestColor) -> Bool { color.g > color.r + 10 and color.g > color.b + 30 }
 
 pub fn is_sandy(color: TestColor) -> Bool { color.r > color.g > color.b + 25 and color.b > 90 }

@@ -51,7 +51,7 @@ pub fn Planner.wanted_corners(self, place: Town) -> Set<Spot> {
 
 pub type Chore = allot | reroute | send | park
 
-// Does a whole beat's chores at once.
+// Does a whole beat's chores at once, which suits a test that has no frames.
 pub fn Planner.work(edit self, edit place: Town) {
   for chore in Chore.all { @do_chore(edit place, chore) }
 }
