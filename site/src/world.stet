@@ -81,11 +81,12 @@ fn World.carry_out(edit self, work: Work) -> ignorable Bool {
 }
 
 fn World.do_chore(edit self, chore: Chore) {
+  due = F64(@chores_done) / F64(chores.size) / beats_per_second
   if chore == :send { @town.tick() }
   @planner.do_chore(edit @town, chore)
   match chore {
-    :send => @history.follow(@town, @seconds)
-    :park => @history.record(:collapse, @river.gnaw(edit @town, edit @rng), @seconds)
+    :send => @history.follow(@town, due)
+    :park => @history.record(:collapse, @river.gnaw(edit @town, edit @rng), due)
     :allot => {}
     :reroute => @ask_surveyor()
   }

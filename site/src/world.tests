@@ -69,3 +69,10 @@ test "without the surveyor, the move stops when the lots run out" {
   expect played.town.land.spots_of(:new_lot) == lots
   expect lots.size - 8 <= played.town.houses.count(one => one.is_home()) <= lots.size
 }
+
+test "the same things happen at the same times, however long the frames are" {
+  var smooth = World(1), jerky = World(1)
+  for _ in 0..160 { smooth.advance(0.0625) }
+  jerky.advance(10.0)
+  expect smooth.town == jerky.town and smooth.history == jerky.history
+}
