@@ -79,6 +79,7 @@ fn Town.change(edit self, id: Int, proposed: House) -> Bool {
 pub fn Town.build(edit self, at: Spot, width: Width) -> Bool {
   claim @houses
     == if result { old @houses + [House { width, place: :lot(at) }] } else { old @houses }
+  claim @land == old @land and @now == old @now
 
   built = House { width, place: :lot(at) }
   if not @allows(@houses.size, built) { return false }
@@ -89,9 +90,12 @@ pub fn Town.build(edit self, at: Spot, width: Width) -> Bool {
 // Gives a house the lot at the end of `way`, or another way to the lot that it has.
 pub fn Town.keep_way(edit self, id: Int, way: Route) -> Bool {
   require 0 <= id < @houses.size
-  claim carries_on(old self, self)
-  claim every j, one in @houses { one.place == (old @houses)[j].place }
-  claim if result { @houses[id].way == way } else { @houses == old @houses }
+  claim carries_on(old self, self) and changes_only(id, old self, self)
+  claim if result {
+    @houses[id] == House { ..(old @houses)[id], way }
+  } else {
+    @houses == old @houses
+  }
 
   if @houses[id].lot() is some(lot) and lot != end_of(way) { return false }
   @change(id, House { ..@houses[id], way })
@@ -100,10 +104,9 @@ pub fn Town.keep_way(edit self, id: Int, way: Route) -> Bool {
 // Loads a standing house onto a trailer. `onward` is its way to its lot from the end of the trip.
 pub fn Town.send(edit self, id: Int, trip: Trip, onward: Route?) -> Bool {
   require 0 <= id < @houses.size
-  claim carries_on(old self, self)
+  claim carries_on(old self, self) and changes_only(id, old self, self)
   claim if result { @houses[id].place == :trailer(trip) } else { @houses == old @houses }
   claim if result { @houses[id].has_moved }
-  claim every j, one in @houses { j == id or one == (old @houses)[j] }
 
   sent = House { width: @houses[id].width, place: :trailer(trip), way: onward, has_moved: true }
   if @houses[id].place != :lot(trip.route[0]) or trip.departs < @now { return false }
@@ -113,8 +116,15 @@ pub fn Town.send(edit self, id: Int, trip: Trip, onward: Route?) -> Bool {
 
 // Moves the clock on a beat, and frees the trailers whose houses have been let down.
 pub fn Town.tick(edit self) {
-  claim @now == old @now + 1
+  claim @now == old @now + 1 and @land == old @land
   claim carries_on(old self, self)
+  claim every id, was in old @houses {
+    @houses[id] == was or @houses[id] == House { ..was, place: :lot(was.rest()) }
+  }
+
+  claim every one in @houses {
+    if one.place is :trailer(trip) { @now < trip.arrives() + jacking_beats }
+  }
 
   now = @now + 1
   @houses = @houses.map(one => unloaded(one, now))
@@ -133,6 +143,7 @@ fn unloaded(one: House, now: Int) -> House {
 pub fn Town.set_ground(edit self, at: Spot, ground: Ground) -> Bool {
   claim @houses == old @houses and @now == old @now
   claim if result { @land.at(at) == ground } else { @land == old @land }
+  claim every other: Spot { other == at or @land.at(other) == (old @land).at(other) }
   claim if (old @land).at(at) == :field { result }
 
   was = @land.at(at)
@@ -158,4 +169,12 @@ pub spec fn carries_on(before: Town, after: Town) -> Bool {
       and (after.houses[id].has_moved or not was.has_moved)
       and (was.lot() is none or after.houses[id].lot() == was.lot())
   }
+}
+
+// The ground, the clock and every house but this one are as they were.
+pub spec fn changes_only(id: Int, before: Town, after: Town) -> Bool {
+  after.land == before.land
+    and after.now == before.now
+    and after.houses.size == before.houses.size
+    and every j, was in before.houses { j == id or after.houses[j] == was }
 }
