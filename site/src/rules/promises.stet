@@ -22,6 +22,8 @@ pub proof fn nothing_is_shared(town: Town, i: Size, j: Size) {
     else => true
   }
 
+  claim if town.houses[i].lot() is some(lot) { town.houses[j].lot() != lot }
+
   prove are_clear_at(town.houses[i], town.houses[j], town.now)
 }
 

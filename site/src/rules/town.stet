@@ -29,9 +29,11 @@ pub fn has_sound_way(one: House, ground: Land) -> Bool {
   way[0] == one.rest() and ground.carries(way, one.width)
 }
 
-// One house doesn't share another's trailer, isn't set down in its way, and will never touch it.
+// One house doesn't share another's trailer or lot, isn't set down in its way, and will never touch
+// it.
 pub spec fn leaves_alone(one: House, other: House, now: Int) -> Bool {
   (one.trailer() is none or one.trailer() != other.trailer())
+    and (one.lot() is none or one.lot() != other.lot())
     and not one.cuts_off(other)
     and every beat: Int {
       if beat >= now { are_clear_at(one, other, beat) }
@@ -42,6 +44,7 @@ fn get_along(one: House, other: House, now: Int) -> Bool {
   claim result == (leaves_alone(one, other, now) and leaves_alone(other, one, now))
 
   if one.trailer() is not none and one.trailer() == other.trailer() { return false }
+  if one.lot() is not none and one.lot() == other.lot() { return false }
   not one.cuts_off(other) and not other.cuts_off(one) and stay_clear(one, other, now)
 }
 

@@ -75,3 +75,10 @@ test "the river can't take a house's lot or its way" {
   expect not town.set_ground(Spot { x: 2, y: 2 }, :water)
   expect town.set_ground(Spot { x: 5, y: 2 }, :water)
 }
+
+test "two houses aren't given one lot" {
+  var town = town_of(["", " 5 5   o", " -+-+-+-"])
+  expect town.keep_way(1, along_lane((3, 1), (7, 1)))
+  expect not town.keep_way(0, along_lane((1, 1), (7, 1)))
+  expect town.drive(1, along_lane((3, 1), (7, 1)))
+}
