@@ -22,7 +22,9 @@ pub proof fn nothing_is_shared(town: Town, i: Size, j: Size) {
     else => true
   }
 
-  claim if town.houses[i].lot() is some(lot) { town.houses[j].lot() != lot }
+  claim if town.houses[i].lot() is some(lot) {
+    town.houses[j].lot() != lot and town.houses[j].rest() != lot
+  }
 
   prove are_clear_at(town.houses[i], town.houses[j], town.now)
 }
@@ -34,6 +36,12 @@ pub proof fn the_ground_is_fit(town: Town, i: Size) {
   spec ground = town.land.at(town.houses[i].spot_at(town.now))
   claim ground != :water and ground != :field
   claim if ground == :tight_corner { town.houses[i].width <= 7 }
+}
+
+// A house that counts as home has really moved, and isn't on the riverbank or in a bay.
+pub proof fn home_is_a_new_lot(town: Town, i: Size) {
+  require i < town.houses.size and town.houses[i].is_home()
+  claim town.houses[i].has_moved and town.land.at(town.houses[i].spot_at(town.now)) == :new_lot
 }
 
 // A house could be put anywhere along its way without touching one that has been set down.

@@ -11,13 +11,15 @@ pub type Town {
 }
   // Each house is on a lot, or on a trailer whose lanes are wide enough for it.
   claim every one in @houses { is_well_placed(one, @land) }
-  // A house that has been given a lot has a way to it.
+  // A house that has been given a lot has a way to it, and it's one of the new lots.
   claim every one in @houses { has_sound_way(one, @land) }
   claim every i, one in @houses {
     every j, other in @houses { i == j or leaves_alone(one, other, @now) }
   }
 
 pub fn is_well_placed(one: House, ground: Land) -> Bool {
+  // A house starts on an old lot, and never goes back to one.
+  if one.has_moved == (ground.at(one.rest()) == :old_lot) { return false }
   match one.place {
     :lot(at) => ground.at(at).is_lot
     :trailer(trip) => ground.carries(trip.route, one.width)
@@ -26,7 +28,7 @@ pub fn is_well_placed(one: House, ground: Land) -> Bool {
 
 pub fn has_sound_way(one: House, ground: Land) -> Bool {
   way = one.way else return true
-  way[0] == one.rest() and ground.carries(way, one.width)
+  way[0] == one.rest() and ground.at(end_of(way)) == :new_lot and ground.carries(way, one.width)
 }
 
 // One house doesn't share another's trailer or lot, isn't set down in its way, and will never touch
@@ -150,7 +152,7 @@ pub fn Town.set_ground(edit self, at: Spot, ground: Ground) -> Bool {
   claim if (old @land).at(at) == :field { result }
 
   was = @land.at(at)
-  is_no_worse = ground.room >= was.room and (ground.is_lot or not was.is_lot)
+  is_no_worse = ground == was or (ground.room >= was.room and not was.is_lot)
   if not is_no_worse and @houses.any(one => needs(one, at)) { return false }
   @land.set(at, ground)
   true

@@ -82,3 +82,29 @@ test "two houses aren't given one lot" {
   expect not town.keep_way(0, along_lane((1, 1), (7, 1)))
   expect town.drive(1, along_lane((3, 1), (7, 1)))
 }
+
+test "a house can't be given an old lot or a bay as its home" {
+  var town = town_of(["", " 5 5 P o", " -+-+-+-"])
+  expect town.drive(1, along_lane((3, 1), (7, 1)))
+  expect not town.keep_way(0, [Spot { x: 1, y: 1 }])
+  expect not town.keep_way(0, along_lane((1, 1), (3, 1)))
+  expect not town.keep_way(0, along_lane((1, 1), (5, 1)))
+}
+
+test "a house is built on an old lot, and is never set down on one" {
+  var town = town_of(["", " 5   P o", " -+-+-+-"])
+  expect not town.build(Spot { x: 5, y: 1 }, 5) and not town.build(Spot { x: 7, y: 1 }, 5)
+  expect town.set_ground(Spot { x: 3, y: 1 }, :old_lot)
+  expect town.keep_way(0, along_lane((1, 1), (7, 1)))
+  (stop, is_bay) = each((3, false), (5, true))
+  trip = Trip { trailer: 0, route: along_lane((1, 1), (stop, 1)), departs: 0 }
+  expect town.send(0, trip, along_lane((stop, 1), (7, 1))) == is_bay
+}
+
+test "a lot that has been given out stays a new lot" {
+  var town = town_of(["", " 5 o o", " -+-+-"])
+  expect town.keep_way(0, along_lane((1, 1), (3, 1)))
+  ground = each(Ground.old_lot, Ground.parking)
+  expect not town.set_ground(Spot { x: 3, y: 1 }, ground)
+  expect town.set_ground(Spot { x: 5, y: 1 }, ground)
+}
