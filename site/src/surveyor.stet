@@ -116,6 +116,7 @@ fn way_through(place: Town, id: Int) -> Work? {
 
 fn would_do(place: Town, lots: Chart, id: Int, plot: Spot) -> Bool {
   if place.houses[id].lot() is some(lot) { return plot == lot }
+  if lots.would_shut_in(place, plot, Load.of(place, id)) { return false }
   is_free =
     place.land.at(plot) == :new_lot and not lots.standing.has(plot) and not lots.promised.has(plot)
   is_free or works.suits_a_lot(place.land, plot)

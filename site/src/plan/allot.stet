@@ -20,7 +20,7 @@ pub fn find_lot(place: Town, id: Int) -> Offer {
   free = paths.reached.filter(at => place.land.at(at) == :new_lot)
   for lot in free.sorted_by(at => paths.tolls_to(at) - paths.steps_to(at)) {
     way = paths.route_to(lot) else continue
-    if would_deadlock(place, lots, way, load) { continue }
+    if lots.would_shut_in(place, lot, load) or would_deadlock(place, lots, way, load) { continue }
     if way.first_where(at => 0 < place.land.at(at).room < load.width) is some(corner) {
       return :snag(:corner(corner))
     }

@@ -51,14 +51,22 @@ pub fn Holders.along(self, route: [Spot], load: Load) -> List<Int> {
 }
 
 // `standing` has each house where it stands or is about to be set down, and `promised` has the lots
-// of those that have yet to set out for them.
-pub data Chart { standing: Holders, promised: Holders }
+// of those that have yet to set out for them. `parked_lotless` has the houses that keep a way out.
+pub data Chart { standing: Holders, promised: Holders, parked_lotless: List<Int> }
 
 pub fn Chart.of(place: Town) -> Chart {
   Chart {
     standing: Holders.of(place, one => one.rest()),
     promised: Holders.of(place, one => if one.lot() == one.rest() { none } else { one.lot() }),
+    parked_lotless: List
+      .filled_by(place.houses.size, id => id)
+      .filter(id => place.houses[id].way_out is not none),
   }
+}
+
+// Whether a load on this lot would shut a parked house in, before that has a lot of its own.
+pub fn Chart.would_shut_in(self, place: Town, lot: Spot, load: Load) -> Bool {
+  @parked_lotless.any(id => id != load.id and place.houses[id].is_blocked_by(lot, load.width))
 }
 
 // What it costs to plan on waiting for other things, in steps of detour.

@@ -3,6 +3,7 @@ import ../rules/house { House, Trailer, Trip, jacking_beats, stay_clear, trailer
 import ../rules/land { Route, end_of }
 import ../rules/spot { Spot }
 import ../rules/town { Town }
+import ../valley
 import ./chart { Chart, Load }
 import ./search
 
@@ -17,7 +18,8 @@ pub fn send_home(edit place: Town, id: Int) -> ignorable Bool {
 // `no_bay` means that the house could get out, but has no bay where it would be in nobody's way.
 pub type Parking = sent | boxed_in | no_bay | busy
 
-// Sends a house to the nearest bay from which it can still reach its lot.
+// Sends a house to the nearest bay from which it can still reach its lot, or the roads if it has
+// none.
 pub fn park(edit place: Town, id: Int) -> Parking {
   (lots, load) = (Chart.of(place), Load.of(place, id))
   paths = search.explore(place.houses[id].rest(), at => {
@@ -29,13 +31,27 @@ pub fn park(edit place: Town, id: Int) -> Parking {
   for bay in paths.reached.filter(at => place.land.at(at) == :parking) {
     parked = House { width: load.width, place: :lot(bay), has_moved: true }
     if is_in_the_way(place, id, parked) { continue }
-    onward = way_from(place, id, bay)
-    if onward is none and place.houses[id].way is not none { continue }
+    is_lotless = place.houses[id].way is none
+    onward = (if is_lotless { way_out(place, lots, load, bay) } else { way_from(place, id, bay) })
+      else continue
     route = paths.route_to(bay) else continue
     return if send(edit place, id, route, onward) { :sent } else { :busy }
   }
 
   if paths.reached.any(at => place.land.at(at) == :road) { :no_bay } else { :boxed_in }
+}
+
+// The way back to a road on the old town's side of the fields, since a nearer one might be hemmed
+// in by lots. It keeps no house off its lot.
+fn way_out(place: Town, lots: Chart, load: Load, bay: Spot) -> Route? {
+  paths = search.explore(bay, at => {
+    is_open = place.land.at(at).room >= load.width and lots.standing.pinching(at, load).is_empty()
+    if is_open and lots.promised.pinching(at, load).is_empty() { 0 } else { none }
+  })
+
+  paths.route_to(
+    try paths.reached.first_where(at => place.land.at(at) == :road and not valley.is_safe(at))
+  )
 }
 
 fn is_in_the_way(place: Town, id: Int, parked: House) -> Bool {
@@ -46,7 +62,7 @@ fn is_in_the_way(place: Town, id: Int, parked: House) -> Bool {
   false
 }
 
-fn send(edit place: Town, id: Int, route: Route, onward: Route?) -> Bool {
+fn send(edit place: Town, id: Int, route: Route, onward: Route) -> Bool {
   trailer = free_trailer(place) else return false
   for wait in 0..=longest_wait {
     trip = Trip { trailer, route: copy route, departs: place.now + jacking_beats + wait }

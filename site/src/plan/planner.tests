@@ -70,3 +70,21 @@ test "a new lot goes to the house nearest the river, even partway through a roun
   expect place.set_ground(Spot { x: 13, y: 1 }, :new_lot)
   expect run(edit place, edit boss) == [0]
 }
+
+test "a house that's parked without a lot isn't shut in by the next one to be given a lot" {
+  var place = town_of(["", " 6 9           P", " ======-+-+-+-+-"])
+  expect haul.park(edit place, 1) == :sent
+  expect place.set_ground(Spot { x: 13, y: 1 }, :new_lot)
+  expect allot.find_lot(place, 0) == :snag(:no_lot)
+  var boss = Planner(place)
+  expect run(edit place, edit boss) == [1]
+  expect place.set_ground(Spot { x: 9, y: 1 }, :new_lot)
+  expect run(edit place, edit boss) == [1, 0]
+}
+
+test "a house without a lot isn't parked behind a lot that has been given out" {
+  (width, outcome) = each(("5", haul.Parking.sent), ("6", haul.Parking.no_bay))
+  var place = town_of(["", " 9       o P {width}", " ======-+-+-+-"])
+  expect place.keep_way(1, along_lane((13, 1), (9, 1)))
+  expect haul.park(edit place, 0) == outcome
+}

@@ -19,7 +19,15 @@ pub type Place = lot(Spot) | trailer(Trip)
 
 // `way` is the route that's kept for the house, from where it next rests to its new lot. It's none
 // until the house is given a lot, and is just that lot once the house has set out for it.
-pub data House { width: Width, place: Place, way: Route? = none, has_moved: Bool = false }
+//
+// A house that's parked before it has a lot keeps a `way_out` until then, from its bay to a road.
+pub data House {
+  width: Width,
+  place: Place,
+  way: Route? = none,
+  way_out: Route? = none,
+  has_moved: Bool = false,
+}
 
 // The new lot that the house has been given.
 pub fn House.lot(self) -> Spot? { end_of(try @way) }
@@ -80,8 +88,13 @@ pub fn stay_clear(a: House, b: House, now: Int) -> Bool {
 // Whether this house is set down, or is going to be, too near the way that's kept for another. One
 // that's still on its old lot may be in the way, but it wasn't put there, and is going to leave.
 pub fn House.cuts_off(self, other: House) -> Bool {
-  way = other.way else return false
-  @has_moved and way.any(at => not both_fit(at, other.width, @rest(), @width))
+  @has_moved and other.is_blocked_by(@rest(), @width)
+}
+
+// Whether a house of this width on this lot would be too near the route that's kept for this one.
+pub fn House.is_blocked_by(self, lot: Spot, width: Width) -> Bool {
+  (@way is some(way) and way.any(at => not both_fit(at, @width, lot, width)))
+    or (@way_out is some(out) and out.any(at => not both_fit(at, @width, lot, width)))
 }
 
 // How far the clock is from one beat to the next, in hundredths.

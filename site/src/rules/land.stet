@@ -46,10 +46,23 @@ pub fn Land.carries(self, route: Route, width: Width) -> Bool {
       and every i in 1..route.size { route[i - 1].steps_to(route[i]) == 1 }
       and every i in 1..route.size - 1 { @at(route[i]).room >= width })
 
+  @at(route[0]).is_lot and @at(end_of(route)).is_lot and @has_lanes_for(route, width)
+}
+
+// Whether a route goes from a bay to a road in the same way.
+pub fn Land.leads_out(self, route: Route, width: Width) -> Bool {
+  @at(route[0]) == :parking and @at(end_of(route)) == :road and @has_lanes_for(route, width)
+}
+
+fn Land.has_lanes_for(self, route: Route, width: Width) -> Bool {
+  claim result
+    == (every i in 1..route.size { route[i - 1].steps_to(route[i]) == 1 }
+      and every i in 1..route.size - 1 { @at(route[i]).room >= width })
+
   for i in 1..route.size {
     if route[i - 1].steps_to(route[i]) != 1 { return false }
     if i < route.size - 1 and @at(route[i]).room < width { return false }
   }
 
-  @at(route[0]).is_lot and @at(end_of(route)).is_lot
+  true
 }

@@ -1,6 +1,7 @@
 // What the townspeople are promised, in their own terms. These follow from the claims on a Town,
 // and would fail if those had the wrong idea of what keeps two houses apart.
-import ./house { Part, are_clear_at }
+import ./house { House, Part, are_clear_at }
+import ./land { Route, end_of }
 import ./town { Town }
 
 // No two houses overlap by even a centimeter, on a beat or at any hundredth of one. So no house is
@@ -44,12 +45,36 @@ pub proof fn home_is_a_new_lot(town: Town, i: Size) {
   claim town.houses[i].has_moved and town.land.at(town.houses[i].spot_at(town.now)) == :new_lot
 }
 
-// A house could be put anywhere along its way without touching one that has been set down.
+spec fn kept_for(one: House) -> Route? {
+  if one.way is none { one.way_out } else { one.way }
+}
+
+// Only a house that's on its old lot, and has no new one, is without a route. Any other has one
+// from where it rests, by lanes that are wide enough, to its lot or else to a road.
+pub proof fn a_route_is_kept(town: Town, i: Size) {
+  require i < town.houses.size
+
+  spec one = town.houses[i]
+  claim if kept_for(one) is some(route) {
+    route[0] == one.rest()
+      and (if one.lot() is some(lot) {
+        end_of(route) == lot
+      } else {
+        town.land.at(end_of(route)) == :road
+      })
+      and every k in 1..route.size { route[k - 1].steps_to(route[k]) == 1 }
+      and every k in 1..route.size - 1 { town.land.at(route[k]).room >= one.width }
+  } else {
+    one.lot() is none and town.land.at(one.rest()) == :old_lot
+  }
+}
+
+// A house could be put anywhere along its route without touching one that has been set down.
 pub proof fn nobody_is_cut_off(town: Town, waiting: Size, moved: Size) {
   require waiting < town.houses.size and moved < town.houses.size and waiting != moved
 
   spec reach = (town.houses[waiting].width + town.houses[moved].width) * 50
-  claim if town.houses[waiting].way is some(way)
+  claim if kept_for(town.houses[waiting]) is some(way)
       and town.houses[moved].has_moved
       and town.houses[moved].place is :lot(lot) {
     every at in way {

@@ -11,7 +11,8 @@ pub type Town {
 }
   // Each house is on a lot, or on a trailer whose lanes are wide enough for it.
   claim every one in @houses { is_well_placed(one, @land) }
-  // A house that has been given a lot has a way to it, and it's one of the new lots.
+  // A house that has been given a lot has a way to it, and it's one of the new lots. One that has
+  // moved without a lot has a way out to a road.
   claim every one in @houses { has_sound_way(one, @land) }
   claim every i, one in @houses {
     every j, other in @houses { i == j or leaves_alone(one, other, @now) }
@@ -27,7 +28,11 @@ pub fn is_well_placed(one: House, ground: Land) -> Bool {
 }
 
 pub fn has_sound_way(one: House, ground: Land) -> Bool {
-  way = one.way else return true
+  if one.way_out is some(out) {
+    return one.way is none and out[0] == one.rest() and ground.leads_out(out, one.width)
+  }
+
+  way = one.way else return not one.has_moved
   way[0] == one.rest() and ground.at(end_of(way)) == :new_lot and ground.carries(way, one.width)
 }
 
@@ -97,25 +102,29 @@ pub fn Town.keep_way(edit self, id: Int, way: Route) -> Bool {
   require 0 <= id < @houses.size
   claim carries_on(old self, self) and changes_only(id, old self, self)
   claim if result {
-    @houses[id] == House { ..(old @houses)[id], way }
+    @houses[id] == House { ..(old @houses)[id], way, way_out: none }
   } else {
     @houses == old @houses
   }
 
   if @houses[id].lot() is some(lot) and lot != end_of(way) { return false }
-  @change(id, House { ..@houses[id], way })
+  @change(id, House { ..@houses[id], way, way_out: none })
 }
 
-// Loads a standing house onto a trailer. `onward` is its way to its lot from the end of the trip.
-pub fn Town.send(edit self, id: Int, trip: Trip, onward: Route?) -> Bool {
+// Loads a standing house onto a trailer. `onward` goes from the end of the trip to its lot, or to a
+// road if it's to be parked without one.
+pub fn Town.send(edit self, id: Int, trip: Trip, onward: Route) -> Bool {
   require 0 <= id < @houses.size
   claim carries_on(old self, self) and changes_only(id, old self, self)
   claim if result { @houses[id].place == :trailer(trip) } else { @houses == old @houses }
-  claim if result { @houses[id].has_moved }
+  claim if result {
+    @houses[id].has_moved and (@houses[id].way == onward or @houses[id].way_out == onward)
+  }
 
-  sent = House { width: @houses[id].width, place: :trailer(trip), way: onward, has_moved: true }
+  var sent = House { width: @houses[id].width, place: :trailer(trip), has_moved: true }
+  if @land.at(end_of(onward)) == :road { sent.way_out = onward } else { sent.way = onward }
   if @houses[id].place != :lot(trip.route[0]) or trip.departs < @now { return false }
-  if @houses[id].lot() != sent.lot() { return false }
+  if @houses[id].lot() is some(lot) and sent.lot() != lot { return false }
   @change(id, sent)
 }
 
@@ -152,7 +161,7 @@ pub fn Town.set_ground(edit self, at: Spot, ground: Ground) -> Bool {
   claim if (old @land).at(at) == :field { result }
 
   was = @land.at(at)
-  is_no_worse = ground == was or (ground.room >= was.room and not was.is_lot)
+  is_no_worse = ground == was or (ground.room >= was.room and not was.is_lot and was != :road)
   if not is_no_worse and @houses.any(one => needs(one, at)) { return false }
   @land.set(at, ground)
   true
@@ -160,6 +169,7 @@ pub fn Town.set_ground(edit self, at: Spot, ground: Ground) -> Bool {
 
 fn needs(one: House, at: Spot) -> Bool {
   if one.way is some(way) and way.has(at) { return true }
+  if one.way_out is some(out) and out.has(at) { return true }
   match one.place {
     :lot(lot) => lot == at
     :trailer(trip) => trip.route.has(at)

@@ -1,8 +1,7 @@
 import ./sketch { along_lane, town_of }
 
 fn Town.drive(edit self, id: Int, route: Route, trailer: Int = 0, wait: Int = 0) -> Bool {
-  onward: Route? = if @houses[id].way is none { none } else { [end_of(route)] }
-  @send(id, Trip { trailer, route, departs: @now + wait }, onward)
+  @send(id, Trip { trailer, route, departs: @now + wait }, [end_of(route)])
 }
 
 test "a house leaves its lot for a trailer, and the trailer for its new lot" {
@@ -107,4 +106,28 @@ test "a lot that has been given out stays a new lot" {
   ground = each(Ground.old_lot, Ground.parking)
   expect not town.set_ground(Spot { x: 3, y: 1 }, ground)
   expect town.set_ground(Spot { x: 5, y: 1 }, ground)
+}
+
+// Parks the second house in a bay at the end of the lane, with a way out as far as column 5.
+fn Town.park_second(edit self) -> Bool {
+  trip = Trip { trailer: 1, route: along_lane((3, 1), (11, 1)), departs: @now }
+  @send(1, trip, along_lane((11, 1), (5, 1))[..8])
+}
+
+test "a house with no lot isn't parked without a way out to a road" {
+  var town = town_of(["", " 6 9   o o P", " -+-+-+-+-+-"])
+  expect not town.drive(1, along_lane((3, 1), (11, 1)))
+  expect not town.park_second()
+  expect town.set_ground(Spot { x: 5, y: 2 }, :road) and town.park_second()
+}
+
+test "nothing takes the way out of a parked house, until it has a lot" {
+  var town = town_of(["", " 6 9   o o P o", " -+-+=+-+-+-+-"])
+  expect town.park_second()
+  for _ in 0..20 { town.tick() }
+  expect not town.drive(0, along_lane((1, 1), (9, 1)))
+  expect not town.set_ground(Spot { x: 8, y: 2 }, :water)
+  expect not town.set_ground(Spot { x: 5, y: 2 }, :street)
+  expect town.keep_way(1, along_lane((11, 1), (13, 1)))
+  expect town.drive(0, along_lane((1, 1), (9, 1)))
 }
