@@ -23,8 +23,8 @@ test "the foreman follows a house from its old lot to its new one" {
 
 test "the foreman explains a knot, and asks for a bay" {
   var place = town_of(["", " 9 8   o o", " -+-===-+-"])
-  expect place.keep_way(0, along_lane((1, 1), (9, 1)))
   expect place.keep_way(1, along_lane((3, 1), (7, 1)))
+  expect place.keep_way(0, along_lane((1, 1), (9, 1)))
   var boss = Planner(place)
   boss.work(edit place)
   expect status_of(place, boss, 0) == "It's waiting for 1 house to get out of its way."

@@ -99,6 +99,9 @@ fn way_from(place: Town, id: Int, start: Spot) -> Route? {
     if at == lot { return 0 }
     if place.land.at(at).room < load.width { return none }
     if not lots.promised.pinching(at, load).all(other => followers.has(other)) { return none }
+    if not lots.standing.pinching(at, load).all(other => place.houses[other].is_leaving()) {
+      return none
+    }
 
     // Any open way is better than one that's blocked, in case the blocker is waiting for this
     // house.

@@ -38,8 +38,8 @@ test "with too few lots, the rest of the houses stay where they are" {
 // The house at the back has to arrive first, and the one at the mouth has to leave first.
 fn knot() -> Town {
   var place = town_of(["", " 9 8         o o", " -+-+=====+-+-+-", "      |", "      +", "      |"])
-  expect place.keep_way(0, along_lane((1, 1), (15, 1)))
   expect place.keep_way(1, along_lane((3, 1), (13, 1)))
+  expect place.keep_way(0, along_lane((1, 1), (15, 1)))
   place
 }
 

@@ -85,10 +85,13 @@ pub fn stay_clear(a: House, b: House, now: Int) -> Bool {
   are_clear_at(a, b, last)
 }
 
-// Whether this house is set down, or is going to be, too near the way that's kept for another. One
-// that's still on its old lot may be in the way, but it wasn't put there, and is going to leave.
+// The house is still on its old lot, and has a new one to go to.
+pub fn House.is_leaving(self) -> Bool { not @has_moved and @way is not none }
+
+// Whether this house stands, or is going to be set down, too near the route that's kept for
+// another. Only one that's leaving may be in the way.
 pub fn House.cuts_off(self, other: House) -> Bool {
-  @has_moved and other.is_blocked_by(@rest(), @width)
+  not @is_leaving() and other.is_blocked_by(@rest(), @width)
 }
 
 // Whether a house of this width on this lot would be too near the route that's kept for this one.

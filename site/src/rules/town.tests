@@ -33,7 +33,7 @@ test "a wide house waits for its corner to be widened" {
 test "a house isn't set down in a waiting house's way, but may follow it in" {
   var town = town_of(["", " 8   8   o o", " -+-+-+-+-+-"])
   (near, far) = (along_lane((1, 1), (9, 1)), along_lane((5, 1), (11, 1)))
-  expect town.keep_way(0, near) and town.keep_way(1, far)
+  expect town.keep_way(1, far) and town.keep_way(0, near)
   expect town.drive(1, far)
   expect not town.drive(0, near, trailer: 0)
   expect town.drive(0, near, trailer: 1)
@@ -43,6 +43,7 @@ test "a house isn't set down in a waiting house's way, but may follow it in" {
   var careless = copy town
   expect careless.drive(1, along_lane((5, 1), (9, 1)))
   expect not careless.keep_way(0, along_lane((1, 1), (11, 1)))
+  expect town.keep_way(1, along_lane((5, 1), (9, 1)))
   expect town.keep_way(0, along_lane((1, 1), (11, 1)))
   expect not town.drive(1, along_lane((5, 1), (9, 1)))
 }
@@ -130,4 +131,11 @@ test "nothing takes the way out of a parked house, until it has a lot" {
   expect not town.set_ground(Spot { x: 5, y: 2 }, :street)
   expect town.keep_way(1, along_lane((11, 1), (13, 1)))
   expect town.drive(0, along_lane((1, 1), (9, 1)))
+}
+
+test "a way doesn't run past a house that has nowhere to go" {
+  var town = town_of(["", " 8   8   o o", " -+-+-+-+-+-"])
+  expect not town.keep_way(0, along_lane((1, 1), (9, 1)))
+  expect town.keep_way(1, along_lane((5, 1), (11, 1)))
+  expect town.keep_way(0, along_lane((1, 1), (9, 1)))
 }
