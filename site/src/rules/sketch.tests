@@ -39,3 +39,10 @@ pub fn along_lane(from: (Int, Int), to: (Int, Int)) -> Route {
 
   route + [Spot { x: to.0, y: to.1 }]
 }
+
+// The route that goes in straight lines through these points.
+pub fn through(points: [(Int, Int)]) -> Route {
+  var route: List<Spot> = [Spot { x: points[0].0, y: points[0].1 }]
+  for (x, y) in points { route.extend(land.end_of(route).line_to(Spot { x, y })[1..]) }
+  route
+}

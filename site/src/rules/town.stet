@@ -2,12 +2,15 @@
 // refuses whatever would break a rule. So the planner can be as clever, or as wrong, as it likes.
 import ./house { House, Trip, are_clear_at, jacking_beats, stay_clear }
 import ./land { Ground, Land, Route, end_of }
+import ./queue { is_ranked, rerank }
 import ./spot { Spot, Width }
 
 pub type Town {
   pub readonly land: Land,
   pub readonly houses: List<House> = [],
   pub readonly now: Size = 0,
+  pub readonly leaving_ranks: List<Int> = [],
+  pub readonly arriving_ranks: List<Int> = [],
 }
   // Each house is on a lot, or on a trailer whose lanes are wide enough for it.
   claim every one in @houses { is_well_placed(one, @land) }
@@ -17,6 +20,9 @@ pub type Town {
   claim every i, one in @houses {
     every j, other in @houses { i == j or leaves_alone(one, other, @now) }
   }
+  // No houses wait in a circle for each other to leave, or to go by.
+  claim is_ranked(:to_leave, @houses, @leaving_ranks)
+  claim is_ranked(:to_arrive, @houses, @arriving_ranks)
 
 pub fn is_well_placed(one: House, ground: Land) -> Bool {
   // A house starts on an old lot, and never goes back to one.
@@ -57,7 +63,7 @@ fn get_along(one: House, other: House, now: Int) -> Bool {
 
 pub fn Town.new(take ground: Land) -> Town { Town { land: ground } }
 
-// Whether the rules would hold if house `id` were as proposed.
+// Whether the rules, apart from those on circles, would hold if house `id` were as proposed.
 pub fn Town.allows(self, id: Int, proposed: House) -> Bool {
   claim result
     == (is_well_placed(proposed, @land)
@@ -74,13 +80,16 @@ pub fn Town.allows(self, id: Int, proposed: House) -> Bool {
 
 fn Town.change(edit self, id: Int, proposed: House) -> Bool {
   require 0 <= id < @houses.size
-  claim result == (old self).allows(id, proposed)
+  claim if result { (old self).allows(id, proposed) }
   claim @houses.size == old @houses.size and @land == old @land and @now == old @now
   claim every j, one in @houses {
     one == if result and j == id { proposed } else { (old @houses)[j] }
   }
 
   if not @allows(id, proposed) { return false }
+  leaving = rerank(:to_leave, @houses, @leaving_ranks, id, proposed) else return false
+  arriving = rerank(:to_arrive, @houses, @arriving_ranks, id, proposed) else return false
+  (@leaving_ranks, @arriving_ranks) = (leaving, arriving)
   @houses[id] = proposed
   true
 }
@@ -94,6 +103,8 @@ pub fn Town.build(edit self, at: Spot, width: Width) -> Bool {
   built = House { width, place: :lot(at) }
   if not @allows(@houses.size, built) { return false }
   @houses.push(built)
+  @leaving_ranks.push(0)
+  @arriving_ranks.push(0)
   true
 }
 

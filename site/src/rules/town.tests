@@ -1,4 +1,4 @@
-import ./sketch { along_lane, town_of }
+import ./sketch { along_lane, through, town_of }
 
 fn Town.drive(edit self, id: Int, route: Route, trailer: Int = 0, wait: Int = 0) -> Bool {
   @send(id, Trip { trailer, route, departs: @now + wait }, [end_of(route)])
@@ -138,4 +138,24 @@ test "a way doesn't run past a house that has nowhere to go" {
   expect not town.keep_way(0, along_lane((1, 1), (9, 1)))
   expect town.keep_way(1, along_lane((5, 1), (11, 1)))
   expect town.keep_way(0, along_lane((1, 1), (9, 1)))
+}
+
+test "two houses can't each hold a way that runs past the other" {
+  var town = town_of([" -+-+-+-+-", " 8       o", " -+-+-+-+-", " 8   o", " -+-+-"])
+  by_north = through([(1, 1), (1, 0), (9, 0), (9, 1)])
+  by_south = through([(1, 3), (1, 4), (5, 4), (5, 3)])
+  expect town.keep_way(0, by_north) and town.keep_way(1, by_south)
+  expect town.keep_way(0, along_lane((1, 1), (9, 1)))
+  expect not town.keep_way(1, along_lane((1, 3), (5, 3)))
+  expect not town.set_ground(Spot { x: 2, y: 4 }, :water)
+
+  // Either of them may be the one that waits.
+  expect town.keep_way(0, by_north) and town.keep_way(1, along_lane((1, 3), (5, 3)))
+}
+
+test "two houses can't each be given a lot in the other's way" {
+  (width, fits) = each(("6", true), ("7", false))
+  var town = town_of(["", " 8   o   {width}", " -+-+-+-+-", "     o"])
+  expect town.keep_way(0, along_lane((1, 1), (5, 1)))
+  expect town.keep_way(1, along_lane((9, 1), (5, 3))) == fits
 }
