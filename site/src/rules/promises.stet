@@ -2,6 +2,8 @@
 // and would fail if those had the wrong idea of what keeps two houses apart.
 import ./house { House, Part, are_clear_at }
 import ./land { Route, end_of }
+import ./queue { Wait }
+import ./spot { Spot }
 import ./town { Town }
 
 // No two houses overlap by even a centimeter, on a beat or at any hundredth of one. So no house is
@@ -80,5 +82,66 @@ pub proof fn nobody_is_cut_off(town: Town, waiting: Size, moved: Size) {
     every at in way {
       (at.x - lot.x).abs() * 700 >= reach or (at.y - lot.y).abs() * 700 >= reach
     }
+  }
+}
+
+// Whether a house could go all the way to its lot, with another standing at this spot.
+spec fn gets_past(one: House, other: House, spot: Spot) -> Bool {
+  reach = (one.width + other.width) * 50
+  if one.way is some(way) {
+    every at in way {
+      (at.x - spot.x).abs() * 700 >= reach or (at.y - spot.y).abs() * 700 >= reach
+    }
+  } else {
+    true
+  }
+}
+
+// The old town is never gridlocked: of the houses there that have lots, one has a way that's clear
+// of every other house.
+pub proof fn somebody_can_leave(town: Town) {
+  require town.houses.any(one => one.is_leaving())
+  claim any i, one in town.houses {
+    one.is_leaving()
+      and every j, other in town.houses { i == j or gets_past(one, other, other.rest()) }
+  }
+
+  spec first = first_to_leave(town, town.houses.size)
+  prove every j, other in town.houses {
+    first == j or gets_past(town.houses[first], other, other.rest())
+  } by {
+    prove first == j or not Wait.to_leave.holds(town.houses[first], other)
+    prove first == j or not other.cuts_off(town.houses[first])
+  }
+}
+
+// Of the first `count` houses, the leaving one of lowest rank, or -1.
+spec fn first_to_leave(town: Town, count: Int) -> Int {
+  require 0 <= count <= town.houses.size
+  claim result == -1 or (0 <= result < count and town.houses[result].is_leaving())
+  claim every j in 0..count {
+    if town.houses[j].is_leaving() {
+      result >= 0 and town.leaving_ranks[result] <= town.leaving_ranks[j]
+    }
+  }
+
+  if count == 0 { return -1 }
+  (best, last) = (first_to_leave(town, count - 1), count - 1)
+  is_lower = best == -1 or town.leaving_ranks[last] < town.leaving_ranks[best]
+  if town.houses[last].is_leaving() and is_lower { last } else { best }
+}
+
+// Nor are the new streets: of any houses that have lots, one has a lot that's in none of their
+// ways.
+pub proof fn somebody_can_arrive(town: Town, group: [Size]) {
+  require group.size > 0
+    and every i in group { i < town.houses.size and town.houses[i].lot() is not none }
+  claim any i in group {
+    town.houses[i].lot() is some(lot)
+      and every j in group { i == j or gets_past(town.houses[j], town.houses[i], lot) }
+  }
+
+  if group.min_by(i => town.arriving_ranks[i]) is some(i) and town.houses[i].lot() is some(lot) {
+    prove every j in group { i == j or gets_past(town.houses[j], town.houses[i], lot) }
   }
 }

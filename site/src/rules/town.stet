@@ -2,7 +2,7 @@
 // refuses whatever would break a rule. So the planner can be as clever, or as wrong, as it likes.
 import ./house { House, Trip, are_clear_at, jacking_beats, stay_clear }
 import ./land { Ground, Land, Route, end_of }
-import ./queue { is_ranked, rerank }
+import ./queue { Wait, is_ranked, rerank, would_be_ranked }
 import ./spot { Spot, Width }
 
 pub type Town {
@@ -80,7 +80,7 @@ pub fn Town.allows(self, id: Int, proposed: House) -> Bool {
 
 fn Town.change(edit self, id: Int, proposed: House) -> Bool {
   require 0 <= id < @houses.size
-  claim if result { (old self).allows(id, proposed) }
+  claim result == ((old self).allows(id, proposed) and makes_no_circle(old @houses, id, proposed))
   claim @houses.size == old @houses.size and @land == old @land and @now == old @now
   claim every j, one in @houses {
     one == if result and j == id { proposed } else { (old @houses)[j] }
@@ -92,6 +92,11 @@ fn Town.change(edit self, id: Int, proposed: House) -> Bool {
   (@leaving_ranks, @arriving_ranks) = (leaving, arriving)
   @houses[id] = proposed
   true
+}
+
+pub spec fn makes_no_circle(houses: [House], id: Int, proposed: House) -> Bool {
+  (any ranks: List<Int> { would_be_ranked(:to_leave, houses, ranks, id, proposed) })
+    and any ranks: List<Int> { would_be_ranked(:to_arrive, houses, ranks, id, proposed) }
 }
 
 // Puts up one of the old town's houses.
@@ -132,11 +137,28 @@ pub fn Town.send(edit self, id: Int, trip: Trip, onward: Route) -> Bool {
     @houses[id].has_moved and (@houses[id].way == onward or @houses[id].way_out == onward)
   }
 
+  claim if is_free_to_go(old self, id)
+      and (old @houses)[id].way == trip.route
+      and trip.departs >= old @now
+      and onward == [end_of(trip.route)] {
+    result
+  }
+
   var sent = House { width: @houses[id].width, place: :trailer(trip), has_moved: true }
   if @land.at(end_of(onward)) == :road { sent.way_out = onward } else { sent.way = onward }
   if @houses[id].place != :lot(trip.route[0]) or trip.departs < @now { return false }
   if @houses[id].lot() is some(lot) and sent.lot() != lot { return false }
   @change(id, sent)
+}
+
+// The lanes are empty, and the house is waiting for no other.
+pub spec fn is_free_to_go(town: Town, id: Int) -> Bool {
+  0 <= id < town.houses.size and every j, other in town.houses {
+    other.place is :lot(_)
+      and (j == id
+        or (not Wait.to_leave.holds(town.houses[id], other)
+          and not Wait.to_arrive.holds(town.houses[id], other)))
+  }
 }
 
 // Moves the clock on a beat, and frees the trailers whose houses have been let down.
