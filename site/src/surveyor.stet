@@ -80,16 +80,15 @@ pub fn new_street(place: Town, edit rng: Rng) -> Work? {
   best
 }
 
-// A bay in the fields, on a short track of its own, where no passing house can be pinched.
+// A bay in the fields, on a track of its own, where no passing house can be pinched. The track is a
+// short one from a road, unless the player's streets have taken all such places.
 pub fn new_bay(map: Land, edit rng: Rng) -> Work? {
   roads = map.spots_of(:road)
   plots =
     map.spots_of(:field).filter(at => at.is_plot() and valley.west_road < at.x < valley.east_road)
-  secluded = plots.filter(
-    at => at.around().all(near => map.at(near) == :field)
-      and roads.any(road => road.steps_to(at) == 3)
-  )
-  Work.bay(try rng.choice(secluded))
+  secluded = plots.filter(at => at.around().all(near => map.at(near) == :field))
+  handy = secluded.filter(at => roads.any(road => road.steps_to(at) == 3))
+  Work.bay(try rng.choice(if handy.is_empty() { secluded } else { handy }))
 }
 
 // The first work on the cheapest path that would take a house to a lot today, if the fields could

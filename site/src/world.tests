@@ -45,7 +45,9 @@ test "left to the surveyor, the whole town moves and nobody is ever cut off" {
 
 test "the surveyor can finish after a player who scribbles" {
   set_time_limit(3m)
-  seed = each(4, 5)
+
+  // In town 68, the scribbles leave too few places for bays beside the roads.
+  seed = each(4, 5, 68)
   var played = World(seed), rng = random.new(seed)
   corners = spot.everywhere.filter(at => at.is_corner())
   for _ in 0..25 {
