@@ -1,20 +1,21 @@
 import ./rules/spot { Spot }
 
-// Whether a house can get to its lot past all that have been set down. This floods the lanes, and
-// knows nothing of the ways that the town keeps.
-fn can_get_home(place: Town, id: Int) -> Bool {
+// Whether a house can get to its lot, or to the west road if it has none, past every house but
+// those that are `gone`. This floods the lanes, and knows nothing of the routes that the town
+// keeps.
+fn can_get_out(place: Town, id: Int, gone: Set<Int>) -> Bool {
   one = place.houses[id]
-  lot = one.lot() else return true
   var closed = Set<Spot>(), edge: List<Spot> = [one.rest()]
   for other_id, other in place.houses {
-    if other_id != id and other.has_moved and other.width + one.width > 14 {
+    if other_id != id and not gone.has(other_id) and other.width + one.width > 14 {
       for at in other.rest().around() { closed.add(at) }
     }
   }
 
   while edge.pop() is some(at) {
+    if one.lot() is none and place.land.at(at) == :road and at.x <= valley.west_road { return true }
     for next in at.beside() {
-      if next == lot { return true }
+      if next == one.lot() { return true }
       if place.land.at(next).room >= one.width and not closed.has(next) {
         closed.add(next)
         edge.push(next)
@@ -25,10 +26,23 @@ fn can_get_home(place: Town, id: Int) -> Bool {
   false
 }
 
+// The waiting houses, of those that are parked or have lots, that couldn't get out in any order. A
+// house on its old lot is in the way until it has been shown to get out itself.
+fn cut_off(place: Town) -> List<Int> {
+  var left = planner.waiting_houses(place), gone = Set<Int>()
+  left.retain(id => place.houses[id].has_moved or place.houses[id].lot() is not none)
+  loop {
+    freed = left.filter(id => can_get_out(place, id, gone))
+    if freed.is_empty() { return left }
+    left.retain(id => not freed.has(id))
+    for id in freed.filter(id => not place.houses[id].has_moved) { gone.add(id) }
+  }
+}
+
 fn finish(edit played: World) {
   while not played.is_done() and played.seconds < 1200.0 {
     played.advance(30.0)
-    expect planner.waiting_houses(played.town).all(id => can_get_home(played.town, id))
+    expect cut_off(played.town) == []
   }
 
   expect played.is_done()
@@ -47,7 +61,7 @@ test "the surveyor can finish after a player who scribbles" {
   set_time_limit(3m)
 
   // In town 68, the scribbles leave too few places for bays beside the roads.
-  seed = each(4, 5, 68)
+  seed = each(4, 5, 20, 68)
   var played = World(seed), rng = random.new(seed)
   corners = spot.everywhere.filter(at => at.is_corner())
   for _ in 0..25 {
@@ -70,6 +84,17 @@ test "without the surveyor, the move stops when the lots run out" {
   played.advance(150.0)
   expect played.town.land.spots_of(:new_lot) == lots
   expect lots.size - 8 <= played.town.houses.count(one => one.is_home()) <= lots.size
+}
+
+test "new streets free the houses that the river marooned while they had no lots" {
+  set_time_limit(3m)
+  var played = World(each(4, 11))
+  played.has_surveyor = false
+  played.advance(300.0)
+  expect planner.waiting_houses(played.town).any(id => played.planner.snag(id) == :no_lane)
+  expect played.town.houses.any(one => one.way_out is not none)
+  played.has_surveyor = true
+  finish(edit played)
 }
 
 test "the same things happen at the same times, however long the frames are" {
