@@ -1,7 +1,7 @@
 // The river, which eats into the old town a spot at a time. It never takes a house: sandbags hold
 // the ground around each one, and the town refuses to give up a lane that's part of a kept way.
 import random { Rng }
-import ./rules/land { Land }
+import ./rules/land { Ground, Land }
 import ./rules/spot { Row, Spot, rows }
 import ./rules/town { Town }
 
@@ -21,6 +21,11 @@ pub fn River.new(map: Land) -> River {
 
 // Returns the spots that fell in.
 pub fn River.gnaw(edit self, edit place: Town, edit rng: Rng) -> List<Spot> {
+  claim place.houses == old place.houses and place.now == old place.now
+  claim every at: Spot {
+    place.land.at(at) == if result.has(at) { Ground.water } else { (old place.land).at(at) }
+  }
+
   var fallen = List<Spot>()
   for _ in 0..tries_per_beat {
     row = rng.below(rows)

@@ -2,10 +2,11 @@
 import ./river
 import ./rules/town { Town }
 
-// The first four counts add up to the whole town.
 pub data Tally { waiting: Int, rolling: Int, parked: Int, home: Int, on_brink: Int }
 
 pub fn Tally.of(place: Town) -> Tally {
+  claim result.total() == place.houses.size
+
   Tally {
     waiting: place.houses.count(one => not one.has_moved),
     rolling: place.houses.count(one => one.trailer() is not none),

@@ -44,3 +44,43 @@ test "a street along a bay's track stakes lots beside it" {
   expect Work.street(line(50, 10, 50, 13)).carry_out(edit place)
   expect place.land.spots_of(:new_lot) == [Spot { x: 49, y: 13 }]
 }
+
+// With few columns and rows, the works run into each other, the old town and the river.
+type Near = Int where 0 <= it <= 12
+
+type Scribble =
+  | street(Near, Near, Near, Near)
+  | road(Near, Near, Near, Near)
+  | widening(Near, Near)
+  | bay(Near, Near)
+
+fn Scribble.work(self) -> Work {
+  match self {
+    :street(x, y, to_x, to_y) => :street(line(32 + x, y, 32 + to_x, to_y))
+    :road(x, y, to_x, to_y) => :road(line(32 + x, y, 32 + to_x, to_y))
+    :widening(x, y) => :widening(Spot { x: 32 + x, y })
+    :bay(x, y) => :bay(Spot { x: 32 + x, y })
+  }
+}
+
+test "a work does what its preview shows, and only takes fields or widens a corner" (
+  scribbles: List<Scribble>,
+) {
+  var place = Town(Land())
+  for at in line(32, 0, 32, 12) { expect place.set_ground(at, :water) }
+  expect place.set_ground(Spot { x: 33, y: 1 }, :old_lot) and place.build(Spot { x: 33, y: 1 }, 8)
+  for scribble in scribbles {
+    var expected = copy place.land
+    for at, ground in scribble.work().changes(place.land) {
+      expect place.land.at(at) == if ground == :wide_corner { :tight_corner } else { :field }
+
+      // The planner looks for houses on plots alone, and for lanes between them.
+      expect ground.is_lot == at.is_plot()
+      expect valley.is_safe(at) or not ground.is_lot
+      expected.set(at, ground)
+    }
+
+    scribble.work().carry_out(edit place)
+    expect place.land == expected
+  }
+}

@@ -54,6 +54,9 @@ pub fn World.new(seed: Int) -> World {
 }
 
 pub fn World.advance(edit self, seconds: F64) {
+  // These are the only ways to add a house, or to lose them all.
+  claim Town.build never called and Town.new never called
+
   @seconds += seconds
   while F64(@chores_done + 1) <= @beats() * F64(chores.size) {
     @chores_done += 1
@@ -71,6 +74,8 @@ pub fn World.is_done(self) -> Bool { @history.finished is not none }
 
 // Carries out one of the player's works. Returns false if there was nothing to do.
 pub fn World.order(edit self, work: Work) -> Bool {
+  claim @town.houses == old @town.houses and @town.now == old @town.now
+
   @surveyor_due = @town.now + surveyor_patience
   @carry_out(work)
 }

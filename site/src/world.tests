@@ -41,7 +41,14 @@ fn cut_off(place: Town) -> List<Int> {
 
 fn finish(edit played: World) {
   while not played.is_done() and played.seconds < 1200.0 {
+    before = copy played.town.houses
     played.advance(30.0)
+    expect played.town.houses.map(one => one.width) == before.map(one => one.width)
+    for id, was in before {
+      expect was.lot() is none or played.town.houses[id].lot() == was.lot()
+      expect not was.is_home() or played.town.houses[id] == was
+    }
+
     expect cut_off(played.town) == []
   }
 

@@ -29,7 +29,7 @@ pub fn is_well_placed(one: House, ground: Land) -> Bool {
   if one.has_moved == (ground.at(one.rest()) == :old_lot) { return false }
   match one.place {
     :lot(at) => ground.at(at).is_lot
-    :trailer(trip) => ground.carries(trip.route, one.width)
+    :trailer(trip) => one.has_moved and ground.carries(trip.route, one.width)
   }
 }
 
