@@ -45,6 +45,10 @@ test "the first screen shows the valley" {
   // A tree by the avenue is darker than the grass beside it.
   tree = color_near(tab, Spot { x: 91, y: 23 }, east: 0.5)
   expect max(tree.r, tree.b) + 15 < tree.g < color_near(tab, Spot { x: 94, y: 23 }).g - 20
+
+  // Its shadow falls to the southeast.
+  sunny = color_near(tab, Spot { x: 91, y: 23 }, east: -3.5, south: 2.6)
+  expect color_near(tab, Spot { x: 91, y: 23 }, east: 1.4, south: 2.6).g < sunny.g - 20
 }
 
 test "a browser with no GPU is told so" {
