@@ -1,3 +1,6 @@
+import ./plan/haul
+import ./rules/sketch { town_of }
+
 test "a bay goes near a road, or else anywhere in the fields that's secluded" {
   var map = Land(), rng = random.new(1)
   some(:bay(anywhere)) = new_bay(map, edit rng) else panic("no bay")
@@ -7,4 +10,10 @@ test "a bay goes near a road, or else anywhere in the fields that's secluded" {
   map.set(road, :road)
   some(:bay(handy)) = new_bay(map, edit rng) else panic("no bay")
   expect handy.steps_to(road) == 3
+}
+
+test "a house gets a new street if the only free lot would shut in a parked house" {
+  var place = town_of(["", " 6 9{" ".repeat(59)}o P", " {"=".repeat(58)}-+-+-+-"])
+  expect haul.park(edit place, 1) == :sent
+  expect way_through(place, 0) is some(:street(_))
 }

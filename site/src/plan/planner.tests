@@ -88,3 +88,17 @@ test "a house without a lot isn't parked behind a lot that has been given out" {
   expect place.keep_way(1, along_lane((13, 1), (9, 1)))
   expect haul.park(edit place, 0) == outcome
 }
+
+test "two houses that face each other get home, though the river takes every lane that it may" {
+  var place = town_of([" -+-+-", " 8   o", " -+-+-+-+-", " 8       o", " -+-+-+-+-"])
+  var boss = Planner(place)
+  boss.do_chore(edit place, :allot)
+  for id in 0..2 {
+    (from, to) = (place.houses[id].rest(), place.houses[id].lot() else panic("no lot"))
+    expect place.keep_way(id, along_lane((from.x, from.y), (to.x, to.y))) == (id == 0)
+  }
+
+  for at in spot.everywhere { _ = place.set_ground(at, :water) }
+  expect place.land.at(Spot { x: 1, y: 0 }) == :water
+  expect run(edit place, edit boss).sorted() == [0, 1]
+}
