@@ -2,7 +2,6 @@
 // and would fail if those had the wrong idea of what keeps two houses apart.
 import ./house { House, Part, are_clear_at }
 import ./land { Route, end_of }
-import ./queue { Wait }
 import ./spot { Spot }
 import ./town { Town }
 
@@ -110,7 +109,6 @@ pub proof fn somebody_can_leave(town: Town) {
   prove every j, other in town.houses {
     first == j or gets_past(town.houses[first], other, other.rest())
   } by {
-    prove first == j or not Wait.to_leave.holds(town.houses[first], other)
     prove first == j or not other.cuts_off(town.houses[first])
   }
 }

@@ -53,24 +53,16 @@ pub fn rerank(wait: Wait, houses: [House], ranks: [Int], id: Int, proposed: Hous
   rank = rank_behind(wait, houses, ranks, id, proposed)
   found[id] = rank
   while not pushed.is_empty() {
-    invariant found.size == houses.size and found[id] == rank
-    invariant every k in pushed {
-      0 <= k < houses.size and follows(wait, houses, k, id, proposed)
-    }
-
-    invariant every k in 0..houses.size {
-      pushed.has(k) or leads(wait, houses, found, k, id, proposed)
-    }
-
     leader = pushed.remove(0)
     if leader != id and wait.holds(proposed, houses[leader]) { return none }
     earlier = if leader == id { proposed } else { houses[leader] }
     for j, other in houses {
-      invariant found.size == houses.size and found[id] == rank
+      // A house is pushed only if it waits for house `id`, perhaps through others.
       invariant every k in pushed {
         0 <= k < houses.size and follows(wait, houses, k, id, proposed)
       }
 
+      // Only a house that has been pushed can be out of order with those behind it.
       invariant every k in 0..houses.size {
         k == leader or pushed.has(k) or leads(wait, houses, found, k, id, proposed)
       }

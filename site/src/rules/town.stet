@@ -42,8 +42,7 @@ pub fn has_sound_way(one: House, ground: Land) -> Bool {
   way[0] == one.rest() and ground.at(end_of(way)) == :new_lot and ground.carries(way, one.width)
 }
 
-// One house doesn't share another's trailer or lot, doesn't cut it off, and will never touch
-// it.
+// One house doesn't share another's trailer or lot, cut it off, or ever touch it.
 pub spec fn leaves_alone(one: House, other: House, now: Int) -> Bool {
   (one.trailer() is none or one.trailer() != other.trailer())
     and (one.lot() is none or one.lot() != other.lot())
