@@ -13,7 +13,7 @@ test "a bay goes near a road, or else anywhere in the fields that's secluded" {
 }
 
 test "a house gets a new street if the only free lot would shut in a parked house" {
-  var place = town_of(["", " 6 9{" ".repeat(59)}o P", " {"=".repeat(58)}-+-+-+-"])
+  var place = town_of(["", " 6 9{" ".repeat(55)}o P", " {"=".repeat(58)}-+-"])
   expect haul.park(edit place, 1) == :sent
   expect way_through(place, 0) is some(:street(_))
 }
