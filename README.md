@@ -6,6 +6,10 @@ A river is eating an old town, so its 270 or so houses ride trailers across the 
     stet prove   # proves the rules
     stet test    # takes a few minutes, since the page is drawn without a real GPU
 
+## An open question
+
+The spec protects "a waiting house's only route to its lot", and doesn't say what's owed to a house that has no lot yet. Here one that's parked keeps a route to a road, and one that's still on its old lot keeps none. Should that one keep its lane too? The river could then take much less of the old town.
+
 ## What you can do
 
 - **Drag out a street.** Lots are staked along it, and houses set off for them. A **road** has no lots, which leaves room for wide houses.
@@ -18,19 +22,35 @@ A river is eating an old town, so its 270 or so houses ride trailers across the 
 
 Houses are square, from 5 m to 10 m wide, and a roof's color tells its width. A trailer keeps to the middle of its lane, 7 m from the middle of the lots on each side. So one house can pass another only if their widths add up to 14 m or less.
 
-These are **proved** of every town, whatever the planner, the surveyor, the river or the player does (site/src/rules/town.stet and promises.stet):
+### Proved
 
-- Every house is on exactly one lot or trailer, and no two share either. A parking bay counts as a lot. No move adds, loses or resizes a house, or makes one jump.
-- No house enters a gap narrower than itself. No two houses overlap, whether standing or rolling, on a beat of the clock or at any hundredth of one. A trailer's route is all lanes that have room for its house.
-- No house is set down where it would cut off another from its lot. Once a house has been given a lot, it keeps that lot, and always has a route there that's clear of every house that has been set down or is on its way to be. The route may pass houses that are still on their old lots, and then it waits for them to leave.
+These hold of every town, whatever the planner, the surveyor, the river or the player asks of it (site/src/rules/town.stet, queue.stet and promises.stet):
 
-A house that has no lot yet has no such route, so the river can take its lane, or the new streets can fill up without room for it. Another street puts that right.
+- **Every house is on exactly one lot or trailer,** and no two share either. A parking bay counts as a lot. No two houses are given the same lot, and a house's home is always a new lot, never an old one or a bay. No house is set down on an old lot.
+- **No house enters a gap narrower than itself.** No two houses overlap, whether standing or rolling, on a beat of the clock or at any hundredth of one. A trailer's route is all lanes that have room for its house.
+- **No house is set down where it would cut off another.** Once a house has been given a lot, it keeps that lot, and always has a route there. One that's parked before it has a lot always has a route out to a road. Such a route is clear of every house that has been set down or is on its way to be. It waits only for houses that are still on their old lots, and have routes of their own.
+- **Houses don't wait for each other in a circle, either to leave or to arrive.** Of the houses that have lots and have yet to leave, one always has a route that's clear of every standing house. Of any houses that have lots, one has a lot that's in none of the others' routes. When no trailer is out, the town never refuses to send home a house that's waiting for no other.
+- **Nothing else changes.** Giving a house a route, or sending it, leaves the ground and every other house alone. A beat of the clock leaves the ground alone. None of those adds, loses or resizes a house, or makes one jump. Changing a spot's ground changes no other spot, and no house.
 
-The proofs say that nothing bad happens, and a town that never moved would satisfy them. These are **only tested**:
+Outside the rules, it's proved that the player's works and the river move no house, that the river changes only the spots that it says fell in, that no house is built as time goes by, and that the counts of houses to go, rolling, parked and home add up to the whole town.
 
-- That houses do move, in a sensible order, and that the whole town gets home. The tests finish five towns, two of them after a player's random scribbles, and check by a separate flood fill that nobody is cut off. Some layout may yet defeat the surveyor.
-- The works, the river, the camera, and the words and counts on the page.
-- The picture. Tests look in it for houses, tractors, foundations, lanes, lots, bays, the river, sandbags, trees, shadows, sheep, dust, smoke, lamps, fireworks, routes and yellow rings. Tractors and trees are scenery, and no rule keeps them out of anything.
+### Where the proofs stop
+
+- A house that's on its old lot, and has no new one yet, has no route kept. The river can take its lane, or the new streets can fill up without room for it. A parked house's road needn't lead to a free lot either. More streets have put that right in every town that we've tried, but they can't always: a player who covers the fields with roads leaves nowhere to stake a lot.
+- The two kinds of waiting can still tie a knot together, when the house that has to leave first has to arrive last. That takes a parking bay, and nothing proves that there's room for one.
+- Nothing proves that the planner asks for the moves that the town would allow, or that a call ends without a panic.
+- The proofs end at each house's position in centimeters, and say nothing of what's drawn.
+
+### Checked as it runs
+
+The page panics if a work would take ground that a house needs, or if one of the old town's houses doesn't fit its plot.
+
+### Only tested
+
+- That houses do move, in a sensible order, and that the whole town gets home and stays there. The tests finish nine towns: three left to the surveyor, four after a player's random scribbles, and two that were neglected until the river had marooned a house and another was parked with no lot. Every 30 seconds, a separate flood fill checks that the houses that are parked or have lots can all get out in some order. By hand, 300 scribbled towns and 100 neglected ones all finished. Some layout may yet defeat the surveyor.
+- That the planner gives out no lot that would shut in a parked house. So a free lot may be held back until that house has one of its own.
+- What the works lay, where the river cuts, the camera, and the words and each count on the page.
+- The picture. Tests look in it for houses, tractors, foundations, lanes, lots, bays, the river (at the start, at the end and in the next town), sandbags, trees, the shadows of houses and trees, sheep, dust, smoke, lamps, fireworks, routes and yellow rings. Tractors and trees are scenery, and no rule keeps them out of anything.
 
 ## The code
 
