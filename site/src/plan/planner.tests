@@ -102,3 +102,16 @@ test "two houses that face each other get home, though the river takes every lan
   expect place.land.at(Spot { x: 1, y: 0 }) == :water
   expect run(edit place, edit boss).sorted() == [0, 1]
 }
+
+test "a house isn't parked where it would close the road to one that has no lot yet" {
+  (width, outcome) = each(("5", haul.Parking.sent), ("6", haul.Parking.no_bay))
+  var place = town_of(["", " 9   {width} P     o", " ===========-+-"])
+  expect haul.park(edit place, 1) == outcome
+}
+
+test "a bay that would close the road is passed over for one that wouldn't" {
+  var place =
+    town_of(["", " 9   6 P", " ===========", "          |", "          +", "          |P"])
+  expect haul.park(edit place, 1) == :sent
+  expect place.houses[1].rest() == Spot { x: 11, y: 5 }
+}
