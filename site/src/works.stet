@@ -9,6 +9,15 @@ pub type Work = street(List<Spot>) | road(List<Spot>) | widening(Spot) | bay(Spo
 
 // The ground that a work would change, and what it would become. The page shows this as a preview.
 pub fn Work.changes(self, map: Land) -> Map<Spot, Ground> {
+  // No new lot is in the old town, or so near a road that a house on it could close that.
+  claim every at, ground in result {
+    if ground == :new_lot {
+      at.x > valley.west_road and every road: Spot {
+        if map.at(road) == :road { spot.both_fit(road, 10, at, 10) }
+      }
+    }
+  }
+
   match self {
     :street(line) => street_changes(map, line)
     :road(line) => paving(map, line, :road)

@@ -1,3 +1,4 @@
+import ./rules/house { House }
 import ./rules/spot { Spot }
 
 // Whether a house can get to its lot, or to the west road if it has none, past every house but
@@ -39,6 +40,40 @@ fn cut_off(place: Town) -> List<Int> {
   }
 }
 
+// The spots from which a house of this width could get to the new ground past these houses, once
+// the corners on its way were widened.
+fn open_to_east(place: Town, width: Int, past: [House]) -> Set<Spot> {
+  closed = Set.of(past.filter(one => one.width + width > 14).flat_map(one => one.rest().around()))
+  var open = Set<Spot>(), edge: List<Spot> = [Spot { x: valley.east_road, y: valley.middle_row }]
+  while edge.pop() is some(at) {
+    if open.has(at) or closed.has(at) { continue }
+    open.add(at)
+    if place.land.at(at).is_lane() { edge.append(at.beside()) }
+  }
+
+  open
+}
+
+// The houses with no lots yet that could get to the new ground, but for those that have moved.
+fn shut_out(place: Town) -> List<House> {
+  (moved, lotless) = (
+    place.houses.filter(one => one.has_moved),
+    place.houses.filter(one => not one.has_moved and one.lot() is none),
+  )
+
+  var found = List<House>()
+  for width in Set.of(lotless.map(one => one.width)) {
+    (before, after) = (open_to_east(place, width, []), open_to_east(place, width, moved))
+    found.append(
+      lotless.filter(
+        one => one.width == width and before.has(one.rest()) and not after.has(one.rest())
+      )
+    )
+  }
+
+  found
+}
+
 fn finish(edit played: World) {
   while not played.is_done() and played.seconds < 1200.0 {
     before = copy played.town.houses
@@ -50,6 +85,7 @@ fn finish(edit played: World) {
     }
 
     expect cut_off(played.town) == []
+    expect shut_out(played.town) == []
   }
 
   expect played.is_done()
@@ -81,6 +117,24 @@ test "the surveyor can finish after a player who scribbles" {
   }
 
   finish(edit played)
+}
+
+test "bays beside the roads shut no house out of the new ground" {
+  set_time_limit(2m)
+  seed = each(3, 7, 8)
+  var played = World(seed), rng = random.new(seed)
+  played.has_surveyor = false
+  roadside = spot.everywhere.filter(
+    at => at.is_plot()
+      and valley.west_road < at.x < valley.east_road
+      and at.beside().any(near => played.town.land.at(near) == :road)
+  )
+
+  for plot in rng.sample(roadside, 10) { _ = played.order(:bay(plot)) }
+  for _ in 0..4 {
+    played.advance(30.0)
+    expect shut_out(played.town) == []
+  }
 }
 
 test "without the surveyor, the move stops when the lots run out" {

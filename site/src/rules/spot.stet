@@ -37,6 +37,8 @@ pub fn Spot.spacing(self, other: Spot) -> Int { max((@x - other.x).abs(), (@y - 
 
 // The spots that touch this one, even diagonally.
 pub fn Spot.around(self) -> List<Spot> {
+  claim every other: Spot { result.has(other) == (@spacing(other) == 1) }
+
   var found = List<Spot>()
   for y in @y - 1..=@y + 1 {
     for x in @x - 1..=@x + 1 {

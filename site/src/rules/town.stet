@@ -3,7 +3,7 @@
 import ./house { House, Trip, are_clear_at, jacking_beats, stay_clear }
 import ./land { Ground, Land, Route, end_of }
 import ./queue { Wait, is_ranked, rerank, would_be_ranked }
-import ./spot { Spot, Width }
+import ./spot { Spot, Width, both_fit }
 
 pub type Town {
   pub readonly land: Land,
@@ -136,6 +136,7 @@ pub fn Town.send(edit self, id: Int, trip: Trip, onward: Route) -> Bool {
     @houses[id].has_moved and (@houses[id].way == onward or @houses[id].way_out == onward)
   }
 
+  claim if result and @houses[id].lot() != @houses[id].rest() { leaves_roads_open(self, id) }
   claim if is_free_to_go(old self, id)
       and (old @houses)[id].way == trip.route
       and trip.departs >= old @now
@@ -148,6 +149,18 @@ pub fn Town.send(edit self, id: Int, trip: Trip, onward: Route) -> Bool {
   if @houses[id].place != :lot(trip.route[0]) or trip.departs < @now { return false }
   if @houses[id].lot() is some(lot) and sent.lot() != lot { return false }
   @change(id, sent)
+}
+
+// No route is kept to the new ground for a house that has no lot, so it may need any road. Each of
+// them could use every road, with house `id` where it rests.
+pub spec fn leaves_roads_open(town: Town, id: Int) -> Bool {
+  0 <= id < town.houses.size and every j, other in town.houses {
+    j == id or other.lot() is not none or every at: Spot {
+      if town.land.at(at) == :road {
+        both_fit(at, other.width, town.houses[id].rest(), town.houses[id].width)
+      }
+    }
+  }
 }
 
 // The lanes are empty, and the house is waiting for no other.
