@@ -30,7 +30,7 @@ pub fn park(edit place: Town, id: Int) -> Parking {
 
   for bay in paths.reached.filter(at => place.land.at(at) == :parking) {
     parked = House { width: load.width, place: :lot(bay), has_moved: true }
-    if is_in_the_way(place, id, parked) { continue }
+    if place.would_close_road(id, bay) or is_in_the_way(place, id, parked) { continue }
     is_lotless = place.houses[id].way is none
     onward = (if is_lotless { way_out(place, lots, load, bay) } else { way_from(place, id, bay) })
       else continue

@@ -148,7 +148,21 @@ pub fn Town.send(edit self, id: Int, trip: Trip, onward: Route) -> Bool {
   if @land.at(end_of(onward)) == :road { sent.way_out = onward } else { sent.way = onward }
   if @houses[id].place != :lot(trip.route[0]) or trip.departs < @now { return false }
   if @houses[id].lot() is some(lot) and sent.lot() != lot { return false }
+  if sent.lot() != sent.rest() and @would_close_road(id, sent.rest()) { return false }
   @change(id, sent)
+}
+
+// Whether house `id`, parked here, would leave a road too narrow for a house that has no lot.
+pub fn Town.would_close_road(self, id: Int, bay: Spot) -> Bool {
+  require 0 <= id < @houses.size
+
+  roads = bay.around().filter(at => @land.at(at) == :road)
+  for j, other in @houses {
+    if j == id or other.lot() is not none { continue }
+    if roads.any(at => not both_fit(at, other.width, bay, @houses[id].width)) { return true }
+  }
+
+  false
 }
 
 // No route is kept to the new ground for a house that has no lot, so it may need any road. Each of

@@ -133,6 +133,16 @@ test "nothing takes the way out of a parked house, until it has a lot" {
   expect town.drive(0, along_lane((1, 1), (9, 1)))
 }
 
+test "a house is parked beside a road only once the wider ones have lots" {
+  var town = town_of(["", " 9 o 6 P   o", " -+-+===-+-+"])
+  (trip, onward) = (
+    Trip { trailer: 0, route: along_lane((5, 1), (7, 1)), departs: 0 },
+    along_lane((7, 1), (11, 1)),
+  )
+  expect not town.send(1, trip, onward)
+  expect town.keep_way(0, along_lane((1, 1), (3, 1))) and town.send(1, trip, onward)
+}
+
 test "a way doesn't run past a house that has nowhere to go" {
   var town = town_of(["", " 8   8   o o", " -+-+-+-+-+-"])
   expect not town.keep_way(0, along_lane((1, 1), (9, 1)))
