@@ -119,6 +119,19 @@ test "the surveyor can finish after a player who scribbles" {
   finish(edit played)
 }
 
+test "the surveyor can finish after a player who builds up the fields" {
+  set_time_limit(3m)
+  var played = World(16)
+  for y in 2..=46 by 4 {
+    _ = played.order(:street(Spot { x: valley.west_road, y }.line_to(Spot {
+      x: valley.east_road,
+      y,
+    })))
+  }
+
+  finish(edit played)
+}
+
 test "bays beside the roads shut no house out of the new ground" {
   set_time_limit(2m)
   seed = each(3, 7, 8)
