@@ -119,16 +119,30 @@ test "the surveyor can finish after a player who scribbles" {
   finish(edit played)
 }
 
-test "the surveyor can finish after a player who builds up the fields" {
-  set_time_limit(3m)
-  var played = World(16)
-  for y in 2..=46 by 4 {
-    _ = played.order(:street(Spot { x: valley.west_road, y }.line_to(Spot {
-      x: valley.east_road,
-      y,
-    })))
-  }
+// Lines from the west road to column `east`, with two rows of plots between each and the next.
+fn rows_to(east: Int) -> List<List<Spot>> {
+  List.filled_by(12, k => Spot { x: valley.west_road, y: 2 + 4 * k }.line_to(Spot {
+    x: east,
+    y: 2 + 4 * k,
+  }))
+}
 
+fn columns_in_fields() -> List<List<Spot>> {
+  List.filled_by(5, k => Spot { x: 40 + 4 * k, y: 0 }.line_to(Spot { x: 40 + 4 * k, y: 48 }))
+}
+
+// None of these leaves a secluded plot in the fields, and each town ties a knot that takes a bay.
+test "the surveyor can finish after a player who builds up the fields" {
+  set_time_limit(5m)
+  (seed, built) = each(
+    (16, rows_to(valley.east_road).map(line => Work.street(line))),
+    (11, rows_to(valley.east_road).map(line => Work.road(line))),
+    (48, columns_in_fields().map(line => Work.street(line))),
+    (23, rows_to(96).map(line => Work.street(line))),
+  )
+
+  var played = World(seed)
+  for work in built { expect played.order(work) }
   finish(edit played)
 }
 
