@@ -2,6 +2,7 @@
 // nobody is playing.
 import random { Rng }
 import ./plan/chart { Chart, Load }
+import ./plan/haul
 import ./plan/planner { Planner, waiting_houses }
 import ./plan/search
 import ./rules/land { Land }
@@ -16,6 +17,7 @@ const backlog = 50
 // Bays, and lanes for single houses, are only added while fewer trailers than this are out.
 const light_traffic = 25
 
+const bay_trials = 4
 const paving_toll = 30
 const farmland_toll = 3000
 
@@ -26,8 +28,11 @@ pub fn propose(place: Town, boss: Planner, edit rng: Rng) -> Work? {
   rolling = place.houses.count(one => one.trailer() is not none)
   var ideas = List<Work?>()
   for corner in boss.wanted_corners(place) { ideas.push(Work.widening(corner)) }
-  if rolling < light_traffic and waiting.any(id => boss.wants_bay(place, id)) {
-    ideas.push(new_bay(place.land, edit rng))
+  bayless = waiting.filter(id => boss.wants_bay(place, id))
+  if rolling < light_traffic and not bayless.is_empty() {
+    ideas.push(
+      new_bay(place.land, edit rng) else bay_for(place, bayless[rng.below(bayless.size)], edit rng)
+    )
   }
 
   stuck = waiting.filter(
@@ -80,15 +85,28 @@ pub fn new_street(place: Town, edit rng: Rng) -> Work? {
   best
 }
 
-// A bay in the fields, on a track of its own, where no passing house can be pinched. The track is a
-// short one from a road, unless the player's streets have taken all such places.
+// A bay in the fields, on a short track of its own from a road, where no passing house can be
+// pinched. It's none once all such places are taken.
 pub fn new_bay(map: Land, edit rng: Rng) -> Work? {
   roads = map.spots_of(:road)
   plots =
     map.spots_of(:field).filter(at => at.is_plot() and valley.west_road < at.x < valley.east_road)
   secluded = plots.filter(at => at.around().all(near => map.at(near) == :field))
-  handy = secluded.filter(at => roads.any(road => road.steps_to(at) == 3))
-  Work.bay(try rng.choice(if handy.is_empty() { secluded } else { handy }))
+  Work.bay(try rng.choice(secluded.filter(at => roads.any(road => road.steps_to(at) == 3))))
+}
+
+// A bay anywhere that would take this house. Most places may not, so it tries a few on a copy of
+// the town.
+fn bay_for(place: Town, id: Int, edit rng: Rng) -> Work? {
+  plots = place.land.spots_of(:field).filter(at => at.is_plot() and valley.is_safe(at))
+  for plot in rng.sample(plots, bay_trials) {
+    var trial = copy place
+    if Work.bay(plot).carry_out(edit trial) and haul.park(edit trial, id) == :sent {
+      return Work.bay(plot)
+    }
+  }
+
+  none
 }
 
 // The first work on the cheapest path that would take a house to a lot today, if the fields could

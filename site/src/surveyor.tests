@@ -1,15 +1,25 @@
-import ./plan/haul
 import ./rules/sketch { town_of }
 
-test "a bay goes near a road, or else anywhere in the fields that's secluded" {
+test "a bay goes in the fields, a short way from a road" {
   var map = Land(), rng = random.new(1)
-  some(:bay(anywhere)) = new_bay(map, edit rng) else panic("no bay")
-  expect valley.west_road < anywhere.x < valley.east_road
+  expect new_bay(map, edit rng) is none
 
   road = Spot { x: 44, y: 11 }
   map.set(road, :road)
   some(:bay(handy)) = new_bay(map, edit rng) else panic("no bay")
   expect handy.steps_to(road) == 3
+}
+
+test "failing that, it goes on any safe ground where it would take the house" {
+  // Of the plots that are left, one is beside the road, which the wider house will need.
+  var place = town_of(["", " 9 6", " {"=".repeat(70)}---"]), rng = random.new(each(1..=5))
+  (roadside, clear) = (Spot { x: 41, y: 1 }, Spot { x: 73, y: 1 })
+  for at in place.land.spots_of(:field).filter(at => at.x > 36 and at != roadside and at != clear) {
+    expect place.set_ground(at, :water)
+  }
+
+  expect bay_for(place, 1, edit rng) == :bay(clear)
+  expect place.set_ground(clear, :water) and bay_for(place, 1, edit rng) is none
 }
 
 test "a house gets a new street if the only free lot would shut in a parked house" {
