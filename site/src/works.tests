@@ -1,3 +1,7 @@
+import ./plan/allot
+import ./plan/haul
+import ./rules/sketch { town_of }
+
 fn line(x: Int, y: Int, to_x: Int, to_y: Int) -> List<Spot> {
   Spot { x, y }.line_to(Spot { x: to_x, y: to_y })
 }
@@ -83,4 +87,15 @@ test "a work does what its preview shows, and only takes fields or widens a corn
     scribble.work().carry_out(edit place)
     expect place.land == expected
   }
+}
+
+test "a scrap of road doesn't hide that a house has no lane out of the old town" {
+  var place = town_of(["", " 5", " -+"])
+  expect allot.find_lot(place, 0) == :snag(:no_lane)
+  expect Work.road(line(2, 2, 6, 2)).carry_out(edit place)
+  expect allot.find_lot(place, 0) == :snag(:no_lane)
+  expect haul.park(edit place, 0) == :boxed_in
+  expect Work.road(line(6, 2, valley.west_road, 2)).carry_out(edit place)
+  expect allot.find_lot(place, 0) == :snag(:no_lot)
+  expect haul.park(edit place, 0) == :no_bay
 }
