@@ -18,6 +18,12 @@ pub fn Work.changes(self, map: Land) -> Map<Spot, Ground> {
     }
   }
 
+  // The planner takes a house that can reach a road to be out of the old town and the river's
+  // reach.
+  claim every at, ground in result {
+    if ground == :road { at.x >= valley.west_road }
+  }
+
   match self {
     :street(line) => street_changes(map, line)
     :road(line) => paving(map, line, :road)
