@@ -26,7 +26,7 @@ pub fn Work.changes(self, map: Land) -> Map<Spot, Ground> {
 
   match self {
     :street(line) => street_changes(map, line)
-    :road(line) => paving(map, line, :road)
+    :road(line) => road_changes(map, line)
     :widening(at) if map.at(at) == :tight_corner =>
       Map.of([at], corner => (corner, Ground.wide_corner))
     :widening(_) => Map()
@@ -48,13 +48,25 @@ pub fn Work.is_stranded(self, map: Land) -> Bool {
   self is :street(line) | :road(line) and not line.any(at => map.at(at).is_lane())
 }
 
-fn paving(map: Land, line: [Spot], ground: Ground) -> Map<Spot, Ground> {
-  Map.of(line.filter(at => map.at(at) == :field and not at.is_plot()), at => (at, ground))
+fn paveable(map: Land, line: [Spot]) -> List<Spot> {
+  line.filter(at => map.at(at) == :field and not at.is_plot())
+}
+
+fn paving(map: Land, line: [Spot]) -> Map<Spot, Ground> {
+  Map.of(paveable(map, line), at => (at, Ground.street))
+}
+
+// In the old town, a road is one more lane.
+fn road_changes(map: Land, line: [Spot]) -> Map<Spot, Ground> {
+  Map.of(
+    paveable(map, line),
+    at => (at, if at.x < valley.west_road { Ground.street } else { :road }),
+  )
 }
 
 // A street has lots on both sides, and a tight corner wherever it bends.
 fn street_changes(map: Land, line: [Spot]) -> Map<Spot, Ground> {
-  var changes = paving(map, line, :street)
+  var changes = paving(map, line)
   for i, at in line {
     is_bend = 0 < i < line.size - 1 and line[i - 1].spacing(line[i + 1]) == 1
     if is_bend and changes.has(at) { changes[at] = :tight_corner }
@@ -80,7 +92,7 @@ fn bay_changes(map: Land, plot: Spot) -> Map<Spot, Ground>? {
   if not plot.is_plot() or map.at(plot) != :field or not valley.is_safe(plot) { return none }
   paths = search.explore(plot, at => if map.at(at) == :water { none } else { 0 })
   track = try paths.route_to(try paths.reached.first_where(at => map.at(at).is_lane()))
-  var changes = paving(map, track, :street)
+  var changes = paving(map, track)
   changes[plot] = :parking
   changes
 }

@@ -38,7 +38,7 @@ test "a bay is joined to the nearest lane, and can't be in the old town" {
   expect not Work.bay(Spot { x: 31, y: 13 }).carry_out(edit place)
   expect Work.bay(Spot { x: 51, y: 13 }).carry_out(edit place)
   expect place.land.spots_of(:parking) == [Spot { x: 51, y: 13 }]
-  expect place.land.spots_of(:street) == line(50, 11, 50, 13)
+  expect place.land.spots_of(:street) == line(30, 10, 35, 10) + line(50, 11, 50, 13)
 }
 
 test "a street along a bay's track stakes lots beside it" {
