@@ -99,3 +99,24 @@ test "a scrap of road doesn't hide that a house has no lane out of the old town"
   expect allot.find_lot(place, 0) == :snag(:no_lot)
   expect haul.park(edit place, 0) == :no_bay
 }
+
+// A town whose only lane is a road from the middle of the new ground to (44, 12).
+fn with_one_road() -> Town {
+  var place = Town(Land())
+  Work.road(line(valley.east_road, valley.middle_row, 44, 12)).carry_out(edit place)
+  place
+}
+
+test "a work that only joins a stranded street is stranded too" {
+  var place = with_one_road()
+  Work.street(line(70, 4, 76, 4)).carry_out(edit place)
+  expect each(Work.street(line(76, 4, 76, 10)), Work.bay(Spot { x: 79, y: 3 }))
+    .is_stranded(place.land)
+}
+
+test "a street that carries on from the end of a bay's track isn't stranded" {
+  var place = with_one_road()
+  Work.bay(Spot { x: 45, y: 9 }).carry_out(edit place)
+  expect place.land.at(Spot { x: 44, y: 9 }) == :street
+  expect not Work.street(line(44, 8, 44, 2)).is_stranded(place.land)
+}
