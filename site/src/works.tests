@@ -120,3 +120,32 @@ test "a street that carries on from the end of a bay's track isn't stranded" {
   expect place.land.at(Spot { x: 44, y: 9 }) == :street
   expect not Work.street(line(44, 8, 44, 2)).is_stranded(place.land)
 }
+
+// Scribbles that run along the lanes, as the player's do.
+fn Scribble.snapped(self) -> Work {
+  match self {
+    :street(x, y, to_x, to_y) => Scribble.street(even(x), even(y), even(to_x), even(to_y)).work()
+    :road(x, y, to_x, to_y) => Scribble.road(even(x), even(y), even(to_x), even(to_y)).work()
+    else => @work()
+  }
+}
+
+fn even(near: Near) -> Near { near / 2 * 2 }
+
+test "a work is called stranded just when no house could drive to it afterward" (
+  scribbles: List<Scribble>,
+) {
+  var place = with_one_road()
+  for work in scribbles.map(scribble => scribble.snapped()) {
+    (is_warned, built) = (work.is_stranded(place.land), work.changes(place.land).keys())
+    if not work.carry_out(edit place) or work is :widening(_) { continue }
+    var reached = Set<Spot>(), edge: List<Spot> = [Spot { x: 44, y: 12 }]
+    while edge.pop() is some(at) {
+      if reached.has(at) { continue }
+      reached.add(at)
+      if place.land.at(at).is_lane() { edge.append(at.beside()) }
+    }
+
+    expect is_warned == not built.any(at => reached.has(at))
+  }
+}
