@@ -57,7 +57,7 @@ fn is_short_of_lots(place: Town) -> Bool {
 // The corners of the new ground that a 7 m house will still be able to reach.
 fn open_corners(place: Town) -> List<Spot> {
   (lots, load) = (Chart.of(place), Load { id: -1, width: 7 })
-  paths = search.explore(Spot { x: valley.east_road, y: valley.middle_row }, at => {
+  paths = search.explore(valley.crossroads, at => {
     if at.x < valley.east_road or not place.land.at(at).is_lane() { return none }
     too_near = lots.standing.pinching(at, load) + lots.promised.pinching(at, load)
     if too_near.is_empty() { 0 } else { none }

@@ -11,6 +11,9 @@ pub const west_road = 36
 pub const east_road = 58
 pub const middle_row = 24
 
+// All of the valley's own roads lead here.
+pub const crossroads = Spot { x: east_road, y: middle_row }
+
 pub table Kind | width: Width | share: F64 | title: Str {
   cottage      | 5            | 22.0       | "cottage"
   bungalow     | 6            | 26.0       | "bungalow"

@@ -44,8 +44,16 @@ pub fn Work.carry_out(self, edit place: Town) -> ignorable Bool {
   changes.size > 0
 }
 
+// Whether the work would build something, and no lanes would join any of it to the valley's roads.
 pub fn Work.is_stranded(self, map: Land) -> Bool {
-  self is :street(line) | :road(line) and not line.any(at => map.at(at).is_lane())
+  built = @changes(map)
+  paths = search.explore(valley.crossroads, at => if map.at(at).is_lane() or built.has(at) {
+    0
+  } else {
+    none
+  })
+
+  built.size > 0 and not built.any((at, _) => paths.reaches(at))
 }
 
 fn paveable(map: Land, line: [Spot]) -> List<Spot> {

@@ -138,7 +138,7 @@ test "a work is called stranded just when no house could drive to it afterward" 
   var place = with_one_road()
   for work in scribbles.map(scribble => scribble.snapped()) {
     (is_warned, built) = (work.is_stranded(place.land), work.changes(place.land).keys())
-    if not work.carry_out(edit place) or work is :widening(_) { continue }
+    if not work.carry_out(edit place) { continue }
     var reached = Set<Spot>(), edge: List<Spot> = [Spot { x: 44, y: 12 }]
     while edge.pop() is some(at) {
       if reached.has(at) { continue }

@@ -44,7 +44,7 @@ fn cut_off(place: Town) -> List<Int> {
 // the corners on its way were widened.
 fn open_to_east(place: Town, width: Int, past: [House]) -> Set<Spot> {
   closed = Set.of(past.filter(one => one.width + width > 14).flat_map(one => one.rest().around()))
-  var open = Set<Spot>(), edge: List<Spot> = [Spot { x: valley.east_road, y: valley.middle_row }]
+  var open = Set<Spot>(), edge: List<Spot> = [valley.crossroads]
   while edge.pop() is some(at) {
     if open.has(at) or closed.has(at) { continue }
     open.add(at)
