@@ -126,3 +126,19 @@ test "a street that joins nothing gets a warning" {
     expect tab.is_visible("No house can get there until it's joined to a road.") == is_stranded
   }
 }
+
+test "only the main button builds" {
+  set_time_limit(5m)
+  tab = open_valley()
+
+  // This puts an empty plot in the middle of the window, where a click lands.
+  for key in ["+", "up"] { tab.press(key) }
+  tab.click("Parking")
+  for is_main in [false, true] {
+    if is_main { tab.click(css("canvas")) } else { tab.right_click(css("canvas")) }
+    wait(dust_settles)
+    redraw(tab)
+    ground = tab.color_at(css("canvas"), 553.0, 300.0)
+    expect (ground.b > ground.g + 25) == is_main
+  }
+}
