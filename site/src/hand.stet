@@ -30,6 +30,7 @@ pub fn draft() -> Work? {
 }
 
 pub fn press(event: PointerEvent) {
+  if event.button != 0 { return }
   @pointers.press(event)
   @hover = game.eye.place_at(event.x, event.y)
 
