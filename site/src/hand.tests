@@ -142,3 +142,23 @@ test "only the main button builds" {
     expect (ground.b > ground.g + 25) == is_main
   }
 }
+
+test "the camera's keys work after a tool has been clicked" {
+  set_time_limit(5m)
+  tab = open_valley()
+  tab.click("Look")
+  tab.press("+")
+  expect not tab.is_disabled("Zoom out")
+}
+
+test "an arrow key takes the camera off the house that it's following, and zooming doesn't" {
+  set_time_limit(5m)
+  tab = open_valley()
+  tap(tab, World(1).town.houses[0].rest())
+  tab.click("Follow")
+  tab.scroll_by(css("canvas"), 20.0, -100.0)
+  tab.press("+")
+  expect tab.is_disabled("Follow")
+  tab.press("right")
+  expect not tab.is_disabled("Follow")
+}
