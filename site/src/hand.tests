@@ -1,4 +1,4 @@
-import test_tabs { css, wait }
+import test_tabs { css, open_tab, wait }
 import ./rules/spot { Spot }
 import ./viewer {
   any_east_of, color_near, is_gray, is_green, is_sandy, is_white, open_valley, point_at, redraw,
@@ -143,12 +143,16 @@ test "only the main button builds" {
   }
 }
 
-test "the camera's keys work after a tool has been clicked" {
-  set_time_limit(5m)
-  tab = open_valley()
-  tab.click("Look")
-  tab.press("+")
-  expect not tab.is_disabled("Zoom out")
+test "the camera's keys work whichever control has the focus" {
+  set_time_limit(2m)
+  tab = open_tab("/")
+  others = ["Surveyor", "Another town", "How to play", "Zoom in"]
+  for control in others + Tool.all.map(one => one.label) + game.Pace.all.map(one => one.label) {
+    tab.press_in(control, "+")
+    expect not tab.is_disabled("Zoom out")
+    tab.press_in(control, "0")
+    expect tab.is_disabled("Zoom out")
+  }
 }
 
 test "an arrow key takes the camera off the house that it's following, and zooming doesn't" {
