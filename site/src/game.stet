@@ -37,7 +37,7 @@ pub fn resize(width: F64, height: F64) { @eye.resize(width, height) }
 pub fn open_camera() { @eye.open() }
 
 pub fn move_camera(gesture: Motion) {
-  if gesture.pointer_count > 0 { @is_following = false }
+  if gesture.dx != 0.0 or gesture.dy != 0.0 { @is_following = false }
   @eye.follow(gesture)
 }
 

@@ -28,7 +28,12 @@ var is_open = false
 pub fn press(event: KeyEvent) {
   if @listener.press(event, commands) is some(wanted) {
     perform(wanted)
-  } else if gestures.key(event, F64(game.eye.window.x), F64(game.eye.window.y)) is some(gesture) {
+    return
+  }
+
+  // No control on the page has a use for the camera's keys, so they're the map's from any of them.
+  (for_map, window) = (KeyEvent { ..event, target_is_self: true }, game.eye.window)
+  if gestures.key(for_map, F64(window.x), F64(window.y)) is some(gesture) {
     game.move_camera(gesture)
   }
 }
