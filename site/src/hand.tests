@@ -1,4 +1,4 @@
-import test_tabs { css, open_tab, wait }
+import test_tabs { BrowserTab, css, open_tab, wait }
 import ./rules/spot { Spot }
 import ./viewer {
   any_east_of, color_near, is_gray, is_green, is_sandy, is_white, open_valley, point_at, redraw,
@@ -165,4 +165,30 @@ test "an arrow key takes the camera off the house that it's following, and zoomi
   expect tab.is_disabled("Follow")
   tab.press("right")
   expect not tab.is_disabled("Follow")
+}
+
+// Moves the keyboard's cursor by whole spots. It starts at (45, 25), in the middle of the window.
+fn steer(tab: BrowserTab, east: Int, south: Int) {
+  for _ in 0..east.abs() {
+    tab.press(if east > 0 { "d" } else { "a" })
+  }
+
+  for _ in 0..south.abs() {
+    tab.press(if south > 0 { "s" } else { "w" })
+  }
+}
+
+test "a street can be laid with the keyboard alone" {
+  set_time_limit(5m)
+  tab = open_valley()
+  steer(tab, 25, -1)
+  tab.press("e")
+  steer(tab, 0, -6)
+  redraw(tab)
+  middle = Spot { x: 70, y: 21 }
+  expect is_white(color_near(tab, middle))
+  tab.press("e")
+  wait(dust_settles)
+  redraw(tab)
+  expect is_gray(color_near(tab, middle)) and not is_white(color_near(tab, middle))
 }
