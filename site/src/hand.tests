@@ -192,3 +192,37 @@ test "a street can be laid with the keyboard alone" {
   redraw(tab)
   expect is_gray(color_near(tab, middle)) and not is_white(color_near(tab, middle))
 }
+
+test "every tool can be used with the keyboard" {
+  set_time_limit(5m)
+  tab = open_valley()
+  corner = World(1).town.land.spots_of(:tight_corner).last() else panic("no corners")
+  (church, plot) = (World(1).town.houses[0].rest(), Spot { x: 47, y: 17 })
+  var at = Spot { x: 45, y: 25 }
+  for number, tool in Tool.all {
+    tab.press("{number + 1}")
+    stops: List<Spot> = match tool {
+      :look => [church]
+      :street => [Spot { x: 58, y: 16 }, Spot { x: 64, y: 16 }]
+      :road => [Spot { x: 58, y: 12 }, Spot { x: 64, y: 12 }]
+      :widen => [corner]
+      :parking => [plot]
+    }
+
+    for stop in stops {
+      steer(tab, stop.x - at.x, stop.y - at.y)
+      tab.press("e")
+      at = stop
+    }
+  }
+
+  expect tab.has_text(css(".foreman"), "The church, 10 m wide.")
+  tab.press("escape")
+  wait(dust_settles)
+  redraw(tab)
+  expect is_gray(color_near(tab, Spot { x: 62, y: 16 }))
+  expect is_sandy(color_near(tab, Spot { x: 62, y: 12 }))
+  expect is_white(color_near(tab, corner))
+  bay = color_near(tab, plot, east: 3.0, south: 2.0)
+  expect bay.b > bay.g + 25
+}
