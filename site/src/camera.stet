@@ -13,7 +13,7 @@ pub fn meters(at: Spot) -> Vec2 { vec2(F32(at.x), F32(at.y)) * F32(meters_per_st
 // `window` is in the page's pixels. A zoom of 1 shows the whole valley.
 pub type Camera {
   pub readonly window: Vec2 = vec2(1440, 810),
-  middle: Vec2 = valley_middle,
+  pub readonly middle: Vec2 = valley_middle,
   pub readonly zoom: F32 = 1,
 }
 
@@ -64,6 +64,17 @@ pub fn Camera.zoom_by(edit self, scale: F64) {
 // Eases toward a place, for following a house.
 pub fn Camera.drift_to(edit self, place: Vec2, seconds: F64) {
   @middle = place.mix(@middle, F32((seconds * -4.0).exp()))
+  @stay_in_valley()
+}
+
+pub fn Camera.shows(self, place: Vec2) -> Bool {
+  ((place - @middle) / @shown().size).max_abs_component() <= 0.5
+}
+
+// Pans just enough to keep a place well away from the window's edges, where the panels are.
+pub fn Camera.keep_in_view(edit self, place: Vec2) {
+  reach = @shown().size * 0.3
+  @middle = @middle.max(place - reach).min(place + reach)
   @stay_in_valley()
 }
 

@@ -15,3 +15,16 @@ test "the valley can't be dragged out of sight" {
   eye.zoom_by(0.0)
   expect eye.zoom == 1 and (eye.shown().top_left - Camera().shown().top_left).length() < 0.01
 }
+
+test "any spot can be brought into view, at any zoom and in any window" {
+  var eye = Camera()
+  (width, height) = each((1440.0, 810.0), (360.0, 700.0))
+  eye.resize(width, height)
+  eye.zoom_by(each(1.0, 3.0, 10.0))
+  for at in spot.everywhere.filter(at => at.x % 8 == 0 and at.y % 8 == 0) {
+    eye.keep_in_view(meters(at))
+    expect eye.shows(meters(at))
+  }
+
+  expect eye.shows(meters(Spot { x: 0, y: 0 })) == (eye.zoom == 1)
+}

@@ -1,4 +1,5 @@
 // The page's state, and what the player can do to it.
+import shading { Vec2 }
 import extra/gestures { Motion }
 import widgets/toasts
 import ./camera { Camera }
@@ -39,6 +40,11 @@ pub fn open_camera() { @eye.open() }
 pub fn move_camera(gesture: Motion) {
   if gesture.dx != 0.0 or gesture.dy != 0.0 { @is_following = false }
   @eye.follow(gesture)
+}
+
+pub fn keep_in_view(place: Vec2) {
+  @is_following = false
+  @eye.keep_in_view(place)
 }
 
 pub fn zoom_by(scale: F64) { @eye.zoom_by(scale) }

@@ -1,8 +1,10 @@
-// What the pointer does on the map.
+// What the pointer, or the keyboard's cursor, does on the map.
 import shading { Vec2 }
 import extra/gestures
+import ./camera { meters }
 import ./game
 import ./motion
+import ./rules/spot { Spot }
 import ./tools { Tool }
 import ./works { Work }
 
@@ -12,6 +14,9 @@ var pointers = gestures.Pointers.new()
 // Where the pointer is in the valley, and where it was pressed if it's drawing a line.
 var hover: Vec2? = none
 var anchor: Vec2? = none
+
+// The spot that the keys last pointed at.
+var cursor: Spot? = none
 
 // A tap this many meters from a tight corner widens it, unless the tool in hand has a use for taps.
 const corner_reach = 4.5
@@ -30,7 +35,11 @@ pub fn draft() -> Work? {
 }
 
 pub fn press(event: PointerEvent) {
-  if event.button != 0 { return }
+  if event.button != 0 {
+    drop()
+    return
+  }
+
   @pointers.press(event)
   @hover = game.eye.place_at(event.x, event.y)
 
@@ -39,6 +48,8 @@ pub fn press(event: PointerEvent) {
 }
 
 pub fn move(event: PointerEvent) {
+  // The pointer doesn't finish a line that the keys began.
+  if @pointers.count() == 0 { @anchor = none }
   if @pointers.move(event) is some(gesture) and @anchor is none { game.move_camera(gesture) }
   @hover = game.eye.place_at(event.x, event.y)
 }
@@ -47,13 +58,22 @@ pub fn lift(event: PointerEvent) {
   // A tap may slip from nearer one corner to nearer another, but it's never a line.
   is_tap = @pointers.lift(event)
   if is_tap { @anchor = none }
-  if (is_tap or @anchor is not none) and draft() is some(work) {
+  if is_tap {
+    use_tool(game.eye.place_at(event.x, event.y))
+  } else if @anchor is not none and draft() is some(work) {
     game.order(work)
-  } else if is_tap {
-    game.select(motion.house_at(game.valley, game.eye.place_at(event.x, event.y)))
   }
 
   drop()
+}
+
+// Orders the work in hand, or if there's none, selects the house at this place.
+fn use_tool(place: Vec2) {
+  if draft() is some(work) {
+    game.order(work)
+  } else {
+    game.select(motion.house_at(game.valley, place))
+  }
 }
 
 pub fn cancel(event: PointerEvent) {
@@ -64,3 +84,30 @@ pub fn cancel(event: PointerEvent) {
 pub fn drop() { (@hover, @anchor) = (none, none) }
 
 pub fn wheel(event: PointerEvent) { game.move_camera(gestures.wheel(event, always_zooms: true)) }
+
+// Moves the cursor by whole spots. If it's out of sight, it starts from the middle of the window.
+pub fn move_cursor(east: Int, south: Int) -> ignorable Vec2 {
+  var from = tools.spot_near(game.eye.middle)
+  if @cursor is some(last) and game.eye.shows(meters(last)) { from = last }
+  to = Spot.at(from.x + east, from.y + south) else from
+  (@cursor, @hover) = (to, meters(to))
+  game.keep_in_view(meters(to))
+  meters(to)
+}
+
+// Taps at the cursor. A tool that draws lines takes one of these at each end.
+pub fn tap_cursor() {
+  place = move_cursor(0, 0)
+  if @tool.draws_lines and @anchor is none {
+    @anchor = place
+  } else {
+    use_tool(place)
+    @anchor = none
+  }
+}
+
+// Where to draw the cursor, which shows until the pointer takes over.
+pub fn shown_cursor() -> Vec2? {
+  place = meters(try @cursor)
+  if @hover == place { place } else { none }
+}

@@ -226,3 +226,16 @@ test "every tool can be used with the keyboard" {
   bay = color_near(tab, plot, east: 3.0, south: 2.0)
   expect bay.b > bay.g + 25
 }
+
+test "the pointer doesn't finish a line that the keys began" {
+  set_time_limit(5m)
+  tab = open_valley()
+  warning = "No house can get there until it's joined to a road."
+  steer(tab, 0, -10)
+  for is_dropped in [true, false] {
+    tab.press("e")
+    steer(tab, 2, 0)
+    if is_dropped { tab.right_click(css("canvas")) } else { tab.press("e") }
+    expect tab.is_visible(warning) == not is_dropped
+  }
+}

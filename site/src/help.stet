@@ -8,7 +8,7 @@ import ./hand
 import ./tools { Tool }
 import ./valley { Kind }
 
-type Action = choose(Tool) | pause | hurry | back_out | explain
+type Action = choose(Tool) | steer(Int, Int) | tap | pause | hurry | back_out | explain
 
 const commands: List<Command<Action>> = [
   Command { id: :choose(:look), label: "Look", keys: "1" },
@@ -16,6 +16,11 @@ const commands: List<Command<Action>> = [
   Command { id: :choose(:road), label: "Road", keys: "3" },
   Command { id: :choose(:widen), label: "Widen", keys: "4" },
   Command { id: :choose(:parking), label: "Parking", keys: "5" },
+  Command { id: :steer(0, -1), label: "Cursor north", keys: "w" },
+  Command { id: :steer(-1, 0), label: "Cursor west", keys: "a" },
+  Command { id: :steer(0, 1), label: "Cursor south", keys: "s" },
+  Command { id: :steer(1, 0), label: "Cursor east", keys: "d" },
+  Command { id: :tap, label: "Tap there, or start or end a line", keys: "e" },
   Command { id: :pause, label: "Pause or play", keys: "p" },
   Command { id: :hurry, label: "Hurry or slow down", keys: "h" },
   Command { id: :back_out, label: "Drop the line or the house", keys: "escape" },
@@ -41,6 +46,8 @@ pub fn press(event: KeyEvent) {
 fn perform(wanted: Action) {
   match wanted {
     :choose(tool) => hand.choose(tool)
+    :steer(east, south) => hand.move_cursor(east, south)
+    :tap => hand.tap_cursor()
     :pause => game.set_pace(if game.pace == :paused { :steady } else { :paused })
     :hurry => game.set_pace(if game.pace == :hurried { :steady } else { :hurried })
     :explain => @is_open = true
@@ -87,4 +94,5 @@ view Rules() {
   <p>
     "Leave it alone and the surveyor takes over. Switch the surveyor off to do it all yourself."
   </p>
+  <p class="wide-only">"The arrow keys pan the map, and + and − zoom it."</p>
 }

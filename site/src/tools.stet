@@ -31,6 +31,14 @@ pub fn tight_corner_near(map: Land, place: Vec2, reach: F32) -> Spot? {
   near.min_by(at => (meters(at) - place).length_squared().to_int_clamped())
 }
 
+pub fn spot_near(place: Vec2) -> Spot {
+  steps = place / F32(meters_per_step)
+  Spot {
+    x: steps.x.round().to_int_clamped(0, columns - 1),
+    y: steps.y.round().to_int_clamped(0, rows - 1),
+  }
+}
+
 fn corner_near(place: Vec2) -> Spot {
   Spot {
     x: 2 * (place.x / block).round().to_int_clamped(0, columns / 2),

@@ -71,6 +71,8 @@ pub fn for_work(work: Work, map: Land) -> List<Mark> {
   marks
 }
 
+pub fn for_cursor(at: Vec2) -> Mark { around(:frame, at, 3.5, white) }
+
 // Rings round each corner that should be widened, and each house that needs a bay or a lane.
 pub fn for_needs(valley: World) -> List<Mark> {
   (place, boss) = (valley.town, valley.planner)
