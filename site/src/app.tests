@@ -172,3 +172,13 @@ test "the move goes on from where it was after the GPU is lost" {
   expect tab.texts(css(".progress li")) == before
   expect is_sandy(color_near(tab, Spot { x: 90, y: 24 }))
 }
+
+test "the browser asks before a reload throws away the player's works" {
+  set_time_limit(2m)
+  tab = open_tab("/")
+  tab.reload()
+  expect tab.browser_messages() == []
+  for key in ["5", "w", "w", "w", "w", "e"] { tab.press(key) }
+  tab.reload()
+  expect tab.browser_messages() == ["Leave site?"]
+}
