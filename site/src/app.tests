@@ -179,6 +179,12 @@ test "the browser asks before a reload throws away the player's works" {
   tab.reload()
   expect tab.browser_messages() == []
   for key in ["5", "w", "w", "w", "w", "e"] { tab.press(key) }
+  is_kept = each(true, false)
+  if not is_kept {
+    tab.click("Another town")
+    tab.click("Start")
+  }
+
   tab.reload()
-  expect tab.browser_messages() == ["Leave site?"]
+  expect tab.browser_messages().has("Leave site?") == is_kept
 }

@@ -1,4 +1,5 @@
 // The page's state, and what the player can do to it.
+import router
 import shading { Vec2 }
 import extra/gestures { Motion }
 import widgets/toasts
@@ -23,6 +24,15 @@ pub var pace = Pace.steady
 pub var selected: Int? = none
 pub var is_following = false
 pub live counts = Tally.of(@valley.town)
+
+var has_built = false
+
+// A town isn't saved, so leaving the page loses it.
+task guard_works {
+  run while @has_built and not @valley.is_done()
+
+  await router.ask_before_leaving("Leave this town? It isn't saved.")
+}
 
 pub fn advance(seconds: F64) {
   @valley.advance(seconds * @pace.rate)
@@ -56,7 +66,9 @@ pub fn order(work: Work) {
     toasts.show("No house can get there until it's joined to a road.", kind: :warning)
   }
 
-  if not @valley.order(work) and work is :bay(_) {
+  if @valley.order(work) {
+    @has_built = true
+  } else if work is :bay(_) {
     toasts.show("A bay needs open ground, east of the old town.", kind: :warning)
   }
 }
@@ -73,6 +85,6 @@ pub fn next_town() {
   has_surveyor = @valley.has_surveyor
   @valley = World(@town_number)
   @valley.has_surveyor = has_surveyor
-  @pace = :steady
+  (@pace, @has_built) = (:steady, false)
   select(none)
 }
