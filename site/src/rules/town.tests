@@ -68,6 +68,14 @@ test "a house keeps the lot that it was given" {
   expect not town.drive(0, along_lane((1, 1), (3, 1)))
 }
 
+test "a house that's home isn't taken away again" {
+  var town = town_of(["", " 5 o P", " -+-+-"])
+  expect town.drive(0, along_lane((1, 1), (3, 1)))
+  for _ in 0..10 { town.tick() }
+  trip = Trip { trailer: 0, route: along_lane((3, 1), (5, 1)), departs: town.now }
+  expect town.houses[0].is_home() and not town.send(0, trip, along_lane((5, 1), (3, 1)))
+}
+
 test "the river can't take a house's lot or its way" {
   var town = town_of(["", " 5 o", " -+-+-"])
   expect town.keep_way(0, along_lane((1, 1), (3, 1)))
