@@ -235,13 +235,15 @@ fn needs(one: House, at: Spot) -> Bool {
   }
 }
 
-// No house appears, vanishes, shrinks, jumps, forgets that it has moved, or loses its lot.
+// No house appears, vanishes, shrinks, jumps, forgets that it has moved, loses its lot or leaves
+// home.
 pub spec fn carries_on(before: Town, after: Town) -> Bool {
   after.houses.size == before.houses.size and every id, was in before.houses {
     after.houses[id].width == was.width
       and after.houses[id].spot_at(after.now) == was.spot_at(after.now)
       and (after.houses[id].has_moved or not was.has_moved)
       and (was.lot() is none or after.houses[id].lot() == was.lot())
+      and (after.houses[id].is_home() or not was.is_home())
   }
 }
 
