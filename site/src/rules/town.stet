@@ -144,6 +144,7 @@ pub fn Town.send(edit self, id: Int, trip: Trip, onward: Route) -> Bool {
     result
   }
 
+  if @houses[id].is_home() { return false }
   var sent = House { width: @houses[id].width, place: :trailer(trip), has_moved: true }
   if @land.at(end_of(onward)) == :road { sent.way_out = onward } else { sent.way = onward }
   if @houses[id].place != :lot(trip.route[0]) or trip.departs < @now { return false }
@@ -177,9 +178,9 @@ pub spec fn leaves_roads_open(town: Town, id: Int) -> Bool {
   }
 }
 
-// The lanes are empty, and the house is waiting for no other.
+// The lanes are empty, and the house is waiting, but for no other house.
 pub spec fn is_free_to_go(town: Town, id: Int) -> Bool {
-  0 <= id < town.houses.size and every j, other in town.houses {
+  0 <= id < town.houses.size and town.houses[id].is_waiting() and every j, other in town.houses {
     other.place is :lot(_)
       and (j == id
         or (not Wait.to_leave.holds(town.houses[id], other)
