@@ -9,6 +9,10 @@ pub type Work = street(List<Spot>) | road(List<Spot>) | widening(Spot) | bay(Spo
 
 // The ground that a work would change, and what it would become. The page shows this as a preview.
 pub fn Work.changes(self, map: Land) -> Map<Spot, Ground> {
+  claim every at, ground in result {
+    map.at(at) == if ground == :wide_corner { Ground.tight_corner } else { :field }
+  }
+
   // No new lot is in the old town, or so near a road that a house on it could close that.
   claim every at, ground in result {
     if ground == :new_lot {
@@ -36,10 +40,13 @@ pub fn Work.changes(self, map: Land) -> Map<Spot, Ground> {
 
 // Returns false if there was nothing to do.
 pub fn Work.carry_out(self, edit place: Town) -> ignorable Bool {
-  changes = @changes(place.land)
-  for at, ground in changes {
-    if not place.set_ground(at, ground) { panic("a work took ground that a house needs") }
+  // The town never refuses a work, so it does just what its preview showed.
+  claim every at: Spot {
+    place.land.at(at) == (@changes(old place.land).get(at) else (old place.land).at(at))
   }
+
+  changes = @changes(place.land)
+  for at, ground in changes { _ = place.set_ground(at, ground) }
 
   changes.size > 0
 }
@@ -74,6 +81,11 @@ fn road_changes(map: Land, line: [Spot]) -> Map<Spot, Ground> {
 
 // A street has lots on both sides, and a tight corner wherever it bends.
 fn street_changes(map: Land, line: [Spot]) -> Map<Spot, Ground> {
+  claim every at, ground in result {
+    map.at(at) == :field
+      and (ground is :street | :tight_corner or (ground == :new_lot and suits_a_lot(map, at)))
+  }
+
   var changes = paving(map, line)
   for i, at in line {
     is_bend = 0 < i < line.size - 1 and line[i - 1].spacing(line[i + 1]) == 1

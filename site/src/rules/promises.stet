@@ -16,6 +16,21 @@ pub proof fn houses_never_touch(town: Town, i: Size, j: Size, part: Part) {
   claim a.0 - b.0 >= reach or b.0 - a.0 >= reach or a.1 - b.1 >= reach or b.1 - a.1 >= reach
 }
 
+// Those centimeters are where the house really is: on its spot at each beat, and between that and
+// the next one meanwhile, never gaining more than 7 cm in a hundredth of a beat.
+pub proof fn houses_glide(town: Town, i: Size, part: Part) {
+  require i < town.houses.size and part < 100
+
+  spec one = town.houses[i]
+  spec from = one.spot_at(town.now)
+  spec to = one.spot_at(town.now + 1)
+  spec here = one.center_at(town.now, part)
+  spec next = one.center_at(town.now, part + 1)
+  claim one.center_at(town.now, 0) == (from.x * 700, from.y * 700)
+  claim one.center_at(town.now, 100) == (to.x * 700, to.y * 700)
+  claim (next.0 - here.0).abs() + (next.1 - here.1).abs() <= 7
+}
+
 pub proof fn nothing_is_shared(town: Town, i: Size, j: Size) {
   require i < town.houses.size and j < town.houses.size and i != j
   claim match (town.houses[i].place, town.houses[j].place) {

@@ -219,6 +219,7 @@ pub fn Town.set_ground(edit self, at: Spot, ground: Ground) -> Bool {
   claim if result { @land.at(at) == ground } else { @land == old @land }
   claim every other: Spot { other == at or @land.at(other) == (old @land).at(other) }
   claim if (old @land).at(at) == :field { result }
+  claim if (old @land).at(at) == :tight_corner and ground == :wide_corner { result }
 
   was = @land.at(at)
   is_no_worse = ground == was or (ground.room >= was.room and not was.is_lot and was != :road)
