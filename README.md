@@ -6,17 +6,21 @@ A river is eating an old town, so its 270 or so houses ride trailers across the 
     stet prove   # proves the rules
     stet test    # takes a few minutes, since the page is drawn without a real GPU
 
-## An open question
+## Open questions
 
-The spec protects "a waiting house's only route to its lot", and doesn't say what's owed to a house that has no lot yet. Here one that's parked keeps a route to a road, and one that's still on its old lot keeps none. Should that one keep its lane too? The river could then take much less of the old town.
+- **Should a house with no lot yet keep its lane from the river?** The spec protects "a waiting house's only route to its lot", and doesn't say what's owed to a house that has none. Here no house is parked where it would close a road to one, but the river may take its lane, and then it needs a new street. If it kept its lane, the river could take much less of the old town.
+- **Should the player be able to take up a work?** Today nothing can be. So a player who rules roads across the whole map leaves nowhere to stake a lot, and can only start another town, though the foreman goes on asking for streets.
+- **May a house wait on a spare lot?** Today it waits only in a bay. A player who rules streets across the whole map can leave no room for the bay that a knot needs, among hundreds of empty lots. That stopped 1 of 51 such towns. Using spare lots would make bays matter much less.
+- **Should a town outlast a reload?** Today it isn't saved. The browser asks before leaving an unfinished town that the player has built in.
 
 ## What you can do
 
-- **Drag out a street.** Lots are staked along it, and houses set off for them. A **road** has no lots, which leaves room for wide houses.
+- **Drag out a street.** Lots are staked along it, and houses set off for them. A **road** has no lots, which leaves room for wide houses. In the old town, where no lots are staked, it's laid as a plain lane. The page warns of a work that isn't joined to the valley's roads.
 - **Widen a corner.** Red bollards stop any house over 7 m, and a yellow ring means that one is waiting.
-- **Add a parking bay** in the fields. A blue ring marks a house that wants one, and a red ring one whose lane the river has taken.
+- **Add a parking bay** in the fields. A blue ring marks a house that wants one, and a red ring one whose lane the river has taken. A bay that's right beside a road stays empty while a house there would be in a wider one's way.
 - **Tap a house** to see its route and what it's waiting for, or to follow it with the camera. Pan, zoom, pause and hurry as you like.
-- **Just watch.** A surveyor does the works whenever you leave off for 20 seconds, unless you switch that off.
+- **Just watch.** A surveyor does the works whenever you leave off for 20 seconds of the valley's time, unless you switch that off.
+- **Use the keyboard.** W, A, S and D move a cursor, and E taps there, or starts or ends a line. The arrows pan, + and - zoom, and ? lists the rest.
 
 ## The rules
 
@@ -26,34 +30,34 @@ Houses are square, from 5 m to 10 m wide, and a roof's color tells its width. A 
 
 These hold of every town, whatever the planner, the surveyor, the river or the player asks of it (site/src/rules/town.stet, queue.stet and promises.stet):
 
-- **Every house is on exactly one lot or trailer,** and no two share either. A parking bay counts as a lot. No two houses are given the same lot, and a house's home is always a new lot, never an old one or a bay. No house is set down on an old lot.
-- **No house enters a gap narrower than itself.** No two houses overlap, whether standing or rolling, on a beat of the clock or at any hundredth of one. A trailer's route is all lanes that have room for its house.
-- **No house is set down where it would cut off another.** Once a house has been given a lot, it keeps that lot, and always has a route there. One that's parked before it has a lot always has a route out to a road. Such a route is clear of every house that has been set down or is on its way to be. It waits only for houses that are still on their old lots, and have routes of their own.
+- **Every house is on exactly one lot or trailer,** and no two share either. A parking bay counts as a lot. No two houses are given the same lot, and a house's home is always a new lot, never an old one or a bay. No house is set down on an old lot, and one that's home stays there.
+- **No house enters a gap narrower than itself.** No two houses overlap, whether standing or rolling, on a beat of the clock or at any hundredth of one, as they glide from spot to spot. A trailer's route is all lanes that have room for its house.
+- **No house is set down where it would cut off another.** Once a house has been given a lot, it keeps that lot, and always has a route there. One that's parked before it has a lot always has a route out to a road. Such a route is clear of every house that has been set down or is on its way to be. It waits only for houses that are still on their old lots, and have routes of their own. No house is parked where it leaves any road too narrow for a house that has no lot yet.
 - **Houses don't wait for each other in a circle, either to leave or to arrive.** Of the houses that have lots and have yet to leave, one always has a route that's clear of every standing house. Of any houses that have lots, one has a lot that's in none of the others' routes. When no trailer is out, the town never refuses to send home a house that's waiting for no other.
 - **Nothing else changes.** Giving a house a route, or sending it, leaves the ground and every other house alone. A beat of the clock leaves the ground alone. None of those adds, loses or resizes a house, or makes one jump. Changing a spot's ground changes no other spot, and no house.
 
-Outside the rules, it's proved that the player's works and the river move no house, that the river changes only the spots that it says fell in, that no house is built as time goes by, and that the counts of houses to go, rolling, parked and home add up to the whole town.
+Outside the rules, it's proved that a work does just what its preview lists, takes only fields or a tight corner, stakes no lot in the old town or beside a road, and lays no road in the old town. It's also proved that the player's works and the river move no house, that the river changes only the spots that it says fell in, that no house is built as time goes by, and that the counts of houses to go, rolling, parked and home add up to the whole town.
 
 ### Where the proofs stop
 
-- A house that's on its old lot, and has no new one yet, has no route kept. The river can take its lane, or the new streets can fill up without room for it. A parked house's road needn't lead to a free lot either. More streets have put that right in every town that we've tried, but they can't always: a player who covers the fields with roads leaves nowhere to stake a lot.
+- A house that's on its old lot, and has no new one yet, has no route kept. The river can take its lane, or the new streets can fill up without room for it. A parked house's road needn't lead to a free lot either. Only the roads are kept open for it, and not the player's streets, or a road that's laid beside lots or a parked house. More streets usually put that right, if there's ground left for them.
 - The two kinds of waiting can still tie a knot together, when the house that has to leave first has to arrive last. That takes a parking bay, and nothing proves that there's room for one.
-- Nothing proves that the planner asks for the moves that the town would allow, or that a call ends without a panic.
+- Nothing proves that the town accepts a lot or a bay for a house, that the planner asks for the moves that the town would allow, or that a call ends without a panic.
 - The proofs end at each house's position in centimeters, and say nothing of what's drawn.
 
 ### Checked as it runs
 
-The page panics if a work would take ground that a house needs, or if one of the old town's houses doesn't fit its plot.
+The page panics if one of the old town's houses doesn't fit its plot.
 
 ### Only tested
 
-- That houses do move, in a sensible order, and that the whole town gets home and stays there. The tests finish nine towns: three left to the surveyor, four after a player's random scribbles, and two that were neglected until the river had marooned a house and another was parked with no lot. Every 30 seconds, a separate flood fill checks that the houses that are parked or have lots can all get out in some order. By hand, 300 scribbled towns and 100 neglected ones all finished. Some layout may yet defeat the surveyor.
+- That houses do move, in a sensible order, and that the whole town gets home. The tests finish thirteen towns: three left to the surveyor, four after a player's random scribbles, four whose fields the player built up, and two that were neglected until the river had marooned a house and another was parked with no lot. Every 30 seconds, separate flood fills check that the houses that are parked or have lots can all get out in some order, and that no house that has moved shuts a lotless one out of the new ground. By hand, 329 of 330 such towns finished, all but the one in the open questions. Some other layout may yet defeat the surveyor.
 - That the planner gives out no lot that would shut in a parked house. So a free lot may be held back until that house has one of its own.
-- What the works lay, where the river cuts, the camera, and the words and each count on the page.
+- What the works lay, which of them get a warning, where the river cuts, the camera, the keys, and the words and each count on the page.
 - The picture. Tests look in it for houses, tractors, foundations, lanes, lots, bays, the river (at the start, at the end and in the next town), sandbags, trees, the shadows of houses and trees, sheep, dust, smoke, lamps, fireworks, routes and yellow rings. Tractors and trees are scenery, and no rule keeps them out of anything.
 
 ## The code
 
-It's all in site/src. rules/ has the proved town, in whole numbers. plan/ proposes moves, which the town may refuse. world.stet runs those with the river and the surveyor, and draw/ paints the result, starting from scene.stet. app.stet is the page, game.stet its state, and hand.stet its pointer.
+It's all in site/src. rules/ has the proved town, in whole numbers. plan/ proposes moves, which the town may refuse. world.stet runs those with the river and the surveyor, and draw/ paints the result, starting from scene.stet. app.stet is the page, game.stet its state, and hand.stet its pointer and cursor.
 
 The page uses Stet's look, icons, dialog, toasts, tooltips, shortcuts, extra/gestures and the buttons of extra/zoomable. It leaves out `Zoomable` itself, which zooms a finished picture and takes drags for panning. Here the GPU redraws at each zoom, and a drag may be laying a street.

@@ -18,8 +18,8 @@ pub fn send_home(edit place: Town, id: Int) -> ignorable Bool {
 // `no_bay` means that the house could get out, but has no bay where it would be in nobody's way.
 pub type Parking = sent | boxed_in | no_bay | busy
 
-// Sends a house to the nearest bay from which it can still reach its lot, or the roads if it has
-// none.
+// Sends a house to the nearest bay that's in nobody's way, and from which it can still reach its
+// lot, or the roads if it has none.
 pub fn park(edit place: Town, id: Int) -> Parking {
   (lots, load) = (Chart.of(place), Load.of(place, id))
   paths = search.explore(place.houses[id].rest(), at => {
