@@ -6,13 +6,6 @@ A river is eating an old town, so its 270 or so houses ride trailers across the 
     stet prove   # proves the rules
     stet test    # takes a few minutes, since the page is drawn without a real GPU
 
-## Open questions
-
-- **Should a house with no lot yet keep its lane from the river?** The spec protects "a waiting house's only route to its lot", and doesn't say what's owed to a house that has none. Here no house is parked where it would close a road to one, but the river may take its lane, and then it needs a new street. If it kept its lane, the river could take much less of the old town.
-- **Should the player be able to take up a work?** Today nothing can be. So a player who rules roads across the whole map leaves nowhere to stake a lot, and can only start another town, though the foreman goes on asking for streets.
-- **May a house wait on a spare lot?** Today it waits only in a bay. A player who rules streets across the whole map can leave no room for the bay that a knot needs, among hundreds of empty lots. That stopped 1 of 51 such towns. Using spare lots would make bays matter much less.
-- **Should a town outlast a reload?** Today it isn't saved. The browser asks before leaving an unfinished town that the player has built in.
-
 ## What you can do
 
 - **Drag out a street.** Lots are staked along it, and houses set off for them. A **road** has no lots, which leaves room for wide houses. In the old town, where no lots are staked, it's laid as a plain lane. The page warns of a work that isn't joined to the valley's roads.
@@ -25,6 +18,12 @@ A river is eating an old town, so its 270 or so houses ride trailers across the 
 ## The rules
 
 Houses are square, from 5 m to 10 m wide, and a roof's color tells its width. A trailer keeps to the middle of its lane, 7 m from the middle of the lots on each side. So one house can pass another only if their widths add up to 14 m or less.
+
+- A house on its old lot, with no new lot yet, doesn't keep its lane from the river. A red ring then asks for a new street.
+- A work can't be taken up.
+- A house waits only in a bay, once it has left its old lot.
+- A town isn't saved across a reload. The browser asks first, if the player has built in the town and the move isn't finished.
+- The surveyor's 20 seconds are the valley's, so Hurry shortens them.
 
 ### Proved
 
@@ -51,7 +50,7 @@ The page panics if one of the old town's houses doesn't fit its plot.
 
 ### Only tested
 
-- That houses do move, in a sensible order, and that the whole town gets home. The tests finish thirteen towns: three left to the surveyor, four after a player's random scribbles, four whose fields the player built up, and two that were neglected until the river had marooned a house and another was parked with no lot. Every 30 seconds, separate flood fills check that the houses that are parked or have lots can all get out in some order, and that no house that has moved shuts a lotless one out of the new ground. By hand, 329 of 330 such towns finished, all but the one in the open questions. Some other layout may yet defeat the surveyor.
+- That houses do move, in a sensible order, and that the whole town gets home. The tests finish thirteen towns: three left to the surveyor, four after a player's random scribbles, four whose fields the player built up, and two that were neglected until the river had marooned a house and another was parked with no lot. Every 30 seconds, separate flood fills check that the houses that are parked or have lots can all get out in some order, and that no house that has moved shuts a lotless one out of the new ground. By hand, 329 of 330 such towns finished, all but town 68 with streets across the whole map. Some other layout may yet defeat the surveyor.
 - That the planner gives out no lot that would shut in a parked house. So a free lot may be held back until that house has one of its own.
 - What the works lay, which of them get a warning, where the river cuts, the camera, the keys, and the words and each count on the page.
 - The picture. Tests look in it for houses, tractors, foundations, lanes, lots, bays, the river (at the start, at the end and in the next town), sandbags, trees, the shadows of houses and trees, sheep, dust, smoke, lamps, fireworks, routes and yellow rings. Tractors and trees are scenery, and no rule keeps them out of anything.
