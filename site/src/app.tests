@@ -1,4 +1,4 @@
-import test_tabs { css, open_tab, wait }
+import test_tabs { BrowserTab, TestColor, css, open_tab, wait }
 import ./draw/fireworks
 import ./draw/puffs
 import ./draw/sheep
@@ -170,6 +170,33 @@ test "the move goes on from where it was after the GPU is lost" {
   wait(10s)
   redraw(tab)
   expect tab.texts(css(".progress li")) == before
+  expect is_sandy(color_near(tab, Spot { x: 90, y: 24 }))
+}
+
+// The colors at a grid of places in the window, between the panels.
+fn picture(tab: BrowserTab) -> List<TestColor> {
+  redraw(tab)
+  List.filled_by(
+    24,
+    k => tab.color_at(css("canvas"), F64(90 + k % 6 * 170), F64(150 + k / 6 * 100)),
+  )
+}
+
+test "the picture returns where it was left after the GPU is lost, but not in another town" {
+  set_time_limit(5m)
+  tab = open_valley()
+  wait(1s)
+  tab.click("Pause")
+  for key in ["+", "+", "+", "left"] { tab.press(key) }
+  before = picture(tab)
+  tab.lose_gpu()
+  wait(10s)
+  expect picture(tab) == before and not tab.is_disabled("Zoom out")
+
+  tab.click("Another town")
+  tab.click("Start")
+  redraw(tab)
+  expect tab.is_disabled("Zoom out") and viewer.is_water(color_near(tab, midstream))
   expect is_sandy(color_near(tab, Spot { x: 90, y: 24 }))
 }
 
