@@ -173,12 +173,17 @@ test "the move goes on from where it was after the GPU is lost" {
   expect is_sandy(color_near(tab, Spot { x: 90, y: 24 }))
 }
 
-// The colors at a grid of places in the window, between the panels.
+// The colors at a grid of places all over the canvas.
 fn picture(tab: BrowserTab) -> List<TestColor> {
   redraw(tab)
+  box = tab.bounding_box(css("canvas"))
   List.filled_by(
-    24,
-    k => tab.color_at(css("canvas"), F64(90 + k % 6 * 170), F64(150 + k / 6 * 100)),
+    25,
+    k => tab.color_at(
+      css("canvas"),
+      box.width * F64(1 + k % 5) / 6.0,
+      box.height * F64(1 + k / 5) / 6.0,
+    ),
   )
 }
 
@@ -198,6 +203,49 @@ test "the picture returns where it was left after the GPU is lost, but not in an
   redraw(tab)
   expect tab.is_disabled("Zoom out") and viewer.is_water(color_near(tab, midstream))
   expect is_sandy(color_near(tab, Spot { x: 90, y: 24 }))
+}
+
+type Step = keys(List<Text>) | resize(Int, Int) | another_town | lose_gpu | wait_for_gpu
+
+// What a paused page shows after these steps. If it `keeps_gpu`, the browser never takes that away.
+fn shown_after(steps: [Step], keeps_gpu: Bool) -> (Text, List<TestColor>) {
+  tab = open_valley()
+  wait(1s)
+  tab.click("Pause")
+  for step in steps {
+    match step {
+      :keys(keys) => for key in keys { tab.press(key) }
+      :resize(width, height) => tab.resize(width, height)
+      :another_town => {
+        tab.click("Another town")
+        tab.click("Start")
+        tab.click("Pause")
+      }
+      :lose_gpu => if not keeps_gpu { tab.lose_gpu() }
+      :wait_for_gpu => wait(10s)
+    }
+
+    wait(500ms)
+  }
+
+  shown = (tab.screen(), picture(tab))
+  tab.close()
+  shown
+}
+
+test "whatever the player does, the page ends up as it would have if the GPU had never been lost" {
+  set_time_limit(5m)
+  (wide, tall, closer) = (Step.resize(640, 360), Step.resize(360, 640), Step.keys(["+", "+", "up"]))
+  steps: List<Step> = each(
+    [wide, closer, :lose_gpu, :wait_for_gpu, :keys(["right"]), :lose_gpu, :wait_for_gpu],
+    [wide, :lose_gpu, closer, :wait_for_gpu],
+    [tall, :lose_gpu, :wait_for_gpu],
+    [wide, :another_town, closer, :lose_gpu, :wait_for_gpu],
+    [tall, closer, :lose_gpu, :another_town, :wait_for_gpu],
+    [wide, :lose_gpu, :another_town, closer, :wait_for_gpu],
+  )
+
+  expect shown_after(steps, keeps_gpu: false) == shown_after(steps, keeps_gpu: true)
 }
 
 test "the browser asks before a reload throws away the player's works" {
