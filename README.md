@@ -11,7 +11,7 @@ A river is eating an old town, so its 270 or so houses ride trailers across the 
 - **Drag out a street.** Lots are staked along it, and houses set off for them. A **road** has no lots, which leaves room for wide houses. In the old town, where no lots are staked, it's laid as a plain lane. The page warns of a work that isn't joined to the valley's roads.
 - **Widen a corner.** Red bollards stop any house over 7 m, and a yellow ring means that one is waiting.
 - **Add a parking bay** in the fields. A blue ring marks a house that wants one, and a red ring one whose lane the river has taken. A bay that's right beside a road stays empty while a house there would be in a wider one's way.
-- **Tap a house** to see its route and what it's waiting for, or to follow it with the camera. Pan, zoom, pause and hurry as you like.
+- **Tap a house** to see its route and what it's waiting for, or to follow it with the camera. Pan, zoom, pause and hurry as you like. If the browser takes its GPU away, the picture returns where you left it.
 - **Just watch.** A surveyor does the works whenever you leave off for 20 seconds of the valley's time, unless you switch that off.
 - **Use the keyboard.** W, A, S and D move a cursor, and E taps there, or starts or ends a line. The arrows pan, + and - zoom, and ? lists the rest.
 

@@ -31,12 +31,19 @@ task find_gpu {
   }
 }
 
+// The view belongs to the town, so it outlasts the GPU.
+task open_view {
+  run while @screen is some(canvas)
+  restart on game.town_number
+
+  fit_camera(canvas)
+  game.open_camera()
+}
+
 task play {
   run while @has_gpu == true and @screen is some(canvas)
   restart on game.town_number
 
-  fit(canvas)
-  game.open_camera()
   var picture = Scene(game.valley)
   var last_frame = await Window.next_frame()
   loop {
@@ -46,14 +53,14 @@ task play {
     seconds = min(now - last_frame, 250.0) / 1000.0
     game.advance(seconds)
     last_frame = now
-    fit(canvas)
+    graphics.resize_to_display(canvas)
+    fit_camera(canvas)
     picture.follow(game.valley, seconds)
     picture.draw(canvas, game.valley, game.eye, overlay())
   }
 }
 
-fn fit(canvas: HTMLCanvasElement) {
-  graphics.resize_to_display(canvas)
+fn fit_camera(canvas: HTMLCanvasElement) {
   game.resize(F64(canvas.client_width), F64(canvas.client_height))
 }
 
