@@ -146,6 +146,13 @@ test "the surveyor can finish after a player who builds up the fields" {
   finish(edit played)
 }
 
+test "the surveyor can finish after a player who orders roads across the whole map" {
+  set_time_limit(3m)
+  var played = World(each(1, 2))
+  for line in rows_to(96) { _ = played.order(:road(line)) }
+  finish(edit played)
+}
+
 test "bays beside the roads shut no house out of the new ground" {
   set_time_limit(2m)
   seed = each(3, 7, 8)
