@@ -45,6 +45,12 @@ pub fn Work.carry_out(self, edit place: Town) -> ignorable Bool {
     place.land.at(at) == (@changes(old place.land).get(at) else (old place.land).at(at))
   }
 
+  // No work takes the ground that the houses need, and a road leaves some to spare.
+  claim room(place.land) >= min(room(old place.land), place.houses.size)
+  claim if self is :road(_) {
+    room(place.land) >= min(room(old place.land), place.houses.size + 50)
+  }
+
   changes = @changes(place.land)
   for at, ground in changes { _ = place.set_ground(at, ground) }
 
@@ -105,6 +111,11 @@ pub fn suits_a_lot(map: Land, at: Spot) -> Bool {
     and map.at(at) == :field
     and valley.is_safe(at)
     and not at.around().any(near => map.at(near) == :road)
+}
+
+// The staked lots, and the plots on which a street could still stake one.
+pub fn room(map: Land) -> Int {
+  spot.everywhere.count(at => map.at(at) == :new_lot or suits_a_lot(map, at))
 }
 
 // A bay comes with a track to the nearest lane. It has to be on safe ground, outside the old town.

@@ -149,3 +149,13 @@ test "a work is called stranded just when no house could drive to it afterward" 
     expect is_warned == not built.any(at => reached.has(at))
   }
 }
+
+test "the room is how many lots there would be with a street along every row" (
+  scribbles: List<Scribble>,
+) {
+  var place = with_one_road()
+  for scribble in scribbles { scribble.snapped().carry_out(edit place) }
+  counted = room(place.land)
+  for row in 0..spot.rows by 2 { Work.street(line(0, row, 96, row)).carry_out(edit place) }
+  expect place.land.spots_of(:new_lot).size == counted
+}
