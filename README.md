@@ -19,6 +19,9 @@ A river is eating an old town, so its 270 or so houses ride trailers across the 
 
 Houses are square, from 5 m to 10 m wide, and a roof's color tells its width. A trailer keeps to the middle of its lane, 7 m from the middle of the lots on each side. So one house can pass another only if their widths add up to 14 m or less.
 
+- The town's **room** is its staked lots (free, given or lived on), plus the plots on which a street could still stake one. A road is refused if it would lessen the room to fewer than the number of houses plus 50, and a bay if it would lessen it to fewer than the number of houses. A work that takes no room is never refused for this. The surveyor has the same limits.
+- Having room doesn't promise that a move finishes, which stays a matter for tests.
+- A refused work changes nothing, not even the surveyor's wait, and the page says why. Its preview shows nothing to be laid, and only a thin red line marks the drag.
 - A house on its old lot, with no new lot yet, doesn't keep its lane from the river. A red ring then asks for a new street.
 - A work can't be taken up.
 - A house waits only in a bay, once it has left its old lot.

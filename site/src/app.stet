@@ -68,7 +68,7 @@ fn overlay() -> List<Mark> {
   var shown = marks.for_needs(game.valley)
   if game.valley.is_done() { shown.append(fireworks.sparks(game.valley.seconds)) }
   if game.selected is some(id) { shown.append(marks.for_house(game.valley, id)) }
-  if hand.draft() is some(work) { shown.append(marks.for_work(work, game.valley.town.land)) }
+  if hand.draft() is some(work) { shown.append(marks.for_work(work, game.valley.town)) }
   if hand.shown_cursor() is some(at) { shown.push(marks.for_cursor(at)) }
   shown
 }

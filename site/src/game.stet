@@ -62,15 +62,13 @@ pub fn zoom_by(scale: F64) { @eye.zoom_by(scale) }
 pub fn set_surveyor(is_on: Bool) { @valley.has_surveyor = is_on }
 
 pub fn order(work: Work) {
-  if work.is_stranded(@valley.town.land) {
+  if work.preview(@valley.town).refusal is some(refusal) {
+    toasts.show(refusal.message, kind: :warning)
+  } else if work.is_stranded(@valley.town) {
     toasts.show("No house can get there until it's joined to a road.", kind: :warning)
   }
 
-  if @valley.order(work) {
-    @has_built = true
-  } else if work is :bay(_) {
-    toasts.show("A bay needs open ground, east of the old town.", kind: :warning)
-  }
+  if @valley.order(work) { @has_built = true }
 }
 
 pub fn select(id: Int?) { (@selected, @is_following) = (id, false) }

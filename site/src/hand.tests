@@ -127,6 +127,35 @@ test "a street that joins nothing gets a warning" {
   }
 }
 
+test "a road that would leave too little room isn't previewed or laid, and the page says why" {
+  set_time_limit(5m)
+  tab = open_valley()
+  tab.click("Pause")
+  tab.click("Road")
+  refusal = "That would leave too little ground for lots."
+  for row in 2..=18 by 4 {
+    expect not tab.is_visible(refusal)
+    point_at(tab, Spot { x: 36, y: row })
+    tab.pointer_down()
+    point_at(tab, Spot { x: 96, y: row })
+    if row >= 14 {
+      redraw(tab)
+      middle = Spot { x: 52, y: row }
+      expect is_white(color_near(tab, middle)) == (row == 14)
+      expect (color_near(tab, middle).r > color_near(tab, middle).g + 80) == (row == 18)
+    }
+
+    tab.pointer_up()
+  }
+
+  expect tab.is_visible(refusal)
+  tab.click("Play")
+  wait(dust_settles)
+  redraw(tab)
+  expect is_sandy(color_near(tab, Spot { x: 94, y: 14 }))
+  expect is_green(color_near(tab, Spot { x: 94, y: 18 }))
+}
+
 test "only the main button builds" {
   set_time_limit(5m)
   tab = open_valley()

@@ -5,7 +5,6 @@ import ./plan/chart { Chart, Load }
 import ./plan/haul
 import ./plan/planner { Planner, waiting_houses }
 import ./plan/search
-import ./rules/land { Land }
 import ./rules/spot { Spot }
 import ./rules/town { Town }
 import ./valley
@@ -31,7 +30,7 @@ pub fn propose(place: Town, boss: Planner, edit rng: Rng) -> Work? {
   bayless = waiting.filter(id => boss.wants_bay(place, id))
   if rolling < light_traffic and not bayless.is_empty() {
     ideas.push(
-      new_bay(place.land, edit rng) else bay_for(place, bayless[rng.below(bayless.size)], edit rng)
+      new_bay(place, edit rng) else bay_for(place, bayless[rng.below(bayless.size)], edit rng)
     )
   }
 
@@ -75,7 +74,7 @@ pub fn new_street(place: Town, edit rng: Rng) -> Work? {
     ((dx, dy), steps) = (spot.directions[rng.below(4)], 4 + 2 * rng.below(10))
     line = start.line_to(Spot.at(start.x + dx * steps, start.y + dy * steps) else continue)
     if not valley.is_new_ground(line[steps]) { continue }
-    staked = Work.street(line).changes(map).count((_, ground) => ground == :new_lot)
+    staked = Work.street(line).preview(place).changes.count((_, ground) => ground == :new_lot)
 
     // A wide house can't pass the houses in one street to get to another, so roads are better.
     score = (staked * 5 - steps * 2) * if map.at(start) == :road { 3 } else { 1 }
@@ -86,13 +85,14 @@ pub fn new_street(place: Town, edit rng: Rng) -> Work? {
 }
 
 // A bay in the fields, on a short track of its own from a road, where no passing house can be
-// pinched. It's none once all such places are taken.
-pub fn new_bay(map: Land, edit rng: Rng) -> Work? {
-  roads = map.spots_of(:road)
+// pinched. It's none once all such places are taken, or are needed for lots.
+pub fn new_bay(place: Town, edit rng: Rng) -> Work? {
+  (map, roads) = (place.land, place.land.spots_of(:road))
   plots =
     map.spots_of(:field).filter(at => at.is_plot() and valley.west_road < at.x < valley.east_road)
   secluded = plots.filter(at => at.around().all(near => map.at(near) == :field))
-  Work.bay(try rng.choice(secluded.filter(at => roads.any(road => road.steps_to(at) == 3))))
+  bay = Work.bay(try rng.choice(secluded.filter(at => roads.any(road => road.steps_to(at) == 3))))
+  if bay.preview(place).refusal is none { bay } else { none }
 }
 
 // A bay anywhere that would take this house. Most places may not, so it tries a few on a copy of

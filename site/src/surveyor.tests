@@ -1,12 +1,12 @@
 import ./rules/sketch { town_of }
 
 test "a bay goes in the fields, a short way from a road" {
-  var map = Land(), rng = random.new(1)
-  expect new_bay(map, edit rng) is none
+  var place = town_of([]), rng = random.new(1)
+  expect new_bay(place, edit rng) is none
 
   road = Spot { x: 44, y: 11 }
-  map.set(road, :road)
-  some(:bay(handy)) = new_bay(map, edit rng) else panic("no bay")
+  expect place.set_ground(road, :road)
+  some(:bay(handy)) = new_bay(place, edit rng) else panic("no bay")
   expect handy.steps_to(road) == 3
 }
 
@@ -14,11 +14,16 @@ test "failing that, it goes on any safe ground where it would take the house" {
   // Of the plots that are left, one is beside the road, which the wider house will need.
   var place = town_of(["", " 9 6", " {"=".repeat(70)}---"]), rng = random.new(each(1..=5))
   (roadside, clear) = (Spot { x: 41, y: 1 }, Spot { x: 73, y: 1 })
+
+  // Two more are islands, which are the room for the two houses.
+  islands = [Spot { x: 81, y: 9 }, Spot { x: 85, y: 9 }]
   for at in place.land.spots_of(:field).filter(at => at.x > 36 and at != roadside and at != clear) {
-    expect place.set_ground(at, :water)
+    if not islands.has(at) { expect place.set_ground(at, :water) }
   }
 
   expect bay_for(place, 1, edit rng) == :bay(clear)
+  var cramped = copy place
+  expect cramped.set_ground(islands[0], :water) and bay_for(cramped, 1, edit rng) is none
   expect place.set_ground(clear, :water) and bay_for(place, 1, edit rng) is none
 }
 

@@ -7,8 +7,45 @@ import ./valley
 
 pub type Work = street(List<Spot>) | road(List<Spot>) | widening(Spot) | bay(Spot)
 
-// The ground that a work would change, and what it would become. The page shows this as a preview.
-pub fn Work.changes(self, map: Land) -> Map<Spot, Ground> {
+// A road has to leave room for this many lots more than there are houses.
+const spare_lots = 50
+
+pub table Refusal | message: Str {
+  no_ground       | "A bay needs open ground, east of the old town."
+  too_little_room | "That would leave too little ground for lots."
+}
+
+// The ground that a work would change, and what it would become, or else why it's refused.
+pub type Preview {
+  pub readonly changes: Map<Spot, Ground> = Map(),
+  pub readonly refusal: Refusal? = none,
+}
+  claim @refusal is none or @changes.size == 0
+
+pub fn Work.preview(self, place: Town) -> Preview {
+  changes = @layout(place.land)
+  if self is :bay(_) and changes.is_empty() { return Preview { refusal: :no_ground } }
+  needed = match self {
+    :road(_) => place.houses.size + spare_lots
+    :bay(_) => place.houses.size
+    :street(_) | :widening(_) => return Preview { changes }
+  }
+
+  left = room(changed(place.land, changes))
+  if left < needed and left < room(place.land) { return Preview { refusal: :too_little_room } }
+  Preview { changes }
+}
+
+fn changed(map: Land, changes: Map<Spot, Ground>) -> Land {
+  claim every at: Spot { result.at(at) == (changes.get(at) else map.at(at)) }
+
+  var after = copy map
+  for at, ground in changes { after.set(at, ground) }
+  after
+}
+
+// What a work would change if it weren't refused.
+fn Work.layout(self, map: Land) -> Map<Spot, Ground> {
   claim every at, ground in result {
     map.at(at) == if ground == :wide_corner { Ground.tight_corner } else { :field }
   }
@@ -38,11 +75,11 @@ pub fn Work.changes(self, map: Land) -> Map<Spot, Ground> {
   }
 }
 
-// Returns false if there was nothing to do.
+// Returns false if it was refused, or there was nothing to do.
 pub fn Work.carry_out(self, edit place: Town) -> ignorable Bool {
-  // The town never refuses a work, so it does just what its preview showed.
+  // A work does just what its preview showed.
   claim every at: Spot {
-    place.land.at(at) == (@changes(old place.land).get(at) else (old place.land).at(at))
+    place.land.at(at) == (@preview(old place).changes.get(at) else (old place.land).at(at))
   }
 
   // No work takes the ground that the houses need, and a road leaves some to spare.
@@ -51,15 +88,15 @@ pub fn Work.carry_out(self, edit place: Town) -> ignorable Bool {
     room(place.land) >= min(room(old place.land), place.houses.size + 50)
   }
 
-  changes = @changes(place.land)
+  changes = @preview(place).changes
   for at, ground in changes { _ = place.set_ground(at, ground) }
 
   changes.size > 0
 }
 
 // Whether the work would build something, and no lanes would join any of it to the valley's roads.
-pub fn Work.is_stranded(self, map: Land) -> Bool {
-  built = @changes(map)
+pub fn Work.is_stranded(self, place: Town) -> Bool {
+  (map, built) = (place.land, @preview(place).changes)
   paths = search.explore(valley.crossroads, at => if map.at(at).is_lane() or built.has(at) {
     0
   } else {

@@ -18,8 +18,8 @@ test "a street has lots on both sides, except beside a road" {
 }
 
 test "no lot is staked in the old town" {
-  expect not Work.street(line(10, 4, 36, 4)).changes(Land()).values().has(:new_lot)
-  expect Work.street(line(10, 4, 38, 4)).changes(Land()).values().has(:new_lot)
+  expect not Work.street(line(10, 4, 36, 4)).preview(Town(Land())).changes.values().has(:new_lot)
+  expect Work.street(line(10, 4, 38, 4)).preview(Town(Land())).changes.values().has(:new_lot)
 }
 
 test "a street's bend is tight until it's widened" {
@@ -75,7 +75,7 @@ test "a work does what its preview shows, and only takes fields or widens a corn
   expect place.set_ground(Spot { x: 33, y: 1 }, :old_lot) and place.build(Spot { x: 33, y: 1 }, 8)
   for scribble in scribbles {
     var expected = copy place.land
-    for at, ground in scribble.work().changes(place.land) {
+    for at, ground in scribble.work().preview(place).changes {
       expect place.land.at(at) == if ground == :wide_corner { :tight_corner } else { :field }
 
       // The planner looks for houses on plots alone, and for lanes between them.
@@ -110,15 +110,14 @@ fn with_one_road() -> Town {
 test "a work that only joins a stranded street is stranded too" {
   var place = with_one_road()
   Work.street(line(70, 4, 76, 4)).carry_out(edit place)
-  expect each(Work.street(line(76, 4, 76, 10)), Work.bay(Spot { x: 79, y: 3 }))
-    .is_stranded(place.land)
+  expect each(Work.street(line(76, 4, 76, 10)), Work.bay(Spot { x: 79, y: 3 })).is_stranded(place)
 }
 
 test "a street that carries on from the end of a bay's track isn't stranded" {
   var place = with_one_road()
   Work.bay(Spot { x: 45, y: 9 }).carry_out(edit place)
   expect place.land.at(Spot { x: 44, y: 9 }) == :street
-  expect not Work.street(line(44, 8, 44, 2)).is_stranded(place.land)
+  expect not Work.street(line(44, 8, 44, 2)).is_stranded(place)
 }
 
 // Scribbles that run along the lanes, as the player's do.
@@ -137,7 +136,7 @@ test "a work is called stranded just when no house could drive to it afterward" 
 ) {
   var place = with_one_road()
   for work in scribbles.map(scribble => scribble.snapped()) {
-    (is_warned, built) = (work.is_stranded(place.land), work.changes(place.land).keys())
+    (is_warned, built) = (work.is_stranded(place), work.preview(place).changes.keys())
     if not work.carry_out(edit place) { continue }
     var reached = Set<Spot>(), edge: List<Spot> = [Spot { x: 44, y: 12 }]
     while edge.pop() is some(at) {
@@ -158,4 +157,26 @@ test "the room is how many lots there would be with a street along every row" (
   counted = room(place.land)
   for row in 0..spot.rows by 2 { Work.street(line(0, row, 96, row)).carry_out(edit place) }
   expect place.land.spots_of(:new_lot).size == counted
+}
+
+// A town of one house, with room for only the first `count` plots, from the northwest.
+fn with_room_for(count: Int) -> Town {
+  var place = town_of(["", " 5"])
+  for at in spot.everywhere.filter(at => suits_a_lot(place.land, at))[count..] {
+    expect place.set_ground(at, :water)
+  }
+
+  place
+}
+
+test "a road may leave room for just 50 lots more than there are houses" {
+  (count, is_laid) = each((54, true), (53, false))
+  var place = with_room_for(count)
+  (road, before) = (Work.road(line(42, 0, 44, 0)), copy place)
+  expect road.preview(place).refusal == if is_laid { none } else { Refusal.too_little_room }
+
+  // Only a road that's going to be laid gets the warning that it joins nothing.
+  expect road.is_stranded(place) == is_laid
+  expect road.carry_out(edit place) == is_laid
+  expect if is_laid { room(place.land) == 51 } else { place == before }
 }

@@ -39,7 +39,7 @@ pub fn World.new(seed: Int) -> World {
     if surveyor.new_street(place, edit rng) is some(work) { work.carry_out(edit place) }
   }
 
-  if surveyor.new_bay(place.land, edit rng) is some(work) { work.carry_out(edit place) }
+  if surveyor.new_bay(place, edit rng) is some(work) { work.carry_out(edit place) }
   var begun = World {
     planner: Planner(place),
     river: River(place.land),
@@ -72,16 +72,19 @@ pub fn World.part_of_beat(self) -> Part {
 
 pub fn World.is_done(self) -> Bool { @history.finished is not none }
 
-// Carries out one of the player's works. Returns false if there was nothing to do.
+// Carries out one of the player's works. Returns false if it was refused, or there was nothing to
+// do.
 pub fn World.order(edit self, work: Work) -> Bool {
   claim @town.houses == old @town.houses and @town.now == old @town.now
+  claim if work.preview(old @town).refusal is not none { identical(self, old self) }
 
+  if work.preview(@town).refusal is not none { return false }
   @surveyor_due = @town.now + surveyor_patience
   @carry_out(work)
 }
 
 fn World.carry_out(edit self, work: Work) -> ignorable Bool {
-  @history.record(:digging, work.changes(@town.land).keys(), @seconds)
+  @history.record(:digging, work.preview(@town).changes.keys(), @seconds)
   work.carry_out(edit @town)
 }
 

@@ -84,6 +84,7 @@ fn finish(edit played: World) {
       expect not was.is_home() or played.town.houses[id] == was
     }
 
+    expect works.room(played.town.land) >= played.town.houses.size
     expect cut_off(played.town) == []
     expect shut_out(played.town) == []
   }
@@ -146,11 +147,66 @@ test "the surveyor can finish after a player who builds up the fields" {
   finish(edit played)
 }
 
+// Orders twelve roads across the map. Returns the row of each that was laid, and the room it left.
+fn order_roads(edit played: World) -> List<(Int, Int)> {
+  var laid = List<(Int, Int)>()
+  for line in rows_to(96) {
+    (before, refusal) = (copy played.town, Work.road(line).preview(played.town).refusal)
+    if played.order(:road(line)) {
+      laid.push((line[0].y, works.room(played.town.land)))
+    } else {
+      expect refusal == :too_little_room and played.town == before
+    }
+  }
+
+  laid
+}
+
 test "the surveyor can finish after a player who orders roads across the whole map" {
   set_time_limit(3m)
-  var played = World(each(1, 2))
-  for line in rows_to(96) { _ = played.order(:road(line)) }
+  var played = World(1)
+  expect played.town.houses.size == 277 and works.room(played.town.land) == 555
+  expect order_roads(edit played) == [(2, 499), (6, 461), (10, 421), (14, 371), (22, 340)]
   finish(edit played)
+
+  played = World(2)
+  laid = order_roads(edit played)
+  expect played.town.houses.size == 269 and works.room(played.town.land) == 329
+  expect laid.map(road => road.0) == [2, 6, 10, 14, 18]
+  finish(edit played)
+}
+
+test "bays may take the room down to the number of houses, and no further" {
+  var played = World(1)
+  _ = order_roads(edit played)
+  plots = spot.everywhere.filter(at => works.suits_a_lot(played.town.land, at))
+  for plot in plots[..63] { expect played.order(:bay(plot)) }
+  expect works.room(played.town.land) == 277
+  expect Work.bay(plots[63]).preview(played.town).refusal == :too_little_room
+  expect not played.order(:bay(plots[63])) and played.town.land.at(plots[63]) == :field
+
+  // The surveyor has the same limit.
+  var rng = random.new(1)
+  expect surveyor.new_bay(played.town, edit rng) is none
+
+  // A bay beside a road takes no room, and nor does a road in the old town.
+  expect played.order(:bay(Spot { x: 41, y: 3 }))
+  expect played.order(:road(Spot { x: 20, y: 0 }.line_to(Spot { x: 30, y: 0 })))
+  expect works.room(played.town.land) == 277
+}
+
+test "the surveyor stands back for 20 seconds after a work, but not after one that's refused" {
+  set_time_limit(2m)
+  var played = World(1)
+  played.advance(15.0)
+  is_laid = each(true, false)
+  expect played.order(:bay(if is_laid { Spot { x: 47, y: 17 } } else { Spot { x: 21, y: 21 } }))
+    == is_laid
+  lots = played.town.land.spots_of(:new_lot)
+  played.advance(19.5)
+  expect (played.town.land.spots_of(:new_lot) == lots) == is_laid
+  played.advance(1.0)
+  expect played.town.land.spots_of(:new_lot) != lots
 }
 
 test "bays beside the roads shut no house out of the new ground" {

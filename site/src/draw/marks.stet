@@ -2,8 +2,8 @@
 import shading { Quad, Rgb, Rgba, Vec2, sin, srgb }
 import ../camera { meters }
 import ../plan/planner { waiting_houses }
-import ../rules/land { Land }
 import ../rules/spot { Spot }
+import ../rules/town { Town }
 import ../works { Work }
 import ../world { World }
 import ./cast
@@ -55,10 +55,15 @@ fn along(line: [Spot], size: F32, color: Rgb) -> List<Mark> {
   })
 }
 
-pub fn for_work(work: Work, map: Land) -> List<Mark> {
+// A line that would be refused is only a thin red thread.
+pub fn for_work(work: Work, place: Town) -> List<Mark> {
+  preview = work.preview(place)
   var marks = List<Mark>()
-  if work is :street(line) | :road(line) { marks = along(line, 1.6, white) }
-  for at, ground in work.changes(map) {
+  if work is :street(line) | :road(line) {
+    marks = if preview.refusal is none { along(line, 1.6, white) } else { along(line, 0.6, red) }
+  }
+
+  for at, ground in preview.changes {
     match ground {
       :new_lot => marks.push(around(:frame, meters(at), 4.4, white))
       :parking => marks.push(around(:frame, meters(at), 5, blue))
