@@ -147,6 +147,13 @@ test "the surveyor can finish after a player who builds up the fields" {
   finish(edit played)
 }
 
+test "the surveyor can finish after a player who lays streets across the whole map" {
+  set_time_limit(3m)
+  var played = World(68)
+  for line in rows_to(96) { expect played.order(:street(line)) }
+  finish(edit played)
+}
+
 // Orders twelve roads across the map. Returns the row of each that was laid, and the room it left.
 fn order_roads(edit played: World) -> List<(Int, Int)> {
   var laid = List<(Int, Int)>()
