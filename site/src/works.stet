@@ -23,6 +23,14 @@ pub type Preview {
   claim @refusal is none or @changes.size == 0
 
 pub fn Work.preview(self, place: Town) -> Preview {
+  // While there's room to spare, streets can't use up the ground for bays.
+  claim if self is :bay(plot)
+      and place.land.at(plot) == :new_lot
+      and every one in place.houses { one.lot() != plot }
+      and room(place.land) > place.houses.size {
+    result.changes.get(plot) == :parking
+  }
+
   changes = @layout(place.land)
   if self is :bay(_) and changes.is_empty() { return Preview { refusal: :no_ground } }
   needed = match self {

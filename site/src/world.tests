@@ -149,7 +149,7 @@ test "the surveyor can finish after a player who builds up the fields" {
 
 test "the surveyor can finish after a player who lays streets across the whole map" {
   set_time_limit(3m)
-  var played = World(68)
+  var played = World(each(60..=72))
   for line in rows_to(96) { expect played.order(:street(line)) }
   finish(edit played)
 }
