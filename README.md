@@ -32,7 +32,7 @@ Houses are square, from 5 m to 10 m wide, and a roof's color tells its width. A 
 
 These hold of every town, whatever the planner, the surveyor, the river or the player asks of it (site/src/rules/town.stet, queue.stet and promises.stet):
 
-- **Every house is on exactly one lot or trailer,** and no two share either. A parking bay counts as a lot. No two houses are given the same lot, and a house's home is always a new lot, never an old one or a bay. No house is set down on an old lot, and one that's home stays there.
+- **Every house is on exactly one lot or trailer,** and no two share either. A parking bay counts as a lot. No two houses are given the same lot, and a house's home is always a new lot, never an old one or a bay. No house is set down on an old lot or a spare one, and one that's home stays there.
 - **No house enters a gap narrower than itself.** No two houses overlap, whether standing or rolling, on a beat of the clock or at any hundredth of one, as they glide from spot to spot. A trailer's route is all lanes that have room for its house.
 - **No house is set down where it would cut off another.** Once a house has been given a lot, it keeps that lot, and always has a route there. One that's parked before it has a lot always has a route out to a road. Such a route is clear of every house that has been set down or is on its way to be. It waits only for houses that are still on their old lots, and have routes of their own. No house is parked where it leaves any road too narrow for a house that has no lot yet.
 - **Houses don't wait for each other in a circle, either to leave or to arrive.** Of the houses that have lots and have yet to leave, one always has a route that's clear of every standing house. Of any houses that have lots, one has a lot that's in none of the others' routes. When no trailer is out, the town never refuses to send home a house that's waiting for no other.

@@ -61,6 +61,12 @@ pub proof fn home_is_a_new_lot(town: Town, i: Size) {
   claim town.houses[i].has_moved and town.land.at(town.houses[i].spot_at(town.now)) == :new_lot
 }
 
+// A house that has left its old lot, and isn't home, waits in a bay and never on a spare lot.
+pub proof fn houses_wait_in_bays(town: Town, i: Size) {
+  require i < town.houses.size and town.houses[i].has_moved and town.houses[i].is_waiting()
+  claim town.land.at(town.houses[i].spot_at(town.now)) == :parking
+}
+
 spec fn kept_for(one: House) -> Route? {
   if one.way is none { one.way_out } else { one.way }
 }

@@ -27,9 +27,14 @@ pub type Town {
 pub fn is_well_placed(one: House, ground: Land) -> Bool {
   // A house starts on an old lot, and never goes back to one.
   if one.has_moved == (ground.at(one.rest()) == :old_lot) { return false }
+
+  // It waits only in a bay, so the one new lot that it's ever on is its own.
+  if ground.at(one.rest()) == :new_lot and one.lot() != one.rest() { return false }
   match one.place {
     :lot(at) => ground.at(at).is_lot
-    :trailer(trip) => one.has_moved and ground.carries(trip.route, one.width)
+    :trailer(trip) => one.has_moved
+      and ground.at(trip.route[0]) != :new_lot
+      and ground.carries(trip.route, one.width)
   }
 }
 

@@ -109,6 +109,13 @@ test "a house is built on an old lot, and is never set down on one" {
   expect town.send(0, trip, along_lane((stop, 1), (7, 1))) == is_bay
 }
 
+test "a house waits in a bay, and not on a spare lot" {
+  (stop, is_bay) = each(("o", false), ("P", true))
+  var town = town_of(["", " 5 {stop} o", " -+-+-"])
+  trip = Trip { trailer: 0, route: along_lane((1, 1), (3, 1)), departs: 0 }
+  expect town.send(0, trip, along_lane((3, 1), (5, 1))) == is_bay
+}
+
 test "a lot that has been given out stays a new lot" {
   var town = town_of(["", " 5 o o", " -+-+-"])
   expect town.keep_way(0, along_lane((1, 1), (3, 1)))
