@@ -10,7 +10,7 @@ A river is eating an old town, so its 270 or so houses ride trailers across the 
 
 - **Drag out a street.** Lots are staked along it, and houses set off for them. A **road** has no lots, which leaves room for wide houses. In the old town, where no lots are staked, it's laid as a plain lane. The page warns of a work that isn't joined to the valley's roads.
 - **Widen a corner.** Red bollards stop any house over 7 m, and a yellow ring means that one is waiting.
-- **Add a parking bay** in the fields. A blue ring marks a house that wants one, and a red ring one whose lane the river has taken. A bay that's right beside a road stays empty while a house there would be in a wider one's way.
+- **Add a parking bay** in the fields, or on a staked lot that no house has been given. A blue ring marks a house that wants one, and a red ring one whose lane the river has taken. A bay that's right beside a road or a street stays empty while a house there would be in a wider one's way. If no other bay will do, and few trailers are out, the planner sends up to 16 houses round it by other lanes.
 - **Tap a house** to see its route and what it's waiting for, or to follow it with the camera. Pan, zoom, pause and hurry as you like. If the browser takes its GPU away, the picture returns where you left it.
 - **Just watch.** A surveyor does the works whenever you leave off for 20 seconds of the valley's time, unless you switch that off.
 - **Use the keyboard.** W, A, S and D move a cursor, and E taps there, or starts or ends a line. The arrows pan, + and - zoom, and ? lists the rest.
@@ -23,7 +23,7 @@ Houses are square, from 5 m to 10 m wide, and a roof's color tells its width. A 
 - Having room doesn't promise that a move finishes, which stays a matter for tests.
 - A refused work changes nothing, not even the surveyor's wait, and the page says why. Its preview shows nothing to be laid, and only a thin red line marks the drag.
 - A house on its old lot, with no new lot yet, doesn't keep its lane from the river. A red ring then asks for a new street.
-- A work can't be taken up.
+- A work can't be taken up. A free lot may become a bay, though, and is then a bay like any other. One that's given or lived on may not.
 - A house waits only in a bay, once it has left its old lot.
 - A town isn't saved across a reload. The browser asks first, if the player has built in the town and the move isn't finished.
 - The surveyor's 20 seconds are the valley's, so Hurry shortens them.

@@ -74,6 +74,47 @@ test "a bay can be added in a field, but not in the old town" {
   expect tab.is_visible(refusal)
 }
 
+test "a bay can be put on a free lot" {
+  set_time_limit(5m)
+  tab = open_valley()
+  tab.click("Pause")
+  point_at(tab, Spot { x: 70, y: 24 })
+  tab.pointer_down()
+  point_at(tab, Spot { x: 70, y: 18 })
+  tab.pointer_up()
+  tab.click("Parking")
+  (lot, opposite) = (Spot { x: 71, y: 19 }, Spot { x: 69, y: 19 })
+  tap(tab, lot)
+  redraw(tab)
+  bay = color_near(tab, lot, east: 3.0, south: 2.0)
+  expect bay.b > bay.g + 25 and is_green(color_near(tab, opposite, east: 3.0, south: 2.0))
+  expect not tab.is_visible("That lot is taken.")
+}
+
+test "a lot that's given or lived on takes no bay, and the page says why" {
+  set_time_limit(5m)
+  tab = open_valley()
+  seconds = each(1, 40)
+  wait(1s * seconds)
+  tab.click("Pause")
+  var twin = World(1)
+  twin.advance(F64(seconds))
+  one = twin.town.houses.first_where(
+    other => other.lot() is not none and other.is_home() == (seconds == 40)
+  ) else panic("no such house")
+  lot = one.lot() else panic("no lot")
+  redraw(tab)
+
+  // The second place is where a bay's preview has its frame.
+  before = [0.7, 5.0].map(east => color_near(tab, lot, east: east, south: -1.2))
+  tab.click("Parking")
+  tap(tab, lot)
+  expect tab.is_visible("That lot is taken.")
+  point_at(tab, lot)
+  redraw(tab)
+  expect [0.7, 5.0].map(east => color_near(tab, lot, east: east, south: -1.2)) == before
+}
+
 test "a tapped house shows its route and what it's doing, and the camera can follow it" {
   set_time_limit(5m)
   tab = open_valley()

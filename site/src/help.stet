@@ -88,9 +88,9 @@ view Rules() {
   </ul>
   <p>
     "A corner with red bollards stops anything over 7 m, and so does a bend in a new street. Tap it "
-    "to widen it. A parking bay takes a house that's in the way but can't go home yet. Set it back "
-    "from the road, or wide houses couldn't pass. No lots are staked beside a road, which leaves "
-    "room for even the church."
+    "to widen it. A parking bay takes a house that's in the way but can't go home yet. It goes in "
+    "a field or on a free lot. Set it back from the road, or wide houses couldn't pass. No lots are "
+    "staked beside a road, which leaves room for even the church."
   </p>
   <p>
     "Leave it alone and the surveyor takes over. Switch the surveyor off to do it all yourself."

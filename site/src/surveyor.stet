@@ -95,10 +95,11 @@ pub fn new_bay(place: Town, edit rng: Rng) -> Work? {
   if bay.preview(place).refusal is none { bay } else { none }
 }
 
-// A bay anywhere that would take this house. Most places may not, so it tries a few on a copy of
-// the town.
+// A bay on any field or free lot that would take this house. Most places may not, so it tries a few
+// on a copy of the town.
 fn bay_for(place: Town, id: Int, edit rng: Rng) -> Work? {
-  plots = place.land.spots_of(:field).filter(at => at.is_plot() and valley.is_safe(at))
+  var plots = place.land.spots_of(:field).filter(at => at.is_plot() and valley.is_safe(at))
+  plots += place.land.spots_of(:new_lot).filter(at => not place.is_given(at))
   for plot in rng.sample(plots, bay_trials) {
     var trial = copy place
     if Work.bay(plot).carry_out(edit trial) and haul.park(edit trial, id) == :sent {

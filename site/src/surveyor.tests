@@ -27,6 +27,14 @@ test "failing that, it goes on any safe ground where it would take the house" {
   expect place.set_ground(clear, :water) and bay_for(place, 1, edit rng) is none
 }
 
+test "it goes on a free lot when no field is left" {
+  var place = town_of(["", " 6{" ".repeat(39)}o o", " {"=".repeat(38)}-----"])
+  var rng = random.new(each(1..=5))
+  for at in place.land.spots_of(:field) { expect place.set_ground(at, :water) }
+  expect place.keep_way(0, sketch.along_lane((1, 1), (43, 1)))
+  expect bay_for(place, 0, edit rng) == :bay(Spot { x: 41, y: 1 })
+}
+
 test "a house gets a new street if the only free lot would shut in a parked house" {
   var place = town_of(["", " 6 9{" ".repeat(55)}o P", " {"=".repeat(58)}-+-"])
   expect haul.park(edit place, 1) == :sent

@@ -10,7 +10,7 @@ pub table Tool | label: Str | draws_lines: Bool | tip: Str {
   street       | "Street"   | true              | "Drag out a street, with lots on both sides"
   road         | "Road"     | true              | "Drag out a road, which has no lots and so stays clear"
   widen        | "Widen"    | false             | "Tap a corner that has red bollards"
-  parking      | "Parking"  | false             | "Tap a field to add a bay where a house can wait"
+  parking      | "Parking"  | false             | "Tap a field or a free lot to add a bay where a house can wait"
 }
 
 const block = F32(2 * meters_per_step)

@@ -12,6 +12,7 @@ const spare_lots = 50
 
 pub table Refusal | message: Str {
   no_ground       | "A bay needs open ground, east of the old town."
+  lot_taken       | "That lot is taken."
   too_little_room | "That would leave too little ground for lots."
 }
 
@@ -31,6 +32,7 @@ pub fn Work.preview(self, place: Town) -> Preview {
     result.changes.get(plot) == :parking
   }
 
+  if self is :bay(plot) and place.is_given(plot) { return Preview { refusal: :lot_taken } }
   changes = @layout(place.land)
   if self is :bay(_) and changes.is_empty() { return Preview { refusal: :no_ground } }
   needed = match self {
@@ -56,6 +58,7 @@ fn changed(map: Land, changes: Map<Spot, Ground>) -> Land {
 fn Work.layout(self, map: Land) -> Map<Spot, Ground> {
   claim every at, ground in result {
     map.at(at) == if ground == :wide_corner { Ground.tight_corner } else { :field }
+      or (map.at(at) == :new_lot and ground == :parking and self == :bay(at))
   }
 
   // No new lot is in the old town, or so near a road that a house on it could close that.
@@ -79,6 +82,8 @@ fn Work.layout(self, map: Land) -> Map<Spot, Ground> {
     :widening(at) if map.at(at) == :tight_corner =>
       Map.of([at], corner => (corner, Ground.wide_corner))
     :widening(_) => Map()
+    // A lot is beside its street already, so it needs no track.
+    :bay(at) if map.at(at) == :new_lot => Map.of([at], lot => (lot, Ground.parking))
     :bay(at) => bay_changes(map, at) else Map()
   }
 }

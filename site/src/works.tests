@@ -1,6 +1,6 @@
 import ./plan/allot
 import ./plan/haul
-import ./rules/sketch { town_of }
+import ./rules/sketch { along_lane, town_of }
 
 fn line(x: Int, y: Int, to_x: Int, to_y: Int) -> List<Spot> {
   Spot { x, y }.line_to(Spot { x: to_x, y: to_y })
@@ -67,7 +67,7 @@ fn Scribble.work(self) -> Work {
   }
 }
 
-test "a work does what its preview shows, and only takes fields or widens a corner" (
+test "a work does what its preview shows, and only takes fields, a tight corner or a free lot" (
   scribbles: List<Scribble>,
 ) {
   var place = Town(Land())
@@ -76,7 +76,12 @@ test "a work does what its preview shows, and only takes fields or widens a corn
   for scribble in scribbles {
     var expected = copy place.land
     for at, ground in scribble.work().preview(place).changes {
-      expect place.land.at(at) == if ground == :wide_corner { :tight_corner } else { :field }
+      expect (place.land.at(at), ground) is (
+        :field,
+        :street | :road | :tight_corner | :new_lot | :parking,
+      )
+        | (:tight_corner, :wide_corner)
+        | (:new_lot, :parking)
 
       // The planner looks for houses on plots alone, and for lanes between them.
       expect ground.is_lot == at.is_plot()
@@ -179,4 +184,28 @@ test "a road may leave room for just 50 lots more than there are houses" {
   expect road.is_stranded(place) == is_laid
   expect road.carry_out(edit place) == is_laid
   expect if is_laid { room(place.land) == 51 } else { place == before }
+}
+
+test "a bay may go on a free lot, but not on one that's given or lived on" {
+  var place = town_of(["", " 5 o o", " -+-+-"])
+  (given, free) = (Spot { x: 3, y: 1 }, Spot { x: 5, y: 1 })
+  expect place.keep_way(0, along_lane((1, 1), (3, 1)))
+  stage = each("given", "on its way", "home")
+  if stage != "given" { expect haul.send_home(edit place, 0) }
+  if stage == "home" {
+    while not place.houses[0].is_home() { place.tick() }
+  }
+
+  before = copy place
+  expect Work.bay(given).preview(place).refusal == :lot_taken
+  expect not Work.bay(given).carry_out(edit place) and place == before
+  expect Work.bay(free).carry_out(edit place) and place.land.at(free) == :parking
+  expect room(place.land) == room(before.land) - 1 and place.houses == before.houses
+}
+
+test "a bay doesn't take the last lot that the town has room for" {
+  var place = with_room_for(2)
+  expect Work.street(line(36, 2, 40, 2)).carry_out(edit place)
+  expect Work.bay(Spot { x: 37, y: 1 }).carry_out(edit place)
+  expect Work.bay(Spot { x: 39, y: 1 }).preview(place).refusal == :too_little_room
 }

@@ -152,6 +152,7 @@ test "the surveyor can finish after a player who lays streets across the whole m
   var played = World(each(60..=72))
   for line in rows_to(96) { expect played.order(:street(line)) }
   finish(edit played)
+  expect played.history.finished is some(seconds) and seconds <= 1200.0
 }
 
 // Orders twelve roads across the map. Returns the row of each that was laid, and the room it left.
@@ -200,6 +201,17 @@ test "bays may take the room down to the number of houses, and no further" {
   expect played.order(:bay(Spot { x: 41, y: 3 }))
   expect played.order(:road(Spot { x: 20, y: 0 }.line_to(Spot { x: 30, y: 0 })))
   expect works.room(played.town.land) == 277
+}
+
+test "a lot that's made into a bay is never a house's home" {
+  set_time_limit(3m)
+  var played = World(1)
+  lot = Spot { x: 71, y: 19 }
+  expect played.order(:street(Spot { x: 70, y: 24 }.line_to(Spot { x: 70, y: 18 })))
+  expect played.town.land.at(lot) == :new_lot and works.room(played.town.land) == 555
+  expect played.order(:bay(lot)) and works.room(played.town.land) == 554
+  finish(edit played)
+  expect played.town.land.at(lot) == :parking and not played.town.is_given(lot)
 }
 
 test "the surveyor stands back for 20 seconds after a work, but not after one that's refused" {

@@ -1,7 +1,7 @@
 // Finds a house a route, a trailer and a gap in the traffic.
 import ../rules/house { House, Trailer, Trip, jacking_beats, stay_clear, trailer_count }
 import ../rules/land { Route, end_of }
-import ../rules/spot { Spot }
+import ../rules/spot { Spot, Width, both_fit }
 import ../rules/town { Town }
 import ../valley
 import ./chart { Chart, Load }
@@ -9,6 +9,11 @@ import ./search
 
 // A loaded trailer may wait this many beats for a gap.
 const longest_wait = 6
+
+// While fewer trailers than this are out, this many houses may be sent round a bay to free it. Each
+// takes a search, and more would hold up a frame.
+const quiet_traffic = 10
+const most_detours = 16
 
 pub fn send_home(edit place: Town, id: Int) -> ignorable Bool {
   way = place.houses[id].way else return false
@@ -19,7 +24,8 @@ pub fn send_home(edit place: Town, id: Int) -> ignorable Bool {
 pub type Parking = sent | boxed_in | no_bay | busy
 
 // Sends a house to the nearest bay that's in nobody's way, and from which it can still reach its
-// lot, or the roads if it has none.
+// lot, or the roads if it has none. Ways can run along every street, so failing that, it takes the
+// nearest bay that the others can go round.
 pub fn park(edit place: Town, id: Int) -> Parking {
   (lots, load) = (Chart.of(place), Load.of(place, id))
   paths = search.explore(place.houses[id].rest(), at => {
@@ -28,14 +34,19 @@ pub fn park(edit place: Town, id: Int) -> Parking {
     if is_open { 0 } else { none }
   })
 
-  for bay in paths.reached.filter(at => place.land.at(at) == :parking) {
-    parked = House { width: load.width, place: :lot(bay), has_moved: true }
-    if place.would_close_road(id, bay) or is_in_the_way(place, id, parked) { continue }
-    is_lotless = place.houses[id].way is none
-    onward = (if is_lotless { way_out(place, lots, load, bay) } else { way_from(place, id, bay) })
-      else continue
-    route = paths.route_to(bay) else continue
-    return if send(edit place, id, route, onward) { :sent } else { :busy }
+  is_quiet = place.houses.count(one => one.trailer() is not none) < quiet_traffic
+  allowances: List<Int> = if is_quiet { [0, most_detours] } else { [0] }
+  for allowance in allowances {
+    for bay in paths.reached.filter(at => place.land.at(at) == :parking) {
+      if place.would_close_road(id, bay) { continue }
+      passers = blocked_from(place, load, bay, allowance) else continue
+      is_lotless = place.houses[id].way is none
+      onward = (if is_lotless { way_out(place, lots, load, bay) } else { way_from(place, id, bay) })
+        else continue
+      route = paths.route_to(bay) else continue
+      if not divert(edit place, passers, load, bay) { continue }
+      return if send(edit place, id, route, onward) { :sent } else { :busy }
+    }
   }
 
   if paths.reached.any(at => place.land.at(at) == :road) { :no_bay } else { :boxed_in }
@@ -54,12 +65,31 @@ fn way_out(place: Town, lots: Chart, load: Load, bay: Spot) -> Route? {
   )
 }
 
-fn is_in_the_way(place: Town, id: Int, parked: House) -> Bool {
-  for other_id, other in place.houses {
-    if other_id != id and parked.cuts_off(other) { return true }
+// The houses whose routes a load in this bay would block. It's none if there are more than `most`.
+fn blocked_from(place: Town, load: Load, bay: Spot, most: Int) -> List<Int>? {
+  var found = List<Int>()
+  for id, other in place.houses {
+    if id != load.id and other.is_blocked_by(bay, load.width) { found.push(id) }
+    if found.size > most { return none }
   }
 
-  false
+  found
+}
+
+// Gives each of these houses a way that's clear of a load in this bay. Returns false if it can't.
+fn divert(edit place: Town, passers: [Int], load: Load, bay: Spot) -> Bool {
+  var detours = List<(Int, Route)>()
+  for id in passers {
+    way = way_from(place, id, place.houses[id].rest(), avoiding: (bay, load.width))
+      else return false
+    detours.push((id, way))
+  }
+
+  for (id, way) in detours {
+    if not place.keep_way(id, way) { return false }
+  }
+
+  true
 }
 
 fn send(edit place: Town, id: Int, route: Route, onward: Route) -> Bool {
@@ -90,14 +120,16 @@ pub fn reroute(edit place: Town, id: Int) {
 }
 
 // The best way to a house's lot. It keeps no house off its lot that the old way didn't, so it can't
-// upset the order in which the new streets have to fill.
-fn way_from(place: Town, id: Int, start: Spot) -> Route? {
+// upset the order in which the new streets have to fill. It also keeps clear of a house of some
+// width in the bay that it's `avoiding`.
+fn way_from(place: Town, id: Int, start: Spot, avoiding: (Spot, Width)? = none) -> Route? {
   (lots, load) = (Chart.of(place), Load.of(place, id))
   old_way = try place.houses[id].way
   (lot, followers) = (end_of(old_way), lots.promised.along(old_way, load))
   paths = search.explore(start, at => {
     if at == lot { return 0 }
     if place.land.at(at).room < load.width { return none }
+    if avoiding is some((bay, width)) and not both_fit(at, load.width, bay, width) { return none }
     if not lots.promised.pinching(at, load).all(other => followers.has(other)) { return none }
     if not lots.standing.pinching(at, load).all(other => place.houses[other].is_leaving()) {
       return none

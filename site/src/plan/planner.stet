@@ -29,7 +29,7 @@ pub type Planner {
   pub readonly turns: List<Turn>,
   queue: List<Int> = [],
   stack: List<Int> = [],
-  lot_count: Int = 0,
+  lots: List<Spot> = [],
 }
 
 pub fn Planner.new(place: Town) -> Planner {
@@ -77,11 +77,12 @@ fn Planner.allot_some(edit self, edit place: Town) {
   for _ in 0..searches_per_beat { @allot_next(edit place) }
 }
 
-// New lots start a new round, so that the most urgent houses get the first pick.
+// A change to the lots starts a new round, so that the most urgent houses get the first pick. A
+// count wouldn't do, since a bay may take one lot as a street stakes another.
 fn Planner.notice_new_lots(edit self, place: Town) {
-  lot_count = place.land.spots_of(:new_lot).size
-  if lot_count == @lot_count { return }
-  (@lot_count, @queue, @stack) = (lot_count, [], [])
+  lots = place.land.spots_of(:new_lot)
+  if lots == @lots { return }
+  (@lots, @queue, @stack) = (lots, [], [])
   for edit note in @notes {
     if note.snag == :no_lot { note.snag = none }
   }

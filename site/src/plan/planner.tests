@@ -115,3 +115,35 @@ test "a bay that would close the road is passed over for one that wouldn't" {
   expect haul.park(edit place, 1) == :sent
   expect place.houses[1].rest() == Spot { x: 11, y: 5 }
 }
+
+test "a bay that's in another's way is used if that house can go round" {
+  var place =
+    town_of(["", " 9 8     P   o o", " -+-+=+-+-+-+-+-", "      |     |", "      +-+-+-+"])
+  way = along_lane((1, 1), (15, 1))
+  expect place.keep_way(1, along_lane((3, 1), (13, 1))) and place.keep_way(0, way)
+  has_bypass = each(true, false)
+  if not has_bypass { expect place.set_ground(Spot { x: 9, y: 4 }, :water) }
+  expect haul.park(edit place, 1) == if has_bypass { haul.Parking.sent } else { :no_bay }
+  expect (place.houses[0].way == way) == not has_bypass
+  var boss = Planner(place)
+  expect run(edit place, edit boss).size == if has_bypass { 2 } else { 0 }
+}
+
+test "nobody is sent round a bay while another is in nobody's way" {
+  var place = town_of([
+    "", " 9 8     P   o o", " -+-+-+-+-+-+-+-", "      |     |", "      +-+-+-+", "      |",
+    "      +", "      |P",
+  ])
+  way = along_lane((1, 1), (15, 1))
+  expect place.keep_way(1, along_lane((3, 1), (13, 1))) and place.keep_way(0, way)
+  expect haul.park(edit place, 1) == :sent
+  expect place.houses[1].rest() == Spot { x: 7, y: 7 } and place.houses[0].way == way
+}
+
+test "a new lot starts a new round, even if a bay took another at the same time" {
+  var place = town_of(["", " 5 5 5 5 5 5", " =============", "", "", " o"]), boss = Planner(place)
+  boss.work(edit place)
+  expect place.set_ground(Spot { x: 1, y: 5 }, :parking)
+  expect place.set_ground(Spot { x: 13, y: 1 }, :new_lot)
+  expect run(edit place, edit boss) == [0]
+}

@@ -218,6 +218,9 @@ fn unloaded(one: House, now: Int) -> House {
   one
 }
 
+// Whether some house has been given this lot, or lives on it.
+pub fn Town.is_given(self, lot: Spot) -> Bool { @houses.any(one => one.lot() == lot) }
+
 // Changes the ground at a spot, unless a house needs it as it is.
 pub fn Town.set_ground(edit self, at: Spot, ground: Ground) -> Bool {
   claim @houses == old @houses and @now == old @now
@@ -225,6 +228,7 @@ pub fn Town.set_ground(edit self, at: Spot, ground: Ground) -> Bool {
   claim every other: Spot { other == at or @land.at(other) == (old @land).at(other) }
   claim if (old @land).at(at) == :field { result }
   claim if (old @land).at(at) == :tight_corner and ground == :wide_corner { result }
+  claim if (old @land).at(at) == :new_lot and not (old self).is_given(at) { result }
 
   was = @land.at(at)
   is_no_worse = ground == was or (ground.room >= was.room and not was.is_lot and was != :road)
