@@ -32,13 +32,35 @@ pub fn Work.preview(self, place: Town) -> Preview {
     result.changes.get(plot) == :parking
   }
 
+  claim (result.refusal == :lot_taken)
+    == (self is :bay(plot) and any one in place.houses { one.lot() == plot })
+  claim if result.refusal is none { result.changes == @layout(place.land) }
+  claim if result.refusal == :no_ground { self is :bay(_) }
+
+  // Only a road or a bay is refused for room, and only if it would take some that's needed.
+  spec room_left = room(changed(place.land, @layout(place.land)))
+  claim if result.refusal is none | some(:too_little_room) {
+    (result.refusal == :too_little_room)
+      == (room_left < room(place.land)
+        and room_left < place.houses.size + if self is :road(_) { 50 } else { 0 })
+  }
+
+  claim if self is :street(_) | :widening(_) { result.refusal is none }
+
   if self is :bay(plot) and place.is_given(plot) { return Preview { refusal: :lot_taken } }
   changes = @layout(place.land)
   if self is :bay(_) and changes.is_empty() { return Preview { refusal: :no_ground } }
   needed = match self {
     :road(_) => place.houses.size + spare_lots
     :bay(_) => place.houses.size
-    :street(_) | :widening(_) => return Preview { changes }
+    :street(_) | :widening(_) => {
+      proof keeps_room(place.land, changed(place.land, changes))
+      return Preview { changes }
+    }
+  }
+
+  if self is :bay(plot) and place.land.at(plot) == :new_lot {
+    proof takes_one_lot(place.land, changed(place.land, changes), plot)
   }
 
   left = room(changed(place.land, changes))
@@ -50,7 +72,15 @@ fn changed(map: Land, changes: Map<Spot, Ground>) -> Land {
   claim every at: Spot { result.at(at) == (changes.get(at) else map.at(at)) }
 
   var after = copy map
-  for at, ground in changes { after.set(at, ground) }
+  for at, ground in changes {
+    invariant every other: Spot {
+      after.at(other)
+        == if _rest.has(other) { map.at(other) } else { changes.get(other) else map.at(other) }
+    }
+
+    after.set(at, ground)
+  }
+
   after
 }
 
@@ -76,6 +106,12 @@ fn Work.layout(self, map: Land) -> Map<Spot, Ground> {
     if ground == :road { at.x >= valley.west_road }
   }
 
+  claim if self is :street(_) | :widening(_) {
+    every at, ground in result {
+      ground != :road and (ground == :new_lot) == suits_a_lot(map, at)
+    }
+  }
+
   match self {
     :street(line) => street_changes(map, line)
     :road(line) => road_changes(map, line)
@@ -95,6 +131,9 @@ pub fn Work.carry_out(self, edit place: Town) -> ignorable Bool {
     place.land.at(at) == (@preview(old place).changes.get(at) else (old place.land).at(at))
   }
 
+  claim place.houses == old place.houses
+  claim if @preview(old place).refusal is not none { identical(place, old place) and not result }
+
   // No work takes the ground that the houses need, and a road leaves some to spare.
   claim room(place.land) >= min(room(old place.land), place.houses.size)
   claim if self is :road(_) {
@@ -102,7 +141,24 @@ pub fn Work.carry_out(self, edit place: Town) -> ignorable Bool {
   }
 
   changes = @preview(place).changes
-  for at, ground in changes { _ = place.set_ground(at, ground) }
+  spec before = place
+  for at, ground in changes {
+    invariant place.houses == before.houses and every other: Spot {
+      place.land.at(other)
+        == if _rest.has(other) {
+          before.land.at(other)
+        } else {
+          changes.get(other) else before.land.at(other)
+        }
+    }
+
+    _ = place.set_ground(at, ground)
+  }
+
+  proof keeps_room(place.land, changed(before.land, changes))
+  if changes.size == 0 {
+    proof keeps_room(before.land, place.land)
+  }
 
   changes.size > 0
 }
@@ -140,12 +196,13 @@ fn street_changes(map: Land, line: [Spot]) -> Map<Spot, Ground> {
   claim every at, ground in result {
     map.at(at) == :field
       and (ground is :street | :tight_corner or (ground == :new_lot and suits_a_lot(map, at)))
+      and (ground == :new_lot) == at.is_plot()
   }
 
   var changes = paving(map, line)
   for i, at in line {
     is_bend = 0 < i < line.size - 1 and line[i - 1].spacing(line[i + 1]) == 1
-    if is_bend and changes.has(at) { changes[at] = :tight_corner }
+    if is_bend and changes.get(at) == :street { changes[at] = :tight_corner }
 
     for plot in at.beside() {
       if suits_a_lot(map, plot) { changes[plot] = :new_lot }
@@ -164,8 +221,27 @@ pub fn suits_a_lot(map: Land, at: Spot) -> Bool {
 }
 
 // The staked lots, and the plots on which a street could still stake one.
-pub fn room(map: Land) -> Int {
-  spot.everywhere.count(at => map.at(at) == :new_lot or suits_a_lot(map, at))
+pub fn room(map: Land) -> Int { spot.everywhere.count(at => is_room(map, at)) }
+
+fn is_room(map: Land, at: Spot) -> Bool { map.at(at) == :new_lot or suits_a_lot(map, at) }
+
+proof fn keeps_room(before: Land, after: Land) {
+  require every at: Spot { is_room(before, at) == is_room(after, at) }
+  claim room(after) == room(before)
+
+  count_same(spot.everywhere, at => is_room(before, at), at => is_room(after, at))
+}
+
+proof fn takes_one_lot(before: Land, after: Land, lot: Spot) {
+  require every at: Spot { at == lot or is_room(before, at) == is_room(after, at) }
+  claim room(after) >= room(before) - 1
+
+  count_differs_at(
+    spot.everywhere,
+    lot.index(),
+    at => is_room(before, at),
+    at => is_room(after, at),
+  )
 }
 
 // A bay comes with a track to the nearest lane. It has to be on safe ground, outside the old town.

@@ -57,6 +57,9 @@ pub fn World.advance(edit self, seconds: F64) {
   // These are the only ways to add a house, or to lose them all.
   claim Town.build never called and Town.new never called
 
+  // So the surveyor has the same limits as the player.
+  claim never uses Town.set_ground except [Work.carry_out, River.gnaw]
+
   @seconds += seconds
   while F64(@chores_done + 1) <= @beats() * F64(chores.size) {
     @chores_done += 1
@@ -77,6 +80,7 @@ pub fn World.is_done(self) -> Bool { @history.finished is not none }
 pub fn World.order(edit self, work: Work) -> Bool {
   claim @town.houses == old @town.houses and @town.now == old @town.now
   claim if work.preview(old @town).refusal is not none { identical(self, old self) }
+  claim works.room(@town.land) >= min(works.room(old @town.land), @town.houses.size)
 
   if work.preview(@town).refusal is not none { return false }
   @surveyor_due = @town.now + surveyor_patience

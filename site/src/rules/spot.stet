@@ -18,7 +18,12 @@ pub type Width = Int where 5 <= it <= 10
 
 pub data Spot { x: Column, y: Row }
 
-pub const everywhere = List.filled_by(spot_count, k => Spot { x: k % columns, y: k / columns })
+// Each spot once, at its index.
+pub type AllSpots = List<Spot> where it.size == spot_count and every k, at in it { at.index() == k }
+
+pub const everywhere: AllSpots =
+  List.filled_by(spot_count, k => Spot { x: k % columns, y: k / columns })
+
 pub const directions = [(1, 0), (0, 1), (0, -1), (-1, 0)]
 
 // Returns none for a place that's off the map.
