@@ -54,13 +54,13 @@ pub fn Work.preview(self, place: Town) -> Preview {
     :road(_) => place.houses.size + spare_lots
     :bay(_) => place.houses.size
     :street(_) | :widening(_) => {
-      proof keeps_room(place.land, changed(place.land, changes))
+      proof staking_takes_no_room(place.land, changes)
       return Preview { changes }
     }
   }
 
   if self is :bay(plot) and place.land.at(plot) == :new_lot {
-    proof takes_one_lot(place.land, changed(place.land, changes), plot)
+    proof a_bay_takes_one_lot(place.land, changed(place.land, changes), plot)
   }
 
   left = room(changed(place.land, changes))
@@ -106,11 +106,7 @@ fn Work.layout(self, map: Land) -> Map<Spot, Ground> {
     if ground == :road { at.x >= valley.west_road }
   }
 
-  claim if self is :street(_) | :widening(_) {
-    every at, ground in result {
-      ground != :road and (ground == :new_lot) == suits_a_lot(map, at)
-    }
-  }
+  claim if self is :street(_) | :widening(_) { only_stakes(map, result) }
 
   match self {
     :street(line) => street_changes(map, line)
@@ -155,9 +151,9 @@ pub fn Work.carry_out(self, edit place: Town) -> ignorable Bool {
     _ = place.set_ground(at, ground)
   }
 
-  proof keeps_room(place.land, changed(before.land, changes))
+  proof same_ground_same_room(place.land, changed(before.land, changes))
   if changes.size == 0 {
-    proof keeps_room(before.land, place.land)
+    proof same_ground_same_room(before.land, place.land)
   }
 
   changes.size > 0
@@ -214,35 +210,15 @@ fn street_changes(map: Land, line: [Spot]) -> Map<Spot, Ground> {
 
 // No lot is staked beside a road, which leaves room for the widest house.
 pub fn suits_a_lot(map: Land, at: Spot) -> Bool {
-  at.is_plot()
-    and map.at(at) == :field
-    and valley.is_safe(at)
-    and not at.around().any(near => map.at(near) == :road)
+  at.is_plot() and map.at(at) == :field and valley.is_safe(at) and not is_by_road(map, at)
 }
+
+fn is_by_road(map: Land, at: Spot) -> Bool { at.around().any(near => map.at(near) == :road) }
 
 // The staked lots, and the plots on which a street could still stake one.
 pub fn room(map: Land) -> Int { spot.everywhere.count(at => is_room(map, at)) }
 
 fn is_room(map: Land, at: Spot) -> Bool { map.at(at) == :new_lot or suits_a_lot(map, at) }
-
-proof fn keeps_room(before: Land, after: Land) {
-  require every at: Spot { is_room(before, at) == is_room(after, at) }
-  claim room(after) == room(before)
-
-  count_same(spot.everywhere, at => is_room(before, at), at => is_room(after, at))
-}
-
-proof fn takes_one_lot(before: Land, after: Land, lot: Spot) {
-  require every at: Spot { at == lot or is_room(before, at) == is_room(after, at) }
-  claim room(after) >= room(before) - 1
-
-  count_differs_at(
-    spot.everywhere,
-    lot.index(),
-    at => is_room(before, at),
-    at => is_room(after, at),
-  )
-}
 
 // A bay comes with a track to the nearest lane. It has to be on safe ground, outside the old town.
 fn bay_changes(map: Land, plot: Spot) -> Map<Spot, Ground>? {
@@ -252,4 +228,53 @@ fn bay_changes(map: Land, plot: Spot) -> Map<Spot, Ground>? {
   var changes = paving(map, track)
   changes[plot] = :parking
   changes
+}
+
+proof fn same_ground_same_room(a: Land, b: Land) {
+  require every at: Spot { a.at(at) == b.at(at) }
+  claim room(a) == room(b)
+
+  prove every at: Spot { is_room(a, at) == is_room(b, at) } by { same_roads(a, b, at) }
+
+  count_same(spot.everywhere, at => is_room(a, at), at => is_room(b, at))
+}
+
+// These changes leave the roads alone, and stake every plot that they touch which suits a lot.
+spec fn only_stakes(map: Land, changes: Map<Spot, Ground>) -> Bool {
+  every at, ground in changes {
+    map.at(at) is :field | :tight_corner
+      and ground is not :road | :field
+      and (ground == :new_lot) == suits_a_lot(map, at)
+  }
+}
+
+proof fn staking_takes_no_room(map: Land, changes: Map<Spot, Ground>) {
+  require only_stakes(map, changes)
+  claim room(changed(map, changes)) == room(map)
+
+  spec after = changed(map, changes)
+  prove every at: Spot { is_room(map, at) == is_room(after, at) } by { same_roads(map, after, at) }
+  count_same(spot.everywhere, at => is_room(map, at), at => is_room(after, at))
+}
+
+proof fn a_bay_takes_one_lot(before: Land, after: Land, lot: Spot) {
+  require before.at(lot) == :new_lot and after.at(lot) == :parking
+  require every at: Spot { at == lot or before.at(at) == after.at(at) }
+  claim room(after) == room(before) - 1
+
+  prove every at: Spot { at == lot or is_room(before, at) == is_room(after, at) } by {
+    same_roads(before, after, at)
+  }
+
+  count_differs_at(
+    spot.everywhere,
+    lot.index(),
+    at => is_room(before, at),
+    at => is_room(after, at),
+  )
+}
+
+proof fn same_roads(a: Land, b: Land, at: Spot) {
+  require every near: Spot { (a.at(near) == :road) == (b.at(near) == :road) }
+  claim is_by_road(a, at) == is_by_road(b, at)
 }
