@@ -38,12 +38,20 @@ These hold of every town, whatever the planner, the surveyor, the river or the p
 - **Houses don't wait for each other in a circle, either to leave or to arrive.** Of the houses that have lots and have yet to leave, one always has a route that's clear of every standing house. Of any houses that have lots, one has a lot that's in none of the others' routes. When no trailer is out, the town never refuses to send home a house that's waiting for no other.
 - **Nothing else changes.** Giving a house a route, or sending it, leaves the ground and every other house alone. A beat of the clock leaves the ground alone. None of those adds, loses or resizes a house, or makes one jump. Changing a spot's ground changes no other spot, and no house.
 
-Outside the rules, it's proved that a work does just what its preview lists, takes only fields or a tight corner, stakes no lot in the old town or beside a road, and lays no road in the old town. It's also proved that the player's works and the river move no house, that the river changes only the spots that it says fell in, that no house is built as time goes by, and that the counts of houses to go, rolling, parked and home add up to the whole town.
+These hold of every work, whoever orders it (site/src/works.stet):
+
+- **No work takes the room below the number of houses,** and no road takes it below that plus 50. A work is refused for room just when the limits above say so, and a street or a widening is never refused. As time goes by, only a work or the river changes the ground.
+- **A work does just what its preview lists, and a refused one does nothing.** No work changes a house, its lot or its route.
+- **A bay is refused as taken just when a house has been given that lot.** Any other staked lot takes a bay while there's more room than there are houses.
+- **A work takes only fields, a tight corner, or a free lot for a bay.** It stakes no lot in the old town or beside a road, and lays no road in the old town.
+
+It's also proved that the player's works and the river move no house, that the river changes only the spots that it says fell in, that no house is built as time goes by, and that the counts of houses to go, rolling, parked and home add up to the whole town.
 
 ### Where the proofs stop
 
 - A house that's on its old lot, and has no new one yet, has no route kept. The river can take its lane, or the new streets can fill up without room for it. A parked house's road needn't lead to a free lot either. Only the roads are kept open for it, and not the player's streets, or a road that's laid beside lots or a parked house. More streets usually put that right, if there's ground left for them.
-- The two kinds of waiting can still tie a knot together, when the house that has to leave first has to arrive last. That takes a parking bay, and nothing proves that there's room for one.
+- Room counts plots, and not whether a wide house can get to them. A town with little to spare can still stop with its last few houses walled out, while the foreman asks for a street.
+- The two kinds of waiting can still tie a knot together, when the house that has to leave first has to arrive last. That takes a parking bay, and nothing proves that there's a place for one that the other houses can get round.
 - Nothing proves that the town accepts a lot or a bay for a house, that the planner asks for the moves that the town would allow, or that a call ends without a panic.
 - The proofs end at each house's position in centimeters, and say nothing of what's drawn.
 
@@ -53,10 +61,12 @@ The page panics if one of the old town's houses doesn't fit its plot.
 
 ### Only tested
 
-- That houses do move, in a sensible order, and that the whole town gets home. The tests finish thirteen towns: three left to the surveyor, four after a player's random scribbles, four whose fields the player built up, and two that were neglected until the river had marooned a house and another was parked with no lot. Every 30 seconds, separate flood fills check that the houses that are parked or have lots can all get out in some order, and that no house that has moved shuts a lotless one out of the new ground. By hand, 329 of 330 such towns finished, all but town 68 with streets across the whole map. Some other layout may yet defeat the surveyor.
+- That houses do move, in a sensible order, and that the whole town gets home. The tests finish 29 towns: three left to the surveyor, four after a player's random scribbles, four whose fields the player built up, thirteen with streets across the whole map, two with as many such roads as are allowed, one with a bay on a lot, and two that were neglected until the river had marooned a house and another was parked with no lot. Every 30 seconds, separate flood fills check that the houses that are parked or have lots can all get out in some order, and that no house that has moved shuts a lotless one out of the new ground.
+- By hand, towns 1 to 600 all finished within 20 minutes with streets across the whole map, and so did 300 that were left alone, neglected, scribbled on or ruled with other streets. Many roads can still defeat the surveyor. Of towns with twelve roads across the fields, 240 of 260 finished. With roads ordered across the whole map, 95 of 100 did, or 75 if the roads ran from north to south, or 25 if bays then took all the spare room.
+- That a town opens with room enough, that the river takes none of it, and that the room counts just the plots that streets can stake.
 - That the planner gives out no lot that would shut in a parked house. So a free lot may be held back until that house has one of its own.
-- What the works lay, which of them get a warning, where the river cuts, the camera, the keys, and the words and each count on the page.
-- The picture. Tests look in it for houses, tractors, foundations, lanes, lots, bays, the river (at the start, at the end and in the next town), sandbags, trees, the shadows of houses and trees, sheep, dust, smoke, lamps, fireworks, routes and yellow rings. Tractors and trees are scenery, and no rule keeps them out of anything.
+- What the works lay, which of them get a warning, where the river cuts, the camera and its view after the GPU is lost, the keys, and the words and each count on the page.
+- The picture. Tests look in it for houses, tractors, foundations, lanes, lots, bays, the river (at the start, at the end and in the next town), sandbags, trees, the shadows of houses and trees, sheep, dust, smoke, lamps, fireworks, routes, yellow rings and a refused road's red line. Tractors and trees are scenery, and no rule keeps them out of anything.
 
 ## The code
 
