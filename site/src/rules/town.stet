@@ -161,6 +161,11 @@ pub fn Town.send(edit self, id: Int, trip: Trip, onward: Route) -> Bool {
 // Whether house `id`, parked here, would leave a road too narrow for a house that has no lot.
 pub fn Town.would_close_road(self, id: Int, bay: Spot) -> Bool {
   require 0 <= id < @houses.size
+  claim result or every j, other in @houses {
+    j == id or other.lot() is not none or every at: Spot {
+      if at != bay and @land.at(at) == :road { both_fit(at, other.width, bay, @houses[id].width) }
+    }
+  }
 
   roads = bay.around().filter(at => @land.at(at) == :road)
   for j, other in @houses {
