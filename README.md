@@ -12,21 +12,40 @@ A river is eating an old town, so its 270 or so houses ride trailers across the 
 - **Widen a corner.** Red bollards stop any house over 7 m, and a yellow ring means that one is waiting.
 - **Add a parking bay** in the fields, or on a staked lot that no house has been given. A blue ring marks a house that wants one, and a red ring one whose lane the river has taken. A bay that's right beside a road or a street stays empty while a house there would be in a wider one's way. If no other bay will do, and few trailers are out, the planner sends up to 16 houses round it by other lanes.
 - **Tap a house** to see its route and what it's waiting for, or to follow it with the camera. Pan, zoom, pause and hurry as you like. If the browser takes its GPU away, the picture returns where you left it.
+- **Choose lot** picks where a selected house goes, with your next tap on a staked lot. **Send first** flags a house, and hurries it and all that it's waiting for.
 - **Just watch.** A surveyor does the works whenever you leave off for 20 seconds of the valley's time, unless you switch that off.
-- **Use the keyboard.** W, A, S and D move a cursor, and E taps there, or starts or ends a line. The arrows pan, + and - zoom, and ? lists the rest.
+- **Use the keyboard.** W, A, S and D move a cursor, and E taps there, or starts or ends a line. C chooses a lot for the selected house, R releases it, and F sends the house first. The arrows pan, + and - zoom, and ? lists the rest.
 
 ## The rules
 
 Houses are square, from 5 m to 10 m wide, and a roof's color tells its width. A trailer keeps to the middle of its lane, 7 m from the middle of the lots on each side. So one house can pass another only if their widths add up to 14 m or less.
 
-- The town's **room** is its staked lots (free, given or lived on), plus the plots on which a street could still stake one. A road is refused if it would lessen the room to fewer than the number of houses plus 50, and a bay if it would lessen it to fewer than the number of houses. A work that takes no room is never refused for this. The surveyor has the same limits.
+- The town's **room** is its staked lots (free, saved, given or lived on), plus the plots on which a street could still stake one. A road is refused if it would lessen the room to fewer than the number of houses plus 50, and a bay if it would lessen it to fewer than the number of houses. A work that takes no room is never refused for this. The surveyor has the same limits.
 - Having room doesn't promise that a move finishes, which stays a matter for tests.
 - A refused work changes nothing, not even the surveyor's wait, and the page says why. Its preview shows nothing to be laid, and only a thin red line marks the drag.
-- A house on its old lot, with no new lot yet, doesn't keep its lane from the river. A red ring then asks for a new street.
-- A work can't be taken up. A free lot may become a bay, though, and is then a bay like any other. One that's given or lived on may not.
+- A house on its old lot, with no route to a new one yet, doesn't keep its lane from the river. A red ring then asks for a new street.
+- A work can't be taken up. A free lot may become a bay, though, and is then a bay like any other. One that's saved, given or lived on may not.
 - A house waits only in a bay, once it has left its old lot.
-- A town isn't saved across a reload. The browser asks first, if the player has built in the town and the move isn't finished.
-- The surveyor's 20 seconds are the valley's, so Hurry shortens them.
+- A town isn't saved across a reload. The browser asks first, if the player has built, chosen a lot or flagged a house in the town, and the move isn't finished.
+- The surveyor's 20 seconds are the valley's, so Hurry shortens them. Choosing a lot or flagging a house doesn't restart them.
+
+### Choosing a lot
+
+- A lot can be chosen for a house that's standing on its old lot or in a bay. Only the player can change a house's lot, and a choice changes no other house's lot or route.
+- A house that has a route gets one to the chosen lot at once, and its former lot is free. For any other house the lot is **saved**, and a **way in** is kept for it from the west road, which is the valley's own, in rows 6 to 42 of column 36. In the old town it's still like a house with no lot, until the planner finds it a route to this one.
+- Houses whose lots pinch a way in wait until its house has passed. Houses on their old lots don't count against a way in.
+- Choosing again frees the lot chosen before. **Release** frees a lot that's only saved. A chosen lot has a marker until its house is home.
+- A choice is refused for the first of these that applies, and then changes nothing. Any other is accepted.
+  1. "That lot is taken." Another house has it, saved or given, or lives on it.
+  2. "It couldn't get there." No way is wide enough, past tight corners and the houses that have been set down or are on their way to be. For a house that has a route, that's the whole route, which also can't pass a house that has none.
+  3. "It would block another house." Every such way would have houses wait in a circle, or the lot is in the way out that's kept for a parked house.
+- While you're choosing, a drag pans the map, and pointing at a lot shows whether it would be accepted. After a refusal you can tap another lot. Escape, a tool, a tap elsewhere or the house's setting out ends the choosing, and that tap or Escape does nothing else.
+
+### Sending a house first
+
+- A house can be flagged until it's home. It gets first pick of lots, bays and trailers, and so does every house that it's waiting for, directly or through others. Flagged houses are served in the order that they were flagged. A flag takes no lot from anyone.
+- The surveyor does the works that they need before any others. The foreman asks for those first and names the flagged house, and the rings that hold it up are doubled.
+- A town in which no lot is chosen and no house flagged moves just as it would without these.
 
 ### Proved
 
