@@ -95,10 +95,14 @@ fn finish(edit played: World) {
 
 test "left to the surveyor, the whole town moves and nobody is ever cut off" {
   set_time_limit(3m)
-  var played = World(each(1, 2, 3))
+
+  // These are the times from before a lot could be chosen or a house flagged.
+  (seed, seconds) = each((1, 460.4), (2, 450.0), (3, 431.6))
+  var played = World(seed)
   played.advance(20.0)
   expect played.town.houses.count(one => one.trailer() is not none) >= 15
   finish(edit played)
+  expect played.history.finished == seconds
 }
 
 test "the surveyor can finish after a player who scribbles" {
