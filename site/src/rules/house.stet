@@ -20,17 +20,24 @@ pub type Place = lot(Spot) | trailer(Trip)
 // `way` is the route that's kept for the house, from where it next rests to its new lot. It's none
 // until the house is given a lot, and is just that lot once the house has set out for it.
 //
-// A house that's parked before it has a lot keeps a `way_out` until then, from its bay to a road.
+// A house that's parked before it has a way keeps a `way_out` until then, from its bay to a road.
+// One that has a lot saved for it keeps a `way_in` until then, from a road to that lot.
 pub data House {
   width: Width,
   place: Place,
   way: Route? = none,
   way_out: Route? = none,
+  way_in: Route? = none,
   has_moved: Bool = false,
 }
 
-// The new lot that the house has been given.
-pub fn House.lot(self) -> Spot? { end_of(try @way) }
+// The new lot that the house has been given, or that's saved for it.
+pub fn House.lot(self) -> Spot? { end_of(try @approach()) }
+
+// As much as is kept of the route to its lot.
+pub fn House.approach(self) -> read Route? {
+  if @way is none { @way_in } else { @way }
+}
 
 // Where the house stands, or where its trailer will set it down.
 pub fn House.rest(self) -> Spot {
@@ -89,15 +96,26 @@ pub fn stay_clear(a: House, b: House, now: Int) -> Bool {
 pub fn House.is_leaving(self) -> Bool { not @has_moved and @way is not none }
 
 // Whether this house stands, or is going to be set down, too near the route that's kept for
-// another. Only one that's leaving may be in the way.
+// another. Only one that's leaving may be in the way, though any on an old lot may be by a way in.
 pub fn House.cuts_off(self, other: House) -> Bool {
-  not @is_leaving() and other.is_blocked_by(@rest(), @width)
+  (not @is_leaving() and other.is_blocked_by(@rest(), @width))
+    or (@has_moved and other.is_shut_out_by(@rest(), @width))
 }
 
 // Whether a house of this width on this lot would be too near the route that's kept for this one.
 pub fn House.is_blocked_by(self, lot: Spot, width: Width) -> Bool {
   (@way is some(way) and way.any(at => not both_fit(at, @width, lot, width)))
-    or (@way_out is some(out) and out.any(at => not both_fit(at, @width, lot, width)))
+    or @is_shut_in_by(lot, width)
+}
+
+// The same for its way out alone.
+pub fn House.is_shut_in_by(self, lot: Spot, width: Width) -> Bool {
+  @way_out is some(out) and out.any(at => not both_fit(at, @width, lot, width))
+}
+
+// And for its way in.
+pub fn House.is_shut_out_by(self, lot: Spot, width: Width) -> Bool {
+  @way_in is some(way) and way.any(at => not both_fit(at, @width, lot, width))
 }
 
 // How far the clock is from one beat to the next, in hundredths.

@@ -54,6 +54,11 @@ pub fn Land.leads_out(self, route: Route, width: Width) -> Bool {
   @at(route[0]) == :parking and @at(end_of(route)) == :road and @has_lanes_for(route, width)
 }
 
+// And whether it goes from a road to a new lot.
+pub fn Land.leads_in(self, route: Route, width: Width) -> Bool {
+  @at(route[0]) == :road and @at(end_of(route)) == :new_lot and @has_lanes_for(route, width)
+}
+
 fn Land.has_lanes_for(self, route: Route, width: Width) -> Bool {
   claim result
     == (every i in 1..route.size { route[i - 1].steps_to(route[i]) == 1 }

@@ -10,7 +10,9 @@ pub fn Wait.holds(self, later: House, earlier: House) -> Bool {
   match self {
     :to_leave => earlier.is_leaving() and later.is_blocked_by(earlier.rest(), earlier.width)
     :to_arrive =>
-      later.lot() is some(lot) and lot != later.rest() and earlier.is_blocked_by(lot, later.width)
+      later.lot() is some(lot)
+        and lot != later.rest()
+        and (earlier.is_blocked_by(lot, later.width) or earlier.is_shut_out_by(lot, later.width))
   }
 }
 

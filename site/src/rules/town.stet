@@ -15,7 +15,7 @@ pub type Town {
   // Each house is on a lot, or on a trailer whose lanes are wide enough for it.
   claim every one in @houses { is_well_placed(one, @land) }
   // A house that has been given a lot has a way to it, and it's one of the new lots. One that has
-  // moved without a lot has a way out to a road.
+  // moved without a way has a way out to a road, and a saved lot has a way in from one.
   claim every one in @houses { has_sound_way(one, @land) }
   claim every i, one in @houses {
     every j, other in @houses { i == j or leaves_alone(one, other, @now) }
@@ -39,6 +39,10 @@ pub fn is_well_placed(one: House, ground: Land) -> Bool {
 }
 
 pub fn has_sound_way(one: House, ground: Land) -> Bool {
+  if one.way_in is some(way_in) {
+    if one.way is not none or not ground.leads_in(way_in, one.width) { return false }
+  }
+
   if one.way_out is some(out) {
     return one.way is none and out[0] == one.rest() and ground.leads_out(out, one.width)
   }
@@ -117,22 +121,73 @@ pub fn Town.build(edit self, at: Spot, width: Width) -> Bool {
   true
 }
 
-// Gives a house the lot at the end of `way`, or another way to the lot that it has.
+// Gives a house the lot at the end of `way`, or a way to the lot that it has, saved or given.
 pub fn Town.keep_way(edit self, id: Int, way: Route) -> Bool {
   require 0 <= id < @houses.size
   claim carries_on(old self, self) and changes_only(id, old self, self)
   claim if result {
-    @houses[id] == House { ..(old @houses)[id], way, way_out: none }
+    @houses[id] == House { ..(old @houses)[id], way, way_out: none, way_in: none }
   } else {
     @houses == old @houses
   }
 
   if @houses[id].lot() is some(lot) and lot != end_of(way) { return false }
-  @change(id, House { ..@houses[id], way, way_out: none })
+  @change(id, House { ..@houses[id], way, way_out: none, way_in: none })
+}
+
+// Makes the end of `route` a waiting house's lot, in place of any that it had. The route is its new
+// way if it had one, and otherwise its way in. Only this and `release` can take a lot from a house.
+pub fn Town.choose(edit self, id: Int, route: Route) -> Bool {
+  require 0 <= id < @houses.size
+  claim changes_only(id, old self, self)
+  claim result == (old self).accepts(id, route)
+  claim if result {
+    @houses[id] == choosing((old @houses)[id], route)
+  } else {
+    @houses == old @houses
+  }
+
+  if not @houses[id].is_waiting() or @would_shut_in(id, end_of(route)) { return false }
+  @change(id, choosing(@houses[id], route))
+}
+
+pub spec fn Town.accepts(self, id: Int, route: Route) -> Bool {
+  0 <= id < @houses.size
+    and @houses[id].is_waiting()
+    and not @would_shut_in(id, end_of(route))
+    and @allows(id, choosing(@houses[id], route))
+    and makes_no_circle(@houses, id, choosing(@houses[id], route))
+}
+
+fn choosing(one: House, route: Route) -> House {
+  if one.way is none { House { ..one, way_in: route } } else { House { ..one, way: route } }
+}
+
+// Whether house `id` on this lot would be in the way out that's kept for a parked house.
+pub fn Town.would_shut_in(self, id: Int, lot: Spot) -> Bool {
+  require 0 <= id < @houses.size
+
+  for j, other in @houses {
+    if j != id and other.is_shut_in_by(lot, @houses[id].width) { return true }
+  }
+
+  false
+}
+
+// Frees a house's lot, if it's only saved.
+pub fn Town.release(edit self, id: Int) -> Bool {
+  require 0 <= id < @houses.size
+  claim changes_only(id, old self, self)
+  claim result == ((old @houses)[id].way_in is not none)
+  claim @houses[id] == House { ..(old @houses)[id], way_in: none }
+
+  if @houses[id].way_in is none { return false }
+  @houses[id].way_in = none
+  true
 }
 
 // Loads a standing house onto a trailer. `onward` goes from the end of the trip to its lot, or to a
-// road if it's to be parked without one.
+// road if it's to be parked without a way there.
 pub fn Town.send(edit self, id: Int, trip: Trip, onward: Route) -> Bool {
   require 0 <= id < @houses.size
   claim carries_on(old self, self) and changes_only(id, old self, self)
@@ -151,36 +206,41 @@ pub fn Town.send(edit self, id: Int, trip: Trip, onward: Route) -> Bool {
 
   if @houses[id].is_home() { return false }
   var sent = House { width: @houses[id].width, place: :trailer(trip), has_moved: true }
-  if @land.at(end_of(onward)) == :road { sent.way_out = onward } else { sent.way = onward }
+  if @land.at(end_of(onward)) == :road {
+    (sent.way_out, sent.way_in) = (onward, @houses[id].way_in)
+  } else {
+    sent.way = onward
+  }
+
   if @houses[id].place != :lot(trip.route[0]) or trip.departs < @now { return false }
   if @houses[id].lot() is some(lot) and sent.lot() != lot { return false }
   if sent.lot() != sent.rest() and @would_close_road(id, sent.rest()) { return false }
   @change(id, sent)
 }
 
-// Whether house `id`, parked here, would leave a road too narrow for a house that has no lot.
+// Whether house `id`, parked here, would leave a road too narrow for a house that has no way.
 pub fn Town.would_close_road(self, id: Int, bay: Spot) -> Bool {
   require 0 <= id < @houses.size
   claim result or every j, other in @houses {
-    j == id or other.lot() is not none or every at: Spot {
+    j == id or other.way is not none or every at: Spot {
       if at != bay and @land.at(at) == :road { both_fit(at, other.width, bay, @houses[id].width) }
     }
   }
 
   roads = bay.around().filter(at => @land.at(at) == :road)
   for j, other in @houses {
-    if j == id or other.lot() is not none { continue }
+    if j == id or other.way is not none { continue }
     if roads.any(at => not both_fit(at, other.width, bay, @houses[id].width)) { return true }
   }
 
   false
 }
 
-// No route is kept to the new ground for a house that has no lot, so it may need any road. Each of
-// them could use every road, with house `id` where it rests.
+// A house that has no way may need any road, even if a lot is saved for it. Each of them could use
+// every road, with house `id` where it rests.
 pub spec fn leaves_roads_open(town: Town, id: Int) -> Bool {
   0 <= id < town.houses.size and every j, other in town.houses {
-    j == id or other.lot() is not none or every at: Spot {
+    j == id or other.way is not none or every at: Spot {
       if town.land.at(at) == :road {
         both_fit(at, other.width, town.houses[id].rest(), town.houses[id].width)
       }
@@ -223,7 +283,7 @@ fn unloaded(one: House, now: Int) -> House {
   one
 }
 
-// Whether some house has been given this lot, or lives on it.
+// Whether this lot is saved for some house, given to one, or lived on.
 pub fn Town.is_given(self, lot: Spot) -> Bool { @houses.any(one => one.lot() == lot) }
 
 // Changes the ground at a spot, unless a house needs it as it is.
@@ -245,20 +305,22 @@ pub fn Town.set_ground(edit self, at: Spot, ground: Ground) -> Bool {
 fn needs(one: House, at: Spot) -> Bool {
   if one.way is some(way) and way.has(at) { return true }
   if one.way_out is some(out) and out.has(at) { return true }
+  if one.way_in is some(way_in) and way_in.has(at) { return true }
   match one.place {
     :lot(lot) => lot == at
     :trailer(trip) => trip.route.has(at)
   }
 }
 
-// No house appears, vanishes, shrinks, jumps, forgets that it has moved, loses its lot or leaves
-// home.
+// No house appears, vanishes, shrinks, jumps, forgets that it has moved, loses its lot or its way,
+// or leaves home.
 pub spec fn carries_on(before: Town, after: Town) -> Bool {
   after.houses.size == before.houses.size and every id, was in before.houses {
     after.houses[id].width == was.width
       and after.houses[id].spot_at(after.now) == was.spot_at(after.now)
       and (after.houses[id].has_moved or not was.has_moved)
       and (was.lot() is none or after.houses[id].lot() == was.lot())
+      and (was.way is none or after.houses[id].way is not none)
       and (after.houses[id].is_home() or not was.is_home())
   }
 }

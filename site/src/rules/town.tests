@@ -184,3 +184,70 @@ test "two houses can't each be given a lot in the other's way" {
   expect town.keep_way(0, along_lane((1, 1), (5, 1)))
   expect town.keep_way(1, along_lane((9, 1), (5, 3))) == fits
 }
+
+test "a house that has a way can be given one to another lot, which frees the first" {
+  var town = town_of(["", " 5 5 o o", " -+-+-+-"])
+  expect town.keep_way(0, along_lane((1, 1), (7, 1)))
+  expect town.choose(0, along_lane((1, 1), (5, 1))) and not town.release(0)
+  expect town.houses[0].way == along_lane((1, 1), (5, 1))
+  expect town.keep_way(1, along_lane((3, 1), (7, 1)))
+  expect not town.choose(0, along_lane((1, 1), (7, 1)))
+}
+
+test "no lot is chosen for a house that's on a trailer, or home" {
+  var town = town_of(["", " 5 o o", " -+-+-"])
+  expect town.drive(0, along_lane((1, 1), (3, 1)))
+  for _ in 0..each(0, 10) { town.tick() }
+  expect not town.choose(0, along_lane((3, 1), (5, 1)))
+}
+
+// A way in along row 2, from a road in that column.
+fn way_in(from: Int, lot: (Int, Int)) -> Route { through([(from, 2), (lot.0, 2), lot]) }
+
+test "a saved lot goes to no other house, and its way in is kept, until it's released" {
+  var town = town_of(["", " 8 8   o o", " -+-==-+-+"])
+  (lot, lane) = (Spot { x: 9, y: 1 }, Spot { x: 8, y: 2 })
+  expect not town.choose(0, way_in(6, (9, 1)))
+  expect town.choose(0, way_in(5, (9, 1))) and town.houses[0].lot() == lot
+  expect not town.choose(1, way_in(5, (9, 1))) and not town.keep_way(1, along_lane((3, 1), (9, 1)))
+  expect not town.set_ground(lot, :parking) and not town.set_ground(lane, :tight_corner)
+
+  // In the old town it's still like a house with no lot.
+  expect not town.houses[0].is_leaving() and town.set_ground(Spot { x: 1, y: 2 }, :water)
+  expect town.release(0) and town.keep_way(1, along_lane((3, 1), (9, 1)))
+}
+
+test "a house whose lot pinches a way in waits until that house has passed" {
+  var town = town_of(["", " 8     o o", " -+-==-+-+", "     8"])
+  near = along_lane((5, 3), (7, 1))
+  expect town.choose(0, way_in(4, (9, 1))) and town.keep_way(1, near)
+  expect not town.drive(1, near)
+  expect town.release(0) and town.drive(1, near)
+}
+
+test "a house is given a way to its saved lot, and to no other" {
+  var town = town_of(["", " 8     o o", " -+-==-+-+"])
+  expect town.choose(0, way_in(4, (9, 1))) and not town.keep_way(0, along_lane((1, 1), (7, 1)))
+  expect town.keep_way(0, along_lane((1, 1), (9, 1))) and town.houses[0].way_in is none
+}
+
+test "two saved lots can't each pinch the other's way in" {
+  (width, fits) = each(("6", true), ("7", false))
+  var town = town_of(["", " 8 {width}     o", " -+-+==-+-", "         o"])
+  expect town.choose(0, way_in(5, (9, 1)))
+  expect town.choose(1, way_in(5, (9, 3))) == fits
+}
+
+test "a house keeps its saved lot while it's parked, and no chosen lot shuts it in" {
+  var town = town_of(["", " 6 9   o o P o", " -+-+=+-+-+-+-"])
+  expect town.choose(1, way_in(5, (13, 1))) and town.park_second()
+  expect town.houses[1].lot() == Spot { x: 13, y: 1 } and town.houses[1].way_out is not none
+  expect town.release(1) and not town.choose(0, way_in(5, (9, 1)))
+}
+
+test "a road is kept open for a house whose lot is only saved" {
+  var town = town_of(["", " 9 o 6 P   o", " -=-+===-+-+"])
+  trip = Trip { trailer: 0, route: along_lane((5, 1), (7, 1)), departs: 0 }
+  expect town.choose(0, way_in(2, (3, 1)))
+  expect not town.send(1, trip, along_lane((7, 1), (11, 1)))
+}
