@@ -21,6 +21,11 @@ pub fn name_of(place: Town, id: Int) -> Text {
 }
 
 pub fn status_of(place: Town, boss: Planner, id: Int) -> Text {
+  doing = doing_of(place, boss, id)
+  if place.houses[id].way_in is none { doing } else { "A lot is saved for it. {doing}" }
+}
+
+fn doing_of(place: Town, boss: Planner, id: Int) -> Text {
   (one, turn) = (place.houses[id], boss.turns[id])
   if one.is_home() { return "It's home." }
   if one.trailer() is some(trailer) {
@@ -28,7 +33,7 @@ pub fn status_of(place: Town, boss: Planner, id: Int) -> Text {
     return "It's on trailer {trailer + 1}, bound for {goal}."
   }
 
-  if one.way is none { return why_no_lot(boss, id) }
+  if one.way is none { return why_no_way(place, boss, id) }
   if not turn.behind.is_empty() {
     return "It's waiting for {houses(turn.behind.size)} to get out of its way."
   }
@@ -40,12 +45,15 @@ pub fn status_of(place: Town, boss: Planner, id: Int) -> Text {
   "It's waiting for a trailer and a gap in the traffic."
 }
 
-fn why_no_lot(boss: Planner, id: Int) -> Text {
+fn why_no_way(place: Town, boss: Planner, id: Int) -> Text {
   match boss.snag(id) {
+    none if place.houses[id].lot() is not none => "It's waiting for a route there."
     none => "It hasn't been given a lot yet."
     some(:no_lane) => "It needs a new street to join it to the roads."
     some(:no_lot) => "There's no free lot that it can reach."
     some(:corner(_)) => "It's too wide for a corner on its way."
+    some(:behind(other)) if place.houses[other].way_in is not none =>
+      "It's boxed in by a house that has no route yet."
     some(:behind(_)) => "It's boxed in by a house that has no lot yet."
   }
 }
@@ -58,7 +66,7 @@ pub fn advice(place: Town, boss: Planner) -> Text {
   marooned = waiting.count(id => boss.snag(id) == :no_lane)
   corners = boss.wanted_corners(place).size
   bayless = waiting.count(id => boss.wants_bay(place, id))
-  lotless = place.houses.count(one => one.way is none)
+  lotless = place.houses.count(one => one.lot() is none)
   more_streets = "Drag a street out from a road in the east: no lot yet for {houses(lotless)}."
   if marooned > 0 {
     return "Drag a new street to the red rings: no lane left for {houses(marooned)}."

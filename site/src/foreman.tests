@@ -41,3 +41,12 @@ test "the foreman notices two houses that block each other" {
   boss.work(edit place)
   expect advice(place, boss).starts_with("Some houses block each other.")
 }
+
+test "the foreman says that a lot is saved, and then what its house is waiting for" {
+  var place = town_of(["", " 8   o", " x====="]), boss = Planner(place)
+  expect place.choose(0, sketch.through([(4, 2), (5, 2), (5, 1)]))
+  expect status_of(place, boss, 0) == "A lot is saved for it. It's waiting for a route there."
+  boss.work(edit place)
+  expect status_of(place, boss, 0)
+    == "A lot is saved for it. It's too wide for a corner on its way."
+}

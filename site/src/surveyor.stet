@@ -42,12 +42,12 @@ pub fn propose(place: Town, boss: Planner, edit rng: Rng) -> Work? {
 }
 
 fn free_lots(place: Town) -> Int {
-  place.land.spots_of(:new_lot).size - place.houses.count(one => one.way is not none)
+  place.land.spots_of(:new_lot).size - place.houses.count(one => one.lot() is not none)
 }
 
 fn is_short_of_lots(place: Town) -> Bool {
   queued = place.houses.count(one => one.is_waiting() and one.way is not none)
-  lotless = place.houses.count(one => one.way is none)
+  lotless = place.houses.count(one => one.lot() is none)
 
   // Some free lots are ones that nothing can reach, so they count for half.
   free_lots(place) / 2 < min(lotless, backlog - queued)

@@ -3,11 +3,13 @@
 import ../rules/land { Route }
 import ../rules/spot { Spot, both_fit }
 import ../rules/town { Town }
+import ../valley
 import ./chart { Chart, Load }
+import ./order
 import ./search
 
-// Why a house has no lot: no lane joins it to the roads, there's no lot that it can reach, a corner
-// is too tight for it, or it's behind a house that has no lot either.
+// Why a house has no way: no lane joins it to the roads, there's no lot that it can reach, a corner
+// is too tight for it, or it's behind a house that has no way either.
 pub type Snag = no_lane | no_lot | corner(Spot) | behind(Int)
 
 pub type Offer = way(Route) | snag(Snag)
@@ -16,22 +18,40 @@ const widening_toll = 400
 
 pub fn find_lot(place: Town, id: Int) -> Offer {
   (lots, load) = (Chart.of(place), Load.of(place, id))
+  if place.houses[id].lot() is some(saved) { return find_way(place, lots, load, saved) }
   paths = search.explore(place.houses[id].rest(), at => toll_at(place, lots, at, load))
   free = paths.reached.filter(at => place.land.at(at) == :new_lot)
   for lot in free.sorted_by(at => paths.tolls_to(at) - paths.steps_to(at)) {
     way = paths.route_to(lot) else continue
     if lots.would_shut_in(place, lot, load) or would_deadlock(place, lots, way, load) { continue }
-    if way.first_where(at => 0 < place.land.at(at).room < load.width) is some(corner) {
-      return :snag(:corner(corner))
-    }
-
-    lotless = lots.standing.along(way, load).last_where(other => place.houses[other].way is none)
-    if lotless is some(other) { return :snag(:behind(other)) }
-    return :way(way)
+    return offer_of(place, lots, way, load)
   }
 
   is_marooned = free.is_empty() and not paths.reached.any(at => place.land.at(at) == :road)
   :snag(if is_marooned { :no_lane } else { :no_lot })
+}
+
+// A saved lot has a way in, so only the old town can keep its house from it.
+fn find_way(place: Town, lots: Chart, load: Load, saved: Spot) -> Offer {
+  earlier = order.arriving_before(place, load.id, saved)
+  paths = search.explore(place.houses[load.id].rest(), at => {
+    if at == saved { return 0 }
+    if valley.is_safe(at) and place.land.at(at).room < load.width { return none }
+    if lots.promised.pinching(at, load).any(other => earlier.has(other)) { return none }
+    toll_at(place, lots, at, load)
+  })
+
+  way = paths.route_to(saved) else return :snag(:no_lane)
+  offer_of(place, lots, way, load)
+}
+
+fn offer_of(place: Town, lots: Chart, way: Route, load: Load) -> Offer {
+  if way.first_where(at => 0 < place.land.at(at).room < load.width) is some(corner) {
+    return :snag(:corner(corner))
+  }
+
+  lotless = lots.standing.along(way, load).last_where(other => place.houses[other].way is none)
+  if lotless is some(other) { :snag(:behind(other)) } else { :way(way) }
 }
 
 fn toll_at(place: Town, lots: Chart, at: Spot, load: Load) -> Int? {
@@ -50,7 +70,7 @@ pub fn would_deadlock(place: Town, lots: Chart, way: Route, load: Load) -> Bool 
   while later.pop() is some(id) {
     if seen.has(id) { continue }
     seen.add(id)
-    its_way = place.houses[id].way else continue
+    its_way = place.houses[id].approach() else continue
     follower = Load.of(place, id)
     if its_way.any(at => not both_fit(at, follower.width, lot, load.width)) { return true }
     later.append(lots.promised.along(its_way, follower))

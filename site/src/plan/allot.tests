@@ -1,4 +1,4 @@
-import ../rules/sketch { along_lane, town_of }
+import ../rules/sketch { along_lane, through, town_of }
 
 test "a street's lots are given out from its far end" {
   var place = town_of(["", " 8   8   o o", " -+-+-+-+-+-"])
@@ -24,4 +24,20 @@ test "two wide houses aren't given lots that face each other" {
 test "a house whose lane has fallen into the river says so" {
   expect find_lot(town_of(["", " 5     o", " -~====="]), 0) == :snag(:no_lane)
   expect find_lot(town_of(["", " 5", " -+====="]), 0) == :snag(:no_lot)
+}
+
+test "no lot is offered that would have a house and a saved one wait for each other" {
+  (width, fits) = each(("6", true), ("7", false))
+  var place = town_of(["", " 8 {width}     o", " -+-+==-+-", "         o"])
+  expect place.choose(0, through([(6, 2), (9, 2), (9, 1)]))
+  expect find_lot(place, 1) == if fits { :way(along_lane((3, 1), (9, 3))) } else { :snag(:no_lot) }
+}
+
+test "a route to a saved lot goes round the lot of a house that has to arrive first" {
+  var place =
+    town_of(["", " 8     o o     8", " -+==-+-+-+-+-+-", "    |       |", "    +-+-+-+-+"])
+  expect place.keep_way(1, along_lane((15, 1), (7, 1)))
+  expect place.choose(0, through([(4, 2), (4, 4), (12, 4), (12, 2), (9, 2), (9, 1)]))
+  expect find_lot(place, 0)
+    == :way(through([(1, 1), (1, 2), (4, 2), (4, 4), (12, 4), (12, 2), (9, 2), (9, 1)]))
 }

@@ -69,7 +69,8 @@ fn way_out(place: Town, lots: Chart, load: Load, bay: Spot) -> Route? {
 fn blocked_from(place: Town, load: Load, bay: Spot, most: Int) -> List<Int>? {
   var found = List<Int>()
   for id, other in place.houses {
-    if id != load.id and other.is_blocked_by(bay, load.width) { found.push(id) }
+    is_blocked = other.is_blocked_by(bay, load.width) or other.is_shut_out_by(bay, load.width)
+    if id != load.id and is_blocked { found.push(id) }
     if found.size > most { return none }
   }
 

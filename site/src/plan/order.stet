@@ -1,4 +1,7 @@
 // Who has to wait for whom.
+import ../rules/house { House }
+import ../rules/queue { Wait }
+import ../rules/spot { Spot }
 import ../rules/town { Town }
 import ./chart { Chart, Load }
 
@@ -14,16 +17,41 @@ pub fn turns(place: Town) -> List<Turn> {
   lots = Chart.of(place)
   var found = List.filled(place.houses.size, Turn {})
   for id, one in place.houses {
-    way = one.way else continue
-    for other in lots.standing.along(way, Load.of(place, id)) {
-      found[id].behind.push(other)
-      found[other].blocks += 1
-      found[other].weight += one.width
+    way = one.approach() else continue
+    if one.way is not none {
+      for other in lots.standing.along(way, Load.of(place, id)) {
+        found[id].behind.push(other)
+        found[other].blocks += 1
+        found[other].weight += one.width
+      }
     }
 
     for other in lots.promised.along(way, Load.of(place, id)) {
       found[other].after.push(id)
       found[id].weight += place.houses[other].width
+    }
+  }
+
+  found
+}
+
+// The houses that would have to arrive before house `id` could be set down on this lot. Its way
+// there can't be pinched by their lots, or they'd wait for each other in a circle.
+pub fn arriving_before(place: Town, id: Int, lot: Spot) -> Set<Int> {
+  bound = House { ..place.houses[id], way: none, way_in: [lot] }
+  linked(place, id, bound, (later, earlier) => Wait.to_arrive.holds(later, earlier))
+}
+
+// The houses that are linked to house `id`, as it would be, directly or through others.
+fn linked(place: Town, id: Int, proposed: House, are_linked: fn(House, House) -> Bool) -> Set<Int> {
+  var found = Set<Int>(), edge: List<Int> = [id]
+  while edge.pop() is some(next) {
+    known = if next == id { proposed } else { place.houses[next] }
+    for other, one in place.houses {
+      if other != id and not found.has(other) and are_linked(known, one) {
+        found.add(other)
+        edge.push(other)
+      }
     }
   }
 

@@ -1,4 +1,4 @@
-import ../rules/sketch { along_lane, town_of }
+import ../rules/sketch { along_lane, through, town_of }
 
 // Runs for a while, and returns the houses in the order that they got home.
 fn run(edit place: Town, edit boss: Planner) -> List<Int> {
@@ -146,4 +146,31 @@ test "a new lot starts a new round, even if a bay took another at the same time"
   expect place.set_ground(Spot { x: 1, y: 5 }, :parking)
   expect place.set_ground(Spot { x: 13, y: 1 }, :new_lot)
   expect run(edit place, edit boss) == [0]
+}
+
+test "a house goes to its saved lot, though the planner would have chosen a farther one" {
+  var place = town_of(["", " 8     o o", " -+-==-+-+"])
+  expect place.choose(0, through([(5, 2), (7, 2), (7, 1)]))
+  var boss = Planner(place)
+  expect run(edit place, edit boss) == [0] and place.houses[0].rest() == Spot { x: 7, y: 1 }
+}
+
+test "a house whose lot pinches a way in waits, for as long as that house has no route" {
+  var place = town_of(["", " 8   8   o o", " -x-+-==-+-+"])
+  expect place.choose(0, through([(7, 2), (11, 2), (11, 1)]))
+  var boss = Planner(place)
+  expect run(edit place, edit boss) == [] and boss.turns[1].after == [0]
+  expect boss.snag(0) == :corner(Spot { x: 2, y: 2 })
+
+  // Now it's in the way of the house that it's waiting for, which takes a bay.
+  expect place.set_ground(Spot { x: 2, y: 2 }, :wide_corner)
+  expect run(edit place, edit boss) == [] and boss.wants_bay(place, 1)
+}
+
+test "a bay that would cut off a way in isn't used" {
+  var place = town_of(["", " 9 6   P o", " -+-==-+-+"])
+  is_saved = each(true, false)
+  expect place.choose(0, through([(5, 2), (9, 2), (9, 1)]))
+  if not is_saved { expect place.release(0) }
+  expect haul.park(edit place, 1) == if is_saved { haul.Parking.no_bay } else { :sent }
 }
