@@ -11,6 +11,10 @@ pub const west_road = 36
 pub const east_road = 58
 pub const middle_row = 24
 
+const west_road_north = Spot { x: west_road, y: 6 }
+const west_road_south = Spot { x: west_road, y: 42 }
+pub const town_gate = Spot { x: west_road, y: middle_row }
+
 // All of the valley's own roads lead here.
 pub const crossroads = Spot { x: east_road, y: middle_row }
 
@@ -29,6 +33,11 @@ const landmark_sites = [Spot { x: 21, y: 23 }, Spot { x: 25, y: 9 }, Spot { x: 2
 
 // The river will never get as far as the fields.
 pub fn is_safe(at: Spot) -> Bool { at.x > west_road }
+
+// The player may lay more road in that column, but it needn't be joined to this.
+pub fn is_on_west_road(at: Spot) -> Bool {
+  at.x == west_road and west_road_north.y <= at.y <= west_road_south.y
+}
 
 pub fn is_new_ground(at: Spot) -> Bool { at.x > east_road }
 
@@ -53,7 +62,7 @@ pub fn found_town(edit rng: Rng) -> Town {
 // back of the town forward, so that each house can get past all that were chosen before it. Then
 // the town can always be emptied in the opposite order, once its corners are widened.
 fn old_houses(ground: Land, plots: [Spot], edit rng: Rng) -> List<(Spot, Width)> {
-  paths = search.explore(Spot { x: west_road, y: middle_row }, at => {
+  paths = search.explore(town_gate, at => {
     if ground.at(at) == :road { return 0 }
     if ground.at(at).is_lane() or plots.has(at) { 5 } else { none }
   })
@@ -98,7 +107,7 @@ fn flood(edit ground: Land, edit rng: Rng) {
 }
 
 fn lay_roads(edit ground: Land, edit rng: Rng) {
-  lay_road(edit ground, Spot { x: west_road, y: 6 }, Spot { x: west_road, y: 42 })
+  lay_road(edit ground, west_road_north, west_road_south)
   lay_road(edit ground, Spot { x: east_road, y: 4 }, Spot { x: east_road, y: 44 })
   lay_road(edit ground, Spot { x: east_road, y: middle_row }, Spot { x: 92, y: middle_row })
   for row in [10, middle_row, 38] {

@@ -1,9 +1,11 @@
 // Everything that goes on in the valley. It has no part on the GPU, so it outlasts losing that.
 import random { Rng }
 import ./history { History }
+import ./plan/choice
 import ./plan/planner { Chore, Planner }
 import ./river { River }
 import ./rules/house { Part }
+import ./rules/spot { Spot }
 import ./rules/town { Town }
 import ./surveyor
 import ./valley
@@ -20,12 +22,14 @@ const chores = [Chore.send, Chore.park, Chore.allot, Chore.reroute]
 const surveyor_pace = 8
 const surveyor_patience = 50
 
+// `chosen` has the houses whose lots the player chose.
 pub type World {
   pub readonly town: Town,
   pub readonly planner: Planner,
   pub readonly river: River,
   pub readonly history: History,
   pub readonly seconds: F64 = 0.0,
+  pub readonly chosen: Set<Int> = Set(),
   pub has_surveyor: Bool = true,
   surveyor_due: Int = surveyor_patience,
   chores_done: Size = 0,
@@ -57,6 +61,9 @@ pub fn World.advance(edit self, seconds: F64) {
   // These are the only ways to add a house, or to lose them all.
   claim Town.build never called and Town.new never called
 
+  // Only the player can take a lot from a house.
+  claim Town.choose never called and Town.release never called
+
   // So the surveyor has the same limits as the player.
   claim never uses Town.set_ground except [Work.carry_out, River.gnaw]
 
@@ -85,6 +92,30 @@ pub fn World.order(edit self, work: Work) -> Bool {
   if work.preview(@town).refusal is not none { return false }
   @surveyor_due = @town.now + surveyor_patience
   @carry_out(work)
+}
+
+// Gives a waiting house the staked lot that the player chose for it, or says why not.
+pub fn World.choose(edit self, id: Int, lot: Spot) -> choice.Refusal? {
+  require 0 <= id < @town.houses.size and @town.houses[id].is_waiting()
+  require @town.land.at(lot) == :new_lot
+
+  match choice.consider(@town, id, lot) {
+    :refused(refusal) => return refusal
+    :way(way) => if not @town.choose(id, way) { panic("the town refused the way to a chosen lot") }
+  }
+
+  @chosen.add(id)
+  @planner.notice_choice(@town, id)
+  none
+}
+
+// Frees a house's lot if it's only saved, and leaves the choice to the planner.
+pub fn World.release(edit self, id: Int) {
+  require 0 <= id < @town.houses.size
+
+  if not @town.release(id) { return }
+  _ = @chosen.swap_remove(id)
+  @planner.notice_choice(@town, id)
 }
 
 fn World.carry_out(edit self, work: Work) -> ignorable Bool {

@@ -1,7 +1,7 @@
 import ./rules/house { House }
 import ./rules/spot { Spot }
 
-// Whether a house can get to its lot, or to the west road if it has none, past every house but
+// Whether a house can get to its lot, or to the west road if it has no way, past every house but
 // those that are `gone`. This floods the lanes, and knows nothing of the routes that the town
 // keeps.
 fn can_get_out(place: Town, id: Int, gone: Set<Int>) -> Bool {
@@ -14,7 +14,7 @@ fn can_get_out(place: Town, id: Int, gone: Set<Int>) -> Bool {
   }
 
   while edge.pop() is some(at) {
-    if one.lot() is none and place.land.at(at) == :road and at.x <= valley.west_road { return true }
+    if one.way is none and place.land.at(at) == :road and at.x <= valley.west_road { return true }
     for next in at.beside() {
       if next == one.lot() { return true }
       if place.land.at(next).room >= one.width and not closed.has(next) {
@@ -27,11 +27,11 @@ fn can_get_out(place: Town, id: Int, gone: Set<Int>) -> Bool {
   false
 }
 
-// The waiting houses, of those that are parked or have lots, that couldn't get out in any order. A
+// The waiting houses, of those that are parked or have ways, that couldn't get out in any order. A
 // house on its old lot is in the way until it has been shown to get out itself.
 fn cut_off(place: Town) -> List<Int> {
   var left = planner.waiting_houses(place), gone = Set<Int>()
-  left.retain(id => place.houses[id].has_moved or place.houses[id].lot() is not none)
+  left.retain(id => place.houses[id].has_moved or place.houses[id].way is not none)
   loop {
     freed = left.filter(id => can_get_out(place, id, gone))
     if freed.is_empty() { return left }
@@ -54,11 +54,11 @@ fn open_to_east(place: Town, width: Int, past: [House]) -> Set<Spot> {
   open
 }
 
-// The houses with no lots yet that could get to the new ground, but for those that have moved.
+// The houses with no ways yet that could get to the new ground, but for those that have moved.
 fn shut_out(place: Town) -> List<House> {
   (moved, lotless) = (
     place.houses.filter(one => one.has_moved),
-    place.houses.filter(one => not one.has_moved and one.lot() is none),
+    place.houses.filter(one => not one.has_moved and one.way is none),
   )
 
   var found = List<House>()
@@ -74,13 +74,14 @@ fn shut_out(place: Town) -> List<House> {
   found
 }
 
-fn finish(edit played: World) {
+pub fn finish(edit played: World) {
   while not played.is_done() and played.seconds < 1200.0 {
     before = copy played.town.houses
     played.advance(30.0)
     expect played.town.houses.map(one => one.width) == before.map(one => one.width)
     for id, was in before {
       expect was.lot() is none or played.town.houses[id].lot() == was.lot()
+      expect was.way is none or played.town.houses[id].way is not none
       expect not was.is_home() or played.town.houses[id] == was
     }
 
@@ -276,4 +277,74 @@ test "the same things happen at the same times, however long the frames are" {
   for _ in 0..160 { smooth.advance(0.0625) }
   jerky.advance(10.0)
   expect smooth.town == jerky.town and smooth.history == jerky.history
+}
+
+const church = 0
+const hall = 1
+const school = 2
+
+// Town 1, with a street that stakes eight lots, in columns 69 and 71 of rows 15 to 21.
+fn with_short_street() -> World {
+  var played = World(1)
+  expect played.order(:street(Spot { x: 70, y: 24 }.line_to(Spot { x: 70, y: 14 })))
+  played
+}
+
+test "a lot is saved for the church, and goes to no other house or to a bay" {
+  set_time_limit(3m)
+  var played = with_short_street()
+  lot = Spot { x: 71, y: 15 }
+  expect played.choose(church, lot) is none and works.room(played.town.land) == 555
+  expect played.town.houses[church].way is none and played.town.houses[church].lot() == lot
+  expect Work.bay(lot).preview(played.town).refusal == :lot_taken
+  expect played.choose(school, lot) == :taken
+  finish(edit played)
+  expect played.town.houses[church].rest() == lot
+}
+
+test "one street can be filled with wide buildings, in either order" {
+  set_time_limit(3m)
+  var played = with_short_street()
+  wishes: List<(Int, Spot)> = [
+    (church, Spot { x: 71, y: 15 }),
+    (school, Spot { x: 71, y: 19 }),
+    (hall, Spot { x: 69, y: 21 }),
+  ]
+  expect played.town.houses[hall].lot() == Spot { x: 85, y: 15 }
+  for (id, lot) in if each(true, false) { wishes.reversed() } else { wishes } {
+    expect played.choose(id, lot) is none
+    if id == church {
+      before = copy played.town
+      expect played.choose(school, Spot { x: 69, y: 15 }) == :would_block and played.town == before
+    }
+  }
+
+  expect played.town.houses[hall].way is some(way) and way.last() == Spot { x: 69, y: 21 }
+  expect not played.town.is_given(Spot { x: 85, y: 15 })
+  finish(edit played)
+  for (id, lot) in wishes { expect played.town.houses[id].rest() == lot }
+}
+
+test "a lot beyond a tight corner can be chosen once that's widened" {
+  var played = World(1)
+  (bend, lot) = (Spot { x: 64, y: 16 }, Spot { x: 67, y: 15 })
+  line = Spot { x: 64, y: 24 }.line_to(bend) + bend.line_to(Spot { x: 68, y: 16 })[1..]
+  expect played.order(:street(line))
+  expect played.choose(church, lot) == :out_of_reach
+  expect played.order(:widening(bend)) and played.choose(church, lot) is none
+}
+
+test "choosing again frees the lot chosen before, and so does a release" {
+  var played = with_short_street()
+  (first, second) = (Spot { x: 71, y: 15 }, Spot { x: 69, y: 15 })
+  expect played.choose(church, first) is none and played.choose(church, second) is none
+  expect played.order(:bay(first))
+  played.release(church)
+  expect played.town.houses[church].lot() is none and played.chosen.size == 0
+  expect played.choose(school, second) is none
+
+  // A lot that has a route isn't released.
+  expect played.choose(hall, Spot { x: 69, y: 21 }) is none
+  played.release(hall)
+  expect played.town.houses[hall].lot() == Spot { x: 69, y: 21 } and played.chosen.has(hall)
 }

@@ -49,6 +49,21 @@ pub fn Planner.wanted_corners(self, place: Town) -> Set<Spot> {
   corners
 }
 
+// Catches up with a change that the player has made to a house's lot, even if time stands still.
+// The lot that it had is free, so a new round starts.
+pub fn Planner.notice_choice(edit self, place: Town, id: Int) {
+  (@turns, @lots) = (order.turns(place), [])
+  @review(place, id)
+}
+
+// Notes why a house can't be given a way now, but doesn't give it one.
+fn Planner.review(edit self, place: Town, id: Int) {
+  @notes[id].snag = none
+  if place.houses[id].way is none and allot.find_lot(place, id) is :snag(snag) {
+    @notes[id].snag = snag
+  }
+}
+
 pub type Chore = allot | reroute | send | park
 
 // Does a whole beat's chores at once, which suits a test that has no frames.

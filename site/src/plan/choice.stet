@@ -1,0 +1,58 @@
+// Finds a way to the lot that the player has chosen for a house, or says why there's none.
+import ../rules/land { Route }
+import ../rules/spot { Spot }
+import ../rules/town { Town }
+import ../valley
+import ./chart { Chart, Load }
+import ./order
+import ./search
+
+pub table Refusal | message: Str {
+  taken           | "That lot is taken."
+  out_of_reach    | "It couldn't get there."
+  would_block     | "It would block another house."
+}
+
+// The way is a whole route for a house that has one, and a way in for any other.
+pub type Verdict = way(Route) | refused(Refusal)
+
+// The houses that a way mustn't pass, or they'd wait in a circle: the lots of some, and the old
+// lots of others.
+data Shunned { arriving: Set<Int> = Set(), leaving: Set<Int> = Set() }
+
+pub fn consider(place: Town, id: Int, lot: Spot) -> Verdict {
+  require 0 <= id < place.houses.size and place.land.at(lot) == :new_lot
+
+  if place.is_given(lot) and place.houses[id].lot() != lot { return :refused(:taken) }
+  shunned = Shunned {
+    arriving: order.arriving_before(place, id, lot),
+    leaving: order.leaving_after(place, id),
+  }
+
+  if way_to(place, id, lot, shunned) is some(way) {
+    return if place.would_shut_in(id, lot) { :refused(:would_block) } else { :way(way) }
+  }
+
+  :refused(if way_to(place, id, lot, Shunned {}) is none { :out_of_reach } else { :would_block })
+}
+
+fn way_to(place: Town, id: Int, lot: Spot, shunned: Shunned) -> Route? {
+  (lots, load, has_way) = (Chart.of(place), Load.of(place, id), place.houses[id].way is not none)
+
+  // The whole west road is kept open for a house that has no way, so any part of it will do.
+  start = if has_way { place.houses[id].rest() } else { valley.town_gate }
+  paths = search.explore(start, at => {
+    if at == lot { return 0 }
+    if place.land.at(at).room < load.width { return none }
+    if lots.promised.pinching(at, load).any(other => shunned.arriving.has(other)) { return none }
+    for other in lots.standing.pinching(at, load) {
+      if place.houses[other].has_moved or shunned.leaving.has(other) { return none }
+      if has_way and not place.houses[other].is_leaving() { return none }
+    }
+
+    try lots.waiting_toll(place, at, load) + lots.delaying_toll(at, load)
+  })
+
+  route = try paths.route_to(lot)
+  if has_way { route } else { route[try route.find_last_where(valley.is_on_west_road)..] }
+}
