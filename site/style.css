@@ -25,9 +25,10 @@ footer.bar { bottom: 8px; right: 124px; align-items: end; justify-content: start
 
 .surveyor { padding-inline: 6px; }
 .tools { flex: none; gap: 2px; }
-.tools [aria-pressed="true"] { color: white; background: var(--primary); }
+.tools [aria-pressed="true"], .orders [aria-pressed="true"] { color: white; background: var(--primary); }
 .foreman p { margin: 0 8px; line-height: 1.25; }
 .foreman button { flex: none; }
+.orders { display: flex; flex: none; gap: 6px; align-items: center; margin-inline-start: auto; }
 .toasts { --toasts-inset: auto 1rem 4rem auto; }
 
 .help p { margin-block: 0.7em; }
@@ -43,7 +44,7 @@ footer.bar { bottom: 8px; right: 124px; align-items: end; justify-content: start
 .no-gpu { position: fixed; top: 45%; left: 50%; translate: -50%; padding: 1rem; }
 
 @media (max-width: 980px) {
-  .bar { flex-wrap: wrap; }
+  .bar, .foreman { flex-wrap: wrap; }
   .progress { flex: 1 1 auto; flex-wrap: wrap; gap: 0 16px; padding-bottom: 8px; }
   .progress ul { gap: 8px; font-size: 12px; }
 }
@@ -52,6 +53,7 @@ footer.bar { bottom: 8px; right: 124px; align-items: end; justify-content: start
   footer.bar { right: 8px; flex-wrap: wrap-reverse; }
   .foreman { flex: 1 1 100%; }
   .foreman p { flex: 1; }
+  .foreman:has(.orders) p { flex-basis: 100%; }
   .tools { gap: 0; padding: 3px; }
   .tools button { flex-direction: column; gap: 0; height: auto; padding: 3px 6px; font-size: 11px; }
 }

@@ -68,6 +68,8 @@ fn overlay() -> List<Mark> {
   var shown = marks.for_needs(game.valley)
   if game.valley.is_done() { shown.append(fireworks.sparks(game.valley.seconds)) }
   if game.selected is some(id) { shown.append(marks.for_house(game.valley, id)) }
+  shown.append(marks.for_wishes(game.valley))
+  if hand.prospect is some((lot, verdict)) { shown.append(marks.for_choice(lot, verdict)) }
   if hand.draft() is some(work) { shown.append(marks.for_work(work, game.valley.town)) }
   if hand.shown_cursor() is some(at) { shown.push(marks.for_cursor(at)) }
   shown
@@ -76,7 +78,7 @@ fn overlay() -> List<Mark> {
 view Page() {
   <main class="light" on.keydown={help.press(event)}>
     <canvas
-      class.looking={hand.tool == :look}
+      class.looking={hand.tool == :look and not game.is_choosing}
       role="img"
       aria-label="A valley, with an old town by the river in the west and new ground in the east."
       on.mount={@screen = element}

@@ -5,6 +5,7 @@ import extra/gestures { Motion }
 import widgets/toasts
 import ./camera { Camera }
 import ./motion
+import ./rules/spot { Spot }
 import ./tally { Tally }
 import ./works { Work }
 import ./world { World }
@@ -23,19 +24,23 @@ pub var eye = Camera()
 pub var pace = Pace.steady
 pub var selected: Int? = none
 pub var is_following = false
+
+// Whether the next tap is to pick a lot for the selected house.
+pub var is_choosing = false
 pub live counts = Tally.of(@valley.town)
 
-var has_built = false
+var has_played = false
 
 // A town isn't saved, so leaving the page loses it.
 task guard_works {
-  run while @has_built and not @valley.is_done()
+  run while @has_played and not @valley.is_done()
 
   await router.ask_before_leaving("Leave this town? It isn't saved.")
 }
 
 pub fn advance(seconds: F64) {
   @valley.advance(seconds * @pace.rate)
+  if not can_choose() { @is_choosing = false }
   if @is_following and @selected is some(id) {
     @eye.drift_to(motion.center_of(@valley, @valley.town.houses[id]), seconds)
   }
@@ -68,10 +73,30 @@ pub fn order(work: Work) {
     toasts.show("No house can get there until it's joined to a road.", kind: :warning)
   }
 
-  if @valley.order(work) { @has_built = true }
+  if @valley.order(work) { @has_played = true }
 }
 
-pub fn select(id: Int?) { (@selected, @is_following) = (id, false) }
+pub fn select(id: Int?) { (@selected, @is_following, @is_choosing) = (id, false, false) }
+
+pub fn can_choose() -> Bool { @selected is some(id) and @valley.town.houses[id].is_waiting() }
+
+pub fn start_choosing() { @is_choosing = can_choose() }
+
+pub fn stop_choosing() { @is_choosing = false }
+
+// After a refusal, the player may try another lot.
+pub fn choose_lot(lot: Spot) {
+  id = @selected else return
+  if @valley.choose(id, lot) is some(refusal) {
+    toasts.show(refusal.message, kind: :warning)
+  } else {
+    (@is_choosing, @has_played) = (false, true)
+  }
+}
+
+pub fn release_lot() {
+  if @selected is some(id) { @valley.release(id) }
+}
 
 pub fn follow_selected() {
   @is_following = true
@@ -83,6 +108,6 @@ pub fn next_town() {
   has_surveyor = @valley.has_surveyor
   @valley = World(@town_number)
   @valley.has_surveyor = has_surveyor
-  (@pace, @has_built) = (:steady, false)
+  (@pace, @has_played) = (:steady, false)
   select(none)
 }

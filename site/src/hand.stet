@@ -4,6 +4,7 @@ import extra/gestures
 import ./camera { meters }
 import ./game
 import ./motion
+import ./plan/choice { Verdict }
 import ./rules/spot { Spot }
 import ./tools { Tool }
 import ./works { Work }
@@ -24,10 +25,29 @@ const corner_reach = 4.5
 pub fn choose(chosen: Tool) {
   @tool = chosen
   @anchor = none
+  game.stop_choosing()
+}
+
+pub fn start_choosing() {
+  game.start_choosing()
+  if game.is_choosing { @anchor = none }
+}
+
+// The tool is put aside while a lot is being chosen, so that a drag pans the map.
+fn draws_lines() -> Bool { @tool.draws_lines and not game.is_choosing }
+
+// The lot that a tap would choose, and what would come of that.
+pub live prospect = prospect_at(@hover)
+
+fn prospect_at(place: Vec2?) -> (Spot, Verdict)? {
+  if not game.is_choosing { return none }
+  lot = try tools.lot_at(game.valley.town.land, try place)
+  (lot, choice.consider(game.valley.town, try game.selected, lot))
 }
 
 // The work that letting go, or tapping, would order.
 pub fn draft() -> Work? {
+  if game.is_choosing { return none }
   (at, map) = (try @hover, game.valley.town.land)
   if @tool.work(map, @anchor else at, at) is some(work) { return work }
   if tools.tight_corner_near(map, at, corner_reach) is some(corner) { return :widening(corner) }
@@ -44,7 +64,7 @@ pub fn press(event: PointerEvent) {
   @hover = game.eye.place_at(event.x, event.y)
 
   // A second finger turns the line into a pinch.
-  @anchor = if @tool.draws_lines and @pointers.count() == 1 { @hover } else { none }
+  @anchor = if draws_lines() and @pointers.count() == 1 { @hover } else { none }
 }
 
 pub fn move(event: PointerEvent) {
@@ -67,9 +87,15 @@ pub fn lift(event: PointerEvent) {
   drop()
 }
 
-// Orders the work in hand, or if there's none, selects the house at this place.
+// Chooses a lot, or orders the work in hand, or if there's none, selects the house at this place.
 fn use_tool(place: Vec2) {
-  if draft() is some(work) {
+  if game.is_choosing {
+    if tools.lot_at(game.valley.town.land, place) is some(lot) {
+      game.choose_lot(lot)
+    } else {
+      game.stop_choosing()
+    }
+  } else if draft() is some(work) {
     game.order(work)
   } else {
     game.select(motion.house_at(game.valley, place))
@@ -98,7 +124,7 @@ pub fn move_cursor(east: Int, south: Int) -> ignorable Vec2 {
 // Taps at the cursor. A tool that draws lines takes one of these at each end.
 pub fn tap_cursor() {
   place = move_cursor(0, 0)
-  if @tool.draws_lines and @anchor is none {
+  if draws_lines() and @anchor is none {
     @anchor = place
   } else {
     use_tool(place)

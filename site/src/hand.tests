@@ -2,7 +2,7 @@ import test_tabs { BrowserTab, css, open_tab, wait }
 import ./rules/spot { Spot }
 import ./viewer {
   any_east_of, color_near, is_gray, is_green, is_sandy, is_white, open_valley, point_at, redraw,
-  tap,
+  steer, tap,
 }
 import ./world { World }
 
@@ -235,17 +235,6 @@ test "an arrow key takes the camera off the house that it's following, and zoomi
   expect tab.is_disabled("Follow")
   tab.press("right")
   expect not tab.is_disabled("Follow")
-}
-
-// Moves the keyboard's cursor by whole spots. It starts at (45, 25), in the middle of the window.
-fn steer(tab: BrowserTab, east: Int, south: Int) {
-  for _ in 0..east.abs() {
-    tab.press(if east > 0 { "d" } else { "a" })
-  }
-
-  for _ in 0..south.abs() {
-    tab.press(if south > 0 { "s" } else { "w" })
-  }
 }
 
 test "a street can be laid with the keyboard alone" {

@@ -8,7 +8,7 @@ import ./hand
 import ./tools { Tool }
 import ./valley { Kind }
 
-type Action = choose(Tool) | steer(Int, Int) | tap | pause | hurry | back_out | explain
+type Action = choose(Tool) | steer(Int, Int) | tap | choose_lot | release | pause | hurry | back_out | explain
 
 const commands: List<Command<Action>> = [
   Command { id: :choose(:look), label: "Look", keys: "1" },
@@ -21,9 +21,11 @@ const commands: List<Command<Action>> = [
   Command { id: :steer(0, 1), label: "Cursor south", keys: "s" },
   Command { id: :steer(1, 0), label: "Cursor east", keys: "d" },
   Command { id: :tap, label: "Tap there, or start or end a line", keys: "e" },
+  Command { id: :choose_lot, label: "Choose a lot for the house", keys: "c" },
+  Command { id: :release, label: "Release its saved lot", keys: "r" },
   Command { id: :pause, label: "Pause or play", keys: "p" },
   Command { id: :hurry, label: "Hurry or slow down", keys: "h" },
-  Command { id: :back_out, label: "Drop the line or the house", keys: "escape" },
+  Command { id: :back_out, label: "Drop the line, the choosing or the house", keys: "escape" },
   Command { id: :explain, label: "How to play", keys: "?" },
 ]
 
@@ -48,12 +50,14 @@ fn perform(wanted: Action) {
     :choose(tool) => hand.choose(tool)
     :steer(east, south) => hand.move_cursor(east, south)
     :tap => hand.tap_cursor()
+    :choose_lot => hand.start_choosing()
+    :release => game.release_lot()
     :pause => game.set_pace(if game.pace == :paused { :steady } else { :paused })
     :hurry => game.set_pace(if game.pace == :hurried { :steady } else { :hurried })
     :explain => @is_open = true
     :back_out => {
       hand.drop()
-      game.select(none)
+      if game.is_choosing { game.stop_choosing() } else { game.select(none) }
     }
   }
 }
@@ -91,6 +95,11 @@ view Rules() {
     "to widen it. A parking bay takes a house that's in the way but can't go home yet. It goes in "
     "a field or on a free lot. Set it back from the road, or wide houses couldn't pass. No lots are "
     "staked beside a road, which leaves room for even the church."
+  </p>
+  <p>
+    "To say where a house goes, tap it, press " <b>"Choose lot"</b> " and tap a staked lot, which "
+    "gets a pin. If the house has no route yet, the lot is saved and a way in is kept for it. "
+    <b>"Release"</b> " frees a saved lot."
   </p>
   <p>
     "Leave it alone and the surveyor takes over. Switch the surveyor off to do it all yourself."

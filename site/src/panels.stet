@@ -82,18 +82,7 @@ pub view SurveyorSwitch() {
 pub view Foreman() {
   <section class="panel foreman" aria-label="Foreman">
     if game.selected is some(id) {
-      <p>
-        <b>
-          "{foreman.name_of(game.valley.town, id)}, {game.valley.town.houses[id].width} m wide. "
-        </b>
-        {foreman.status_of(game.valley.town, game.valley.planner, id)}
-      </p>
-      <button class="small" disabled={game.is_following} on.click={game.follow_selected()}>
-        "Follow"
-      </button>
-      <button class="ghost icon" aria-label="Close" on.click={game.select(none)}>
-        <Icon name={icons.x}/>
-      </button>
+      <Selected id={id}/>
     } else if game.valley.history.finished is some(seconds) {
       <p><b>{foreman.farewell(game.valley.town, seconds)}</b></p>
       <button class="primary" on.click={game.next_town()}>"Move another town"</button>
@@ -101,6 +90,39 @@ pub view Foreman() {
       <p>{foreman.advice(game.valley.town, game.valley.planner)}</p>
     }
   </section>
+}
+
+view Selected(id: Int) {
+  live one = game.valley.town.houses[id]
+
+  <p>
+    <b>"{foreman.name_of(game.valley.town, id)}, {@one.width} m wide. "</b>
+    if game.is_choosing {
+      match hand.prospect {
+        none => "Tap a staked lot for it."
+        some((_, :way(_))) => "It can have this lot."
+        some((_, :refused(refusal))) => "{refusal.message}"
+      }
+    } else {
+      {foreman.status_of(game.valley.town, game.valley.planner, id)}
+    }
+  </p>
+  <div class="orders">
+    if @one.way_in is not none {
+      <button class="small" on.click={game.release_lot()}>"Release"</button>
+    }
+    if @one.is_waiting() {
+      <button class="small" aria-pressed={game.is_choosing} on.click={hand.start_choosing()}>
+        "Choose lot"
+      </button>
+    }
+    <button class="small" disabled={game.is_following} on.click={game.follow_selected()}>
+      "Follow"
+    </button>
+    <button class="ghost icon" aria-label="Close" on.click={game.select(none)}>
+      <Icon name={icons.x}/>
+    </button>
+  </div>
 }
 
 pub view Restart() {

@@ -41,6 +41,17 @@ pub fn tap(tab: BrowserTab, at: Spot) {
   tab.pointer_up()
 }
 
+// Moves the keyboard's cursor by whole spots. It starts at (45, 25), in the middle of the window.
+pub fn steer(tab: BrowserTab, east: Int, south: Int) {
+  for _ in 0..east.abs() {
+    tab.press(if east > 0 { "d" } else { "a" })
+  }
+
+  for _ in 0..south.abs() {
+    tab.press(if south > 0 { "s" } else { "w" })
+  }
+}
+
 // Whether some pixel passes a test, along a short line that runs east from a spot.
 pub fn any_east_of(
   tab: BrowserTab,

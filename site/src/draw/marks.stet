@@ -1,6 +1,7 @@
 // What's drawn over the valley for the player: the work in hand, and what needs attention.
-import shading { Quad, Rgb, Rgba, Vec2, sin, srgb }
+import shading { Quad, Rgb, Rgba, Vec2, sin, srgb, vec2 }
 import ../camera { meters }
+import ../plan/choice { Verdict }
 import ../plan/planner { waiting_houses }
 import ../rules/spot { Spot }
 import ../rules/town { Town }
@@ -16,7 +17,7 @@ const red = srgb(0xff4d5e)
 const pink = srgb(0xff3fa4)
 const ink = srgb(0x1c2430)
 
-pub type Shape = line | frame | beacon
+pub type Shape = line | frame | beacon | pin
 
 // A line runs from `at` to `end`. The other shapes are around `at`.
 pub data Mark { shape: Shape, at: Vec2, end: Vec2, size: F32, color: Rgb }
@@ -32,6 +33,7 @@ pub Mark is Painted {
       :line => stroke(at, @end - @at, @size)
       :frame => outline(round_box(at, @size, @size, 1.5), thickness)
       :beacon => outline(disc(at, @size + sin(look.time * 4) * 0.7), thickness)
+      :pin => pin_edge(at, @size)
     }
 
     var coat = Paint(look)
@@ -39,6 +41,13 @@ pub Mark is Painted {
     coat.fill(edge, @color)
     coat.color
   }
+}
+
+// A ring on a spike, whose point is at the origin.
+fn pin_edge(at: Vec2, size: F32) -> F32 {
+  head = at + vec2(0, size * 0.7)
+  spike = max(at.x.abs() * 0.86 + at.y * 0.5, size * 0.17 - head.y)
+  max(min(disc(head, size * 0.35), spike), -disc(head, size * 0.13))
 }
 
 fn around(shape: Shape, at: Vec2, size: F32, color: Rgb) -> Mark {
@@ -76,6 +85,25 @@ pub fn for_work(work: Work, place: Town) -> List<Mark> {
   marks
 }
 
+// The lot that a tap would choose is framed in white, with the way there, or in red if it's refused.
+pub fn for_choice(lot: Spot, verdict: Verdict) -> List<Mark> {
+  :way(way) = verdict else return [around(:frame, meters(lot), 5.6, red)]
+  along(way, 0.6, white) + [around(:frame, meters(lot), 5.6, white)]
+}
+
+// A pin on each lot that the player chose, until its house is home.
+pub fn for_wishes(valley: World) -> List<Mark> {
+  var marks = List<Mark>()
+  for id in valley.chosen {
+    one = valley.town.houses[id]
+    if one.lot() is some(lot) and not one.is_home() {
+      marks.push(around(:pin, meters(lot) + vec2(0, 2), 10, pink))
+    }
+  }
+
+  marks
+}
+
 pub fn for_cursor(at: Vec2) -> Mark { around(:frame, at, 3.5, white) }
 
 // Rings round each corner that should be widened, and each house that needs a bay or a lane.
@@ -95,7 +123,7 @@ pub fn for_needs(valley: World) -> List<Mark> {
   marks
 }
 
-// A house's route and lot, with frames round the houses that it's waiting for.
+// A house's route or way in, and its lot, with frames round the houses that it's waiting for.
 pub fn for_house(valley: World, id: Int) -> List<Mark> {
   (one, turn) = (valley.town.houses[id], valley.planner.turns[id])
   var marks = List<Mark>()
@@ -104,7 +132,7 @@ pub fn for_house(valley: World, id: Int) -> List<Mark> {
     marks.append(along(trip.route[passed..], 0.6, pink))
   }
 
-  if one.way is some(way) { marks.append(along(way, 0.6, pink)) }
+  if one.approach() is some(way) { marks.append(along(way, 0.6, pink)) }
   if one.lot() is some(lot) { marks.push(around(:frame, meters(lot), 5.6, pink)) }
   for other in turn.behind + turn.after { marks.push(framed(valley, other, amber)) }
   match valley.planner.snag(id) {
@@ -119,5 +147,5 @@ pub fn for_house(valley: World, id: Int) -> List<Mark> {
 
 fn framed(valley: World, id: Int, color: Rgb) -> Mark {
   figure = cast.figure(valley, id)
-  around(:frame, figure.at - shading.vec2(0, 0.6), figure.half + 2, color)
+  around(:frame, figure.at - vec2(0, 0.6), figure.half + 2, color)
 }
