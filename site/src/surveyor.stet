@@ -24,7 +24,7 @@ pub fn propose(place: Town, boss: Planner, edit rng: Rng) -> Work? {
   if is_short_of_lots(place) and new_street(place, edit rng) is some(work) { return work }
 
   waiting = waiting_houses(place)
-  rolling = place.houses.count(one => one.trailer() is not none)
+  rolling = haul.trailers_out(place)
   var ideas = List<Work?>()
   for corner in boss.wanted_corners(place) { ideas.push(Work.widening(corner)) }
   bayless = waiting.filter(id => boss.wants_bay(place, id))

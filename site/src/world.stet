@@ -91,7 +91,9 @@ pub fn World.order(edit self, work: Work) -> Bool {
 
   if work.preview(@town).refusal is not none { return false }
   @surveyor_due = @town.now + surveyor_patience
-  @carry_out(work)
+  is_done = @carry_out(work)
+  @planner.review(@town, copy @planner.flagged)
+  is_done
 }
 
 // Gives a waiting house the staked lot that the player chose for it, or says why not.
@@ -118,8 +120,17 @@ pub fn World.release(edit self, id: Int) {
   @planner.notice_choice(@town, id)
 }
 
+// Switches Send first on or off for a house.
+pub fn World.set_flag(edit self, id: Int, is_on: Bool) {
+  require 0 <= id < @town.houses.size
+  claim identical(self, World { ..old self, planner: @planner })
+
+  @planner.set_flag(@town, id, is_on)
+}
+
 fn World.carry_out(edit self, work: Work) -> ignorable Bool {
   @history.record(:digging, work.preview(@town).changes.keys(), @seconds)
+  @planner.notice_work()
   work.carry_out(edit @town)
 }
 

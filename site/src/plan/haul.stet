@@ -34,7 +34,7 @@ pub fn park(edit place: Town, id: Int) -> Parking {
     if is_open { 0 } else { none }
   })
 
-  is_quiet = place.houses.count(one => one.trailer() is not none) < quiet_traffic
+  is_quiet = trailers_out(place) < quiet_traffic
   allowances: List<Int> = if is_quiet { [0, most_detours] } else { [0] }
   for allowance in allowances {
     for bay in paths.reached.filter(at => place.land.at(at) == :parking) {
@@ -105,6 +105,8 @@ fn send(edit place: Town, id: Int, route: Route, onward: Route) -> Bool {
 
   false
 }
+
+pub fn trailers_out(place: Town) -> Int { place.houses.count(one => one.trailer() is not none) }
 
 pub fn free_trailer(place: Town) -> Trailer? {
   busy = place.houses.filter_map(one => one.trailer())

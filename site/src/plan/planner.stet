@@ -1,10 +1,10 @@
 // Looks for an order in which to move the houses. It does a little at each beat, so that it keeps
 // up with the player's works and never holds up a frame for long.
 import ../river
-import ../rules/house { House }
+import ../rules/house { House, trailer_count }
 import ../rules/town { Town }
 import ./allot { Snag }
-import ./haul
+import ./haul { Parking }
 import ./order { Turn }
 import ../rules/spot { Spot }
 
@@ -13,20 +13,24 @@ const reroutes_per_beat = 2
 const sendings_per_beat = 8
 
 // What the planner remembers about a house. The numbers are the beats at which it last tried to
-// find the house a better way, to send it home, and to park it.
+// find the house a better way, to send it home, and to park it. `is_tried` is whether it has been
+// offered a lot since anything last changed that might get it one.
 data Note {
   snag: Snag? = none,
-  lacks_bay: Bool = false,
+  is_tried: Bool = false,
+  parking: Parking? = none,
   rerouted: Int = -1,
   offered: Int = 0,
   parked: Int = -1,
 }
 
 // `queue` has the houses that are still to be offered a lot in this round, and `stack` has those
-// that come before any of them. In both, the next one is last.
+// that come before any of them. In both, the next one is last. `flagged` has the houses to send
+// first, in the order that the player flagged them.
 pub type Planner {
   notes: List<Note>,
   pub readonly turns: List<Turn>,
+  pub readonly flagged: List<Int> = [],
   queue: List<Int> = [],
   stack: List<Int> = [],
   lots: List<Spot> = [],
@@ -53,15 +57,54 @@ pub fn Planner.wanted_corners(self, place: Town) -> Set<Spot> {
 // The lot that it had is free, so a new round starts.
 pub fn Planner.notice_choice(edit self, place: Town, id: Int) {
   (@turns, @lots) = (order.turns(place), [])
-  @review(place, id)
+  @review(place, @flagged + [id])
 }
 
-// Notes why a house can't be given a way now, but doesn't give it one.
-fn Planner.review(edit self, place: Town, id: Int) {
-  @notes[id].snag = none
-  if place.houses[id].way is none and allot.find_lot(place, id) is :snag(snag) {
-    @notes[id].snag = snag
+// Gives the favored houses another try at the lots, before any others.
+pub fn Planner.notice_work(edit self) {
+  for edit note in @notes { note.is_tried = false }
+}
+
+pub fn Planner.set_flag(edit self, place: Town, id: Int, is_on: Bool) {
+  if not is_on { @flagged.retain(other => other != id) }
+  if not is_on or @flagged.has(id) or place.houses[id].is_home() { return }
+  @flagged.push(id)
+  @review(place, [id])
+}
+
+// Notes why these houses, and all that they wait for, can't be given ways now. It gives out none.
+pub fn Planner.review(edit self, place: Town, ids: [Int]) {
+  var seen = Set<Int>()
+  while @with_awaited(ids).first_where(id => place.houses[id].way is none and not seen.has(id))
+      is some(id) {
+    seen.add(id)
+    @notes[id].snag = if allot.find_lot(place, id) is :snag(snag) { snag } else { none }
+    @notes[id].is_tried = false
   }
+}
+
+// The houses that get first pick of lots, bays and trailers, in the order that they get it.
+pub fn Planner.favored(self) -> List<Int> { @with_awaited(@flagged) }
+
+// Each of these houses in turn, and then those that it's waiting for, directly or through others.
+pub fn Planner.with_awaited(self, ids: [Int]) -> List<Int> {
+  var found = List<Int>(), seen = Set<Int>()
+  for first in ids {
+    var edge: List<Int> = [first]
+    while edge.pop() is some(id) {
+      if seen.has(id) { continue }
+      seen.add(id)
+      found.push(id)
+      edge.extend(@turns[id].after + @in_way_of(id))
+    }
+  }
+
+  found
+}
+
+// The houses that have to leave before this one can.
+pub fn Planner.in_way_of(self, id: Int) -> List<Int> {
+  if @snag(id) is some(:behind(other)) { [other] } else { @turns[id].behind }
 }
 
 pub type Chore = allot | reroute | send | park
@@ -98,6 +141,7 @@ fn Planner.notice_new_lots(edit self, place: Town) {
   lots = place.land.spots_of(:new_lot)
   if lots == @lots { return }
   (@lots, @queue, @stack) = (lots, [], [])
+  @notice_work()
   for edit note in @notes {
     if note.snag == :no_lot { note.snag = none }
   }
@@ -109,10 +153,15 @@ fn Planner.allot_next(edit self, edit place: Town) {
     @queue = lotless.sorted_by(id => urgency(place.houses[id]))
   }
 
-  id = @stack.pop() else @queue.pop() else return
+  favorite = @favored().first_where(id => place.houses[id].way is none and not @notes[id].is_tried)
+  id = favorite else @stack.pop() else @queue.pop() else return
   if place.houses[id].way is not none { return }
+  @notes[id].is_tried = true
   match allot.find_lot(place, id) {
-    :way(way) => if place.keep_way(id, way) { @notes[id].snag = none }
+    :way(way) => if place.keep_way(id, way) {
+      @notes[id].snag = none
+      @notice_gone(id)
+    }
     :snag(snag) => {
       @notes[id].snag = snag
 
@@ -125,6 +174,13 @@ fn Planner.allot_next(edit self, edit place: Town) {
   }
 }
 
+// This house no longer boxes any in.
+fn Planner.notice_gone(edit self, id: Int) {
+  for edit note in @notes {
+    if note.snag == :behind(id) { note.is_tried = false }
+  }
+}
+
 fn Planner.reroute_some(edit self, edit place: Town) {
   blocked = waiting_houses(place).filter(id => not @turns[id].behind.is_empty())
   for id in first_few(blocked.sorted_by(id => @notes[id].rerouted), reroutes_per_beat) {
@@ -133,18 +189,34 @@ fn Planner.reroute_some(edit self, edit place: Town) {
   }
 }
 
-// Houses take turns, but those that free the most others get more of them.
+// After the favored ones, houses take turns, but those that free the most others get more of them.
 fn Planner.send_some(edit self, edit place: Town) {
   @turns = order.turns(place)
-  ready =
-    waiting_houses(place).filter(id => place.houses[id].way is not none and @turns[id].has_come())
-  for id in first_few(
-    ready.sorted_by(id => @notes[id].offered - @turns[id].weight / 8),
-    sendings_per_beat,
-  ) {
+  @flagged.retain(id => not place.houses[id].is_home())
+  favored = @favored()
+  ready = waiting_houses(place).filter(id => @is_ready(place, id))
+  in_turn =
+    ready.sorted_by(id => (ahead_of(favored, id).size, @notes[id].offered - @turns[id].weight / 8))
+  for id in first_few(in_turn, sendings_per_beat) {
+    if @need_every_trailer(place, ahead_of(favored, id)) { return }
     @notes[id].offered = place.now
     haul.send_home(edit place, id)
   }
+}
+
+fn Planner.is_ready(self, place: Town, id: Int) -> Bool {
+  place.houses[id].is_waiting() and place.houses[id].way is not none and @turns[id].has_come()
+}
+
+// The favored houses that get their pick before this one.
+fn ahead_of(favored: [Int], id: Int) -> [Int] { favored[..favored.find(id) else favored.size] }
+
+// A trailer is kept for each of these houses that lacks only that, or a gap in the traffic.
+fn Planner.need_every_trailer(self, place: Town, ids: [Int]) -> Bool {
+  kept = ids.count(
+    id => @is_ready(place, id) or (@notes[id].parking == :busy and @should_park(place, id))
+  )
+  kept > 0 and haul.trailers_out(place) + kept >= trailer_count
 }
 
 // A house is parked if it can't go home yet, and is in another's way or at the river's edge.
@@ -156,14 +228,27 @@ fn Planner.should_park(self, place: Town, id: Int) -> Bool {
 }
 
 pub fn Planner.wants_bay(self, place: Town, id: Int) -> Bool {
-  @notes[id].lacks_bay and @should_park(place, id)
+  @notes[id].parking == :no_bay and @should_park(place, id)
 }
 
 fn Planner.park_one(edit self, edit place: Town) {
   wanting = waiting_houses(place).filter(id => @should_park(place, id))
   next = wanting.min_by(id => @notes[id].parked) else return
   @notes[next].parked = place.now
-  @notes[next].lacks_bay = haul.park(edit place, next) == :no_bay
+  favored = @favored()
+  for id in ahead_of(favored, next).filter(id => wanting.has(id)) + [next] {
+    if @need_every_trailer(place, ahead_of(favored, id)) { return }
+    outcome = haul.park(edit place, id)
+    @notes[id].parking = outcome
+    if outcome == :sent {
+      @notes[id].is_tried = false
+      @notice_gone(id)
+      return
+    }
+
+    // No later house takes the bay while this one waits for the traffic.
+    if outcome == :busy and haul.trailers_out(place) > 0 { return }
+  }
 }
 
 fn first_few(ids: [Int], count: Int) -> List<Int> { ids[..min(count, ids.size)] }

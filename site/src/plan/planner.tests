@@ -174,3 +174,82 @@ test "a bay that would cut off a way in isn't used" {
   if not is_saved { expect place.release(0) }
   expect haul.park(edit place, 1) == if is_saved { haul.Parking.no_bay } else { :sent }
 }
+
+// Houses of 5 m along a lane, with as many lots beyond them.
+fn row_of(houses: Int, lots: Int) -> Town {
+  town_of(["", " 5".repeat(houses) + " o".repeat(lots), " " + "=".repeat(2 * (houses + lots))])
+}
+
+fn flag(place: Town, ids: [Int]) -> Planner {
+  var boss = Planner(place)
+  for id in ids { boss.set_flag(place, id, true) }
+  boss
+}
+
+test "flagged houses get first pick of the lots, in the order that they were flagged" {
+  var place = row_of(9, 2), boss = flag(place, [7, 8, 5, 6])
+  boss.set_flag(place, 7, true)
+  is_lowered = each(false, true)
+  if is_lowered { boss.set_flag(place, 8, false) }
+  expect run(edit place, edit boss).sorted() == if is_lowered { [5, 7] } else { [7, 8] }
+
+  // A flag comes down when its house is home, and can't go up again.
+  boss.set_flag(place, 7, true)
+  expect not boss.flagged.has(7) and boss.flagged.has(6)
+}
+
+test "so do the houses that a flagged one is waiting for, directly or through others" {
+  var place = town_of([
+    "", " 5 5 5 5 5 5 5 5       o o o", " ===================-+-+-+-+", "                  |",
+    "                  +", "             8 8 8|", "             -+-+-+",
+  ])
+  var boss = flag(place, [8])
+  expect boss.favored() == [8, 10]
+  expect run(edit place, edit boss) == [10, 9, 8]
+}
+
+test "a flag takes no lot from anyone" {
+  var place = row_of(2, 1), boss = Planner(place)
+  boss.do_chore(edit place, :allot)
+  boss.set_flag(place, 1, true)
+  expect run(edit place, edit boss) == [0]
+}
+
+test "a flagged house gets first pick of the bays" {
+  var place = town_of(["", " ~ 5     P", "   ========", " ~ 5"])
+  flagged = each(0, 1)
+  var boss = flag(place, [flagged])
+  _ = run(edit place, edit boss)
+  expect place.houses[flagged].has_moved and boss.wants_bay(place, 1 - flagged)
+}
+
+// Each house has a lane and a lot to itself, and there are more houses than trailers. The last is
+// on the brink, and if it's `lotless`, it has a bay in place of a lot.
+fn own_lanes(is_lotless: Bool) -> Town {
+  var lines = List<Text>()
+  for _ in 0..6 {
+    lines.extend(["", " 5     o  ".repeat(9), " =======  ".repeat(9), ""])
+  }
+
+  lines.extend(["", " ~ 5   {if is_lotless { "P" } else { "o" }}", "   ====="])
+  var place = town_of(lines.map(line => line[..]))
+  for id in 0..if is_lotless { 54 } else { 55 } {
+    :way(way) = allot.find_lot(place, id) else panic("no lot")
+    expect place.keep_way(id, way)
+  }
+
+  place
+}
+
+test "a flagged house gets the next trailer, to go home or to a bay" {
+  var place = own_lanes(each(false, true)), boss = Planner(place)
+  for _ in 0..5 { boss.do_chore(edit place, :send) }
+  expect haul.free_trailer(place) is none and not place.houses[54].has_moved
+  boss.set_flag(place, 54, true)
+  while place.houses.count(one => one.has_moved) == 40 {
+    boss.work(edit place)
+    place.tick()
+  }
+
+  expect place.houses[54].has_moved
+}
