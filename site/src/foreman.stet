@@ -1,4 +1,5 @@
 // Puts the plan into words: what a house is waiting for, and what the player could do next.
+import ./plan/needs { Need }
 import ./plan/planner { Planner, waiting_houses }
 import ./rules/town { Town }
 import ./valley { Kind, landmarks }
@@ -60,8 +61,19 @@ fn why_no_way(place: Town, boss: Planner, id: Int) -> Text {
 
 fn houses(count: Int) -> Text { count.with_noun("house", "houses") }
 
+table request_for(need: Need) -> Str {
+  :corner(_) => "Tap the double yellow ring to widen a tight corner."
+  :bay(_)    => "Add parking in the fields for the house with the double blue ring."
+  :lane(_)   => "Drag a new street to the house with the double red ring."
+  :lot(_)    => "Drag a street out from a road in the east."
+}
+
 // The most useful thing to do now.
 pub fn advice(place: Town, boss: Planner) -> Text {
+  for need, flagged in needs.of_flagged(place, boss) {
+    return "{name_of(place, flagged)} is held up. {request_for(need)}"
+  }
+
   waiting = waiting_houses(place)
   marooned = waiting.count(id => boss.snag(id) == :no_lane)
   corners = boss.wanted_corners(place).size

@@ -50,3 +50,17 @@ test "the foreman says that a lot is saved, and then what its house is waiting f
   expect status_of(place, boss, 0)
     == "A lot is saved for it. It's too wide for a corner on its way."
 }
+
+test "the foreman asks first for what would help a flagged house, and names it" {
+  var place = town_of(["", " 8   o", " =x===", "", "", " 5", " -"]), boss = Planner(place)
+  boss.work(edit place)
+  usual = "Drag a new street to the red rings: no lane left for 1 house."
+  expect advice(place, boss) == usual
+  boss.set_flag(place, 0, true)
+  expect advice(place, boss)
+    == "The church is held up. Tap the double yellow ring to widen a tight corner."
+  expect place.set_ground(Spot { x: 2, y: 2 }, :wide_corner) and advice(place, boss) == usual
+  boss.set_flag(place, 1, true)
+  expect advice(place, boss)
+    == "The town hall is held up. Drag a new street to the house with the double red ring."
+}

@@ -76,9 +76,13 @@ pub fn order(work: Work) {
   if @valley.order(work) { @has_played = true }
 }
 
-pub fn select(id: Int?) { (@selected, @is_following, @is_choosing) = (id, false, false) }
+pub fn select(id: Int?) {
+  (@selected, @is_following, @is_choosing) = (id, false, false)
+}
 
-pub fn can_choose() -> Bool { @selected is some(id) and @valley.town.houses[id].is_waiting() }
+pub fn can_choose() -> Bool {
+  @selected is some(id) and @valley.town.houses[id].is_waiting()
+}
 
 pub fn start_choosing() { @is_choosing = can_choose() }
 

@@ -8,7 +8,16 @@ import ./hand
 import ./tools { Tool }
 import ./valley { Kind }
 
-type Action = choose(Tool) | steer(Int, Int) | tap | choose_lot | release | pause | hurry | back_out | explain
+type Action =
+  | choose(Tool)
+  | steer(Int, Int)
+  | tap
+  | choose_lot
+  | release
+  | pause
+  | hurry
+  | back_out
+  | explain
 
 const commands: List<Command<Action>> = [
   Command { id: :choose(:look), label: "Look", keys: "1" },

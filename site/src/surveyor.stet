@@ -1,8 +1,10 @@
 // The town's surveyor, who proposes the works that a player might, so that the move goes on while
 // nobody is playing.
 import random { Rng }
+import ./plan/allot
 import ./plan/chart { Chart, Load }
-import ./plan/haul
+import ./plan/haul { Parking }
+import ./plan/needs { Need }
 import ./plan/planner { Planner, waiting_houses }
 import ./plan/search
 import ./rules/spot { Spot }
@@ -21,6 +23,10 @@ const paving_toll = 30
 const farmland_toll = 3000
 
 pub fn propose(place: Town, boss: Planner, edit rng: Rng) -> Work? {
+  for need, _ in needs.of_flagged(place, boss) {
+    if work_for(place, need, edit rng) is some(work) { return work }
+  }
+
   if is_short_of_lots(place) and new_street(place, edit rng) is some(work) { return work }
 
   waiting = waiting_houses(place)
@@ -39,6 +45,41 @@ pub fn propose(place: Town, boss: Planner, edit rng: Rng) -> Work? {
   )
   for id in rng.sample(stuck, 2) { ideas.push(way_through(place, id)) }
   rng.choice(ideas.filter_map(idea => idea))
+}
+
+// These works come before any others, however heavy the traffic. So a street or a bay is tried out
+// first, or the surveyor might go on laying ones that are no help.
+fn work_for(place: Town, need: Need, edit rng: Rng) -> Work? {
+  match need {
+    :corner(at) => Work.widening(at)
+    :lane(id) => way_through(place, id)
+    :lot(id) => {
+      if new_street(place, edit rng) is some(street) and has_lot_for(place, street, id) {
+        return street
+      }
+
+      way_through(place, id)
+    }
+    :bay(id) => {
+      if new_bay(place, edit rng) is some(bay)
+          and parking_after(place, bay, id) is some(:sent | :busy) {
+        return bay
+      }
+
+      bay_for(place, id, edit rng, can_wait: true)
+    }
+  }
+}
+
+fn has_lot_for(place: Town, street: Work, id: Int) -> Bool {
+  var trial = copy place
+  street.carry_out(edit trial) and allot.find_lot(trial, id) != :snag(:no_lot)
+}
+
+// What would come of parking a house, if this bay were added. It's none if that's refused.
+fn parking_after(place: Town, bay: Work, id: Int) -> Parking? {
+  var trial = copy place
+  if bay.carry_out(edit trial) { haul.park(edit trial, id) } else { none }
 }
 
 fn free_lots(place: Town) -> Int {
@@ -95,16 +136,14 @@ pub fn new_bay(place: Town, edit rng: Rng) -> Work? {
   if bay.preview(place).refusal is none { bay } else { none }
 }
 
-// A bay on any field or free lot that would take this house. Most places may not, so it tries a few
-// on a copy of the town.
-fn bay_for(place: Town, id: Int, edit rng: Rng) -> Work? {
+// A bay on any field or free lot that would take this house, now or if it `can_wait` for the
+// traffic. Most places may not, so it tries a few.
+fn bay_for(place: Town, id: Int, edit rng: Rng, can_wait: Bool = false) -> Work? {
   var plots = place.land.spots_of(:field).filter(at => at.is_plot() and valley.is_safe(at))
   plots += place.land.spots_of(:new_lot).filter(at => not place.is_given(at))
   for plot in rng.sample(plots, bay_trials) {
-    var trial = copy place
-    if Work.bay(plot).carry_out(edit trial) and haul.park(edit trial, id) == :sent {
-      return Work.bay(plot)
-    }
+    outcome = parking_after(place, :bay(plot), id)
+    if outcome == :sent or (can_wait and outcome == :busy) { return Work.bay(plot) }
   }
 
   none

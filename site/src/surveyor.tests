@@ -40,3 +40,18 @@ test "a house gets a new street if the only free lot would shut in a parked hous
   expect haul.park(edit place, 1) == :sent
   expect way_through(place, 0) is some(:street(_))
 }
+
+test "the works that flagged houses need come first, in the order of the flags" {
+  var place =
+    town_of(["", " 8   o", " =x===", "", "", " 8   o", " =x===", "", "", " 8   o", " =x==="])
+  var boss = Planner(place), rng = random.new(each(1..=5))
+  boss.work(edit place)
+  for id in [2, 0] { boss.set_flag(place, id, true) }
+  for row in [10, 2] {
+    work = Work.widening(Spot { x: 2, y: row })
+    expect propose(place, boss, edit rng) == work and work.carry_out(edit place)
+  }
+
+  // The town is short of lots, which is what would have come first.
+  expect propose(place, boss, edit rng) is some(:street(_))
+}

@@ -34,7 +34,11 @@ pub fn tight_corner_near(map: Land, place: Vec2, reach: F32) -> Spot? {
 // The staked lot at this place. The lanes between the lots are no part of them.
 pub fn lot_at(map: Land, place: Vec2) -> Spot? {
   plot = try plot_at(place)
-  if map.at(plot) == :new_lot and (meters(plot) - place).max_abs_component() <= 6 { plot } else { none }
+  if map.at(plot) == :new_lot and (meters(plot) - place).max_abs_component() <= 6 {
+    plot
+  } else {
+    none
+  }
 }
 
 pub fn spot_near(place: Vec2) -> Spot {

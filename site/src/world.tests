@@ -348,3 +348,100 @@ test "choosing again frees the lot chosen before, and so does a release" {
   played.release(hall)
   expect played.town.houses[hall].lot() == Spot { x: 69, y: 21 } and played.chosen.has(hall)
 }
+
+// The valley's seconds from the town's opening until this house leaves, and until it's home.
+fn times_when_flagged(seed: Int, id: Int) -> (F64, F64) {
+  var played = World(seed)
+  opening = played.seconds
+  played.set_flag(id, true)
+  finish(edit played)
+  expect played.planner.flagged == [] and played.history.finished is some(end) and end <= 1200.0
+  story = played.history.stories[id]
+  (
+    (story.left else panic("never left")) - opening,
+    (story.got_home else panic("not home")) - opening,
+  )
+}
+
+test "a flagged church is home in 3 minutes on average, and each town still finishes" {
+  set_time_limit(10m)
+  times = List.filled_by(10, k => times_when_flagged(k + 1, church).1)
+  expect times[0] <= 180.0 and times.sum() / 10.0 <= 180.0
+}
+
+test "a flagged house on the brink leaves sooner" {
+  set_time_limit(3m)
+  id = World(1).town.houses.find_where(one => one.rest() == Spot { x: 7, y: 5 }) else panic("none")
+  expect times_when_flagged(1, id).0 <= 220.0
+}
+
+test "neither a choice nor a flag restarts the surveyor's 20 seconds" {
+  set_time_limit(2m)
+  var played = World(1)
+  played.advance(15.0)
+  id = played.town.houses.find_where(one => one.is_waiting() and one.way is not none)
+    else panic("none")
+  expect played.choose(id, played.town.houses[id].lot() else panic("no lot")) is none
+  played.set_flag(church, true)
+  lots = played.town.land.spots_of(:new_lot)
+  played.advance(4.5)
+  expect played.town.land.spots_of(:new_lot) == lots
+  played.advance(1.0)
+  expect played.town.land.spots_of(:new_lot) != lots
+}
+
+// Whether a house could get from the west road to its lot, past all the houses that have moved.
+fn can_get_in(place: Town, one: House) -> Bool {
+  near =
+    place.houses.filter(other => other != one and other.has_moved and other.width + one.width > 14)
+  var closed = Set.of(near.flat_map(other => other.rest().around()))
+  var edge: List<Spot> = [Spot { x: 36, y: 6 }]
+  while edge.pop() is some(at) {
+    if closed.has(at) or place.land.at(at).room < one.width { continue }
+    if at.beside().any(next => next == one.lot()) { return true }
+    closed.add(at)
+    edge.append(at.beside())
+  }
+
+  false
+}
+
+test "the surveyor can finish after a player who chooses, releases and flags at random" {
+  set_time_limit(5m)
+  (seed, has_streets, has_flags) = each((1, false, true), (2, false, false), (3, true, true))
+  var played = World(seed), rng = random.new(seed), accepted = 0
+  if has_streets {
+    for line in rows_to(96) { expect played.order(:street(line)) }
+  }
+
+  for round in 0..60 {
+    // Otherwise the planner would seldom leave a lot free.
+    if round % 6 == 0 and surveyor.new_street(played.town, edit rng) is some(street) {
+      expect played.order(street)
+    }
+
+    for _ in 0..8 {
+      before = copy played.town
+      id = rng.choice(planner.waiting_houses(before)) else break
+      lot = rng.choice(before.land.spots_of(:new_lot).filter(at => not before.is_given(at)))
+        else break
+      if played.choose(id, lot) is none {
+        accepted += 1
+        expect played.town.houses[id].lot() == lot
+      }
+
+      if rng.chance(0.1) { played.release(id) }
+      if has_flags and rng.chance(0.2) { played.set_flag(id, rng.chance(0.8)) }
+    }
+
+    lots = played.town.houses.map(one => one.lot())
+    played.advance(4.0)
+    for id, one in played.town.houses {
+      expect lots[id] is none or one.lot() == lots[id]
+      expect one.way_in is none or can_get_in(played.town, one)
+    }
+  }
+
+  expect accepted >= 50
+  finish(edit played)
+}

@@ -85,7 +85,8 @@ pub fn for_work(work: Work, place: Town) -> List<Mark> {
   marks
 }
 
-// The lot that a tap would choose is framed in white, with the way there, or in red if it's refused.
+// The lot that a tap would choose is framed in white, with the way there, or in red if it's
+// refused.
 pub fn for_choice(lot: Spot, verdict: Verdict) -> List<Mark> {
   :way(way) = verdict else return [around(:frame, meters(lot), 5.6, red)]
   along(way, 0.6, white) + [around(:frame, meters(lot), 5.6, white)]

@@ -42,7 +42,8 @@ pub fn arriving_before(place: Town, id: Int, lot: Spot) -> Set<Int> {
   linked(place, id, bound, (later, earlier) => Wait.to_arrive.holds(later, earlier))
 }
 
-// The houses that can't leave until house `id` has. Its way can't run past them, for the same reason.
+// The houses that can't leave until house `id` has. Its way can't run past them, for the same
+// reason.
 pub fn leaving_after(place: Town, id: Int) -> Set<Int> {
   linked(place, id, place.houses[id], (earlier, later) => Wait.to_leave.holds(later, earlier))
 }

@@ -75,7 +75,9 @@ pub fn Planner.set_flag(edit self, place: Town, id: Int, is_on: Bool) {
 // Notes why these houses, and all that they wait for, can't be given ways now. It gives out none.
 pub fn Planner.review(edit self, place: Town, ids: [Int]) {
   var seen = Set<Int>()
-  while @with_awaited(ids).first_where(id => place.houses[id].way is none and not seen.has(id))
+  while @with_awaited(ids)
+        .keys()
+        .first_where(id => place.houses[id].way is none and not seen.has(id))
       is some(id) {
     seen.add(id)
     @notes[id].snag = if allot.find_lot(place, id) is :snag(snag) { snag } else { none }
@@ -84,17 +86,17 @@ pub fn Planner.review(edit self, place: Town, ids: [Int]) {
 }
 
 // The houses that get first pick of lots, bays and trailers, in the order that they get it.
-pub fn Planner.favored(self) -> List<Int> { @with_awaited(@flagged) }
+pub fn Planner.favored(self) -> List<Int> { @with_awaited(@flagged).keys() }
 
 // Each of these houses in turn, and then those that it's waiting for, directly or through others.
-pub fn Planner.with_awaited(self, ids: [Int]) -> List<Int> {
-  var found = List<Int>(), seen = Set<Int>()
+// Each maps to the first of `ids` that it's there for.
+pub fn Planner.with_awaited(self, ids: [Int]) -> Map<Int, Int> {
+  var found = Map<Int, Int>()
   for first in ids {
     var edge: List<Int> = [first]
     while edge.pop() is some(id) {
-      if seen.has(id) { continue }
-      seen.add(id)
-      found.push(id)
+      if found.has(id) { continue }
+      found[id] = first
       edge.extend(@turns[id].after + @in_way_of(id))
     }
   }
@@ -231,12 +233,23 @@ pub fn Planner.wants_bay(self, place: Town, id: Int) -> Bool {
   @notes[id].parking == :no_bay and @should_park(place, id)
 }
 
+// Houses take turns to look for a bay, and every other turn goes to a favored one.
 fn Planner.park_one(edit self, edit place: Town) {
   wanting = waiting_houses(place).filter(id => @should_park(place, id))
-  next = wanting.min_by(id => @notes[id].parked) else return
-  @notes[next].parked = place.now
   favored = @favored()
-  for id in ahead_of(favored, next).filter(id => wanting.has(id)) + [next] {
+  next = wanting.min_by(id => (place.now % 2 == 0 and not favored.has(id), @notes[id].parked))
+    else return
+  @notes[next].parked = place.now
+
+  // A search can be long, so those ahead of this house only look if it would get a bay.
+  ahead = ahead_of(favored, next).filter(id => wanting.has(id))
+  if not ahead.is_empty() {
+    var trial = copy place
+    @notes[next].parking = haul.park(edit trial, next)
+    if @notes[next].parking is some(:no_bay | :boxed_in) { return }
+  }
+
+  for id in ahead + [next] {
     if @need_every_trailer(place, ahead_of(favored, id)) { return }
     outcome = haul.park(edit place, id)
     @notes[id].parking = outcome

@@ -9,10 +9,9 @@ pub type Wait = to_leave | to_arrive
 pub fn Wait.holds(self, later: House, earlier: House) -> Bool {
   match self {
     :to_leave => earlier.is_leaving() and later.is_blocked_by(earlier.rest(), earlier.width)
-    :to_arrive =>
-      later.lot() is some(lot)
-        and lot != later.rest()
-        and (earlier.is_blocked_by(lot, later.width) or earlier.is_shut_out_by(lot, later.width))
+    :to_arrive => later.lot() is some(lot)
+      and lot != later.rest()
+      and (earlier.is_blocked_by(lot, later.width) or earlier.is_shut_out_by(lot, later.width))
   }
 }
 
