@@ -383,11 +383,11 @@ test "neither a choice nor a flag restarts the surveyor's 20 seconds" {
     else panic("none")
   expect played.choose(id, played.town.houses[id].lot() else panic("no lot")) is none
   played.set_flag(church, true)
-  lots = played.town.land.spots_of(:new_lot)
+  corner = Spot { x: 32, y: 24 }
   played.advance(4.5)
-  expect played.town.land.spots_of(:new_lot) == lots
+  expect played.town.land.at(corner) == :tight_corner
   played.advance(1.0)
-  expect played.town.land.spots_of(:new_lot) != lots
+  expect played.town.land.at(corner) == :wide_corner
 }
 
 // Whether a house could get from the west road to its lot, past all the houses that have moved.

@@ -3,7 +3,7 @@
 import ../river
 import ../rules/house { House, trailer_count }
 import ../rules/town { Town }
-import ./allot { Snag }
+import ./allot { Offer, Snag }
 import ./haul { Parking }
 import ./order { Turn }
 import ../rules/spot { Spot }
@@ -80,7 +80,7 @@ pub fn Planner.review(edit self, place: Town, ids: [Int]) {
         .first_where(id => place.houses[id].way is none and not seen.has(id))
       is some(id) {
     seen.add(id)
-    @notes[id].snag = if allot.find_lot(place, id) is :snag(snag) { snag } else { none }
+    @notes[id].snag = if @offer(place, id) is :snag(snag) { snag } else { none }
     @notes[id].is_tried = false
   }
 }
@@ -159,7 +159,7 @@ fn Planner.allot_next(edit self, edit place: Town) {
   id = favorite else @stack.pop() else @queue.pop() else return
   if place.houses[id].way is not none { return }
   @notes[id].is_tried = true
-  match allot.find_lot(place, id) {
+  match @offer(place, id) {
     :way(way) => if place.keep_way(id, way) {
       @notes[id].snag = none
       @notice_gone(id)
@@ -174,6 +174,10 @@ fn Planner.allot_next(edit self, edit place: Town) {
       }
     }
   }
+}
+
+fn Planner.offer(self, place: Town, id: Int) -> Offer {
+  allot.find_lot(place, id, in_a_hurry: @favored().has(id))
 }
 
 // This house no longer boxes any in.
