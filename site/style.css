@@ -26,10 +26,13 @@ footer.bar { bottom: 8px; right: 124px; align-items: end; justify-content: start
 .surveyor { padding-inline: 6px; }
 .tools { flex: none; gap: 2px; }
 .tools [aria-pressed="true"], .orders [aria-pressed="true"] { color: white; background: var(--primary); }
+.foreman:has(.orders) { flex-wrap: wrap; }
+.foreman:has(.orders) p { flex: 1 1 18rem; }
 .foreman p { margin: 0 8px; line-height: 1.25; }
 .foreman button { flex: none; }
-.orders { display: flex; flex: none; gap: 6px; align-items: center; margin-inline-start: auto; }
+.orders { display: flex; flex-wrap: wrap; gap: 6px; align-items: center; justify-content: end; margin-inline-start: auto; }
 .toasts { --toasts-inset: auto 1rem 4rem auto; }
+main:has(.orders) .toasts { --toasts-inset: auto 1rem 6rem auto; }
 
 .help p { margin-block: 0.7em; }
 .legend { display: flex; gap: 6px; align-items: end; padding: 0; list-style: none; }
@@ -44,16 +47,18 @@ footer.bar { bottom: 8px; right: 124px; align-items: end; justify-content: start
 .no-gpu { position: fixed; top: 45%; left: 50%; translate: -50%; padding: 1rem; }
 
 @media (max-width: 980px) {
-  .bar, .foreman { flex-wrap: wrap; }
+  .bar { flex-wrap: wrap; }
   .progress { flex: 1 1 auto; flex-wrap: wrap; gap: 0 16px; padding-bottom: 8px; }
   .progress ul { gap: 8px; font-size: 12px; }
+  main:has(.orders) .toasts { --toasts-inset: auto 1rem 9.5rem auto; }
 }
 
 @media (max-width: 600px) {
   footer.bar { right: 8px; flex-wrap: wrap-reverse; }
   .foreman { flex: 1 1 100%; }
   .foreman p { flex: 1; }
-  .foreman:has(.orders) p { flex-basis: 100%; }
+  .orders { gap: 4px; }
+  .orders button.small { padding-inline: 8px; }
   .tools { gap: 0; padding: 3px; }
   .tools button { flex-direction: column; gap: 0; height: auto; padding: 3px 6px; font-size: 11px; }
 }

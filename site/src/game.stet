@@ -102,6 +102,14 @@ pub fn release_lot() {
   if @selected is some(id) { @valley.release(id) }
 }
 
+pub live is_flagged = @selected is some(id) and @valley.planner.flagged.has(id)
+
+pub fn set_flag(is_on: Bool) {
+  id = @selected else return
+  @valley.set_flag(id, is_on)
+  if @valley.planner.flagged.has(id) { @has_played = true }
+}
+
 pub fn follow_selected() {
   @is_following = true
   @eye.zoom_by(max(following_zoom / F64(@eye.zoom), 1.0))

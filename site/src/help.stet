@@ -14,6 +14,7 @@ type Action =
   | tap
   | choose_lot
   | release
+  | send_first
   | pause
   | hurry
   | back_out
@@ -32,6 +33,7 @@ const commands: List<Command<Action>> = [
   Command { id: :tap, label: "Tap there, or start or end a line", keys: "e" },
   Command { id: :choose_lot, label: "Choose a lot for the house", keys: "c" },
   Command { id: :release, label: "Release its saved lot", keys: "r" },
+  Command { id: :send_first, label: "Send the house first, or stop", keys: "f" },
   Command { id: :pause, label: "Pause or play", keys: "p" },
   Command { id: :hurry, label: "Hurry or slow down", keys: "h" },
   Command { id: :back_out, label: "Drop the line, the choosing or the house", keys: "escape" },
@@ -61,6 +63,7 @@ fn perform(wanted: Action) {
     :tap => hand.tap_cursor()
     :choose_lot => hand.start_choosing()
     :release => game.release_lot()
+    :send_first => game.set_flag(not game.is_flagged)
     :pause => game.set_pace(if game.pace == :paused { :steady } else { :paused })
     :hurry => game.set_pace(if game.pace == :hurried { :steady } else { :hurried })
     :explain => @is_open = true
@@ -109,6 +112,12 @@ view Rules() {
     "To say where a house goes, tap it, press " <b>"Choose lot"</b> " and tap a staked lot, which "
     "gets a pin. If the house has no route yet, the lot is saved and a way in is kept for it. "
     <b>"Release"</b> " frees a saved lot."
+  </p>
+  <p>
+    <b>"Send first"</b>
+    " puts a flag on a house. It gets first pick of lots, bays and trailers, and "
+    "so do the houses that it's waiting for. Double rings mark what holds it up, and the surveyor "
+    "sees to those first."
   </p>
   <p>
     "Leave it alone and the surveyor takes over. Switch the surveyor off to do it all yourself."

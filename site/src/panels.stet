@@ -116,6 +116,17 @@ view Selected(id: Int) {
         "Choose lot"
       </button>
     }
+    if not @one.is_home() {
+      <label>
+        <input
+          type="checkbox"
+          role="switch"
+          checked={game.is_flagged}
+          on.change={game.set_flag(checked)}
+        />
+        "Send first"
+      </label>
+    }
     <button class="small" disabled={game.is_following} on.click={game.follow_selected()}>
       "Follow"
     </button>

@@ -45,6 +45,8 @@ fn is_pink(color: TestColor) -> Bool { color.r > color.b > color.g + 40 }
 
 fn is_red(color: TestColor) -> Bool { color.r > color.g + 80 and not is_pink(color) }
 
+fn is_yellow(color: TestColor) -> Bool { color.r > 230 and color.g > 170 and color.b < 100 }
+
 fn has_pin(tab: BrowserTab, lot: Spot) -> Bool { is_pink(color_near(tab, lot, south: -1.5)) }
 
 test "a saved lot has a pin and a way in, and is refused to a bay and to another house" {
@@ -141,15 +143,18 @@ test "setting out ends the choosing, and the pin stays until the house is home" 
   tab.click("Choose lot")
   tab.click("Play")
   expect becomes_true(60s, () => says(tab, "It's on trailer"))
-  expect not tab.is_visible("Choose lot")
+  expect not tab.is_visible("Choose lot") and not says(tab, "Tap a staked lot")
+  tab.click("Send first")
+  expect tab.is_checked("Send first")
   redraw(tab)
   expect has_pin(tab, east_lot)
   expect becomes_true(60s, () => says(tab, "It's home."))
   redraw(tab)
   expect not has_pin(tab, east_lot) and not tab.is_visible("Choose lot")
+  expect not tab.is_visible("Send first")
 }
 
-test "a lot can be chosen and released with the keyboard alone" {
+test "a lot can be chosen and released, and a house flagged, with the keyboard alone" {
   set_time_limit(10m)
   tab = with_short_street()
   tab.press("1")
@@ -164,13 +169,74 @@ test "a lot can be chosen and released with the keyboard alone" {
   expect says(tab, saved)
   tab.press("r")
   expect says(tab, "The church") and not says(tab, saved)
+  for is_on in [true, false] {
+    tab.press("f")
+    expect tab.is_checked("Send first") == is_on
+  }
 }
 
-test "the browser asks before a reload throws away a choice, unless it was refused" {
+test "the browser asks before a reload throws away a flag or a choice, unless that was refused" {
   set_time_limit(10m)
   tab = open_paused()
-  is_accepted = each(true, false)
-  choose(tab, if is_accepted { hall } else { church }, Spot { x: 85, y: 15 })
+  (house, is_flagged) = each((hall, false), (church, false), (church, true))
+  choose(tab, house, Spot { x: 85, y: 15 })
+  if is_flagged { tab.click("Send first") }
   tab.reload()
-  expect tab.browser_messages().has("Leave site?") == is_accepted
+  expect tab.browser_messages().has("Leave site?") == (house == hall or is_flagged)
+}
+
+test "a flagged house wears a flag, and the foreman and a double ring say what holds it up" {
+  set_time_limit(10m)
+  tab = open_paused()
+  (its_corner, other_corner) = (Spot { x: 32, y: 24 }, Spot { x: 32, y: 40 })
+  for is_on in [true, false] {
+    tap(tab, church)
+    tab.click("Send first")
+    tab.click("Close")
+    expect says(tab, "The church is held up. Tap the double yellow ring to widen") == is_on
+    redraw(tab)
+    expect is_pink(color_near(tab, church, east: 2.0, south: -9.6)) == is_on
+    expect any_east_of(tab, its_corner, 7.8, 9.8, is_yellow) == is_on
+    expect any_east_of(tab, other_corner, 3.8, 5.8, is_yellow)
+    expect not any_east_of(tab, other_corner, 7.8, 9.8, is_yellow)
+  }
+}
+
+// Touches a spot while a phone's window shows the whole valley. This is worked out by hand.
+fn touch(tab: BrowserTab, at: Spot) {
+  scale = 390.0 / 730.0
+  tab.finger_down(
+    css("canvas"),
+    195.0 + F64(at.x * 7 - 316) * scale,
+    400.0 + F64(at.y * 7 - 172) * scale,
+  )
+  tab.finger_up()
+}
+
+test "both work on a phone, and all of the panel fits" {
+  set_time_limit(10m)
+  tab = test_tabs.open_blank_tab()
+  tab.add_gpu()
+  tab.add_touch_screen()
+  tab.resize(390, 800)
+  tab.set_frame_rate(4)
+  tab.set_gpu_drawing(false)
+  tab.visit("/")
+  for control in ["Pause", "Show all"] { tab.tap(control) }
+  touch(tab, hall)
+  tab.tap("Choose lot")
+  touch(tab, Spot { x: 85, y: 15 })
+  expect says(tab, "The town hall") and not says(tab, "Tap a staked lot")
+  tab.tap("Send first")
+  expect tab.is_checked("Send first")
+  for control in ["Choose lot", "Send first", "Follow", "Close"] {
+    box = tab.bounding_box(control)
+    expect 0.0 <= box.x and box.x + box.width <= 390.0
+  }
+}
+
+test "the help explains both" {
+  tab = test_tabs.open_tab("/")
+  tab.press("?")
+  expect tab.texts(css(".help b"))[1..] == ["Choose lot", "Release", "Send first"]
 }

@@ -2,6 +2,7 @@
 import shading { Quad, Rgb, Rgba, Vec2, sin, srgb, vec2 }
 import ../camera { meters }
 import ../plan/choice { Verdict }
+import ../plan/needs
 import ../plan/planner { waiting_houses }
 import ../rules/spot { Spot }
 import ../rules/town { Town }
@@ -17,7 +18,7 @@ const red = srgb(0xff4d5e)
 const pink = srgb(0xff3fa4)
 const ink = srgb(0x1c2430)
 
-pub type Shape = line | frame | beacon | pin
+pub type Shape = line | frame | beacon | pin | flag
 
 // A line runs from `at` to `end`. The other shapes are around `at`.
 pub data Mark { shape: Shape, at: Vec2, end: Vec2, size: F32, color: Rgb }
@@ -34,6 +35,7 @@ pub Mark is Painted {
       :frame => outline(round_box(at, @size, @size, 1.5), thickness)
       :beacon => outline(disc(at, @size + sin(look.time * 4) * 0.7), thickness)
       :pin => pin_edge(at, @size)
+      :flag => flag_edge(at, @size, look.time)
     }
 
     var coat = Paint(look)
@@ -48,6 +50,13 @@ fn pin_edge(at: Vec2, size: F32) -> F32 {
   head = at + vec2(0, size * 0.7)
   spike = max(at.x.abs() * 0.86 + at.y * 0.5, size * 0.17 - head.y)
   max(min(disc(head, size * 0.35), spike), -disc(head, size * 0.13))
+}
+
+// A waving pennant, on a pole whose foot is at the origin.
+fn flag_edge(at: Vec2, size: F32, time: F32) -> F32 {
+  from_middle = (at.y + size * 0.72 + sin(at.x - time * 5) * at.x * 0.06).abs()
+  pennant = max(from_middle + at.x * 0.35 - size * 0.28, -at.x)
+  min(pennant, stroke(at, vec2(0, -size), 0.35))
 }
 
 fn around(shape: Shape, at: Vec2, size: F32, color: Rgb) -> Mark {
@@ -92,7 +101,8 @@ pub fn for_choice(lot: Spot, verdict: Verdict) -> List<Mark> {
   along(way, 0.6, white) + [around(:frame, meters(lot), 5.6, white)]
 }
 
-// A pin on each lot that the player chose, until its house is home.
+// A pin on each lot that the player chose, until its house is home, and a flag on each house that's
+// to go first.
 pub fn for_wishes(valley: World) -> List<Mark> {
   var marks = List<Mark>()
   for id in valley.chosen {
@@ -102,12 +112,18 @@ pub fn for_wishes(valley: World) -> List<Mark> {
     }
   }
 
+  for id in valley.planner.flagged {
+    figure = cast.figure(valley, id)
+    marks.push(around(:flag, figure.at - vec2(0, figure.lift + 1), 12, pink))
+  }
+
   marks
 }
 
 pub fn for_cursor(at: Vec2) -> Mark { around(:frame, at, 3.5, white) }
 
-// Rings round each corner that should be widened, and each house that needs a bay or a lane.
+// Rings round each corner that should be widened, and each house that needs a bay or a lane. Those
+// that hold up a flagged house are doubled.
 pub fn for_needs(valley: World) -> List<Mark> {
   (place, boss) = (valley.town, valley.planner)
   var marks = List<Mark>()
@@ -121,7 +137,20 @@ pub fn for_needs(valley: World) -> List<Mark> {
     if boss.snag(id) == :no_lane { marks.push(around(:beacon, at, 7, red)) }
   }
 
+  for need, _ in needs.of_flagged(place, boss) {
+    match need {
+      :corner(at) => marks.append(double_ring(at, 4.8, amber))
+      :bay(id) => marks.append(double_ring(place.houses[id].rest(), 7, blue))
+      :lane(id) => marks.append(double_ring(place.houses[id].rest(), 7, red))
+      :lot(_) => {}
+    }
+  }
+
   marks
+}
+
+fn double_ring(at: Spot, size: F32, color: Rgb) -> List<Mark> {
+  [around(:beacon, meters(at), size, color), around(:beacon, meters(at), size + 4, color)]
 }
 
 // A house's route or way in, and its lot, with frames round the houses that it's waiting for.
