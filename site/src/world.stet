@@ -100,6 +100,18 @@ pub fn World.order(edit self, work: Work) -> Bool {
 pub fn World.choose(edit self, id: Int, lot: Spot) -> choice.Refusal? {
   require 0 <= id < @town.houses.size and @town.houses[id].is_waiting()
   require @town.land.at(lot) == :new_lot
+  claim if result is none { @town.houses[id].lot() == lot } else { identical(self, old self) }
+  claim (result == :taken) == any j, other in old @town.houses { j != id and other.lot() == lot }
+  claim town.changes_only(id, old @town, @town) and @surveyor_due == old @surveyor_due
+
+  // A house that had a route has one to this lot, and any other has a way in from the west road.
+  claim if result is none {
+    if (old @town.houses)[id].way is none {
+      @town.houses[id].way_in is some(way) and way[0].x == 36 and 6 <= way[0].y <= 42
+    } else {
+      @town.houses[id].way is not none
+    }
+  }
 
   match choice.consider(@town, id, lot) {
     :refused(refusal) => return refusal
@@ -114,6 +126,8 @@ pub fn World.choose(edit self, id: Int, lot: Spot) -> choice.Refusal? {
 // Frees a house's lot if it's only saved, and leaves the choice to the planner.
 pub fn World.release(edit self, id: Int) {
   require 0 <= id < @town.houses.size
+  claim @town.houses[id] == house.House { ..(old @town.houses)[id], way_in: none }
+  claim town.changes_only(id, old @town, @town) and @surveyor_due == old @surveyor_due
 
   if not @town.release(id) { return }
   _ = @chosen.swap_remove(id)

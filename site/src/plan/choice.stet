@@ -22,6 +22,9 @@ data Shunned { arriving: Set<Int> = Set(), leaving: Set<Int> = Set() }
 
 pub fn consider(place: Town, id: Int, lot: Spot) -> Verdict {
   require 0 <= id < place.houses.size and place.land.at(lot) == :new_lot
+  claim (result == :refused(:taken))
+    == any j, other in place.houses { j != id and other.lot() == lot }
+  claim if result is :way(way) { goes_to(place, id, way, lot) }
 
   if place.is_given(lot) and place.houses[id].lot() != lot { return :refused(:taken) }
   shunned = Shunned {
@@ -36,7 +39,15 @@ pub fn consider(place: Town, id: Int, lot: Spot) -> Verdict {
   :refused(if way_to(place, id, lot, Shunned {}) is none { :out_of_reach } else { :would_block })
 }
 
+spec fn goes_to(place: Town, id: Int, way: Route, lot: Spot) -> Bool {
+  0 <= id < place.houses.size
+    and land.end_of(way) == lot
+    and (place.houses[id].way is not none or valley.is_on_west_road(way[0]))
+}
+
 fn way_to(place: Town, id: Int, lot: Spot, shunned: Shunned) -> Route? {
+  claim if result is some(way) { goes_to(place, id, way, lot) }
+
   (lots, load, has_way) = (Chart.of(place), Load.of(place, id), place.houses[id].way is not none)
 
   // The whole west road is kept open for a house that has no way, so any part of it will do.

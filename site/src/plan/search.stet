@@ -47,6 +47,8 @@ pub fn Paths.steps_to(self, at: Spot) -> Int { @visit(at).steps }
 pub fn Paths.tolls_to(self, at: Spot) -> Int { @visit(at).tolls }
 
 pub fn Paths.route_to(self, end: Spot) -> Route? {
+  claim if result is some(route) { land.end_of(route) == end }
+
   if not @reaches(end) { return none }
   var backward: List<Spot> = [end], at = end
   while @steps_to(at) > 0 {

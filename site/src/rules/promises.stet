@@ -71,15 +71,16 @@ spec fn kept_for(one: House) -> Route? {
   if one.way is none { one.way_out } else { one.way }
 }
 
-// Only a house that's on its old lot, and has no new one, is without a route. Any other has one
-// from where it rests, by lanes that are wide enough, to its lot or else to a road.
+// Only a house that's on its old lot, and has no new one or just a saved one, is without a route.
+// Any other has one from where it rests, by lanes that are wide enough, to the lot that it was
+// given or else to a road.
 pub proof fn a_route_is_kept(town: Town, i: Size) {
   require i < town.houses.size
 
   spec one = town.houses[i]
   claim if kept_for(one) is some(route) {
     route[0] == one.rest()
-      and (if one.lot() is some(lot) {
+      and (if one.way_in is none and one.lot() is some(lot) {
         end_of(route) == lot
       } else {
         town.land.at(end_of(route)) == :road
@@ -87,7 +88,26 @@ pub proof fn a_route_is_kept(town: Town, i: Size) {
       and every k in 1..route.size { route[k - 1].steps_to(route[k]) == 1 }
       and every k in 1..route.size - 1 { town.land.at(route[k]).room >= one.width }
   } else {
-    one.lot() is none and town.land.at(one.rest()) == :old_lot
+    (one.lot() is none or one.way_in is not none) and town.land.at(one.rest()) == :old_lot
+  }
+}
+
+// A saved lot has a way in from a road, by lanes that are wide enough. Its house could be put
+// anywhere along that without touching one that has been set down, or is on its way to be.
+pub proof fn a_way_in_is_kept(town: Town, i: Size) {
+  require i < town.houses.size
+
+  spec one = town.houses[i]
+  claim if one.way is none and one.lot() is some(lot) {
+    one.way_in is some(route)
+      and town.land.at(route[0]) == :road
+      and end_of(route) == lot
+      and town.land.at(lot) == :new_lot
+      and every k in 1..route.size { route[k - 1].steps_to(route[k]) == 1 }
+      and every k in 1..route.size - 1 { town.land.at(route[k]).room >= one.width }
+      and every j, other in town.houses {
+        j == i or not other.has_moved or gets_past(one, other, other.rest())
+      }
   }
 }
 
@@ -105,10 +125,10 @@ pub proof fn nobody_is_cut_off(town: Town, waiting: Size, moved: Size) {
   }
 }
 
-// Whether a house could go all the way to its lot, with another standing at this spot.
+// Whether a house could go all along its way, or its way in, with another standing at this spot.
 spec fn gets_past(one: House, other: House, spot: Spot) -> Bool {
   reach = (one.width + other.width) * 50
-  if one.way is some(way) {
+  if (if one.way is none { one.way_in } else { one.way }) is some(way) {
     every at in way {
       (at.x - spot.x).abs() * 700 >= reach or (at.y - spot.y).abs() * 700 >= reach
     }
@@ -117,7 +137,7 @@ spec fn gets_past(one: House, other: House, spot: Spot) -> Bool {
   }
 }
 
-// The old town is never gridlocked: of the houses there that have lots, one has a way that's clear
+// The old town is never gridlocked: of the houses there that have ways, one has a way that's clear
 // of every other house.
 pub proof fn somebody_can_leave(town: Town) {
   require town.houses.any(one => one.is_leaving())
@@ -151,7 +171,7 @@ spec fn first_to_leave(town: Town, count: Int) -> Int {
 }
 
 // Nor are the new streets: of any houses that have lots, one has a lot that's in none of their
-// ways.
+// ways, or their ways in.
 pub proof fn somebody_can_arrive(town: Town, group: [Size]) {
   require group.size > 0
     and every i in group { i < town.houses.size and town.houses[i].lot() is not none }

@@ -147,6 +147,18 @@ pub fn Town.choose(edit self, id: Int, route: Route) -> Bool {
     @houses == old @houses
   }
 
+  // A house that had a route still has one, and no parked house is shut in.
+  claim if result {
+    @houses[id].lot() == end_of(route) and @houses[id].place == (old @houses)[id].place
+  }
+
+  claim (@houses[id].way is none) == ((old @houses)[id].way is none)
+  claim if result {
+    every j, other in @houses {
+      j == id or not other.is_shut_in_by(end_of(route), @houses[id].width)
+    }
+  }
+
   if not @houses[id].is_waiting() or @would_shut_in(id, end_of(route)) { return false }
   @change(id, choosing(@houses[id], route))
 }
@@ -166,6 +178,8 @@ fn choosing(one: House, route: Route) -> House {
 // Whether house `id` on this lot would be in the way out that's kept for a parked house.
 pub fn Town.would_shut_in(self, id: Int, lot: Spot) -> Bool {
   require 0 <= id < @houses.size
+  claim result
+    == any j, other in @houses { j != id and other.is_shut_in_by(lot, @houses[id].width) }
 
   for j, other in @houses {
     if j != id and other.is_shut_in_by(lot, @houses[id].width) { return true }
