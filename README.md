@@ -10,7 +10,7 @@ A river is eating an old town, so its 270 or so houses ride trailers across the 
 
 - **Drag out a street.** Lots are staked along it, and houses set off for them. A **road** has no lots, which leaves room for wide houses. In the old town, where no lots are staked, it's laid as a plain lane. The page warns of a work that isn't joined to the valley's roads.
 - **Widen a corner.** Red bollards stop any house over 7 m, and a yellow ring means that one is waiting.
-- **Add a parking bay** in the fields, or on a staked lot that no house has been given. A blue ring marks a house that wants one, and a red ring one whose lane the river has taken. A bay that's right beside a road or a street stays empty while a house there would be in a wider one's way. If no other bay will do, and few trailers are out, the planner sends up to 16 houses round it by other lanes.
+- **Add a parking bay** in the fields, or on a staked lot that's free. A blue ring marks a house that wants one, and a red ring one whose lane the river has taken. A bay that's right beside a road or a street stays empty while a house there would be in a wider one's way. If no other bay will do, and few trailers are out, the planner sends up to 16 houses round it by other lanes.
 - **Tap a house** to see its route and what it's waiting for, or to follow it with the camera. Pan, zoom, pause and hurry as you like. If the browser takes its GPU away, the picture returns where you left it.
 - **Choose lot** picks where a selected house goes, with your next tap on a staked lot. **Send first** flags a house, and hurries it and all that it's waiting for.
 - **Just watch.** A surveyor does the works whenever you leave off for 20 seconds of the valley's time, unless you switch that off.
@@ -39,36 +39,45 @@ Houses are square, from 5 m to 10 m wide, and a roof's color tells its width. A 
   1. "That lot is taken." Another house has it, saved or given, or lives on it.
   2. "It couldn't get there." No way is wide enough, past tight corners and the houses that have been set down or are on their way to be. For a house that has a route, that's the whole route, which also can't pass a house that has none.
   3. "It would block another house." Every such way would have houses wait in a circle, or the lot is in the way out that's kept for a parked house.
-- While you're choosing, a drag pans the map, and pointing at a lot shows whether it would be accepted. After a refusal you can tap another lot. Escape, a tool, a tap elsewhere or the house's setting out ends the choosing, and that tap or Escape does nothing else.
+- While you're choosing, a drag pans the map, and pointing at a lot shows whether it would be accepted. After a refusal you can tap another lot. Escape, a tool, a tap elsewhere or the house's setting out ends the choosing, and that tap or Escape does nothing else, so the house stays selected.
 
 ### Sending a house first
 
 - A house can be flagged until it's home. It gets first pick of lots, bays and trailers, and so does every house that it's waiting for, directly or through others. Flagged houses are served in the order that they were flagged. A flag takes no lot from anyone.
-- The surveyor does the works that they need before any others. The foreman asks for those first and names the flagged house, and the rings that hold it up are doubled.
+- If there's no lot for one of them, its way to the roads is cleared before a street is asked for. Otherwise the new lots would go to other houses meanwhile.
+- The surveyor does the works that they need before any others. The foreman asks for those first and names the flagged house, and the rings that hold it up are doubled. If houses box each other in, they get double red rings, since a street to the back of one would help.
 - A town in which no lot is chosen and no house flagged moves just as it would without these.
 
 ### Proved
 
 These hold of every town, whatever the planner, the surveyor, the river or the player asks of it (site/src/rules/town.stet, queue.stet and promises.stet):
 
-- **Every house is on exactly one lot or trailer,** and no two share either. A parking bay counts as a lot. No two houses are given the same lot, and a house's home is always a new lot, never an old one or a bay. No house is set down on an old lot or a spare one, and one that's home stays there.
+- **Every house is on exactly one lot or trailer,** and no two share either. A parking bay counts as a lot. No two houses have the same lot, saved or given, and a house's home is always a new lot, never an old one or a bay. No house is set down on an old lot or a spare one, and one that's home stays there.
 - **No house enters a gap narrower than itself.** No two houses overlap, whether standing or rolling, on a beat of the clock or at any hundredth of one, as they glide from spot to spot. A trailer's route is all lanes that have room for its house.
-- **No house is set down where it would cut off another.** Once a house has been given a lot, it keeps that lot, and always has a route there. One that's parked before it has a lot always has a route out to a road. Such a route is clear of every house that has been set down or is on its way to be. It waits only for houses that are still on their old lots, and have routes of their own. No house is parked where it leaves any road too narrow for a house that has no lot yet.
-- **Houses don't wait for each other in a circle, either to leave or to arrive.** Of the houses that have lots and have yet to leave, one always has a route that's clear of every standing house. Of any houses that have lots, one has a lot that's in none of the others' routes. When no trailer is out, the town never refuses to send home a house that's waiting for no other.
+- **No house is set down where it would cut off another.** Once a house has a route to a lot, it always has one. One that's parked before then always has a route out to a road. Such a route is clear of every house that has been set down or is on its way to be. It waits only for houses that are still on their old lots, and have routes of their own. No house is parked where it leaves any road too narrow for a house that has no route to a lot yet.
+- **A saved lot always has a way in** from a road, by lanes with room for its house, and clear of every house that has been set down or is on its way to be.
+- **Only the player can change a house's lot.** Nothing that happens as time goes by takes one away, saved or given.
+- **Houses don't wait for each other in a circle, either to leave or to arrive.** Of the houses that have routes and have yet to leave, one always has a route that's clear of every standing house. Of any houses that have lots, one has a lot that's in none of the others' routes or ways in. When no trailer is out, the town never refuses to send home a house that's waiting for no other.
 - **Nothing else changes.** Giving a house a route, or sending it, leaves the ground and every other house alone. A beat of the clock leaves the ground alone. None of those adds, loses or resizes a house, or makes one jump. Changing a spot's ground changes no other spot, and no house.
 
 These hold of every work, whoever orders it (site/src/works.stet):
 
 - **No work takes the room below the number of houses,** and no road takes it below that plus 50. A work is refused for room just when the limits above say so, and a street or a widening is never refused. As time goes by, only a work or the river changes the ground.
 - **A work does just what its preview lists, and a refused one does nothing.** No work changes a house, its lot or its route.
-- **A bay is refused as taken just when a house has been given that lot.** Any other staked lot takes a bay while there's more room than there are houses.
+- **A bay is refused as taken just when a house has that lot, saved or given.** Any other staked lot takes a bay while there's more room than there are houses.
 - **A work takes only fields, a tight corner, or a free lot for a bay.** It stakes no lot in the old town or beside a road, and lays no road in the old town.
+
+These hold of every choice (site/src/world.stet):
+
+- **An accepted choice gives the house that lot,** with a route to it if it had one before, and otherwise with a way in from the west road. The lot isn't in the way out that's kept for any parked house.
+- **A choice or a release changes no other house and no ground, and a refused choice changes nothing at all.** A flag changes only the planner's notes. None of them restarts the surveyor's wait.
+- **A choice is refused as taken just when another house has the lot.** When it gets the other two refusals is only tested.
 
 It's also proved that the player's works and the river move no house, that the river changes only the spots that it says fell in, that no house is built as time goes by, and that the counts of houses to go, rolling, parked and home add up to the whole town.
 
 ### Where the proofs stop
 
-- A house that's on its old lot, and has no new one yet, has no route kept. The river can take its lane, or the new streets can fill up without room for it. A parked house's road needn't lead to a free lot either. Only the roads are kept open for it, and not the player's streets, or a road that's laid beside lots or a parked house. More streets usually put that right, if there's ground left for them.
+- A house that's on its old lot, and has no new one yet or just a saved one, has no route kept out of the old town. The river can take its lane, or the new streets can fill up without room for it. A parked house's road needn't lead to a free lot either. Only the roads are kept open for it, and not the player's streets, or a road that's laid beside lots or a parked house. More streets usually put that right, if there's ground left for them.
 - Room counts plots, and not whether a wide house can get to them. A town with little to spare can still stop with its last few houses walled out, while the foreman asks for a street.
 - The two kinds of waiting can still tie a knot together, when the house that has to leave first has to arrive last. That takes a parking bay, and nothing proves that there's a place for one that the other houses can get round.
 - Nothing proves that the town accepts a lot or a bay for a house, that the planner asks for the moves that the town would allow, or that a call ends without a panic.
@@ -76,19 +85,22 @@ It's also proved that the player's works and the river move no house, that the r
 
 ### Checked as it runs
 
-The page panics if one of the old town's houses doesn't fit its plot.
+The page panics if one of the old town's houses doesn't fit its plot, or if the town refuses the way that was found to a chosen lot.
 
 ### Only tested
 
-- That houses do move, in a sensible order, and that the whole town gets home. The tests finish 29 towns: three left to the surveyor, four after a player's random scribbles, four whose fields the player built up, thirteen with streets across the whole map, two with as many such roads as are allowed, one with a bay on a lot, and two that were neglected until the river had marooned a house and another was parked with no lot. Every 30 seconds, separate flood fills check that the houses that are parked or have lots can all get out in some order, and that no house that has moved shuts a lotless one out of the new ground.
+- That houses do move, in a sensible order, and that the whole town gets home. The tests finish 46 towns: three left to the surveyor, which finish at the same moments as they did before there were choices and flags, three with chosen lots, eleven with a flag, three with many choices at random, four after a player's random scribbles, four whose fields the player built up, thirteen with streets across the whole map, two with as many such roads as are allowed, one with a bay on a lot, and two that were neglected until the river had marooned a house and another was parked with no lot. Every 30 seconds, separate flood fills check that the houses that are parked or have routes can all get out in some order, and that no house that has moved shuts a lotless one out of the new ground.
 - By hand, towns 1 to 600 all finished within 20 minutes with streets across the whole map, and so did 300 that were left alone, neglected, scribbled on or ruled with other streets. Many roads can still defeat the surveyor. Of towns with twelve roads across the fields, 240 of 260 finished. With roads ordered across the whole map, 95 of 100 did, or 75 if the roads ran from north to south, or 25 if bays then took all the spare room.
+- By hand, towns 1 to 100 all finished within 20 minutes with the church flagged (it took 114 s on average), with every house flagged, and with some 200 lots chosen at random, with or without flags. With streets across the whole map and some 350 choices, one of the 100 took 22 minutes.
+- That a choice is refused as out of reach or as blocking just when the rules say so. On small towns, the answer is compared with trying every possible route.
+- All that a flag does: who gets first pick, what the surveyor and the foreman put first, and that the house gets home sooner.
 - That a town opens with room enough, that the river takes none of it, and that the room counts just the plots that streets can stake.
 - That the planner gives out no lot that would shut in a parked house. So a free lot may be held back until that house has one of its own.
 - What the works lay, which of them get a warning, where the river cuts, the camera and its view after the GPU is lost, the keys, and the words and each count on the page.
-- The picture. Tests look in it for houses, tractors, foundations, lanes, lots, bays, the river (at the start, at the end and in the next town), sandbags, trees, the shadows of houses and trees, sheep, dust, smoke, lamps, fireworks, routes, yellow rings and a refused road's red line. Tractors and trees are scenery, and no rule keeps them out of anything.
+- The picture. Tests look in it for houses, tractors, foundations, lanes, lots, bays, the river (at the start, at the end and in the next town), sandbags, trees, the shadows of houses and trees, sheep, dust, smoke, lamps, fireworks, routes, ways in, pins, flags, single and double yellow rings, the frame round a lot that's pointed at, and a refused road's red line. Tractors and trees are scenery, and no rule keeps them out of anything.
 
 ## The code
 
-It's all in site/src. rules/ has the proved town, in whole numbers. plan/ proposes moves, which the town may refuse. world.stet runs those with the river and the surveyor, and draw/ paints the result, starting from scene.stet. app.stet is the page, game.stet its state, and hand.stet its pointer and cursor.
+It's all in site/src. rules/ has the proved town, in whole numbers. plan/ proposes moves, which the town may refuse. There, choice.stet judges a chosen lot, and needs.stet lists the works that flagged houses need. world.stet runs those with the river and the surveyor, and draw/ paints the result, starting from scene.stet. app.stet is the page, game.stet its state, and hand.stet its pointer and cursor.
 
 The page uses Stet's look, icons, dialog, toasts, tooltips, shortcuts, extra/gestures and the buttons of extra/zoomable. It leaves out `Zoomable` itself, which zooms a finished picture and takes drags for panning. Here the GPU redraws at each zoom, and a drag may be laying a street.
