@@ -229,6 +229,13 @@ pub fn Town.send(edit self, id: Int, trip: Trip, onward: Route) -> Bool {
   if @houses[id].place != :lot(trip.route[0]) or trip.departs < @now { return false }
   if @houses[id].lot() is some(lot) and sent.lot() != lot { return false }
   if sent.lot() != sent.rest() and @would_close_road(id, sent.rest()) { return false }
+
+  // A house that sets out for home waits for none, and none wait for it, so the ranks still do.
+  prove if onward == [end_of(trip.route)] and @allows(id, sent) {
+    would_be_ranked(:to_leave, @houses, @leaving_ranks, id, sent)
+      and would_be_ranked(:to_arrive, @houses, @arriving_ranks, id, sent)
+  }
+
   @change(id, sent)
 }
 
