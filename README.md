@@ -11,10 +11,11 @@ A river is eating an old town, so its 270 or so houses ride trailers across the 
 - **Drag out a street.** Lots are staked along it, and houses set off for them. A **road** has no lots, which leaves room for wide houses. In the old town, where no lots are staked, it's laid as a plain lane. The page warns of a work that isn't joined to the valley's roads.
 - **Widen a corner.** Red bollards stop any house over 7 m, and a yellow ring means that one is waiting.
 - **Add a parking bay** in the fields, or on a staked lot that's free. A blue ring marks a house that wants one, and a red ring one whose lane the river has taken. A bay that's right beside a road or a street stays empty while a house there would be in a wider one's way. If no other bay will do, and few trailers are out, the planner sends up to 16 houses round it by other lanes.
+- **Undo** takes back your latest work, unless a house has come to need it.
 - **Tap a house** to see its route and what it's waiting for, or to follow it with the camera. Pan, zoom, pause and hurry as you like. If the browser takes its GPU away, the picture returns where you left it.
 - **Choose lot** picks where a selected house goes, with your next tap on a staked lot. **Send first** flags a house, and hurries it and all that it's waiting for.
 - **Just watch.** A surveyor does the works whenever you leave off for 20 seconds of the valley's time, unless you switch that off.
-- **Use the keyboard.** W, A, S and D move a cursor, and E taps there, or starts or ends a line. C chooses a lot for the selected house, R releases it, and F sends the house first. The arrows pan, + and - zoom, and ? lists the rest.
+- **Use the keyboard.** W, A, S and D move a cursor, and E taps there, or starts or ends a line. C chooses a lot for the selected house, R releases it, and F sends the house first. Z undoes, as does Ctrl+Z or Cmd+Z. The arrows pan, + and - zoom, and ? lists the rest.
 
 ## The rules
 
@@ -24,10 +25,25 @@ Houses are square, from 5 m to 10 m wide, and a roof's color tells its width. A 
 - Having room doesn't promise that a move finishes, which stays a matter for tests.
 - A refused work changes nothing, not even the surveyor's wait, and the page says why. Its preview shows nothing to be laid, and only a thin red line marks the drag.
 - A house on its old lot, with no route to a new one yet, doesn't keep its lane from the river. A red ring then asks for a new street.
-- A work can't be taken up. A free lot may become a bay, though, and is then a bay like any other. One that's saved, given or lived on may not.
+- A free lot may become a bay, and is then a bay like any other. One that's saved, given or lived on may not.
 - A house waits only in a bay, once it has left its old lot.
 - A town isn't saved across a reload. The browser asks first, if the player has built, chosen a lot or flagged a house in the town, and the move isn't finished.
 - The surveyor's 20 seconds are the valley's, so Hurry shortens them. Choosing a lot or flagging a house doesn't restart them.
+
+### Undoing a work
+
+- Undo takes back the player's latest street, road, widening or bay, and then the one before, as far as the first in this town. There's no redo. A work that was refused or laid nothing doesn't count, and nor does a choice or a flag.
+- The spots that the work changed go back to what they were, and no others do. That includes a corner of the street that the surveyor has since widened, and a lot of it that's now a bay. Ground that the river has taken stays river. The surveyor's other works stay, even if that leaves one joined to nothing, or with a gap where it crossed.
+- An undo takes back the whole of one work or changes nothing, and never lessens the room.
+- The rules that keep houses safe outrank an undo. It takes no house's lot and leaves none without its route, so it's refused for the first of these that applies.
+  1. "Nothing to undo." The player has no work left.
+  2. "A house has a lot there." One of the work's lots is saved, given or lived on.
+  3. "A house is using it." One is parked in a bay that would go, or is on a trailer whose trip needs the work, even a part of the trip that's behind it.
+  4. "A house has no other way to go." A route, a way in or a way out that's kept for a house needs the work, and no way round is found. If there's one for each such house, they're given those and the work goes.
+- Only a house over 7 m needs a widening.
+- A work that can't be undone stays the latest, so those before it can't be undone until it has been. While the valley is playing, the lots of a street that's joined to the roads are usually given out within a second.
+- An undo restarts the surveyor's 20 seconds, and a refused one doesn't. Either drops a line that's being drawn.
+- A town in which nothing is undone moves just as it would without Undo.
 
 ### Choosing a lot
 
