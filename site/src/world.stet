@@ -66,6 +66,7 @@ pub fn World.advance(edit self, seconds: F64) {
 
   // So the surveyor has the same limits as the player.
   claim never uses Town.set_ground except [Work.carry_out, River.gnaw]
+  claim Town.set_land never called
 
   @seconds += seconds
   while F64(@chores_done + 1) <= @beats() * F64(chores.size) {

@@ -323,6 +323,21 @@ pub fn Town.set_ground(edit self, at: Spot, ground: Ground) -> Bool {
   true
 }
 
+// Changes the ground at any number of spots at once, unless a house couldn't do with the result.
+pub fn Town.set_land(edit self, take ground: Land) -> Bool {
+  claim result == every one in old @houses { can_do_with(one, ground) }
+  claim @houses == old @houses and @now == old @now
+  claim if result { @land == ground } else { identical(self, old self) }
+
+  if not @houses.all(one => can_do_with(one, ground)) { return false }
+  @land = ground
+  true
+}
+
+pub fn can_do_with(one: House, ground: Land) -> Bool {
+  is_well_placed(one, ground) and has_sound_way(one, ground)
+}
+
 fn needs(one: House, at: Spot) -> Bool {
   if one.way is some(way) and way.has(at) { return true }
   if one.way_out is some(out) and out.has(at) { return true }

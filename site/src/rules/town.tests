@@ -251,3 +251,13 @@ test "a road is kept open for a house whose lot is only saved" {
   expect town.choose(0, way_in(2, (3, 1)))
   expect not town.send(1, trip, along_lane((7, 1), (11, 1)))
 }
+
+test "new ground is taken whole or not at all, and only a wide house needs a wide corner" {
+  (width, fits) = each(("7", true), ("8", false))
+  var town = town_of(["", " {width}   o o", " -+-+-+-"])
+  expect town.keep_way(0, along_lane((1, 1), (5, 1)))
+  if each(true, false) { expect town.drive(0, along_lane((1, 1), (5, 1))) }
+  (before, narrower) = (copy town, town_of(["", " {width}   o", " -x-+-"]).land)
+  expect town.set_land(narrower) == fits
+  expect town.land == (if fits { narrower } else { before.land }) and town.houses == before.houses
+}
