@@ -41,7 +41,7 @@ Houses are square, from 5 m to 10 m wide, and a roof's color tells its width. A 
   3. "A house is using it." One is parked in a bay that would go, or is on a trailer whose trip needs the work, even a part of the trip that's behind it.
   4. "A house has no other way to go." A route, a way in or a way out that's kept for a house needs the work, and no way round is found. If there's one for each such house, they're given those and the work goes.
 - Only a house over 7 m needs a widening.
-- A work that can't be undone stays the latest, so those before it can't be undone until it has been. While the valley is playing, the lots of a street that's joined to the roads are usually given out within a second.
+- A work that can't be undone stays the latest, so those before it can't be undone until it has been. While the valley is playing, a street that's joined to the roads can have a lot given out within a second.
 - An undo restarts the surveyor's 20 seconds, and a refused one doesn't. Either drops a line that's being drawn.
 - A town in which nothing is undone moves just as it would without Undo.
 

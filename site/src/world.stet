@@ -8,6 +8,7 @@ import ./rules/house { Part }
 import ./rules/spot { Spot }
 import ./rules/town { Town }
 import ./surveyor
+import ./undo { Deed, Outcome }
 import ./valley
 import ./works { Work }
 
@@ -22,7 +23,8 @@ const chores = [Chore.send, Chore.park, Chore.allot, Chore.reroute]
 const surveyor_pace = 8
 const surveyor_patience = 50
 
-// `chosen` has the houses whose lots the player chose.
+// `chosen` has the houses whose lots the player chose, and `deeds` has the player's works that still
+// stand, with the latest last.
 pub type World {
   pub readonly town: Town,
   pub readonly planner: Planner,
@@ -31,6 +33,7 @@ pub type World {
   pub readonly seconds: F64 = 0.0,
   pub readonly chosen: Set<Int> = Set(),
   pub has_surveyor: Bool = true,
+  deeds: List<Deed> = [],
   surveyor_due: Int = surveyor_patience,
   chores_done: Size = 0,
   rng: Rng,
@@ -90,11 +93,26 @@ pub fn World.order(edit self, work: Work) -> Bool {
   claim if work.preview(old @town).refusal is not none { identical(self, old self) }
   claim works.room(@town.land) >= min(works.room(old @town.land), @town.houses.size)
 
-  if work.preview(@town).refusal is not none { return false }
+  preview = work.preview(@town)
+  if preview.refusal is not none { return false }
   @surveyor_due = @town.now + surveyor_patience
+  deed = Deed { work, changes: preview.changes, before: Frozen.of(@town.land) }
   is_done = @carry_out(work)
+  if is_done { @deeds.push(deed) }
   @planner.review(@town, copy @planner.flagged)
   is_done
+}
+
+// Takes back the latest of the player's works, or says why not.
+pub fn World.undo(edit self) -> Outcome {
+  deed = @deeds.last() else return :refused(:nothing_left)
+  if deed.take_back(edit @town) is some(refusal) { return :refused(refusal) }
+  _ = @deeds.pop()
+  @surveyor_due = @town.now + surveyor_patience
+  @history.record(:digging, deed.changes.keys(), @seconds)
+  @planner.notice_work()
+  @planner.review(@town, copy @planner.flagged)
+  :undone(deed.work)
 }
 
 // Gives a waiting house the staked lot that the player chose for it, or says why not.

@@ -1,0 +1,198 @@
+import ./world { World }
+
+const church = 0
+const hall = 1
+
+fn line(x: Int, y: Int, to_x: Int, to_y: Int) -> List<Spot> {
+  Spot { x, y }.line_to(Spot { x: to_x, y: to_y })
+}
+
+// It stakes eight lots, in columns 69 and 71 of rows 15 to 21.
+const short_street = Work.street(line(70, 24, 70, 14))
+
+const bend = Spot { x: 64, y: 16 }
+const bent_street = Work.street(line(64, 24, 64, 16) + line(65, 16, 68, 16))
+
+fn with_works(laid: [Work]) -> World {
+  var played = World(1)
+  for work in laid { expect played.order(work) }
+  played
+}
+
+fn new_lots(played: World) -> Int {
+  played.town.land.spots_of(:new_lot).size - World(1).town.land.spots_of(:new_lot).size
+}
+
+fn expect_refusal(edit played: World, refusal: Refusal) {
+  before = copy played
+  expect played.undo() == :refused(refusal)
+  expect played.town == before.town and played.history == before.history
+}
+
+test "the opening works aren't the player's, and a street goes with its lots" {
+  var played = World(1)
+  expect_refusal(edit played, :nothing_left)
+  expect played.order(short_street) and new_lots(played) == 8
+  expect played.undo() == :undone(short_street) and played.town == World(1).town
+  expect line(70, 14, 70, 23).all(at => played.town.land.at(at) == :field)
+  expect played.town.land.at(Spot { x: 70, y: 24 }) == :road
+}
+
+test "a road's room comes back, and only a work that laid something counts" {
+  road = Work.road(line(64, 24, 64, 8))
+  var played = with_works([road])
+  expect works.room(played.town.land) == 539
+  expect not played.order(:bay(Spot { x: 85, y: 15 }))
+  expect not played.order(:street(line(60, 24, 68, 24)))
+  expect played.choose(hall, Spot { x: 87, y: 15 }) is none
+  played.set_flag(church, true)
+  expect played.undo() == :undone(road) and works.room(played.town.land) == 555
+  expect played.town.houses[hall].lot() == Spot { x: 87, y: 15 }
+  expect played.planner.flagged == [church]
+  expect_refusal(edit played, :nothing_left)
+}
+
+test "a widening goes first, and then its street" {
+  var played = with_works([bent_street, :widening(bend)])
+  expect played.undo() == :undone(:widening(bend))
+  expect played.town.land.at(bend) == :tight_corner and new_lots(played) == 9
+  expect played.town == with_works([bent_street]).town
+  expect played.undo() == :undone(bent_street) and played.town == World(1).town
+  expect_refusal(edit played, :nothing_left)
+}
+
+test "a bay goes with its track, and one that was a free lot is a free lot again" {
+  (lot, plot, track) = (Spot { x: 87, y: 15 }, Spot { x: 65, y: 19 }, line(64, 19, 64, 23))
+  var played = with_works([:bay(lot), :bay(plot)])
+  expect works.room(played.town.land) == 553 and track.all(at => played.town.land.at(at) == :street)
+  expect played.undo() == :undone(:bay(plot)) and works.room(played.town.land) == 554
+  expect (track + [plot]).all(at => played.town.land.at(at) == :field)
+  expect played.undo() == :undone(:bay(lot)) and works.room(played.town.land) == 555
+  expect played.town.land.at(lot) == :new_lot and played.choose(hall, lot) is none
+}
+
+test "a street that crosses another leaves that one whole" {
+  across = Work.street(line(66, 18, 74, 18))
+  var played = with_works([short_street, across])
+  expect new_lots(played) == 12
+  expect played.undo() == :undone(across) and played.town == with_works([short_street]).town
+  expect played.town.land.at(Spot { x: 70, y: 18 }) == :street and new_lots(played) == 8
+}
+
+// The ground outside the river's reach.
+fn dry_ground(played: World) -> List<Ground> {
+  spot.everywhere.filter(at => at.x > 20).map(at => played.town.land.at(at))
+}
+
+test "the surveyor's works stay, and it stands back for 20 seconds after an undo" {
+  set_time_limit(3m)
+  stranded = Work.street(line(42, 2, 50, 2))
+  var played = with_works([stranded])
+  played.advance(60.0)
+  var untouched = copy played
+  before = copy played.town.land
+  expect before.spots_of(:wide_corner).size > 0 and new_lots(played) > 8
+  expect played.undo() == :undone(stranded)
+  gone = spot.everywhere.filter(at => played.town.land.at(at) != before.at(at))
+  expect gone.all(at => played.town.land.at(at) == :field and 42 <= at.x <= 50 and at.y <= 3)
+  expect gone.size == 9 + 8 and gone.count(at => before.at(at) == :new_lot) == 8
+
+  left = dry_ground(played)
+  played.advance(20.0)
+  expect dry_ground(played) == left
+  left_alone = dry_ground(untouched)
+  untouched.advance(20.0)
+  expect dry_ground(untouched) != left_alone
+  world.finish(edit played)
+}
+
+test "a corner or a bay that the surveyor made of a street goes with it" {
+  var place = World(1).town
+  deed = Deed {
+    work: bent_street,
+    changes: bent_street.preview(place).changes,
+    before: Frozen.of(place.land),
+  }
+
+  for work in [bent_street, :widening(bend), :bay(Spot { x: 67, y: 15 })] {
+    expect work.carry_out(edit place)
+  }
+
+  expect deed.take_back(edit place) is none and place == World(1).town
+}
+
+test "ground that the river has taken stays river" {
+  set_time_limit(2m)
+  lane = line(6, 44, 8, 44)
+  var played = World(1)
+  laid = Work.road(lane).preview(played.town).changes.keys()
+  played.has_surveyor = false
+  expect played.order(:road(lane))
+  while not laid.any(at => played.town.land.at(at) == :water) and played.seconds < 200.0 {
+    played.advance(5.0)
+  }
+
+  sunk = laid.filter(at => played.town.land.at(at) == :water)
+  expect 0 < sunk.size < laid.size and played.undo() == :undone(:road(lane))
+  for at in laid {
+    expect played.town.land.at(at) == if sunk.has(at) { Ground.water } else { :field }
+  }
+}
+
+test "a street stays while one of its lots is saved, given or lived on" {
+  set_time_limit(2m)
+  var played = with_works([:bay(Spot { x: 47, y: 17 }), short_street])
+  lot = Spot { x: 71, y: 15 }
+  expect played.choose(church, lot) is none
+  expect_refusal(edit played, :lot_taken)
+  played.release(church)
+  var released = copy played
+  expect released.undo() == :undone(short_street)
+
+  played.advance(12.0)
+  id = played.town.houses.find_where(one => one.lot() == lot) else panic("not given")
+  expect_refusal(edit played, :lot_taken)
+  while not played.town.houses[id].is_home() { played.advance(10.0) }
+  expect_refusal(edit played, :lot_taken)
+}
+
+test "a bay stays until the house that was parked in it has been set down elsewhere" {
+  set_time_limit(3m)
+  plot = Spot { x: 39, y: 17 }
+  var played = with_works([:bay(plot)]), stages = Set<Text>()
+  while played.seconds < 600.0 and not stages.has("left") {
+    played.advance(2.0)
+    for one in played.town.houses {
+      has_left = one.place is :trailer(trip) and trip.route[0] == plot
+      if not has_left and one.rest() != plot { continue }
+      stages.add(if has_left { "left" } else if one.is_waiting() { "parked" } else { "bound" })
+      var tried = copy played
+      expect_refusal(edit tried, :in_use)
+    }
+  }
+
+  expect stages.size == 3
+  world.finish(edit played)
+  expect played.undo() == :undone(:bay(plot)) and played.is_done()
+}
+
+test "a street stays while it's the only way to a lot that's saved or given" {
+  // The first street is joined to nothing, and the road then joins it.
+  var played = with_works([:street(line(70, 18, 70, 12)), :road(line(70, 24, 70, 19))])
+  expect played.choose(each(church, hall), Spot { x: 71, y: 13 }) is none
+  expect_refusal(edit played, :no_other_way)
+}
+
+test "an undo restarts the surveyor's 20 seconds, and one that's refused doesn't" {
+  set_time_limit(2m)
+  (laid, seconds_left): (List<Work>, F64) =
+    each(([], 5.0), ([short_street], 5.0), ([Work.street(line(42, 2, 50, 2))], 20.0))
+  var played = with_works(laid)
+  played.advance(15.0)
+  expect (played.undo() is :undone(_)) == (seconds_left == 20.0)
+  before = dry_ground(played)
+  played.advance(seconds_left - 0.5)
+  expect dry_ground(played) == before
+  played.advance(1.0)
+  expect dry_ground(played) != before
+}
