@@ -53,12 +53,18 @@ main:has(.orders) .toasts { --toasts-inset: auto 1rem 6rem auto; }
   main:has(.orders) .toasts { --toasts-inset: auto 1rem 9.5rem auto; }
 }
 
+/* Here the tools are above the foreman. A toast mustn't cover Undo, which may be pressed again. */
+@media (600px < width <= 980px) {
+  .toasts { --toasts-inset: auto 1rem 7.25rem auto; }
+}
+
 @media (max-width: 600px) {
   footer.bar { right: 8px; flex-wrap: wrap-reverse; }
   .foreman { flex: 1 1 100%; }
   .foreman p { flex: 1; }
   .orders { gap: 4px; }
   .orders button.small { padding-inline: 8px; }
-  .tools { gap: 0; padding: 3px; }
-  .tools button { flex-direction: column; gap: 0; height: auto; padding: 3px 6px; font-size: 11px; }
+  /* The tools share their row with the zoom buttons. */
+  .tools { width: min(258px, 100% - 108px); gap: 0; padding: 3px; }
+  .tools button { flex: auto; flex-direction: column; gap: 0; min-width: 0; height: auto; padding: 3px 0; font-size: min(11px, 3.1vw); }
 }

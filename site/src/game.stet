@@ -7,6 +7,7 @@ import ./camera { Camera }
 import ./motion
 import ./rules/spot { Spot }
 import ./tally { Tally }
+import ./undo
 import ./works { Work }
 import ./world { World }
 
@@ -74,6 +75,13 @@ pub fn order(work: Work) {
   }
 
   if @valley.order(work) { @has_played = true }
+}
+
+pub fn undo_work() {
+  match @valley.undo() {
+    :undone(work) => toasts.show(undo.report_of(work))
+    :refused(refusal) => toasts.show(refusal.message, kind: :warning)
+  }
 }
 
 pub fn select(id: Int?) {

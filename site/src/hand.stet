@@ -33,6 +33,11 @@ pub fn start_choosing() {
   if game.is_choosing { @anchor = none }
 }
 
+pub fn undo() {
+  @anchor = none
+  game.undo_work()
+}
+
 // The tool is put aside while a lot is being chosen, so that a drag pans the map.
 fn draws_lines() -> Bool { @tool.draws_lines and not game.is_choosing }
 

@@ -12,6 +12,7 @@ type Action =
   | choose(Tool)
   | steer(Int, Int)
   | tap
+  | undo
   | choose_lot
   | release
   | send_first
@@ -31,6 +32,8 @@ const commands: List<Command<Action>> = [
   Command { id: :steer(0, 1), label: "Cursor south", keys: "s" },
   Command { id: :steer(1, 0), label: "Cursor east", keys: "d" },
   Command { id: :tap, label: "Tap there, or start or end a line", keys: "e" },
+  Command { id: :undo, label: "Undo the latest work", keys: "z" },
+  Command { id: :undo, label: "Undo the latest work", keys: "mod+z" },
   Command { id: :choose_lot, label: "Choose a lot for the house", keys: "c" },
   Command { id: :release, label: "Release its saved lot", keys: "r" },
   Command { id: :send_first, label: "Send the house first, or stop", keys: "f" },
@@ -45,7 +48,8 @@ var is_open = false
 
 pub fn press(event: KeyEvent) {
   if @listener.press(event, commands) is some(wanted) {
-    perform(wanted)
+    // There's no redo, so a key that's held a little too long takes back just one work.
+    if wanted != :undo or not event.repeat { perform(wanted) }
     return
   }
 
@@ -61,6 +65,7 @@ fn perform(wanted: Action) {
     :choose(tool) => hand.choose(tool)
     :steer(east, south) => hand.move_cursor(east, south)
     :tap => hand.tap_cursor()
+    :undo => hand.undo()
     :choose_lot => hand.start_choosing()
     :release => game.release_lot()
     :send_first => game.set_flag(not game.is_flagged)
@@ -107,6 +112,12 @@ view Rules() {
     "to widen it. A parking bay takes a house that's in the way but can't go home yet. It goes in "
     "a field or on a free lot. Set it back from the road, or wide houses couldn't pass. No lots are "
     "staked beside a road, which leaves room for even the church."
+  </p>
+  <p>
+    <b>"Undo"</b>
+    " takes back your latest street, road, widening or bay, and then the one before. There's no "
+    "redo. A work stays if a house has a lot on it, is using it or has no other way to go, so undo "
+    "a slip soon, or pause while you build."
   </p>
   <p>
     "To say where a house goes, tap it, press " <b>"Choose lot"</b> " and tap a staked lot, which "

@@ -63,6 +63,10 @@ pub view Tools() {
         {tool.label}
       </button>
     }
+    <button class="ghost" data-tip="Take back your latest work" on.click={hand.undo()}>
+      <Icon name={icons.undo_2}/>
+      "Undo"
+    </button>
   </div>
 }
 

@@ -1,6 +1,9 @@
 import test_tabs { BrowserTab, TestColor, becomes_true, css }
 import ./rules/spot { Spot }
-import ./viewer { any_east_of, color_near, is_white, open_valley, point_at, redraw, steer, tap }
+import ./tools
+import ./viewer {
+  any_east_of, color_near, is_green, is_sandy, is_white, open_valley, point_at, redraw, steer, tap,
+}
 import ./world { World }
 
 with test_tabs
@@ -213,8 +216,7 @@ fn touch(tab: BrowserTab, at: Spot) {
   tab.finger_up()
 }
 
-test "both work on a phone, and all of the panel fits" {
-  set_time_limit(10m)
+fn open_on_phone() -> BrowserTab {
   tab = test_tabs.open_blank_tab()
   tab.add_gpu()
   tab.add_touch_screen()
@@ -223,6 +225,12 @@ test "both work on a phone, and all of the panel fits" {
   tab.set_gpu_drawing(false)
   tab.visit("/")
   for control in ["Pause", "Show all"] { tab.tap(control) }
+  tab
+}
+
+test "both work on a phone, and all of the panel fits" {
+  set_time_limit(10m)
+  tab = open_on_phone()
   touch(tab, hall)
   tab.tap("Choose lot")
   touch(tab, Spot { x: 85, y: 15 })
@@ -235,8 +243,157 @@ test "both work on a phone, and all of the panel fits" {
   }
 }
 
-test "the help explains both" {
+test "the help explains both, and Undo" {
   tab = test_tabs.open_tab("/")
   tab.press("?")
-  expect tab.texts(css(".help b"))[1..] == ["Choose lot", "Release", "Send first"]
+  expect tab.texts(css(".help b"))[1..] == ["Undo", "Choose lot", "Release", "Send first"]
+}
+
+const nothing = "Nothing to undo."
+
+// All that the toasts say. It waits until they've gone, so the next call has just the new ones.
+fn news(tab: BrowserTab) -> Text {
+  said = tab.texts(css(".toasts [data-kind]")).join(" ").replace(" ×", "")
+  test_tabs.wait(6s)
+  said
+}
+
+// The colors along the short street, and at the middle and the edge of each of its lots.
+fn round_short_street(tab: BrowserTab) -> List<TestColor> {
+  redraw(tab)
+  var colors = List.filled_by(11, k => color_near(tab, Spot { x: 70, y: 14 + k }))
+  for y in 15..=21 by 2 {
+    for x in [69, 71] {
+      colors += [0.0, 4.4].map(east => color_near(tab, Spot { x, y }, east: east))
+    }
+  }
+
+  colors
+}
+
+test "Undo takes a street and its lots out of the picture, but none of the opening works" {
+  set_time_limit(10m)
+  tab = open_paused()
+  tab.click("Undo")
+  expect news(tab) == nothing
+  before = round_short_street(tab)
+  drag(tab, Spot { x: 70, y: 24 }, Spot { x: 70, y: 14 })
+  laid = round_short_street(tab)
+  expect laid[..10].all(color => not is_green(color)) and laid[11..] != before[11..]
+  tab.click("Undo")
+  expect news(tab) == "Street undone." and round_short_street(tab) == before
+  expect is_green(before[3]) and is_sandy(before[10])
+}
+
+test "Z, Ctrl+Z and Cmd+Z undo, past a work that was refused and one that laid nothing" {
+  set_time_limit(10m)
+  tab = open_paused()
+  tab.click("Road")
+  drag(tab, Spot { x: 64, y: 24 }, Spot { x: 64, y: 8 })
+  tab.click("Parking")
+  tap(tab, Spot { x: 85, y: 15 })
+  tab.click("Street")
+  drag(tab, Spot { x: 60, y: 24 }, Spot { x: 68, y: 24 })
+  tab.press("ctrl+shift+z")
+  expect news(tab) == "That lot is taken."
+  key = each("z", "ctrl+z", "meta+z")
+  for words in ["Road undone.", nothing] {
+    tab.press_in("Surveyor", key)
+    expect news(tab) == words
+  }
+}
+
+test "each press takes back one work and names it, and so does a key that's held" {
+  set_time_limit(10m)
+  tab = open_paused()
+  bend = Spot { x: 64, y: 16 }
+  drag(tab, Spot { x: 64, y: 24 }, Spot { x: 68, y: 16 })
+  tap(tab, bend)
+  tab.click("Parking")
+  tap(tab, Spot { x: 87, y: 15 })
+  tab.key_down("z")
+  tab.key_repeat("z")
+  tab.key_up("z")
+  expect news(tab) == "Bay undone."
+  tab.click("Undo")
+  expect news(tab) == "Widening undone."
+  redraw(tab)
+  bollard = color_near(tab, bend, east: 1.9, south: -1.9)
+  expect bollard.r > bollard.g + 60
+  for words in ["Street undone.", nothing] {
+    tab.click("Undo")
+    expect news(tab) == words
+  }
+}
+
+test "Undo works at any pace, with any tool in hand" {
+  set_time_limit(10m)
+  tab = open_valley()
+  for number in 1..=5 {
+    tab.click(["Pause", "Play", "Hurry"][number % 3])
+    tab.click("Street")
+    drag(tab, Spot { x: 42, y: 2 }, Spot { x: 50, y: 2 })
+    expect news(tab) == "No house can get there until it's joined to a road."
+    tab.press("{number}")
+    tab.click("Undo")
+    expect news(tab) == "Street undone."
+    expect tab.texts(css(".tools [aria-pressed=true]")) == [tools.Tool.all[number - 1].label]
+  }
+}
+
+test "Undo drops a line that the pointer or the keys are drawing" {
+  set_time_limit(10m)
+  (by_keys, has_work) = (each(true, false), each(true, false))
+  tab = if has_work { with_short_street() } else { open_paused() }
+  if by_keys {
+    tab.press("e")
+    steer(tab, 0, -6)
+  } else {
+    point_at(tab, Spot { x: 64, y: 24 })
+    tab.pointer_down()
+    point_at(tab, Spot { x: 64, y: 16 })
+  }
+
+  tab.press("z")
+  expect news(tab) == if has_work { "Street undone." } else { nothing }
+  if by_keys { tab.press("e") } else { tab.pointer_up() }
+  tab.press("z")
+  expect news(tab) == nothing
+}
+
+test "a street with a saved lot stays until that's released, and the page says why" {
+  set_time_limit(10m)
+  tab = with_short_street()
+  choose(tab, church, east_lot)
+  tab.click("Undo")
+  expect news(tab) == "A house has a lot there." and says(tab, saved)
+  tab.click("Release")
+  tab.click("Undo")
+  expect news(tab) == "Street undone."
+}
+
+test "another town has nothing to undo" {
+  set_time_limit(10m)
+  tab = with_short_street()
+  for control in ["Another town", "Start", "Undo"] { tab.click(control) }
+  expect news(tab) == nothing
+}
+
+test "Undo fits on a phone, clear of the other controls and of what it says" {
+  set_time_limit(10m)
+  tab = open_on_phone()
+  tab.tap("Parking")
+  touch(tab, Spot { x: 87, y: 15 })
+  tab.tap("Look")
+  if each(true, false) { touch(tab, church) }
+  tab.tap("Undo")
+  expect tab.is_visible("Bay undone.")
+  for (width, height) in [(320, 568), (360, 640), (390, 800), (568, 320), (667, 375), (844, 390)] {
+    tab.resize(width, height)
+    box = tab.bounding_box("Undo")
+    expect 0.0 <= box.x <= F64(width) - box.width and 0.0 <= box.y <= F64(height) - box.height
+    boxes = tab.bounding_boxes(css("button, input, .foreman, .toasts [data-kind]"))
+    expect boxes.filter(other => other.overlaps(box)) == [box]
+    expect not tab.bounding_box(css(".tools")).overlaps(tab.bounding_box("Zoom in"))
+  }
 }

@@ -23,8 +23,8 @@ const chores = [Chore.send, Chore.park, Chore.allot, Chore.reroute]
 const surveyor_pace = 8
 const surveyor_patience = 50
 
-// `chosen` has the houses whose lots the player chose, and `deeds` has the player's works that still
-// stand, with the latest last.
+// `chosen` has the houses whose lots the player chose, and `deeds` has the player's works that
+// still stand, with the latest last.
 pub type World {
   pub readonly town: Town,
   pub readonly planner: Planner,
