@@ -1,4 +1,5 @@
 // Takes back the player's works, from the latest to the first.
+import ./plan/detour
 import ./rules/land { Ground, Land }
 import ./rules/spot { Spot }
 import ./rules/town { Town }
@@ -38,5 +39,8 @@ pub fn Deed.take_back(self, edit place: Town) -> Refusal? {
   ground = @taken_from(place.land)
   if place.houses.any(one => one.lot() is some(lot) and @changes.has(lot)) { return :lot_taken }
   if not place.houses.all(one => town.is_well_placed(one, ground)) { return :in_use }
-  if place.set_land(ground) { none } else { :no_other_way }
+  var trial = copy place
+  if not detour.keep_to(ground, edit trial) or not trial.set_land(ground) { return :no_other_way }
+  place = trial
+  none
 }

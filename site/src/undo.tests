@@ -1,3 +1,4 @@
+import ./plan/order
 import ./world { World }
 
 const church = 0
@@ -195,4 +196,44 @@ test "an undo restarts the surveyor's 20 seconds, and one that's refused doesn't
   expect dry_ground(played) == before
   played.advance(1.0)
   expect dry_ground(played) != before
+}
+
+test "a house whose route or way in runs over a road is sent round, and gets to the same lot" {
+  set_time_limit(3m)
+  (shortcut, lot) = (Work.road(line(36, 18, 70, 18)), Spot { x: 71, y: 15 })
+  var played = with_works([short_street, shortcut])
+  (id, on_shortcut) = (each(church, hall), Spot { x: 64, y: 18 })
+  expect played.choose(id, lot) is none
+  before = copy played.town.houses
+  expect before[id].approach() is some(route) and route.has(on_shortcut)
+  expect played.undo() == :undone(shortcut) and played.town.land.at(on_shortcut) == :field
+  expect played.town.houses[id].approach() is some(route) and route.has(Spot { x: 64, y: 24 })
+  for other, one in played.town.houses { expect other == id or one == before[other] }
+  expect played.planner.turns == order.turns(played.town)
+  world.finish(edit played)
+  expect played.town.houses[id].rest() == lot
+}
+
+test "no house is sent round unless all can be" {
+  // The road is a shortcut to the first street, and the only way to the second.
+  var played =
+    with_works([short_street, :street(line(64, 18, 64, 12)), :road(line(36, 18, 70, 18))])
+  expect played.choose(church, Spot { x: 71, y: 15 }) is none
+  expect played.choose(hall, Spot { x: 65, y: 13 }) is none
+  expect_refusal(edit played, :no_other_way)
+  expect played.choose(hall, Spot { x: 85, y: 15 }) is none
+  route = copy played.town.houses[church].way_in
+  expect played.undo() is :undone(:road(_)) and played.town.houses[church].way_in != route
+}
+
+test "a widening stays only for a house over 7 m" {
+  var played = with_works([bent_street, :widening(bend)])
+  width = each(7, 8)
+  id = played.town.houses.find_where(one => one.is_waiting() and one.width == width)
+    else panic("no such house")
+  expect played.choose(id, Spot { x: 67, y: 15 }) is none
+  before = copy played.town.houses
+  expect played.undo()
+    == if width == 7 { :undone(:widening(bend)) } else { :refused(:no_other_way) }
+  expect played.town.houses == before
 }

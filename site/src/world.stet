@@ -110,8 +110,7 @@ pub fn World.undo(edit self) -> Outcome {
   _ = @deeds.pop()
   @surveyor_due = @town.now + surveyor_patience
   @history.record(:digging, deed.changes.keys(), @seconds)
-  @planner.notice_work()
-  @planner.review(@town, copy @planner.flagged)
+  @planner.notice_undo(@town)
   :undone(deed.work)
 }
 

@@ -1,5 +1,5 @@
 // Finds a way to the lot that the player has chosen for a house, or says why there's none.
-import ../rules/land { Route }
+import ../rules/land { Land, Route }
 import ../rules/spot { Spot }
 import ../rules/town { Town }
 import ../valley
@@ -27,16 +27,17 @@ pub fn consider(place: Town, id: Int, lot: Spot) -> Verdict {
   claim if result is :way(way) { goes_to(place, id, way, lot) }
 
   if place.is_given(lot) and place.houses[id].lot() != lot { return :refused(:taken) }
-  shunned = Shunned {
-    arriving: order.arriving_before(place, id, lot),
-    leaving: order.leaving_after(place, id),
-  }
-
-  if way_to(place, id, lot, shunned) is some(way) {
+  if way_over(place.land, place, id, lot) is some(way) {
     return if place.would_shut_in(id, lot) { :refused(:would_block) } else { :way(way) }
   }
 
-  :refused(if way_to(place, id, lot, Shunned {}) is none { :out_of_reach } else { :would_block })
+  :refused(
+    if way_to(place.land, place, id, lot, Shunned {}) is none {
+      :out_of_reach
+    } else {
+      :would_block
+    }
+  )
 }
 
 spec fn goes_to(place: Town, id: Int, way: Route, lot: Spot) -> Bool {
@@ -45,7 +46,17 @@ spec fn goes_to(place: Town, id: Int, way: Route, lot: Spot) -> Bool {
     and (place.houses[id].way is not none or valley.is_on_west_road(way[0]))
 }
 
-fn way_to(place: Town, id: Int, lot: Spot, shunned: Shunned) -> Route? {
+// A way to the lot by the lanes of this map, which has no houses wait in a circle.
+pub fn way_over(map: Land, place: Town, id: Int, lot: Spot) -> Route? {
+  shunned = Shunned {
+    arriving: order.arriving_before(place, id, lot),
+    leaving: order.leaving_after(place, id),
+  }
+
+  way_to(map, place, id, lot, shunned)
+}
+
+fn way_to(map: Land, place: Town, id: Int, lot: Spot, shunned: Shunned) -> Route? {
   claim if result is some(way) { goes_to(place, id, way, lot) }
 
   (lots, load, has_way) = (Chart.of(place), Load.of(place, id), place.houses[id].way is not none)
@@ -54,7 +65,7 @@ fn way_to(place: Town, id: Int, lot: Spot, shunned: Shunned) -> Route? {
   start = if has_way { place.houses[id].rest() } else { valley.town_gate }
   paths = search.explore(start, at => {
     if at == lot { return 0 }
-    if place.land.at(at).room < load.width { return none }
+    if map.at(at).room < load.width { return none }
     if lots.promised.pinching(at, load).any(other => shunned.arriving.has(other)) { return none }
     for other in lots.standing.pinching(at, load) {
       if place.houses[other].has_moved or shunned.leaving.has(other) { return none }

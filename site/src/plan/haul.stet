@@ -1,6 +1,6 @@
 // Finds a house a route, a trailer and a gap in the traffic.
 import ../rules/house { House, Trailer, Trip, jacking_beats, stay_clear, trailer_count }
-import ../rules/land { Route, end_of }
+import ../rules/land { Land, Route, end_of }
 import ../rules/spot { Spot, Width, both_fit }
 import ../rules/town { Town }
 import ../valley
@@ -41,7 +41,7 @@ pub fn park(edit place: Town, id: Int) -> Parking {
       if place.would_close_road(id, bay) { continue }
       passers = blocked_from(place, load, bay, allowance) else continue
       is_lotless = place.houses[id].way is none
-      onward = (if is_lotless { way_out(place, lots, load, bay) } else { way_from(place, id, bay) })
+      onward = (if is_lotless { way_out(place.land, lots, load, bay) } else { way_from(place, id, bay) })
         else continue
       route = paths.route_to(bay) else continue
       if not divert(edit place, passers, load, bay) { continue }
@@ -54,14 +54,14 @@ pub fn park(edit place: Town, id: Int) -> Parking {
 
 // The way back to a road on the old town's side of the fields, since a nearer one might be hemmed
 // in by lots. It keeps no house off its lot.
-fn way_out(place: Town, lots: Chart, load: Load, bay: Spot) -> Route? {
+pub fn way_out(map: Land, lots: Chart, load: Load, bay: Spot) -> Route? {
   paths = search.explore(bay, at => {
-    is_open = place.land.at(at).room >= load.width and lots.standing.pinching(at, load).is_empty()
+    is_open = map.at(at).room >= load.width and lots.standing.pinching(at, load).is_empty()
     if is_open and lots.promised.pinching(at, load).is_empty() { 0 } else { none }
   })
 
   paths.route_to(
-    try paths.reached.first_where(at => place.land.at(at) == :road and not valley.is_safe(at))
+    try paths.reached.first_where(at => map.at(at) == :road and not valley.is_safe(at))
   )
 }
 

@@ -60,6 +60,13 @@ pub fn Planner.notice_choice(edit self, place: Town, id: Int) {
   @review(place, @flagged + [id])
 }
 
+// The same for an undo, which may have sent houses round by other lanes.
+pub fn Planner.notice_undo(edit self, place: Town) {
+  @turns = order.turns(place)
+  @notice_work()
+  @review(place, copy @flagged)
+}
+
 // Gives the favored houses another try at the lots, before any others.
 pub fn Planner.notice_work(edit self) {
   for edit note in @notes { note.is_tried = false }

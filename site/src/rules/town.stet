@@ -135,6 +135,23 @@ pub fn Town.keep_way(edit self, id: Int, way: Route) -> Bool {
   @change(id, House { ..@houses[id], way, way_out: none, way_in: none })
 }
 
+// Gives a house the way, the way out and the way in that `proposed` has, if that's all that
+// differs.
+pub fn Town.divert(edit self, id: Int, proposed: House) -> Bool {
+  require 0 <= id < @houses.size
+  claim changes_only(id, old self, self) and is_same_but_for_routes((old @houses)[id], @houses[id])
+  claim @houses[id] == if result { proposed } else { (old @houses)[id] }
+
+  is_same_but_for_routes(@houses[id], proposed) and @change(id, proposed)
+}
+
+// It's where it was, has the same lot or none, and has a way just if it had one.
+pub fn is_same_but_for_routes(was: House, one: House) -> Bool {
+  one == House { ..was, way: one.way, way_out: one.way_out, way_in: one.way_in }
+    and one.lot() == was.lot()
+    and (one.way is none) == (was.way is none)
+}
+
 // Makes the end of `route` a waiting house's lot, in place of any that it had. The route is its new
 // way if it had one, and otherwise its way in. Only this and `release` can take a lot from a house.
 pub fn Town.choose(edit self, id: Int, route: Route) -> Bool {

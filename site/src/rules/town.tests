@@ -261,3 +261,13 @@ test "new ground is taken whole or not at all, and only a wide house needs a wid
   expect town.set_land(narrower) == fits
   expect town.land == (if fits { narrower } else { before.land }) and town.houses == before.houses
 }
+
+test "a diverted house keeps its lot and its place" {
+  var town = town_of([" -+-+-+-", " 5   o o", " -+-+-+-"])
+  expect town.keep_way(0, along_lane((1, 1), (5, 1)))
+  one = copy town.houses[0]
+  expect not town.divert(0, House { ..one, way: along_lane((1, 1), (7, 1)) })
+  expect not town.divert(0, House { ..one, way: none })
+  expect not town.divert(0, House { ..one, width: 6 })
+  expect town.divert(0, House { ..one, way: through([(1, 1), (1, 0), (5, 0), (5, 1)]) })
+}
