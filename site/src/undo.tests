@@ -1,4 +1,6 @@
+import random { Rng }
 import ./plan/order
+import ./plan/planner
 import ./world { World }
 
 const church = 0
@@ -236,4 +238,85 @@ test "a widening stays only for a house over 7 m" {
   expect played.undo()
     == if width == 7 { :undone(:widening(bend)) } else { :refused(:no_other_way) }
   expect played.town.houses == before
+}
+
+// A work of any kind, in a part of the map that's small enough for works to run into each other.
+fn any_work(place: Town, edit rng: Rng) -> Work? {
+  west = [4, 30, 56, 66][rng.below(4)]
+  ends = List.filled_by(2, _ => Spot { x: west + 2 * rng.below(8), y: 14 + 2 * rng.below(8) })
+  match rng.below(5) {
+    0 => :street(ends[0].line_to(ends[1]))
+    1 => :road(ends[0].line_to(ends[1]))
+    2 => :widening(try rng.choice(place.land.spots_of(:tight_corner)))
+    3 => :bay(try rng.choice(place.land.spots_of(:new_lot)))
+    else => :bay(Spot { x: ends[0].x + 1, y: ends[0].y + 1 })
+  }
+}
+
+// Whether a house has this spot for its lot, or stands on it, or would drive over it.
+fn is_used(place: Town, at: Spot) -> Bool {
+  place.houses.any(
+    one => one.rest() == at
+      or [one.way, one.way_in, one.way_out].any(kept => kept is some(route) and route.has(at))
+      or (one.place is :trailer(trip) and trip.route.has(at))
+  )
+}
+
+// Presses Undo, and compares that with the ticket's words. `noted` has the player's works, with
+// what each spot that they changed had been.
+fn undo_and_check(edit played: World, edit noted: List<(Work, Map<Spot, Ground>)>) -> Outcome {
+  before = copy played.town
+  outcome = played.undo()
+  if outcome is :refused(refusal) {
+    expect played.town == before and (refusal == :nothing_left) == noted.is_empty()
+    if noted.last() is some((_, was)) { expect was.any((at, _) => is_used(before, at)) }
+    return outcome
+  }
+
+  (work, was) = noted.pop() else panic("no work was left to undo")
+  expect outcome == :undone(work)
+  for at in spot.everywhere {
+    expected = if before.land.at(at) == :water { none } else { was.get(at) }
+    expect played.town.land.at(at) == (expected else before.land.at(at))
+  }
+
+  expect works.room(played.town.land) >= works.room(before.land)
+  expect played.town.houses.map(one => (one.place, one.lot(), one.way is none))
+    == before.houses.map(one => (one.place, one.lot(), one.way is none))
+  outcome
+}
+
+// Builds, chooses lots and undoes at random, for about three minutes. Returns what came of each
+// undo.
+pub fn build_and_undo(edit played: World, edit rng: Rng) -> List<Outcome> {
+  var noted = List<(Work, Map<Spot, Ground>)>(), outcomes = List<Outcome>()
+  for _ in 0..60 {
+    for _ in 0..rng.below(4) {
+      (work, before) = (any_work(played.town, edit rng) else continue, copy played.town.land)
+      _ = played.order(work)
+      changed = spot.everywhere.filter(at => played.town.land.at(at) != before.at(at))
+      if not changed.is_empty() {
+        noted.push((work, Map.of(changed, at => (at, before.at(at)))))
+      }
+    }
+
+    if rng.choice(planner.waiting_houses(played.town)) is some(id)
+        and rng.choice(played.town.land.spots_of(:new_lot)) is some(lot) {
+      _ = played.choose(id, lot)
+    }
+
+    played.advance([0.0, 0.0, 0.0, 0.5, 0.5, 2.0, 2.0, 24.0][rng.below(8)])
+    for _ in 0..rng.below(5) { outcomes.push(undo_and_check(edit played, edit noted)) }
+  }
+
+  outcomes
+}
+
+test "the surveyor can finish after a player who builds and undoes at random" {
+  set_time_limit(5m)
+  seed = each(1..=6)
+  var played = World(seed), rng = random.new(seed)
+  outcomes = build_and_undo(edit played, edit rng)
+  expect outcomes.count(outcome => outcome is :undone(_)) >= 10
+  world.finish(edit played)
 }
