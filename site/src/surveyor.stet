@@ -23,6 +23,8 @@ const paving_toll = 30
 const farmland_toll = 3000
 
 pub fn propose(place: Town, boss: Planner, edit rng: Rng) -> Work? {
+  claim result is not some(:road(_))
+
   for need, _ in needs.of_flagged(place, boss) {
     if work_for(place, need, edit rng) is some(work) { return work }
   }
@@ -108,6 +110,8 @@ fn open_corners(place: Town) -> List<Spot> {
 
 // The best of some streets that branch off at random.
 pub fn new_street(place: Town, edit rng: Rng) -> Work? {
+  claim result is none | some(:street(_))
+
   (starts, map) = (open_corners(place), place.land)
   var best: Work? = none, best_score = 0
   for _ in 0..120 {
@@ -128,6 +132,8 @@ pub fn new_street(place: Town, edit rng: Rng) -> Work? {
 // A bay in the fields, on a short track of its own from a road, where no passing house can be
 // pinched. It's none once all such places are taken, or are needed for lots.
 pub fn new_bay(place: Town, edit rng: Rng) -> Work? {
+  claim result is none | some(:bay(_))
+
   (map, roads) = (place.land, place.land.spots_of(:road))
   plots =
     map.spots_of(:field).filter(at => at.is_plot() and valley.west_road < at.x < valley.east_road)
@@ -139,6 +145,8 @@ pub fn new_bay(place: Town, edit rng: Rng) -> Work? {
 // A bay on any field or free lot that would take this house, now or if it `can_wait` for the
 // traffic. Most places may not, so it tries a few.
 fn bay_for(place: Town, id: Int, edit rng: Rng, can_wait: Bool = false) -> Work? {
+  claim result is none | some(:bay(_))
+
   var plots = place.land.spots_of(:field).filter(at => at.is_plot() and valley.is_safe(at))
   plots += place.land.spots_of(:new_lot).filter(at => not place.is_given(at))
   for plot in rng.sample(plots, bay_trials) {
@@ -152,6 +160,8 @@ fn bay_for(place: Town, id: Int, edit rng: Rng, can_wait: Bool = false) -> Work?
 // The first work on the cheapest path that would take a house to a lot today, if the fields could
 // be paved. That frees two houses that block each other, or one that no street has room for.
 fn way_through(place: Town, id: Int) -> Work? {
+  claim result is none | some(:street(_) | :widening(_))
+
   (lots, load, map) = (Chart.of(place), Load.of(place, id), place.land)
   paths = search.explore(place.houses[id].rest(), at => {
     if at.is_plot() and not would_do(place, lots, id, at) { return none }

@@ -22,12 +22,56 @@ pub table report_of(work: Work) -> Str {
 }
 
 // One of the player's works, with what it changed, and the ground as it found it.
-pub data Deed { work: Work, changes: Map<Spot, Ground>, before: Frozen<Land> }
+pub type Deed {
+  pub readonly work: Work,
+  pub readonly changes: Map<Spot, Ground>,
+  pub readonly before: Frozen<Land>,
+}
+  claim every at, ground in @changes {
+    ground != :field
+      and @before.value.at(at) != :road
+      and if ground == :new_lot { works.suits_a_lot(@before.value, at) }
+  }
+
+// Notes a work that's about to be carried out.
+pub fn Deed.new(take work: Work, place: Town) -> Deed {
+  Deed { changes: work.preview(place).changes, work, before: Frozen.of(place.land) }
+}
+
+// What the river and the surveyor can make of a spot. Neither lays a road.
+pub spec fn may_become(was: Ground, now: Ground) -> Bool {
+  now == was
+    or now == :water
+    or (was == :field and now != :road)
+    or (was == :tight_corner and now == :wide_corner)
+    or (was == :new_lot and now == :parking)
+}
+
+// The ground is as this work left it, but for the river and the surveyor.
+pub spec fn Deed.is_latest_on(self, map: Land) -> Bool {
+  every at: Spot {
+    may_become(@changes.get(at) else @before.value.at(at), map.at(at))
+  }
+}
 
 // The ground with this work taken up, along with anything that the surveyor has made of its spots.
-fn Deed.taken_from(self, map: Land) -> Land {
+pub fn Deed.taken_from(self, map: Land) -> Land {
+  claim every at: Spot {
+    result.at(at)
+      == if @changes.has(at) and map.at(at) != :water { @before.value.at(at) } else { map.at(at) }
+  }
+
   var after = copy map
   for at, _ in @changes {
+    invariant every other: Spot {
+      after.at(other)
+        == if @changes.has(other) and not _rest.has(other) and map.at(other) != :water {
+          @before.value.at(other)
+        } else {
+          map.at(other)
+        }
+    }
+
     if map.at(at) != :water { after.set(at, @before.value.at(at)) }
   }
 
@@ -36,6 +80,17 @@ fn Deed.taken_from(self, map: Land) -> Land {
 
 // Takes up the whole work, or says why not.
 pub fn Deed.take_back(self, edit place: Town) -> Refusal? {
+  spec bare = @taken_from(old place.land)
+  claim if result is none { place.land == bare } else { identical(place, old place) }
+  claim town.only_diverts(old place, place) and result != :nothing_left
+  claim (result == :lot_taken)
+    == any one in old place.houses { one.lot() is some(lot) and @changes.has(lot) }
+
+  // A work that no house needs can always be taken back, and then no route changes.
+  claim if result != :lot_taken and every one in old place.houses { town.can_do_with(one, bare) } {
+    result is none and place.houses == old place.houses
+  }
+
   ground = @taken_from(place.land)
   if place.houses.any(one => one.lot() is some(lot) and @changes.has(lot)) { return :lot_taken }
   if not place.houses.all(one => town.is_well_placed(one, ground)) { return :in_use }
@@ -43,4 +98,19 @@ pub fn Deed.take_back(self, edit place: Town) -> Refusal? {
   if not detour.keep_to(ground, edit trial) or not trial.set_land(ground) { return :no_other_way }
   place = trial
   none
+}
+
+// A lot that goes could be staked again, since any road that was laid beside it has gone first.
+pub proof fn undoing_takes_no_room(deed: Deed, map: Land) {
+  require deed.is_latest_on(map)
+  claim works.room(deed.taken_from(map)) >= works.room(map)
+
+  spec after = deed.taken_from(map)
+  prove every at: Spot {
+    map.at(at) != :new_lot or after.at(at) == :new_lot or works.suits_a_lot(after, at)
+  } by {
+    works.still_suits_a_lot(deed.before.value, after, at)
+  }
+
+  works.keeps_room(map, after)
 }

@@ -111,12 +111,7 @@ test "the surveyor's works stay, and it stands back for 20 seconds after an undo
 
 test "a corner or a bay that the surveyor made of a street goes with it" {
   var place = World(1).town
-  deed = Deed {
-    work: bent_street,
-    changes: bent_street.preview(place).changes,
-    before: Frozen.of(place.land),
-  }
-
+  deed = Deed(bent_street, place)
   for work in [bent_street, :widening(bend), :bay(Spot { x: 67, y: 15 })] {
     expect work.carry_out(edit place)
   }

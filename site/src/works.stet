@@ -278,3 +278,32 @@ proof fn same_roads(a: Land, b: Land, at: Spot) {
   require every near: Spot { (a.at(near) == :road) == (b.at(near) == :road) }
   claim is_by_road(a, at) == is_by_road(b, at)
 }
+
+pub proof fn still_suits_a_lot(before: Land, after: Land, at: Spot) {
+  require every near: Spot { after.at(near) != :road or before.at(near) == :road }
+  claim if suits_a_lot(before, at) and after.at(at) == :field { suits_a_lot(after, at) }
+}
+
+// No road is added, no field is taken, and any lot that goes could be staked again.
+pub proof fn keeps_room(before: Land, after: Land) {
+  require every at: Spot { after.at(at) != :road or before.at(at) == :road }
+  require every at: Spot { before.at(at) != :field or after.at(at) == :field }
+  require every at: Spot {
+    before.at(at) != :new_lot or after.at(at) == :new_lot or suits_a_lot(after, at)
+  }
+
+  claim room(after) >= room(before)
+
+  prove every at: Spot { is_room(after, at) or not is_room(before, at) } by {
+    still_suits_a_lot(before, after, at)
+  }
+
+  count_no_fewer(spot.everywhere, at => is_room(before, at), at => is_room(after, at))
+}
+
+proof fn count_no_fewer(spots: [Spot], was: fn(Spot) -> Bool, now: fn(Spot) -> Bool) {
+  require every at in spots { now(at) or not was(at) }
+  claim spots.count(now) >= spots.count(was)
+
+  if spots.size > 0 { count_no_fewer(spots[..spots.size - 1], was, now) }
+}

@@ -38,9 +38,15 @@ pub type World {
   chores_done: Size = 0,
   rng: Rng,
 }
+  // Only the river and the surveyor have changed the ground between one deed and the next, or
+  // since.
+  claim every i in 1..@deeds.size { @deeds[i - 1].is_latest_on(@deeds[i].before.value) }
+  claim if @deeds.last() is some(deed) { deed.is_latest_on(@town.land) }
 
 // A valley starts with three streets and a bay, and with the first houses already on the road.
 pub fn World.new(seed: Int) -> World {
+  claim result.deeds.is_empty()
+
   var rng = random.new(seed), place = valley.found_town(edit rng)
   for _ in 0..3 {
     if surveyor.new_street(place, edit rng) is some(work) { work.carry_out(edit place) }
@@ -71,6 +77,9 @@ pub fn World.advance(edit self, seconds: F64) {
   claim never uses Town.set_ground except [Work.carry_out, River.gnaw]
   claim Town.set_land never called
 
+  // The surveyor's works aren't the player's to undo.
+  claim @deeds == old @deeds
+
   @seconds += seconds
   while F64(@chores_done + 1) <= @beats() * F64(chores.size) {
     @chores_done += 1
@@ -92,20 +101,37 @@ pub fn World.order(edit self, work: Work) -> Bool {
   claim @town.houses == old @town.houses and @town.now == old @town.now
   claim if work.preview(old @town).refusal is not none { identical(self, old self) }
   claim works.room(@town.land) >= min(works.room(old @town.land), @town.houses.size)
+  claim notes_work(old self, self, work)
 
-  preview = work.preview(@town)
-  if preview.refusal is not none { return false }
+  if work.preview(@town).refusal is not none { return false }
   @surveyor_due = @town.now + surveyor_patience
-  deed = Deed { work, changes: preview.changes, before: Frozen.of(@town.land) }
-  is_done = @carry_out(work)
-  if is_done { @deeds.push(deed) }
+  is_done = @carry_out(work, :player)
   @planner.review(@town, copy @planner.flagged)
   is_done
 }
 
 // Takes back the latest of the player's works, or says why not.
 pub fn World.undo(edit self) -> Outcome {
+  claim works.room(@town.land) >= works.room(old @town.land)
+  claim town.only_diverts(old @town, @town)
+  claim (result == :refused(:nothing_left)) == (old @deeds).is_empty()
+  claim match result {
+    :refused(_) => identical(self, old self)
+    :undone(work) => (old @deeds).last() is some(deed)
+      and work == deed.work
+      and @deeds == (old @deeds)[..(old @deeds).size - 1]
+      and @town.land == deed.taken_from(old @town.land)
+      and @surveyor_due == @town.now + 50
+  }
+
+  // It's refused only for a house that needs the work.
+  claim if (old @deeds).last() is some(deed)
+      and every one in old @town.houses { town.can_do_with(one, deed.taken_from(old @town.land)) } {
+    result is :undone(_) and @town.houses == old @town.houses
+  }
+
   deed = @deeds.last() else return :refused(:nothing_left)
+  proof undo.undoing_takes_no_room(deed, @town.land)
   if deed.take_back(edit @town) is some(refusal) { return :refused(refusal) }
   _ = @deeds.pop()
   @surveyor_due = @town.now + surveyor_patience
@@ -121,6 +147,7 @@ pub fn World.choose(edit self, id: Int, lot: Spot) -> choice.Refusal? {
   claim if result is none { @town.houses[id].lot() == lot } else { identical(self, old self) }
   claim (result == :taken) == any j, other in old @town.houses { j != id and other.lot() == lot }
   claim town.changes_only(id, old @town, @town) and @surveyor_due == old @surveyor_due
+  claim @deeds == old @deeds
 
   // A house that had a route has one to this lot, and any other has a way in from the west road.
   claim if result is none {
@@ -146,6 +173,7 @@ pub fn World.release(edit self, id: Int) {
   require 0 <= id < @town.houses.size
   claim @town.houses[id] == house.House { ..(old @town.houses)[id], way_in: none }
   claim town.changes_only(id, old @town, @town) and @surveyor_due == old @surveyor_due
+  claim @deeds == old @deeds
 
   if not @town.release(id) { return }
   _ = @chosen.swap_remove(id)
@@ -160,9 +188,26 @@ pub fn World.set_flag(edit self, id: Int, is_on: Bool) {
   @planner.set_flag(@town, id, is_on)
 }
 
-fn World.carry_out(edit self, work: Work) -> ignorable Bool {
-  @history.record(:digging, work.preview(@town).changes.keys(), @seconds)
+// A work is noted as the latest to undo just if it lays something.
+spec fn notes_work(before: World, after: World, work: Work) -> Bool {
+  changes = work.preview(before.town).changes
+  if changes.size == 0 { return after.deeds == before.deeds }
+  after.deeds.last() is some(deed)
+    and after.deeds[..after.deeds.size - 1] == before.deeds
+    and deed.work == work
+    and deed.changes == changes
+    and deed.before.value == before.town.land
+}
+
+type Builder = player | surveyor
+
+fn World.carry_out(edit self, work: Work, builder: Builder) -> ignorable Bool {
+  proved require builder == :player or work is not :road(_)
+
+  deed = Deed(work, @town)
+  @history.record(:digging, deed.changes.keys(), @seconds)
   @planner.notice_work()
+  if builder == :player and deed.changes.size > 0 { @deeds.push(deed) }
   work.carry_out(edit @town)
 }
 
@@ -181,5 +226,5 @@ fn World.do_chore(edit self, chore: Chore) {
 fn World.ask_surveyor(edit self) {
   if not @has_surveyor or @town.now < @surveyor_due { return }
   @surveyor_due = @town.now + surveyor_pace
-  if surveyor.propose(@town, @planner, edit @rng) is some(work) { @carry_out(work) }
+  if surveyor.propose(@town, @planner, edit @rng) is some(work) { @carry_out(work, :surveyor) }
 }

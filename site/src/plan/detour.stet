@@ -9,6 +9,11 @@ import ./haul
 // Replaces each kept route that this map has no lanes for. It stops, and returns false, at a house
 // for which it finds no other.
 pub fn keep_to(map: Land, edit place: Town) -> Bool {
+  claim town.only_diverts(old place, place)
+  claim if every one in old place.houses { has_sound_way(one, map) } {
+    result and place.houses == old place.houses
+  }
+
   for id in 0..place.houses.size {
     if has_sound_way(place.houses[id], map) { continue }
     diverted = sent_round(map, place, id) else return false

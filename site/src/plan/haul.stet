@@ -41,8 +41,12 @@ pub fn park(edit place: Town, id: Int) -> Parking {
       if place.would_close_road(id, bay) { continue }
       passers = blocked_from(place, load, bay, allowance) else continue
       is_lotless = place.houses[id].way is none
-      onward = (if is_lotless { way_out(place.land, lots, load, bay) } else { way_from(place, id, bay) })
-        else continue
+      onward = (if is_lotless {
+        way_out(place.land, lots, load, bay)
+      } else {
+        way_from(place, id, bay)
+      }) else continue
+
       route = paths.route_to(bay) else continue
       if not divert(edit place, passers, load, bay) { continue }
       return if send(edit place, id, route, onward) { :sent } else { :busy }

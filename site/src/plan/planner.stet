@@ -124,6 +124,8 @@ pub fn Planner.work(edit self, edit place: Town) {
 }
 
 pub fn Planner.do_chore(edit self, edit place: Town, chore: Chore) {
+  claim place.land == old place.land
+
   match chore {
     :allot => @allot_some(edit place)
     :reroute => @reroute_some(edit place)

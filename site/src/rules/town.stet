@@ -385,3 +385,10 @@ pub spec fn changes_only(id: Int, before: Town, after: Town) -> Bool {
     and after.houses.size == before.houses.size
     and every j, was in before.houses { j == id or after.houses[j] == was }
 }
+
+// The clock and the houses are as they were, except perhaps for the routes that are kept.
+pub spec fn only_diverts(before: Town, after: Town) -> Bool {
+  after.now == before.now
+    and after.houses.size == before.houses.size
+    and every id, was in before.houses { is_same_but_for_routes(was, after.houses[id]) }
+}
