@@ -143,6 +143,10 @@ test "the move ends with fireworks, and then there's another town to move" {
   expect viewer.is_water(color_near(tab, Spot { x: 13, y: 24 }))
   expect not viewer.is_water(color_near(tab, midstream))
 
+  // A work can still be laid, and undone.
+  for key in ["5", "w", "w", "w", "w", "w", "w", "w", "w", "e", "z"] { tab.press(key) }
+  expect tab.is_visible("Bay undone.")
+
   tab.click("Move another town")
   expect tab.is_visible("0 home") and not tab.is_visible("Move another town")
   redraw(tab)

@@ -247,6 +247,7 @@ test "the help explains both, and Undo" {
   tab = test_tabs.open_tab("/")
   tab.press("?")
   expect tab.texts(css(".help b"))[1..] == ["Undo", "Choose lot", "Release", "Send first"]
+  expect tab.count(css(".help dt", text: "Undo the latest work")) == 2
 }
 
 const nothing = "Nothing to undo."
