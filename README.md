@@ -35,14 +35,14 @@ Houses are square, from 5 m to 10 m wide, and a roof's color tells its width. A 
 - Undo takes back the player's latest street, road, widening or bay, and then the one before, as far as the first in this town. There's no redo. A work that was refused or laid nothing doesn't count, and nor does a choice or a flag.
 - The spots that the work changed go back to what they were, and no others do. That includes a corner of the street that the surveyor has since widened, and a lot of it that's now a bay. Ground that the river has taken stays river. The surveyor's other works stay, even if that leaves one joined to nothing, or with a gap where it crossed.
 - An undo takes back the whole of one work or changes nothing, and never lessens the room.
-- The rules that keep houses safe outrank an undo. It takes no house's lot and leaves none without its route, so it's refused for the first of these that applies.
+- The rules that keep houses safe outrank an undo. It takes no house's lot and leaves none without a route, so it's refused for the first of these that applies.
   1. "Nothing to undo." The player has no work left.
   2. "A house has a lot there." One of the work's lots is saved, given or lived on.
   3. "A house is using it." One is parked in a bay that would go, or is on a trailer whose trip needs the work, even a part of the trip that's behind it.
   4. "A house has no other way to go." A route, a way in or a way out that's kept for a house needs the work, and no way round is found. If there's one for each such house, they're given those and the work goes.
 - Only a house over 7 m needs a widening.
 - A work that can't be undone stays the latest, so those before it can't be undone until it has been. While the valley is playing, a street that's joined to the roads can have a lot given out within a second.
-- An undo restarts the surveyor's 20 seconds, and a refused one doesn't. Either drops a line that's being drawn.
+- An undo restarts the surveyor's 20 seconds, and a refused one doesn't. Either drops a line that's being drawn. A key that's held down undoes just one work.
 - A town in which nothing is undone moves just as it would without Undo.
 
 ### Choosing a lot
@@ -83,6 +83,14 @@ These hold of every work, whoever orders it (site/src/works.stet):
 - **A bay is refused as taken just when a house has that lot, saved or given.** Any other staked lot takes a bay while there's more room than there are houses.
 - **A work takes only fields, a tight corner, or a free lot for a bay.** It stakes no lot in the old town or beside a road, and lays no road in the old town.
 
+These hold of every undo (site/src/world.stet and undo.stet):
+
+- **An undo takes back the whole of the player's latest work, or changes nothing at all.** Each spot that the work changed is what it was before, unless it's now river, and no other spot changes. The surveyor's 20 seconds start again.
+- **Only the player's works count, and only those that laid something.** "Nothing to undo." is the answer just when none of those is left.
+- **Undoing never lessens the room.**
+- **An undo moves no house, changes no house's lot, and leaves a route for each house that had one.** The rules of every town still hold after it.
+- **A work that no house needs is always taken back,** and then no route changes. Finding a way round for a house that does need it is only tested.
+
 These hold of every choice (site/src/world.stet):
 
 - **An accepted choice gives the house that lot,** with a route to it if it had one before, and otherwise with a way in from the west road. The lot isn't in the way out that's kept for any parked house.
@@ -105,9 +113,11 @@ The page panics if one of the old town's houses doesn't fit its plot, or if the 
 
 ### Only tested
 
-- That houses do move, in a sensible order, and that the whole town gets home. The tests finish 46 towns: three left to the surveyor, which finish at the same moments as they did before there were choices and flags, three with chosen lots, eleven with a flag, three with many choices at random, four after a player's random scribbles, four whose fields the player built up, thirteen with streets across the whole map, two with as many such roads as are allowed, one with a bay on a lot, and two that were neglected until the river had marooned a house and another was parked with no lot. Every 30 seconds, separate flood fills check that the houses that are parked or have routes can all get out in some order, and that no house that has moved shuts a lotless one out of the new ground.
+- That houses do move, in a sensible order, and that the whole town gets home. The tests finish 56 towns: three left to the surveyor, which finish at the same moments as they did before there were choices, flags and undos, four with one work to undo, six with many works and undos at random, three with chosen lots, eleven with a flag, three with many choices at random, four after a player's random scribbles, four whose fields the player built up, thirteen with streets across the whole map, two with as many such roads as are allowed, one with a bay on a lot, and two that were neglected until the river had marooned a house and another was parked with no lot. Every 30 seconds, separate flood fills check that the houses that are parked or have routes can all get out in some order, and that no house that has moved shuts a lotless one out of the new ground.
 - By hand, towns 1 to 600 all finished within 20 minutes with streets across the whole map, and so did 300 that were left alone, neglected, scribbled on or ruled with other streets. Many roads can still defeat the surveyor. Of towns with twelve roads across the fields, 240 of 260 finished. With roads ordered across the whole map, 95 of 100 did, or 75 if the roads ran from north to south, or 25 if bays then took all the spare room.
 - By hand, towns 1 to 100 all finished within 20 minutes with the church flagged (it took 114 s on average), with every house flagged, and with some 200 lots chosen at random, with or without flags. With streets across the whole map and some 350 choices, one of the 100 took 22 minutes.
+- By hand, towns 1 to 200 all finished within 13 minutes after some 50 works each were undone at random.
+- That an undo finds a house another route, way in or way out, and which reason it gives when a house needs the work. The search may miss a way round that the rules would allow.
 - That a choice is refused as out of reach or as blocking just when the rules say so. On small towns, the answer is compared with trying every possible route.
 - All that a flag does: who gets first pick, what the surveyor and the foreman put first, and that the house gets home sooner.
 - That a town opens with room enough, that the river takes none of it, and that the room counts just the plots that streets can stake.
@@ -117,6 +127,6 @@ The page panics if one of the old town's houses doesn't fit its plot, or if the 
 
 ## The code
 
-It's all in site/src. rules/ has the proved town, in whole numbers. plan/ proposes moves, which the town may refuse. There, choice.stet judges a chosen lot, and needs.stet lists the works that flagged houses need. world.stet runs those with the river and the surveyor, and draw/ paints the result, starting from scene.stet. app.stet is the page, game.stet its state, and hand.stet its pointer and cursor.
+It's all in site/src. rules/ has the proved town, in whole numbers. plan/ proposes moves, which the town may refuse. There, choice.stet judges a chosen lot, needs.stet lists the works that flagged houses need, and detour.stet sends houses round a work that undo.stet is taking back. world.stet runs those with the river and the surveyor, and draw/ paints the result, starting from scene.stet. app.stet is the page, game.stet its state, and hand.stet its pointer and cursor.
 
-The page uses Stet's look, icons, dialog, toasts, tooltips, shortcuts, extra/gestures and the buttons of extra/zoomable. It leaves out `Zoomable` itself, which zooms a finished picture and takes drags for panning. Here the GPU redraws at each zoom, and a drag may be laying a street.
+The page uses Stet's look, icons, dialog, toasts, tooltips, shortcuts, extra/gestures and the buttons of extra/zoomable. It leaves out `Zoomable` itself, which zooms a finished picture and takes drags for panning. Here the GPU redraws at each zoom, and a drag may be laying a street. It also leaves out extra/undo, which puts back a whole earlier value. Here the houses, the river and the surveyor have moved on since.

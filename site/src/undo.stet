@@ -106,6 +106,8 @@ pub proof fn undoing_takes_no_room(deed: Deed, map: Land) {
   claim works.room(deed.taken_from(map)) >= works.room(map)
 
   spec after = deed.taken_from(map)
+
+  // The plot suited a lot when the work staked it, and there are no more roads now than then.
   prove every at: Spot {
     map.at(at) != :new_lot or after.at(at) == :new_lot or works.suits_a_lot(after, at)
   } by {
