@@ -35,7 +35,7 @@ Houses are square, from 5 m to 10 m wide, and a roof's color tells its width. A 
 - Undo takes back the player's latest street, road, widening or bay, and then the one before, as far as the first in this town. There's no redo. A work that was refused or laid nothing doesn't count, and nor does a choice or a flag.
 - The spots that the work changed go back to what they were, and no others do. That includes a corner of the street that the surveyor has since widened, and a lot of it that's now a bay. Ground that the river has taken stays river. The surveyor's other works stay, even if that leaves one joined to nothing, or with a gap where it crossed.
 - An undo takes back the whole of one work or changes nothing, and never lessens the room.
-- The rules that keep houses safe outrank an undo. It takes no house's lot and leaves none without a route, so it's refused for the first of these that applies.
+- The rules that keep houses safe outrank an undo. It takes no house's lot, and no route that a house has been given unless there's another, so it's refused for the first of these that applies.
   1. "Nothing to undo." The player has no work left.
   2. "A house has a lot there." One of the work's lots is saved, given or lived on.
   3. "A house is using it." One is parked in a bay that would go, or is on a trailer whose trip needs the work, even a part of the trip that's behind it.
@@ -66,14 +66,19 @@ Houses are square, from 5 m to 10 m wide, and a roof's color tells its width. A 
 
 ### Proved
 
+A house's **route** is the one that the town keeps for it, from where it stands to its new lot. A house has none until the planner finds one, even if lanes lead there. A house has **moved** once it's on a trailer, and from then on it counts as standing where that will set it down.
+
 These hold of every town, whatever the planner, the surveyor, the river or the player asks of it (site/src/rules/town.stet, queue.stet and promises.stet):
 
-- **Every house is on exactly one lot or trailer,** and no two share either. A parking bay counts as a lot. No two houses have the same lot, saved or given, and a house's home is always a new lot, never an old one or a bay. No house is set down on an old lot or a spare one, and one that's home stays there.
-- **No house enters a gap narrower than itself.** No two houses overlap, whether standing or rolling, on a beat of the clock or at any hundredth of one, as they glide from spot to spot. A trailer's route is all lanes that have room for its house.
-- **No house is set down where it would cut off another.** Once a house has a route to a lot, it always has one. One that's parked before then always has a route out to a road. Such a route is clear of every house that has been set down or is on its way to be. It waits only for houses that are still on their old lots, and have routes of their own. No house is parked where it leaves any road too narrow for a house that has no route to a lot yet.
-- **A saved lot always has a way in** from a road, by lanes with room for its house, and clear of every house that has been set down or is on its way to be.
+- **Every house is on exactly one lot or trailer,** and no two share either. A parking bay counts as a lot. No two houses have the same lot, saved or given, and a house's home is always a new lot, never an old one or a bay. A house is set down only in a bay or on its own new lot, and one that's home stays there.
+- **No house enters a gap narrower than itself.** No two houses overlap, whether standing or rolling, on a beat of the clock or at any hundredth of one, as they glide from spot to spot. A trailer keeps to lanes that have room for its house.
+- **No house is set down where it would cut off one that has a route or is parked.** Once a house has a route, it always has one. One that's parked before then always has a way out to a road. The only houses that can stand in a route or a way out are those that haven't moved yet, and have routes of their own.
+- **No house is parked where it leaves a road too narrow** for a house that has no route yet.
+- **A saved lot always has a way in** from a road, by lanes with room for its house, and clear of every house that has moved.
 - **Only the player can change a house's lot.** Nothing that happens as time goes by takes one away, saved or given.
-- **Houses don't wait for each other in a circle, either to leave or to arrive.** Of the houses that have routes and have yet to leave, one always has a route that's clear of every standing house. Of any houses that have lots, one has a lot that's in none of the others' routes or ways in. When no trailer is out, the town never refuses to send home a house that's waiting for no other.
+- **Houses that have routes don't wait in a circle to leave.** Of those that haven't moved yet, one always has a route that's clear of every standing house.
+- **Houses that have lots don't wait in a circle to arrive.** In any group of them, one could be set down without blocking the others' routes or ways in.
+- **A house that has a route, and is waiting for no other, is allowed to go home** whenever no trailer is out.
 - **Nothing else changes.** Giving a house a route, or sending it, leaves the ground and every other house alone. A beat of the clock leaves the ground alone. None of those adds, loses or resizes a house, or makes one jump. Changing a spot's ground changes no other spot, and no house.
 
 These hold of every work, whoever orders it (site/src/works.stet):
@@ -85,11 +90,11 @@ These hold of every work, whoever orders it (site/src/works.stet):
 
 These hold of every undo (site/src/world.stet and undo.stet):
 
-- **An undo takes back the whole of the player's latest work, or changes nothing at all.** Each spot that the work changed is what it was before, unless it's now river, and no other spot changes. The surveyor's 20 seconds start again.
+- **An undo takes back the whole of the player's latest work, or changes nothing at all.** When a work goes, each spot that it changed is what it was before, unless it's now river. No other spot changes, and the surveyor's 20 seconds start again.
 - **Only the player's works count, and only those that laid something.** "Nothing to undo." is the answer just when none of those is left.
 - **Undoing never lessens the room.**
 - **An undo moves no house, changes no house's lot, and leaves a route for each house that had one.** The rules of every town still hold after it.
-- **A work that no house needs is always taken back,** and then no route changes. Finding a way round for a house that does need it is only tested.
+- **A work that no house needs is always taken back,** and then no route changes. A house needs a work if it couldn't otherwise keep its lot, its bay, its route, its way in or out, or its trailer's whole trip, even the part that's behind it. Finding a way round for such a house is only tested.
 
 These hold of every choice (site/src/world.stet):
 
@@ -101,10 +106,12 @@ It's also proved that the player's works and the river move no house, that the r
 
 ### Where the proofs stop
 
-- A house that's on its old lot, and has no new one yet or just a saved one, has no route kept out of the old town. The river can take its lane, or the new streets can fill up without room for it. A parked house's road needn't lead to a free lot either. Only the roads are kept open for it, and not the player's streets, or a road that's laid beside lots or a parked house. More streets usually put that right, if there's ground left for them.
+- A house on its old lot that has no route yet can be cut off, even if a lot is saved for it. The river or an undo can take its lane, or leave it boxed in by its neighbors, and the new streets can fill up without room for it. Roads are kept open for it, unless they're laid beside lots or a parked house, but streets aren't. More streets usually put that right, if there's ground left for them.
+- A way out or a way in is only proved to join some road. That road needn't lead on to a lot, or back to the old town.
 - Room counts plots, and not whether a wide house can get to them. A town with little to spare can still stop with its last few houses walled out, while the foreman asks for a street.
-- The two kinds of waiting can still tie a knot together, when the house that has to leave first has to arrive last. That takes a parking bay, and nothing proves that there's a place for one that the other houses can get round.
+- Waiting to leave and waiting to arrive can still make a circle between them, when the house that has to leave first has to arrive last. That takes a parking bay, and nothing proves that there's a place for one that the other houses can get round.
 - Nothing proves that the town accepts a lot or a bay for a house, that the planner asks for the moves that the town would allow, or that a call ends without a panic.
+- That the surveyor really waits out its 20 seconds is only tested.
 - The proofs end at each house's position in centimeters, and say nothing of what's drawn.
 
 ### Checked as it runs
