@@ -445,3 +445,43 @@ test "the surveyor can finish after a player who chooses, releases and flags at 
   expect accepted >= 50
   finish(edit played)
 }
+
+fn house_at(played: World, at: Spot) -> Int {
+  played.town.houses.find_where(one => one.rest() == at) else panic("no house there")
+}
+
+test "a marooned house isn't cut off from its saved lot by the houses on its new street" {
+  set_time_limit(5m)
+  var played = World(4)
+  played.has_surveyor = false
+  played.advance(400.0)
+  (id, lot) = (house_at(played, Spot { x: 7, y: 3 }), Spot { x: 71, y: 15 })
+  short_street = Spot { x: 70, y: 24 }.line_to(Spot { x: 70, y: 14 })
+  expect played.order(:street(short_street)) and played.choose(id, lot) is none
+  expect played.planner.snag(id) == :no_lane
+
+  var laid = copy short_street
+  for end in [Spot { x: 8, y: 4 }, Spot { x: 58, y: 4 }] {
+    line = Spot { x: 58, y: 0 }.line_to(end)
+    expect played.order(:street(line))
+    laid += line
+  }
+
+  has_bay = each(false, true)
+  if has_bay { expect played.order(:bay(Spot { x: 45, y: 1 })) }
+
+  // It's 7 m wide, so it can't pass a wider house.
+  (beside, deadline) = (Set.of(laid.flat_map(at => at.around())), played.seconds + 180.0)
+  while not played.town.houses[id].has_moved and played.seconds < deadline {
+    expect not played.town.houses.any(
+      one => one.has_moved and one.width > 7 and beside.has(one.rest())
+    )
+    played.advance(0.1)
+  }
+
+  expect played.planner.snag(id) is none
+  played.advance(deadline - played.seconds)
+  expect played.town.houses[id].place == :lot(lot)
+  played.has_surveyor = true
+  finish(edit played)
+}
