@@ -1,5 +1,6 @@
 // The town and its rules. Other modules can only change a Town through these methods, each of which
 // refuses whatever would break a rule. So the planner can be as clever, or as wrong, as it likes.
+import ./access { has_open_way }
 import ./house { House, Trip, are_clear_at, jacking_beats, stay_clear }
 import ./land { Ground, Land, Route, end_of }
 import ./queue { Wait, is_ranked, rerank, would_be_ranked }
@@ -225,6 +226,11 @@ pub fn Town.send(edit self, id: Int, trip: Trip, onward: Route) -> Bool {
   claim if result { @houses[id].place == :trailer(trip) } else { @houses == old @houses }
   claim if result {
     @houses[id].has_moved and (@houses[id].way == onward or @houses[id].way_out == onward)
+  }
+
+  // No other house loses its last open way to its lot, whether that's saved or given.
+  claim every j in 0..@houses.size {
+    if j != id and has_open_way(@land, old @houses, j) { has_open_way(@land, @houses, j) }
   }
 
   claim if result and @houses[id].lot() != @houses[id].rest() { leaves_roads_open(self, id) }
