@@ -50,6 +50,7 @@ Houses are square, from 5 m to 10 m wide, and a roof's color tells its width. A 
 - A lot can be chosen for a house that's standing on its old lot or in a bay. Only the player can change a house's lot, and a choice changes no other house's lot or route.
 - A house that has a route gets one to the chosen lot at once, and its former lot is free. For any other house the lot is **saved**, and a **way in** is kept for it from the west road, which is the valley's own, in rows 6 to 42 of column 36. In the old town it's still like a house with no lot, until the planner finds it a route to this one.
 - Houses whose lots pinch a way in wait until its house has passed. Houses on their old lots don't count against a way in.
+- A way is **open** if its lanes have room for the house, clear of every house that has left its old lot. While a house has an open way to its saved lot, no other sets off for a lot or a bay that would close the last one. That other waits for it to pass, or for a second way to open.
 - Choosing again frees the lot chosen before. **Release** frees a lot that's only saved. A chosen lot has a marker until its house is home.
 - A choice is refused for the first of these that applies, and then changes nothing. Any other is accepted.
   1. "That lot is taken." Another house has it, saved or given, or lives on it.
@@ -73,12 +74,13 @@ These hold of every town, whatever the planner, the surveyor, the river or the p
 - **Every house is on exactly one lot or trailer,** and no two share either. A parking bay counts as a lot. No two houses have the same lot, saved or given, and a house's home is always a new lot, never an old one or a bay. A house is set down only in a bay or on its own new lot, and one that's home stays there.
 - **No house enters a gap narrower than itself.** No two houses overlap, whether standing or rolling, on a beat of the clock or at any hundredth of one, as they glide from spot to spot. A trailer keeps to lanes that have room for its house.
 - **No house is set down where it would cut off one that has a route or is parked.** Once a house has a route, it always has one. One that's parked before then always has a way out to a road. The only houses that can stand in a route or a way out are those that haven't moved yet, and have routes of their own.
+- **No house that sets off closes another's last open way to its lot,** whether that lot is saved or given. This is about every way that the lanes allow, and not just one that's kept.
 - **No house is parked where it leaves a road too narrow** for a house that has no route yet.
 - **A saved lot always has a way in** from a road, by lanes with room for its house, and clear of every house that has moved.
 - **Only the player can change a house's lot.** Nothing that happens as time goes by takes one away, saved or given.
 - **Houses that have routes don't wait in a circle to leave.** Of those that haven't moved yet, one always has a route that's clear of every standing house.
-- **Houses that have lots don't wait in a circle to arrive.** In any group of them, one could be set down without blocking the others' routes or ways in.
-- **A house that has a route, and is waiting for no other, is allowed to go home** whenever no trailer is out.
+- **The routes and ways in that are kept never have houses wait in a circle to arrive.** In any group of houses that have lots, one could be set down without blocking the others' routes or ways in.
+- **A house that has a route, and is waiting for no other, is allowed to go home** whenever no trailer is out. It's waiting for one that stands in its route, or whose route, way in, way out or last open way its lot would close.
 - **Nothing else changes.** Giving a house a route, or sending it, leaves the ground and every other house alone. A beat of the clock leaves the ground alone. None of those adds, loses or resizes a house, or makes one jump. Changing a spot's ground changes no other spot, and no house.
 
 These hold of every work, whoever orders it (site/src/works.stet):
@@ -106,10 +108,11 @@ It's also proved that the player's works and the river move no house, that the r
 
 ### Where the proofs stop
 
-- A house on its old lot that has no route yet can be cut off, even if a lot is saved for it. The river or an undo can take its lane, or leave it boxed in by its neighbors, and the new streets can fill up without room for it. Roads are kept open for it, unless they're laid beside lots or a parked house, but streets aren't. More streets usually put that right, if there's ground left for them.
+- A house on its old lot that has no route yet can lose its lane to the river or an undo, or be left boxed in by its neighbors, even if a lot is saved for it. If it has no lot, or no open way, other houses can also be set down in its way, and the new streets can fill up without room for it. Roads are kept open for it, unless they're laid beside lots or a parked house, but streets aren't. More streets usually put that right, if there's ground left for them.
 - A way out or a way in is only proved to join some road. That road needn't lead on to a lot, or back to the old town.
 - Room counts plots, and not whether a wide house can get to them. A town with little to spare can still stop with its last few houses walled out, while the foreman asks for a street.
 - Waiting to leave and waiting to arrive can still make a circle between them, when the house that has to leave first has to arrive last. That takes a parking bay, and nothing proves that there's a place for one that the other houses can get round.
+- A house can have to wait for another whose last open way it would close, while that one has to arrive after it. The planner tries to give out no such lot, but a choice or a new street can bring it about. A red ring then asks for another street.
 - Nothing proves that the town accepts a lot or a bay for a house, that the planner asks for the moves that the town would allow, or that a call ends without a panic.
 - That the surveyor really waits out its 20 seconds is only tested.
 - The proofs end at each house's position in centimeters, and say nothing of what's drawn.

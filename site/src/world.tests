@@ -472,7 +472,7 @@ test "a marooned house isn't cut off from its saved lot by the houses on its new
 
   // It's 7 m wide, so it can't pass a wider house.
   (beside, deadline) = (Set.of(laid.flat_map(at => at.around())), played.seconds + 180.0)
-  while not played.town.houses[id].has_moved and played.seconds < deadline {
+  while played.town.houses[id].rest() != lot and played.seconds < deadline {
     expect not played.town.houses.any(
       one => one.has_moved and one.width > 7 and beside.has(one.rest())
     )

@@ -1,5 +1,6 @@
 // Chooses a new lot for a house. It takes the farthest that it can reach, so that a street fills
 // from its far end and the houses that come later needn't squeeze past.
+import ../rules/access { Move }
 import ../rules/land { Route }
 import ../rules/spot { Spot, both_fit }
 import ../rules/town { Town }
@@ -69,7 +70,8 @@ fn toll_at(place: Town, lots: Chart, at: Spot, load: Load) -> Int? {
 }
 
 // The houses whose lots pinch this way have to arrive after the load, and so do those whose lots
-// pinch their ways. If the load's own lot is in the way of any of them, no order will do.
+// pinch their ways. If the load's own lot is in the way of any of them, or would close the last
+// open way of one, no order will do.
 pub fn would_deadlock(place: Town, lots: Chart, way: Route, load: Load) -> Bool {
   lot = land.end_of(way)
   var later = lots.promised.along(way, load), seen = Set<Int>()
@@ -79,7 +81,12 @@ pub fn would_deadlock(place: Town, lots: Chart, way: Route, load: Load) -> Bool 
     its_way = place.houses[id].approach() else continue
     follower = Load.of(place, id)
     if its_way.any(at => not both_fit(at, follower.width, lot, load.width)) { return true }
-    later.append(lots.promised.along(its_way, follower))
+    is_saved = place.houses[id].way_in is not none
+    if is_saved and Move { id: load.id, to: lot }.cuts_off(place.land, place.houses, id) {
+      return true
+    }
+
+    later.append(order.followers(place, lots, id, its_way))
   }
 
   false

@@ -47,6 +47,7 @@ pub fn park(edit place: Town, id: Int) -> Parking {
         way_from(place, id, bay)
       }) else continue
 
+      if place.would_cut_off(id, bay) { continue }
       route = paths.route_to(bay) else continue
       if not divert(edit place, passers, load, bay) { continue }
       return if send(edit place, id, route, onward) { :sent } else { :busy }

@@ -1,4 +1,5 @@
 // Who has to wait for whom.
+import ../rules/access { Move }
 import ../rules/house { House }
 import ../rules/queue { Wait }
 import ../rules/spot { Spot }
@@ -26,9 +27,29 @@ pub fn turns(place: Town) -> List<Turn> {
       }
     }
 
-    for other in lots.promised.along(way, Load.of(place, id)) {
+    for other in followers(place, lots, id, way) {
       found[other].after.push(id)
       found[id].weight += place.houses[other].width
+    }
+  }
+
+  found
+}
+
+// The houses that can't go home until this one has passed. Their lots pinch the way that's kept for
+// it, or all of its open ways.
+pub fn followers(place: Town, lots: Chart, id: Int, kept: [Spot]) -> List<Int> {
+  load = Load.of(place, id)
+  var found = lots.promised.along(kept, load)
+  if place.houses[id].way_in is none { return found }
+  for other in lots.promised.along(
+    access.open_way(place.land, place.houses, id) else return found,
+    load,
+  ) {
+    if not found.has(other)
+        and place.houses[other].lot() is some(to)
+        and Move { id: other, to }.cuts_off(place.land, place.houses, id) {
+      found.push(other)
     }
   }
 

@@ -253,3 +253,45 @@ test "a flagged house gets the next trailer, to go home or to a bay" {
 
   expect place.houses[54].has_moved
 }
+
+// The first house's only way runs along the top, past the lot in column 5. The second comes from
+// the road below. The first has the lot in this column saved.
+fn by_back_lane(saved: Int) -> Town {
+  var place = town_of([
+    " -+-+-+-+",
+    " 7   o  |{" ".repeat(saved - 9)}o",
+    "        =-+-",
+    "        =",
+    "        =",
+    "       8=",
+  ])
+  expect place.choose(0, through([(8, 2), (saved, 2), (saved, 1)]))
+  place
+}
+
+test "a house waits while its lot would close another's last open way, and no longer" {
+  var place = by_back_lane(11)
+  :way(way) = allot.find_lot(place, 1) else panic("no lot")
+  expect place.keep_way(1, way) and order.turns(place)[1].after == [0]
+  expect not haul.send_home(edit place, 1)
+  if each(false, true) {
+    bypass = through([(1, 2), (2, 2), (2, 4), (7, 4)])
+    for at in bypass { expect place.set_ground(at, :street) }
+    expect order.turns(place)[1].after == [] and haul.send_home(edit place, 1)
+  }
+
+  var boss = Planner(place)
+  expect run(edit place, edit boss).sorted() == [0, 1]
+}
+
+test "no lot is offered that would close the last way of a house that has to arrive later" {
+  expect allot.find_lot(by_back_lane(9), 1) == :snag(:no_lot)
+}
+
+test "a bay that would close another's last open way isn't used" {
+  var place = by_back_lane(11)
+  expect place.set_ground(Spot { x: 5, y: 1 }, :parking)
+  is_saved = each(true, false)
+  if not is_saved { expect place.release(0) }
+  expect haul.park(edit place, 1) == if is_saved { haul.Parking.no_bay } else { :sent }
+}

@@ -1,6 +1,6 @@
 // The town and its rules. Other modules can only change a Town through these methods, each of which
 // refuses whatever would break a rule. So the planner can be as clever, or as wrong, as it likes.
-import ./access { has_open_way }
+import ./access { Move, has_open_way }
 import ./house { House, Trip, are_clear_at, jacking_beats, stay_clear }
 import ./land { Ground, Land, Route, end_of }
 import ./queue { Wait, is_ranked, rerank, would_be_ranked }
@@ -252,6 +252,7 @@ pub fn Town.send(edit self, id: Int, trip: Trip, onward: Route) -> Bool {
   if @houses[id].place != :lot(trip.route[0]) or trip.departs < @now { return false }
   if @houses[id].lot() is some(lot) and sent.lot() != lot { return false }
   if sent.lot() != sent.rest() and @would_close_road(id, sent.rest()) { return false }
+  if @would_cut_off(id, sent.rest()) { return false }
 
   // A house that sets out for home waits for none, and none wait for it, so the ranks still do.
   prove if onward == [end_of(trip.route)] and @allows(id, sent) {
@@ -259,7 +260,57 @@ pub fn Town.send(edit self, id: Int, trip: Trip, onward: Route) -> Bool {
       and would_be_ranked(:to_arrive, @houses, @arriving_ranks, id, sent)
   }
 
-  @change(id, sent)
+  spec before = self
+  if not @change(id, sent) { return false }
+  prove every j in 0..@houses.size {
+    if j != id and has_open_way(@land, before.houses, j) { has_open_way(@land, @houses, j) }
+  } by {
+    keeps_an_open_way(before, self, id, j)
+  }
+
+  true
+}
+
+// House `j` has a route, which is an open way, or else a search has found it one.
+proof fn keeps_an_open_way(before: Town, after: Town, id: Int, j: Int) {
+  require 0 <= id < after.houses.size and 0 <= j < after.houses.size and j != id
+  require changes_only(id, before, after) and after.houses[id].has_moved
+  require after.houses[id].width == before.houses[id].width
+  require not takes_a_last_way(before, id, after.houses[id].rest())
+  claim if has_open_way(after.land, before.houses, j) { has_open_way(after.land, after.houses, j) }
+
+  spec move = Move { id, to: after.houses[id].rest() }
+  if after.houses[j].way is some(way) {
+    prove access.is_open_way(after.land, after.houses, j, way)
+  } else if has_open_way(after.land, before.houses, j) {
+    prove before.houses[j].way_in is not none
+    prove every way: Route {
+      access.is_open_after(before.land, before.houses, j, way, move)
+        == access.is_open_way(after.land, after.houses, j, way)
+    }
+  }
+}
+
+// House `id`, set down here, would close another's last open way to its saved lot. A lot that has
+// been given needs no search, since the route that's kept to it stays open.
+spec fn takes_a_last_way(town: Town, id: Int, to: Spot) -> Bool {
+  any j, other in town.houses {
+    j != id
+      and other.way_in is not none
+      and Move { id, to }.closes_last_way(town.land, town.houses, j)
+  }
+}
+
+pub fn Town.would_cut_off(self, id: Int, to: Spot) -> Bool {
+  claim result == takes_a_last_way(self, id, to)
+
+  for j, other in @houses {
+    if j != id and other.way_in is not none and Move { id, to }.cuts_off(@land, @houses, j) {
+      return true
+    }
+  }
+
+  false
 }
 
 // Whether house `id`, parked here, would leave a road too narrow for a house that has no way.
@@ -294,12 +345,16 @@ pub spec fn leaves_roads_open(town: Town, id: Int) -> Bool {
 
 // The lanes are empty, and the house is waiting, but for no other house.
 pub spec fn is_free_to_go(town: Town, id: Int) -> Bool {
-  0 <= id < town.houses.size and town.houses[id].is_waiting() and every j, other in town.houses {
-    other.place is :lot(_)
-      and (j == id
-        or (not Wait.to_leave.holds(town.houses[id], other)
-          and not Wait.to_arrive.holds(town.houses[id], other)))
-  }
+  0 <= id < town.houses.size
+    and town.houses[id].is_waiting()
+    and town.houses[id].lot() is some(lot)
+    and not takes_a_last_way(town, id, lot)
+    and every j, other in town.houses {
+      other.place is :lot(_)
+        and (j == id
+          or (not Wait.to_leave.holds(town.houses[id], other)
+            and not Wait.to_arrive.holds(town.houses[id], other)))
+    }
 }
 
 // Moves the clock on a beat, and frees the trailers whose houses have been let down.
