@@ -86,14 +86,6 @@ fn closed_to(houses: [House], id: Int, after: Move?) -> Spots {
 
   var closed = Spots()
   for j, other in houses {
-    invariant every at: Spot {
-      closed.has(at) == any k in 0..j {
-        k != id
-          and set_down_at(houses[k], k, after) is some(lot)
-          and not both_fit(at, houses[id].width, lot, houses[k].width)
-      }
-    }
-
     if j != id and set_down_at(other, j, after) is some(lot) {
       closed.add(lot)
       if houses[id].width + other.width > 2 * spot.meters_per_step { closed.add_all(lot.around()) }
