@@ -1,3 +1,5 @@
+import ./foreman
+import ./plan/order
 import ./rules/house { House }
 import ./rules/spot { Spot }
 
@@ -483,5 +485,62 @@ test "a marooned house isn't cut off from its saved lot by the houses on its new
   played.advance(deadline - played.seconds)
   expect played.town.houses[id].place == :lot(lot)
   played.has_surveyor = true
+  finish(edit played)
+}
+
+// Plays until a house is home. Returns each of its waits for a trailer and a gap as three times:
+// when it began, when the trailers that were then out were all down, and when the house set off.
+fn waits_for_gaps(edit played: World, id: Int) -> List<(F64, F64, F64)> {
+  var waits = List<(F64, F64, F64)>(), wait: (F64, F64)? = none
+  while not played.town.houses[id].is_home() and played.seconds < 1200.0 {
+    played.advance(0.4)
+    if played.town.houses[id].place is :trailer(trip) and wait is some((began, down)) {
+      waits.push((began, down, valley_time(trip.departs)))
+      wait = none
+    }
+
+    if wait is none
+        and foreman.status_of(played.town, played.planner, id).contains("a gap in the traffic")
+        and order.turns(played.town)[id].has_come() {
+      wait = (valley_time(played.town.now), valley_time(all_down(played.town)))
+    }
+  }
+
+  waits
+}
+
+fn valley_time(beat: Int) -> F64 { F64(beat) / beats_per_second - head_start_seconds }
+
+// The beat by which the trailers that are out will all be down.
+pub fn all_down(place: Town) -> Int {
+  ends = place.houses.map(one => if one.place is :trailer(trip) {
+    trip.arrives() + house.jacking_beats
+  } else {
+    place.now
+  })
+
+  ends.max() else place.now
+}
+
+test "a flagged bungalow isn't kept waiting by the stream of other houses" {
+  set_time_limit(3m)
+  var played = World(1)
+  id = house_at(played, Spot { x: 31, y: 29 })
+  played.set_flag(id, true)
+  [(began, down, left)] = waits_for_gaps(edit played, id) else panic("not one wait")
+  expect 20.0 < began <= 21.0 and down <= 62.0
+  expect left <= down + 3.0
+  expect valley_time(played.town.now) < 149.0
+  finish(edit played)
+}
+
+test "nor is a flagged townhouse, on its old lot or in a bay" {
+  set_time_limit(3m)
+  var played = World(5)
+  id = house_at(played, Spot { x: 21, y: 43 })
+  played.set_flag(id, true)
+  waits = waits_for_gaps(edit played, id)
+  expect not waits.is_empty()
+  for (_, down, left) in waits { expect left <= down + 3.0 }
   finish(edit played)
 }
