@@ -1,3 +1,6 @@
+import random
+import ../rules/house { jacking_beats }
+import ../world { World }
 import ../rules/sketch { along_lane, through, town_of }
 
 // Runs for a while, and returns the houses in the order that they got home.
@@ -294,4 +297,69 @@ test "a bay that would close another's last open way isn't used" {
   is_saved = each(true, false)
   if not is_saved { expect place.release(0) }
   expect haul.park(edit place, 1) == if is_saved { haul.Parking.no_bay } else { :sent }
+}
+
+// The houses with first pick that are waiting only for a trailer and a gap, to go home or to a bay
+// that has been found for them.
+fn waiting_for_gaps(place: Town, boss: Planner) -> List<Int> {
+  fresh = Planner { ..boss, turns: order.turns(place) }
+  boss.favored().filter(
+    id => fresh.is_ready(place, id)
+      or (boss.notes[id].parking == :busy and fresh.should_park(place, id))
+  )
+}
+
+// 3 s is seven and a half beats.
+const beats_of_grace = 7
+
+// Plays for a while, and checks each such wait. Returns how many of them there were.
+pub fn check_waits(edit played: World, seconds: F64) -> Int {
+  var deadlines = Map<Int, Int>(), count = 0
+  end = played.seconds + seconds
+  while played.seconds < end and not played.planner.flagged.is_empty() {
+    (before, favored) = (copy played.town.houses, played.planner.favored())
+    played.advance(0.1)
+    place = played.town
+    sent = favored.filter(id => place.houses[id].rest() != before[id].rest())
+    for id in sent {
+      :trailer(trip) = place.houses[id].place else panic("no trailer")
+      if deadlines.swap_remove(id) is some(deadline) {
+        expect trip.departs <= deadline
+        count += 1
+      }
+
+      // Only another house with first pick may keep one longer, by being on the road itself.
+      for _, edit deadline in deadlines {
+        deadline = max(deadline, trip.arrives() + jacking_beats + beats_of_grace)
+      }
+    }
+
+    // Or it may take the other's bay, or get a route that the other has to wait for.
+    waiting = waiting_for_gaps(place, played.planner)
+    if favored.any(id => place.houses[id] != before[id]) {
+      deadlines.retain((id, _) => waiting.has(id))
+    }
+
+    deadlines.retain((id, _) => played.planner.favored().has(id))
+    for id in waiting {
+      _ = deadlines.get_or_insert(id, world.all_down(place) + beats_of_grace)
+    }
+
+    expect deadlines.filter((_, deadline) => deadline < place.now).is_empty()
+  }
+
+  count
+}
+
+test "whichever houses are flagged, no others keep them waiting for a gap beyond the limit" {
+  set_time_limit(10m)
+  seed = each(1..=8)
+  var played = World(seed), rng = random.new(seed), count = 0
+  for _ in 0..5 {
+    for id in rng.sample(waiting_houses(played.town), 1 + seed % 3) { played.set_flag(id, true) }
+    count += check_waits(edit played, 80.0)
+  }
+
+  expect count >= 3
+  world.finish(edit played)
 }
