@@ -13,7 +13,7 @@ A river is eating an old town, so its 270 or so houses ride trailers across the 
 - **Add a parking bay** in the fields, or on a staked lot that's free. A blue ring marks a house that wants one, and a red ring one whose lane the river has taken. A bay that's right beside a road or a street stays empty while a house there would be in a wider one's way. If no other bay will do, and few trailers are out, the planner sends up to 16 houses round it by other lanes.
 - **Undo** takes back your latest work, unless a house has come to need it.
 - **Tap a house** to see its route and what it's waiting for, or to follow it with the camera. Pan, zoom, pause and hurry as you like. If the browser takes its GPU away, the picture returns where you left it.
-- **Choose lot** picks where a selected house goes, with your next tap on a staked lot. **Send first** flags a house, and hurries it and all that it's waiting for.
+- **Choose lot** picks where a selected house goes, with your next tap on a staked lot. **Send first** flags a house, and gives first pick to it and all that it's waiting for.
 - **Just watch.** A surveyor does the works whenever you leave off for 20 seconds of the valley's time, unless you switch that off.
 - **Use the keyboard.** W, A, S and D move a cursor, and E taps there, or starts or ends a line. C chooses a lot for the selected house, R releases it, and F sends the house first. Z undoes, as does Ctrl+Z or Cmd+Z. The arrows pan, + and - zoom, and ? lists the rest.
 
@@ -61,6 +61,8 @@ Houses are square, from 5 m to 10 m wide, and a roof's color tells its width. A 
 ### Sending a house first
 
 - A house can be flagged until it's home. It gets first pick of lots, bays and trailers, and so does every house that it's waiting for, directly or through others. Flagged houses are served in the order that they were flagged. A flag takes no lot from anyone.
+- Once one of them is waiting only for a trailer and a gap in the traffic, to go home or to a bay that has been found for it, it sets off no later than 3 s after the trailers that were then out are all down. Only another house with first pick may keep it longer. Meanwhile no house without first pick sets off, or is given a route by the planner.
+- A flag usually gets a house home sooner, but that isn't promised.
 - If there's no lot for one of them, its way to the roads is cleared before a street is asked for. Otherwise the new lots would go to other houses meanwhile.
 - The surveyor does the works that they need before any others. The foreman asks for those first and names the flagged house, and the rings that hold it up are doubled. If houses box each other in, they get double red rings, since a street to the back of one would help.
 - A town in which no lot is chosen and no house flagged moves just as it would without these.
@@ -129,7 +131,7 @@ The page panics if one of the old town's houses doesn't fit its plot, or if the 
 - By hand, towns 1 to 200 all finished within 13 minutes after some 50 works each were undone at random.
 - That an undo finds a house another route, way in or way out, and which reason it gives when a house needs the work. The search may miss a way round that the rules would allow.
 - That a choice is refused as out of reach or as blocking just when the rules say so. On small towns, the answer is compared with trying every possible route.
-- All that a flag does: who gets first pick, what the surveyor and the foreman put first, and that the house gets home sooner.
+- All that a flag does: who gets first pick, the limit on a wait for a gap, and what the surveyor and the foreman put first.
 - That a town opens with room enough, that the river takes none of it, and that the room counts just the plots that streets can stake.
 - That the planner gives out no lot that would shut in a parked house. So a free lot may be held back until that house has one of its own.
 - What the works lay, which of them get a warning, where the river cuts, the camera and its view after the GPU is lost, the keys, and the words and each count on the page.

@@ -127,8 +127,8 @@ view Rules() {
   <p>
     <b>"Send first"</b>
     " puts a flag on a house. It gets first pick of lots, bays and trailers, and "
-    "so do the houses that it's waiting for. Double rings mark what holds it up, and the surveyor "
-    "sees to those first."
+    "so do the houses that it's waiting for. While one of those waits for a gap in the traffic, the "
+    "rest are held back. Double rings mark what holds it up, and the surveyor sees to those first."
   </p>
   <p>
     "Leave it alone and the surveyor takes over. Switch the surveyor off to do it all yourself."

@@ -511,15 +511,10 @@ fn waits_for_gaps(edit played: World, id: Int) -> List<(F64, F64, F64)> {
 
 fn valley_time(beat: Int) -> F64 { F64(beat) / beats_per_second - head_start_seconds }
 
-// The beat by which the trailers that are out will all be down.
+// The beat at which the last of the trailers that are out gets to its lot or bay.
 pub fn all_down(place: Town) -> Int {
-  ends = place.houses.map(one => if one.place is :trailer(trip) {
-    trip.arrives() + house.jacking_beats
-  } else {
-    place.now
-  })
-
-  ends.max() else place.now
+  ends = place.houses.map(one => if one.place is :trailer(trip) { trip.arrives() } else { 0 })
+  max(ends.max() else 0, place.now)
 }
 
 test "a flagged bungalow isn't kept waiting by the stream of other houses" {

@@ -126,6 +126,8 @@ pub fn Planner.work(edit self, edit place: Town) {
 pub fn Planner.do_chore(edit self, edit place: Town, chore: Chore) {
   claim place.land == old place.land
 
+  // Any chore may leave a favored house with nothing to wait for, and the next has to know that.
+  if chore == :send or not @flagged.is_empty() { @turns = order.turns(place) }
   match chore {
     :allot => @allot_some(edit place)
     :reroute => @reroute_some(edit place)
@@ -165,6 +167,7 @@ fn Planner.allot_next(edit self, edit place: Town) {
   }
 
   favorite = @favored().first_where(id => place.houses[id].way is none and not @notes[id].is_tried)
+  if favorite is none and @is_holding(place) { return }
   id = favorite else @stack.pop() else @queue.pop() else return
   if place.houses[id].way is not none { return }
   @notes[id].is_tried = true
@@ -197,7 +200,7 @@ fn Planner.notice_gone(edit self, id: Int) {
 }
 
 fn Planner.reroute_some(edit self, edit place: Town) {
-  blocked = waiting_houses(place).filter(id => not @turns[id].behind.is_empty())
+  blocked = @unheld(place).filter(id => not @turns[id].behind.is_empty())
   for id in first_few(blocked.sorted_by(id => @notes[id].rerouted), reroutes_per_beat) {
     @notes[id].rerouted = place.now
     haul.reroute(edit place, id)
@@ -206,10 +209,9 @@ fn Planner.reroute_some(edit self, edit place: Town) {
 
 // After the favored ones, houses take turns, but those that free the most others get more of them.
 fn Planner.send_some(edit self, edit place: Town) {
-  @turns = order.turns(place)
   @flagged.retain(id => not place.houses[id].is_home())
   favored = @favored()
-  ready = waiting_houses(place).filter(id => @is_ready(place, id))
+  ready = @unheld(place).filter(id => @is_ready(place, id))
   in_turn =
     ready.sorted_by(id => (ahead_of(favored, id).size, @notes[id].offered - @turns[id].weight / 8))
   for id in first_few(in_turn, sendings_per_beat) {
@@ -226,11 +228,24 @@ fn Planner.is_ready(self, place: Town, id: Int) -> Bool {
 // The favored houses that get their pick before this one.
 fn ahead_of(favored: [Int], id: Int) -> [Int] { favored[..favored.find(id) else favored.size] }
 
-// A trailer is kept for each of these houses that lacks only that, or a gap in the traffic.
+// Whether a house lacks only a trailer or a gap in the traffic, to go home or to a bay.
+fn Planner.wants_gap(self, place: Town, id: Int) -> Bool {
+  @is_ready(place, id) or (@notes[id].parking == :busy and @should_park(place, id))
+}
+
+// While a favored house wants a gap, no other sets off, so it has one by the time that the trailers
+// are down. Nor is any other given a route, which might run past its lot or its bay.
+fn Planner.is_holding(self, place: Town) -> Bool { @favored().any(id => @wants_gap(place, id)) }
+
+// The waiting houses that aren't held back for that.
+fn Planner.unheld(self, place: Town) -> List<Int> {
+  (waiting, favored) = (waiting_houses(place), @favored())
+  if @is_holding(place) { waiting.filter(id => favored.has(id)) } else { waiting }
+}
+
+// A trailer is kept for each of these houses that wants a gap.
 fn Planner.need_every_trailer(self, place: Town, ids: [Int]) -> Bool {
-  kept = ids.count(
-    id => @is_ready(place, id) or (@notes[id].parking == :busy and @should_park(place, id))
-  )
+  kept = ids.count(id => @wants_gap(place, id))
   kept > 0 and haul.trailers_out(place) + kept >= trailer_count
 }
 
@@ -246,11 +261,14 @@ pub fn Planner.wants_bay(self, place: Town, id: Int) -> Bool {
   @notes[id].parking == :no_bay and @should_park(place, id)
 }
 
-// Houses take turns to look for a bay, and every other turn goes to a favored one.
+// Houses take turns to look for a bay. Every other turn goes to a favored one, and first to one
+// that has found a bay and wants a gap.
 fn Planner.park_one(edit self, edit place: Town) {
-  wanting = waiting_houses(place).filter(id => @should_park(place, id))
+  wanting = @unheld(place).filter(id => @should_park(place, id))
   favored = @favored()
-  next = wanting.min_by(id => (place.now % 2 == 0 and not favored.has(id), @notes[id].parked))
+  pressing = wanting.filter(id => place.now % 2 == 0 and favored.has(id))
+  next = pressing.min_by(id => (not @wants_gap(place, id), @notes[id].parked))
+    else wanting.min_by(id => @notes[id].parked)
     else return
   @notes[next].parked = place.now
 

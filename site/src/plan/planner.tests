@@ -313,7 +313,7 @@ fn waiting_for_gaps(place: Town, boss: Planner) -> List<Int> {
 const beats_of_grace = 7
 
 // Plays for a while, and checks each such wait. Returns how many of them there were.
-pub fn check_waits(edit played: World, seconds: F64) -> Int {
+fn check_waits(edit played: World, seconds: F64) -> Int {
   var deadlines = Map<Int, Int>(), count = 0
   end = played.seconds + seconds
   while played.seconds < end and not played.planner.flagged.is_empty() {
@@ -330,7 +330,7 @@ pub fn check_waits(edit played: World, seconds: F64) -> Int {
 
       // Only another house with first pick may keep one longer, by being on the road itself.
       for _, edit deadline in deadlines {
-        deadline = max(deadline, trip.arrives() + jacking_beats + beats_of_grace)
+        deadline = max(deadline, trip.arrives() + beats_of_grace)
       }
     }
 
@@ -362,4 +362,16 @@ test "whichever houses are flagged, no others keep them waiting for a gap beyond
 
   expect count >= 3
   world.finish(edit played)
+}
+
+test "no house is given a route past the lot of a flagged one that's waiting for a gap" {
+  // The middle house goes first, and the last has to wait until it has come by.
+  var place =
+    town_of(["", " 8 5     o         8 o", " =====================", "                 o"])
+  expect place.keep_way(1, along_lane((3, 1), (17, 3))) and haul.send_home(edit place, 1)
+  expect place.keep_way(2, along_lane((19, 1), (9, 1)))
+  is_flagged = each(true, false)
+  var boss = flag(place, if is_flagged { [2] } else { [] })
+  boss.work(edit place)
+  expect place.houses[2].is_waiting() and (place.houses[0].way is none) == is_flagged
 }
