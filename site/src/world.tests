@@ -100,7 +100,7 @@ test "left to the surveyor, the whole town moves and nobody is ever cut off" {
   set_time_limit(3m)
 
   // These are the times from before a lot could be chosen or a house flagged.
-  (seed, seconds) = each((1, 460.4), (2, 450.0), (3, 431.6))
+  (seed, seconds) = each((1, 460.4), (2, 450.0), (3, 431.6), (4, 416.0), (5, 452.0), (6, 470.4))
   var played = World(seed)
   played.advance(20.0)
   expect played.town.houses.count(one => one.trailer() is not none) >= 15
@@ -538,4 +538,17 @@ test "nor is a flagged townhouse, on its old lot or in a bay" {
   expect not waits.is_empty()
   for (_, down, left) in waits { expect left <= down + 3.0 }
   finish(edit played)
+}
+
+test "the surveyor frees houses that are boxed in behind one that's waiting for them" {
+  set_time_limit(3m)
+  var played = World(73)
+  expect played.order(:street(Spot { x: 70, y: 24 }.line_to(Spot { x: 70, y: 14 })))
+  wishes = [
+    (house_at(played, Spot { x: each(9, 11), y: 17 }), Spot { x: 69, y: 19 }),
+    (house_at(played, Spot { x: 13, y: 17 }), Spot { x: 69, y: 21 }),
+  ]
+  for (id, lot) in wishes { expect played.choose(id, lot) is none }
+  finish(edit played)
+  for (id, lot) in wishes { expect played.town.houses[id].rest() == lot }
 }
