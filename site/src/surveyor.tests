@@ -1,3 +1,6 @@
+import ./plan/choice
+import ./rules/house { House }
+import ./rules/land
 import ./rules/sketch { town_of }
 
 test "a bay goes in the fields, a short way from a road" {
@@ -54,4 +57,84 @@ test "the works that flagged houses need come first, in the order of the flags" 
 
   // The town is short of lots, which is what would have come first.
   expect propose(place, boss, edit rng) is some(:street(_))
+}
+
+fn any_corner(west: Int, east: Int, edit rng: Rng) -> Spot {
+  Spot { x: west + 2 * rng.below((east - west) / 2 + 1), y: 2 * rng.below(6) }
+}
+
+// The end of a move: up to nine houses, mostly wide, with the river round them and few lanes left.
+// The player has laid some streets.
+fn last_few(edit rng: Rng) -> Town {
+  var ground = land.Land()
+  for at in spot.everywhere.filter(at => at.x <= 32) {
+    if at.x < 26 or at.y > 6 or (not at.is_plot() and rng.chance(0.12)) {
+      ground.set(at, :water)
+    } else if at.is_plot() {
+      if rng.chance(0.7) { ground.set(at, :old_lot) }
+    } else if rng.chance(0.5) {
+      ground.set(at, if at.is_corner() and rng.chance(0.2) { :tight_corner } else { :street })
+    }
+  }
+
+  roads = Spot { x: 36, y: 6 }.line_to(Spot { x: 66, y: 6 })
+    + Spot { x: 36, y: 6 }.line_to(valley.town_gate)
+    + Spot { x: 58, y: 6 }.line_to(valley.crossroads)
+  for at in roads { ground.set(at, :road) }
+  var place = Town(ground)
+  for at in place.land.spots_of(:old_lot) { expect place.build(at, 6 + rng.below(5)) }
+  for west in [32, 40, 48] {
+    Work.street(any_corner(west, west + 4, edit rng).line_to(any_corner(40, 66, edit rng)))
+      .carry_out(edit place)
+  }
+
+  place
+}
+
+// Whether the houses could get to the fields one after another, if all dry ground were paved.
+fn could_all_leave(place: Town) -> Bool {
+  var left = copy place.houses
+  while left.find_where(one => could_leave(place, one, left)) is some(k) { _ = left.remove(k) }
+  left.is_empty()
+}
+
+fn could_leave(place: Town, one: House, past: [House]) -> Bool {
+  wide = past.filter(other => other != one and other.width + one.width > 14)
+  var closed = Set.of(wide.flat_map(other => other.rest().around())), edge = one.rest().beside()
+  while edge.pop() is some(at) {
+    if closed.has(at) or at.is_plot() or place.land.at(at) == :water { continue }
+    if at.x > 32 { return true }
+    closed.add(at)
+    edge.append(at.beside())
+  }
+
+  false
+}
+
+test "whatever lots are chosen, the surveyor gets home any houses that streets could" {
+  set_time_limit(5m)
+  var tried = 0, stuck = List<Int>()
+  for seed in 0..300 {
+    var rng = random.new(seed), place = last_few(edit rng)
+    if not could_all_leave(place) { continue }
+    tried += 1
+    for id in rng.sample(waiting_houses(place), rng.below(6)) {
+      lot = rng.choice(place.land.spots_of(:new_lot)) else break
+      if choice.consider(place, id, lot) is :way(way) { expect place.choose(id, way) }
+    }
+
+    var boss = Planner(place)
+    while place.now < 3000 and not place.houses.all(one => one.is_home()) {
+      boss.work(edit place)
+      place.tick()
+      if place.now % 8 == 0 and propose(place, boss, edit rng) is some(work) {
+        work.carry_out(edit place)
+        boss.notice_work()
+      }
+    }
+
+    if not place.houses.all(one => one.is_home()) { stuck.push(seed) }
+  }
+
+  expect stuck == [] and tried >= 100
 }
