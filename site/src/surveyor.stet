@@ -5,6 +5,7 @@ import ./plan/allot
 import ./plan/chart { Chart, Load }
 import ./plan/haul { Parking }
 import ./plan/needs { Need }
+import ./plan/order
 import ./plan/planner { Planner, waiting_houses }
 import ./plan/search
 import ./rules/spot { Spot }
@@ -45,8 +46,16 @@ pub fn propose(place: Town, boss: Planner, edit rng: Rng) -> Work? {
   stuck = waiting.filter(
     id => rolling == 0 or (boss.snag(id) is some(:no_lot | :no_lane) and rolling < light_traffic)
   )
-  for id in rng.sample(stuck, 2) { ideas.push(way_through(place, id)) }
-  rng.choice(ideas.filter_map(idea => idea))
+  picked = rng.sample(stuck, 2)
+  for id in picked { ideas.push(way_through(place, id)) }
+  if rng.choice(ideas.filter_map(idea => idea)) is some(work) { return work }
+
+  // Until the town is at a standstill, a house's neighbors may yet leave by themselves.
+  for id in picked.filter(id => rolling == 0 and place.houses[id].way is none) {
+    if way_through(place, id, in_turn: true) is some(work) { return work }
+  }
+
+  none
 }
 
 // These works come before any others, however heavy the traffic. So a street or a bay is tried out
@@ -54,7 +63,7 @@ pub fn propose(place: Town, boss: Planner, edit rng: Rng) -> Work? {
 fn work_for(place: Town, need: Need, edit rng: Rng) -> Work? {
   match need {
     :corner(at) => Work.widening(at)
-    :lane(id) => way_through(place, id)
+    :lane(id) => way_through(place, id) else way_through(place, id, in_turn: true)
     :lot(id) => {
       if new_street(place, edit rng) is some(street) and has_lot_for(place, street, id) {
         return street
@@ -159,21 +168,38 @@ fn bay_for(place: Town, id: Int, edit rng: Rng, can_wait: Bool = false) -> Work?
 
 // The first work on the cheapest path that would take a house to a lot today, if the fields could
 // be paved. That frees two houses that block each other, or one that no street has room for.
-fn way_through(place: Town, id: Int) -> Work? {
+//
+// Or it's a path that the planner could give the house `in_turn`. That may run past houses that
+// have yet to leave, but mustn't have any wait in a circle.
+fn way_through(place: Town, id: Int, in_turn: Bool = false) -> Work? {
   claim result is none | some(:street(_) | :widening(_))
 
   (lots, load, map) = (Chart.of(place), Load.of(place, id), place.land)
+  var earlier = Set<Int>()
+  if in_turn and place.houses[id].lot() is some(lot) {
+    earlier = order.arriving_before(place, id, lot)
+  }
+
   paths = search.explore(place.houses[id].rest(), at => {
     if at.is_plot() and not would_do(place, lots, id, at) { return none }
     if at.is_plot() {
       return if valley.is_new_ground(at) { 0 } else { farmland_toll }
     }
 
-    if map.at(at) == :water or not lots.standing.pinching(at, load).is_empty() { return none }
-    20 * lots.delaying_toll(at, load) + if map.at(at).room < load.width { paving_toll } else { 0 }
+    waiting = try lots.waiting_toll(place, at, load)
+    if map.at(at) == :water or (waiting > 0 and not in_turn) { return none }
+    if lots.promised.pinching(at, load).any(other => earlier.has(other)) { return none }
+    20 * (waiting + lots.delaying_toll(at, load))
+      + if map.at(at).room < load.width { paving_toll } else { 0 }
   })
 
-  route = try paths.route_to(try paths.reached[1..].first_where(at => at.is_plot()))
+  plot = try paths.reached[1..].first_where(
+    at => at.is_plot()
+      and not (in_turn
+        and paths.route_to(at) is some(way)
+        and allot.would_deadlock(place, lots, way, load))
+  )
+  route = try paths.route_to(plot)
   if route.first_where(at => 0 < map.at(at).room < load.width) is some(corner) {
     return Work.widening(corner)
   }

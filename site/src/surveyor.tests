@@ -1,7 +1,7 @@
 import ./plan/choice
 import ./rules/house { House }
-import ./rules/land
 import ./rules/sketch { town_of }
+import ./rules/land
 
 test "a bay goes in the fields, a short way from a road" {
   var place = town_of([]), rng = random.new(1)
@@ -137,4 +137,38 @@ test "whatever lots are chosen, the surveyor gets home any houses that streets c
   }
 
   expect stuck == [] and tried >= 100
+}
+
+test "a flagged house that's boxed in gets its lane without waiting for a standstill" {
+  var place = town_of(["~~~~~~", "~8~8~~ o o", "~- - -=====", "~~~~~~"]), boss = Planner(place)
+  var rng = random.new(1)
+  expect work_for(place, :lane(0), edit rng) is some(street) and street.carry_out(edit place)
+  expect allot.find_lot(place, 0) == :snag(:behind(1))
+}
+
+test "a long way round is laid if the short one would have houses wait in a circle" {
+  // The first house's only lane runs past the nearer lot, and the second's runs past the farther,
+  // which is saved for the first. There's no ground left for lots in the east.
+  (river, gap) = ("~".repeat(62), " ".repeat(70))
+  var place = town_of([
+    " {"-".repeat(70)}",
+    " 7 {river}o~~~o|",
+    "   {river}~~~~~=",
+    "   {river}~~~~~=",
+    "{gap}=",
+    "{gap}=8",
+  ])
+  for at in place.land.spots_of(:field).filter(valley.is_new_ground) {
+    if at.is_plot() or at.x > 70 { expect place.set_ground(at, :water) }
+  }
+
+  expect place.choose(0, sketch.through([(70, 2), (70, 1), (69, 1)]))
+  (id, snag) = each((0, allot.Snag.no_lane), (1, allot.Snag.no_lot))
+  if id == 0 {
+    expect place.keep_way(1, sketch.through([(71, 5), (70, 5), (70, 0), (65, 0), (65, 1)]))
+  }
+
+  expect allot.find_lot(place, id) == :snag(snag) and way_through(place, id) is none
+  while way_through(place, id, in_turn: true) is some(work) { expect work.carry_out(edit place) }
+  expect allot.find_lot(place, id) is :way(_)
 }
