@@ -1,4 +1,4 @@
-import test_tabs { BrowserTab, css, open_tab, wait }
+import test_tabs { BrowserTab, TestColor, css, open_tab, wait }
 import ./rules/spot { Spot }
 import ./viewer {
   any_east_of, color_near, is_gray, is_green, is_sandy, is_white, open_valley, point_at, redraw,
@@ -297,4 +297,35 @@ test "the pointer doesn't finish a line that the keys began" {
     if is_dropped { tab.right_click(css("canvas")) } else { tab.press("e") }
     expect tab.is_visible(warning) == not is_dropped
   }
+}
+
+// The colors in a grid over the east of the map, once the whole valley is back in view.
+fn east_of_map(tab: BrowserTab) -> List<TestColor> {
+  for key in ["escape", "0"] { tab.press(key) }
+  redraw(tab)
+  near = spot.everywhere.filter(at => 68 <= at.x <= 72 and 13 <= at.y <= 19)
+  (near + [Spot { x: 60, y: 18 }, Spot { x: 46, y: 22 }]).map(at => color_near(tab, at, east: 1.0))
+}
+
+test "E lays the line that was begun, after any zoom or pan" {
+  set_time_limit(10m)
+  keys: List<Text> = each(["+", "+"], ["+", "+", "left", "left", "down"])
+  tab = open_valley()
+  tab.click("Pause")
+  bare = east_of_map(tab)
+  steer(tab, 25, -7)
+  tab.press("e")
+  steer(tab, 0, -4)
+  for key in keys + ["e"] { tab.press(key) }
+  expect tab.is_visible("No house can get there until it's joined to a road.")
+  laid = east_of_map(tab)
+
+  // It's the only work, and just what a drag between those corners lays.
+  for key in ["z", "z"] { tab.press(key) }
+  expect tab.is_visible("Nothing to undo.")
+  point_at(tab, Spot { x: 70, y: 18 })
+  tab.pointer_down()
+  point_at(tab, Spot { x: 70, y: 14 })
+  tab.pointer_up()
+  expect east_of_map(tab) == laid and laid != bare
 }
