@@ -1,5 +1,4 @@
 import random
-import ../rules/house { jacking_beats }
 import ../world { World }
 import ../rules/sketch { along_lane, through, town_of }
 
