@@ -1,3 +1,4 @@
+import random { Rng }
 import test_tabs { BrowserTab, TestColor, css, open_tab, wait }
 import ./rules/spot { Spot }
 import ./viewer {
@@ -328,4 +329,95 @@ test "E lays the line that was begun, after any zoom or pan" {
   point_at(tab, Spot { x: 70, y: 14 })
   tab.pointer_up()
   expect east_of_map(tab) == laid and laid != bare
+}
+
+// Zooms or pans, in one of the ways that leave the tool alone.
+fn move_view(tab: BrowserTab, edit rng: Rng) {
+  match rng.below(6) {
+    0 => if tab.is_enabled("Zoom in") { tab.click("Zoom in") }
+    1 => {
+      point_at(tab, Spot { x: 20, y: 30 })
+      tab.scroll_by(css("canvas"), 0.0, -400.0)
+    }
+    2 => {
+      for finger in 1..=2 {
+        tab.finger_down(css("canvas"), 200.0 * F64(finger), 300.0, finger: finger)
+      }
+
+      tab.finger_move(css("canvas"), 700.0, 320.0, finger: 2)
+      for finger in 1..=2 { tab.finger_up(finger: finger) }
+    }
+    else => tab.press(["+", "+", "+", "-", "left", "right", "up", "down"][rng.below(8)])
+  }
+}
+
+test "however the view moves while the keys draw a line, it's the same line" {
+  set_time_limit(10m)
+  tab = open_valley(has_touch: true)
+  tab.click("Pause")
+  bare = east_of_map(tab)
+  steer(tab, 25, -11)
+  var rng = random.new(1), laid = List<List<TestColor>>()
+  for round in 0..7 {
+    // The lines go south and north by turns, and the first is drawn with the view left alone.
+    tab.press("e")
+    for key in List.filled(4, if round % 2 == 0 { "s" } else { "w" }) + ["e"] {
+      for _ in 0..rng.below(min(round, 1) * 3 + 1) { move_view(tab, edit rng) }
+      tab.press(key)
+    }
+
+    laid.push(east_of_map(tab))
+    expect laid[round] == laid[0] and laid[0] != bare
+    tab.press("z")
+  }
+
+  tab.press("z")
+  expect tab.is_visible("Nothing to undo.")
+}
+
+test "with any tool, an E that would lay what isn't previewed only shows the cursor" {
+  set_time_limit(10m)
+  (corner, plot) = (Spot { x: 32, y: 24 }, Spot { x: 47, y: 17 })
+  (label, at, report) = each(
+    ("Look", corner, "Widening undone."),
+    ("Widen", corner, "Widening undone."),
+    ("Parking", plot, "Bay undone."),
+  )
+  tab = open_valley()
+  tab.click("Pause")
+  tab.click(label)
+  steer(tab, at.x - 45, at.y - 25)
+  for hiding in ["escape", "pointer", "zoom"] {
+    match hiding {
+      "escape" => tab.press("escape")
+      "pointer" => point_at(tab, Spot { x: 51, y: 31 })
+      else => for _ in 0..6 { tab.press("+") }
+    }
+
+    for key in ["e", "z"] { tab.press(key) }
+    expect tab.is_visible("Nothing to undo.") and not tab.is_visible(report)
+
+    // After the zoom, the cursor is in the middle of the window, where there's no corner.
+    for key in ["e", "z"] { tab.press(key) }
+    expect tab.is_visible(report) == (hiding != "zoom" or label == "Parking")
+    wait(6s)
+  }
+}
+
+test "E doesn't end a line that the pointer is drawing, or one from another town" {
+  set_time_limit(10m)
+  tab = open_valley()
+  tab.click("Pause")
+  if each(true, false) {
+    point_at(tab, Spot { x: 64, y: 24 })
+    tab.pointer_down()
+    point_at(tab, Spot { x: 64, y: 16 })
+  } else {
+    tab.press("e")
+    steer(tab, 6, 0)
+    for control in ["Another town", "Start"] { tab.press_in(control, "enter") }
+  }
+
+  for key in ["e", "z"] { tab.press(key) }
+  expect tab.is_visible("Nothing to undo.")
 }

@@ -2,9 +2,10 @@
 import test_tabs { BrowserTab, TestColor, css, open_blank_tab, wait }
 import ./rules/spot { Spot }
 
-pub fn open_valley() -> BrowserTab {
+pub fn open_valley(has_touch: Bool = false) -> BrowserTab {
   tab = open_blank_tab()
   tab.add_gpu()
+  if has_touch { tab.add_touch_screen() }
   tab.resize(1095, 615)
   tab.set_frame_rate(4)
   tab.set_gpu_drawing(false)
