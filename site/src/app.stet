@@ -40,6 +40,13 @@ task open_view {
   game.open_camera()
 }
 
+// A line that was begun in one town isn't laid in the next.
+task clear_hand {
+  restart on game.town_number
+
+  hand.drop()
+}
+
 task play {
   run while @has_gpu == true and @screen is some(canvas)
   restart on game.town_number
@@ -86,7 +93,7 @@ view Page() {
       on.pointermove={hand.move(event)}
       on.pointerup={hand.lift(event)}
       on.pointercancel={hand.cancel(event)}
-      on.pointerleave={hand.drop()}
+      on.pointerleave={hand.leave()}
       on.wheel.prevent={hand.wheel(event)}
     ></canvas>
     <header class="bar">

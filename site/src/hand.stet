@@ -16,25 +16,27 @@ var pointers = gestures.Pointers.new()
 var hover: Vec2? = none
 var anchor: Vec2? = none
 
-// The spot that the keys last pointed at.
+// The spot that the keys last pointed at, and where they began a line to it. The pointer may zoom
+// and pan meanwhile.
 var cursor: Spot? = none
+var cursor_anchor: Vec2? = none
 
 // A tap this many meters from a tight corner widens it, unless the tool in hand has a use for taps.
 const corner_reach = 4.5
 
 pub fn choose(chosen: Tool) {
   @tool = chosen
-  @anchor = none
+  drop_line()
   game.stop_choosing()
 }
 
 pub fn start_choosing() {
   game.start_choosing()
-  if game.is_choosing { @anchor = none }
+  if game.is_choosing { drop_line() }
 }
 
 pub fn undo() {
-  @anchor = none
+  drop_line()
   game.undo_work()
 }
 
@@ -53,8 +55,8 @@ fn prospect_at(place: Vec2?) -> (Spot, Verdict)? {
 // The work that letting go, or tapping, would order.
 pub fn draft() -> Work? {
   if game.is_choosing { return none }
-  (at, map) = (try @hover, game.valley.town.land)
-  if @tool.work(map, @anchor else at, at) is some(work) { return work }
+  (at, map) = (try (shown_cursor() else @hover), game.valley.town.land)
+  if @tool.work(map, @anchor else @cursor_anchor else at, at) is some(work) { return work }
   if tools.tight_corner_near(map, at, corner_reach) is some(corner) { return :widening(corner) }
   none
 }
@@ -73,7 +75,6 @@ pub fn press(event: PointerEvent) {
 }
 
 pub fn move(event: PointerEvent) {
-  // The pointer doesn't finish a line that the keys began.
   if @pointers.count() == 0 { @anchor = none }
   if @pointers.move(event) is some(gesture) and @anchor is none { game.move_camera(gesture) }
   @hover = game.eye.place_at(event.x, event.y)
@@ -82,14 +83,15 @@ pub fn move(event: PointerEvent) {
 pub fn lift(event: PointerEvent) {
   // A tap may slip from nearer one corner to nearer another, but it's never a line.
   is_tap = @pointers.lift(event)
-  if is_tap { @anchor = none }
   if is_tap {
+    drop_line()
     use_tool(game.eye.place_at(event.x, event.y))
-  } else if @anchor is not none and draft() is some(work) {
-    game.order(work)
+  } else if @anchor is not none {
+    if draft() is some(work) { game.order(work) }
+    drop_line()
   }
 
-  drop()
+  leave()
 }
 
 // Chooses a lot, or orders the work in hand, or if there's none, selects the house at this place.
@@ -109,36 +111,51 @@ fn use_tool(place: Vec2) {
 
 pub fn cancel(event: PointerEvent) {
   @pointers.cancel(event)
-  drop()
+  leave()
 }
 
-pub fn drop() { (@hover, @anchor) = (none, none) }
+// The pointer has gone, which leaves a line that the keys began.
+pub fn leave() { (@hover, @anchor) = (none, none) }
+
+fn drop_line() { (@anchor, @cursor_anchor) = (none, none) }
+
+pub fn drop() {
+  leave()
+  drop_line()
+}
 
 pub fn wheel(event: PointerEvent) { game.move_camera(gestures.wheel(event, always_zooms: true)) }
 
-// Moves the cursor by whole spots. If it's out of sight, it starts from the middle of the window.
+// Moves the cursor by whole spots. If it's out of sight, and isn't the end of a line, it starts
+// from the middle of the window.
 pub fn move_cursor(east: Int, south: Int) -> ignorable Vec2 {
   var from = tools.spot_near(game.eye.middle)
-  if @cursor is some(last) and game.eye.shows(meters(last)) { from = last }
+  if @cursor is some(last) and (@cursor_anchor is not none or game.eye.shows(meters(last))) {
+    from = last
+  }
+
   to = Spot.at(from.x + east, from.y + south) else from
   (@cursor, @hover) = (to, meters(to))
   game.keep_in_view(meters(to))
   meters(to)
 }
 
-// Taps at the cursor. A tool that draws lines takes one of these at each end.
+// Taps at the cursor. A tool that draws lines takes one of these at each end. If that would order a
+// work that wasn't being previewed, it only shows the cursor, and so the preview.
 pub fn tap_cursor() {
+  previewed = draft()
   place = move_cursor(0, 0)
-  if draws_lines() and @anchor is none {
-    @anchor = place
-  } else {
+  if draws_lines() and @anchor is none and @cursor_anchor is none {
+    @cursor_anchor = place
+  } else if draft() is none or draft() == previewed {
     use_tool(place)
-    @anchor = none
+    drop_line()
   }
 }
 
-// Where to draw the cursor, which shows until the pointer takes over.
+// Where to draw the cursor. It shows until the pointer takes over, which takes a press while the
+// keys are drawing a line.
 pub fn shown_cursor() -> Vec2? {
   place = meters(try @cursor)
-  if @hover == place { place } else { none }
+  if @hover == place or (@cursor_anchor is not none and @anchor is none) { place } else { none }
 }

@@ -391,13 +391,13 @@ test "with any tool, an E that would lay what isn't previewed only shows the cur
     match hiding {
       "escape" => tab.press("escape")
       "pointer" => point_at(tab, Spot { x: 51, y: 31 })
-      else => for _ in 0..6 { tab.press("+") }
+      else => for key in ["+", "+", "+", "+", "+", "+", "down", "down", "down"] { tab.press(key) }
     }
 
     for key in ["e", "z"] { tab.press(key) }
     expect tab.is_visible("Nothing to undo.") and not tab.is_visible(report)
 
-    // After the zoom, the cursor is in the middle of the window, where there's no corner.
+    // After the zoom, the cursor is in the middle of the window, which is in a field.
     for key in ["e", "z"] { tab.press(key) }
     expect tab.is_visible(report) == (hiding != "zoom" or label == "Parking")
     wait(6s)
