@@ -1,4 +1,4 @@
-import test_tabs { BrowserTab, TestColor, becomes_true, css }
+import test_tabs { BoundingBox, BrowserTab, TestColor, becomes_true, css }
 import ./rules/spot { Spot }
 import ./tools
 import ./viewer {
@@ -216,11 +216,11 @@ fn touch(tab: BrowserTab, at: Spot) {
   tab.finger_up()
 }
 
-fn open_on_phone() -> BrowserTab {
+fn open_on_phone(width: Int = 390, height: Int = 800) -> BrowserTab {
   tab = test_tabs.open_blank_tab()
   tab.add_gpu()
   tab.add_touch_screen()
-  tab.resize(390, 800)
+  tab.resize(width, height)
   tab.set_frame_rate(4)
   tab.set_gpu_drawing(false)
   tab.visit("/")
@@ -397,4 +397,46 @@ test "Undo fits on a phone, clear of the other controls and of what it says" {
     expect boxes.filter(other => other.overlaps(box)) == [box]
     expect not tab.bounding_box(css(".tools")).overlaps(tab.bounding_box("Zoom in"))
   }
+}
+
+fn is_within(box: BoundingBox, outer: BoundingBox) -> Bool {
+  outer.x <= box.x
+    and box.x + box.width <= outer.x + outer.width
+    and outer.y <= box.y
+    and box.y + box.height <= outer.y + outer.height
+}
+
+// Every count and control is whole, on the screen, and clear of the others.
+fn expect_all_whole(tab: BrowserTab, width: Int, height: Int) {
+  screen = BoundingBox { x: 0.0, y: 0.0, width: F64(width), height: F64(height) }
+  counts = tab.bounding_boxes(css(".progress li"))
+  expect counts.size == 5 and counts.all(box => is_within(box, tab.bounding_box(css(".progress"))))
+  for part in [".progress", ".surveyor", "header .panel:last-child", ".tools", ".foreman"] {
+    expect not tab.overflows_horizontally(css(part))
+  }
+
+  controls = counts + tab.bounding_boxes(css("button, label"))
+  panels = tab.bounding_boxes(css(".panel, main > :has(> [aria-label='Zoom in'])"))
+  expect panels.size == 5
+  for boxes in [controls, panels] {
+    for box in boxes {
+      expect is_within(box, screen) and boxes.filter(other => other.overlaps(box)) == [box]
+    }
+  }
+}
+
+fn play_to_three_digits(tab: BrowserTab) {
+  tab.tap("Hurry")
+  expect becomes_true(120s, () => tab.texts(css(".progress b"))[4].size == 3)
+  tab.tap("Pause")
+  expect tab.texts(css(".progress b"))[1].size == 3
+}
+
+test "on a narrow phone, every count and control is whole" {
+  set_time_limit(10m)
+  (width, height) = each((320, 568), (360, 640))
+  tab = open_on_phone(width: width, height: height)
+  expect_all_whole(tab, width, height)
+  play_to_three_digits(tab)
+  expect_all_whole(tab, width, height)
 }
