@@ -1,3 +1,4 @@
+import random
 import test_tabs { BoundingBox, BrowserTab, TestColor, becomes_true, css }
 import ./rules/spot { Spot }
 import ./tools
@@ -439,4 +440,35 @@ test "on a narrow phone, every count and control is whole" {
   expect_all_whole(tab, width, height)
   play_to_three_digits(tab)
   expect_all_whole(tab, width, height)
+}
+
+test "so they are in any window from 320 px up, whatever the foreman's panel holds" {
+  set_time_limit(10m)
+  tab = open_on_phone()
+  var rng = random.new(1)
+
+  // These are on each side of where the layout changes.
+  widths = [320, 340, 360, 375, 390, 412, 600, 601, 980, 981]
+    + List.filled_by(20, _ => 320 + rng.below(1000))
+
+  // A house with a saved lot has the most buttons.
+  steer(tab, 25, -1)
+  tab.press("e")
+  steer(tab, 0, -10)
+  tab.press("e")
+  touch(tab, church)
+  tab.tap("Choose lot")
+  touch(tab, east_lot)
+  expect tab.is_visible("Release")
+  for is_later in [false, true] {
+    if is_later {
+      tab.tap("Close")
+      play_to_three_digits(tab)
+    }
+
+    for (width, height) in widths.map(one => (one, 568)) + [(568, 320), (667, 375)] {
+      tab.resize(width, height)
+      expect_all_whole(tab, width, height)
+    }
+  }
 }
