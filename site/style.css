@@ -9,7 +9,7 @@ canvas.looking { cursor: grab; }
 
 /* The bars let the pointer through to the map, everywhere but on their panels. */
 .bar { position: fixed; inset-inline: 8px; display: flex; gap: 6px; justify-content: space-between; pointer-events: none; }
-header.bar { top: 8px; align-items: start; }
+header.bar { top: 8px; flex-wrap: wrap; align-items: start; }
 footer.bar { bottom: 8px; right: 124px; align-items: end; justify-content: start; }
 .panel {
   display: flex; align-items: center; gap: 6px; min-height: 42px; padding: 4px 6px;
@@ -23,7 +23,7 @@ footer.bar { bottom: 8px; right: 124px; align-items: end; justify-content: start
 .progress .urgent { color: #b02e1c; }
 .progress progress { position: absolute; inset: auto 0 0; width: 100%; height: 4px; border-radius: 0; }
 
-.surveyor { padding-inline: 6px; }
+.surveyor { flex: none; padding-inline: 6px; }
 .tools { flex: none; gap: 2px; }
 .tools [aria-pressed="true"], .orders [aria-pressed="true"] { color: white; background: var(--primary); }
 .foreman:has(.orders) { flex-wrap: wrap; }
@@ -49,7 +49,7 @@ main:has(.orders) .toasts { --toasts-inset: auto 1rem 6rem auto; }
 @media (max-width: 980px) {
   .bar { flex-wrap: wrap; }
   .progress { flex: 1 1 auto; flex-wrap: wrap; gap: 0 16px; padding-bottom: 8px; }
-  .progress ul { gap: 8px; font-size: 12px; }
+  .progress ul { flex-wrap: wrap; gap: 0 8px; font-size: 12px; }
   main:has(.orders) .toasts { --toasts-inset: auto 1rem 9.5rem auto; }
 }
 
@@ -67,4 +67,12 @@ main:has(.orders) .toasts { --toasts-inset: auto 1rem 6rem auto; }
   /* The tools share their row with the zoom buttons. */
   .tools { width: min(258px, 100% - 108px); gap: 0; padding: 3px; }
   .tools button { flex: auto; flex-direction: column; gap: 0; min-width: 0; height: auto; padding: 3px 0; font-size: min(11px, 3.1vw); }
+}
+
+/* Here the words go under their counts and their switch, so that the buttons keep their size. */
+@media (width < 400px) {
+  .progress ul { flex: 1 1 100%; justify-content: space-between; text-align: center; }
+  .progress b { display: block; }
+  header.bar .panel:last-child { flex: 1; gap: 0; justify-content: space-between; }
+  .surveyor { display: flex; flex-direction: column; align-items: center; gap: 2px; padding-inline: 2px 6px; font-size: 11px; }
 }

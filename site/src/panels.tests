@@ -448,7 +448,7 @@ test "so they are in any window from 320 px up, whatever the foreman's panel hol
   var rng = random.new(1)
 
   // These are on each side of where the layout changes.
-  widths = [320, 340, 360, 375, 390, 412, 600, 601, 980, 981]
+  widths = [320, 340, 360, 390, 399, 400, 600, 601, 980, 981]
     + List.filled_by(20, _ => 320 + rng.below(1000))
 
   // A house with a saved lot has the most buttons.
