@@ -29,7 +29,7 @@ Houses are square, from 5 m to 10 m wide, and a roof's color tells its width. A 
 - A house waits only in a bay, once it has left its old lot.
 - A town isn't saved across a reload. The browser asks first, if the player has built, chosen a lot or flagged a house in the town, and the move isn't finished.
 - E lays just the work that's previewed. One that would lay any other only shows the cursor. Zooming, panning or moving the pointer leaves a line that the keys began as it is, even out of sight. A tap, a drag, Escape, a tool or another town drops it.
-- The surveyor lays a street for a house that could use it at once. If the town is at a standstill, or the house has first pick and a red ring, it also lays one that runs past neighbors who have yet to leave.
+- The surveyor lays a street for a house that could use it at once. If the town is at a standstill and there's no such street, or a house with first pick has no lane, it lays one that runs past neighbors who have yet to leave.
 - The surveyor's 20 seconds are the valley's, so Hurry shortens them. Choosing a lot or flagging a house doesn't restart them.
 
 ### Undoing a work

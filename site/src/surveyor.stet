@@ -50,12 +50,11 @@ pub fn propose(place: Town, boss: Planner, edit rng: Rng) -> Work? {
   for id in picked { ideas.push(way_through(place, id)) }
   if rng.choice(ideas.filter_map(idea => idea)) is some(work) { return work }
 
-  // Until the town is at a standstill, a house's neighbors may yet leave by themselves.
-  for id in picked.filter(id => rolling == 0 and place.houses[id].way is none) {
-    if way_through(place, id, in_turn: true) is some(work) { return work }
-  }
-
-  none
+  // Until the town is at a standstill, a house's neighbors may yet leave by themselves, or by a
+  // street of their own.
+  if rolling > 0 { return none }
+  last_resort = try picked.filter_map(id => way_through(place, id, in_turn: true)).first()
+  if waiting.all(id => way_through(place, id) is none) { last_resort } else { none }
 }
 
 // These works come before any others, however heavy the traffic. So a street or a bay is tried out
@@ -63,7 +62,11 @@ pub fn propose(place: Town, boss: Planner, edit rng: Rng) -> Work? {
 fn work_for(place: Town, need: Need, edit rng: Rng) -> Work? {
   match need {
     :corner(at) => Work.widening(at)
-    :lane(id) => way_through(place, id) else way_through(place, id, in_turn: true)
+    :lane(id) => {
+      // Houses that only box each other in have a lane already, and would just be staked more lots.
+      is_marooned = allot.find_lot(place, id) == :snag(:no_lane)
+      way_through(place, id) else way_through(place, id, in_turn: is_marooned)
+    }
     :lot(id) => {
       if new_street(place, edit rng) is some(street) and has_lot_for(place, street, id) {
         return street

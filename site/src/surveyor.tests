@@ -114,7 +114,9 @@ fn could_leave(place: Town, one: House, past: [House]) -> Bool {
 test "whatever lots are chosen, the surveyor gets home any houses that streets could" {
   set_time_limit(5m)
   var tried = 0, stuck = List<Int>()
-  for seed in 0..300 {
+
+  // In the last of these, the house that needs the street has a route already.
+  for seed in List.filled_by(300, k => k) + [7907] {
     var rng = random.new(seed), place = last_few(edit rng)
     if not could_all_leave(place) { continue }
     tried += 1

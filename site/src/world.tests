@@ -552,3 +552,10 @@ test "the surveyor frees houses that are boxed in behind one that's waiting for 
   finish(edit played)
   for (id, lot) in wishes { expect played.town.houses[id].rest() == lot }
 }
+
+test "with every house flagged, the surveyor leaves ground for the widest" {
+  set_time_limit(5m)
+  var played = World(each(51, 96))
+  for id in 0..played.town.houses.size { played.set_flag(id, true) }
+  finish(edit played)
+}
