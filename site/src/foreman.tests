@@ -1,3 +1,4 @@
+import ./plan/allot
 import ./rules/sketch { along_lane, town_of }
 import ./rules/spot { Spot }
 
@@ -63,4 +64,12 @@ test "the foreman asks first for what would help a flagged house, and names it" 
   boss.set_flag(place, 1, true)
   expect advice(place, boss)
     == "The town hall is held up. Drag a new street to the house with the double red ring."
+}
+
+test "the foreman says that a house is waiting for one whose last open way it would close" {
+  var place = planner.by_back_lane(11), boss = Planner(place)
+  :way(way) = allot.find_lot(place, 1) else panic("no lot")
+  expect place.keep_way(1, way)
+  boss.do_chore(edit place, :send)
+  expect status_of(place, boss, 1) == "It's waiting for 1 house to pass its new lot first."
 }

@@ -42,10 +42,10 @@ pub fn followers(place: Town, lots: Chart, id: Int, kept: [Spot]) -> List<Int> {
   load = Load.of(place, id)
   var found = lots.promised.along(kept, load)
   if place.houses[id].way_in is none { return found }
-  for other in lots.promised.along(
-    access.open_way(place.land, place.houses, id) else return found,
-    load,
-  ) {
+
+  // A lot that closes every open way has to pinch this one.
+  open = access.open_way(place.land, place.houses, id) else return found
+  for other in lots.promised.along(open, load) {
     if not found.has(other)
         and place.houses[other].lot() is some(to)
         and Move { id: other, to }.cuts_off(place.land, place.houses, id) {

@@ -258,7 +258,7 @@ test "a flagged house gets the next trailer, to go home or to a bay" {
 
 // The first house's only way runs along the top, past the lot in column 5. The second comes from
 // the road below. The first has the lot in this column saved.
-fn by_back_lane(saved: Int) -> Town {
+pub fn by_back_lane(saved: Int) -> Town {
   var place = town_of([
     " -+-+-+-+",
     " 7   o  |{" ".repeat(saved - 9)}o",

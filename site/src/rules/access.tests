@@ -29,7 +29,7 @@ fn patchy_town(edit rng: Rng) -> Town {
 }
 
 // The ticket's words, as a flood fill that knows nothing of the routes that the town keeps.
-pub fn can_get_home(place: Town, id: Int) -> Bool {
+fn can_get_home(place: Town, id: Int) -> Bool {
   one = place.houses[id]
   wide =
     place.houses.filter(other => other != one and other.has_moved and other.width + one.width > 14)
