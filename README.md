@@ -127,20 +127,21 @@ The page panics if one of the old town's houses doesn't fit its plot, or if the 
 
 ### Only tested
 
-- That houses do move, in a sensible order, and that the whole town gets home. The tests finish 56 towns: three left to the surveyor, which finish at the same moments as they did before there were choices, flags and undos, four with one work to undo, six with many works and undos at random, three with chosen lots, eleven with a flag, three with many choices at random, four after a player's random scribbles, four whose fields the player built up, thirteen with streets across the whole map, two with as many such roads as are allowed, one with a bay on a lot, and two that were neglected until the river had marooned a house and another was parked with no lot. Every 30 seconds, separate flood fills check that the houses that are parked or have routes can all get out in some order, and that no house that has moved shuts a lotless one out of the new ground.
+- That houses do move, in a sensible order, and that the whole town gets home. The tests finish 75 towns: six left to the surveyor, which finish at the same moments as they did before there were choices, flags and undos, four with one work to undo, six with many works and undos at random, five with chosen lots, two with a marooned house's lot saved, thirteen with a flag, eight with flags at random, two with every house flagged, three with many choices at random, four after a player's random scribbles, four whose fields the player built up, thirteen with streets across the whole map, two with as many such roads as are allowed, one with a bay on a lot, and two that were neglected until the river had marooned a house and another was parked with no lot. Every 30 seconds, separate flood fills check that the houses that are parked or have routes can all get out in some order, and that no house that has moved shuts a lotless one out of the new ground.
+- That the surveyor finishes small towns, drawn at random with a few wide houses and chosen lots, whenever a flood fill says that streets could get them out.
 - By hand, towns 1 to 600 all finished within 20 minutes with streets across the whole map, and so did 300 that were left alone, neglected, scribbled on or ruled with other streets. Many roads can still defeat the surveyor. Of towns with twelve roads across the fields, 240 of 260 finished. With roads ordered across the whole map, 95 of 100 did, or 75 if the roads ran from north to south, or 25 if bays then took all the spare room.
-- By hand, towns 1 to 100 all finished within 20 minutes with the church flagged (it took 114 s on average), with every house flagged, and with some 200 lots chosen at random, with or without flags. With streets across the whole map and some 350 choices, one of the 100 took 22 minutes.
+- By hand, towns 1 to 100 all finished within 20 minutes with the church flagged (it took 84 s on average), with every house flagged, and with lots chosen at random for four minutes, with or without flags, or with streets across the whole map.
 - By hand, towns 1 to 200 all finished within 13 minutes after some 50 works each were undone at random.
 - That an undo finds a house another route, way in or way out, and which reason it gives when a house needs the work. The search may miss a way round that the rules would allow.
 - That a choice is refused as out of reach or as blocking just when the rules say so. On small towns, the answer is compared with trying every possible route.
 - All that a flag does: who gets first pick, the limit on a wait for a gap, and what the surveyor and the foreman put first.
 - That a town opens with room enough, that the river takes none of it, and that the room counts just the plots that streets can stake.
 - That the planner gives out no lot that would shut in a parked house. So a free lot may be held back until that house has one of its own.
-- What the works lay, which of them get a warning, where the river cuts, the camera and its view after the GPU is lost, the keys, and the words and each count on the page.
+- What the works lay, which of them get a warning, where the river cuts, the camera and its view after the GPU is lost, the keys, that E lays just what was previewed, the words and each count on the page, and that every count and control is whole in windows from 320 px wide.
 - The picture. Tests look in it for houses, tractors, foundations, lanes, lots, bays, the river (at the start, at the end and in the next town), sandbags, trees, the shadows of houses and trees, sheep, dust, smoke, lamps, fireworks, routes, ways in, pins, flags, single and double yellow rings, the frame round a lot that's pointed at, and a refused road's red line. Tractors and trees are scenery, and no rule keeps them out of anything.
 
 ## The code
 
-It's all in site/src. rules/ has the proved town, in whole numbers. plan/ proposes moves, which the town may refuse. There, choice.stet judges a chosen lot, needs.stet lists the works that flagged houses need, and detour.stet sends houses round a work that undo.stet is taking back. world.stet runs those with the river and the surveyor, and draw/ paints the result, starting from scene.stet. app.stet is the page, game.stet its state, and hand.stet its pointer and cursor.
+It's all in site/src. rules/ has the proved town, in whole numbers, and there access.stet searches for open ways. plan/ proposes moves, which the town may refuse. There, choice.stet judges a chosen lot, needs.stet lists the works that flagged houses need, and detour.stet sends houses round a work that undo.stet is taking back. world.stet runs those with the river and the surveyor, and draw/ paints the result, starting from scene.stet. app.stet is the page, game.stet its state, and hand.stet its pointer and cursor.
 
 The page uses Stet's look, icons, dialog, toasts, tooltips, shortcuts, extra/gestures and the buttons of extra/zoomable. It leaves out `Zoomable` itself, which zooms a finished picture and takes drags for panning. Here the GPU redraws at each zoom, and a drag may be laying a street. It also leaves out extra/undo, which puts back a whole earlier value. Here the houses, the river and the surveyor have moved on since.
