@@ -164,6 +164,29 @@ test "keys choose tools and the pace, and open the help" {
   expect tab.texts(css(".legend li")) == ["5 m", "6 m", "7 m", "8 m", "9 m", "10 m"]
 }
 
+fn pace_of(tab: BrowserTab) -> List<Str> {
+  ["Pause", "Play", "Hurry"].filter(label => tab.attribute(label, "aria-pressed") == "true")
+}
+
+test "H and P each switch to their own pace, or from that back to Play" {
+  tab = open_tab("/")
+  for (key, pace) in [
+    ("h", "Hurry"), ("h", "Play"), ("p", "Pause"), ("h", "Hurry"), ("p", "Pause"), ("p", "Play"),
+  ] {
+    tab.press(key)
+    expect pace_of(tab) == [pace]
+  }
+}
+
+test "another town keeps the surveyor's switch and the tool in hand, but starts at Play" {
+  set_time_limit(2m)
+  tab = open_tab("/")
+  for control in ["Surveyor", "Hurry", "Parking", "Another town", "Start"] { tab.click(control) }
+  expect not tab.is_checked("Surveyor") and pace_of(tab) == ["Play"]
+  expect tab.texts(css(".tools [aria-pressed=true]")) == ["Parking"]
+  expect tab.is_visible("{World(2).town.houses.count(one => not one.has_moved)} to go")
+}
+
 test "the move goes on from where it was after the GPU is lost" {
   set_time_limit(5m)
   tab = open_valley()

@@ -206,6 +206,24 @@ test "a flagged house wears a flag, and the foreman and a double ring say what h
   }
 }
 
+test "the foreman asks for a street when a house that has no lot is flagged" {
+  set_time_limit(10m)
+  tab = open_paused()
+  tap(tab, Spot { x: 19, y: 3 })
+  expect says(tab, "The Underwick cottage, 5 m wide. It hasn't been given a lot yet.")
+  for control in ["Send first", "Close"] { tab.click(control) }
+  expect says(tab, "The Underwick cottage is held up. Drag a street out from a road in the east.")
+}
+
+test "the foreman asks for parking when a flagged house is held up for want of a bay" {
+  set_time_limit(10m)
+  tab = open_paused()
+  tap(tab, Spot { x: 9, y: 25 })
+  for control in ["Send first", "Close"] { tab.click(control) }
+  request = "Add parking in the fields for the house with the double blue ring."
+  expect says(tab, "The Whitton cottage is held up. {request}")
+}
+
 // Touches a spot while a phone's window shows the whole valley. This is worked out by hand.
 fn touch(tab: BrowserTab, at: Spot) {
   scale = 390.0 / 730.0

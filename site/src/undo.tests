@@ -211,6 +211,15 @@ test "a house whose route or way in runs over a road is sent round, and gets to 
   expect played.town.houses[id].rest() == lot
 }
 
+test "the church gets home to its saved lot after the road of its way in is undone" {
+  set_time_limit(3m)
+  shortcut = Work.road(line(36, 18, 70, 18))
+  var played = with_works([short_street, shortcut])
+  expect played.choose(church, Spot { x: 71, y: 15 }) is none and played.undo() == :undone(shortcut)
+  world.finish(edit played)
+  expect played.history.stories[church].got_home == 355.2 and played.history.finished == 439.6
+}
+
 test "no house is sent round unless all can be" {
   // The road is a shortcut to the first street, and the only way to the second.
   var played =

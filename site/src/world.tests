@@ -559,3 +559,59 @@ test "with every house flagged, the surveyor leaves ground for the widest" {
   for id in 0..played.town.houses.size { played.set_flag(id, true) }
   finish(edit played)
 }
+
+fn home_at(played: World, id: Int) -> F64? { played.history.stories[id].got_home }
+
+test "a bungalow and the church, flagged in that order, get home in that order" {
+  set_time_limit(3m)
+  var played = World(1)
+  bungalow = house_at(played, Spot { x: 31, y: 29 })
+  expect foreman.name_of(played.town, bungalow) == "The Ashford bungalow"
+  for id in [bungalow, church] { played.set_flag(id, true) }
+  finish(edit played)
+  expect home_at(played, bungalow) == 85.6 and home_at(played, church) == 88.4
+  expect played.history.finished is some(end)
+    and end == 377.2
+    and foreman.farewell(played.town, end) == "All 277 houses are home, in 6 min 17 s."
+}
+
+test "a manor that's boxed in, with a chosen lot, is the last house of town 73 to get home" {
+  set_time_limit(3m)
+  var played = World(73)
+  expect played.order(:street(Spot { x: 70, y: 24 }.line_to(Spot { x: 70, y: 14 })))
+  (villa, manor) = (house_at(played, Spot { x: 9, y: 17 }), house_at(played, Spot { x: 13, y: 17 }))
+  expect played.choose(villa, Spot { x: 69, y: 19 }) is none
+  expect played.choose(manor, Spot { x: 69, y: 21 }) is none
+  finish(edit played)
+  expect home_at(played, villa) == 470.8 and home_at(played, manor) == 482.0
+  expect played.history.finished == 482.0
+}
+
+test "a marooned house with a saved lot gets home soon after new streets reach it" {
+  set_time_limit(5m)
+  var played = World(4)
+  played.has_surveyor = false
+  played.advance(400.0)
+  id = house_at(played, Spot { x: 7, y: 3 })
+  expect played.seconds == 418.0 and foreman.name_of(played.town, id) == "The Greencroft townhouse"
+  expect foreman.status_of(played.town, played.planner, id)
+    == "It needs a new street to join it to the roads."
+
+  expect played.order(:street(Spot { x: 70, y: 24 }.line_to(Spot { x: 70, y: 14 })))
+  expect played.choose(id, Spot { x: 71, y: 15 }) is none
+  for end in [Spot { x: 8, y: 4 }, Spot { x: 58, y: 4 }] {
+    expect played.order(:street(Spot { x: 58, y: 0 }.line_to(end)))
+  }
+
+  // Its neighbor has no lot, so no street is kept open for that, and wider houses close this one.
+  played.has_surveyor = true
+  while played.seconds < 628.0 {
+    played.advance(30.0)
+    expect cut_off(played.town) == []
+    expect shut_out(played.town).map(one => (one.rest(), one.lot()))
+      == [(Spot { x: 9, y: 3 }, none)]
+  }
+
+  finish(edit played)
+  expect home_at(played, id) == 462.8 and played.history.finished == 741.2
+}
