@@ -12,6 +12,10 @@ const searches_per_beat = 4
 const reroutes_per_beat = 2
 const sendings_per_beat = 8
 
+// In the line for trailers, a house moves up a beat for this many meters of the houses that are
+// waiting for it. That's about one house.
+const weight_per_beat = 8
+
 // What the planner remembers about a house. The numbers are the beats at which it last tried to
 // find the house a better way, to send it home, and to park it. `is_tried` is whether it has been
 // offered a lot since anything last changed that might get it one.
@@ -19,21 +23,23 @@ data Note {
   snag: Snag? = none,
   is_tried: Bool = false,
   parking: Parking? = none,
-  rerouted: Int = -1,
-  offered: Int = 0,
-  parked: Int = -1,
+  last_reroute: Int = -1,
+  last_send: Int = 0,
+  last_park: Int = -1,
 }
 
-// `queue` has the houses that are still to be offered a lot in this round, and `stack` has those
-// that come before any of them. In both, the next one is last. `flagged` has the houses to send
-// first, in the order that the player flagged them.
+// A round offers a lot to each house that has no way, from the most urgent. `queue` has the houses
+// that are still to come, and `stack` has those that come before any of them. In both, the next one
+// is last. `lots` has the lots that were staked when it began.
+data Round { lots: List<Spot> = [], queue: List<Int> = [], stack: List<Int> = [] }
+
+// `flagged` has the houses to send first, in the order that the player flagged them.
 pub type Planner {
   notes: List<Note>,
   pub readonly turns: List<Turn>,
   pub readonly flagged: List<Int> = [],
-  queue: List<Int> = [],
-  stack: List<Int> = [],
-  lots: List<Spot> = [],
+  round: Round = Round {},
+  wants_new_round: Bool = false,
 }
 
 pub fn Planner.new(place: Town) -> Planner {
@@ -56,7 +62,7 @@ pub fn Planner.wanted_corners(self, place: Town) -> Set<Spot> {
 // Catches up with a change that the player has made to a house's lot, even if time stands still.
 // The lot that it had is free, so a new round starts.
 pub fn Planner.notice_choice(edit self, place: Town, id: Int) {
-  (@turns, @lots) = (order.turns(place), [])
+  (@turns, @wants_new_round) = (order.turns(place), true)
   @review(place, @flagged + [id])
 }
 
@@ -144,16 +150,15 @@ pub fn waiting_houses(place: Town) -> List<Int> {
 fn urgency(one: House) -> Int { 4 * one.width - one.rest().x }
 
 fn Planner.allot_some(edit self, edit place: Town) {
-  @notice_new_lots(place)
+  // A change to the lots starts a new round, so that the most urgent houses choose first. A count
+  // wouldn't do, since a bay may take one lot as a street stakes another.
+  lots = place.land.spots_of(:new_lot)
+  if @wants_new_round or lots != @round.lots { @start_round(lots) }
   for _ in 0..searches_per_beat { @allot_next(edit place) }
 }
 
-// A change to the lots starts a new round, so that the most urgent houses get the first pick. A
-// count wouldn't do, since a bay may take one lot as a street stakes another.
-fn Planner.notice_new_lots(edit self, place: Town) {
-  lots = place.land.spots_of(:new_lot)
-  if lots == @lots { return }
-  (@lots, @queue, @stack) = (lots, [], [])
+fn Planner.start_round(edit self, take lots: List<Spot>) {
+  (@round, @wants_new_round) = (Round { lots }, false)
   @notice_work()
   for edit note in @notes {
     if note.snag == :no_lot { note.snag = none }
@@ -161,14 +166,10 @@ fn Planner.notice_new_lots(edit self, place: Town) {
 }
 
 fn Planner.allot_next(edit self, edit place: Town) {
-  if @queue.is_empty() and @stack.is_empty() {
-    lotless = waiting_houses(place).filter(id => place.houses[id].way is none)
-    @queue = lotless.sorted_by(id => urgency(place.houses[id]))
-  }
-
+  @round.refill(place)
   favorite = @favored().first_where(id => place.houses[id].way is none and not @notes[id].is_tried)
   if favorite is none and @is_holding(place) { return }
-  id = favorite else @stack.pop() else @queue.pop() else return
+  id = favorite else @round.next() else return
   if place.houses[id].way is not none { return }
   @notes[id].is_tried = true
   match @offer(place, id) {
@@ -178,14 +179,25 @@ fn Planner.allot_next(edit self, edit place: Town) {
     }
     :snag(snag) => {
       @notes[id].snag = snag
-
-      // The house that's in the way jumps the queue, and then this one has another try.
-      if snag is :behind(other) and @queue.find(other) is some(position) {
-        _ = @queue.remove(position)
-        @stack.extend([id, other])
-      }
+      if snag is :behind(other) { @round.bring_forward(other, id) }
     }
   }
+}
+
+// Once every house has had its turn, those that still have no way line up again.
+fn Round.refill(edit self, place: Town) {
+  if not @queue.is_empty() or not @stack.is_empty() { return }
+  lotless = waiting_houses(place).filter(id => place.houses[id].way is none)
+  @queue = lotless.sorted_by(id => urgency(place.houses[id]))
+}
+
+fn Round.next(edit self) -> Int? { @stack.pop() else @queue.pop() }
+
+// A house that's in the way jumps the queue, and then the one that it boxes in has another try.
+fn Round.bring_forward(edit self, in_the_way: Int, boxed_in: Int) {
+  position = @queue.find(in_the_way) else return
+  _ = @queue.remove(position)
+  @stack.extend([boxed_in, in_the_way])
 }
 
 fn Planner.offer(self, place: Town, id: Int) -> Offer {
@@ -201,8 +213,8 @@ fn Planner.notice_gone(edit self, id: Int) {
 
 fn Planner.reroute_some(edit self, edit place: Town) {
   blocked = @unheld(place).filter(id => not @turns[id].behind.is_empty())
-  for id in first_few(blocked.sorted_by(id => @notes[id].rerouted), reroutes_per_beat) {
-    @notes[id].rerouted = place.now
+  for id in first_few(blocked.sorted_by(id => @notes[id].last_reroute), reroutes_per_beat) {
+    @notes[id].last_reroute = place.now
     haul.reroute(edit place, id)
   }
 }
@@ -212,11 +224,12 @@ fn Planner.send_some(edit self, edit place: Town) {
   @flagged.retain(id => not place.houses[id].is_home())
   favored = @favored()
   ready = @unheld(place).filter(id => @is_ready(place, id))
-  in_turn =
-    ready.sorted_by(id => (ahead_of(favored, id).size, @notes[id].offered - @turns[id].weight / 8))
+  in_turn = ready.sorted_by(
+    id => (ahead_of(favored, id).size, @notes[id].last_send - @turns[id].weight / weight_per_beat)
+  )
   for id in first_few(in_turn, sendings_per_beat) {
     if @need_every_trailer(place, ahead_of(favored, id)) { return }
-    @notes[id].offered = place.now
+    @notes[id].last_send = place.now
     haul.send_home(edit place, id)
   }
 }
@@ -267,10 +280,10 @@ fn Planner.park_one(edit self, edit place: Town) {
   wanting = @unheld(place).filter(id => @should_park(place, id))
   favored = @favored()
   pressing = wanting.filter(id => place.now % 2 == 0 and favored.has(id))
-  next = pressing.min_by(id => (not @wants_gap(place, id), @notes[id].parked))
-    else wanting.min_by(id => @notes[id].parked)
+  next = pressing.min_by(id => (not @wants_gap(place, id), @notes[id].last_park))
+    else wanting.min_by(id => @notes[id].last_park)
     else return
-  @notes[next].parked = place.now
+  @notes[next].last_park = place.now
 
   // A search can be long, so those ahead of this house only look if it would get a bay.
   ahead = ahead_of(favored, next).filter(id => wanting.has(id))
