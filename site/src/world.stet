@@ -106,7 +106,7 @@ pub fn World.order(edit self, work: Work) -> Bool {
   if work.preview(@town).refusal is not none { return false }
   @surveyor_due = @town.now + surveyor_patience
   is_done = @carry_out(work, :player)
-  @planner.review(@town, copy @planner.flagged)
+  @planner.review_flagged(@town)
   is_done
 }
 

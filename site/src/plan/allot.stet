@@ -17,9 +17,9 @@ pub type Offer = way(Route) | snag(Snag)
 
 const widening_toll = 400
 
-// If there's no lot for a house that's `in_a_hurry`, the snag is whatever keeps it from the roads.
-// That has to be seen to first, or other houses would take the lots that were staked for it.
-pub fn find_lot(place: Town, id: Int, in_a_hurry: Bool = false) -> Offer {
+// If there's no lot for a house that `has_first_pick`, the snag is whatever keeps it from the
+// roads. That has to be seen to first, or other houses would take the lots that were staked for it.
+pub fn find_lot(place: Town, id: Int, has_first_pick: Bool = false) -> Offer {
   (lots, load) = (Chart.of(place), Load.of(place, id))
   if place.houses[id].lot() is some(saved) { return find_way(place, lots, load, saved) }
   paths = search.explore(place.houses[id].rest(), at => toll_at(place, lots, at, load))
@@ -31,7 +31,7 @@ pub fn find_lot(place: Town, id: Int, in_a_hurry: Bool = false) -> Offer {
   }
 
   road = paths.reached.first_where(at => place.land.at(at) == :road)
-  if in_a_hurry and road is some(nearest) and paths.route_to(nearest) is some(way_out) {
+  if has_first_pick and road is some(nearest) and paths.route_to(nearest) is some(way_out) {
     if offer_of(place, lots, way_out, load) is :snag(snag) { return :snag(snag) }
   }
 

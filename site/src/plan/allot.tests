@@ -42,10 +42,11 @@ test "a route to a saved lot goes round the lot of a house that has to arrive fi
     == :way(through([(1, 1), (1, 2), (4, 2), (4, 4), (12, 4), (12, 2), (9, 2), (9, 1)]))
 }
 
-test "with no lot to be had, a house in a hurry names what keeps it from the roads" {
+test "with no lot to be had, a house with first pick names what keeps it from the roads" {
   place = town_of(["", " 8   8", " -+-+-x-="])
   expect find_lot(place, 1) == :snag(:no_lot)
-  expect find_lot(place, 1, in_a_hurry: true) == :snag(:corner(Spot { x: 6, y: 2 }))
-  expect find_lot(town_of(["", " 8   8", " -+-+-+-="]), 0, in_a_hurry: true) == :snag(:behind(1))
-  expect find_lot(town_of(["", " 8", " -+-="]), 0, in_a_hurry: true) == :snag(:no_lot)
+  expect find_lot(place, 1, has_first_pick: true) == :snag(:corner(Spot { x: 6, y: 2 }))
+  expect find_lot(town_of(["", " 8   8", " -+-+-+-="]), 0, has_first_pick: true)
+    == :snag(:behind(1))
+  expect find_lot(town_of(["", " 8", " -+-="]), 0, has_first_pick: true) == :snag(:no_lot)
 }

@@ -3,10 +3,12 @@
 import ../river
 import ../rules/house { House, trailer_count }
 import ../rules/town { Town }
-import ./allot { Offer, Snag }
+import ./allot { Snag }
 import ./haul { Parking }
 import ./order { Turn }
 import ../rules/spot { Spot }
+
+part first_pick
 
 const searches_per_beat = 4
 const reroutes_per_beat = 2
@@ -18,7 +20,7 @@ const weight_per_beat = 8
 
 // What the planner remembers about a house. The numbers are the beats at which it last tried to
 // find the house a better way, to send it home, and to park it. `is_tried` is whether it has been
-// offered a lot since anything last changed that might get it one.
+// offered a lot since the last news that could help it, which only first pick goes by.
 data Note {
   snag: Snag? = none,
   is_tried: Bool = false,
@@ -70,36 +72,25 @@ pub fn Planner.notice_choice(edit self, place: Town, id: Int) {
 pub fn Planner.notice_undo(edit self, place: Town) {
   @turns = order.turns(place)
   @notice_work()
-  @review(place, copy @flagged)
+  @review_flagged(place)
 }
 
-// Gives the favored houses another try at the lots, before any others.
-pub fn Planner.notice_work(edit self) {
-  for edit note in @notes { note.is_tried = false }
-}
-
-pub fn Planner.set_flag(edit self, place: Town, id: Int, is_on: Bool) {
-  if not is_on { @flagged.retain(other => other != id) }
-  if not is_on or @flagged.has(id) or place.houses[id].is_home() { return }
-  @flagged.push(id)
-  @review(place, [id])
-}
+// A work may have opened a way for a house that had none.
+pub fn Planner.notice_work(edit self) { @retry_after(:work) }
 
 // Notes why these houses, and all that they wait for, can't be given ways now. It gives out none.
-pub fn Planner.review(edit self, place: Town, ids: [Int]) {
+fn Planner.review(edit self, place: Town, ids: [Int]) {
   var seen = Set<Int>()
   while @with_awaited(ids)
         .keys()
         .first_where(id => place.houses[id].way is none and not seen.has(id))
       is some(id) {
     seen.add(id)
-    @notes[id].snag = if @offer(place, id) is :snag(snag) { snag } else { none }
-    @notes[id].is_tried = false
+    offer = allot.find_lot(place, id, has_first_pick: @first_pick().has(id))
+    @notes[id].snag = if offer is :snag(snag) { snag } else { none }
+    @retry_after(:reviewed(id))
   }
 }
-
-// The houses that get first pick of lots, bays and trailers, in the order that they get it.
-pub fn Planner.favored(self) -> List<Int> { @with_awaited(@flagged).keys() }
 
 // Each of these houses in turn, and then those that it's waiting for, directly or through others.
 // Each maps to the first of `ids` that it's there for.
@@ -132,8 +123,7 @@ pub fn Planner.work(edit self, edit place: Town) {
 pub fn Planner.do_chore(edit self, edit place: Town, chore: Chore) {
   claim place.land == old place.land
 
-  // Any chore may leave a favored house with nothing to wait for, and the next has to know that.
-  if chore == :send or not @flagged.is_empty() { @turns = order.turns(place) }
+  if chore == :send or @needs_fresh_turns() { @turns = order.turns(place) }
   match chore {
     :allot => @allot_some(edit place)
     :reroute => @reroute_some(edit place)
@@ -159,7 +149,7 @@ fn Planner.allot_some(edit self, edit place: Town) {
 
 fn Planner.start_round(edit self, take lots: List<Spot>) {
   (@round, @wants_new_round) = (Round { lots }, false)
-  @notice_work()
+  @retry_after(:new_round)
   for edit note in @notes {
     if note.snag == :no_lot { note.snag = none }
   }
@@ -167,15 +157,21 @@ fn Planner.start_round(edit self, take lots: List<Spot>) {
 
 fn Planner.allot_next(edit self, edit place: Town) {
   @round.refill(place)
-  favorite = @favored().first_where(id => place.houses[id].way is none and not @notes[id].is_tried)
-  if favorite is none and @is_holding(place) { return }
-  id = favorite else @round.next() else return
+  first_pick = @first_pick()
+  if first_pick.next_to_allot(self, place) is some(id) {
+    @offer_lot(edit place, id, has_first_pick: true)
+  } else if not first_pick.holds_others_back(self, place) and @round.next() is some(id) {
+    @offer_lot(edit place, id, has_first_pick: first_pick.has(id))
+  }
+}
+
+fn Planner.offer_lot(edit self, edit place: Town, id: Int, has_first_pick: Bool) {
   if place.houses[id].way is not none { return }
   @notes[id].is_tried = true
-  match @offer(place, id) {
+  match allot.find_lot(place, id, has_first_pick: has_first_pick) {
     :way(way) => if place.keep_way(id, way) {
       @notes[id].snag = none
-      @notice_gone(id)
+      @retry_after(:given_way(id))
     }
     :snag(snag) => {
       @notes[id].snag = snag
@@ -200,66 +196,33 @@ fn Round.bring_forward(edit self, in_the_way: Int, boxed_in: Int) {
   @stack.extend([boxed_in, in_the_way])
 }
 
-fn Planner.offer(self, place: Town, id: Int) -> Offer {
-  allot.find_lot(place, id, in_a_hurry: @favored().has(id))
-}
-
-// This house no longer boxes any in.
-fn Planner.notice_gone(edit self, id: Int) {
-  for edit note in @notes {
-    if note.snag == :behind(id) { note.is_tried = false }
-  }
-}
-
 fn Planner.reroute_some(edit self, edit place: Town) {
-  blocked = @unheld(place).filter(id => not @turns[id].behind.is_empty())
+  blocked = @first_pick().unheld(self, place).filter(id => not @turns[id].behind.is_empty())
   for id in first_few(blocked.sorted_by(id => @notes[id].last_reroute), reroutes_per_beat) {
     @notes[id].last_reroute = place.now
     haul.reroute(edit place, id)
   }
 }
 
-// After the favored ones, houses take turns, but those that free the most others get more of them.
 fn Planner.send_some(edit self, edit place: Town) {
-  @flagged.retain(id => not place.houses[id].is_home())
-  favored = @favored()
-  ready = @unheld(place).filter(id => @is_ready(place, id))
-  in_turn = ready.sorted_by(
-    id => (ahead_of(favored, id).size, @notes[id].last_send - @turns[id].weight / weight_per_beat)
-  )
-  for id in first_few(in_turn, sendings_per_beat) {
-    if @need_every_trailer(place, ahead_of(favored, id)) { return }
+  @lower_flags(place)
+  first_pick = @first_pick()
+  ready = first_pick.unheld(self, place).filter(id => @is_ready(place, id))
+  line = ready.sorted_by(id => (first_pick.ahead_of(id).size, @place_in_line(id)))
+  for id in first_few(line, sendings_per_beat) {
+    if first_pick.keeps_trailers_from(self, place, id) { return }
     @notes[id].last_send = place.now
     haul.send_home(edit place, id)
   }
 }
 
+// Houses take turns for the trailers, but those that free the most others get more of them.
+fn Planner.place_in_line(self, id: Int) -> Int {
+  @notes[id].last_send - @turns[id].weight / weight_per_beat
+}
+
 fn Planner.is_ready(self, place: Town, id: Int) -> Bool {
   place.houses[id].is_waiting() and place.houses[id].way is not none and @turns[id].has_come()
-}
-
-// The favored houses that get their pick before this one.
-fn ahead_of(favored: [Int], id: Int) -> [Int] { favored[..favored.find(id) else favored.size] }
-
-// Whether a house lacks only a trailer or a gap in the traffic, to go home or to a bay.
-fn Planner.wants_gap(self, place: Town, id: Int) -> Bool {
-  @is_ready(place, id) or (@notes[id].parking == :busy and @should_park(place, id))
-}
-
-// While a favored house wants a gap, no other sets off, so it has one by the time that the trailers
-// are down. Nor is any other given a route, which might run past its lot or its bay.
-fn Planner.is_holding(self, place: Town) -> Bool { @favored().any(id => @wants_gap(place, id)) }
-
-// The waiting houses that aren't held back for that.
-fn Planner.unheld(self, place: Town) -> List<Int> {
-  (waiting, favored) = (waiting_houses(place), @favored())
-  if @is_holding(place) { waiting.filter(id => favored.has(id)) } else { waiting }
-}
-
-// A trailer is kept for each of these houses that wants a gap.
-fn Planner.need_every_trailer(self, place: Town, ids: [Int]) -> Bool {
-  kept = ids.count(id => @wants_gap(place, id))
-  kept > 0 and haul.trailers_out(place) + kept >= trailer_count
 }
 
 // A house is parked if it can't go home yet, and is in another's way or at the river's edge.
@@ -274,38 +237,31 @@ pub fn Planner.wants_bay(self, place: Town, id: Int) -> Bool {
   @notes[id].parking == :no_bay and @should_park(place, id)
 }
 
-// Houses take turns to look for a bay. Every other turn goes to a favored one, and first to one
-// that has found a bay and wants a gap.
+// Houses take turns to look for a bay.
 fn Planner.park_one(edit self, edit place: Town) {
-  wanting = @unheld(place).filter(id => @should_park(place, id))
-  favored = @favored()
-  pressing = wanting.filter(id => place.now % 2 == 0 and favored.has(id))
-  next = pressing.min_by(id => (not @wants_gap(place, id), @notes[id].last_park))
+  first_pick = @first_pick()
+  wanting = first_pick.unheld(self, place).filter(id => @should_park(place, id))
+  next = first_pick.next_to_park(self, place, wanting)
     else wanting.min_by(id => @notes[id].last_park)
     else return
   @notes[next].last_park = place.now
+  first_pick.park_in_order(edit self, edit place, next)
+}
 
-  // A search can be long, so those ahead of this house only look if it would get a bay.
-  ahead = ahead_of(favored, next).filter(id => wanting.has(id))
-  if not ahead.is_empty() {
-    var trial = copy place
-    @notes[next].parking = haul.park(edit trial, next)
-    if @notes[next].parking is some(:no_bay | :boxed_in) { return }
-  }
+fn Planner.park(edit self, edit place: Town, id: Int) -> Parking {
+  outcome = haul.park(edit place, id)
+  @notes[id].parking = outcome
+  if outcome == :sent { @retry_after(:parked(id)) }
+  outcome
+}
 
-  for id in ahead + [next] {
-    if @need_every_trailer(place, ahead_of(favored, id)) { return }
-    outcome = haul.park(edit place, id)
-    @notes[id].parking = outcome
-    if outcome == :sent {
-      @notes[id].is_tried = false
-      @notice_gone(id)
-      return
-    }
-
-    // No later house takes the bay while this one waits for the traffic.
-    if outcome == :busy and haul.trailers_out(place) > 0 { return }
-  }
+// Notes what would come of parking a house, by trying it in a copy of the town. Returns whether it
+// found a bay.
+fn Planner.try_out_parking(edit self, place: Town, id: Int) -> Bool {
+  var trial = copy place
+  outcome = haul.park(edit trial, id)
+  @notes[id].parking = outcome
+  outcome is :sent | :busy
 }
 
 fn first_few(ids: [Int], count: Int) -> List<Int> { ids[..min(count, ids.size)] }

@@ -206,7 +206,7 @@ test "so do the houses that a flagged one is waiting for, directly or through ot
     "                  +", "             8 8 8|", "             -+-+-+",
   ])
   var boss = flag(place, [8])
-  expect boss.favored() == [8, 10]
+  expect boss.first_pick().houses == [8, 10]
   expect run(edit place, edit boss) == [10, 9, 8]
 }
 
@@ -302,7 +302,7 @@ test "a bay that would close another's last open way isn't used" {
 // that has been found for them.
 fn waiting_for_gaps(place: Town, boss: Planner) -> List<Int> {
   fresh = Planner { ..boss, turns: order.turns(place) }
-  boss.favored().filter(
+  boss.first_pick().houses.filter(
     id => fresh.is_ready(place, id)
       or (boss.notes[id].parking == :busy and fresh.should_park(place, id))
   )
@@ -316,10 +316,10 @@ fn check_waits(edit played: World, seconds: F64) -> Int {
   var deadlines = Map<Int, Int>(), count = 0
   end = played.seconds + seconds
   while played.seconds < end and not played.planner.flagged.is_empty() {
-    (before, favored) = (copy played.town.houses, played.planner.favored())
+    (before, first_pick) = (copy played.town.houses, played.planner.first_pick().houses)
     played.advance(0.1)
     place = played.town
-    sent = favored.filter(id => place.houses[id].rest() != before[id].rest())
+    sent = first_pick.filter(id => place.houses[id].rest() != before[id].rest())
     for id in sent {
       :trailer(trip) = place.houses[id].place else panic("no trailer")
       if deadlines.swap_remove(id) is some(deadline) {
@@ -335,11 +335,11 @@ fn check_waits(edit played: World, seconds: F64) -> Int {
 
     // Or it may take the other's bay, or get a route that the other has to wait for.
     waiting = waiting_for_gaps(place, played.planner)
-    if favored.any(id => place.houses[id] != before[id]) {
+    if first_pick.any(id => place.houses[id] != before[id]) {
       deadlines.retain((id, _) => waiting.has(id))
     }
 
-    deadlines.retain((id, _) => played.planner.favored().has(id))
+    deadlines.retain((id, _) => played.planner.first_pick().houses.has(id))
     for id in waiting {
       _ = deadlines.get_or_insert(id, world.all_down(place) + beats_of_grace)
     }
