@@ -15,20 +15,20 @@ pub fn jacked(trip: Trip, beats: F64) -> F32 {
   smoothstep(F32(jacking_beats), 0.5, F32(from_rolling))
 }
 
-// The point that's this many steps along a route.
+// The point that's this many steps along a trip.
 pub fn along(trip: Trip, steps: F64) -> Vec2 {
-  beat = trip.departs + steps.floor().to_int_clamped(-1, trip.route.size)
+  beat = trip.departs + steps.floor().to_int_clamped(-1, trip.way.size)
   meters(trip.spot_at(beat)).mix(meters(trip.spot_at(beat + 1)), F32(steps - steps.floor()))
 }
 
-// Which way the route runs there. It swings smoothly round a corner.
+// Which way the trip runs there. It swings smoothly round a corner.
 pub fn heading(trip: Trip, steps: F64) -> Vec2 {
-  within = steps.clamp(0.0, F64(trip.route.size - 1))
+  within = steps.clamp(0.0, F64(trip.way.size - 1))
   (along(trip, within + 0.4) - along(trip, within - 0.4)).normalize_or_zero()
 }
 
 pub fn steps_gone(trip: Trip, beats: F64) -> F64 {
-  (beats - F64(trip.departs)).clamp(0.0, F64(trip.route.size - 1))
+  (beats - F64(trip.departs)).clamp(0.0, F64(trip.way.size - 1))
 }
 
 pub fn house_at(valley: World, place: Vec2) -> Int? {

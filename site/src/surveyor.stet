@@ -199,15 +199,15 @@ fn way_through(place: Town, id: Int, in_turn: Bool = false) -> Work? {
   plot = try paths.reached[1..].first_where(
     at => at.is_plot()
       and not (in_turn
-        and paths.route_to(at) is some(way)
+        and paths.way_to(at) is some(way)
         and allot.would_deadlock(place, lots, way, load))
   )
-  route = try paths.route_to(plot)
-  if route.first_where(at => 0 < map.at(at).room < load.width) is some(corner) {
+  way = try paths.way_to(plot)
+  if way.first_where(at => 0 < map.at(at).room < load.width) is some(corner) {
     return Work.widening(corner)
   }
 
-  if route.any(at => map.at(at) == :field) { Work.street(route[1..route.size - 1]) } else { none }
+  if way.any(at => map.at(at) == :field) { Work.street(way[1..way.size - 1]) } else { none }
 }
 
 fn would_do(place: Town, lots: Chart, id: Int, plot: Spot) -> Bool {

@@ -161,7 +161,7 @@ test "a bay stays until the house that was parked in it has been set down elsewh
   while played.seconds < 600.0 and not stages.has("left") {
     played.advance(2.0)
     for one in played.town.houses {
-      has_left = one.place is :trailer(trip) and trip.route[0] == plot
+      has_left = one.place is :trailer(trip) and trip.way[0] == plot
       if not has_left and one.rest() != plot { continue }
       stages.add(if has_left { "left" } else if one.is_waiting() { "parked" } else { "bound" })
       var tried = copy played
@@ -202,9 +202,9 @@ test "a house whose route or way in runs over a road is sent round, and gets to 
   (id, on_shortcut) = (each(church, hall), Spot { x: 64, y: 18 })
   expect played.choose(id, lot) is none
   before = copy played.town.houses
-  expect before[id].approach() is some(route) and route.has(on_shortcut)
+  expect before[id].approach() is some(way) and way.has(on_shortcut)
   expect played.undo() == :undone(shortcut) and played.town.land.at(on_shortcut) == :field
-  expect played.town.houses[id].approach() is some(route) and route.has(Spot { x: 64, y: 24 })
+  expect played.town.houses[id].approach() is some(way) and way.has(Spot { x: 64, y: 24 })
   for other, one in played.town.houses { expect other == id or one == before[other] }
   expect played.planner.turns == order.turns(played.town)
   world.finish(edit played)
@@ -228,8 +228,8 @@ test "no house is sent round unless all can be" {
   expect played.choose(hall, Spot { x: 65, y: 13 }) is none
   expect_refusal(edit played, :no_other_way)
   expect played.choose(hall, Spot { x: 85, y: 15 }) is none
-  route = copy played.town.houses[church].way_in
-  expect played.undo() is :undone(:road(_)) and played.town.houses[church].way_in != route
+  way = copy played.town.houses[church].way_in
+  expect played.undo() is :undone(:road(_)) and played.town.houses[church].way_in != way
 }
 
 test "a widening stays only for a house over 7 m" {
@@ -261,8 +261,8 @@ fn any_work(place: Town, edit rng: Rng) -> Work? {
 fn is_used(place: Town, at: Spot) -> Bool {
   place.houses.any(
     one => one.rest() == at
-      or [one.way, one.way_in, one.way_out].any(kept => kept is some(route) and route.has(at))
-      or (one.place is :trailer(trip) and trip.route.has(at))
+      or [one.way, one.way_in, one.way_out].any(kept => kept is some(way) and way.has(at))
+      or (one.place is :trailer(trip) and trip.way.has(at))
   )
 }
 

@@ -71,8 +71,8 @@ fn old_houses(ground: Land, plots: [Spot], edit rng: Rng) -> List<(Spot, Width)>
   sites = landmark_sites.filter_map(site => served.min_by(at => at.steps_to(site)))
   var widths = Map.of(sites, at => (at, Kind.hall.width)), chosen = Set<Spot>()
   for at in served.reversed() {
-    route = paths.route_to(at) else continue
-    passed = route.flat_map(step => step.around()).filter(near => chosen.has(near))
+    way = paths.way_to(at) else continue
+    passed = way.flat_map(step => step.around()).filter(near => chosen.has(near))
     room = 2 * spot.meters_per_step - (passed.filter_map(near => widths.get(near)).max() else 5)
     if sites.has(at) {
       // A landmark gets a green in place of the houses that would box it in.

@@ -224,7 +224,7 @@ fn is_room(map: Land, at: Spot) -> Bool { map.at(at) == :new_lot or suits_a_lot(
 fn bay_changes(map: Land, plot: Spot) -> Map<Spot, Ground>? {
   if not plot.is_plot() or map.at(plot) != :field or not valley.is_safe(plot) { return none }
   paths = search.explore(plot, at => if map.at(at) == :water { none } else { 0 })
-  track = try paths.route_to(try paths.reached.first_where(at => map.at(at).is_lane()))
+  track = try paths.way_to(try paths.reached.first_where(at => map.at(at).is_lane()))
   var changes = paving(map, track)
   changes[plot] = :parking
   changes

@@ -158,8 +158,8 @@ pub fn for_house(valley: World, id: Int) -> List<Mark> {
   (one, turn) = (valley.town.houses[id], valley.planner.turns[id])
   var marks = List<Mark>()
   if one.place is :trailer(trip) {
-    passed = (valley.town.now + 1 - trip.departs).clamp(0, trip.route.size)
-    marks.append(along(trip.route[passed..], 0.6, pink))
+    passed = (valley.town.now + 1 - trip.departs).clamp(0, trip.way.size)
+    marks.append(along(trip.way[passed..], 0.6, pink))
   }
 
   if one.approach() is some(way) { marks.append(along(way, 0.6, pink)) }

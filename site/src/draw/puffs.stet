@@ -56,7 +56,7 @@ fn burst(event: Event, seconds: F64) -> List<Puff> {
 // A trailer raises two puffs at each step along a dirt road.
 fn trail(valley: World, trip: Trip) -> List<Puff> {
   half_steps = (valley.beats() - F64(trip.departs)) * 2.0
-  latest = half_steps.to_int_clamped(0, 2 * trip.route.size)
+  latest = half_steps.to_int_clamped(0, 2 * trip.way.size)
   var found = List<Puff>()
   for raised in max(latest - 7, 0)..latest {
     if valley.town.land.at(trip.spot_at(trip.departs + raised / 2)) != :road { continue }

@@ -29,7 +29,7 @@ pub fn Rig.of(trip: Trip, width: Int, beats: F64) -> Rig {
   tractor_heading = motion.heading(trip, steps + lead)
 
   // At the lot, the tractor drives on past the end of the route.
-  overrun = max(steps + lead - F64(trip.route.size - 1), 0.0) * F64(meters_per_step)
+  overrun = max(steps + lead - F64(trip.way.size - 1), 0.0) * F64(meters_per_step)
   Rig {
     at,
     heading: motion.heading(trip, steps),

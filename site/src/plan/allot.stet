@@ -1,7 +1,7 @@
 // Chooses a new lot for a house. It takes the farthest that it can reach, so that a street fills
 // from its far end and the houses that come later needn't squeeze past.
 import ../rules/access { Move }
-import ../rules/land { Route }
+import ../rules/land { Way }
 import ../rules/spot { Spot, both_fit }
 import ../rules/town { Town }
 import ../valley
@@ -13,7 +13,7 @@ import ./search
 // is too tight for it, or it's behind a house that has no way either.
 pub type Snag = no_lane | no_lot | corner(Spot) | behind(Int)
 
-pub type Offer = way(Route) | snag(Snag)
+pub type Offer = way(Way) | snag(Snag)
 
 const widening_toll = 400
 
@@ -25,13 +25,13 @@ pub fn find_lot(place: Town, id: Int, has_first_pick: Bool = false) -> Offer {
   paths = search.explore(place.houses[id].rest(), at => toll_at(place, lots, at, load))
   free = paths.reached.filter(at => place.land.at(at) == :new_lot)
   for lot in free.sorted_by(at => paths.tolls_to(at) - paths.steps_to(at)) {
-    way = paths.route_to(lot) else continue
+    way = paths.way_to(lot) else continue
     if lots.would_shut_in(place, lot, load) or would_deadlock(place, lots, way, load) { continue }
     return offer_of(place, lots, way, load)
   }
 
   road = paths.reached.first_where(at => place.land.at(at) == :road)
-  if has_first_pick and road is some(nearest) and paths.route_to(nearest) is some(way_out) {
+  if has_first_pick and road is some(nearest) and paths.way_to(nearest) is some(way_out) {
     if offer_of(place, lots, way_out, load) is :snag(snag) { return :snag(snag) }
   }
 
@@ -48,11 +48,11 @@ fn find_way(place: Town, lots: Chart, load: Load, saved: Spot) -> Offer {
     toll_at(place, lots, at, load)
   })
 
-  way = paths.route_to(saved) else return :snag(:no_lane)
+  way = paths.way_to(saved) else return :snag(:no_lane)
   offer_of(place, lots, way, load)
 }
 
-fn offer_of(place: Town, lots: Chart, way: Route, load: Load) -> Offer {
+fn offer_of(place: Town, lots: Chart, way: Way, load: Load) -> Offer {
   if way.first_where(at => 0 < place.land.at(at).room < load.width) is some(corner) {
     return :snag(:corner(corner))
   }
@@ -72,7 +72,7 @@ fn toll_at(place: Town, lots: Chart, at: Spot, load: Load) -> Int? {
 // The houses whose lots pinch this way have to arrive after the load, and so do those whose lots
 // pinch their ways. If the load's own lot is in the way of any of them, or would close the last
 // open way of one, no order will do.
-pub fn would_deadlock(place: Town, lots: Chart, way: Route, load: Load) -> Bool {
+pub fn would_deadlock(place: Town, lots: Chart, way: Way, load: Load) -> Bool {
   lot = land.end_of(way)
   var later = lots.promised.along(way, load), seen = Set<Int>()
   while later.pop() is some(id) {

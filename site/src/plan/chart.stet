@@ -38,10 +38,10 @@ pub fn Holders.pinching(self, at: Spot, load: Load) -> List<Int> {
   found
 }
 
-// The same for a whole route, in the order that the load would meet them.
-pub fn Holders.along(self, route: [Spot], load: Load) -> List<Int> {
+// The same for a whole way, in the order that the load would meet them.
+pub fn Holders.along(self, way: [Spot], load: Load) -> List<Int> {
   var found = List<Int>()
-  for at in route {
+  for at in way {
     for id in @pinching(at, load) {
       if not found.has(id) { found.push(id) }
     }

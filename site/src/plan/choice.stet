@@ -1,5 +1,5 @@
 // Finds a way to the lot that the player has chosen for a house, or says why there's none.
-import ../rules/land { Land, Route }
+import ../rules/land { Land, Way }
 import ../rules/spot { Spot }
 import ../rules/town { Town }
 import ../valley
@@ -14,7 +14,7 @@ pub table Refusal | message: Str {
 }
 
 // The way is a whole route for a house that has one, and a way in for any other.
-pub type Verdict = way(Route) | refused(Refusal)
+pub type Verdict = way(Way) | refused(Refusal)
 
 // The houses that a way mustn't pass, or they'd wait in a circle: the lots of some, and the old
 // lots of others.
@@ -40,14 +40,14 @@ pub fn consider(place: Town, id: Int, lot: Spot) -> Verdict {
   )
 }
 
-spec fn goes_to(place: Town, id: Int, way: Route, lot: Spot) -> Bool {
+spec fn goes_to(place: Town, id: Int, way: Way, lot: Spot) -> Bool {
   0 <= id < place.houses.size
     and land.end_of(way) == lot
     and (place.houses[id].way is not none or valley.is_on_west_road(way[0]))
 }
 
 // A way to the lot by the lanes of this map, which has no houses wait in a circle.
-pub fn way_over(map: Land, place: Town, id: Int, lot: Spot) -> Route? {
+pub fn way_over(map: Land, place: Town, id: Int, lot: Spot) -> Way? {
   shunned = Shunned {
     arriving: order.arriving_before(place, id, lot),
     leaving: order.leaving_after(place, id),
@@ -56,7 +56,7 @@ pub fn way_over(map: Land, place: Town, id: Int, lot: Spot) -> Route? {
   way_to(map, place, id, lot, shunned)
 }
 
-fn way_to(map: Land, place: Town, id: Int, lot: Spot, shunned: Shunned) -> Route? {
+fn way_to(map: Land, place: Town, id: Int, lot: Spot, shunned: Shunned) -> Way? {
   claim if result is some(way) { goes_to(place, id, way, lot) }
 
   (lots, load, has_way) = (Chart.of(place), Load.of(place, id), place.houses[id].way is not none)
@@ -75,6 +75,6 @@ fn way_to(map: Land, place: Town, id: Int, lot: Spot, shunned: Shunned) -> Route
     try lots.waiting_toll(place, at, load) + lots.delaying_toll(at, load)
   })
 
-  route = try paths.route_to(lot)
-  if has_way { route } else { route[try route.find_last_where(valley.is_on_west_road)..] }
+  way = try paths.way_to(lot)
+  if has_way { way } else { way[try way.find_last_where(valley.is_on_west_road)..] }
 }

@@ -27,20 +27,20 @@ fn small_town(edit rng: Rng) -> Town {
   place
 }
 
-// Every route that goes on from this one to the lot by lanes, and never crosses itself.
-fn all_routes(map: Land, route: [Spot], lot: Spot) -> List<Route> {
-  var found = List<Route>()
-  for next in land.end_of(route).beside() {
-    if next == lot { found.push(route + [next]) }
-    if map.at(next).is_lane() and not route.has(next) {
-      found.append(all_routes(map, route + [next], lot))
+// Every way that goes on from this one to the lot by lanes, and never crosses itself.
+fn all_ways(map: Land, way: [Spot], lot: Spot) -> List<Way> {
+  var found = List<Way>()
+  for next in land.end_of(way).beside() {
+    if next == lot { found.push(way + [next]) }
+    if map.at(next).is_lane() and not way.has(next) {
+      found.append(all_ways(map, way + [next], lot))
     }
   }
 
   found
 }
 
-// The ticket's rules, tried on every route. The town is proved to refuse just those that would
+// The ticket's rules, tried on every way. The town is proved to refuse just those that would
 // close a circle or shut a house in, of those that are wide enough.
 fn slow_refusal(place: Town, id: Int, lot: Spot) -> Refusal? {
   one = place.houses[id]
@@ -52,23 +52,23 @@ fn slow_refusal(place: Town, id: Int, lot: Spot) -> Refusal? {
   closed =
     fixed.filter(other => other.width + one.width > 14).flat_map(other => other.rest().around())
   wide = starts
-    .flat_map(start => all_routes(place.land, [start], lot))
+    .flat_map(start => all_ways(place.land, [start], lot))
     .filter(
-      route => route.all(
+      way => way.all(
         at => not closed.has(at) and (one.width <= 7 or place.land.at(at) != :tight_corner)
       )
     )
   if wide.is_empty() { return :out_of_reach }
 
   var trial = copy place
-  for route in wide {
-    if trial.choose(id, route) { return none }
+  for way in wide {
+    if trial.choose(id, way) { return none }
   }
 
   :would_block
 }
 
-test "a choice is refused just when trying every route says so" {
+test "a choice is refused just when trying every way says so" {
   set_time_limit(3m)
   var seen = Set<(Refusal?, Bool)>()
   for seed in 0..60 {

@@ -1,6 +1,6 @@
-// Finds a house a route, a trailer and a gap in the traffic.
+// Finds a house a way, a trailer and a gap in the traffic.
 import ../rules/house { House, Trailer, Trip, jacking_beats, stay_clear, trailer_count }
-import ../rules/land { Land, Route, end_of }
+import ../rules/land { Land, Way, end_of }
 import ../rules/spot { Spot, Width, both_fit }
 import ../rules/town { Town }
 import ../valley
@@ -48,9 +48,9 @@ pub fn park(edit place: Town, id: Int) -> Parking {
       }) else continue
 
       if place.would_cut_off(id, bay) { continue }
-      route = paths.route_to(bay) else continue
+      way = paths.way_to(bay) else continue
       if not divert(edit place, passers, load, bay) { continue }
-      return if send(edit place, id, route, onward) { :sent } else { :busy }
+      return if send(edit place, id, way, onward) { :sent } else { :busy }
     }
   }
 
@@ -59,15 +59,13 @@ pub fn park(edit place: Town, id: Int) -> Parking {
 
 // The way back to a road on the old town's side of the fields, since a nearer one might be hemmed
 // in by lots. It keeps no house off its lot.
-pub fn way_out(map: Land, lots: Chart, load: Load, bay: Spot) -> Route? {
+pub fn way_out(map: Land, lots: Chart, load: Load, bay: Spot) -> Way? {
   paths = search.explore(bay, at => {
     is_open = map.at(at).room >= load.width and lots.standing.pinching(at, load).is_empty()
     if is_open and lots.promised.pinching(at, load).is_empty() { 0 } else { none }
   })
 
-  paths.route_to(
-    try paths.reached.first_where(at => map.at(at) == :road and not valley.is_safe(at))
-  )
+  paths.way_to(try paths.reached.first_where(at => map.at(at) == :road and not valley.is_safe(at)))
 }
 
 // The houses whose routes a load in this bay would block. It's none if there are more than `most`.
@@ -84,7 +82,7 @@ fn blocked_from(place: Town, load: Load, bay: Spot, most: Int) -> List<Int>? {
 
 // Gives each of these houses a way that's clear of a load in this bay. Returns false if it can't.
 fn divert(edit place: Town, passers: [Int], load: Load, bay: Spot) -> Bool {
-  var detours = List<(Int, Route)>()
+  var detours = List<(Int, Way)>()
   for id in passers {
     way = way_from(place, id, place.houses[id].rest(), avoiding: (bay, load.width))
       else return false
@@ -98,10 +96,10 @@ fn divert(edit place: Town, passers: [Int], load: Load, bay: Spot) -> Bool {
   true
 }
 
-fn send(edit place: Town, id: Int, route: Route, onward: Route) -> Bool {
+fn send(edit place: Town, id: Int, way: Way, onward: Way) -> Bool {
   trailer = free_trailer(place) else return false
   for wait in 0..=longest_wait {
-    trip = Trip { trailer, route: copy route, departs: place.now + jacking_beats + wait }
+    trip = Trip { trailer, way: copy way, departs: place.now + jacking_beats + wait }
     loaded = House { width: place.houses[id].width, place: :trailer(trip) }
     if place.houses.all(other => other.trailer() is none or stay_clear(loaded, other, place.now)) {
       return place.send(id, trip, onward)
@@ -130,7 +128,7 @@ pub fn reroute(edit place: Town, id: Int) {
 // The best way to a house's lot. It keeps no house off its lot that the old way didn't, so it can't
 // upset the order in which the new streets have to fill. It also keeps clear of a house of some
 // width in the bay that it's `avoiding`.
-fn way_from(place: Town, id: Int, start: Spot, avoiding: (Spot, Width)? = none) -> Route? {
+fn way_from(place: Town, id: Int, start: Spot, avoiding: (Spot, Width)? = none) -> Way? {
   (lots, load) = (Chart.of(place), Load.of(place, id))
   old_way = try place.houses[id].way
   (lot, followers) = (end_of(old_way), lots.promised.along(old_way, load))
@@ -148,5 +146,5 @@ fn way_from(place: Town, id: Int, start: Spot, avoiding: (Spot, Width)? = none) 
     1000 * try lots.waiting_toll(place, at, load) + lots.delaying_toll(at, load)
   })
 
-  paths.route_to(lot)
+  paths.way_to(lot)
 }

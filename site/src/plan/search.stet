@@ -1,5 +1,5 @@
 // Finds the cheapest paths from one spot, by Dijkstra's method.
-import ../rules/land { Route }
+import ../rules/land { Way }
 import ../rules/spot { Spot, spot_count }
 
 // Without this, a path across open ground would zigzag.
@@ -46,8 +46,8 @@ pub fn Paths.steps_to(self, at: Spot) -> Int { @visit(at).steps }
 
 pub fn Paths.tolls_to(self, at: Spot) -> Int { @visit(at).tolls }
 
-pub fn Paths.route_to(self, end: Spot) -> Route? {
-  claim if result is some(route) { land.end_of(route) == end }
+pub fn Paths.way_to(self, end: Spot) -> Way? {
+  claim if result is some(way) { land.end_of(way) == end }
 
   if not @reaches(end) { return none }
   var backward: List<Spot> = [end], at = end

@@ -1,6 +1,6 @@
 // Whether a house can get to its lot by any lanes at all, whatever route is kept for it.
 import ./house { House }
-import ./land { Land, Route, end_of }
+import ./land { Land, Way, end_of }
 import ./spot { Spot, Width, both_fit, spot_count }
 
 // House `id` sets off for the lot or the bay at `to`.
@@ -8,7 +8,7 @@ pub data Move { id: Int, to: Spot }
 
 // The way goes from where house `id` rests to its lot, by lanes that have room for it, and clear of
 // every other house that has left its old lot.
-pub spec fn is_open_way(map: Land, houses: [House], id: Int, way: Route) -> Bool {
+pub spec fn is_open_way(map: Land, houses: [House], id: Int, way: Way) -> Bool {
   0 <= id < houses.size
     and way[0] == houses[id].rest()
     and houses[id].lot() == end_of(way)
@@ -23,11 +23,11 @@ pub spec fn is_open_way(map: Land, houses: [House], id: Int, way: Route) -> Bool
 }
 
 pub spec fn has_open_way(map: Land, houses: [House], id: Int) -> Bool {
-  any way: Route { is_open_way(map, houses, id, way) }
+  any way: Way { is_open_way(map, houses, id, way) }
 }
 
 // The same, once a move has been made.
-pub spec fn is_open_after(map: Land, houses: [House], id: Int, way: Route, move: Move?) -> Bool {
+pub spec fn is_open_after(map: Land, houses: [House], id: Int, way: Way, move: Move?) -> Bool {
   0 <= id < houses.size
     and houses[id].lot() is some(lot)
     and joins(way, houses[id].rest(), lot)
@@ -53,14 +53,14 @@ spec fn is_clear(houses: [House], id: Int, at: Spot, move: Move?) -> Bool {
 
 // House `id` has an open way, and would have none after this move.
 pub spec fn Move.closes_last_way(self, map: Land, houses: [House], id: Int) -> Bool {
-  has_open_way(map, houses, id) and not any way: Route { is_open_after(map, houses, id, way, self) }
+  has_open_way(map, houses, id) and not any way: Way { is_open_after(map, houses, id, way, self) }
 }
 
 pub fn Move.cuts_off(self, map: Land, houses: [House], id: Int) -> Bool {
   require 0 <= id < houses.size
   claim result == @closes_last_way(map, houses, id)
 
-  prove every way: Route {
+  prove every way: Way {
     is_open_after(map, houses, id, way, none) == is_open_way(map, houses, id, way)
   }
 
@@ -68,11 +68,11 @@ pub fn Move.cuts_off(self, map: Land, houses: [House], id: Int) -> Bool {
 }
 
 // Some way that's open for house `id`, now or `after` a move.
-pub fn open_way(map: Land, houses: [House], id: Int, after: Move? = none) -> Route? {
+pub fn open_way(map: Land, houses: [House], id: Int, after: Move? = none) -> Way? {
   require 0 <= id < houses.size
   claim if result is some(way) { is_open_after(map, houses, id, way, after) }
   claim if result is none {
-    every way: Route { not is_open_after(map, houses, id, way, after) }
+    every way: Way { not is_open_after(map, houses, id, way, after) }
   }
 
   one = houses[id]
@@ -102,10 +102,10 @@ fn set_down_at(one: House, id: Int, after: Move?) -> Spot? {
 }
 
 // Searches depth first.
-fn find_way(map: Land, closed: Spots, width: Width, start: Spot, end: Spot) -> Route? {
+fn find_way(map: Land, closed: Spots, width: Width, start: Spot, end: Spot) -> Way? {
   claim if result is some(way) { is_way(map, closed, width, start, end, way) }
   claim if result is none {
-    every way: Route { not is_way(map, closed, width, start, end, way) }
+    every way: Way { not is_way(map, closed, width, start, end, way) }
   }
 
   var way: List<Spot> = [start], seen = Spots()
@@ -129,7 +129,7 @@ fn find_way(map: Land, closed: Spots, width: Width, start: Spot, end: Spot) -> R
     }
   }
 
-  prove every tried: Route { not is_way(map, closed, width, start, end, tried) } by {
+  prove every tried: Way { not is_way(map, closed, width, start, end, tried) } by {
     if is_way(map, closed, width, start, end, tried) {
       stays_in(map, closed, seen, width, tried, tried.size - 1)
     }
@@ -168,7 +168,7 @@ spec fn is_dead_end(
   }
 }
 
-proof fn stays_in(map: Land, closed: Spots, seen: Spots, width: Width, way: Route, k: Int) {
+proof fn stays_in(map: Land, closed: Spots, seen: Spots, width: Width, way: Way, k: Int) {
   require 0 <= k < way.size
     and seen.has(way[0])
     and is_way(map, closed, width, way[0], end_of(way), way)

@@ -1,5 +1,5 @@
 // A house, where it is at each beat of the town's clock, and what it needs of other houses.
-import ./land { Route, end_of }
+import ./land { Way, end_of }
 import ./spot { Spot, Width, both_fit }
 
 pub const trailer_count = 40
@@ -9,11 +9,11 @@ pub type Trailer = Int where 0 <= it < trailer_count
 pub const jacking_beats = 3
 
 // A trailer leaves at the beat `departs`, and then rolls one step at each beat without stopping.
-pub data Trip { trailer: Trailer, route: Route, departs: Size }
+pub data Trip { trailer: Trailer, way: Way, departs: Size }
 
-pub fn Trip.arrives(self) -> Int { @departs + @route.size - 1 }
+pub fn Trip.arrives(self) -> Int { @departs + @way.size - 1 }
 
-pub fn Trip.spot_at(self, beat: Int) -> Spot { @route[beat.clamp(@departs, @arrives()) - @departs] }
+pub fn Trip.spot_at(self, beat: Int) -> Spot { @way[beat.clamp(@departs, @arrives()) - @departs] }
 
 pub type Place = lot(Spot) | trailer(Trip)
 
@@ -25,9 +25,9 @@ pub type Place = lot(Spot) | trailer(Trip)
 pub data House {
   width: Width,
   place: Place,
-  way: Route? = none,
-  way_out: Route? = none,
-  way_in: Route? = none,
+  way: Way? = none,
+  way_out: Way? = none,
+  way_in: Way? = none,
   has_moved: Bool = false,
 }
 
@@ -35,7 +35,7 @@ pub data House {
 pub fn House.lot(self) -> Spot? { end_of(try @approach()) }
 
 // As much as is kept of the route to its lot.
-pub fn House.approach(self) -> read Route? {
+pub fn House.approach(self) -> read Way? {
   if @way is none { @way_in } else { @way }
 }
 
@@ -43,7 +43,7 @@ pub fn House.approach(self) -> read Route? {
 pub fn House.rest(self) -> Spot {
   match @place {
     :lot(at) => at
-    :trailer(trip) => end_of(trip.route)
+    :trailer(trip) => end_of(trip.way)
   }
 }
 

@@ -1,4 +1,4 @@
-// What the ground is at each spot, and which routes it can carry.
+// What the ground is at each spot, and which ways it can carry.
 import ./spot { Spot, Width, spot_count }
 
 // `room` is the widest house that can roll over this ground, if no other house is near.
@@ -16,9 +16,10 @@ pub table Ground | room: Int | is_lot: Bool {
 
 pub fn Ground.is_lane(self) -> Bool { @room > 0 }
 
-pub type Route = List<Spot> where it.size >= 1
+// A way is a line of spots. Those that the town keeps for a house are in house.stet.
+pub type Way = List<Spot> where it.size >= 1
 
-pub fn end_of(route: [Spot]) -> Spot { route[route.size - 1] }
+pub fn end_of(way: [Spot]) -> Spot { way[way.size - 1] }
 
 pub type Land { grounds: List<Ground> } where grounds.size == spot_count
 
@@ -38,35 +39,35 @@ pub fn Land.spots_of(self, ground: Ground) -> List<Spot> {
   spot.everywhere.filter(at => @at(at) == ground)
 }
 
-// Whether a route goes from a lot to a lot, a step at a time, by lanes with room for this width.
-pub fn Land.carries(self, route: Route, width: Width) -> Bool {
+// Whether a way goes from a lot to a lot, a step at a time, by lanes with room for this width.
+pub fn Land.carries(self, way: Way, width: Width) -> Bool {
   claim result
-    == (@at(route[0]).is_lot
-      and @at(end_of(route)).is_lot
-      and every i in 1..route.size { route[i - 1].steps_to(route[i]) == 1 }
-      and every i in 1..route.size - 1 { @at(route[i]).room >= width })
+    == (@at(way[0]).is_lot
+      and @at(end_of(way)).is_lot
+      and every i in 1..way.size { way[i - 1].steps_to(way[i]) == 1 }
+      and every i in 1..way.size - 1 { @at(way[i]).room >= width })
 
-  @at(route[0]).is_lot and @at(end_of(route)).is_lot and @has_lanes_for(route, width)
+  @at(way[0]).is_lot and @at(end_of(way)).is_lot and @has_lanes_for(way, width)
 }
 
-// Whether a route goes from a bay to a road in the same way.
-pub fn Land.leads_out(self, route: Route, width: Width) -> Bool {
-  @at(route[0]) == :parking and @at(end_of(route)) == :road and @has_lanes_for(route, width)
+// Whether a way goes from a bay to a road in the same way.
+pub fn Land.leads_out(self, way: Way, width: Width) -> Bool {
+  @at(way[0]) == :parking and @at(end_of(way)) == :road and @has_lanes_for(way, width)
 }
 
 // And whether it goes from a road to a new lot.
-pub fn Land.leads_in(self, route: Route, width: Width) -> Bool {
-  @at(route[0]) == :road and @at(end_of(route)) == :new_lot and @has_lanes_for(route, width)
+pub fn Land.leads_in(self, way: Way, width: Width) -> Bool {
+  @at(way[0]) == :road and @at(end_of(way)) == :new_lot and @has_lanes_for(way, width)
 }
 
-fn Land.has_lanes_for(self, route: Route, width: Width) -> Bool {
+fn Land.has_lanes_for(self, way: Way, width: Width) -> Bool {
   claim result
-    == (every i in 1..route.size { route[i - 1].steps_to(route[i]) == 1 }
-      and every i in 1..route.size - 1 { @at(route[i]).room >= width })
+    == (every i in 1..way.size { way[i - 1].steps_to(way[i]) == 1 }
+      and every i in 1..way.size - 1 { @at(way[i]).room >= width })
 
-  for i in 1..route.size {
-    if route[i - 1].steps_to(route[i]) != 1 { return false }
-    if i < route.size - 1 and @at(route[i]).room < width { return false }
+  for i in 1..way.size {
+    if way[i - 1].steps_to(way[i]) != 1 { return false }
+    if i < way.size - 1 and @at(way[i]).room < width { return false }
   }
 
   true

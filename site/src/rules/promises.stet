@@ -1,7 +1,7 @@
 // What the townspeople are promised, in their own terms. These follow from the claims on a Town,
 // and would fail if those had the wrong idea of what keeps two houses apart.
 import ./house { House, Part, are_clear_at }
-import ./land { Route, end_of }
+import ./land { Way, end_of }
 import ./spot { Spot }
 import ./town { Town }
 
@@ -67,7 +67,7 @@ pub proof fn houses_wait_in_bays(town: Town, i: Size) {
   claim town.land.at(town.houses[i].spot_at(town.now)) == :parking
 }
 
-spec fn kept_for(one: House) -> Route? {
+spec fn kept_for(one: House) -> Way? {
   if one.way is none { one.way_out } else { one.way }
 }
 
@@ -78,15 +78,15 @@ pub proof fn a_route_is_kept(town: Town, i: Size) {
   require i < town.houses.size
 
   spec one = town.houses[i]
-  claim if kept_for(one) is some(route) {
-    route[0] == one.rest()
+  claim if kept_for(one) is some(way) {
+    way[0] == one.rest()
       and (if one.way_in is none and one.lot() is some(lot) {
-        end_of(route) == lot
+        end_of(way) == lot
       } else {
-        town.land.at(end_of(route)) == :road
+        town.land.at(end_of(way)) == :road
       })
-      and every k in 1..route.size { route[k - 1].steps_to(route[k]) == 1 }
-      and every k in 1..route.size - 1 { town.land.at(route[k]).room >= one.width }
+      and every k in 1..way.size { way[k - 1].steps_to(way[k]) == 1 }
+      and every k in 1..way.size - 1 { town.land.at(way[k]).room >= one.width }
   } else {
     (one.lot() is none or one.way_in is not none) and town.land.at(one.rest()) == :old_lot
   }
@@ -99,12 +99,12 @@ pub proof fn a_way_in_is_kept(town: Town, i: Size) {
 
   spec one = town.houses[i]
   claim if one.way is none and one.lot() is some(lot) {
-    one.way_in is some(route)
-      and town.land.at(route[0]) == :road
-      and end_of(route) == lot
+    one.way_in is some(way)
+      and town.land.at(way[0]) == :road
+      and end_of(way) == lot
       and town.land.at(lot) == :new_lot
-      and every k in 1..route.size { route[k - 1].steps_to(route[k]) == 1 }
-      and every k in 1..route.size - 1 { town.land.at(route[k]).room >= one.width }
+      and every k in 1..way.size { way[k - 1].steps_to(way[k]) == 1 }
+      and every k in 1..way.size - 1 { town.land.at(way[k]).room >= one.width }
       and every j, other in town.houses {
         j == i or not other.has_moved or gets_past(one, other, other.rest())
       }

@@ -1,5 +1,5 @@
 // Small towns for tests, drawn in text.
-import ./land { Ground, Land, Route }
+import ./land { Ground, Land, Way }
 import ./spot { Spot }
 import ./town { Town }
 
@@ -30,19 +30,19 @@ pub fn town_of(lines: [Str]) -> Town {
   drawn
 }
 
-// The route between two lots that are beside the lane in row 2.
-pub fn along_lane(from: (Int, Int), to: (Int, Int)) -> Route {
-  var route: List<Spot> = [Spot { x: from.0, y: from.1 }]
+// The way between two lots that are beside the lane in row 2.
+pub fn along_lane(from: (Int, Int), to: (Int, Int)) -> Way {
+  var way: List<Spot> = [Spot { x: from.0, y: from.1 }]
   for k in 0..=(to.0 - from.0).abs() {
-    route.push(Spot { x: if to.0 > from.0 { from.0 + k } else { from.0 - k }, y: 2 })
+    way.push(Spot { x: if to.0 > from.0 { from.0 + k } else { from.0 - k }, y: 2 })
   }
 
-  route + [Spot { x: to.0, y: to.1 }]
+  way + [Spot { x: to.0, y: to.1 }]
 }
 
-// The route that goes in straight lines through these points.
-pub fn through(points: [(Int, Int)]) -> Route {
-  var route: List<Spot> = [Spot { x: points[0].0, y: points[0].1 }]
-  for (x, y) in points { route.extend(land.end_of(route).line_to(Spot { x, y })[1..]) }
-  route
+// The way that goes in straight lines through these points.
+pub fn through(points: [(Int, Int)]) -> Way {
+  var way: List<Spot> = [Spot { x: points[0].0, y: points[0].1 }]
+  for (x, y) in points { way.extend(land.end_of(way).line_to(Spot { x, y })[1..]) }
+  way
 }

@@ -2,7 +2,7 @@
 // refuses whatever would break a rule. So the planner can be as clever, or as wrong, as it likes.
 import ./access { Move, has_open_way }
 import ./house { House, Trip, are_clear_at, jacking_beats, stay_clear }
-import ./land { Ground, Land, Route, end_of }
+import ./land { Ground, Land, Way, end_of }
 import ./queue { Wait, is_ranked, rerank, would_be_ranked }
 import ./spot { Spot, Width, both_fit }
 
@@ -33,9 +33,8 @@ pub fn is_well_placed(one: House, ground: Land) -> Bool {
   if ground.at(one.rest()) == :new_lot and one.lot() != one.rest() { return false }
   match one.place {
     :lot(at) => ground.at(at).is_lot
-    :trailer(trip) => one.has_moved
-      and ground.at(trip.route[0]) != :new_lot
-      and ground.carries(trip.route, one.width)
+    :trailer(trip) =>
+      one.has_moved and ground.at(trip.way[0]) != :new_lot and ground.carries(trip.way, one.width)
   }
 }
 
@@ -123,7 +122,7 @@ pub fn Town.build(edit self, at: Spot, width: Width) -> Bool {
 }
 
 // Gives a house the lot at the end of `way`, or a way to the lot that it has, saved or given.
-pub fn Town.keep_way(edit self, id: Int, way: Route) -> Bool {
+pub fn Town.keep_way(edit self, id: Int, way: Way) -> Bool {
   require 0 <= id < @houses.size
   claim carries_on(old self, self) and changes_only(id, old self, self)
   claim if result {
@@ -153,44 +152,45 @@ pub fn is_same_but_for_routes(was: House, one: House) -> Bool {
     and (one.way is none) == (was.way is none)
 }
 
-// Makes the end of `route` a waiting house's lot, in place of any that it had. The route is its new
-// way if it had one, and otherwise its way in. Only this and `release` can take a lot from a house.
-pub fn Town.choose(edit self, id: Int, route: Route) -> Bool {
+// Makes the end of `way` a waiting house's lot, in place of any that it had. That's its new
+// route if it had one, and otherwise its way in. Only this and `release` can take a lot from a
+// house.
+pub fn Town.choose(edit self, id: Int, way: Way) -> Bool {
   require 0 <= id < @houses.size
   claim changes_only(id, old self, self)
-  claim result == (old self).accepts(id, route)
+  claim result == (old self).accepts(id, way)
   claim if result {
-    @houses[id] == choosing((old @houses)[id], route)
+    @houses[id] == choosing((old @houses)[id], way)
   } else {
     @houses == old @houses
   }
 
   // A house that had a route still has one, and no parked house is shut in.
   claim if result {
-    @houses[id].lot() == end_of(route) and @houses[id].place == (old @houses)[id].place
+    @houses[id].lot() == end_of(way) and @houses[id].place == (old @houses)[id].place
   }
 
   claim (@houses[id].way is none) == ((old @houses)[id].way is none)
   claim if result {
     every j, other in @houses {
-      j == id or not other.is_shut_in_by(end_of(route), @houses[id].width)
+      j == id or not other.is_shut_in_by(end_of(way), @houses[id].width)
     }
   }
 
-  if not @houses[id].is_waiting() or @would_shut_in(id, end_of(route)) { return false }
-  @change(id, choosing(@houses[id], route))
+  if not @houses[id].is_waiting() or @would_shut_in(id, end_of(way)) { return false }
+  @change(id, choosing(@houses[id], way))
 }
 
-pub spec fn Town.accepts(self, id: Int, route: Route) -> Bool {
+pub spec fn Town.accepts(self, id: Int, way: Way) -> Bool {
   0 <= id < @houses.size
     and @houses[id].is_waiting()
-    and not @would_shut_in(id, end_of(route))
-    and @allows(id, choosing(@houses[id], route))
-    and makes_no_circle(@houses, id, choosing(@houses[id], route))
+    and not @would_shut_in(id, end_of(way))
+    and @allows(id, choosing(@houses[id], way))
+    and makes_no_circle(@houses, id, choosing(@houses[id], way))
 }
 
-fn choosing(one: House, route: Route) -> House {
-  if one.way is none { House { ..one, way_in: route } } else { House { ..one, way: route } }
+fn choosing(one: House, way: Way) -> House {
+  if one.way is none { House { ..one, way_in: way } } else { House { ..one, way: way } }
 }
 
 // Whether house `id` on this lot would be in the way out that's kept for a parked house.
@@ -220,7 +220,7 @@ pub fn Town.release(edit self, id: Int) -> Bool {
 
 // Loads a standing house onto a trailer. `onward` goes from the end of the trip to its lot, or to a
 // road if it's to be parked without a way there.
-pub fn Town.send(edit self, id: Int, trip: Trip, onward: Route) -> Bool {
+pub fn Town.send(edit self, id: Int, trip: Trip, onward: Way) -> Bool {
   require 0 <= id < @houses.size
   claim carries_on(old self, self) and changes_only(id, old self, self)
   claim if result { @houses[id].place == :trailer(trip) } else { @houses == old @houses }
@@ -235,9 +235,9 @@ pub fn Town.send(edit self, id: Int, trip: Trip, onward: Route) -> Bool {
 
   claim if result and @houses[id].lot() != @houses[id].rest() { leaves_roads_open(self, id) }
   claim if is_free_to_go(old self, id)
-      and (old @houses)[id].way == trip.route
+      and (old @houses)[id].way == trip.way
       and trip.departs >= old @now
-      and onward == [end_of(trip.route)] {
+      and onward == [end_of(trip.way)] {
     result
   }
 
@@ -249,13 +249,13 @@ pub fn Town.send(edit self, id: Int, trip: Trip, onward: Route) -> Bool {
     sent.way = onward
   }
 
-  if @houses[id].place != :lot(trip.route[0]) or trip.departs < @now { return false }
+  if @houses[id].place != :lot(trip.way[0]) or trip.departs < @now { return false }
   if @houses[id].lot() is some(lot) and sent.lot() != lot { return false }
   if sent.lot() != sent.rest() and @would_close_road(id, sent.rest()) { return false }
   if @would_cut_off(id, sent.rest()) { return false }
 
   // A house that sets out for home waits for none, and none wait for it, so the ranks still do.
-  prove if onward == [end_of(trip.route)] and @allows(id, sent) {
+  prove if onward == [end_of(trip.way)] and @allows(id, sent) {
     would_be_ranked(:to_leave, @houses, @leaving_ranks, id, sent)
       and would_be_ranked(:to_arrive, @houses, @arriving_ranks, id, sent)
   }
@@ -284,7 +284,7 @@ proof fn keeps_an_open_way(before: Town, after: Town, id: Int, j: Int) {
     prove access.is_open_way(after.land, after.houses, j, way)
   } else if has_open_way(after.land, before.houses, j) {
     prove before.houses[j].way_in is not none
-    prove every way: Route {
+    prove every way: Way {
       access.is_open_after(before.land, before.houses, j, way, move)
         == access.is_open_way(after.land, after.houses, j, way)
     }
@@ -422,7 +422,7 @@ fn needs(one: House, at: Spot) -> Bool {
   if one.way_in is some(way_in) and way_in.has(at) { return true }
   match one.place {
     :lot(lot) => lot == at
-    :trailer(trip) => trip.route.has(at)
+    :trailer(trip) => trip.way.has(at)
   }
 }
 

@@ -1,7 +1,7 @@
 import ./sketch { along_lane, through, town_of }
 
-fn Town.drive(edit self, id: Int, route: Route, trailer: Int = 0, wait: Int = 0) -> Bool {
-  @send(id, Trip { trailer, route, departs: @now + wait }, [end_of(route)])
+fn Town.drive(edit self, id: Int, route: Way, trailer: Int = 0, wait: Int = 0) -> Bool {
+  @send(id, Trip { trailer, way: route, departs: @now + wait }, [end_of(route)])
 }
 
 test "a house leaves its lot for a trailer, and the trailer for its new lot" {
@@ -72,7 +72,7 @@ test "a house that's home isn't taken away again" {
   var town = town_of(["", " 5 o P", " -+-+-"])
   expect town.drive(0, along_lane((1, 1), (3, 1)))
   for _ in 0..10 { town.tick() }
-  trip = Trip { trailer: 0, route: along_lane((3, 1), (5, 1)), departs: town.now }
+  trip = Trip { trailer: 0, way: along_lane((3, 1), (5, 1)), departs: town.now }
   expect town.houses[0].is_home() and not town.send(0, trip, along_lane((5, 1), (3, 1)))
 }
 
@@ -105,14 +105,14 @@ test "a house is built on an old lot, and is never set down on one" {
   expect town.set_ground(Spot { x: 3, y: 1 }, :old_lot)
   expect town.keep_way(0, along_lane((1, 1), (7, 1)))
   (stop, is_bay) = each((3, false), (5, true))
-  trip = Trip { trailer: 0, route: along_lane((1, 1), (stop, 1)), departs: 0 }
+  trip = Trip { trailer: 0, way: along_lane((1, 1), (stop, 1)), departs: 0 }
   expect town.send(0, trip, along_lane((stop, 1), (7, 1))) == is_bay
 }
 
 test "a house waits in a bay, and not on a spare lot" {
   (stop, is_bay) = each(("o", false), ("P", true))
   var town = town_of(["", " 5 {stop} o", " -+-+-"])
-  trip = Trip { trailer: 0, route: along_lane((1, 1), (3, 1)), departs: 0 }
+  trip = Trip { trailer: 0, way: along_lane((1, 1), (3, 1)), departs: 0 }
   expect town.send(0, trip, along_lane((3, 1), (5, 1))) == is_bay
 }
 
@@ -126,7 +126,7 @@ test "a lot that has been given out stays a new lot" {
 
 // Parks the second house in a bay at the end of the lane, with a way out as far as column 5.
 fn Town.park_second(edit self) -> Bool {
-  trip = Trip { trailer: 1, route: along_lane((3, 1), (11, 1)), departs: @now }
+  trip = Trip { trailer: 1, way: along_lane((3, 1), (11, 1)), departs: @now }
   @send(1, trip, along_lane((11, 1), (5, 1))[..8])
 }
 
@@ -150,10 +150,8 @@ test "nothing takes the way out of a parked house, until it has a lot" {
 
 test "a house is parked beside a road only once the wider ones have lots" {
   var town = town_of(["", " 9 o 6 P   o", " -+-+===-+-+"])
-  (trip, onward) = (
-    Trip { trailer: 0, route: along_lane((5, 1), (7, 1)), departs: 0 },
-    along_lane((7, 1), (11, 1)),
-  )
+  (trip, onward) =
+    (Trip { trailer: 0, way: along_lane((5, 1), (7, 1)), departs: 0 }, along_lane((7, 1), (11, 1)))
   expect not town.send(1, trip, onward)
   expect town.keep_way(0, along_lane((1, 1), (3, 1))) and town.send(1, trip, onward)
 }
@@ -202,7 +200,7 @@ test "no lot is chosen for a house that's on a trailer, or home" {
 }
 
 // A way in along row 2, from a road in that column.
-fn way_in(from: Int, lot: (Int, Int)) -> Route { through([(from, 2), (lot.0, 2), lot]) }
+fn way_in(from: Int, lot: (Int, Int)) -> Way { through([(from, 2), (lot.0, 2), lot]) }
 
 test "a saved lot goes to no other house, and its way in is kept, until it's released" {
   var town = town_of(["", " 8 8   o o", " -+-==-+-+"])
@@ -247,7 +245,7 @@ test "a house keeps its saved lot while it's parked, and no chosen lot shuts it 
 
 test "a road is kept open for a house whose lot is only saved" {
   var town = town_of(["", " 9 o 6 P   o", " -=-+===-+-+"])
-  trip = Trip { trailer: 0, route: along_lane((5, 1), (7, 1)), departs: 0 }
+  trip = Trip { trailer: 0, way: along_lane((5, 1), (7, 1)), departs: 0 }
   expect town.choose(0, way_in(2, (3, 1)))
   expect not town.send(1, trip, along_lane((7, 1), (11, 1)))
 }
