@@ -34,7 +34,7 @@ fn doing_of(place: Town, boss: Planner, id: Int) -> Text {
     return "It's on trailer {trailer + 1}, bound for {goal}."
   }
 
-  if one.way is none { return why_no_way(place, boss, id) }
+  if one.route is none { return why_no_route(place, boss, id) }
   if not turn.behind.is_empty() {
     return "It's waiting for {houses(turn.behind.size)} to get out of its way."
   }
@@ -46,7 +46,7 @@ fn doing_of(place: Town, boss: Planner, id: Int) -> Text {
   "It's waiting for a trailer and a gap in the traffic."
 }
 
-fn why_no_way(place: Town, boss: Planner, id: Int) -> Text {
+fn why_no_route(place: Town, boss: Planner, id: Int) -> Text {
   match boss.snag(id) {
     none if place.houses[id].lot() is not none => "It's waiting for a route there."
     none => "It hasn't been given a lot yet."

@@ -24,8 +24,8 @@ test "the foreman follows a house from its old lot to its new one" {
 
 test "the foreman explains a knot, and asks for a bay" {
   var place = town_of(["", " 9 8   o o", " -+-===-+-"])
-  expect place.keep_way(1, along_lane((3, 1), (7, 1)))
-  expect place.keep_way(0, along_lane((1, 1), (9, 1)))
+  expect place.keep_route(1, along_lane((3, 1), (7, 1)))
+  expect place.keep_route(0, along_lane((1, 1), (9, 1)))
   var boss = Planner(place)
   boss.work(edit place)
   expect status_of(place, boss, 0) == "It's waiting for 1 house to get out of its way."
@@ -68,8 +68,8 @@ test "the foreman asks first for what would help a flagged house, and names it" 
 
 test "the foreman says that a house is waiting for one whose last open way it would close" {
   var place = planner.by_back_lane(11), boss = Planner(place)
-  :way(way) = allot.find_lot(place, 1) else panic("no lot")
-  expect place.keep_way(1, way)
+  :route(route) = allot.find_lot(place, 1) else panic("no lot")
+  expect place.keep_route(1, route)
   boss.do_chore(edit place, :send)
   expect status_of(place, boss, 1) == "It's waiting for 1 house to pass its new lot first."
 }

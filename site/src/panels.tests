@@ -140,7 +140,7 @@ test "setting out ends the choosing, and the pin stays until the house is home" 
   var twin = World(1)
   expect twin.order(:street(Spot { x: 70, y: 24 }.line_to(Spot { x: 70, y: 14 })))
   id = twin.town.houses.find_where(
-    one => one.is_waiting() and one.way is not none and one.width == 5
+    one => one.is_waiting() and one.route is not none and one.width == 5
   ) else panic("no such house")
   expect twin.choose(id, east_lot) is none
   choose(tab, twin.town.houses[id].rest(), east_lot)

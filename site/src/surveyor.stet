@@ -101,7 +101,7 @@ fn free_lots(place: Town) -> Int {
 }
 
 fn is_short_of_lots(place: Town) -> Bool {
-  queued = place.houses.count(one => one.is_waiting() and one.way is not none)
+  queued = place.houses.count(one => one.is_waiting() and one.route is not none)
   lotless = place.houses.count(one => one.lot() is none)
 
   // Some free lots are ones that nothing can reach, so they count for half.

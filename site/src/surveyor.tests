@@ -34,7 +34,7 @@ test "it goes on a free lot when no field is left" {
   var place = town_of(["", " 6{" ".repeat(39)}o o", " {"=".repeat(38)}-----"])
   var rng = random.new(each(1..=5))
   for at in place.land.spots_of(:field) { expect place.set_ground(at, :water) }
-  expect place.keep_way(0, sketch.along_lane((1, 1), (43, 1)))
+  expect place.keep_route(0, sketch.along_lane((1, 1), (43, 1)))
   expect bay_for(place, 0, edit rng) == :bay(Spot { x: 41, y: 1 })
 }
 
@@ -167,10 +167,10 @@ test "a long way round is laid if the short one would have houses wait in a circ
   expect place.choose(0, sketch.through([(70, 2), (70, 1), (69, 1)]))
   (id, snag) = each((0, allot.Snag.no_lane), (1, allot.Snag.no_lot))
   if id == 0 {
-    expect place.keep_way(1, sketch.through([(71, 5), (70, 5), (70, 0), (65, 0), (65, 1)]))
+    expect place.keep_route(1, sketch.through([(71, 5), (70, 5), (70, 0), (65, 0), (65, 1)]))
   }
 
   expect allot.find_lot(place, id) == :snag(snag) and way_through(place, id) is none
   while way_through(place, id, in_turn: true) is some(work) { expect work.carry_out(edit place) }
-  expect allot.find_lot(place, id) is :way(_)
+  expect allot.find_lot(place, id) is :route(_)
 }

@@ -261,7 +261,7 @@ fn any_work(place: Town, edit rng: Rng) -> Work? {
 fn is_used(place: Town, at: Spot) -> Bool {
   place.houses.any(
     one => one.rest() == at
-      or [one.way, one.way_in, one.way_out].any(kept => kept is some(way) and way.has(at))
+      or [one.route, one.way_in, one.way_out].any(kept => kept is some(way) and way.has(at))
       or (one.place is :trailer(trip) and trip.way.has(at))
   )
 }
@@ -285,8 +285,8 @@ fn undo_and_check(edit played: World, edit noted: List<(Work, Map<Spot, Ground>)
   }
 
   expect works.room(played.town.land) >= works.room(before.land)
-  expect played.town.houses.map(one => (one.place, one.lot(), one.way is none))
-    == before.houses.map(one => (one.place, one.lot(), one.way is none))
+  expect played.town.houses.map(one => (one.place, one.lot(), one.route is none))
+    == before.houses.map(one => (one.place, one.lot(), one.route is none))
   outcome
 }
 

@@ -189,7 +189,7 @@ test "a road may leave room for just 50 lots more than there are houses" {
 test "a bay may go on a free lot, but not on one that's given or lived on" {
   var place = town_of(["", " 5 o o", " -+-+-"])
   (given, free) = (Spot { x: 3, y: 1 }, Spot { x: 5, y: 1 })
-  expect place.keep_way(0, along_lane((1, 1), (3, 1)))
+  expect place.keep_route(0, along_lane((1, 1), (3, 1)))
   stage = each("given", "on its way", "home")
   if stage != "given" { expect haul.send_home(edit place, 0) }
   if stage == "home" {

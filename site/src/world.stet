@@ -151,10 +151,10 @@ pub fn World.choose(edit self, id: Int, lot: Spot) -> choice.Refusal? {
 
   // A house that had a route has one to this lot, and any other has a way in from the west road.
   claim if result is none {
-    if (old @town.houses)[id].way is none {
+    if (old @town.houses)[id].route is none {
       @town.houses[id].way_in is some(way) and way[0].x == 36 and 6 <= way[0].y <= 42
     } else {
-      @town.houses[id].way is not none
+      @town.houses[id].route is not none
     }
   }
 

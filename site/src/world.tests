@@ -3,7 +3,7 @@ import ./plan/order
 import ./rules/house { House }
 import ./rules/spot { Spot }
 
-// Whether a house can get to its lot, or to the west road if it has no way, past every house but
+// Whether a house can get to its lot, or to the west road if it has no route, past every house but
 // those that are `gone`. This floods the lanes, and knows nothing of the routes that the town
 // keeps.
 fn can_get_out(place: Town, id: Int, gone: Set<Int>) -> Bool {
@@ -16,7 +16,7 @@ fn can_get_out(place: Town, id: Int, gone: Set<Int>) -> Bool {
   }
 
   while edge.pop() is some(at) {
-    if one.way is none and place.land.at(at) == :road and at.x <= valley.west_road { return true }
+    if one.route is none and place.land.at(at) == :road and at.x <= valley.west_road { return true }
     for next in at.beside() {
       if next == one.lot() { return true }
       if place.land.at(next).room >= one.width and not closed.has(next) {
@@ -29,11 +29,11 @@ fn can_get_out(place: Town, id: Int, gone: Set<Int>) -> Bool {
   false
 }
 
-// The waiting houses, of those that are parked or have ways, that couldn't get out in any order. A
-// house on its old lot is in the way until it has been shown to get out itself.
+// The waiting houses, of those that are parked or have routes, that couldn't get out in any order.
+// A house on its old lot is in the way until it has been shown to get out itself.
 fn cut_off(place: Town) -> List<Int> {
   var left = planner.waiting_houses(place), gone = Set<Int>()
-  left.retain(id => place.houses[id].has_moved or place.houses[id].way is not none)
+  left.retain(id => place.houses[id].has_moved or place.houses[id].route is not none)
   loop {
     freed = left.filter(id => can_get_out(place, id, gone))
     if freed.is_empty() { return left }
@@ -56,18 +56,18 @@ fn open_to_east(place: Town, width: Int, past: [House]) -> Set<Spot> {
   open
 }
 
-// The houses with no ways yet that could get to the new ground, but for those that have moved.
+// The houses with no routes yet that could get to the new ground, but for those that have moved.
 fn shut_out(place: Town) -> List<House> {
-  (moved, lotless) = (
+  (moved, routeless) = (
     place.houses.filter(one => one.has_moved),
-    place.houses.filter(one => not one.has_moved and one.way is none),
+    place.houses.filter(one => not one.has_moved and one.route is none),
   )
 
   var found = List<House>()
-  for width in Set.of(lotless.map(one => one.width)) {
+  for width in Set.of(routeless.map(one => one.width)) {
     (before, after) = (open_to_east(place, width, []), open_to_east(place, width, moved))
     found.append(
-      lotless.filter(
+      routeless.filter(
         one => one.width == width and before.has(one.rest()) and not after.has(one.rest())
       )
     )
@@ -83,7 +83,7 @@ pub fn finish(edit played: World) {
     expect played.town.houses.map(one => one.width) == before.map(one => one.width)
     for id, was in before {
       expect was.lot() is none or played.town.houses[id].lot() == was.lot()
-      expect was.way is none or played.town.houses[id].way is not none
+      expect was.route is none or played.town.houses[id].route is not none
       expect not was.is_home() or played.town.houses[id] == was
     }
 
@@ -297,7 +297,7 @@ test "a lot is saved for the church, and goes to no other house or to a bay" {
   var played = with_short_street()
   lot = Spot { x: 71, y: 15 }
   expect played.choose(church, lot) is none and works.room(played.town.land) == 555
-  expect played.town.houses[church].way is none and played.town.houses[church].lot() == lot
+  expect played.town.houses[church].route is none and played.town.houses[church].lot() == lot
   expect Work.bay(lot).preview(played.town).refusal == :lot_taken
   expect played.choose(school, lot) == :taken
   finish(edit played)
@@ -321,7 +321,7 @@ test "one street can be filled with wide buildings, in either order" {
     }
   }
 
-  expect played.town.houses[hall].way is some(way) and way.last() == Spot { x: 69, y: 21 }
+  expect played.town.houses[hall].route is some(way) and way.last() == Spot { x: 69, y: 21 }
   expect not played.town.is_given(Spot { x: 85, y: 15 })
   finish(edit played)
   for (id, lot) in wishes { expect played.town.houses[id].rest() == lot }
@@ -381,7 +381,7 @@ test "neither a choice nor a flag restarts the surveyor's 20 seconds" {
   set_time_limit(2m)
   var played = World(1)
   played.advance(15.0)
-  id = played.town.houses.find_where(one => one.is_waiting() and one.way is not none)
+  id = played.town.houses.find_where(one => one.is_waiting() and one.route is not none)
     else panic("none")
   expect played.choose(id, played.town.houses[id].lot() else panic("no lot")) is none
   played.set_flag(church, true)

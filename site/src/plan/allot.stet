@@ -9,11 +9,11 @@ import ./chart { Chart, Load }
 import ./order
 import ./search
 
-// Why a house has no way: no lane joins it to the roads, there's no lot that it can reach, a corner
-// is too tight for it, or it's behind a house that has no way either.
+// Why a house has no route: no lane joins it to the roads, there's no lot that it can reach, a
+// corner is too tight for it, or it's behind a house that has no route either.
 pub type Snag = no_lane | no_lot | corner(Spot) | behind(Int)
 
-pub type Offer = way(Way) | snag(Snag)
+pub type Offer = route(Way) | snag(Snag)
 
 const widening_toll = 400
 
@@ -57,8 +57,8 @@ fn offer_of(place: Town, lots: Chart, way: Way, load: Load) -> Offer {
     return :snag(:corner(corner))
   }
 
-  lotless = lots.standing.along(way, load).last_where(other => place.houses[other].way is none)
-  if lotless is some(other) { :snag(:behind(other)) } else { :way(way) }
+  routeless = lots.standing.along(way, load).last_where(other => place.houses[other].route is none)
+  if routeless is some(other) { :snag(:behind(other)) } else { :route(way) }
 }
 
 fn toll_at(place: Town, lots: Chart, at: Spot, load: Load) -> Int? {

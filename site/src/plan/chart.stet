@@ -51,14 +51,15 @@ pub fn Holders.along(self, way: [Spot], load: Load) -> List<Int> {
 }
 
 // `standing` has each house where it stands or is about to be set down, and `promised` has the lots
-// of those that have yet to set out for them. `parked_lotless` has the houses that keep a way out.
-pub data Chart { standing: Holders, promised: Holders, parked_lotless: List<Int> }
+// of those that have yet to set out for them. `parked_routeless` has the houses that keep a way
+// out.
+pub data Chart { standing: Holders, promised: Holders, parked_routeless: List<Int> }
 
 pub fn Chart.of(place: Town) -> Chart {
   Chart {
     standing: Holders.of(place, one => one.rest()),
     promised: Holders.of(place, one => if one.lot() == one.rest() { none } else { one.lot() }),
-    parked_lotless: List
+    parked_routeless: List
       .filled_by(place.houses.size, id => id)
       .filter(id => place.houses[id].way_out is not none),
   }
@@ -66,20 +67,20 @@ pub fn Chart.of(place: Town) -> Chart {
 
 // Whether a load on this lot would shut a parked house in, before that has a lot of its own.
 pub fn Chart.would_shut_in(self, place: Town, lot: Spot, load: Load) -> Bool {
-  @parked_lotless.any(id => id != load.id and place.houses[id].is_blocked_by(lot, load.width))
+  @parked_routeless.any(id => id != load.id and place.houses[id].is_blocked_by(lot, load.width))
 }
 
 // What it costs to plan on waiting for other things, in steps of detour.
 const follower_toll = 25
 const leaver_toll = 12
-const lotless_toll = 2000
+const routeless_toll = 2000
 
 // The toll for waiting until the houses at a spot have left. It's none if one was set down there.
 pub fn Chart.waiting_toll(self, place: Town, at: Spot, load: Load) -> Int? {
   var toll = 0
   for id in @standing.pinching(at, load) {
     if place.houses[id].has_moved { return none }
-    toll += if place.houses[id].way is none { lotless_toll } else { leaver_toll }
+    toll += if place.houses[id].route is none { routeless_toll } else { leaver_toll }
   }
 
   toll

@@ -43,7 +43,7 @@ pub fn consider(place: Town, id: Int, lot: Spot) -> Verdict {
 spec fn goes_to(place: Town, id: Int, way: Way, lot: Spot) -> Bool {
   0 <= id < place.houses.size
     and land.end_of(way) == lot
-    and (place.houses[id].way is not none or valley.is_on_west_road(way[0]))
+    and (place.houses[id].route is not none or valley.is_on_west_road(way[0]))
 }
 
 // A way to the lot by the lanes of this map, which has no houses wait in a circle.
@@ -59,22 +59,23 @@ pub fn way_over(map: Land, place: Town, id: Int, lot: Spot) -> Way? {
 fn way_to(map: Land, place: Town, id: Int, lot: Spot, shunned: Shunned) -> Way? {
   claim if result is some(way) { goes_to(place, id, way, lot) }
 
-  (lots, load, has_way) = (Chart.of(place), Load.of(place, id), place.houses[id].way is not none)
+  (lots, load, has_route) =
+    (Chart.of(place), Load.of(place, id), place.houses[id].route is not none)
 
-  // The whole west road is kept open for a house that has no way, so any part of it will do.
-  start = if has_way { place.houses[id].rest() } else { valley.town_gate }
+  // The whole west road is kept open for a house that has no route, so any part of it will do.
+  start = if has_route { place.houses[id].rest() } else { valley.town_gate }
   paths = search.explore(start, at => {
     if at == lot { return 0 }
     if map.at(at).room < load.width { return none }
     if lots.promised.pinching(at, load).any(other => shunned.arriving.has(other)) { return none }
     for other in lots.standing.pinching(at, load) {
       if place.houses[other].has_moved or shunned.leaving.has(other) { return none }
-      if has_way and not place.houses[other].is_leaving() { return none }
+      if has_route and not place.houses[other].is_leaving() { return none }
     }
 
     try lots.waiting_toll(place, at, load) + lots.delaying_toll(at, load)
   })
 
   way = try paths.way_to(lot)
-  if has_way { way } else { way[try way.find_last_where(valley.is_on_west_road)..] }
+  if has_route { way } else { way[try way.find_last_where(valley.is_on_west_road)..] }
 }

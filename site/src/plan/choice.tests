@@ -47,8 +47,8 @@ fn slow_refusal(place: Town, id: Int, lot: Spot) -> Refusal? {
   others = place.houses.filter(other => other != one)
   if others.any(other => other.lot() == lot) { return :taken }
 
-  starts: List<Spot> = if one.way is none { place.land.spots_of(:road) } else { [one.rest()] }
-  fixed = others.filter(other => other.has_moved or (one.way is not none and other.way is none))
+  starts: List<Spot> = if one.route is none { place.land.spots_of(:road) } else { [one.rest()] }
+  fixed = others.filter(other => other.has_moved or (one.route is not none and other.route is none))
   closed =
     fixed.filter(other => other.width + one.width > 14).flat_map(other => other.rest().around())
   wide = starts
@@ -77,12 +77,12 @@ test "a choice is refused just when trying every way says so" {
       id = rng.choice(planner.waiting_houses(place)) else break
       lot = rng.choice(place.land.spots_of(:new_lot)) else break
       expected = slow_refusal(place, id, lot)
-      seen.add((expected, place.houses[id].way is none))
+      seen.add((expected, place.houses[id].route is none))
       match consider(place, id, lot) {
         :refused(refusal) => expect expected == refusal
         :way(way) => {
           expect expected is none and way.last() == lot
-          expect place.houses[id].way is not none or way[0].x == 36
+          expect place.houses[id].route is not none or way[0].x == 36
           expect place.choose(id, way)
         }
       }

@@ -35,17 +35,17 @@ fn Planner.needs_fresh_turns(self) -> Bool { not @flagged.is_empty() }
 // A house that has first pick is offered a lot before any other, but just once, or one that can't
 // have a lot would take every search. It gets another try after news that could help it.
 fn FirstPick.next_to_allot(self, boss: Planner, place: Town) -> Int? {
-  @houses.first_where(id => place.houses[id].way is none and not boss.notes[id].is_tried)
+  @houses.first_where(id => place.houses[id].route is none and not boss.notes[id].is_tried)
 }
 
-type News = work | new_round | reviewed(Int) | given_way(Int) | parked(Int)
+type News = work | new_round | reviewed(Int) | given_route(Int) | parked(Int)
 
 fn Planner.retry_after(edit self, news: News) {
   for id, edit note in @notes {
     could_help = match news {
       :work | :new_round => true
       :reviewed(other) => other == id
-      :given_way(other) => note.snag == :behind(other)
+      :given_route(other) => note.snag == :behind(other)
       :parked(other) => other == id or note.snag == :behind(other)
     }
 

@@ -16,16 +16,16 @@ const quiet_traffic = 10
 const most_detours = 16
 
 pub fn send_home(edit place: Town, id: Int) -> ignorable Bool {
-  way = place.houses[id].way else return false
-  send(edit place, id, way, [end_of(way)])
+  route = place.houses[id].route else return false
+  send(edit place, id, route, [end_of(route)])
 }
 
 // `no_bay` means that the house could get out, but has no bay where it would be in nobody's way.
 pub type Parking = sent | boxed_in | no_bay | busy
 
 // Sends a house to the nearest bay that's in nobody's way, and from which it can still reach its
-// lot, or the roads if it has none. Ways can run along every street, so failing that, it takes the
-// nearest bay that the others can go round.
+// lot, or the roads if it has no route. Routes can run along every street, so failing that, it
+// takes the nearest bay that the others can go round.
 pub fn park(edit place: Town, id: Int) -> Parking {
   (lots, load) = (Chart.of(place), Load.of(place, id))
   paths = search.explore(place.houses[id].rest(), at => {
@@ -40,8 +40,8 @@ pub fn park(edit place: Town, id: Int) -> Parking {
     for bay in paths.reached.filter(at => place.land.at(at) == :parking) {
       if place.would_close_road(id, bay) { continue }
       passers = blocked_from(place, load, bay, allowance) else continue
-      is_lotless = place.houses[id].way is none
-      onward = (if is_lotless {
+      is_routeless = place.houses[id].route is none
+      onward = (if is_routeless {
         way_out(place.land, lots, load, bay)
       } else {
         way_from(place, id, bay)
@@ -80,17 +80,17 @@ fn blocked_from(place: Town, load: Load, bay: Spot, most: Int) -> List<Int>? {
   found
 }
 
-// Gives each of these houses a way that's clear of a load in this bay. Returns false if it can't.
+// Gives each of these houses a route that's clear of a load in this bay. Returns false if it can't.
 fn divert(edit place: Town, passers: [Int], load: Load, bay: Spot) -> Bool {
   var detours = List<(Int, Way)>()
   for id in passers {
-    way = way_from(place, id, place.houses[id].rest(), avoiding: (bay, load.width))
-      else return false
-    detours.push((id, way))
+    route =
+      way_from(place, id, place.houses[id].rest(), avoiding: (bay, load.width)) else return false
+    detours.push((id, route))
   }
 
-  for (id, way) in detours {
-    if not place.keep_way(id, way) { return false }
+  for (id, route) in detours {
+    if not place.keep_route(id, route) { return false }
   }
 
   true
@@ -122,16 +122,16 @@ pub fn free_trailer(place: Town) -> Trailer? {
 
 // Lanes open up as houses leave and works are done, so a house that's held up looks again.
 pub fn reroute(edit place: Town, id: Int) {
-  if way_from(place, id, place.houses[id].rest()) is some(way) { _ = place.keep_way(id, way) }
+  if way_from(place, id, place.houses[id].rest()) is some(route) { _ = place.keep_route(id, route) }
 }
 
-// The best way to a house's lot. It keeps no house off its lot that the old way didn't, so it can't
-// upset the order in which the new streets have to fill. It also keeps clear of a house of some
-// width in the bay that it's `avoiding`.
+// The best route to a house's lot. It keeps no house off its lot that the old route didn't, so it
+// can't upset the order in which the new streets have to fill. It also keeps clear of a house of
+// some width in the bay that it's `avoiding`.
 fn way_from(place: Town, id: Int, start: Spot, avoiding: (Spot, Width)? = none) -> Way? {
   (lots, load) = (Chart.of(place), Load.of(place, id))
-  old_way = try place.houses[id].way
-  (lot, followers) = (end_of(old_way), lots.promised.along(old_way, load))
+  old_route = try place.houses[id].route
+  (lot, followers) = (end_of(old_route), lots.promised.along(old_route, load))
   paths = search.explore(start, at => {
     if at == lot { return 0 }
     if place.land.at(at).room < load.width { return none }

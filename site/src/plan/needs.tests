@@ -23,14 +23,14 @@ test "what holds up a house that a flagged one waits for is put down to the flag
   // The first has to arrive first, but has no route yet.
   place = town_of(["", " 8   8   o o", " -x-+-==-+-+"])
   expect place.choose(0, sketch.through([(7, 2), (11, 2), (11, 1)]))
-  expect place.keep_way(1, along_lane((5, 1), (9, 1)))
+  expect place.keep_route(1, along_lane((5, 1), (9, 1)))
   expect needs_of(place, [1, 0]) == [(Need.corner(Spot { x: 2, y: 2 }), 1)]
 }
 
 test "a house that's in a flagged one's way may need a bay" {
   var place = town_of(["", " 9 8   o o", " -+-===-+-"])
-  expect place.keep_way(1, along_lane((3, 1), (7, 1)))
-  expect place.keep_way(0, along_lane((1, 1), (9, 1)))
+  expect place.keep_route(1, along_lane((3, 1), (7, 1)))
+  expect place.keep_route(0, along_lane((1, 1), (9, 1)))
   var boss = Planner(place)
   boss.work(edit place)
   boss.set_flag(place, 0, true)

@@ -19,7 +19,7 @@ pub fn turns(place: Town) -> List<Turn> {
   var found = List.filled(place.houses.size, Turn {})
   for id, one in place.houses {
     way = one.approach() else continue
-    if one.way is not none {
+    if one.route is not none {
       for other in lots.standing.along(way, Load.of(place, id)) {
         found[id].behind.push(other)
         found[other].blocks += 1
@@ -59,11 +59,11 @@ pub fn followers(place: Town, lots: Chart, id: Int, kept: [Spot]) -> List<Int> {
 // The houses that would have to arrive before house `id` could be set down on this lot. Its way
 // there can't be pinched by their lots, or they'd wait for each other in a circle.
 pub fn arriving_before(place: Town, id: Int, lot: Spot) -> Set<Int> {
-  bound = House { ..place.houses[id], way: none, way_in: [lot] }
+  bound = House { ..place.houses[id], route: none, way_in: [lot] }
   linked(place, id, bound, (later, earlier) => Wait.to_arrive.holds(later, earlier))
 }
 
-// The houses that can't leave until house `id` has. Its way can't run past them, for the same
+// The houses that can't leave until house `id` has. Its route can't run past them, for the same
 // reason.
 pub fn leaving_after(place: Town, id: Int) -> Set<Int> {
   linked(place, id, place.houses[id], (earlier, later) => Wait.to_leave.holds(later, earlier))

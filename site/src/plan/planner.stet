@@ -19,7 +19,7 @@ const sendings_per_beat = 8
 const weight_per_beat = 8
 
 // What the planner remembers about a house. The numbers are the beats at which it last tried to
-// find the house a better way, to send it home, and to park it. `is_tried` is whether it has been
+// find the house a better route, to send it home, and to park it. `is_tried` is whether it has been
 // offered a lot since the last news that could help it, which only first pick goes by.
 data Note {
   snag: Snag? = none,
@@ -30,9 +30,9 @@ data Note {
   last_park: Int = -1,
 }
 
-// A round offers a lot to each house that has no way, from the most urgent. `queue` has the houses
-// that are still to come, and `stack` has those that come before any of them. In both, the next one
-// is last. `lots` has the lots that were staked when it began.
+// A round offers a lot to each house that has no route, from the most urgent. `queue` has the
+// houses that are still to come, and `stack` has those that come before any of them. In both, the
+// next one is last. `lots` has the lots that were staked when it began.
 data Round { lots: List<Spot> = [], queue: List<Int> = [], stack: List<Int> = [] }
 
 // `flagged` has the houses to send first, in the order that the player flagged them.
@@ -78,12 +78,12 @@ pub fn Planner.notice_undo(edit self, place: Town) {
 // A work may have opened a way for a house that had none.
 pub fn Planner.notice_work(edit self) { @retry_after(:work) }
 
-// Notes why these houses, and all that they wait for, can't be given ways now. It gives out none.
+// Notes why these houses, and all that they wait for, can't be given routes now. It gives out none.
 fn Planner.review(edit self, place: Town, ids: [Int]) {
   var seen = Set<Int>()
   while @with_awaited(ids)
         .keys()
-        .first_where(id => place.houses[id].way is none and not seen.has(id))
+        .first_where(id => place.houses[id].route is none and not seen.has(id))
       is some(id) {
     seen.add(id)
     offer = allot.find_lot(place, id, has_first_pick: @first_pick().has(id))
@@ -166,12 +166,12 @@ fn Planner.allot_next(edit self, edit place: Town) {
 }
 
 fn Planner.offer_lot(edit self, edit place: Town, id: Int, has_first_pick: Bool) {
-  if place.houses[id].way is not none { return }
+  if place.houses[id].route is not none { return }
   @notes[id].is_tried = true
   match allot.find_lot(place, id, has_first_pick: has_first_pick) {
-    :way(way) => if place.keep_way(id, way) {
+    :route(route) => if place.keep_route(id, route) {
       @notes[id].snag = none
-      @retry_after(:given_way(id))
+      @retry_after(:given_route(id))
     }
     :snag(snag) => {
       @notes[id].snag = snag
@@ -180,11 +180,11 @@ fn Planner.offer_lot(edit self, edit place: Town, id: Int, has_first_pick: Bool)
   }
 }
 
-// Once every house has had its turn, those that still have no way line up again.
+// Once every house has had its turn, those that still have no route line up again.
 fn Round.refill(edit self, place: Town) {
   if not @queue.is_empty() or not @stack.is_empty() { return }
-  lotless = waiting_houses(place).filter(id => place.houses[id].way is none)
-  @queue = lotless.sorted_by(id => urgency(place.houses[id]))
+  routeless = waiting_houses(place).filter(id => place.houses[id].route is none)
+  @queue = routeless.sorted_by(id => urgency(place.houses[id]))
 }
 
 fn Round.next(edit self) -> Int? { @stack.pop() else @queue.pop() }
@@ -222,14 +222,14 @@ fn Planner.place_in_line(self, id: Int) -> Int {
 }
 
 fn Planner.is_ready(self, place: Town, id: Int) -> Bool {
-  place.houses[id].is_waiting() and place.houses[id].way is not none and @turns[id].has_come()
+  place.houses[id].is_waiting() and place.houses[id].route is not none and @turns[id].has_come()
 }
 
 // A house is parked if it can't go home yet, and is in another's way or at the river's edge.
 fn Planner.should_park(self, place: Town, id: Int) -> Bool {
   one = place.houses[id]
   is_pressed = @turns[id].blocks > 0 or river.is_on_brink(place.land, one.rest())
-  is_held = one.way is none or not @turns[id].after.is_empty()
+  is_held = one.route is none or not @turns[id].after.is_empty()
   not one.has_moved and is_held and @turns[id].behind.is_empty() and is_pressed
 }
 

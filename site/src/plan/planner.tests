@@ -40,8 +40,8 @@ test "with too few lots, the rest of the houses stay where they are" {
 // The house at the back has to arrive first, and the one at the mouth has to leave first.
 fn knot() -> Town {
   var place = town_of(["", " 9 8         o o", " -+-+=====+-+-+-", "      |", "      +", "      |"])
-  expect place.keep_way(1, along_lane((3, 1), (13, 1)))
-  expect place.keep_way(0, along_lane((1, 1), (15, 1)))
+  expect place.keep_route(1, along_lane((3, 1), (13, 1)))
+  expect place.keep_route(0, along_lane((1, 1), (15, 1)))
   place
 }
 
@@ -87,7 +87,7 @@ test "a house that's parked without a lot isn't shut in by the next one to be gi
 test "a house without a lot isn't parked behind a lot that has been given out" {
   (width, outcome) = each(("5", haul.Parking.sent), ("6", haul.Parking.no_bay))
   var place = town_of(["", " 9       o P {width}", " ======-+-+-+-"])
-  expect place.keep_way(1, along_lane((13, 1), (9, 1)))
+  expect place.keep_route(1, along_lane((13, 1), (9, 1)))
   expect haul.park(edit place, 0) == outcome
 }
 
@@ -97,7 +97,7 @@ test "two houses that face each other get home, though the river takes every lan
   boss.do_chore(edit place, :allot)
   for id in 0..2 {
     (from, to) = (place.houses[id].rest(), place.houses[id].lot() else panic("no lot"))
-    expect place.keep_way(id, along_lane((from.x, from.y), (to.x, to.y))) == (id == 0)
+    expect place.keep_route(id, along_lane((from.x, from.y), (to.x, to.y))) == (id == 0)
   }
 
   for at in spot.everywhere { _ = place.set_ground(at, :water) }
@@ -121,12 +121,12 @@ test "a bay that would close the road is passed over for one that wouldn't" {
 test "a bay that's in another's way is used if that house can go round" {
   var place =
     town_of(["", " 9 8     P   o o", " -+-+=+-+-+-+-+-", "      |     |", "      +-+-+-+"])
-  way = along_lane((1, 1), (15, 1))
-  expect place.keep_way(1, along_lane((3, 1), (13, 1))) and place.keep_way(0, way)
+  route = along_lane((1, 1), (15, 1))
+  expect place.keep_route(1, along_lane((3, 1), (13, 1))) and place.keep_route(0, route)
   has_bypass = each(true, false)
   if not has_bypass { expect place.set_ground(Spot { x: 9, y: 4 }, :water) }
   expect haul.park(edit place, 1) == if has_bypass { haul.Parking.sent } else { :no_bay }
-  expect (place.houses[0].way == way) == not has_bypass
+  expect (place.houses[0].route == route) == not has_bypass
   var boss = Planner(place)
   expect run(edit place, edit boss).size == if has_bypass { 2 } else { 0 }
 }
@@ -136,10 +136,10 @@ test "nobody is sent round a bay while another is in nobody's way" {
     "", " 9 8     P   o o", " -+-+-+-+-+-+-+-", "      |     |", "      +-+-+-+", "      |",
     "      +", "      |P",
   ])
-  way = along_lane((1, 1), (15, 1))
-  expect place.keep_way(1, along_lane((3, 1), (13, 1))) and place.keep_way(0, way)
+  route = along_lane((1, 1), (15, 1))
+  expect place.keep_route(1, along_lane((3, 1), (13, 1))) and place.keep_route(0, route)
   expect haul.park(edit place, 1) == :sent
-  expect place.houses[1].rest() == Spot { x: 7, y: 7 } and place.houses[0].way == way
+  expect place.houses[1].rest() == Spot { x: 7, y: 7 } and place.houses[0].route == route
 }
 
 test "a new lot starts a new round, even if a bay took another at the same time" {
@@ -236,8 +236,8 @@ fn own_lanes(is_lotless: Bool) -> Town {
   lines.extend(["", " ~ 5   {if is_lotless { "P" } else { "o" }}", "   ====="])
   var place = town_of(lines.map(line => line[..]))
   for id in 0..if is_lotless { 54 } else { 55 } {
-    :way(way) = allot.find_lot(place, id) else panic("no lot")
-    expect place.keep_way(id, way)
+    :route(route) = allot.find_lot(place, id) else panic("no lot")
+    expect place.keep_route(id, route)
   }
 
   place
@@ -273,8 +273,8 @@ pub fn by_back_lane(saved: Int) -> Town {
 
 test "a house waits while its lot would close another's last open way, and no longer" {
   var place = by_back_lane(11)
-  :way(way) = allot.find_lot(place, 1) else panic("no lot")
-  expect place.keep_way(1, way) and order.turns(place)[1].after == [0]
+  :route(route) = allot.find_lot(place, 1) else panic("no lot")
+  expect place.keep_route(1, route) and order.turns(place)[1].after == [0]
   expect not haul.send_home(edit place, 1)
   if each(false, true) {
     bypass = through([(1, 2), (2, 2), (2, 4), (7, 4)])
@@ -367,10 +367,10 @@ test "no house is given a route past the lot of a flagged one that's waiting for
   // The middle house goes first, and the last has to wait until it has come by.
   var place =
     town_of(["", " 8 5     o         8 o", " =====================", "                 o"])
-  expect place.keep_way(1, along_lane((3, 1), (17, 3))) and haul.send_home(edit place, 1)
-  expect place.keep_way(2, along_lane((19, 1), (9, 1)))
+  expect place.keep_route(1, along_lane((3, 1), (17, 3))) and haul.send_home(edit place, 1)
+  expect place.keep_route(2, along_lane((19, 1), (9, 1)))
   is_flagged = each(true, false)
   var boss = flag(place, if is_flagged { [2] } else { [] })
   boss.work(edit place)
-  expect place.houses[2].is_waiting() and (place.houses[0].way is none) == is_flagged
+  expect place.houses[2].is_waiting() and (place.houses[0].route is none) == is_flagged
 }

@@ -17,15 +17,15 @@ pub fn Trip.spot_at(self, beat: Int) -> Spot { @way[beat.clamp(@departs, @arrive
 
 pub type Place = lot(Spot) | trailer(Trip)
 
-// `way` is the route that's kept for the house, from where it next rests to its new lot. It's none
+// `route` is the way that's kept for the house, from where it next rests to its new lot. It's none
 // until the house is given a lot, and is just that lot once the house has set out for it.
 //
-// A house that's parked before it has a way keeps a `way_out` until then, from its bay to a road.
+// A house that's parked before it has a route keeps a `way_out` until then, from its bay to a road.
 // One that has a lot saved for it keeps a `way_in` until then, from a road to that lot.
 pub data House {
   width: Width,
   place: Place,
-  way: Way? = none,
+  route: Way? = none,
   way_out: Way? = none,
   way_in: Way? = none,
   has_moved: Bool = false,
@@ -36,7 +36,7 @@ pub fn House.lot(self) -> Spot? { end_of(try @approach()) }
 
 // As much as is kept of the route to its lot.
 pub fn House.approach(self) -> read Way? {
-  if @way is none { @way_in } else { @way }
+  if @route is none { @way_in } else { @route }
 }
 
 // Where the house stands, or where its trailer will set it down.
@@ -93,7 +93,7 @@ pub fn stay_clear(a: House, b: House, now: Int) -> Bool {
 }
 
 // The house is still on its old lot, and has a new one to go to.
-pub fn House.is_leaving(self) -> Bool { not @has_moved and @way is not none }
+pub fn House.is_leaving(self) -> Bool { not @has_moved and @route is not none }
 
 // Whether this house stands, or is going to be set down, too near the route that's kept for
 // another. Only one that's leaving may be in the way, though any on an old lot may be by a way in.
@@ -104,7 +104,7 @@ pub fn House.cuts_off(self, other: House) -> Bool {
 
 // Whether a house of this width on this lot would be too near the route that's kept for this one.
 pub fn House.is_blocked_by(self, lot: Spot, width: Width) -> Bool {
-  (@way is some(way) and way.any(at => not both_fit(at, @width, lot, width)))
+  (@route is some(route) and route.any(at => not both_fit(at, @width, lot, width)))
     or @is_shut_in_by(lot, width)
 }
 

@@ -68,7 +68,7 @@ pub proof fn houses_wait_in_bays(town: Town, i: Size) {
 }
 
 spec fn kept_for(one: House) -> Way? {
-  if one.way is none { one.way_out } else { one.way }
+  if one.route is none { one.way_out } else { one.route }
 }
 
 // Only a house that's on its old lot, and has no new one or just a saved one, is without a route.
@@ -98,7 +98,7 @@ pub proof fn a_way_in_is_kept(town: Town, i: Size) {
   require i < town.houses.size
 
   spec one = town.houses[i]
-  claim if one.way is none and one.lot() is some(lot) {
+  claim if one.route is none and one.lot() is some(lot) {
     one.way_in is some(way)
       and town.land.at(way[0]) == :road
       and end_of(way) == lot
@@ -125,10 +125,10 @@ pub proof fn nobody_is_cut_off(town: Town, waiting: Size, moved: Size) {
   }
 }
 
-// Whether a house could go all along its way, or its way in, with another standing at this spot.
+// Whether a house could go all along its route, or its way in, with another standing at this spot.
 spec fn gets_past(one: House, other: House, spot: Spot) -> Bool {
   reach = (one.width + other.width) * 50
-  if (if one.way is none { one.way_in } else { one.way }) is some(way) {
+  if (if one.route is none { one.way_in } else { one.route }) is some(way) {
     every at in way {
       (at.x - spot.x).abs() * 700 >= reach or (at.y - spot.y).abs() * 700 >= reach
     }
@@ -137,8 +137,8 @@ spec fn gets_past(one: House, other: House, spot: Spot) -> Bool {
   }
 }
 
-// The old town is never gridlocked: of the houses there that have ways, one has a way that's clear
-// of every other house.
+// The old town is never gridlocked: of the houses there that have routes, one has a route that's
+// clear of every other house.
 pub proof fn somebody_can_leave(town: Town) {
   require town.houses.any(one => one.is_leaving())
   claim any i, one in town.houses {
@@ -171,7 +171,7 @@ spec fn first_to_leave(town: Town, count: Int) -> Int {
 }
 
 // Nor are the new streets: of any houses that have lots, one has a lot that's in none of their
-// ways, or their ways in.
+// routes, or their ways in.
 pub proof fn somebody_can_arrive(town: Town, group: [Size]) {
   require group.size > 0
     and every i in group { i < town.houses.size and town.houses[i].lot() is not none }

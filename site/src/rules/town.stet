@@ -15,9 +15,9 @@ pub type Town {
 }
   // Each house is on a lot, or on a trailer whose lanes are wide enough for it.
   claim every one in @houses { is_well_placed(one, @land) }
-  // A house that has been given a lot has a way to it, and it's one of the new lots. One that has
-  // moved without a way has a way out to a road, and a saved lot has a way in from one.
-  claim every one in @houses { has_sound_way(one, @land) }
+  // A house that has been given a lot has a route to it, and it's one of the new lots. One that has
+  // moved without a route has a way out to a road, and a saved lot has a way in from one.
+  claim every one in @houses { has_sound_ways(one, @land) }
   claim every i, one in @houses {
     every j, other in @houses { i == j or leaves_alone(one, other, @now) }
   }
@@ -38,17 +38,19 @@ pub fn is_well_placed(one: House, ground: Land) -> Bool {
   }
 }
 
-pub fn has_sound_way(one: House, ground: Land) -> Bool {
+pub fn has_sound_ways(one: House, ground: Land) -> Bool {
   if one.way_in is some(way_in) {
-    if one.way is not none or not ground.leads_in(way_in, one.width) { return false }
+    if one.route is not none or not ground.leads_in(way_in, one.width) { return false }
   }
 
   if one.way_out is some(out) {
-    return one.way is none and out[0] == one.rest() and ground.leads_out(out, one.width)
+    return one.route is none and out[0] == one.rest() and ground.leads_out(out, one.width)
   }
 
-  way = one.way else return not one.has_moved
-  way[0] == one.rest() and ground.at(end_of(way)) == :new_lot and ground.carries(way, one.width)
+  route = one.route else return not one.has_moved
+  route[0] == one.rest()
+    and ground.at(end_of(route)) == :new_lot
+    and ground.carries(route, one.width)
 }
 
 // One house doesn't share another's trailer or lot, cut it off, or ever touch it.
@@ -75,10 +77,10 @@ pub fn Town.new(take ground: Land) -> Town { Town { land: ground } }
 pub fn Town.allows(self, id: Int, proposed: House) -> Bool {
   claim result
     == (is_well_placed(proposed, @land)
-      and has_sound_way(proposed, @land)
+      and has_sound_ways(proposed, @land)
       and every j, other in @houses { j == id or get_along(proposed, other, @now) })
 
-  if not is_well_placed(proposed, @land) or not has_sound_way(proposed, @land) { return false }
+  if not is_well_placed(proposed, @land) or not has_sound_ways(proposed, @land) { return false }
   for j, other in @houses {
     if j != id and not get_along(proposed, other, @now) { return false }
   }
@@ -121,35 +123,35 @@ pub fn Town.build(edit self, at: Spot, width: Width) -> Bool {
   true
 }
 
-// Gives a house the lot at the end of `way`, or a way to the lot that it has, saved or given.
-pub fn Town.keep_way(edit self, id: Int, way: Way) -> Bool {
+// Gives a house the lot at the end of `route`, or a route to the lot that it has, saved or given.
+pub fn Town.keep_route(edit self, id: Int, route: Way) -> Bool {
   require 0 <= id < @houses.size
   claim carries_on(old self, self) and changes_only(id, old self, self)
   claim if result {
-    @houses[id] == House { ..(old @houses)[id], way, way_out: none, way_in: none }
+    @houses[id] == House { ..(old @houses)[id], route, way_out: none, way_in: none }
   } else {
     @houses == old @houses
   }
 
-  if @houses[id].lot() is some(lot) and lot != end_of(way) { return false }
-  @change(id, House { ..@houses[id], way, way_out: none, way_in: none })
+  if @houses[id].lot() is some(lot) and lot != end_of(route) { return false }
+  @change(id, House { ..@houses[id], route, way_out: none, way_in: none })
 }
 
-// Gives a house the way, the way out and the way in that `proposed` has, if that's all that
+// Gives a house the route, the way out and the way in that `proposed` has, if that's all that
 // differs.
 pub fn Town.divert(edit self, id: Int, proposed: House) -> Bool {
   require 0 <= id < @houses.size
-  claim changes_only(id, old self, self) and is_same_but_for_routes((old @houses)[id], @houses[id])
+  claim changes_only(id, old self, self) and is_same_but_for_ways((old @houses)[id], @houses[id])
   claim @houses[id] == if result { proposed } else { (old @houses)[id] }
 
-  is_same_but_for_routes(@houses[id], proposed) and @change(id, proposed)
+  is_same_but_for_ways(@houses[id], proposed) and @change(id, proposed)
 }
 
-// It's where it was, has the same lot or none, and has a way just if it had one.
-pub fn is_same_but_for_routes(was: House, one: House) -> Bool {
-  one == House { ..was, way: one.way, way_out: one.way_out, way_in: one.way_in }
+// It's where it was, has the same lot or none, and has a route just if it had one.
+pub fn is_same_but_for_ways(was: House, one: House) -> Bool {
+  one == House { ..was, route: one.route, way_out: one.way_out, way_in: one.way_in }
     and one.lot() == was.lot()
-    and (one.way is none) == (was.way is none)
+    and (one.route is none) == (was.route is none)
 }
 
 // Makes the end of `way` a waiting house's lot, in place of any that it had. That's its new
@@ -170,7 +172,7 @@ pub fn Town.choose(edit self, id: Int, way: Way) -> Bool {
     @houses[id].lot() == end_of(way) and @houses[id].place == (old @houses)[id].place
   }
 
-  claim (@houses[id].way is none) == ((old @houses)[id].way is none)
+  claim (@houses[id].route is none) == ((old @houses)[id].route is none)
   claim if result {
     every j, other in @houses {
       j == id or not other.is_shut_in_by(end_of(way), @houses[id].width)
@@ -190,7 +192,7 @@ pub spec fn Town.accepts(self, id: Int, way: Way) -> Bool {
 }
 
 fn choosing(one: House, way: Way) -> House {
-  if one.way is none { House { ..one, way_in: way } } else { House { ..one, way: way } }
+  if one.route is none { House { ..one, way_in: way } } else { House { ..one, route: way } }
 }
 
 // Whether house `id` on this lot would be in the way out that's kept for a parked house.
@@ -219,13 +221,13 @@ pub fn Town.release(edit self, id: Int) -> Bool {
 }
 
 // Loads a standing house onto a trailer. `onward` goes from the end of the trip to its lot, or to a
-// road if it's to be parked without a way there.
+// road if it's to be parked without a route there.
 pub fn Town.send(edit self, id: Int, trip: Trip, onward: Way) -> Bool {
   require 0 <= id < @houses.size
   claim carries_on(old self, self) and changes_only(id, old self, self)
   claim if result { @houses[id].place == :trailer(trip) } else { @houses == old @houses }
   claim if result {
-    @houses[id].has_moved and (@houses[id].way == onward or @houses[id].way_out == onward)
+    @houses[id].has_moved and (@houses[id].route == onward or @houses[id].way_out == onward)
   }
 
   // No other house loses its last open way to its lot, whether that's saved or given.
@@ -235,7 +237,7 @@ pub fn Town.send(edit self, id: Int, trip: Trip, onward: Way) -> Bool {
 
   claim if result and @houses[id].lot() != @houses[id].rest() { leaves_roads_open(self, id) }
   claim if is_free_to_go(old self, id)
-      and (old @houses)[id].way == trip.way
+      and (old @houses)[id].route == trip.way
       and trip.departs >= old @now
       and onward == [end_of(trip.way)] {
     result
@@ -246,7 +248,7 @@ pub fn Town.send(edit self, id: Int, trip: Trip, onward: Way) -> Bool {
   if @land.at(end_of(onward)) == :road {
     (sent.way_out, sent.way_in) = (onward, @houses[id].way_in)
   } else {
-    sent.way = onward
+    sent.route = onward
   }
 
   if @houses[id].place != :lot(trip.way[0]) or trip.departs < @now { return false }
@@ -280,8 +282,8 @@ proof fn keeps_an_open_way(before: Town, after: Town, id: Int, j: Int) {
   claim if has_open_way(after.land, before.houses, j) { has_open_way(after.land, after.houses, j) }
 
   spec move = Move { id, to: after.houses[id].rest() }
-  if after.houses[j].way is some(way) {
-    prove access.is_open_way(after.land, after.houses, j, way)
+  if after.houses[j].route is some(route) {
+    prove access.is_open_way(after.land, after.houses, j, route)
   } else if has_open_way(after.land, before.houses, j) {
     prove before.houses[j].way_in is not none
     prove every way: Way {
@@ -313,29 +315,29 @@ pub fn Town.would_cut_off(self, id: Int, to: Spot) -> Bool {
   false
 }
 
-// Whether house `id`, parked here, would leave a road too narrow for a house that has no way.
+// Whether house `id`, parked here, would leave a road too narrow for a house that has no route.
 pub fn Town.would_close_road(self, id: Int, bay: Spot) -> Bool {
   require 0 <= id < @houses.size
   claim result or every j, other in @houses {
-    j == id or other.way is not none or every at: Spot {
+    j == id or other.route is not none or every at: Spot {
       if at != bay and @land.at(at) == :road { both_fit(at, other.width, bay, @houses[id].width) }
     }
   }
 
   roads = bay.around().filter(at => @land.at(at) == :road)
   for j, other in @houses {
-    if j == id or other.way is not none { continue }
+    if j == id or other.route is not none { continue }
     if roads.any(at => not both_fit(at, other.width, bay, @houses[id].width)) { return true }
   }
 
   false
 }
 
-// A house that has no way may need any road, even if a lot is saved for it. Each of them could use
-// every road, with house `id` where it rests.
+// A house that has no route may need any road, even if a lot is saved for it. Each of them could
+// use every road, with house `id` where it rests.
 pub spec fn leaves_roads_open(town: Town, id: Int) -> Bool {
   0 <= id < town.houses.size and every j, other in town.houses {
-    j == id or other.way is not none or every at: Spot {
+    j == id or other.route is not none or every at: Spot {
       if town.land.at(at) == :road {
         both_fit(at, other.width, town.houses[id].rest(), town.houses[id].width)
       }
@@ -413,11 +415,11 @@ pub fn Town.set_land(edit self, take ground: Land) -> Bool {
 }
 
 pub fn can_do_with(one: House, ground: Land) -> Bool {
-  is_well_placed(one, ground) and has_sound_way(one, ground)
+  is_well_placed(one, ground) and has_sound_ways(one, ground)
 }
 
 fn needs(one: House, at: Spot) -> Bool {
-  if one.way is some(way) and way.has(at) { return true }
+  if one.route is some(route) and route.has(at) { return true }
   if one.way_out is some(out) and out.has(at) { return true }
   if one.way_in is some(way_in) and way_in.has(at) { return true }
   match one.place {
@@ -426,15 +428,15 @@ fn needs(one: House, at: Spot) -> Bool {
   }
 }
 
-// No house appears, vanishes, shrinks, jumps, forgets that it has moved, loses its lot or its way,
-// or leaves home.
+// No house appears, vanishes, shrinks, jumps, forgets that it has moved, loses its lot or its
+// route, or leaves home.
 pub spec fn carries_on(before: Town, after: Town) -> Bool {
   after.houses.size == before.houses.size and every id, was in before.houses {
     after.houses[id].width == was.width
       and after.houses[id].spot_at(after.now) == was.spot_at(after.now)
       and (after.houses[id].has_moved or not was.has_moved)
       and (was.lot() is none or after.houses[id].lot() == was.lot())
-      and (was.way is none or after.houses[id].way is not none)
+      and (was.route is none or after.houses[id].route is not none)
       and (after.houses[id].is_home() or not was.is_home())
   }
 }
@@ -447,9 +449,9 @@ pub spec fn changes_only(id: Int, before: Town, after: Town) -> Bool {
     and every j, was in before.houses { j == id or after.houses[j] == was }
 }
 
-// The clock and the houses are as they were, except perhaps for the routes that are kept.
+// The clock and the houses are as they were, except perhaps for the ways that are kept.
 pub spec fn only_diverts(before: Town, after: Town) -> Bool {
   after.now == before.now
     and after.houses.size == before.houses.size
-    and every id, was in before.houses { is_same_but_for_routes(was, after.houses[id]) }
+    and every id, was in before.houses { is_same_but_for_ways(was, after.houses[id]) }
 }

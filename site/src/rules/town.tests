@@ -7,7 +7,7 @@ fn Town.drive(edit self, id: Int, route: Way, trailer: Int = 0, wait: Int = 0) -
 test "a house leaves its lot for a trailer, and the trailer for its new lot" {
   var town = town_of(["", " 8   o", " -+-+-"])
   route = along_lane((1, 1), (5, 1))
-  expect town.keep_way(0, route) and town.drive(0, route)
+  expect town.keep_route(0, route) and town.drive(0, route)
   expect not town.drive(0, route, trailer: 1)
   for _ in 0..3 { town.tick() }
   expect town.houses[0].spot_at(town.now) == Spot { x: 3, y: 2 }
@@ -33,7 +33,7 @@ test "a wide house waits for its corner to be widened" {
 test "a house isn't set down in a waiting house's way, but may follow it in" {
   var town = town_of(["", " 8   8   o o", " -+-+-+-+-+-"])
   (near, far) = (along_lane((1, 1), (9, 1)), along_lane((5, 1), (11, 1)))
-  expect town.keep_way(1, far) and town.keep_way(0, near)
+  expect town.keep_route(1, far) and town.keep_route(0, near)
   expect town.drive(1, far)
   expect not town.drive(0, near, trailer: 0)
   expect town.drive(0, near, trailer: 1)
@@ -42,9 +42,9 @@ test "a house isn't set down in a waiting house's way, but may follow it in" {
   town = town_of(["", " 8   8   o o", " -+-+-+-+-+-"])
   var careless = copy town
   expect careless.drive(1, along_lane((5, 1), (9, 1)))
-  expect not careless.keep_way(0, along_lane((1, 1), (11, 1)))
-  expect town.keep_way(1, along_lane((5, 1), (9, 1)))
-  expect town.keep_way(0, along_lane((1, 1), (11, 1)))
+  expect not careless.keep_route(0, along_lane((1, 1), (11, 1)))
+  expect town.keep_route(1, along_lane((5, 1), (9, 1)))
+  expect town.keep_route(0, along_lane((1, 1), (11, 1)))
   expect not town.drive(1, along_lane((5, 1), (9, 1)))
 }
 
@@ -63,8 +63,8 @@ test "two houses aren't sent to one lot" {
 
 test "a house keeps the lot that it was given" {
   var town = town_of(["", " 5 o o", " -+-+-"])
-  expect town.keep_way(0, along_lane((1, 1), (5, 1)))
-  expect not town.keep_way(0, along_lane((1, 1), (3, 1)))
+  expect town.keep_route(0, along_lane((1, 1), (5, 1)))
+  expect not town.keep_route(0, along_lane((1, 1), (3, 1)))
   expect not town.drive(0, along_lane((1, 1), (3, 1)))
 }
 
@@ -76,9 +76,9 @@ test "a house that's home isn't taken away again" {
   expect town.houses[0].is_home() and not town.send(0, trip, along_lane((5, 1), (3, 1)))
 }
 
-test "the river can't take a house's lot or its way" {
+test "the river can't take a house's lot or its route" {
   var town = town_of(["", " 5 o", " -+-+-"])
-  expect town.keep_way(0, along_lane((1, 1), (3, 1)))
+  expect town.keep_route(0, along_lane((1, 1), (3, 1)))
   expect not town.set_ground(Spot { x: 1, y: 1 }, :water)
   expect not town.set_ground(Spot { x: 2, y: 2 }, :water)
   expect town.set_ground(Spot { x: 5, y: 2 }, :water)
@@ -86,24 +86,24 @@ test "the river can't take a house's lot or its way" {
 
 test "two houses aren't given one lot" {
   var town = town_of(["", " 5 5   o", " -+-+-+-"])
-  expect town.keep_way(1, along_lane((3, 1), (7, 1)))
-  expect not town.keep_way(0, along_lane((1, 1), (7, 1)))
+  expect town.keep_route(1, along_lane((3, 1), (7, 1)))
+  expect not town.keep_route(0, along_lane((1, 1), (7, 1)))
   expect town.drive(1, along_lane((3, 1), (7, 1)))
 }
 
 test "a house can't be given an old lot or a bay as its home" {
   var town = town_of(["", " 5 5 P o", " -+-+-+-"])
   expect town.drive(1, along_lane((3, 1), (7, 1)))
-  expect not town.keep_way(0, [Spot { x: 1, y: 1 }])
-  expect not town.keep_way(0, along_lane((1, 1), (3, 1)))
-  expect not town.keep_way(0, along_lane((1, 1), (5, 1)))
+  expect not town.keep_route(0, [Spot { x: 1, y: 1 }])
+  expect not town.keep_route(0, along_lane((1, 1), (3, 1)))
+  expect not town.keep_route(0, along_lane((1, 1), (5, 1)))
 }
 
 test "a house is built on an old lot, and is never set down on one" {
   var town = town_of(["", " 5   P o", " -+-+-+-"])
   expect not town.build(Spot { x: 5, y: 1 }, 5) and not town.build(Spot { x: 7, y: 1 }, 5)
   expect town.set_ground(Spot { x: 3, y: 1 }, :old_lot)
-  expect town.keep_way(0, along_lane((1, 1), (7, 1)))
+  expect town.keep_route(0, along_lane((1, 1), (7, 1)))
   (stop, is_bay) = each((3, false), (5, true))
   trip = Trip { trailer: 0, way: along_lane((1, 1), (stop, 1)), departs: 0 }
   expect town.send(0, trip, along_lane((stop, 1), (7, 1))) == is_bay
@@ -118,7 +118,7 @@ test "a house waits in a bay, and not on a spare lot" {
 
 test "a lot that has been given out stays a new lot" {
   var town = town_of(["", " 5 o o", " -+-+-"])
-  expect town.keep_way(0, along_lane((1, 1), (3, 1)))
+  expect town.keep_route(0, along_lane((1, 1), (3, 1)))
   ground = each(Ground.old_lot, Ground.parking)
   expect not town.set_ground(Spot { x: 3, y: 1 }, ground)
   expect town.set_ground(Spot { x: 5, y: 1 }, ground)
@@ -144,7 +144,7 @@ test "nothing takes the way out of a parked house, until it has a lot" {
   expect not town.drive(0, along_lane((1, 1), (9, 1)))
   expect not town.set_ground(Spot { x: 8, y: 2 }, :water)
   expect not town.set_ground(Spot { x: 5, y: 2 }, :street)
-  expect town.keep_way(1, along_lane((11, 1), (13, 1)))
+  expect town.keep_route(1, along_lane((11, 1), (13, 1)))
   expect town.drive(0, along_lane((1, 1), (9, 1)))
 }
 
@@ -153,42 +153,42 @@ test "a house is parked beside a road only once the wider ones have lots" {
   (trip, onward) =
     (Trip { trailer: 0, way: along_lane((5, 1), (7, 1)), departs: 0 }, along_lane((7, 1), (11, 1)))
   expect not town.send(1, trip, onward)
-  expect town.keep_way(0, along_lane((1, 1), (3, 1))) and town.send(1, trip, onward)
+  expect town.keep_route(0, along_lane((1, 1), (3, 1))) and town.send(1, trip, onward)
 }
 
-test "a way doesn't run past a house that has nowhere to go" {
+test "a route doesn't run past a house that has nowhere to go" {
   var town = town_of(["", " 8   8   o o", " -+-+-+-+-+-"])
-  expect not town.keep_way(0, along_lane((1, 1), (9, 1)))
-  expect town.keep_way(1, along_lane((5, 1), (11, 1)))
-  expect town.keep_way(0, along_lane((1, 1), (9, 1)))
+  expect not town.keep_route(0, along_lane((1, 1), (9, 1)))
+  expect town.keep_route(1, along_lane((5, 1), (11, 1)))
+  expect town.keep_route(0, along_lane((1, 1), (9, 1)))
 }
 
-test "two houses can't each hold a way that runs past the other" {
+test "two houses can't each hold a route that runs past the other" {
   var town = town_of([" -+-+-+-+-", " 8       o", " -+-+-+-+-", " 8   o", " -+-+-"])
   by_north = through([(1, 1), (1, 0), (9, 0), (9, 1)])
   by_south = through([(1, 3), (1, 4), (5, 4), (5, 3)])
-  expect town.keep_way(0, by_north) and town.keep_way(1, by_south)
-  expect town.keep_way(0, along_lane((1, 1), (9, 1)))
-  expect not town.keep_way(1, along_lane((1, 3), (5, 3)))
+  expect town.keep_route(0, by_north) and town.keep_route(1, by_south)
+  expect town.keep_route(0, along_lane((1, 1), (9, 1)))
+  expect not town.keep_route(1, along_lane((1, 3), (5, 3)))
   expect not town.set_ground(Spot { x: 2, y: 4 }, :water)
 
   // Either of them may be the one that waits.
-  expect town.keep_way(0, by_north) and town.keep_way(1, along_lane((1, 3), (5, 3)))
+  expect town.keep_route(0, by_north) and town.keep_route(1, along_lane((1, 3), (5, 3)))
 }
 
 test "two houses can't each be given a lot in the other's way" {
   (width, fits) = each(("6", true), ("7", false))
   var town = town_of(["", " 8   o   {width}", " -+-+-+-+-", "     o"])
-  expect town.keep_way(0, along_lane((1, 1), (5, 1)))
-  expect town.keep_way(1, along_lane((9, 1), (5, 3))) == fits
+  expect town.keep_route(0, along_lane((1, 1), (5, 1)))
+  expect town.keep_route(1, along_lane((9, 1), (5, 3))) == fits
 }
 
-test "a house that has a way can be given one to another lot, which frees the first" {
+test "a house that has a route can be given one to another lot, which frees the first" {
   var town = town_of(["", " 5 5 o o", " -+-+-+-"])
-  expect town.keep_way(0, along_lane((1, 1), (7, 1)))
+  expect town.keep_route(0, along_lane((1, 1), (7, 1)))
   expect town.choose(0, along_lane((1, 1), (5, 1))) and not town.release(0)
-  expect town.houses[0].way == along_lane((1, 1), (5, 1))
-  expect town.keep_way(1, along_lane((3, 1), (7, 1)))
+  expect town.houses[0].route == along_lane((1, 1), (5, 1))
+  expect town.keep_route(1, along_lane((3, 1), (7, 1)))
   expect not town.choose(0, along_lane((1, 1), (7, 1)))
 }
 
@@ -207,26 +207,27 @@ test "a saved lot goes to no other house, and its way in is kept, until it's rel
   (lot, lane) = (Spot { x: 9, y: 1 }, Spot { x: 8, y: 2 })
   expect not town.choose(0, way_in(6, (9, 1)))
   expect town.choose(0, way_in(5, (9, 1))) and town.houses[0].lot() == lot
-  expect not town.choose(1, way_in(5, (9, 1))) and not town.keep_way(1, along_lane((3, 1), (9, 1)))
+  expect not town.choose(1, way_in(5, (9, 1)))
+    and not town.keep_route(1, along_lane((3, 1), (9, 1)))
   expect not town.set_ground(lot, :parking) and not town.set_ground(lane, :tight_corner)
 
   // In the old town it's still like a house with no lot.
   expect not town.houses[0].is_leaving() and town.set_ground(Spot { x: 1, y: 2 }, :water)
-  expect town.release(0) and town.keep_way(1, along_lane((3, 1), (9, 1)))
+  expect town.release(0) and town.keep_route(1, along_lane((3, 1), (9, 1)))
 }
 
 test "a house whose lot pinches a way in waits until that house has passed" {
   var town = town_of(["", " 8     o o", " -+-==-+-+", "     8"])
   near = along_lane((5, 3), (7, 1))
-  expect town.choose(0, way_in(4, (9, 1))) and town.keep_way(1, near)
+  expect town.choose(0, way_in(4, (9, 1))) and town.keep_route(1, near)
   expect not town.drive(1, near)
   expect town.release(0) and town.drive(1, near)
 }
 
-test "a house is given a way to its saved lot, and to no other" {
+test "a house is given a route to its saved lot, and to no other" {
   var town = town_of(["", " 8     o o", " -+-==-+-+"])
-  expect town.choose(0, way_in(4, (9, 1))) and not town.keep_way(0, along_lane((1, 1), (7, 1)))
-  expect town.keep_way(0, along_lane((1, 1), (9, 1))) and town.houses[0].way_in is none
+  expect town.choose(0, way_in(4, (9, 1))) and not town.keep_route(0, along_lane((1, 1), (7, 1)))
+  expect town.keep_route(0, along_lane((1, 1), (9, 1))) and town.houses[0].way_in is none
 }
 
 test "two saved lots can't each pinch the other's way in" {
@@ -253,7 +254,7 @@ test "a road is kept open for a house whose lot is only saved" {
 test "new ground is taken whole or not at all, and only a wide house needs a wide corner" {
   (width, fits) = each(("7", true), ("8", false))
   var town = town_of(["", " {width}   o o", " -+-+-+-"])
-  expect town.keep_way(0, along_lane((1, 1), (5, 1)))
+  expect town.keep_route(0, along_lane((1, 1), (5, 1)))
   if each(true, false) { expect town.drive(0, along_lane((1, 1), (5, 1))) }
   (before, narrower) = (copy town, town_of(["", " {width}   o", " -x-+-"]).land)
   expect town.set_land(narrower) == fits
@@ -262,10 +263,10 @@ test "new ground is taken whole or not at all, and only a wide house needs a wid
 
 test "a diverted house keeps its lot and its place" {
   var town = town_of([" -+-+-+-", " 5   o o", " -+-+-+-"])
-  expect town.keep_way(0, along_lane((1, 1), (5, 1)))
+  expect town.keep_route(0, along_lane((1, 1), (5, 1)))
   one = copy town.houses[0]
-  expect not town.divert(0, House { ..one, way: along_lane((1, 1), (7, 1)) })
-  expect not town.divert(0, House { ..one, way: none })
+  expect not town.divert(0, House { ..one, route: along_lane((1, 1), (7, 1)) })
+  expect not town.divert(0, House { ..one, route: none })
   expect not town.divert(0, House { ..one, width: 6 })
-  expect town.divert(0, House { ..one, way: through([(1, 1), (1, 0), (5, 0), (5, 1)]) })
+  expect town.divert(0, House { ..one, route: through([(1, 1), (1, 0), (5, 0), (5, 1)]) })
 }
