@@ -110,10 +110,10 @@ fn is_short_of_lots(place: Town) -> Bool {
 
 // The corners of the new ground that a 7 m house will still be able to reach.
 fn open_corners(place: Town) -> List<Spot> {
-  (lots, load) = (Chart.of(place), Load { id: -1, width: 7 })
+  (chart, load) = (Chart.of(place), Load { id: -1, width: 7 })
   paths = search.explore(valley.crossroads, at => {
     if at.x < valley.east_road or not place.land.at(at).is_lane() { return none }
-    too_near = lots.standing.pinching(at, load) + lots.promised.pinching(at, load)
+    too_near = chart.standing.pinching(at, load) + chart.promised.pinching(at, load)
     if too_near.is_empty() { 0 } else { none }
   })
 
@@ -160,7 +160,7 @@ fn bay_for(place: Town, id: Int, edit rng: Rng, can_wait: Bool = false) -> Work?
   claim result is none | some(:bay(_))
 
   var plots = place.land.spots_of(:field).filter(at => at.is_plot() and valley.is_safe(at))
-  plots += place.land.spots_of(:new_lot).filter(at => not place.is_given(at))
+  plots += place.land.spots_of(:new_lot).filter(at => not place.is_taken(at))
   for plot in rng.sample(plots, bay_trials) {
     outcome = parking_after(place, :bay(plot), id)
     if outcome == :sent or (can_wait and outcome == :busy) { return Work.bay(plot) }
@@ -177,22 +177,22 @@ fn bay_for(place: Town, id: Int, edit rng: Rng, can_wait: Bool = false) -> Work?
 fn way_through(place: Town, id: Int, in_turn: Bool = false) -> Work? {
   claim result is none | some(:street(_) | :widening(_))
 
-  (lots, load, map) = (Chart.of(place), Load.of(place, id), place.land)
+  (chart, load, map) = (Chart.of(place), Load.of(place, id), place.land)
   var earlier = Set<Int>()
   if in_turn and place.houses[id].lot() is some(lot) {
     earlier = order.arriving_before(place, id, lot)
   }
 
   paths = search.explore(place.houses[id].rest(), at => {
-    if at.is_plot() and not would_do(place, lots, id, at) { return none }
+    if at.is_plot() and not would_do(place, chart, id, at) { return none }
     if at.is_plot() {
       return if valley.is_new_ground(at) { 0 } else { farmland_toll }
     }
 
-    waiting = try lots.waiting_toll(place, at, load)
+    waiting = try chart.waiting_toll(place, at, load)
     if map.at(at) == :water or (waiting > 0 and not in_turn) { return none }
-    if lots.promised.pinching(at, load).any(other => earlier.has(other)) { return none }
-    20 * (waiting + lots.delaying_toll(at, load))
+    if chart.promised.pinching(at, load).any(other => earlier.has(other)) { return none }
+    20 * (waiting + chart.delaying_toll(at, load))
       + if map.at(at).room < load.width { paving_toll } else { 0 }
   })
 
@@ -200,7 +200,7 @@ fn way_through(place: Town, id: Int, in_turn: Bool = false) -> Work? {
     at => at.is_plot()
       and not (in_turn
         and paths.way_to(at) is some(way)
-        and allot.would_deadlock(place, lots, way, load))
+        and allot.would_make_circle(place, chart, way, load))
   )
   way = try paths.way_to(plot)
   if way.first_where(at => 0 < map.at(at).room < load.width) is some(corner) {
@@ -210,10 +210,11 @@ fn way_through(place: Town, id: Int, in_turn: Bool = false) -> Work? {
   if way.any(at => map.at(at) == :field) { Work.street(way[1..way.size - 1]) } else { none }
 }
 
-fn would_do(place: Town, lots: Chart, id: Int, plot: Spot) -> Bool {
+fn would_do(place: Town, chart: Chart, id: Int, plot: Spot) -> Bool {
   if place.houses[id].lot() is some(lot) { return plot == lot }
-  if lots.would_shut_in(place, plot, Load.of(place, id)) { return false }
-  is_free =
-    place.land.at(plot) == :new_lot and not lots.standing.has(plot) and not lots.promised.has(plot)
+  if chart.would_shut_in(place, plot, Load.of(place, id)) { return false }
+  is_free = place.land.at(plot) == :new_lot
+    and not chart.standing.has(plot)
+    and not chart.promised.has(plot)
   is_free or works.suits_a_lot(place.land, plot)
 }

@@ -47,7 +47,7 @@ pub fn Work.preview(self, place: Town) -> Preview {
 
   claim if self is :street(_) | :widening(_) { result.refusal is none }
 
-  if self is :bay(plot) and place.is_given(plot) { return Preview { refusal: :lot_taken } }
+  if self is :bay(plot) and place.is_taken(plot) { return Preview { refusal: :lot_taken } }
   changes = @layout(place.land)
   if self is :bay(_) and changes.is_empty() { return Preview { refusal: :no_ground } }
   needed = match self {

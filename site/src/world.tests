@@ -218,7 +218,7 @@ test "a lot that's made into a bay is never a house's home" {
   expect played.town.land.at(lot) == :new_lot and works.room(played.town.land) == 555
   expect played.order(:bay(lot)) and works.room(played.town.land) == 554
   finish(edit played)
-  expect played.town.land.at(lot) == :parking and not played.town.is_given(lot)
+  expect played.town.land.at(lot) == :parking and not played.town.is_taken(lot)
 }
 
 test "the surveyor stands back for 20 seconds after a work, but not after one that's refused" {
@@ -322,7 +322,7 @@ test "one street can be filled with wide buildings, in either order" {
   }
 
   expect played.town.houses[hall].route is some(way) and way.last() == Spot { x: 69, y: 21 }
-  expect not played.town.is_given(Spot { x: 85, y: 15 })
+  expect not played.town.is_taken(Spot { x: 85, y: 15 })
   finish(edit played)
   for (id, lot) in wishes { expect played.town.houses[id].rest() == lot }
 }
@@ -425,7 +425,7 @@ test "the surveyor can finish after a player who chooses, releases and flags at 
     for _ in 0..8 {
       before = copy played.town
       id = rng.choice(planner.waiting_houses(before)) else break
-      lot = rng.choice(before.land.spots_of(:new_lot).filter(at => not before.is_given(at)))
+      lot = rng.choice(before.land.spots_of(:new_lot).filter(at => not before.is_taken(at)))
         else break
       if played.choose(id, lot) is none {
         accepted += 1

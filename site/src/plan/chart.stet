@@ -65,9 +65,10 @@ pub fn Chart.of(place: Town) -> Chart {
   }
 }
 
-// Whether a load on this lot would shut a parked house in, before that has a lot of its own.
+// The same answer as Town.would_shut_in, which is the proved rule. That goes through every house,
+// which is too slow for a search that asks at every plot.
 pub fn Chart.would_shut_in(self, place: Town, lot: Spot, load: Load) -> Bool {
-  @parked_routeless.any(id => id != load.id and place.houses[id].is_blocked_by(lot, load.width))
+  @parked_routeless.any(id => id != load.id and place.houses[id].is_shut_in_by(lot, load.width))
 }
 
 // What it costs to plan on waiting for other things, in steps of detour.

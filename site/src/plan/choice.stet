@@ -26,13 +26,13 @@ pub fn consider(place: Town, id: Int, lot: Spot) -> Verdict {
     == any j, other in place.houses { j != id and other.lot() == lot }
   claim if result is :way(way) { goes_to(place, id, way, lot) }
 
-  if place.is_given(lot) and place.houses[id].lot() != lot { return :refused(:taken) }
-  if way_over(place.land, place, id, lot) is some(way) {
+  if place.is_taken(lot) and place.houses[id].lot() != lot { return :refused(:taken) }
+  if way_without_circles(place.land, place, id, lot) is some(way) {
     return if place.would_shut_in(id, lot) { :refused(:would_block) } else { :way(way) }
   }
 
   :refused(
-    if way_to(place.land, place, id, lot, Shunned {}) is none {
+    if way_shunning(place.land, place, id, lot, Shunned {}) is none {
       :out_of_reach
     } else {
       :would_block
@@ -47,19 +47,20 @@ spec fn goes_to(place: Town, id: Int, way: Way, lot: Spot) -> Bool {
 }
 
 // A way to the lot by the lanes of this map, which has no houses wait in a circle.
-pub fn way_over(map: Land, place: Town, id: Int, lot: Spot) -> Way? {
+pub fn way_without_circles(map: Land, place: Town, id: Int, lot: Spot) -> Way? {
   shunned = Shunned {
     arriving: order.arriving_before(place, id, lot),
     leaving: order.leaving_after(place, id),
   }
 
-  way_to(map, place, id, lot, shunned)
+  way_shunning(map, place, id, lot, shunned)
 }
 
-fn way_to(map: Land, place: Town, id: Int, lot: Spot, shunned: Shunned) -> Way? {
+// The cheapest route or way in to the lot that keeps away from these houses.
+fn way_shunning(map: Land, place: Town, id: Int, lot: Spot, shunned: Shunned) -> Way? {
   claim if result is some(way) { goes_to(place, id, way, lot) }
 
-  (lots, load, has_route) =
+  (chart, load, has_route) =
     (Chart.of(place), Load.of(place, id), place.houses[id].route is not none)
 
   // The whole west road is kept open for a house that has no route, so any part of it will do.
@@ -67,13 +68,13 @@ fn way_to(map: Land, place: Town, id: Int, lot: Spot, shunned: Shunned) -> Way? 
   paths = search.explore(start, at => {
     if at == lot { return 0 }
     if map.at(at).room < load.width { return none }
-    if lots.promised.pinching(at, load).any(other => shunned.arriving.has(other)) { return none }
-    for other in lots.standing.pinching(at, load) {
+    if chart.promised.pinching(at, load).any(other => shunned.arriving.has(other)) { return none }
+    for other in chart.standing.pinching(at, load) {
       if place.houses[other].has_moved or shunned.leaving.has(other) { return none }
       if has_route and not place.houses[other].is_leaving() { return none }
     }
 
-    try lots.waiting_toll(place, at, load) + lots.delaying_toll(at, load)
+    try chart.waiting_toll(place, at, load) + chart.delaying_toll(at, load)
   })
 
   way = try paths.way_to(lot)

@@ -26,11 +26,11 @@ pub fn keep_to(map: Land, edit place: Town) -> Bool {
 fn sent_round(map: Land, place: Town, id: Int) -> House? {
   var one = place.houses[id]
   if one.route is not none {
-    one.route = try choice.way_over(map, place, id, try one.lot())
+    one.route = try choice.way_without_circles(map, place, id, try one.lot())
   }
 
   if one.way_in is some(way_in) and not map.leads_in(way_in, one.width) {
-    one.way_in = try choice.way_over(map, place, id, try one.lot())
+    one.way_in = try choice.way_without_circles(map, place, id, try one.lot())
   }
 
   if one.way_out is some(out) and not map.leads_out(out, one.width) {

@@ -27,10 +27,10 @@ pub type Parking = sent | boxed_in | no_bay | busy
 // lot, or the roads if it has no route. Routes can run along every street, so failing that, it
 // takes the nearest bay that the others can go round.
 pub fn park(edit place: Town, id: Int) -> Parking {
-  (lots, load) = (Chart.of(place), Load.of(place, id))
+  (chart, load) = (Chart.of(place), Load.of(place, id))
   paths = search.explore(place.houses[id].rest(), at => {
-    if place.land.at(at) == :parking and not lots.standing.has(at) { return 0 }
-    is_open = place.land.at(at).room >= load.width and lots.standing.pinching(at, load).is_empty()
+    if place.land.at(at) == :parking and not chart.standing.has(at) { return 0 }
+    is_open = place.land.at(at).room >= load.width and chart.standing.pinching(at, load).is_empty()
     if is_open { 0 } else { none }
   })
 
@@ -42,12 +42,12 @@ pub fn park(edit place: Town, id: Int) -> Parking {
       passers = blocked_from(place, load, bay, allowance) else continue
       is_routeless = place.houses[id].route is none
       onward = (if is_routeless {
-        way_out(place.land, lots, load, bay)
+        way_out(place.land, chart, load, bay)
       } else {
-        way_from(place, id, bay)
+        replacement_route(place, id, bay)
       }) else continue
 
-      if place.would_cut_off(id, bay) { continue }
+      if place.would_close_last_way(id, bay) { continue }
       way = paths.way_to(bay) else continue
       if not divert(edit place, passers, load, bay) { continue }
       return if send(edit place, id, way, onward) { :sent } else { :busy }
@@ -59,10 +59,10 @@ pub fn park(edit place: Town, id: Int) -> Parking {
 
 // The way back to a road on the old town's side of the fields, since a nearer one might be hemmed
 // in by lots. It keeps no house off its lot.
-pub fn way_out(map: Land, lots: Chart, load: Load, bay: Spot) -> Way? {
+pub fn way_out(map: Land, chart: Chart, load: Load, bay: Spot) -> Way? {
   paths = search.explore(bay, at => {
-    is_open = map.at(at).room >= load.width and lots.standing.pinching(at, load).is_empty()
-    if is_open and lots.promised.pinching(at, load).is_empty() { 0 } else { none }
+    is_open = map.at(at).room >= load.width and chart.standing.pinching(at, load).is_empty()
+    if is_open and chart.promised.pinching(at, load).is_empty() { 0 } else { none }
   })
 
   paths.way_to(try paths.reached.first_where(at => map.at(at) == :road and not valley.is_safe(at)))
@@ -84,8 +84,8 @@ fn blocked_from(place: Town, load: Load, bay: Spot, most: Int) -> List<Int>? {
 fn divert(edit place: Town, passers: [Int], load: Load, bay: Spot) -> Bool {
   var detours = List<(Int, Way)>()
   for id in passers {
-    route =
-      way_from(place, id, place.houses[id].rest(), avoiding: (bay, load.width)) else return false
+    route = replacement_route(place, id, place.houses[id].rest(), avoiding: (bay, load.width))
+      else return false
     detours.push((id, route))
   }
 
@@ -122,28 +122,30 @@ pub fn free_trailer(place: Town) -> Trailer? {
 
 // Lanes open up as houses leave and works are done, so a house that's held up looks again.
 pub fn reroute(edit place: Town, id: Int) {
-  if way_from(place, id, place.houses[id].rest()) is some(route) { _ = place.keep_route(id, route) }
+  if replacement_route(place, id, place.houses[id].rest()) is some(route) {
+    _ = place.keep_route(id, route)
+  }
 }
 
 // The best route to a house's lot. It keeps no house off its lot that the old route didn't, so it
 // can't upset the order in which the new streets have to fill. It also keeps clear of a house of
 // some width in the bay that it's `avoiding`.
-fn way_from(place: Town, id: Int, start: Spot, avoiding: (Spot, Width)? = none) -> Way? {
-  (lots, load) = (Chart.of(place), Load.of(place, id))
+fn replacement_route(place: Town, id: Int, start: Spot, avoiding: (Spot, Width)? = none) -> Way? {
+  (chart, load) = (Chart.of(place), Load.of(place, id))
   old_route = try place.houses[id].route
-  (lot, followers) = (end_of(old_route), lots.promised.along(old_route, load))
+  (lot, followers) = (end_of(old_route), chart.promised.along(old_route, load))
   paths = search.explore(start, at => {
     if at == lot { return 0 }
     if place.land.at(at).room < load.width { return none }
     if avoiding is some((bay, width)) and not both_fit(at, load.width, bay, width) { return none }
-    if not lots.promised.pinching(at, load).all(other => followers.has(other)) { return none }
-    if not lots.standing.pinching(at, load).all(other => place.houses[other].is_leaving()) {
+    if not chart.promised.pinching(at, load).all(other => followers.has(other)) { return none }
+    if not chart.standing.pinching(at, load).all(other => place.houses[other].is_leaving()) {
       return none
     }
 
     // Any open way is better than one that's blocked, in case the blocker is waiting for this
     // house.
-    1000 * try lots.waiting_toll(place, at, load) + lots.delaying_toll(at, load)
+    1000 * try chart.waiting_toll(place, at, load) + chart.delaying_toll(at, load)
   })
 
   paths.way_to(lot)

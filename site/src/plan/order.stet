@@ -15,19 +15,19 @@ pub fn Turn.has_come(self) -> Bool { @behind.is_empty() and @after.is_empty() }
 
 // Each house's turn, by its id.
 pub fn turns(place: Town) -> List<Turn> {
-  lots = Chart.of(place)
+  chart = Chart.of(place)
   var found = List.filled(place.houses.size, Turn {})
   for id, one in place.houses {
     way = one.approach() else continue
     if one.route is not none {
-      for other in lots.standing.along(way, Load.of(place, id)) {
+      for other in chart.standing.along(way, Load.of(place, id)) {
         found[id].behind.push(other)
         found[other].blocks += 1
         found[other].weight += one.width
       }
     }
 
-    for other in followers(place, lots, id, way) {
+    for other in followers(place, chart, id, way) {
       found[other].after.push(id)
       found[id].weight += place.houses[other].width
     }
@@ -38,17 +38,17 @@ pub fn turns(place: Town) -> List<Turn> {
 
 // The houses that can't go home until this one has passed. Their lots pinch the way that's kept for
 // it, or all of its open ways.
-pub fn followers(place: Town, lots: Chart, id: Int, kept: [Spot]) -> List<Int> {
+pub fn followers(place: Town, chart: Chart, id: Int, kept: [Spot]) -> List<Int> {
   load = Load.of(place, id)
-  var found = lots.promised.along(kept, load)
+  var found = chart.promised.along(kept, load)
   if place.houses[id].way_in is none { return found }
 
   // A lot that closes every open way has to pinch this one.
   open = access.open_way(place.land, place.houses, id) else return found
-  for other in lots.promised.along(open, load) {
+  for other in chart.promised.along(open, load) {
     if not found.has(other)
         and place.houses[other].lot() is some(to)
-        and Move { id: other, to }.cuts_off(place.land, place.houses, id) {
+        and Move { id: other, to }.would_close_last_way(place.land, place.houses, id) {
       found.push(other)
     }
   }

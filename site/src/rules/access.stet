@@ -56,7 +56,8 @@ pub spec fn Move.closes_last_way(self, map: Land, houses: [House], id: Int) -> B
   has_open_way(map, houses, id) and not any way: Way { is_open_after(map, houses, id, way, self) }
 }
 
-pub fn Move.cuts_off(self, map: Land, houses: [House], id: Int) -> Bool {
+// Searches for what `closes_last_way` specifies.
+pub fn Move.would_close_last_way(self, map: Land, houses: [House], id: Int) -> Bool {
   require 0 <= id < houses.size
   claim result == @closes_last_way(map, houses, id)
 
@@ -76,7 +77,7 @@ pub fn open_way(map: Land, houses: [House], id: Int, after: Move? = none) -> Way
   }
 
   one = houses[id]
-  find_way(map, closed_to(houses, id, after), one.width, one.rest(), try one.lot())
+  search_depth_first(map, closed_to(houses, id, after), one.width, one.rest(), try one.lot())
 }
 
 // The spots where house `id` would be too near another that has left its old lot.
@@ -101,8 +102,8 @@ fn set_down_at(one: House, id: Int, after: Move?) -> Spot? {
   if one.has_moved { one.rest() } else { none }
 }
 
-// Searches depth first.
-fn find_way(map: Land, closed: Spots, width: Width, start: Spot, end: Spot) -> Way? {
+// Some way from `start` to `end` that keeps off the closed spots, and not always a short one.
+fn search_depth_first(map: Land, closed: Spots, width: Width, start: Spot, end: Spot) -> Way? {
   claim if result is some(way) { is_way(map, closed, width, start, end, way) }
   claim if result is none {
     every way: Way { not is_way(map, closed, width, start, end, way) }

@@ -254,7 +254,7 @@ pub fn Town.send(edit self, id: Int, trip: Trip, onward: Way) -> Bool {
   if @houses[id].place != :lot(trip.way[0]) or trip.departs < @now { return false }
   if @houses[id].lot() is some(lot) and sent.lot() != lot { return false }
   if sent.lot() != sent.rest() and @would_close_road(id, sent.rest()) { return false }
-  if @would_cut_off(id, sent.rest()) { return false }
+  if @would_close_last_way(id, sent.rest()) { return false }
 
   // A house that sets out for home waits for none, and none wait for it, so the ranks still do.
   prove if onward == [end_of(trip.way)] and @allows(id, sent) {
@@ -278,7 +278,7 @@ proof fn keeps_an_open_way(before: Town, after: Town, id: Int, j: Int) {
   require 0 <= id < after.houses.size and 0 <= j < after.houses.size and j != id
   require changes_only(id, before, after) and after.houses[id].has_moved
   require after.houses[id].width == before.houses[id].width
-  require not takes_a_last_way(before, id, after.houses[id].rest())
+  require not closes_last_way(before, id, after.houses[id].rest())
   claim if has_open_way(after.land, before.houses, j) { has_open_way(after.land, after.houses, j) }
 
   spec move = Move { id, to: after.houses[id].rest() }
@@ -295,7 +295,7 @@ proof fn keeps_an_open_way(before: Town, after: Town, id: Int, j: Int) {
 
 // House `id`, set down here, would close another's last open way to its saved lot. A lot that has
 // been given needs no search, since the route that's kept to it stays open.
-spec fn takes_a_last_way(town: Town, id: Int, to: Spot) -> Bool {
+spec fn closes_last_way(town: Town, id: Int, to: Spot) -> Bool {
   any j, other in town.houses {
     j != id
       and other.way_in is not none
@@ -303,11 +303,14 @@ spec fn takes_a_last_way(town: Town, id: Int, to: Spot) -> Bool {
   }
 }
 
-pub fn Town.would_cut_off(self, id: Int, to: Spot) -> Bool {
-  claim result == takes_a_last_way(self, id, to)
+// Searches for what `closes_last_way` specifies.
+pub fn Town.would_close_last_way(self, id: Int, to: Spot) -> Bool {
+  claim result == closes_last_way(self, id, to)
 
   for j, other in @houses {
-    if j != id and other.way_in is not none and Move { id, to }.cuts_off(@land, @houses, j) {
+    if j != id
+        and other.way_in is not none
+        and Move { id, to }.would_close_last_way(@land, @houses, j) {
       return true
     }
   }
@@ -350,7 +353,7 @@ pub spec fn is_free_to_go(town: Town, id: Int) -> Bool {
   0 <= id < town.houses.size
     and town.houses[id].is_waiting()
     and town.houses[id].lot() is some(lot)
-    and not takes_a_last_way(town, id, lot)
+    and not closes_last_way(town, id, lot)
     and every j, other in town.houses {
       other.place is :lot(_)
         and (j == id
@@ -385,7 +388,7 @@ fn unloaded(one: House, now: Int) -> House {
 }
 
 // Whether this lot is saved for some house, given to one, or lived on.
-pub fn Town.is_given(self, lot: Spot) -> Bool { @houses.any(one => one.lot() == lot) }
+pub fn Town.is_taken(self, lot: Spot) -> Bool { @houses.any(one => one.lot() == lot) }
 
 // Changes the ground at a spot, unless a house needs it as it is.
 pub fn Town.set_ground(edit self, at: Spot, ground: Ground) -> Bool {
@@ -394,7 +397,7 @@ pub fn Town.set_ground(edit self, at: Spot, ground: Ground) -> Bool {
   claim every other: Spot { other == at or @land.at(other) == (old @land).at(other) }
   claim if (old @land).at(at) == :field { result }
   claim if (old @land).at(at) == :tight_corner and ground == :wide_corner { result }
-  claim if (old @land).at(at) == :new_lot and not (old self).is_given(at) { result }
+  claim if (old @land).at(at) == :new_lot and not (old self).is_taken(at) { result }
 
   was = @land.at(at)
   is_no_worse = ground == was or (ground.room >= was.room and not was.is_lot and was != :road)
