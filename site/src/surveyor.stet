@@ -113,8 +113,7 @@ fn open_corners(place: Town) -> List<Spot> {
   (chart, load) = (Chart.of(place), Load { id: -1, width: 7 })
   paths = search.explore(valley.crossroads, at => {
     if at.x < valley.east_road or not place.land.at(at).is_lane() { return none }
-    too_near = chart.standing.pinching(at, load) + chart.promised.pinching(at, load)
-    if too_near.is_empty() { 0 } else { none }
+    if chart.is_clear_for_good(at, load) { 0 } else { none }
   })
 
   paths.reached.filter(at => at.is_corner())
@@ -191,7 +190,7 @@ fn way_through(place: Town, id: Int, in_turn: Bool = false) -> Work? {
 
     waiting = try chart.waiting_toll(place, at, load)
     if map.at(at) == :water or (waiting > 0 and not in_turn) { return none }
-    if chart.promised.pinching(at, load).any(other => earlier.has(other)) { return none }
+    if chart.closes_too_soon(at, load, other => earlier.has(other)) { return none }
     20 * (waiting + chart.delaying_toll(at, load))
       + if map.at(at).room < load.width { paving_toll } else { 0 }
   })
@@ -203,9 +202,7 @@ fn way_through(place: Town, id: Int, in_turn: Bool = false) -> Work? {
         and allot.would_make_circle(place, chart, way, load))
   )
   way = try paths.way_to(plot)
-  if way.first_where(at => 0 < map.at(at).room < load.width) is some(corner) {
-    return Work.widening(corner)
-  }
+  if load.first_tight_corner(map, way) is some(corner) { return Work.widening(corner) }
 
   if way.any(at => map.at(at) == :field) { Work.street(way[1..way.size - 1]) } else { none }
 }
@@ -213,8 +210,5 @@ fn way_through(place: Town, id: Int, in_turn: Bool = false) -> Work? {
 fn would_do(place: Town, chart: Chart, id: Int, plot: Spot) -> Bool {
   if place.houses[id].lot() is some(lot) { return plot == lot }
   if chart.would_shut_in(place, plot, Load.of(place, id)) { return false }
-  is_free = place.land.at(plot) == :new_lot
-    and not chart.standing.has(plot)
-    and not chart.promised.has(plot)
-  is_free or works.suits_a_lot(place.land, plot)
+  chart.is_free_lot(place.land, plot) or works.suits_a_lot(place.land, plot)
 }

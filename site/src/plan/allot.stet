@@ -47,7 +47,7 @@ fn offer_saved_lot(place: Town, chart: Chart, load: Load, saved: Spot) -> Offer 
   paths = search.explore(place.houses[load.id].rest(), at => {
     if at == saved { return 0 }
     if valley.is_safe(at) and place.land.at(at).room < load.width { return none }
-    if chart.promised.pinching(at, load).any(other => earlier.has(other)) { return none }
+    if chart.closes_too_soon(at, load, other => earlier.has(other)) { return none }
     toll_at(place, chart, at, load)
   })
 
@@ -56,17 +56,15 @@ fn offer_saved_lot(place: Town, chart: Chart, load: Load, saved: Spot) -> Offer 
 }
 
 fn offer_of(place: Town, chart: Chart, way: Way, load: Load) -> Offer {
-  if way.first_where(at => 0 < place.land.at(at).room < load.width) is some(corner) {
-    return :snag(:corner(corner))
-  }
+  if load.first_tight_corner(place.land, way) is some(corner) { return :snag(:corner(corner)) }
 
   routeless = chart.standing.along(way, load).last_where(other => place.houses[other].route is none)
   if routeless is some(other) { :snag(:behind(other)) } else { :route(way) }
 }
 
 fn toll_at(place: Town, chart: Chart, at: Spot, load: Load) -> Int? {
+  if chart.is_free_lot(place.land, at) { return 0 }
   ground = place.land.at(at)
-  if ground == :new_lot and not chart.standing.has(at) and not chart.promised.has(at) { return 0 }
   if not ground.is_lane() { return none }
   waiting = try chart.waiting_toll(place, at, load)
   waiting + chart.delaying_toll(at, load) + if ground.room < load.width { widening_toll } else { 0 }

@@ -1,5 +1,6 @@
 // Which houses are beside each lane, and which are going to be.
 import ../rules/house { House }
+import ../rules/land { Land }
 import ../rules/spot { Spot, Width, both_fit, spot_count }
 import ../rules/town { Town }
 
@@ -7,6 +8,10 @@ import ../rules/town { Town }
 pub data Load { id: Int, width: Width }
 
 pub fn Load.of(place: Town, id: Int) -> Load { Load { id, width: place.houses[id].width } }
+
+pub fn Load.first_tight_corner(self, map: Land, way: [Spot]) -> Spot? {
+  way.first_where(at => 0 < map.at(at).room < @width)
+}
 
 // The house, if any, that holds each lot.
 pub type Holders { by_spot: List<Load?> }
@@ -20,7 +25,7 @@ fn Holders.of(place: Town, lot_of: fn(House) -> Spot?) -> Holders {
   Holders { by_spot }
 }
 
-pub fn Holders.has(self, at: Spot) -> Bool { @by_spot[at.index()] is not none }
+fn Holders.has(self, at: Spot) -> Bool { @by_spot[at.index()] is not none }
 
 // The houses that leave too little room for a load at this spot.
 pub fn Holders.pinching(self, at: Spot, load: Load) -> List<Int> {
@@ -63,6 +68,30 @@ pub fn Chart.of(place: Town) -> Chart {
       .filled_by(place.houses.size, id => id)
       .filter(id => place.houses[id].way_out is not none),
   }
+}
+
+pub fn Chart.is_free_lot(self, map: Land, at: Spot) -> Bool {
+  map.at(at) == :new_lot and not @standing.has(at) and not @promised.has(at)
+}
+
+pub fn Chart.is_free_bay(self, map: Land, at: Spot) -> Bool {
+  map.at(at) == :parking and not @standing.has(at)
+}
+
+// No house pinches this lane for the load.
+pub fn Chart.is_clear_now(self, at: Spot, load: Load) -> Bool {
+  @standing.pinching(at, load).is_empty()
+}
+
+// Nor will any once it's on its lot.
+pub fn Chart.is_clear_for_good(self, at: Spot, load: Load) -> Bool {
+  @is_clear_now(at, load) and @promised.pinching(at, load).is_empty()
+}
+
+// Whether this lane is pinched by the lot of a house that `arrives_first`, and so would be closed
+// by the time that the load came to it.
+pub fn Chart.closes_too_soon(self, at: Spot, load: Load, arrives_first: fn(Int) -> Bool) -> Bool {
+  @promised.pinching(at, load).any(arrives_first)
 }
 
 // The same answer as Town.would_shut_in, which is the proved rule. That goes through every house,

@@ -68,7 +68,7 @@ fn way_shunning(map: Land, place: Town, id: Int, lot: Spot, shunned: Shunned) ->
   paths = search.explore(start, at => {
     if at == lot { return 0 }
     if map.at(at).room < load.width { return none }
-    if chart.promised.pinching(at, load).any(other => shunned.arriving.has(other)) { return none }
+    if chart.closes_too_soon(at, load, other => shunned.arriving.has(other)) { return none }
     for other in chart.standing.pinching(at, load) {
       if place.houses[other].has_moved or shunned.leaving.has(other) { return none }
       if has_route and not place.houses[other].is_leaving() { return none }

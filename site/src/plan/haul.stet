@@ -29,9 +29,8 @@ pub type Parking = sent | boxed_in | no_bay | busy
 pub fn park(edit place: Town, id: Int) -> Parking {
   (chart, load) = (Chart.of(place), Load.of(place, id))
   paths = search.explore(place.houses[id].rest(), at => {
-    if place.land.at(at) == :parking and not chart.standing.has(at) { return 0 }
-    is_open = place.land.at(at).room >= load.width and chart.standing.pinching(at, load).is_empty()
-    if is_open { 0 } else { none }
+    if chart.is_free_bay(place.land, at) { return 0 }
+    if place.land.at(at).room >= load.width and chart.is_clear_now(at, load) { 0 } else { none }
   })
 
   is_quiet = trailers_out(place) < quiet_traffic
@@ -61,8 +60,7 @@ pub fn park(edit place: Town, id: Int) -> Parking {
 // in by lots. It keeps no house off its lot.
 pub fn way_out(map: Land, chart: Chart, load: Load, bay: Spot) -> Way? {
   paths = search.explore(bay, at => {
-    is_open = map.at(at).room >= load.width and chart.standing.pinching(at, load).is_empty()
-    if is_open and chart.promised.pinching(at, load).is_empty() { 0 } else { none }
+    if map.at(at).room >= load.width and chart.is_clear_for_good(at, load) { 0 } else { none }
   })
 
   paths.way_to(try paths.reached.first_where(at => map.at(at) == :road and not valley.is_safe(at)))
@@ -138,7 +136,7 @@ fn replacement_route(place: Town, id: Int, start: Spot, avoiding: (Spot, Width)?
     if at == lot { return 0 }
     if place.land.at(at).room < load.width { return none }
     if avoiding is some((bay, width)) and not both_fit(at, load.width, bay, width) { return none }
-    if not chart.promised.pinching(at, load).all(other => followers.has(other)) { return none }
+    if chart.closes_too_soon(at, load, other => not followers.has(other)) { return none }
     if not chart.standing.pinching(at, load).all(other => place.houses[other].is_leaving()) {
       return none
     }
