@@ -1,7 +1,6 @@
 import ./plan/choice
 import ./rules/house { House }
 import ./rules/sketch { town_of }
-import ./rules/land
 
 test "a bay goes in the fields, a short way from a road" {
   var place = town_of([]), rng = random.new(1)
@@ -41,7 +40,7 @@ test "it goes on a free lot when no field is left" {
 test "a house gets a new street if the only free lot would shut in a parked house" {
   var place = town_of(["", " 6 9{" ".repeat(55)}o P", " {"=".repeat(58)}-+-"])
   expect haul.park(edit place, 1) == :sent
-  expect way_through(place, 0) is some(:street(_))
+  expect work_for_clear_way(place, 0) is some(:street(_))
 }
 
 test "the works that flagged houses need come first, in the order of the flags" {
@@ -66,7 +65,7 @@ fn any_corner(west: Int, east: Int, edit rng: Rng) -> Spot {
 // The end of a move: up to nine houses, mostly wide, with the river round them and few lanes left.
 // The player has laid some streets.
 fn last_few(edit rng: Rng) -> Town {
-  var ground = land.Land()
+  var ground = Land()
   for at in spot.everywhere.filter(at => at.x <= 32) {
     if at.x < 26 or at.y > 6 or (not at.is_plot() and rng.chance(0.12)) {
       ground.set(at, :water)
@@ -170,7 +169,7 @@ test "a long way round is laid if the short one would have houses wait in a circ
     expect place.keep_route(1, sketch.through([(71, 5), (70, 5), (70, 0), (65, 0), (65, 1)]))
   }
 
-  expect allot.find_lot(place, id) == :snag(snag) and way_through(place, id) is none
-  while way_through(place, id, in_turn: true) is some(work) { expect work.carry_out(edit place) }
+  expect allot.find_lot(place, id) == :snag(snag) and work_for_clear_way(place, id) is none
+  while work_for_way_past_neighbors(place, id) is some(work) { expect work.carry_out(edit place) }
   expect allot.find_lot(place, id) is :route(_)
 }
