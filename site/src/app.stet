@@ -44,7 +44,7 @@ task open_view {
 task clear_hand {
   restart on game.town_number
 
-  hand.drop()
+  hand.clear()
 }
 
 task play {
@@ -93,7 +93,7 @@ view Page() {
       on.pointermove={hand.move(event)}
       on.pointerup={hand.lift(event)}
       on.pointercancel={hand.cancel(event)}
-      on.pointerleave={hand.leave()}
+      on.pointerleave={hand.forget_pointer()}
       on.wheel.prevent={hand.wheel(event)}
     ></canvas>
     <header class="bar">

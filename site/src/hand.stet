@@ -9,42 +9,71 @@ import ./rules/spot { Spot }
 import ./tools { Tool }
 import ./works { Work }
 
+type Device = pointer | keys
+
+// A line that has been begun, and not yet laid or dropped.
+data Line { start: Vec2, begun_by: Device }
+
 pub var tool = Tool.street
 var pointers = gestures.Pointers.new()
 
-// Where the pointer is in the valley, and where it was pressed if it's drawing a line.
+// Where the pointer is in the valley, and the spot that the keys last pointed at.
 var hover: Vec2? = none
-var anchor: Vec2? = none
-
-// The spot that the keys last pointed at, and where they began a line to it. The pointer may zoom
-// and pan meanwhile.
 var cursor: Spot? = none
-var cursor_anchor: Vec2? = none
+var last_used = Device.pointer
+
+// The last of these is the line in hand. There's a second only when the pointer is pressed during
+// the keys' line, which is back in hand if that press turns out to be a pinch.
+var lines: List<Line> = []
 
 // A tap this many meters from a tight corner widens it, unless the tool in hand has a use for taps.
 const corner_reach = 4.5
 
 pub fn choose(chosen: Tool) {
   @tool = chosen
-  drop_line()
+  drop_all_lines()
   game.stop_choosing()
 }
 
 pub fn start_choosing() {
   game.start_choosing()
-  if game.is_choosing { drop_line() }
+  if game.is_choosing { drop_all_lines() }
 }
 
 pub fn undo() {
-  drop_line()
+  drop_all_lines()
   game.undo_work()
 }
 
 // The tool is put aside while a lot is being chosen, so that a drag pans the map.
 fn draws_lines() -> Bool { @tool.draws_lines and not game.is_choosing }
 
+// The keys stay in charge while their line is in hand, so that the pointer may zoom and pan.
+fn in_charge() -> Device {
+  if @lines.last()?.begun_by == :keys { :keys } else { @last_used }
+}
+
+// The place that's being pointed at.
+fn aim() -> Vec2? {
+  match in_charge() {
+    :pointer => @hover
+    :keys => meters(try @cursor)
+  }
+}
+
+// Where to draw the cursor, which shows only while the keys are in charge.
+pub fn shown_cursor() -> Vec2? {
+  if in_charge() == :keys { aim() } else { none }
+}
+
+fn has_line_by(device: Device) -> Bool { @lines.any(line => line.begun_by == device) }
+
+fn drop_pointer_line() { @lines.retain(line => line.begun_by != :pointer) }
+
+fn drop_all_lines() { @lines.clear() }
+
 // The lot that a tap would choose, and what would come of that.
-pub live prospect = prospect_at(@hover)
+pub live prospect = prospect_at(aim())
 
 fn prospect_at(place: Vec2?) -> (Spot, Verdict)? {
   if not game.is_choosing { return none }
@@ -55,43 +84,52 @@ fn prospect_at(place: Vec2?) -> (Spot, Verdict)? {
 // The work that letting go, or tapping, would order.
 pub fn draft() -> Work? {
   if game.is_choosing { return none }
-  (at, map) = (try (shown_cursor() else @hover), game.valley.town.land)
-  if @tool.work(map, @anchor else @cursor_anchor else at, at) is some(work) { return work }
+  (at, map) = (try aim(), game.valley.town.land)
+  if @tool.work(map, @lines.last()?.start else at, at) is some(work) { return work }
   if tools.tight_corner_near(map, at, corner_reach) is some(corner) { return :widening(corner) }
   none
 }
 
 pub fn press(event: PointerEvent) {
   if event.button != 0 {
-    drop()
+    clear()
     return
   }
 
   @pointers.press(event)
-  @hover = game.eye.place_at(event.x, event.y)
+  place = game.eye.place_at(event.x, event.y)
+  aim_pointer(place)
 
   // A second finger turns the line into a pinch.
-  @anchor = if draws_lines() and @pointers.count() == 1 { @hover } else { none }
+  drop_pointer_line()
+  if draws_lines() and @pointers.count() == 1 {
+    @lines.push(Line { start: place, begun_by: :pointer })
+  }
 }
 
 pub fn move(event: PointerEvent) {
-  if @pointers.count() == 0 { @anchor = none }
-  if @pointers.move(event) is some(gesture) and @anchor is none { game.move_camera(gesture) }
-  @hover = game.eye.place_at(event.x, event.y)
+  if @pointers.count() == 0 { drop_pointer_line() }
+  if @pointers.move(event) is some(gesture) and not has_line_by(:pointer) {
+    game.move_camera(gesture)
+  }
+
+  aim_pointer(game.eye.place_at(event.x, event.y))
 }
+
+fn aim_pointer(place: Vec2?) { (@hover, @last_used) = (place, :pointer) }
 
 pub fn lift(event: PointerEvent) {
   // A tap may slip from nearer one corner to nearer another, but it's never a line.
   is_tap = @pointers.lift(event)
   if is_tap {
-    drop_line()
+    drop_all_lines()
     use_tool(game.eye.place_at(event.x, event.y))
-  } else if @anchor is not none {
+  } else if has_line_by(:pointer) {
     if draft() is some(work) { game.order(work) }
-    drop_line()
+    drop_all_lines()
   }
 
-  leave()
+  forget_pointer()
 }
 
 // Chooses a lot, or orders the work in hand, or if there's none, selects the house at this place.
@@ -111,51 +149,50 @@ fn use_tool(place: Vec2) {
 
 pub fn cancel(event: PointerEvent) {
   @pointers.cancel(event)
-  leave()
+  forget_pointer()
 }
 
-// The pointer has gone, which leaves a line that the keys began.
-pub fn leave() { (@hover, @anchor) = (none, none) }
+// The pointer has gone, and its line with it. A line that the keys began stays.
+pub fn forget_pointer() {
+  aim_pointer(none)
+  drop_pointer_line()
+}
 
-fn drop_line() { (@anchor, @cursor_anchor) = (none, none) }
-
-pub fn drop() {
-  leave()
-  drop_line()
+// Nothing is pointed at or begun, as when the page opened. The tool stays in hand.
+pub fn clear() {
+  aim_pointer(none)
+  drop_all_lines()
 }
 
 pub fn wheel(event: PointerEvent) { game.move_camera(gestures.wheel(event, always_zooms: true)) }
 
-// Moves the cursor by whole spots. If it's out of sight, and isn't the end of a line, it starts
-// from the middle of the window.
-pub fn move_cursor(east: Int, south: Int) -> ignorable Vec2 {
-  var from = tools.spot_near(game.eye.middle)
-  if @cursor is some(last) and (@cursor_anchor is not none or game.eye.shows(meters(last))) {
-    from = last
-  }
+// Where the keys carry on from. That's the middle of the window if the cursor is out of sight, and
+// isn't the end of a line.
+fn cursor_or_middle() -> Spot {
+  if @cursor is some(last) and (has_line_by(:keys) or game.eye.shows(meters(last))) { return last }
+  tools.spot_near(game.eye.middle)
+}
 
-  to = Spot.at(from.x + east, from.y + south) else from
-  (@cursor, @hover) = (to, meters(to))
-  game.keep_in_view(meters(to))
-  meters(to)
+fn aim_keys(at: Spot) {
+  (@cursor, @last_used) = (at, :keys)
+  game.keep_in_view(meters(at))
+}
+
+// Moves the cursor by whole spots.
+pub fn move_cursor(east: Int, south: Int) {
+  from = cursor_or_middle()
+  aim_keys(Spot.at(from.x + east, from.y + south) else from)
 }
 
 // Taps at the cursor. A tool that draws lines takes one of these at each end. If that would order a
 // work that wasn't being previewed, it only shows the cursor, and so the preview.
 pub fn tap_cursor() {
-  previewed = draft()
-  place = move_cursor(0, 0)
-  if draws_lines() and @anchor is none and @cursor_anchor is none {
-    @cursor_anchor = place
+  (previewed, at) = (draft(), cursor_or_middle())
+  aim_keys(at)
+  if draws_lines() and @lines.is_empty() {
+    @lines.push(Line { start: meters(at), begun_by: :keys })
   } else if draft() is none or draft() == previewed {
-    use_tool(place)
-    drop_line()
+    use_tool(meters(at))
+    drop_all_lines()
   }
-}
-
-// Where to draw the cursor. It shows until the pointer takes over, which takes a press while the
-// keys are drawing a line.
-pub fn shown_cursor() -> Vec2? {
-  place = meters(try @cursor)
-  if @hover == place or (@cursor_anchor is not none and @anchor is none) { place } else { none }
 }

@@ -73,7 +73,7 @@ fn perform(wanted: Action) {
     :hurry => game.set_pace(if game.pace == :hurried { :steady } else { :hurried })
     :explain => @is_open = true
     :back_out => {
-      hand.drop()
+      hand.clear()
       if game.is_choosing { game.stop_choosing() } else { game.select(none) }
     }
   }
