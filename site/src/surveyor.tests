@@ -1,4 +1,5 @@
 import ./plan/choice
+import ./rules/flood
 import ./rules/house { House }
 import ./rules/sketch { town_of }
 
@@ -98,16 +99,12 @@ fn could_all_leave(place: Town) -> Bool {
 }
 
 fn could_leave(place: Town, one: House, past: [House]) -> Bool {
-  wide = past.filter(other => other != one and other.width + one.width > 14)
-  var closed = Set.of(wide.flat_map(other => other.rest().around())), edge = one.rest().beside()
-  while edge.pop() is some(at) {
-    if closed.has(at) or at.is_plot() or place.land.at(at) == :water { continue }
-    if at.x > 32 { return true }
-    closed.add(at)
-    edge.append(at.beside())
-  }
-
-  false
+  pinched = flood.pinched_by(past.filter(other => other != one), one.width)
+  dry = flood.fill(
+    one.rest().beside(),
+    at => not at.is_plot() and place.land.at(at) != :water and not pinched.has(at),
+  )
+  dry.any(at => at.x > 32)
 }
 
 test "whatever lots are chosen, the surveyor gets home any houses that streets could" {

@@ -1,3 +1,5 @@
+import ./rules/flood { fill }
+
 test "a valley has hundreds of houses of every width, all waiting by the river" {
   var rng = random.new(each(1..=6))
   town = found_town(edit rng)
@@ -10,13 +12,6 @@ test "a valley has hundreds of houses of every width, all waiting by the river" 
 test "every old lane joins the roads" {
   var rng = random.new(each(1..=6))
   ground = found_town(edit rng).land
-  var reached = Set<Spot>(), edge: List<Spot> = [Spot { x: east_road, y: middle_row }]
-  while edge.pop() is some(at) {
-    if ground.at(at).is_lane() and not reached.has(at) {
-      reached.add(at)
-      edge.append(at.beside())
-    }
-  }
-
+  reached = fill([Spot { x: east_road, y: middle_row }], at => ground.at(at).is_lane())
   expect reached.size == spot.everywhere.count(at => ground.at(at).is_lane())
 }

@@ -1,5 +1,6 @@
 import ./plan/allot
 import ./plan/haul
+import ./rules/flood
 import ./rules/sketch { along_lane, town_of }
 
 fn line(x: Int, y: Int, to_x: Int, to_y: Int) -> List<Spot> {
@@ -143,14 +144,8 @@ test "a work is called stranded just when no house could drive to it afterward" 
   for work in scribbles.map(scribble => scribble.snapped()) {
     (is_warned, built) = (work.is_stranded(place), work.preview(place).changes.keys())
     if not work.carry_out(edit place) { continue }
-    var reached = Set<Spot>(), edge: List<Spot> = [Spot { x: 44, y: 12 }]
-    while edge.pop() is some(at) {
-      if reached.has(at) { continue }
-      reached.add(at)
-      if place.land.at(at).is_lane() { edge.append(at.beside()) }
-    }
-
-    expect is_warned == not built.any(at => reached.has(at))
+    lanes = flood.fill([Spot { x: 44, y: 12 }], at => place.land.at(at).is_lane())
+    expect is_warned == not built.any(at => flood.touches(lanes, at))
   }
 }
 

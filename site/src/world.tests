@@ -1,59 +1,36 @@
 import ./foreman
 import ./plan/order
+import ./rules/flood
 import ./rules/house { House }
 import ./rules/spot { Spot }
 
-// Whether a house can get to its lot, or to the west road if it has no route, past every house but
-// those that are `gone`. This floods the lanes, and knows nothing of the routes that the town
-// keeps.
-fn can_get_out(place: Town, id: Int, gone: Set<Int>) -> Bool {
-  one = place.houses[id]
-  var closed = Set<Spot>(), edge: List<Spot> = [one.rest()]
-  for other_id, other in place.houses {
-    if other_id != id and not gone.has(other_id) and other.width + one.width > 14 {
-      for at in other.rest().around() { closed.add(at) }
-    }
-  }
-
-  while edge.pop() is some(at) {
-    if one.route is none and place.land.at(at) == :road and at.x <= valley.west_road { return true }
-    for next in at.beside() {
-      if next == one.lot() { return true }
-      if place.land.at(next).room >= one.width and not closed.has(next) {
-        closed.add(next)
-        edge.push(next)
-      }
-    }
-  }
-
-  false
+// Whether a house can get to its lot, or to the west road if it has no route, past these houses.
+fn can_get_out(place: Town, one: House, past: [House]) -> Bool {
+  lanes = flood.lanes_for(one, place.land, one.rest().beside(), past)
+  (one.lot() is some(lot) and flood.touches(lanes, lot))
+    or (one.route is none
+      and lanes.any(at => place.land.at(at) == :road and at.x <= valley.west_road))
 }
 
 // The waiting houses, of those that are parked or have routes, that couldn't get out in any order.
 // A house on its old lot is in the way until it has been shown to get out itself.
-fn cut_off(place: Town) -> List<Int> {
-  var left = planner.waiting_houses(place), gone = Set<Int>()
-  left.retain(id => place.houses[id].has_moved or place.houses[id].route is not none)
+fn cut_off(place: Town) -> List<House> {
+  var left =
+    place.houses.filter(one => one.is_waiting() and (one.has_moved or one.route is not none))
+  var standing = copy place.houses
   loop {
-    freed = left.filter(id => can_get_out(place, id, gone))
+    freed = left.filter(one => can_get_out(place, one, standing))
     if freed.is_empty() { return left }
-    left.retain(id => not freed.has(id))
-    for id in freed.filter(id => not place.houses[id].has_moved) { gone.add(id) }
+    left.retain(one => not freed.has(one))
+    standing.retain(one => one.has_moved or not freed.has(one))
   }
 }
 
-// The spots from which a house of this width could get to the new ground past these houses, once
+// The lanes from which a house of this width could get to the new ground past these houses, once
 // the corners on its way were widened.
 fn open_to_east(place: Town, width: Int, past: [House]) -> Set<Spot> {
-  closed = Set.of(past.filter(one => one.width + width > 14).flat_map(one => one.rest().around()))
-  var open = Set<Spot>(), edge: List<Spot> = [valley.crossroads]
-  while edge.pop() is some(at) {
-    if open.has(at) or closed.has(at) { continue }
-    open.add(at)
-    if place.land.at(at).is_lane() { edge.append(at.beside()) }
-  }
-
-  open
+  pinched = flood.pinched_by(past, width)
+  flood.fill([valley.crossroads], at => place.land.at(at).is_lane() and not pinched.has(at))
 }
 
 // The houses with no routes yet that could get to the new ground, but for those that have moved.
@@ -68,7 +45,9 @@ fn shut_out(place: Town) -> List<House> {
     (before, after) = (open_to_east(place, width, []), open_to_east(place, width, moved))
     found.append(
       routeless.filter(
-        one => one.width == width and before.has(one.rest()) and not after.has(one.rest())
+        one => one.width == width
+          and flood.touches(before, one.rest())
+          and not flood.touches(after, one.rest())
       )
     )
   }
@@ -394,18 +373,7 @@ test "neither a choice nor a flag restarts the surveyor's 20 seconds" {
 
 // Whether a house could get from the west road to its lot, past all the houses that have moved.
 fn can_get_in(place: Town, one: House) -> Bool {
-  near =
-    place.houses.filter(other => other != one and other.has_moved and other.width + one.width > 14)
-  var closed = Set.of(near.flat_map(other => other.rest().around()))
-  var edge: List<Spot> = [Spot { x: 36, y: 6 }]
-  while edge.pop() is some(at) {
-    if closed.has(at) or place.land.at(at).room < one.width { continue }
-    if at.beside().any(next => next == one.lot()) { return true }
-    closed.add(at)
-    edge.append(at.beside())
-  }
-
-  false
+  flood.reaches_lot(one, place.land, [Spot { x: 36, y: 6 }], place.houses)
 }
 
 test "the surveyor can finish after a player who chooses, releases and flags at random" {

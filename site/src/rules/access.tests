@@ -3,6 +3,7 @@ import ../plan/choice
 import ../plan/haul
 import ../plan/planner { Chore, Planner }
 import ../valley
+import ./flood
 import ./spot { Spot }
 import ./town { Town }
 
@@ -28,22 +29,10 @@ fn patchy_town(edit rng: Rng) -> Town {
   place
 }
 
-// The ticket's words, as a flood fill that knows nothing of the routes that the town keeps.
+// Whether a house has an open way to its lot, from where it rests.
 fn can_get_home(place: Town, id: Int) -> Bool {
   one = place.houses[id]
-  wide =
-    place.houses.filter(other => other != one and other.has_moved and other.width + one.width > 14)
-  var closed = Set.of(wide.flat_map(other => other.rest().around()))
-  var edge: List<Spot> = [one.rest()]
-  while edge.pop() is some(at) {
-    if at == one.lot() { return true }
-    for next in at.beside().filter(next => not closed.has(next)) {
-      closed.add(next)
-      if next == one.lot() or place.land.at(next).room >= one.width { edge.push(next) }
-    }
-  }
-
-  false
+  flood.reaches_lot(one, place.land, one.rest().beside(), place.houses)
 }
 
 test "no house that sets off takes another's last open way to its lot" {
