@@ -67,7 +67,7 @@ test "the foreman asks first for what would help a flagged house, and names it" 
 }
 
 test "the foreman says that a house is waiting for one whose last open way it would close" {
-  var place = planner.by_back_lane(11), boss = Planner(place)
+  var place = sketch.by_back_lane(11), boss = Planner(place)
   :route(route) = allot.find_lot(place, 1) else panic("no lot")
   expect place.keep_route(1, route)
   boss.do_chore(edit place, :send)

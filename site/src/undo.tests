@@ -1,26 +1,10 @@
 import random { Rng }
+import ./places { bend, bent_street, church, east_lot, hall, lot_past_bend, short_street }
+import ./playing { finish, home_at, with_works }
+import ./rules/sketch { line }
 import ./plan/order
 import ./plan/planner
 import ./world { World }
-
-const church = 0
-const hall = 1
-
-fn line(x: Int, y: Int, to_x: Int, to_y: Int) -> List<Spot> {
-  Spot { x, y }.line_to(Spot { x: to_x, y: to_y })
-}
-
-// It stakes eight lots, in columns 69 and 71 of rows 15 to 21.
-const short_street = Work.street(line(70, 24, 70, 14))
-
-const bend = Spot { x: 64, y: 16 }
-const bent_street = Work.street(line(64, 24, 64, 16) + line(65, 16, 68, 16))
-
-fn with_works(laid: [Work]) -> World {
-  var played = World(1)
-  for work in laid { expect played.order(work) }
-  played
-}
 
 fn new_lots(played: World) -> Int {
   played.town.land.spots_of(:new_lot).size - World(1).town.land.spots_of(:new_lot).size
@@ -106,13 +90,13 @@ test "the surveyor's works stay, and it stands back for 20 seconds after an undo
   left_alone = dry_ground(untouched)
   untouched.advance(20.0)
   expect dry_ground(untouched) != left_alone
-  world.finish(edit played)
+  finish(edit played)
 }
 
 test "a corner or a bay that the surveyor made of a street goes with it" {
   var place = World(1).town
   deed = Deed(bent_street, place)
-  for work in [bent_street, :widening(bend), :bay(Spot { x: 67, y: 15 })] {
+  for work in [bent_street, :widening(bend), :bay(lot_past_bend)] {
     expect work.carry_out(edit place)
   }
 
@@ -140,15 +124,14 @@ test "ground that the river has taken stays river" {
 test "a street stays while one of its lots is saved, given or lived on" {
   set_time_limit(2m)
   var played = with_works([:bay(Spot { x: 47, y: 17 }), short_street])
-  lot = Spot { x: 71, y: 15 }
-  expect played.choose(church, lot) is none
+  expect played.choose(church, east_lot) is none
   expect_refusal(edit played, :lot_taken)
   played.release(church)
   var released = copy played
   expect released.undo() == :undone(short_street)
 
   played.advance(12.0)
-  id = played.town.houses.find_where(one => one.lot() == lot) else panic("not given")
+  id = played.town.houses.find_where(one => one.lot() == east_lot) else panic("not given")
   expect_refusal(edit played, :lot_taken)
   while not played.town.houses[id].is_home() { played.advance(10.0) }
   expect_refusal(edit played, :lot_taken)
@@ -170,7 +153,7 @@ test "a bay stays until the house that was parked in it has been set down elsewh
   }
 
   expect stages.size == 3
-  world.finish(edit played)
+  finish(edit played)
   expect played.undo() == :undone(:bay(plot)) and played.is_done()
 }
 
@@ -197,34 +180,34 @@ test "an undo restarts the surveyor's 20 seconds, and one that's refused doesn't
 
 test "a house whose route or way in runs over a road is sent round, and gets to the same lot" {
   set_time_limit(3m)
-  (shortcut, lot) = (Work.road(line(36, 18, 70, 18)), Spot { x: 71, y: 15 })
+  shortcut = Work.road(line(36, 18, 70, 18))
   var played = with_works([short_street, shortcut])
   (id, on_shortcut) = (each(church, hall), Spot { x: 64, y: 18 })
-  expect played.choose(id, lot) is none
+  expect played.choose(id, east_lot) is none
   before = copy played.town.houses
   expect before[id].approach() is some(way) and way.has(on_shortcut)
   expect played.undo() == :undone(shortcut) and played.town.land.at(on_shortcut) == :field
   expect played.town.houses[id].approach() is some(way) and way.has(Spot { x: 64, y: 24 })
   for other, one in played.town.houses { expect other == id or one == before[other] }
   expect played.planner.turns == order.turns(played.town)
-  world.finish(edit played)
-  expect played.town.houses[id].rest() == lot
+  finish(edit played)
+  expect played.town.houses[id].rest() == east_lot
 }
 
 test "the church gets home to its saved lot after the road of its way in is undone" {
   set_time_limit(3m)
   shortcut = Work.road(line(36, 18, 70, 18))
   var played = with_works([short_street, shortcut])
-  expect played.choose(church, Spot { x: 71, y: 15 }) is none and played.undo() == :undone(shortcut)
-  world.finish(edit played)
-  expect played.history.stories[church].got_home == 355.2 and played.history.finished == 439.6
+  expect played.choose(church, east_lot) is none and played.undo() == :undone(shortcut)
+  finish(edit played)
+  expect home_at(played, church) == 355.2 and played.history.finished == 439.6
 }
 
 test "no house is sent round unless all can be" {
   // The road is a shortcut to the first street, and the only way to the second.
   var played =
     with_works([short_street, :street(line(64, 18, 64, 12)), :road(line(36, 18, 70, 18))])
-  expect played.choose(church, Spot { x: 71, y: 15 }) is none
+  expect played.choose(church, east_lot) is none
   expect played.choose(hall, Spot { x: 65, y: 13 }) is none
   expect_refusal(edit played, :no_other_way)
   expect played.choose(hall, Spot { x: 85, y: 15 }) is none
@@ -237,7 +220,7 @@ test "a widening stays only for a house over 7 m" {
   width = each(7, 8)
   id = played.town.houses.find_where(one => one.is_waiting() and one.width == width)
     else panic("no such house")
-  expect played.choose(id, Spot { x: 67, y: 15 }) is none
+  expect played.choose(id, lot_past_bend) is none
   before = copy played.town.houses
   expect played.undo()
     == if width == 7 { :undone(:widening(bend)) } else { :refused(:no_other_way) }
@@ -322,5 +305,5 @@ test "the surveyor can finish after a player who builds and undoes at random" {
   var played = World(seed), rng = random.new(seed)
   outcomes = build_and_undo(edit played, edit rng)
   expect outcomes.count(outcome => outcome is :undone(_)) >= 10
-  world.finish(edit played)
+  finish(edit played)
 }

@@ -1,11 +1,7 @@
 import ./plan/allot
 import ./plan/haul
 import ./rules/flood
-import ./rules/sketch { along_lane, town_of }
-
-fn line(x: Int, y: Int, to_x: Int, to_y: Int) -> List<Spot> {
-  Spot { x, y }.line_to(Spot { x: to_x, y: to_y })
-}
+import ./rules/sketch { along_lane, line, town_of }
 
 test "a street has lots on both sides, except beside a road" {
   var place = Town(Land())

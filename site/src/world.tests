@@ -2,78 +2,12 @@ import ./foreman
 import ./plan/order
 import ./rules/flood
 import ./rules/house { House }
+import ./places {
+  bend, bent_street, church, east_lot, hall, lot_past_bend, school, short_line, short_street,
+  west_lot,
+}
+import ./playing { all_down, cut_off, finish, home_at, house_at, shut_out, with_works }
 import ./rules/spot { Spot }
-
-// Whether a house can get to its lot, or to the west road if it has no route, past these houses.
-fn can_get_out(place: Town, one: House, past: [House]) -> Bool {
-  lanes = flood.lanes_for(one, place.land, one.rest().beside(), past)
-  (one.lot() is some(lot) and flood.touches(lanes, lot))
-    or (one.route is none
-      and lanes.any(at => place.land.at(at) == :road and at.x <= valley.west_road))
-}
-
-// The waiting houses, of those that are parked or have routes, that couldn't get out in any order.
-// A house on its old lot is in the way until it has been shown to get out itself.
-fn cut_off(place: Town) -> List<House> {
-  var left =
-    place.houses.filter(one => one.is_waiting() and (one.has_moved or one.route is not none))
-  var standing = copy place.houses
-  loop {
-    freed = left.filter(one => can_get_out(place, one, standing))
-    if freed.is_empty() { return left }
-    left.retain(one => not freed.has(one))
-    standing.retain(one => one.has_moved or not freed.has(one))
-  }
-}
-
-// The lanes from which a house of this width could get to the new ground past these houses, once
-// the corners on its way were widened.
-fn open_to_east(place: Town, width: Int, past: [House]) -> Set<Spot> {
-  pinched = flood.pinched_by(past, width)
-  flood.fill([valley.crossroads], at => place.land.at(at).is_lane() and not pinched.has(at))
-}
-
-// The houses with no routes yet that could get to the new ground, but for those that have moved.
-fn shut_out(place: Town) -> List<House> {
-  (moved, routeless) = (
-    place.houses.filter(one => one.has_moved),
-    place.houses.filter(one => not one.has_moved and one.route is none),
-  )
-
-  var found = List<House>()
-  for width in Set.of(routeless.map(one => one.width)) {
-    (before, after) = (open_to_east(place, width, []), open_to_east(place, width, moved))
-    found.append(
-      routeless.filter(
-        one => one.width == width
-          and flood.touches(before, one.rest())
-          and not flood.touches(after, one.rest())
-      )
-    )
-  }
-
-  found
-}
-
-pub fn finish(edit played: World) {
-  while not played.is_done() and played.seconds < 1200.0 {
-    before = copy played.town.houses
-    played.advance(30.0)
-    expect played.town.houses.map(one => one.width) == before.map(one => one.width)
-    for id, was in before {
-      expect was.lot() is none or played.town.houses[id].lot() == was.lot()
-      expect was.route is none or played.town.houses[id].route is not none
-      expect not was.is_home() or played.town.houses[id] == was
-    }
-
-    expect works.room(played.town.land) >= played.town.houses.size
-    expect cut_off(played.town) == []
-    expect shut_out(played.town) == []
-  }
-
-  expect played.is_done()
-  expect played.town.houses.all(one => played.town.land.at(one.rest()) == :new_lot)
-}
 
 test "left to the surveyor, the whole town moves and nobody is ever cut off" {
   set_time_limit(3m)
@@ -260,34 +194,22 @@ test "the same things happen at the same times, however long the frames are" {
   expect smooth.town == jerky.town and smooth.history == jerky.history
 }
 
-const church = 0
-const hall = 1
-const school = 2
-
-// Town 1, with a street that stakes eight lots, in columns 69 and 71 of rows 15 to 21.
-fn with_short_street() -> World {
-  var played = World(1)
-  expect played.order(:street(Spot { x: 70, y: 24 }.line_to(Spot { x: 70, y: 14 })))
-  played
-}
-
 test "a lot is saved for the church, and goes to no other house or to a bay" {
   set_time_limit(3m)
-  var played = with_short_street()
-  lot = Spot { x: 71, y: 15 }
-  expect played.choose(church, lot) is none and works.room(played.town.land) == 555
-  expect played.town.houses[church].route is none and played.town.houses[church].lot() == lot
-  expect Work.bay(lot).preview(played.town).refusal == :lot_taken
-  expect played.choose(school, lot) == :taken
+  var played = with_works([short_street])
+  expect played.choose(church, east_lot) is none and works.room(played.town.land) == 555
+  expect played.town.houses[church].route is none and played.town.houses[church].lot() == east_lot
+  expect Work.bay(east_lot).preview(played.town).refusal == :lot_taken
+  expect played.choose(school, east_lot) == :taken
   finish(edit played)
-  expect played.town.houses[church].rest() == lot
+  expect played.town.houses[church].rest() == east_lot
 }
 
 test "one street can be filled with wide buildings, in either order" {
   set_time_limit(3m)
-  var played = with_short_street()
+  var played = with_works([short_street])
   wishes: List<(Int, Spot)> = [
-    (church, Spot { x: 71, y: 15 }),
+    (church, east_lot),
     (school, Spot { x: 71, y: 19 }),
     (hall, Spot { x: 69, y: 21 }),
   ]
@@ -296,7 +218,7 @@ test "one street can be filled with wide buildings, in either order" {
     expect played.choose(id, lot) is none
     if id == church {
       before = copy played.town
-      expect played.choose(school, Spot { x: 69, y: 15 }) == :would_block and played.town == before
+      expect played.choose(school, west_lot) == :would_block and played.town == before
     }
   }
 
@@ -307,22 +229,18 @@ test "one street can be filled with wide buildings, in either order" {
 }
 
 test "a lot beyond a tight corner can be chosen once that's widened" {
-  var played = World(1)
-  (bend, lot) = (Spot { x: 64, y: 16 }, Spot { x: 67, y: 15 })
-  line = Spot { x: 64, y: 24 }.line_to(bend) + bend.line_to(Spot { x: 68, y: 16 })[1..]
-  expect played.order(:street(line))
-  expect played.choose(church, lot) == :out_of_reach
-  expect played.order(:widening(bend)) and played.choose(church, lot) is none
+  var played = with_works([bent_street])
+  expect played.choose(church, lot_past_bend) == :out_of_reach
+  expect played.order(:widening(bend)) and played.choose(church, lot_past_bend) is none
 }
 
 test "choosing again frees the lot chosen before, and so does a release" {
-  var played = with_short_street()
-  (first, second) = (Spot { x: 71, y: 15 }, Spot { x: 69, y: 15 })
-  expect played.choose(church, first) is none and played.choose(church, second) is none
-  expect played.order(:bay(first))
+  var played = with_works([short_street])
+  expect played.choose(church, east_lot) is none and played.choose(church, west_lot) is none
+  expect played.order(:bay(east_lot))
   played.release(church)
   expect played.town.houses[church].lot() is none and played.chosen.size == 0
-  expect played.choose(school, second) is none
+  expect played.choose(school, west_lot) is none
 
   // A lot that has a route isn't released.
   expect played.choose(hall, Spot { x: 69, y: 21 }) is none
@@ -416,21 +334,16 @@ test "the surveyor can finish after a player who chooses, releases and flags at 
   finish(edit played)
 }
 
-fn house_at(played: World, at: Spot) -> Int {
-  played.town.houses.find_where(one => one.rest() == at) else panic("no house there")
-}
-
 test "a marooned house isn't cut off from its saved lot by the houses on its new street" {
   set_time_limit(5m)
   var played = World(4)
   played.has_surveyor = false
   played.advance(400.0)
-  (id, lot) = (house_at(played, Spot { x: 7, y: 3 }), Spot { x: 71, y: 15 })
-  short_street = Spot { x: 70, y: 24 }.line_to(Spot { x: 70, y: 14 })
-  expect played.order(:street(short_street)) and played.choose(id, lot) is none
+  id = house_at(played, Spot { x: 7, y: 3 })
+  expect played.order(short_street) and played.choose(id, east_lot) is none
   expect played.planner.snag(id) == :no_lane
 
-  var laid = copy short_street
+  var laid = copy short_line
   for end in [Spot { x: 8, y: 4 }, Spot { x: 58, y: 4 }] {
     line = Spot { x: 58, y: 0 }.line_to(end)
     expect played.order(:street(line))
@@ -442,7 +355,7 @@ test "a marooned house isn't cut off from its saved lot by the houses on its new
 
   // It's 7 m wide, so it can't pass a wider house.
   (beside, deadline) = (Set.of(laid.flat_map(at => at.around())), played.seconds + 180.0)
-  while played.town.houses[id].rest() != lot and played.seconds < deadline {
+  while played.town.houses[id].rest() != east_lot and played.seconds < deadline {
     expect not played.town.houses.any(
       one => one.has_moved and one.width > 7 and beside.has(one.rest())
     )
@@ -451,7 +364,7 @@ test "a marooned house isn't cut off from its saved lot by the houses on its new
 
   expect played.planner.snag(id) is none
   played.advance(deadline - played.seconds)
-  expect played.town.houses[id].place == :lot(lot)
+  expect played.town.houses[id].place == :lot(east_lot)
   played.has_surveyor = true
   finish(edit played)
 }
@@ -479,12 +392,6 @@ fn waits_for_gaps(edit played: World, id: Int) -> List<(F64, F64, F64)> {
 
 fn valley_time(beat: Int) -> F64 { F64(beat) / beats_per_second - head_start_seconds }
 
-// The beat at which the last of the trailers that are out gets to its lot or bay.
-pub fn all_down(place: Town) -> Int {
-  ends = place.houses.map(one => if one.place is :trailer(trip) { trip.arrives() } else { 0 })
-  max(ends.max() else 0, place.now)
-}
-
 test "a flagged bungalow isn't kept waiting by the stream of other houses" {
   set_time_limit(3m)
   var played = World(1)
@@ -511,7 +418,7 @@ test "nor is a flagged townhouse, on its old lot or in a bay" {
 test "the surveyor frees houses that are boxed in behind one that's waiting for them" {
   set_time_limit(3m)
   var played = World(73)
-  expect played.order(:street(Spot { x: 70, y: 24 }.line_to(Spot { x: 70, y: 14 })))
+  expect played.order(short_street)
   wishes = [
     (house_at(played, Spot { x: each(9, 11), y: 17 }), Spot { x: 69, y: 19 }),
     (house_at(played, Spot { x: 13, y: 17 }), Spot { x: 69, y: 21 }),
@@ -527,8 +434,6 @@ test "with every house flagged, the surveyor leaves ground for the widest" {
   for id in 0..played.town.houses.size { played.set_flag(id, true) }
   finish(edit played)
 }
-
-fn home_at(played: World, id: Int) -> F64? { played.history.stories[id].got_home }
 
 test "a bungalow and the church, flagged in that order, get home in that order" {
   set_time_limit(3m)
@@ -546,7 +451,7 @@ test "a bungalow and the church, flagged in that order, get home in that order" 
 test "a manor that's boxed in, with a chosen lot, is the last house of town 73 to get home" {
   set_time_limit(3m)
   var played = World(73)
-  expect played.order(:street(Spot { x: 70, y: 24 }.line_to(Spot { x: 70, y: 14 })))
+  expect played.order(short_street)
   (villa, manor) = (house_at(played, Spot { x: 9, y: 17 }), house_at(played, Spot { x: 13, y: 17 }))
   expect played.choose(villa, Spot { x: 69, y: 19 }) is none
   expect played.choose(manor, Spot { x: 69, y: 21 }) is none
@@ -565,8 +470,8 @@ test "a marooned house with a saved lot gets home soon after new streets reach i
   expect foreman.status_of(played.town, played.planner, id)
     == "It needs a new street to join it to the roads."
 
-  expect played.order(:street(Spot { x: 70, y: 24 }.line_to(Spot { x: 70, y: 14 })))
-  expect played.choose(id, Spot { x: 71, y: 15 }) is none
+  expect played.order(short_street)
+  expect played.choose(id, east_lot) is none
   for end in [Spot { x: 8, y: 4 }, Spot { x: 58, y: 4 }] {
     expect played.order(:street(Spot { x: 58, y: 0 }.line_to(end)))
   }

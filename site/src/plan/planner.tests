@@ -1,6 +1,7 @@
 import random
+import ../playing { all_down, finish }
 import ../world { World }
-import ../rules/sketch { along_lane, through, town_of }
+import ../rules/sketch { along_lane, by_back_lane, through, town_of }
 
 // Runs for a while, and returns the houses in the order that they got home.
 fn run(edit place: Town, edit boss: Planner) -> List<Int> {
@@ -256,21 +257,6 @@ test "a flagged house gets the next trailer, to go home or to a bay" {
   expect place.houses[54].has_moved
 }
 
-// The first house's only way runs along the top, past the lot in column 5. The second comes from
-// the road below. The first has the lot in this column saved.
-pub fn by_back_lane(saved: Int) -> Town {
-  var place = town_of([
-    " -+-+-+-+",
-    " 7   o  |{" ".repeat(saved - 9)}o",
-    "        =-+-",
-    "        =",
-    "        =",
-    "       8=",
-  ])
-  expect place.choose(0, through([(8, 2), (saved, 2), (saved, 1)]))
-  place
-}
-
 test "a house waits while its lot would close another's last open way, and no longer" {
   var place = by_back_lane(11)
   :route(route) = allot.find_lot(place, 1) else panic("no lot")
@@ -341,7 +327,7 @@ fn check_waits(edit played: World, seconds: F64) -> Int {
 
     deadlines.retain((id, _) => played.planner.first_pick().houses.has(id))
     for id in waiting {
-      _ = deadlines.get_or_insert(id, world.all_down(place) + beats_of_grace)
+      _ = deadlines.get_or_insert(id, all_down(place) + beats_of_grace)
     }
 
     expect deadlines.filter((_, deadline) => deadline < place.now).is_empty()
@@ -360,7 +346,7 @@ test "whichever houses are flagged, no others keep them waiting for a gap beyond
   }
 
   expect count >= 3
-  world.finish(edit played)
+  finish(edit played)
 }
 
 test "no house is given a route past the lot of a flagged one that's waiting for a gap" {

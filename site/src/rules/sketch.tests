@@ -46,3 +46,23 @@ pub fn through(points: [(Int, Int)]) -> Way {
   for (x, y) in points { way.extend(land.end_of(way).line_to(Spot { x, y })[1..]) }
   way
 }
+
+// The spots along the row, and then along the column.
+pub fn line(x: Int, y: Int, to_x: Int, to_y: Int) -> List<Spot> {
+  Spot { x, y }.line_to(Spot { x: to_x, y: to_y })
+}
+
+// The first house's only way runs along the top, past the lot in column 5. The second comes from
+// the road below. The first has the lot in this column saved.
+pub fn by_back_lane(saved: Int) -> Town {
+  var place = town_of([
+    " -+-+-+-+",
+    " 7   o  |{" ".repeat(saved - 9)}o",
+    "        =-+-",
+    "        =",
+    "        =",
+    "       8=",
+  ])
+  expect place.choose(0, through([(8, 2), (saved, 2), (saved, 1)]))
+  place
+}
