@@ -3,9 +3,12 @@ import ./draw/fireworks
 import ./draw/puffs
 import ./draw/sheep
 import ./motion
+import ./places { church, church_site }
 import ./river
 import ./rules/spot { Spot }
-import ./viewer { color_near, has_roof_for, is_gray, is_green, is_sandy, open_valley, redraw }
+import ./viewer {
+  color_near, has_roof_for, is_gray, is_green, is_sandy, open_paused, open_valley, redraw,
+}
 import ./world { World }
 
 with test_tabs
@@ -39,8 +42,7 @@ test "the first screen shows the valley" {
   expect viewer.is_white(color_near(tab, origin, east: F64(grazing.x), south: F64(grazing.y)))
 
   // The church's shadow falls to the east.
-  church = town.houses[0].rest()
-  expect color_near(tab, church, east: 6.5).g < color_near(tab, church, east: -6.5).g - 20
+  expect color_near(tab, church_site, east: 6.5).g < color_near(tab, church_site, east: -6.5).g - 20
 
   // A tree by the avenue is darker than the grass beside it.
   tree = color_near(tab, Spot { x: 91, y: 23 }, east: 0.5)
@@ -94,8 +96,7 @@ test "houses roll across the fields behind tractors, and leave their foundations
 
 test "Pause stops the move, and Hurry runs it three times as fast" {
   set_time_limit(5m)
-  tab = open_valley()
-  tab.click("Pause")
+  tab = open_paused()
   wait(5s)
   var twin = World(1)
   expect tab.is_visible("{twin.town.houses.count(one => not one.has_moved)} to go")
@@ -115,8 +116,8 @@ test "night falls, and the lamps are lit" {
   expect 40 < meadow.g < 100 and meadow.r < meadow.b + 15
   var twin = World(1)
   twin.advance(85.5)
-  church = motion.center_of(twin, twin.town.houses[0])
-  expect color_near(tab, origin, east: F64(church.x), south: F64(church.y) + 1.0).r > 150
+  lit = motion.center_of(twin, twin.town.houses[church])
+  expect color_near(tab, origin, east: F64(lit.x), south: F64(lit.y) + 1.0).r > 150
 }
 
 test "the move ends with fireworks, and then there's another town to move" {

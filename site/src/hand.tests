@@ -1,9 +1,10 @@
 import random { Rng }
 import test_tabs { BrowserTab, TestColor, css, open_tab, wait }
+import ./places { church_site }
 import ./rules/spot { Spot }
 import ./viewer {
-  any_east_of, color_near, is_gray, is_green, is_sandy, is_white, open_valley, point_at, redraw,
-  steer, tap,
+  any_east_of, begin_drag, color_near, drag, is_gray, is_green, is_sandy, is_white, nothing_to_undo,
+  open_paused, open_valley, point_at, redraw, says, steer, stranded_warning, tap,
 }
 import ./world { World }
 
@@ -15,9 +16,7 @@ test "a drag shows a street, and letting go lays it with its lots" {
   set_time_limit(5m)
   tab = open_valley()
   (middle, lot) = (Spot { x: 70, y: 21 }, Spot { x: 71, y: 19 })
-  point_at(tab, Spot { x: 70, y: 24 })
-  tab.pointer_down()
-  point_at(tab, Spot { x: 70, y: 18 })
+  begin_drag(tab, Spot { x: 70, y: 24 }, Spot { x: 70, y: 18 })
   redraw(tab)
   expect is_white(color_near(tab, middle))
   grass = color_near(tab, lot)
@@ -25,10 +24,7 @@ test "a drag shows a street, and letting go lays it with its lots" {
 
   tab.pointer_up()
   tab.click("Road")
-  point_at(tab, Spot { x: 92, y: 24 })
-  tab.pointer_down()
-  point_at(tab, Spot { x: 96, y: 24 })
-  tab.pointer_up()
+  drag(tab, Spot { x: 92, y: 24 }, Spot { x: 96, y: 24 })
   wait(dust_settles)
   redraw(tab)
   expect is_gray(color_near(tab, middle)) and not is_white(color_near(tab, middle))
@@ -77,12 +73,8 @@ test "a bay can be added in a field, but not in the old town" {
 
 test "a bay can be put on a free lot" {
   set_time_limit(5m)
-  tab = open_valley()
-  tab.click("Pause")
-  point_at(tab, Spot { x: 70, y: 24 })
-  tab.pointer_down()
-  point_at(tab, Spot { x: 70, y: 18 })
-  tab.pointer_up()
+  tab = open_paused()
+  drag(tab, Spot { x: 70, y: 24 }, Spot { x: 70, y: 18 })
   tab.click("Parking")
   (lot, opposite) = (Spot { x: 71, y: 19 }, Spot { x: 69, y: 19 })
   tap(tab, lot)
@@ -128,7 +120,7 @@ test "a tapped house shows its route and what it's doing, and the camera can fol
     else panic("no houses")
   tap(tab, one.spot_at(now))
   trailer = one.trailer() else panic("the leading house isn't rolling")
-  expect tab.has_text(css(".foreman"), "{one.width} m wide. It's on trailer {trailer + 1},")
+  expect says(tab, "{one.width} m wide. It's on trailer {trailer + 1},")
   redraw(tab)
   ahead = color_near(tab, one.spot_at(now + 6))
   expect ahead.r > ahead.b > ahead.g + 20
@@ -139,47 +131,39 @@ test "a tapped house shows its route and what it's doing, and the camera can fol
   expect viewer.has_roof_for(tab.color_at(css("canvas"), 552.0, 294.0), one.width)
   tab.click("Close")
   lotless = twin.town.houses.count(other => other.lot() is none)
-  expect tab.has_text(css(".foreman"), "no lot yet for {lotless} houses.")
+  expect says(tab, "no lot yet for {lotless} houses.")
 }
 
 test "a shaky tap on a house selects it, and lays no street" {
   set_time_limit(5m)
-  tab = open_valley()
-  tab.click("Pause")
+  tab = open_paused()
 
   // The middle of a lot is equally near four corners, so a pixel's slip changes the nearest.
-  church = World(1).town.houses[0].rest()
-  (x, y) = viewer.pixel_of(F64(church.x * 7), F64(church.y * 7))
+  (x, y) = viewer.pixel_of(F64(church_site.x * 7), F64(church_site.y * 7))
   tab.point_at(css("canvas"), x - 1.0, y)
   tab.pointer_down()
   tab.point_at(css("canvas"), x + 1.0, y)
   tab.pointer_up()
-  expect tab.has_text(css(".foreman"), "The church, 10 m wide.")
+  expect says(tab, "The church, 10 m wide.")
 }
 
 test "a street that joins nothing gets a warning" {
   set_time_limit(5m)
   tab = open_valley()
   for (start, is_stranded) in [(Spot { x: 66, y: 24 }, false), (Spot { x: 72, y: 20 }, true)] {
-    point_at(tab, start)
-    tab.pointer_down()
-    point_at(tab, Spot { x: start.x, y: 12 })
-    tab.pointer_up()
-    expect tab.is_visible("No house can get there until it's joined to a road.") == is_stranded
+    drag(tab, start, Spot { x: start.x, y: 12 })
+    expect tab.is_visible(stranded_warning) == is_stranded
   }
 }
 
 test "a road that would leave too little room isn't previewed or laid, and the page says why" {
   set_time_limit(5m)
-  tab = open_valley()
-  tab.click("Pause")
+  tab = open_paused()
   tab.click("Road")
   refusal = "That would leave too little ground for lots."
   for row in 2..=18 by 4 {
     expect not tab.is_visible(refusal)
-    point_at(tab, Spot { x: 36, y: row })
-    tab.pointer_down()
-    point_at(tab, Spot { x: 96, y: row })
+    begin_drag(tab, Spot { x: 36, y: row }, Spot { x: 96, y: row })
     if row >= 14 {
       redraw(tab)
       middle = Spot { x: 52, y: row }
@@ -229,7 +213,7 @@ test "the camera's keys work whichever control has the focus" {
 test "an arrow key takes the camera off the house that it's following, and zooming doesn't" {
   set_time_limit(5m)
   tab = open_valley()
-  tap(tab, World(1).town.houses[0].rest())
+  tap(tab, church_site)
   tab.click("Follow")
   tab.scroll_by(css("canvas"), 20.0, -100.0)
   tab.press("+")
@@ -257,12 +241,12 @@ test "every tool can be used with the keyboard" {
   set_time_limit(5m)
   tab = open_valley()
   corner = World(1).town.land.spots_of(:tight_corner).last() else panic("no corners")
-  (church, plot) = (World(1).town.houses[0].rest(), Spot { x: 47, y: 17 })
+  plot = Spot { x: 47, y: 17 }
   var at = Spot { x: 45, y: 25 }
   for number, tool in Tool.all {
     tab.press("{number + 1}")
     stops: List<Spot> = match tool {
-      :look => [church]
+      :look => [church_site]
       :street => [Spot { x: 58, y: 16 }, Spot { x: 64, y: 16 }]
       :road => [Spot { x: 58, y: 12 }, Spot { x: 64, y: 12 }]
       :widen => [corner]
@@ -276,7 +260,7 @@ test "every tool can be used with the keyboard" {
     }
   }
 
-  expect tab.has_text(css(".foreman"), "The church, 10 m wide.")
+  expect says(tab, "The church, 10 m wide.")
   tab.press("escape")
   wait(dust_settles)
   redraw(tab)
@@ -290,13 +274,12 @@ test "every tool can be used with the keyboard" {
 test "the pointer doesn't finish a line that the keys began" {
   set_time_limit(5m)
   tab = open_valley()
-  warning = "No house can get there until it's joined to a road."
   steer(tab, 0, -10)
   for is_dropped in [true, false] {
     tab.press("e")
     steer(tab, 2, 0)
     if is_dropped { tab.right_click(css("canvas")) } else { tab.press("e") }
-    expect tab.is_visible(warning) == not is_dropped
+    expect tab.is_visible(stranded_warning) == not is_dropped
   }
 }
 
@@ -311,23 +294,19 @@ fn east_of_map(tab: BrowserTab) -> List<TestColor> {
 test "E lays the line that was begun, after any zoom or pan" {
   set_time_limit(10m)
   keys: List<Text> = each(["+", "+"], ["+", "+", "left", "left", "down"])
-  tab = open_valley()
-  tab.click("Pause")
+  tab = open_paused()
   bare = east_of_map(tab)
   steer(tab, 25, -7)
   tab.press("e")
   steer(tab, 0, -4)
   for key in keys + ["e"] { tab.press(key) }
-  expect tab.is_visible("No house can get there until it's joined to a road.")
+  expect tab.is_visible(stranded_warning)
   laid = east_of_map(tab)
 
   // It's the only work, and just what a drag between those corners lays.
   for key in ["z", "z"] { tab.press(key) }
-  expect tab.is_visible("Nothing to undo.")
-  point_at(tab, Spot { x: 70, y: 18 })
-  tab.pointer_down()
-  point_at(tab, Spot { x: 70, y: 14 })
-  tab.pointer_up()
+  expect tab.is_visible(nothing_to_undo)
+  drag(tab, Spot { x: 70, y: 18 }, Spot { x: 70, y: 14 })
   expect east_of_map(tab) == laid and laid != bare
 }
 
@@ -372,7 +351,7 @@ test "however the view moves while the keys draw a line, it's the same line" {
   }
 
   tab.press("z")
-  expect tab.is_visible("Nothing to undo.")
+  expect tab.is_visible(nothing_to_undo)
 }
 
 test "with any tool, an E that would lay what isn't previewed only shows the cursor" {
@@ -383,8 +362,7 @@ test "with any tool, an E that would lay what isn't previewed only shows the cur
     ("Widen", corner, "Widening undone."),
     ("Parking", plot, "Bay undone."),
   )
-  tab = open_valley()
-  tab.click("Pause")
+  tab = open_paused()
   tab.click(label)
   steer(tab, at.x - 45, at.y - 25)
   for hiding in ["escape", "pointer", "zoom"] {
@@ -395,7 +373,7 @@ test "with any tool, an E that would lay what isn't previewed only shows the cur
     }
 
     for key in ["e", "z"] { tab.press(key) }
-    expect tab.is_visible("Nothing to undo.") and not tab.is_visible(report)
+    expect tab.is_visible(nothing_to_undo) and not tab.is_visible(report)
 
     // After the zoom, the cursor is in the middle of the window, which is in a field.
     for key in ["e", "z"] { tab.press(key) }
@@ -406,12 +384,9 @@ test "with any tool, an E that would lay what isn't previewed only shows the cur
 
 test "E doesn't end a line that the pointer is drawing, or one from another town" {
   set_time_limit(10m)
-  tab = open_valley()
-  tab.click("Pause")
+  tab = open_paused()
   if each(true, false) {
-    point_at(tab, Spot { x: 64, y: 24 })
-    tab.pointer_down()
-    point_at(tab, Spot { x: 64, y: 16 })
+    begin_drag(tab, Spot { x: 64, y: 24 }, Spot { x: 64, y: 16 })
   } else {
     tab.press("e")
     steer(tab, 6, 0)
@@ -419,5 +394,5 @@ test "E doesn't end a line that the pointer is drawing, or one from another town
   }
 
   for key in ["e", "z"] { tab.press(key) }
-  expect tab.is_visible("Nothing to undo.")
+  expect tab.is_visible(nothing_to_undo)
 }

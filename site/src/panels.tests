@@ -1,69 +1,36 @@
 import random
 import test_tabs { BoundingBox, BrowserTab, TestColor, becomes_true, css }
+import ./places {
+  bend, bent_line, church_site, east_lot, hall_site, lot_past_bend, school_site, short_line,
+  short_street, west_lot,
+}
+import ./rules/land { end_of }
 import ./rules/spot { Spot }
 import ./tools
 import ./viewer {
-  any_east_of, color_near, is_green, is_sandy, is_white, open_valley, point_at, redraw, steer, tap,
+  any_east_of, begin_drag, choose, color_near, drag, is_green, is_pink, is_red, is_sandy, is_white,
+  is_yellow, lay_short_street, news, nothing_to_undo, open_on_phone, open_paused, open_valley,
+  open_with_short_street, point_at, redraw, says, steer, stranded_warning, tap, touch,
 }
 import ./world { World }
 
 with test_tabs
 
-// These are in town 1. The lots are at the far end of the short street.
-const church = Spot { x: 21, y: 23 }
-const hall = Spot { x: 25, y: 9 }
-const school = Spot { x: 29, y: 39 }
-const east_lot = Spot { x: 71, y: 15 }
-const west_lot = Spot { x: 69, y: 15 }
-
 const saved = "A lot is saved for it."
-
-fn open_paused() -> BrowserTab {
-  tab = open_valley()
-  tab.click("Pause")
-  tab
-}
-
-fn drag(tab: BrowserTab, from: Spot, to: Spot) {
-  point_at(tab, from)
-  tab.pointer_down()
-  point_at(tab, to)
-  tab.pointer_up()
-}
-
-fn with_short_street() -> BrowserTab {
-  tab = open_paused()
-  drag(tab, Spot { x: 70, y: 24 }, Spot { x: 70, y: 14 })
-  tab
-}
-
-fn choose(tab: BrowserTab, house: Spot, lot: Spot) {
-  tap(tab, house)
-  tab.click("Choose lot")
-  tap(tab, lot)
-}
-
-fn says(tab: BrowserTab, words: Str) -> Bool { tab.has_text(css(".foreman"), words) }
-
-fn is_pink(color: TestColor) -> Bool { color.r > color.b > color.g + 40 }
-
-fn is_red(color: TestColor) -> Bool { color.r > color.g + 80 and not is_pink(color) }
-
-fn is_yellow(color: TestColor) -> Bool { color.r > 230 and color.g > 170 and color.b < 100 }
 
 fn has_pin(tab: BrowserTab, lot: Spot) -> Bool { is_pink(color_near(tab, lot, south: -1.5)) }
 
 test "a saved lot has a pin and a way in, and is refused to a bay and to another house" {
   set_time_limit(10m)
-  tab = with_short_street()
-  choose(tab, church, east_lot)
+  tab = open_with_short_street()
+  choose(tab, church_site, east_lot)
   expect says(tab, "The church, 10 m wide. {saved} It's too wide for a corner on its way.")
   redraw(tab)
   expect has_pin(tab, east_lot) and not has_pin(tab, west_lot)
   expect is_pink(color_near(tab, Spot { x: 70, y: 20 }))
   expect is_pink(color_near(tab, Spot { x: 57, y: 24 }))
 
-  choose(tab, school, west_lot)
+  choose(tab, school_site, west_lot)
   expect tab.has_text(css(".toasts"), "It would block another house.")
   point_at(tab, east_lot)
   expect says(tab, "That lot is taken.")
@@ -75,16 +42,16 @@ test "a saved lot has a pin and a way in, and is refused to a bay and to another
 
 test "choosing again moves the pin, and Release takes it away" {
   set_time_limit(10m)
-  tab = with_short_street()
-  choose(tab, church, east_lot)
-  choose(tab, church, west_lot)
+  tab = open_with_short_street()
+  choose(tab, church_site, east_lot)
+  choose(tab, church_site, west_lot)
   redraw(tab)
   expect has_pin(tab, west_lot) and not has_pin(tab, east_lot)
   tab.click("Release")
   expect not says(tab, saved) and not tab.is_visible("Release")
 
   // The hall has a route, so its lot isn't just saved.
-  choose(tab, hall, east_lot)
+  choose(tab, hall_site, east_lot)
   expect not says(tab, saved) and not tab.is_visible("Release")
   redraw(tab)
   expect has_pin(tab, east_lot) and not has_pin(tab, west_lot)
@@ -93,31 +60,30 @@ test "choosing again moves the pin, and Release takes it away" {
 test "pointing at a lot shows whether it would be accepted" {
   set_time_limit(10m)
   tab = open_paused()
-  (bend, lot) = (Spot { x: 64, y: 16 }, Spot { x: 67, y: 15 })
-  drag(tab, Spot { x: 64, y: 24 }, Spot { x: 68, y: 16 })
-  tap(tab, church)
+  drag(tab, bent_line[0], end_of(bent_line))
+  tap(tab, church_site)
   tab.click("Choose lot")
   expect says(tab, "Tap a staked lot for it.")
-  point_at(tab, lot)
+  point_at(tab, lot_past_bend)
   redraw(tab)
-  expect says(tab, "It couldn't get there.") and any_east_of(tab, lot, 5.0, 6.3, is_red)
-  tap(tab, lot)
+  expect says(tab, "It couldn't get there.") and any_east_of(tab, lot_past_bend, 5.0, 6.3, is_red)
+  tap(tab, lot_past_bend)
   expect tab.has_text(css(".toasts"), "It couldn't get there.")
 
   tab.click("Widen")
   tap(tab, bend)
   tab.click("Choose lot")
-  point_at(tab, lot)
+  point_at(tab, lot_past_bend)
   redraw(tab)
-  expect says(tab, "It can have this lot.") and any_east_of(tab, lot, 5.0, 6.3, is_white)
-  tap(tab, lot)
+  expect says(tab, "It can have this lot.") and any_east_of(tab, lot_past_bend, 5.0, 6.3, is_white)
+  tap(tab, lot_past_bend)
   expect says(tab, saved)
 }
 
 test "Escape, a tool or a tap elsewhere ends the choosing, but a refusal or a drag doesn't" {
   set_time_limit(10m)
-  tab = with_short_street()
-  tap(tab, church)
+  tab = open_with_short_street()
+  tap(tab, church_site)
   tab.click("Choose lot")
   step = each("escape", "tool", "street", "refusal", "drag")
   match step {
@@ -128,17 +94,17 @@ test "Escape, a tool or a tap elsewhere ends the choosing, but a refusal or a dr
     else => drag(tab, Spot { x: 44, y: 14 }, Spot { x: 50, y: 14 })
   }
 
-  expect not tab.is_visible("No house can get there until it's joined to a road.")
+  expect not tab.is_visible(stranded_warning)
   tap(tab, east_lot)
-  tap(tab, church)
+  tap(tab, church_site)
   expect says(tab, "The church") and says(tab, saved) == (step is "refusal" | "drag")
 }
 
 test "setting out ends the choosing, and the pin stays until the house is home" {
   set_time_limit(10m)
-  tab = with_short_street()
+  tab = open_with_short_street()
   var twin = World(1)
-  expect twin.order(:street(Spot { x: 70, y: 24 }.line_to(Spot { x: 70, y: 14 })))
+  expect twin.order(short_street)
   id = twin.town.houses.find_where(
     one => one.is_waiting() and one.route is not none and one.width == 5
   ) else panic("no such house")
@@ -160,14 +126,14 @@ test "setting out ends the choosing, and the pin stays until the house is home" 
 
 test "a lot can be chosen and released, and a house flagged, with the keyboard alone" {
   set_time_limit(10m)
-  tab = with_short_street()
+  tab = open_with_short_street()
   tab.press("1")
-  steer(tab, church.x - 45, church.y - 25)
+  steer(tab, church_site.x - 45, church_site.y - 25)
   tab.press("e")
 
   // A tool that draws lines doesn't begin one.
   for key in ["2", "c"] { tab.press(key) }
-  steer(tab, east_lot.x - church.x, east_lot.y - church.y)
+  steer(tab, east_lot.x - church_site.x, east_lot.y - church_site.y)
   expect says(tab, "It can have this lot.")
   tab.press("e")
   expect says(tab, saved)
@@ -182,11 +148,11 @@ test "a lot can be chosen and released, and a house flagged, with the keyboard a
 test "the browser asks before a reload throws away a flag or a choice, unless that was refused" {
   set_time_limit(10m)
   tab = open_paused()
-  (house, is_flagged) = each((hall, false), (church, false), (church, true))
+  (house, is_flagged) = each((hall_site, false), (church_site, false), (church_site, true))
   choose(tab, house, Spot { x: 85, y: 15 })
   if is_flagged { tab.click("Send first") }
   tab.reload()
-  expect tab.browser_messages().has("Leave site?") == (house == hall or is_flagged)
+  expect tab.browser_messages().has("Leave site?") == (house == hall_site or is_flagged)
 }
 
 test "a flagged house wears a flag, and the foreman and a double ring say what holds it up" {
@@ -194,12 +160,12 @@ test "a flagged house wears a flag, and the foreman and a double ring say what h
   tab = open_paused()
   (its_corner, other_corner) = (Spot { x: 32, y: 24 }, Spot { x: 32, y: 40 })
   for is_on in [true, false] {
-    tap(tab, church)
+    tap(tab, church_site)
     tab.click("Send first")
     tab.click("Close")
     expect says(tab, "The church is held up. Tap the double yellow ring to widen") == is_on
     redraw(tab)
-    expect is_pink(color_near(tab, church, east: 2.0, south: -9.6)) == is_on
+    expect is_pink(color_near(tab, church_site, east: 2.0, south: -9.6)) == is_on
     expect any_east_of(tab, its_corner, 7.8, 9.8, is_yellow) == is_on
     expect any_east_of(tab, other_corner, 3.8, 5.8, is_yellow)
     expect not any_east_of(tab, other_corner, 7.8, 9.8, is_yellow)
@@ -224,33 +190,10 @@ test "the foreman asks for parking when a flagged house is held up for want of a
   expect says(tab, "The Whitton cottage is held up. {request}")
 }
 
-// Touches a spot while a phone's window shows the whole valley. This is worked out by hand.
-fn touch(tab: BrowserTab, at: Spot) {
-  scale = 390.0 / 730.0
-  tab.finger_down(
-    css("canvas"),
-    195.0 + F64(at.x * 7 - 316) * scale,
-    400.0 + F64(at.y * 7 - 172) * scale,
-  )
-  tab.finger_up()
-}
-
-fn open_on_phone(width: Int = 390, height: Int = 800) -> BrowserTab {
-  tab = test_tabs.open_blank_tab()
-  tab.add_gpu()
-  tab.add_touch_screen()
-  tab.resize(width, height)
-  tab.set_frame_rate(4)
-  tab.set_gpu_drawing(false)
-  tab.visit("/")
-  for control in ["Pause", "Show all"] { tab.tap(control) }
-  tab
-}
-
 test "both work on a phone, and all of the panel fits" {
   set_time_limit(10m)
   tab = open_on_phone()
-  touch(tab, hall)
+  touch(tab, hall_site)
   tab.tap("Choose lot")
   touch(tab, Spot { x: 85, y: 15 })
   expect says(tab, "The town hall") and not says(tab, "Tap a staked lot")
@@ -267,15 +210,6 @@ test "the help explains both, and Undo" {
   tab.press("?")
   expect tab.texts(css(".help b"))[1..] == ["Undo", "Choose lot", "Release", "Send first"]
   expect tab.count(css(".help dt", text: "Undo the latest work")) == 2
-}
-
-const nothing = "Nothing to undo."
-
-// All that the toasts say. It waits until they've gone, so the next call has just the new ones.
-fn news(tab: BrowserTab) -> Text {
-  said = tab.texts(css(".toasts [data-kind]")).join(" ").replace(" ×", "")
-  test_tabs.wait(6s)
-  said
 }
 
 // The colors along the short street, and at the middle and the edge of each of its lots.
@@ -295,9 +229,9 @@ test "Undo takes a street and its lots out of the picture, but none of the openi
   set_time_limit(10m)
   tab = open_paused()
   tab.click("Undo")
-  expect news(tab) == nothing
+  expect news(tab) == nothing_to_undo
   before = round_short_street(tab)
-  drag(tab, Spot { x: 70, y: 24 }, Spot { x: 70, y: 14 })
+  lay_short_street(tab)
   laid = round_short_street(tab)
   expect laid[..10].all(color => not is_green(color)) and laid[11..] != before[11..]
   tab.click("Undo")
@@ -317,7 +251,7 @@ test "Z, Ctrl+Z and Cmd+Z undo, past a work that was refused and one that laid n
   tab.press("ctrl+shift+z")
   expect news(tab) == "That lot is taken."
   key = each("z", "ctrl+z", "meta+z")
-  for words in ["Road undone.", nothing] {
+  for words in ["Road undone.", nothing_to_undo] {
     tab.press_in("Surveyor", key)
     expect news(tab) == words
   }
@@ -326,8 +260,7 @@ test "Z, Ctrl+Z and Cmd+Z undo, past a work that was refused and one that laid n
 test "each press takes back one work and names it, and so does a key that's held" {
   set_time_limit(10m)
   tab = open_paused()
-  bend = Spot { x: 64, y: 16 }
-  drag(tab, Spot { x: 64, y: 24 }, Spot { x: 68, y: 16 })
+  drag(tab, bent_line[0], end_of(bent_line))
   tap(tab, bend)
   tab.click("Parking")
   tap(tab, Spot { x: 87, y: 15 })
@@ -340,7 +273,7 @@ test "each press takes back one work and names it, and so does a key that's held
   redraw(tab)
   bollard = color_near(tab, bend, east: 1.9, south: -1.9)
   expect bollard.r > bollard.g + 60
-  for words in ["Street undone.", nothing] {
+  for words in ["Street undone.", nothing_to_undo] {
     tab.click("Undo")
     expect news(tab) == words
   }
@@ -353,7 +286,7 @@ test "Undo works at any pace, with any tool in hand" {
     tab.click(["Pause", "Play", "Hurry"][number % 3])
     tab.click("Street")
     drag(tab, Spot { x: 42, y: 2 }, Spot { x: 50, y: 2 })
-    expect news(tab) == "No house can get there until it's joined to a road."
+    expect news(tab) == stranded_warning
     tab.press("{number}")
     tab.click("Undo")
     expect news(tab) == "Street undone."
@@ -364,27 +297,25 @@ test "Undo works at any pace, with any tool in hand" {
 test "Undo drops a line that the pointer or the keys are drawing" {
   set_time_limit(10m)
   (by_keys, has_work) = (each(true, false), each(true, false))
-  tab = if has_work { with_short_street() } else { open_paused() }
+  tab = if has_work { open_with_short_street() } else { open_paused() }
   if by_keys {
     tab.press("e")
     steer(tab, 0, -6)
   } else {
-    point_at(tab, Spot { x: 64, y: 24 })
-    tab.pointer_down()
-    point_at(tab, Spot { x: 64, y: 16 })
+    begin_drag(tab, Spot { x: 64, y: 24 }, Spot { x: 64, y: 16 })
   }
 
   tab.press("z")
-  expect news(tab) == if has_work { "Street undone." } else { nothing }
+  expect news(tab) == if has_work { "Street undone." } else { nothing_to_undo }
   if by_keys { tab.press("e") } else { tab.pointer_up() }
   tab.press("z")
-  expect news(tab) == nothing
+  expect news(tab) == nothing_to_undo
 }
 
 test "a street with a saved lot stays until that's released, and the page says why" {
   set_time_limit(10m)
-  tab = with_short_street()
-  choose(tab, church, east_lot)
+  tab = open_with_short_street()
+  choose(tab, church_site, east_lot)
   tab.click("Undo")
   expect news(tab) == "A house has a lot there." and says(tab, saved)
   tab.click("Release")
@@ -394,9 +325,9 @@ test "a street with a saved lot stays until that's released, and the page says w
 
 test "another town has nothing to undo" {
   set_time_limit(10m)
-  tab = with_short_street()
+  tab = open_with_short_street()
   for control in ["Another town", "Start", "Undo"] { tab.click(control) }
-  expect news(tab) == nothing
+  expect news(tab) == nothing_to_undo
 }
 
 test "Undo fits on a phone, clear of the other controls and of what it says" {
@@ -405,7 +336,7 @@ test "Undo fits on a phone, clear of the other controls and of what it says" {
   tab.tap("Parking")
   touch(tab, Spot { x: 87, y: 15 })
   tab.tap("Look")
-  if each(true, false) { touch(tab, church) }
+  if each(true, false) { touch(tab, church_site) }
   tab.tap("Undo")
   expect tab.is_visible("Bay undone.")
   for (width, height) in [(320, 568), (360, 640), (390, 800), (568, 320), (667, 375), (844, 390)] {
@@ -470,11 +401,11 @@ test "so they are in any window from 320 px up, whatever the foreman's panel hol
     + List.filled_by(20, _ => 320 + rng.below(1000))
 
   // A house with a saved lot has the most buttons.
-  steer(tab, 25, -1)
+  steer(tab, short_line[0].x - 45, short_line[0].y - 25)
   tab.press("e")
-  steer(tab, 0, -10)
+  steer(tab, 0, 1 - short_line.size)
   tab.press("e")
-  touch(tab, church)
+  touch(tab, church_site)
   tab.tap("Choose lot")
   touch(tab, east_lot)
   expect tab.is_visible("Release")
