@@ -97,3 +97,26 @@ pub fn with_works(laid: [Work]) -> World {
   for work in laid { expect played.order(work) }
   played
 }
+
+// Lines from the west road to column `east`, with two rows of plots between each and the next.
+pub fn rows_to(east: Int) -> List<List<Spot>> {
+  List.filled_by(12, k => Spot { x: valley.west_road, y: 2 + 4 * k }.line_to(Spot {
+    x: east,
+    y: 2 + 4 * k,
+  }))
+}
+
+// Orders twelve roads across the map. Returns the row of each that was laid, and the room it left.
+pub fn order_roads(edit played: World) -> List<(Int, Int)> {
+  var laid = List<(Int, Int)>()
+  for line in rows_to(96) {
+    (before, refusal) = (copy played.town, Work.road(line).preview(played.town).refusal)
+    if played.order(:road(line)) {
+      laid.push((line[0].y, works.room(played.town.land)))
+    } else {
+      expect refusal == :too_little_room and played.town == before
+    }
+  }
+
+  laid
+}
