@@ -1,19 +1,17 @@
-import test_tabs { BrowserTab, TestColor, css, open_tab, wait }
+// What the picture shows as a move goes on.
+import test_tabs { css, wait }
 import ./draw/fireworks
 import ./draw/puffs
 import ./draw/sheep
 import ./motion
-import ./places { church, church_site }
+import ./places { church, church_site, midstream }
 import ./river
 import ./rules/spot { Spot }
-import ./viewer {
-  color_near, has_roof_for, is_gray, is_green, is_sandy, open_paused, open_valley, redraw,
-}
+import ./viewer { color_near, has_roof_for, is_gray, is_green, is_sandy, open_valley, redraw }
 import ./world { World }
 
 with test_tabs
 
-const midstream = Spot { x: 2, y: 24 }
 const origin = Spot { x: 0, y: 0 }
 
 test "the first screen shows the valley" {
@@ -53,10 +51,6 @@ test "the first screen shows the valley" {
   expect color_near(tab, Spot { x: 91, y: 23 }, east: 1.4, south: 2.6).g < sunny.g - 20
 }
 
-test "a browser with no GPU is told so" {
-  expect open_tab("/").is_visible("This page needs WebGPU.")
-}
-
 test "houses roll across the fields behind tractors, and leave their foundations" {
   set_time_limit(5m)
   tab = open_valley()
@@ -92,18 +86,6 @@ test "houses roll across the fields behind tractors, and leave their foundations
   expect color_near(tab, origin, east: F64(wisp.at.x), south: F64(wisp.at.y)).b > 125
   cellar = color_near(tab, twin.history.stories[id].old_lot)
   expect 140 > cellar.r > cellar.g > cellar.b > 45
-}
-
-test "Pause stops the move, and Hurry runs it three times as fast" {
-  set_time_limit(5m)
-  tab = open_paused()
-  wait(5s)
-  var twin = World(1)
-  expect tab.is_visible("{twin.town.houses.count(one => not one.has_moved)} to go")
-  tab.click("Hurry")
-  wait(2s)
-  twin.advance(6.0)
-  expect tab.is_visible("{twin.town.houses.count(one => not one.has_moved)} to go")
 }
 
 test "night falls, and the lamps are lit" {
@@ -153,141 +135,4 @@ test "the move ends with fireworks, and then there's another town to move" {
   redraw(tab)
   expect is_green(color_near(tab, Spot { x: 94, y: 24 }))
   expect viewer.is_water(color_near(tab, midstream))
-}
-
-test "keys choose tools and the pace, and open the help" {
-  tab = open_tab("/")
-  tab.press("5")
-  tab.press("p")
-  expect tab.attribute("Parking", "aria-pressed") == "true"
-  expect tab.attribute("Pause", "aria-pressed") == "true"
-  tab.press("?")
-  expect tab.texts(css(".legend li")) == ["5 m", "6 m", "7 m", "8 m", "9 m", "10 m"]
-}
-
-fn pace_of(tab: BrowserTab) -> List<Str> {
-  ["Pause", "Play", "Hurry"].filter(label => tab.attribute(label, "aria-pressed") == "true")
-}
-
-test "H and P each switch to their own pace, or from that back to Play" {
-  tab = open_tab("/")
-  for (key, pace) in [
-    ("h", "Hurry"), ("h", "Play"), ("p", "Pause"), ("h", "Hurry"), ("p", "Pause"), ("p", "Play"),
-  ] {
-    tab.press(key)
-    expect pace_of(tab) == [pace]
-  }
-}
-
-test "another town keeps the surveyor's switch and the tool in hand, but starts at Play" {
-  set_time_limit(2m)
-  tab = open_tab("/")
-  for control in ["Surveyor", "Hurry", "Parking", "Another town", "Start"] { tab.click(control) }
-  expect not tab.is_checked("Surveyor") and pace_of(tab) == ["Play"]
-  expect tab.texts(css(".tools [aria-pressed=true]")) == ["Parking"]
-  expect tab.is_visible("{World(2).town.houses.count(one => not one.has_moved)} to go")
-}
-
-test "the move goes on from where it was after the GPU is lost" {
-  set_time_limit(5m)
-  tab = open_valley()
-  wait(5s)
-  tab.click("Pause")
-  before = tab.texts(css(".progress li"))
-  tab.lose_gpu()
-  wait(10s)
-  redraw(tab)
-  expect tab.texts(css(".progress li")) == before
-  expect is_sandy(color_near(tab, Spot { x: 90, y: 24 }))
-}
-
-// The colors at a grid of places all over the canvas.
-fn picture(tab: BrowserTab) -> List<TestColor> {
-  redraw(tab)
-  box = tab.bounding_box(css("canvas"))
-  List.filled_by(
-    25,
-    k => tab.color_at(
-      css("canvas"),
-      box.width * F64(1 + k % 5) / 6.0,
-      box.height * F64(1 + k / 5) / 6.0,
-    ),
-  )
-}
-
-test "the picture returns where it was left after the GPU is lost, but not in another town" {
-  set_time_limit(5m)
-  tab = open_valley()
-  wait(1s)
-  tab.click("Pause")
-  for key in ["+", "+", "+", "left"] { tab.press(key) }
-  before = picture(tab)
-  tab.lose_gpu()
-  wait(10s)
-  expect picture(tab) == before and not tab.is_disabled("Zoom out")
-
-  tab.click("Another town")
-  tab.click("Start")
-  redraw(tab)
-  expect tab.is_disabled("Zoom out") and viewer.is_water(color_near(tab, midstream))
-  expect is_sandy(color_near(tab, Spot { x: 90, y: 24 }))
-}
-
-type Step = keys(List<Text>) | resize(Int, Int) | another_town | lose_gpu | wait_for_gpu
-
-// What a paused page shows after these steps. If it `keeps_gpu`, the browser never takes that away.
-fn shown_after(steps: [Step], keeps_gpu: Bool) -> (Text, List<TestColor>) {
-  tab = open_valley()
-  wait(1s)
-  tab.click("Pause")
-  for step in steps {
-    match step {
-      :keys(keys) => for key in keys { tab.press(key) }
-      :resize(width, height) => tab.resize(width, height)
-      :another_town => {
-        tab.click("Another town")
-        tab.click("Start")
-        tab.click("Pause")
-      }
-      :lose_gpu => if not keeps_gpu { tab.lose_gpu() }
-      :wait_for_gpu => wait(10s)
-    }
-
-    wait(500ms)
-  }
-
-  shown = (tab.screen(), picture(tab))
-  tab.close()
-  shown
-}
-
-test "whatever the player does, the page ends up as it would have if the GPU had never been lost" {
-  set_time_limit(5m)
-  (wide, tall, closer) = (Step.resize(640, 360), Step.resize(360, 640), Step.keys(["+", "+", "up"]))
-  steps: List<Step> = each(
-    [wide, closer, :lose_gpu, :wait_for_gpu, :keys(["right"]), :lose_gpu, :wait_for_gpu],
-    [wide, :lose_gpu, closer, :wait_for_gpu],
-    [tall, :lose_gpu, :wait_for_gpu],
-    [wide, :another_town, closer, :lose_gpu, :wait_for_gpu],
-    [tall, closer, :lose_gpu, :another_town, :wait_for_gpu],
-    [wide, :lose_gpu, :another_town, closer, :wait_for_gpu],
-  )
-
-  expect shown_after(steps, keeps_gpu: false) == shown_after(steps, keeps_gpu: true)
-}
-
-test "the browser asks before a reload throws away the player's works" {
-  set_time_limit(2m)
-  tab = open_tab("/")
-  tab.reload()
-  expect tab.browser_messages() == []
-  for key in ["5", "w", "w", "w", "w", "e"] { tab.press(key) }
-  is_kept = each(true, false)
-  if not is_kept {
-    tab.click("Another town")
-    tab.click("Start")
-  }
-
-  tab.reload()
-  expect tab.browser_messages().has("Leave site?") == is_kept
 }

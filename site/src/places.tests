@@ -11,6 +11,9 @@ pub const church_site = Spot { x: 21, y: 23 }
 pub const hall_site = Spot { x: 25, y: 9 }
 pub const school_site = Spot { x: 29, y: 39 }
 
+// This is in the river as a town opens.
+pub const midstream = Spot { x: 2, y: 24 }
+
 // The short street runs north from a road. In town 1 it stakes eight lots, in columns 69 and 71 of
 // rows 15 to 21.
 pub const short_line = line(70, 24, 70, 14)

@@ -5,6 +5,7 @@ import ./places { short_line }
 import ./rules/land { end_of }
 import ./rules/spot { Spot }
 
+pub const dust_settles = 1500ms
 pub const stranded_warning = "No house can get there until it's joined to a road."
 pub const nothing_to_undo = "Nothing to undo."
 
