@@ -1,4 +1,5 @@
-// Helpers for the tests that play whole towns.
+// Helpers for the tests that play a town through.
+import ./plan/planner { Planner }
 import ./rules/flood
 import ./rules/house { House }
 import ./rules/spot { Spot }
@@ -119,4 +120,19 @@ pub fn order_roads(edit played: World) -> List<(Int, Int)> {
   }
 
   laid
+}
+
+// Runs a small town for a while, with no river or surveyor, and returns the houses in the order
+// that they got home.
+pub fn run(edit place: Town, edit boss: Planner) -> List<Int> {
+  var arrivals = List<Int>()
+  for _ in 0..200 {
+    boss.work(edit place)
+    place.tick()
+    for id, one in place.houses {
+      if one.is_home() and not arrivals.has(id) { arrivals.push(id) }
+    }
+  }
+
+  arrivals
 }

@@ -13,7 +13,7 @@ test "a bay goes in the fields, a short way from a road" {
   expect handy.steps_to(road) == 3
 }
 
-test "failing that, it goes on any safe ground where it would take the house" {
+test "with no secluded plot, a bay goes on any safe ground that would take the house" {
   // Of the plots that are left, one is beside the road, which the wider house will need.
   var place = town_of(["", " 9 6", " {"=".repeat(70)}---"]), rng = random.new(each(1..=5))
   (roadside, clear) = (Spot { x: 41, y: 1 }, Spot { x: 73, y: 1 })
@@ -30,7 +30,7 @@ test "failing that, it goes on any safe ground where it would take the house" {
   expect place.set_ground(clear, :water) and bay_for(place, 1, edit rng) is none
 }
 
-test "it goes on a free lot when no field is left" {
+test "a bay goes on a free lot when no field is left" {
   var place = town_of(["", " 6{" ".repeat(39)}o o", " {"=".repeat(38)}-----"])
   var rng = random.new(each(1..=5))
   for at in place.land.spots_of(:field) { expect place.set_ground(at, :water) }

@@ -16,7 +16,7 @@ fn expect_refusal(edit played: World, refusal: Refusal) {
   expect played.town == before.town and played.history == before.history
 }
 
-test "the opening works aren't the player's, and a street goes with its lots" {
+test "Undo leaves the opening works, and takes back a street with its lots" {
   var played = World(1)
   expect_refusal(edit played, :nothing_left)
   expect played.order(short_street) and new_lots(played) == 8
@@ -25,7 +25,7 @@ test "the opening works aren't the player's, and a street goes with its lots" {
   expect played.town.land.at(Spot { x: 70, y: 24 }) == :road
 }
 
-test "a road's room comes back, and only a work that laid something counts" {
+test "Undo gives a road's room back, and counts only a work that laid something" {
   road = Work.road(line(64, 24, 64, 8))
   var played = with_works([road])
   expect works.room(played.town.land) == 539
@@ -39,7 +39,7 @@ test "a road's room comes back, and only a work that laid something counts" {
   expect_refusal(edit played, :nothing_left)
 }
 
-test "a widening goes first, and then its street" {
+test "Undo takes back a widening first, and then its street" {
   var played = with_works([bent_street, :widening(bend)])
   expect played.undo() == :undone(:widening(bend))
   expect played.town.land.at(bend) == :tight_corner and new_lots(played) == 9
@@ -48,7 +48,7 @@ test "a widening goes first, and then its street" {
   expect_refusal(edit played, :nothing_left)
 }
 
-test "a bay goes with its track, and one that was a free lot is a free lot again" {
+test "an undone bay takes its track along, or is a free lot again if it was one" {
   (lot, plot, track) = (Spot { x: 87, y: 15 }, Spot { x: 65, y: 19 }, line(64, 19, 64, 23))
   var played = with_works([:bay(lot), :bay(plot)])
   expect works.room(played.town.land) == 553 and track.all(at => played.town.land.at(at) == :street)
@@ -58,7 +58,7 @@ test "a bay goes with its track, and one that was a free lot is a free lot again
   expect played.town.land.at(lot) == :new_lot and played.choose(hall, lot) is none
 }
 
-test "a street that crosses another leaves that one whole" {
+test "undoing a street that crosses another leaves that one whole" {
   across = Work.street(line(66, 18, 74, 18))
   var played = with_works([short_street, across])
   expect new_lots(played) == 12
@@ -93,7 +93,7 @@ test "the surveyor's works stay, and it stands back for 20 seconds after an undo
   finish(edit played)
 }
 
-test "a corner or a bay that the surveyor made of a street goes with it" {
+test "a corner or a bay that the surveyor made of a street is undone with it" {
   var place = World(1).town
   deed = Deed(bent_street, place)
   for work in [bent_street, :widening(bend), :bay(lot_past_bend)] {
@@ -103,7 +103,7 @@ test "a corner or a bay that the surveyor made of a street goes with it" {
   expect deed.take_back(edit place) is none and place == World(1).town
 }
 
-test "ground that the river has taken stays river" {
+test "ground that the river has taken stays river after an undo" {
   set_time_limit(2m)
   lane = line(6, 44, 8, 44)
   var played = World(1)
@@ -121,7 +121,7 @@ test "ground that the river has taken stays river" {
   }
 }
 
-test "a street stays while one of its lots is saved, given or lived on" {
+test "a street can't be undone while one of its lots is saved, given or lived on" {
   set_time_limit(2m)
   var played = with_works([:bay(Spot { x: 47, y: 17 }), short_street])
   expect played.choose(church, east_lot) is none
@@ -137,7 +137,7 @@ test "a street stays while one of its lots is saved, given or lived on" {
   expect_refusal(edit played, :lot_taken)
 }
 
-test "a bay stays until the house that was parked in it has been set down elsewhere" {
+test "a bay can't be undone until the house that was in it has been set down elsewhere" {
   set_time_limit(3m)
   plot = Spot { x: 39, y: 17 }
   var played = with_works([:bay(plot)]), stages = Set<Text>()
@@ -157,7 +157,7 @@ test "a bay stays until the house that was parked in it has been set down elsewh
   expect played.undo() == :undone(:bay(plot)) and played.is_done()
 }
 
-test "a street stays while it's the only way to a lot that's saved or given" {
+test "a road can't be undone while it's the only way to a lot that's saved or given" {
   // The first street is joined to nothing, and the road then joins it.
   var played = with_works([:street(line(70, 18, 70, 12)), :road(line(70, 24, 70, 19))])
   expect played.choose(each(church, hall), Spot { x: 71, y: 13 }) is none
@@ -203,7 +203,7 @@ test "the church gets home to its saved lot after the road of its way in is undo
   expect home_at(played, church) == 355.2 and played.history.finished == 439.6
 }
 
-test "no house is sent round unless all can be" {
+test "an undo sends no house round unless all can be" {
   // The road is a shortcut to the first street, and the only way to the second.
   var played =
     with_works([short_street, :street(line(64, 18, 64, 12)), :road(line(36, 18, 70, 18))])
@@ -215,7 +215,7 @@ test "no house is sent round unless all can be" {
   expect played.undo() is :undone(:road(_)) and played.town.houses[church].way_in != way
 }
 
-test "a widening stays only for a house over 7 m" {
+test "only a house over 7 m keeps a widening from being undone" {
   var played = with_works([bent_street, :widening(bend)])
   width = each(7, 8)
   id = played.town.houses.find_where(one => one.is_waiting() and one.width == width)
@@ -249,7 +249,7 @@ fn is_used(place: Town, at: Spot) -> Bool {
   )
 }
 
-// Presses Undo, and compares that with the ticket's words. `noted` has the player's works, with
+// Presses Undo, and compares that with README.md's rules. `noted` has the player's works, with
 // what each spot that they changed had been.
 fn undo_and_check(edit played: World, edit noted: List<(Work, Map<Spot, Ground>)>) -> Outcome {
   before = copy played.town
@@ -275,7 +275,7 @@ fn undo_and_check(edit played: World, edit noted: List<(Work, Map<Spot, Ground>)
 
 // Builds, chooses lots and undoes at random, for about three minutes. Returns what came of each
 // undo.
-pub fn build_and_undo(edit played: World, edit rng: Rng) -> List<Outcome> {
+fn build_and_undo(edit played: World, edit rng: Rng) -> List<Outcome> {
   var noted = List<(Work, Map<Spot, Ground>)>(), outcomes = List<Outcome>()
   for _ in 0..60 {
     for _ in 0..rng.below(4) {

@@ -1,4 +1,4 @@
-import ../rules/sketch { along_lane, through, town_of }
+import ../rules/sketch { along_lane, by_back_lane, through, town_of }
 
 test "a street's lots are given out from its far end" {
   var place = town_of(["", " 8   8   o o", " -+-+-+-+-+-"])
@@ -51,4 +51,8 @@ test "with no lot to be had, a house with first pick names what keeps it from th
   expect find_lot(town_of(["", " 8   8", " -+-+-+-="]), 0, has_first_pick: true)
     == :snag(:behind(1))
   expect find_lot(town_of(["", " 8", " -+-="]), 0, has_first_pick: true) == :snag(:no_lot)
+}
+
+test "no lot is offered that would close the last way of a house that has to arrive later" {
+  expect find_lot(by_back_lane(9), 1) == :snag(:no_lot)
 }

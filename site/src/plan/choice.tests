@@ -40,8 +40,8 @@ fn all_ways(map: Land, way: [Spot], lot: Spot) -> List<Way> {
   found
 }
 
-// The ticket's rules, tried on every way. The town is proved to refuse just those that would
-// close a circle or shut a house in, of those that are wide enough.
+// README.md's rules for a choice, tried on every way. The town is proved to refuse just those that
+// would close a circle or shut a house in, of those that are wide enough.
 fn slow_refusal(place: Town, id: Int, lot: Spot) -> Refusal? {
   one = place.houses[id]
   others = place.houses.filter(other => other != one)
