@@ -17,7 +17,7 @@ Run this command, and open http://127.0.0.1:8080 in a wide window of a browser t
 
 ## What is proved, and what is only tested
 
-Some things are proved to hold whatever you, the planner or the river do. Every house is on exactly one lot or trailer, and never enters a gap narrower than itself. Once a house has a new lot that it can reach, no other is set down where it would cut it off. No building leaves too little ground for the houses' lots, and an undo takes back one whole piece of work or nothing.
+Some things are proved to hold whatever you, the planner or the river do. Every house is on exactly one lot or trailer, and never enters a gap narrower than itself. Once a house has a new lot that it can reach, no other is set down where it would cut it off. Nothing that you build takes the ground that's needed for the houses' lots, and an undo takes back one whole piece of work or nothing.
 
 It's only tested that the houses do move and all get home. The same goes for Send first, the surveyor, the controls and the picture. Below, a rule is proved only if it's listed as proved.
 
